@@ -1,0 +1,75 @@
+// Reads the text and the links of an HTML page.
+import html
+import html/appearance
+import ./address { Link }
+
+// `blocks` has the text of each paragraph, cell, heading and so on, and a line for each picture.
+pub data Page { blocks: List<Text> = [], links: List<Link> = [] }
+
+// A value this long in a picture's query is likely to be a session code.
+const min_code_size = 16
+
+table link_attribute(tag: Str) -> Str? {
+  "a" or "area" or "link"                  => "href"
+  "img" or "script" or "frame" or "iframe" => "src"
+  "audio" or "video" or "source"           => "src"
+  "embed"                                  => "src"
+  else                                     => none
+}
+
+pub fn read(page_address: Str, body: [u8]) -> Page {
+  // Old forums use many encodings. Latin-1 keeps different bytes different, which is all that a
+  // comparison needs.
+  source: Text = body.utf8() else Text.from_latin1(body)
+
+  var blocks = List<Text>(), references = List<Text>(), base: Text? = none
+  var text = "", is_code = false
+  for token in html.tokenizer(source) {
+    match token {
+      :start(tag) => {
+        if appearance.separates_words(tag.name) { end_block(edit blocks, edit text) }
+        is_code = tag.name == "script" or tag.name == "style"
+        if reference_in(tag) is some(reference) { references.push(reference) }
+        if tag.name == "img" and tag.get("src") is some(src) { blocks.push(picture_block(src)) }
+        if tag.name == "base" and base is none { base = base_in(tag, page_address) }
+      }
+      :end(name) => {
+        if appearance.separates_words(name) or name == "title" { end_block(edit blocks, edit text) }
+        is_code = false
+      }
+      :text(more) => if not is_code { text.add(more) }
+      :comment(_) => {}
+    }
+  }
+
+  end_block(edit blocks, edit text)
+  base_address: Text = base else page_address
+  Page { blocks, links: references.filter_map(each_one => address.resolve(base_address, each_one)) }
+}
+
+fn end_block(edit blocks: List<Text>, edit text: Text) {
+  block = text.replace("\u{a0}", " ").words().list().join(" ")
+  if not block.is_empty() { blocks.push(block) }
+  text.clear()
+}
+
+// The pages of a gallery may differ in nothing but their pictures.
+fn picture_block(src: Str) -> Text {
+  (path, query) = src.cut('?')
+  pairs = (query else "").split('&').filter(pair => (pair.cut('=').1 else "").size < min_code_size)
+  "<img {path.cut(';').0}?{pairs.join("&")}>"
+}
+
+fn base_in(tag: html.Tag, page_address: Str) -> Text? {
+  :web(base) = try address.resolve(page_address, try tag.get("href")) else return none
+  base
+}
+
+fn reference_in(tag: html.Tag) -> Str? {
+  if tag.name != "meta" { return tag.get(try link_attribute(tag.name)) }
+
+  // <meta http-equiv="refresh" content="0; url=next.html">
+  if not (try tag.get("http-equiv")).equals_no_case_ascii("refresh") { return none }
+  target = try (try tag.get("content")).cut('=').1
+  target.trim().trim_chars("'")
+}

@@ -1,0 +1,35 @@
+const here = "http://forum.example/a/"
+
+test "text is cut into blocks, without markup or scripts" {
+  source = `
+    <title>Bees</title><style>p { color: red }</style><script>if (a < b) go()</script>
+    <ul><li><a href="/">Home</a><li>Help</ul><p>Honey  is <b>sweet</b>&nbsp;&amp; sticky<br>Ann
+    `
+  expect read(here, source).blocks == ["Bees", "Home", "Help", "Honey is sweet & sticky", "Ann"]
+}
+
+test "a picture counts as text, without its session code" {
+  source = `<img src="file.php?id=5&amp;sid=0123456789abcdef">`
+  expect read(here, source).blocks == ["<img file.php?id=5>"]
+}
+
+test "links are resolved against the first base" {
+  source = `
+    <a href="t?x=1&amp;y=2">t</a><base href="/b/"><base href="/c/"><img src="i.png">
+    <a href="mailto:ann@forum.example">Ann</a><a name="top"></a><form action="post"></form>
+    <meta http-equiv="Refresh" content="0; URL='next'">
+    `
+  expect read(here, source).links == [
+    :web("http://forum.example/b/t?x=1&y=2"),
+    :web("http://forum.example/b/i.png"),
+    :web("http://forum.example/b/next"),
+  ]
+}
+
+test "pages that aren't UTF-8 are still told apart" {
+  expect read(here, [0xe9]).blocks != read(here, [0xe8]).blocks
+}
+
+test "any bytes can be read" (body: List<u8>) {
+  expect read(here, body).blocks.all(block => not block.is_blank())
+}
