@@ -1,0 +1,40 @@
+test "the longest delay that's meant for this program is kept" {
+  expect parse("").delay is none
+  expect parse("User-agent: *\nCrawl-delay: 2.5 # please").delay == 2.5s
+  expect parse("\u{feff}user-agent: *\rcrawl-delay:7\rcrawl-delay: 3").delay == 7s
+  expect parse("Crawl-delay: 4").delay == 4s
+  expect parse("User-agent: other\nCrawl-delay: 9").delay is none
+  expect parse("User-agent: other\nUser-agent: *\nCrawl-delay: 9").delay == 9s
+  expect parse("User-agent: *\nCrawl-delay: 9\nUser-agent: Salvage/1\nCrawl-delay: 2").delay == 2s
+  expect parse("User-agent: *\nCrawl-delay: 9\nUser-agent: salvage\nAllow: /").delay == 9s
+}
+
+test "a request rate is a delay too" {
+  expect parse("Request-rate: 1/10").delay == 10s
+  expect parse("Request-rate: 2/1m 0900-1700").delay == 30s
+  expect parse("Request-rate: 3/1s").delay == 333_334us
+}
+
+test "a delay that can't be read asks for nothing, and a huge one isn't cut short" {
+  expect parse(each("Crawl-delay: soon", "Crawl-delay: -1", "Request-rate: 0/5")).delay is none
+  expect parse("Crawl-delay: 1e30").delay == forever
+}
+
+test "the longest matching rule decides" {
+  robots = parse("User-agent: *\nDisallow: /admin\nAllow: /admin/help\nDisallow: /*?*print=1$")
+  expect not robots.allows(each("/admin", "/admin/users", "/t?id=2&print=1"))
+  expect robots.allows(each("/", "/admin/help/2", "/t?print=1&id=2", "/x/admin"))
+  expect robots.without_disallow().allows("/admin")
+  expect parse("Disallow: /a\nAllow: /a").allows("/a")
+  expect parse("Disallow:").allows("/a")
+  expect not parse("Disallow: /é").allows("/%C3%A9")
+}
+
+test "a group for this program replaces the rules for everyone" {
+  robots = parse("User-agent: *\nDisallow: /\n\nUser-agent: salvage\nDisallow: /private")
+  expect robots.allows("/t") and not robots.allows("/private")
+}
+
+test "any rule can be tried on any path" (pattern: Text, path: Text) {
+  _ = parse("Disallow: {pattern}").allows(path)
+}
