@@ -1,0 +1,130 @@
+// Makes every request to the site, one at a time, within the budget and after each pause.
+import tasks
+import time
+import web
+import ./robots
+
+// A response is held in memory, and a trap may send one that never ends.
+const max_body_bytes = 256 << 20
+
+const max_backoff = 1m
+
+pub data Document { media_type: Text, body: List<u8> }
+
+pub type Answer =
+  | document(Document)
+  | redirect(location: Text)
+  | gone(why: Text)     // The site says that nothing is at this address.
+  | refused(why: Text)  // Asking again wouldn't help.
+  | trouble(why: Text)  // Asking again might help.
+
+// Why no more requests can be made.
+pub table Stop | text: Str {
+  budget       | "the request budget ran out"
+  time_limit   | "the time limit was reached"
+  interrupted  | "the run was interrupted"
+}
+
+pub data Limits { budget: Size, pause: Duration, timeout: Duration, time_limit: Duration }
+
+pub type Visitor {
+  site: web.Site,
+  pub readonly limits: Limits,
+  pub readonly spent: Size = 0,
+  deadline: MonotonicTime,
+  crawl_delay: Duration = 0s,
+  last_answered: MonotonicTime = MonotonicTime.distant_past(),
+  retry_after: Duration = 0s,  // What the last response asked for.
+  backoff: Duration = 0s,      // What this program adds while the site seems overloaded.
+}
+
+pub fn Visitor.new(take site: web.Site, limits: Limits) -> Visitor {
+  Visitor { site, limits, deadline: Clock.monotonic() + limits.time_limit }
+}
+
+pub fn Visitor.obey_crawl_delay(edit self, delay: Duration) { @crawl_delay = delay }
+
+// Waits for its turn, and makes at most one request. Fails with a Stop if it may not.
+pub fn Visitor.get(edit self, target: Str) -> Answer {
+  if @spent >= @limits.budget { fail Stop.budget }
+  path = @site.path_to(target) else return :refused("the address can't be requested")
+  pause = max(max(@crawl_delay, @retry_after), max(@limits.pause, @backoff))
+  wait_until(@last_answered + pause, @deadline)
+
+  @spent += 1
+  sent = send_once(@site, path, @limits.timeout)
+  @last_answered = Clock.monotonic()
+  @retry_after = requested_wait(sent, Clock.now())
+  @backoff = if seems_overloaded(sent) { (@backoff * 2).clamp(2s, max_backoff) } else { 0s }
+  if sent is :canceled(_) { fail Stop.interrupted }
+  answer_of(sent)
+}
+
+// Stops at once if `ready` is past the deadline, since a pause is never cut short.
+fn wait_until(ready: MonotonicTime, deadline: MonotonicTime) {
+  loop {
+    if tasks.is_canceled() { fail Stop.interrupted }
+    now = Clock.monotonic()
+    if max(now, ready) > deadline { fail Stop.time_limit }
+    if now >= ready { return }
+
+    if ready - now > max_backoff {
+      Log.line("waiting {(ready - now).round_up(1s)} for the site")
+    }
+
+    if tasks.sleep(ready - now) is not :woke { fail Stop.interrupted }
+  }
+}
+
+// The client mustn't send anything by itself, since that would be neither counted nor paced. So it
+// follows no redirect, and reuses no connection, on which it would resend a request that was lost.
+fn send_once(site: web.Site, path: Url, timeout: Duration) -> web.SendResult {
+  client = web.Client { site, timeout, network: web.Network { reuse: :never } }
+
+  // `truncate_body` keeps the Retry-After of an error whose body breaks off.
+  headers: [(Str, Str)] = [("user-agent", robots.agent)]
+  client.send(path, web.Request { headers, max_body: max_body_bytes, truncate_body: true })
+}
+
+fn requested_wait(sent: web.SendResult, now: Moment) -> Duration {
+  :response(response) = sent else return 0s
+
+  // A date is on the site's clock, which may differ from this machine's.
+  site_now = time.parse_http(response.header("date") else "", now) else now
+  waits = response.headers.all("retry-after")
+    .filter_map(value => time.parse_retry_after(value, site_now, limit: forever))
+  waits.max() else 0s
+}
+
+fn seems_overloaded(sent: web.SendResult) -> Bool {
+  status = sent.status() else return true
+  status is 429 | 502 | 503 | 504
+}
+
+fn answer_of(take sent: web.SendResult) -> Answer {
+  match take sent {
+    :response(response) => answer_to(response)
+    :too_large(_, _) => :refused("the response is too large")
+    :invalid(why) => :refused(why)
+    other => :trouble(other.describe())
+  }
+}
+
+fn answer_to(take response: web.Response) -> Answer {
+  status = "HTTP {response.status}"
+  match response.status {
+    200..=299 if response.truncated => :refused("the response is too large")
+    206 => :refused(status)  // Only a part of the page came.
+    200..=299 => {
+      media_type = (response.header("content-type") else "").cut(';').0.trim().lower_ascii()
+      :document(Document { media_type, body: take response.body })
+    }
+    301 | 302 | 303 | 307 | 308 => {
+      location = response.headers.bytes("location") else return :refused("{status} to nowhere")
+      :redirect(web.escape_reference(location) else return :refused("{status} to nowhere"))
+    }
+    404 | 410 => :gone(status)
+    408 | 429 | 500..=599 => :trouble(status)
+    else => :refused(status)
+  }
+}

@@ -1,0 +1,81 @@
+const home = "http://forum.example/"
+
+fn visitor_with(budget: Size = 100, time_limit: Duration = forever) -> Visitor {
+  limits = Limits { budget, pause: 1s, timeout: 10s, time_limit }
+  Visitor(web.site("http://forum.example"), limits)
+}
+
+// How long the visitor waits before the request that follows these replies.
+fn wait_after(replies: [web.SendResult], crawl_delay: Duration = 0s) -> Int {
+  with Http = web.FakeHttp { replies: copy replies } {
+    var visitor = visitor_with()
+    for _ in replies { _ = visitor.get(home) }
+    visitor.obey_crawl_delay(crawl_delay)
+    start = Clock.monotonic()
+    _ = visitor.get(home)
+    (Clock.monotonic() - start).seconds()
+  }
+}
+
+fn answer_for(reply: web.SendResult) -> Answer {
+  with Http = web.FakeHttp { replies: [reply] } {
+    var visitor = visitor_with()
+    visitor.get(home)
+  }
+}
+
+test "the longest of the pauses is kept" {
+  expect wait_after([]) == 0
+  expect wait_after([web.reply(200)]) == 1
+  expect wait_after([web.reply(200)], crawl_delay: 7s) == 7
+  expect wait_after([web.reply(each(200, 302, 429, 503), "", [("retry-after", "90")])], 7s) == 90
+  expect wait_after([web.reply(429, "", [("retry-after", "0")])], 7s) == 7
+  expect wait_after([web.reply(429, "", [("retry-after", "5"), ("retry-after", "50")])]) == 50
+  expect wait_after([web.reply(503, "", [("retry-after", "259200")])]) == 259_200
+}
+
+test "a date to come back at is read by the site's clock" {
+  headers: [(Str, Str)] = [
+    ("date", "Mon, 01 Jan 2001 10:00:00 GMT"),
+    ("retry-after", "Mon, 01 Jan 2001 10:05:00 GMT"),
+  ]
+  expect wait_after([web.reply(503, "", headers)]) == 300
+}
+
+test "an overloaded site gets longer and longer pauses, until it recovers" {
+  expect wait_after([web.reply(503), :timed_out, web.reply(429)]) == 8
+  expect wait_after(List.filled(9, web.reply(503))) == 60
+  expect wait_after([web.reply(503), web.reply(200)]) == 1
+}
+
+test "failed requests count against the budget" with Http = web.FakeHttp { replies: [:timed_out] } {
+  var visitor = visitor_with(budget: 2)
+  expect visitor.get(home) is :trouble(_)
+  expect visitor.get(home) == :gone("HTTP 404")
+  expect visitor.get(home) fails Stop.budget
+  expect Http.sent.size == 2
+}
+
+test "a pause that outlasts the time limit ends the run" {
+  with Http = web.FakeHttp { replies: [web.reply(503, "", [("retry-after", "7200")])] } {
+    var visitor = visitor_with(time_limit: 1h)
+    _ = visitor.get(home)
+    expect visitor.get(home) fails Stop.time_limit
+  }
+}
+
+test "another site is never called" with Http = web.FakeHttp {} {
+  var visitor = visitor_with()
+  expect visitor.get("http://other.example/") is :refused(_)
+  expect Http.sent.is_empty()
+}
+
+test "each kind of response is told apart" {
+  expect answer_for(web.reply(200, "hi", [("content-type", "Text/HTML; charset=utf-8")]))
+    == :document(Document { media_type: "text/html", body: copy "hi".bytes })
+  expect answer_for(web.reply(301, "", [("location", "/new")])) == :redirect("/new")
+  expect answer_for(web.reply(301)) == :refused("HTTP 301 to nowhere")
+  expect answer_for(web.reply(403)) == :refused("HTTP 403")
+  expect answer_for(web.reply(500)) == :trouble("HTTP 500")
+  expect answer_for(:response(web.Response { status: 200, truncated: true })) is :refused(_)
+}
