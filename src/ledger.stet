@@ -1,0 +1,60 @@
+// Every address that has been discovered, and what became of it.
+
+// An address's place in the order of discovery.
+pub type Id = Size
+
+pub type State =
+  | waiting
+  | saved(file: Text)
+  | redirected(to: Id)
+  | failed(why: Text)
+  | skipped(why: Text)
+
+pub data Entry { address: Text, found_on: Id?, state: State = :waiting }
+
+pub type Ledger { pub readonly entries: List<Entry> = [], ids: Map<Text, Id> = Map() }
+
+pub fn Ledger.new() -> Ledger { Ledger {} }
+
+pub fn Ledger.find(self, address: Str) -> Id? { @ids.get(address) }
+
+// Returns the address's id. An address that's already known is left as it is.
+pub fn Ledger.add(edit self, address: Str, found_on: Id?) -> Id {
+  if @find(address) is some(known) { return known }
+  id = @entries.size
+  @entries.push(Entry { address, found_on })
+  @ids[address] = id
+  id
+}
+
+pub fn Ledger.settle(edit self, id: Id, take state: State) { @entries[id].state = state }
+
+// How an address is recorded when the run ends.
+pub type Fate =
+  | saved(file: Text)
+  | aliased(to: Id, why: Text)
+  | failed(why: Text)
+  | skipped(why: Text)
+
+// Browsers give up after this many redirects.
+const max_hops = 20
+
+// Makes each alias lead straight to a saved page. One that doesn't reach a saved page is no alias,
+// and shares the fate of the address that it does reach.
+pub fn Ledger.follow_aliases(self, fates: [Fate]) -> List<Fate> {
+  fates.map(fate => if fate is :aliased(to, why) { @follow(fates, to, why) } else { fate })
+}
+
+fn Ledger.follow(self, fates: [Fate], first: Id, why: Str) -> Fate {
+  var at = first
+  for _ in 0..max_hops {
+    match fates[at] {
+      :saved(_) => return :aliased(at, why)
+      :aliased(next, _) => at = next
+      :failed(cause) => return :failed("{why} {@entries[at].address}, which failed: {cause}")
+      :skipped(cause) => return :skipped("{why} {@entries[at].address}, which was skipped: {cause}")
+    }
+  }
+
+  :failed("too many redirects")
+}
