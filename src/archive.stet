@@ -1,0 +1,55 @@
+// The folder that a run leaves behind.
+import csv
+import io
+import ./address
+import ./ledger { Id }
+import ./visitor { Document }
+
+// How much of an address goes into its file's name.
+const max_name_hint = 80
+
+pub type Archive { folder: Path }
+
+// Fails unless the folder is new or empty, so that an earlier run's pages are never replaced.
+pub fn create(folder: Path) -> Archive {
+  io.make_folders(folder)
+  if not io.list_names(folder).is_empty() { fail io.error(folder, :not_empty) }
+
+  // Of two runs that both found the folder empty, only one can make this file.
+  io.save_new("{folder}/index.csv", csv_line(["address", "file"]))
+  io.make_folders("{folder}/pages")
+  Archive { folder }
+}
+
+// Returns the file's path inside the archive. index.csv is kept up as pages are saved, so that they
+// can be identified even if the program is killed before it writes its reports.
+pub fn Archive.save_page(self, id: Id, page_address: Str, document: Document) -> Text {
+  name = file_name(id, page_address, document.media_type)
+  io.save("{@folder}/pages/{name}", document.body)
+  file = "pages/{name}"
+  io.append_lines("{@folder}/index.csv", csv_line([page_address, file]))
+  file
+}
+
+pub fn Archive.save_report(self, name: Str, text: Str) { io.save("{@folder}/{name}", text) }
+
+fn csv_line(cells: [Text]) -> Text {
+  var writer = csv.Writer.for_programs(',', :lf)
+  writer.write_row(cells)
+  writer.take_text()
+}
+
+// The id makes the name unique. The rest only helps a person to find the page.
+fn file_name(id: Id, page_address: Str, media_type: Str) -> Text {
+  path = address.path_and_query(page_address)
+  hint = path.split_in(not_alphanumeric).filter(word => not word.is_empty()).join("-")
+  "{id.zero_pad(6)}-{hint.first_bytes(max_name_hint)}.{extension(media_type, path)}"
+}
+
+const not_alphanumeric = ascii_set_where(c => not (c.is_letter() or c.is_digit()))
+
+fn extension(media_type: Str, path: Str) -> Str {
+  if media_type.contains("html") { return "html" }
+  ending = path.cut('?').0.cut_last('.').1 else ""
+  if 1 <= ending.size <= 5 and ending.find_in(not_alphanumeric) is none { ending } else { "bin" }
+}

@@ -1,0 +1,24 @@
+import system { FakeDisk }
+
+with Fs, Disk, FileInfo, FileControl = FakeDisk.new()
+
+test "a page is saved as it came, and listed in the index" {
+  document = Document { media_type: "text/html", body: [0xe9, '\r'] }
+  file = create("out").save_page(7, "http://forum.example/view.php?t=1,2", document)
+  expect file == "pages/000007-view-php-t-1-2.html"
+  expect io.read("out/pages/000007-view-php-t-1-2.html") == document.body
+  expect io.read_text("out/index.csv")
+    == "address,file\n\"http://forum.example/view.php?t=1,2\",{file}\n"
+}
+
+test "a folder that's in use is refused" {
+  _ = create("out")
+  expect create("out") fails io.Error { reason: :not_empty, .. }
+}
+
+test "an address can't choose an awkward file name" {
+  expect file_name(0, "http://forum.example/", "text/html") == "000000-.html"
+  expect file_name(1, "http://forum.example/a/logo.png?v=1.2", "") == "000001-a-logo-png-v-1-2.png"
+  expect file_name(2, "http://forum.example/a./b?../..", "") == "000002-a-b.bin"
+  expect file_name(3, "http://forum.example/{"x".repeat(999)}", "").size < 100
+}
