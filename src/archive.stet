@@ -11,9 +11,13 @@ const max_name_hint = 80
 pub type Archive { folder: Path }
 
 // Fails unless the folder is new or empty, so that an earlier run's pages are never replaced.
-pub fn create(folder: Path) -> Archive {
+pub fn check_unused(folder: Path) {
   io.make_folders(folder)
   if not io.list_names(folder).is_empty() { fail io.error(folder, :not_empty) }
+}
+
+pub fn create(folder: Path) -> Archive {
+  check_unused(folder)
 
   // Of two runs that both found the folder empty, only one can make this file.
   io.save_new("{folder}/index.csv", csv_line(["address", "file"]))

@@ -1,0 +1,93 @@
+// Decides what to request next, and learns from each answer. It uses no ports.
+import ./address { Link }
+import ./ledger { Fate, Id, Ledger }
+import ./page
+import ./robots { Robots }
+import ./visitor { Answer, Document, Stop }
+
+pub const max_attempts = 3
+
+pub type Crawl {
+  origin: Text,
+  robots: Robots,
+  pub readonly ledger: Ledger = Ledger(),
+  line: Deque<Id> = Deque(),
+  troubles: Map<Id, Int> = Map(),  // How many attempts at an address have gone wrong.
+}
+
+pub fn Crawl.new(start: Str, take robots: Robots) -> Crawl {
+  var crawl = Crawl { origin: address.origin(start), robots }
+  _ = crawl.discover(:web(start), none)
+  crawl
+}
+
+pub fn Crawl.address_of(self, id: Id) -> Str { @ledger.entries[id].address }
+
+// Returns none when nothing is left that's worth a request.
+pub fn Crawl.next(edit self) -> Id? { @line.pop_front() }
+
+// Takes in the answer for an address. `keep` saves a document and returns its file's name. If that
+// fails, the address isn't recorded as saved.
+pub fn Crawl.record<E>(edit self, id: Id, answer: Answer, keep: fn(Document) -> Text fails E) {
+  match answer {
+    :document(document) => {
+      @ledger.settle(id, :saved(keep(document)))
+      for link in page.read(@address_of(id), document.body).links { _ = @discover(link, id) }
+    }
+    :redirect(location) => @record_redirect(id, location)
+    :gone(why) | :refused(why) => @ledger.settle(id, :failed(why))
+    :trouble(why) => @record_trouble(id, why)
+  }
+}
+
+fn Crawl.record_redirect(edit self, id: Id, location: Str) {
+  link = address.resolve(@address_of(id), location)
+    else return @ledger.settle(id, :failed("redirects to {location}"))
+  target = @discover(link, id)
+  @ledger.settle(id, :redirected(target))
+}
+
+fn Crawl.record_trouble(edit self, id: Id, why: Str) {
+  @troubles.increment(id)
+  if @troubles[id] < max_attempts { return @line.push_back(id) }
+  @ledger.settle(id, :failed("{why}, on the last of {max_attempts} attempts"))
+}
+
+fn Crawl.discover(edit self, link: Link, found_on: Id?) -> Id {
+  text = match link {
+    :web(found) | :malformed(found) => found
+  }
+
+  if @ledger.find(text) is some(known) { return known }
+
+  id = @ledger.add(text, found_on)
+  if @reason_to_skip(link) is some(why) {
+    @ledger.settle(id, :skipped(why))
+  } else {
+    @line.push_back(id)
+  }
+
+  id
+}
+
+fn Crawl.reason_to_skip(self, link: Link) -> Text? {
+  :web(found) = link else return "not a valid address"
+  if address.origin(found) != @origin { return "on another site" }
+  if not @robots.allows(address.path_and_query(found)) { return "disallowed by robots.txt" }
+  none
+}
+
+// The fate of each address in the ledger, if the run ends now. `ending` says why it does.
+pub fn Crawl.fates(self, ending: Str) -> List<Fate> {
+  @ledger.follow_aliases(List.filled_by(@ledger.entries.size, id => @fate(id, ending)))
+}
+
+fn Crawl.fate(self, id: Id, ending: Str) -> Fate {
+  match @ledger.entries[id].state {
+    :waiting => :skipped(ending)
+    :saved(file) => :saved(file)
+    :redirected(target) => :aliased(target, "redirects to")
+    :failed(why) => :failed(why)
+    :skipped(why) => :skipped(why)
+  }
+}

@@ -1,0 +1,73 @@
+// One run, from robots.txt to the reports.
+import io
+import ./address
+import ./archive { Archive }
+import ./crawl { Crawl }
+import ./report
+import ./robots { Robots }
+import ./visitor { Stop, Visitor }
+
+// RFC 9309 asks a crawler to follow this many.
+const max_robots_redirects = 5
+
+pub data UnknownPauses { why: Text }
+
+// Until this succeeds, the pauses that the site wants aren't known, so nothing else is requested.
+pub fn read_robots(edit visitor: Visitor, origin: Str) -> Robots {
+  var target = "{origin}/robots.txt", redirects = 0, troubles = 0
+  loop {
+    match visitor.get(target) catch stop { fail UnknownPauses { why: stop.text } } {
+      :document(document) => return robots.parse(document.body)
+      :gone(_) | :refused(_) => return robots.absent()
+      :trouble(why) => {
+        troubles += 1
+        if troubles == crawl.max_attempts { fail UnknownPauses { why } }
+      }
+      :redirect(location) => {
+        some(:web(next)) = address.resolve(target, location) else return robots.absent()
+        if address.origin(next) != origin {
+          // A closing site often sends every unknown address to its new home page.
+          if not next.ends_with("/robots.txt") { return robots.absent() }
+          fail UnknownPauses { why: "it has moved to {next}, so start from that site" }
+        }
+
+        if redirects == max_robots_redirects { return robots.absent() }
+        redirects += 1
+        target = next
+      }
+    }
+  }
+}
+
+pub type Ending = finished | stopped(Stop) | cannot_save(io.Error)
+
+fn Ending.text(self) -> Text {
+  match self {
+    :finished => "nothing more was worth a request"
+    :stopped(stop) => stop.text
+    :cannot_save(_) => "a page couldn't be written to the disk"
+  }
+}
+
+pub fn save_pages(edit crawl: Crawl, edit visitor: Visitor, archive: Archive) -> Ending {
+  while crawl.next() is some(id) {
+    target = copy crawl.address_of(id)
+    answer = visitor.get(target) catch stop { return :stopped(stop) }
+    crawl.record(id, answer, document => archive.save_page(id, target, document)) catch e {
+      return :cannot_save(e)
+    }
+  }
+
+  :finished
+}
+
+pub data Outcome { summary: Text, is_anything_saved: Bool }
+
+pub fn write_reports(crawl: Crawl, requests: Int, ending: Ending, archive: Archive) -> Outcome {
+  fates = crawl.fates(ending.text())
+  summary = report.summary(fates, requests, ending.text())
+  archive.save_report("addresses.csv", report.address_table(crawl.ledger, fates))
+  archive.save_report("aliases.csv", report.alias_table(crawl.ledger, fates))
+  archive.save_report("report.txt", summary)
+  Outcome { summary, is_anything_saved: fates.any(fate => fate is :saved(_)) }
+}
