@@ -1,0 +1,121 @@
+// Takes an address apart, and groups it with others like it.
+//
+// For /t/57?sid=9f3a&sort=new, the *route* is /t/#, which stands for one script on the site. The
+// *parts* are what may vary within a route: the 57, sid and sort. The *pattern* is the route with
+// the names of the parts, /t/#?sid=*&sort=*.
+import ./outline
+
+// After this many different names in a folder, the rest are taken to be titles, as in /wiki/*.
+const max_names_in_folder = 16
+
+// With a word as its value, such a parameter picks a script, as in index.php?action=calendar.
+const verbs: [Str] = ["act", "action", "cmd", "do", "func", "mode", "module", "op", "page", "view"]
+
+const script_endings: [Str] = [".php", ".asp", ".aspx", ".cgi", ".pl", ".jsp", ".cfm"]
+
+// A stretch of an address. A piece that has a `part` is left out, or replaced by `blank`, if that
+// part is ignored.
+data Piece { separator: u8, text: Text, part: Text? = none, blank: Text? = none }
+
+pub type Layout {
+  pub readonly route: Text,
+  pub readonly pattern: Text,
+  path: List<Piece>,
+  query: List<Piece>,
+}
+
+// The names that have been seen in each folder. It only grows, so an address that has been laid out
+// once always gets the same layout.
+pub type Folders { names: Map<Text, Set<Text>> = Map() }
+
+pub fn Folders.new() -> Folders { Folders {} }
+
+pub fn Folders.lay_out(edit self, path_and_query: Str) -> Layout {
+  (path_text, query_text) = path_and_query.cut('?')
+  var route = "", path = List<Piece>()
+  for index, segment in path_text.trim_prefix("/").split('/').list() {
+    (name, parameters) = segment.cut(';')
+    label = @label(route, name)
+    route.add("/{label}")
+    part: Text? = if label == name { none } else { "path segment {index + 1}" }
+    path.push(Piece { separator: '/', text: name, part, blank: label })
+    if parameters is some(text) {
+      for pair in text.split(';') {
+        path.push(Piece { separator: ';', text: pair, part: ";{parameter_name(pair)}" })
+      }
+    }
+  }
+
+  query = if query_text is some(text) { query_pieces(text) } else { List<Piece>() }
+  fixed = query.filter(piece => piece.part is none).map(piece => piece.text)
+  varying = query.filter_map(piece => piece.part).map(name => "{name}=*")
+  pattern = with_query(route, fixed + sorted_once(varying))
+  Layout { route: with_query(route, fixed), pattern, path, query }
+}
+
+fn Folders.label(edit self, folder: Str, name: Str) -> Text {
+  label = outline.of(name).text
+  if script_endings.any(ending => name.ends_with(ending)) { return label }
+
+  edit known = @names.get_or_insert(folder, Set())
+  if known.size < max_names_in_folder or label == "#" { known.add(label) }
+  if known.has(label) { label } else { "*" }
+}
+
+// Some forums separate parameters with `;`.
+fn query_pieces(query: Str) -> List<Piece> {
+  var pieces = List<Piece>()
+  for group in query.split('&') {
+    for index, pair in group.split(';').list() {
+      part: Text? = if is_verb(pair) { none } else { parameter_name(pair) }
+      pieces.push(Piece { separator: if index == 0 { '&' } else { ';' }, text: pair, part })
+    }
+  }
+
+  pieces
+}
+
+// A name is outlined, or else `?1699` and `?1700` would be two patterns.
+fn parameter_name(pair: Str) -> Text { outline.of(pair.cut('=').0).text }
+
+fn is_verb(pair: Str) -> Bool {
+  (name, some(value)) = pair.cut('=') else return false
+  verbs.has(name) and value.bytes.all(c => c.is_letter() or c == '_')
+}
+
+fn with_query(path: Str, pairs: [Text]) -> Text {
+  if pairs.is_empty() { path } else { "{path}?{pairs.join("&")}" }
+}
+
+fn sorted_once(names: [Text]) -> List<Text> { Set.of(names).keys().sorted() }
+
+pub fn Layout.parts(self) -> List<Text> {
+  sorted_once(@path.filter_map(piece => piece.part) + @query.filter_map(piece => piece.part))
+}
+
+// What the address has for a part, or "" if it lacks that part.
+pub fn Layout.value(self, part: Str) -> Text {
+  (@path + @query).filter(piece => piece.part == part).map(piece => piece.text).join("&")
+}
+
+pub fn Layout.parts_differing_from(self, other: Layout) -> List<Text> {
+  sorted_once(@parts() + other.parts()).filter(part => @value(part) != other.value(part))
+}
+
+// The address without the ignored parts. Nothing else is changed, not even the parameters' order,
+// so two addresses only share a key because of what has been learned.
+pub fn Layout.key(self, is_ignored: fn(Str) -> Bool) -> Text {
+  var key = "", has_query = false
+  for piece in @path {
+    text = if piece.part is some(part) and is_ignored(part) { piece.blank } else { piece.text }
+    if text is some(kept) { key.add("{Char(piece.separator)}{kept}") }
+  }
+
+  for piece in @query {
+    if piece.part is some(part) and is_ignored(part) { continue }
+    key.add("{if has_query { Char(piece.separator) } else { '?' }}{piece.text}")
+    has_query = true
+  }
+
+  key
+}

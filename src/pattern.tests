@@ -1,0 +1,46 @@
+fn layout(path: Str) -> Layout {
+  var folders = Folders()
+  folders.lay_out(path)
+}
+
+test "an address has a route, a pattern and parts" {
+  topic = layout("/t/57;jsessionid=A1?sort=new&sid=9f3a")
+  expect topic.route == "/t/#" and topic.pattern == "/t/#?sid=*&sort=*"
+  expect topic.parts() == [";jsessionid", "path segment 2", "sid", "sort"]
+  expect topic.value("sid") == "sid=9f3a" and topic.value("page") == ""
+  expect topic.parts_differing_from(layout("/t/57?sid=77&sort=new")) == [";jsessionid", "sid"]
+}
+
+test "a verb belongs to the route" {
+  month = layout("/index.php?action=calendar;year=2031;month=3")
+  expect month.route == "/index.php?action=calendar"
+  expect month.pattern == "/index.php?action=calendar&month=*&year=*"
+  expect layout("/list?page=2").route == "/list"
+}
+
+test "dates and codes in a path don't make new patterns" {
+  expect layout(each("/cal/2031/03", "/cal/1999/march")).pattern == "/cal/#/#"
+  expect layout(each("/s/9f3a/topic-1.html", "/s/ab12cd/topic-22.html")).pattern
+    == "/s/#/topic-#.html"
+  expect layout("/style?1699").pattern == layout("/style?1700").pattern
+}
+
+test "a folder with many names holds titles, and earlier addresses keep their layout" {
+  var folders = Folders()
+  patterns = List.filled_by(20, i => folders.lay_out("/wiki/{"x".repeat(i + 1)}").pattern)
+  expect patterns[0] == "/wiki/x" and patterns[16..].all(pattern => pattern == "/wiki/*")
+  expect folders.lay_out("/wiki/x").pattern == "/wiki/x"
+  expect folders.lay_out("/wiki/edit.php").pattern == "/wiki/edit.php"
+}
+
+test "a key leaves out the ignored parts" {
+  expect layout(each("/t?sid=1&id=5", "/t?id=5;sid=2", "/t?id=5")).key(part => part == "sid")
+    == "/t?id=5"
+  expect layout("/s/9f3a/t;j=1").key(_ => true) == "/s/#/t"
+}
+
+test "with nothing ignored, the key is the address" (picks: List<u8>) {
+  tokens: [Str] = ["/", "?", "&", ";", "=", "a", "7", "do"]
+  path = "/" + picks.map(pick => tokens[pick % 8]).join("")
+  expect layout(path).key(_ => false) == path
+}
