@@ -32,7 +32,8 @@ pub fn Crawl.record<E>(edit self, id: Id, answer: Answer, keep: fn(Document) -> 
   match answer {
     :document(document) => {
       @ledger.settle(id, :saved(keep(document)))
-      for link in page.read(@address_of(id), document.body).links { _ = @discover(link, id) }
+      contents = page.read(@address_of(id), document.media_type, document.body) else return
+      for link in contents.links { _ = @discover(link, id) }
     }
     :redirect(location) => @record_redirect(id, location)
     :gone(why) | :refused(why) => @ledger.settle(id, :failed(why))

@@ -1,4 +1,4 @@
-// Reads the text and the links of an HTML page.
+// Reads the text and the links of a page.
 import html
 import html/appearance
 import ./address { Link }
@@ -17,11 +17,34 @@ table link_attribute(tag: Str) -> Str? {
   else                                     => none
 }
 
-pub fn read(page_address: Str, body: [u8]) -> Page {
-  // Old forums use many encodings. Latin-1 keeps different bytes different, which is all that a
-  // comparison needs.
-  source: Text = body.utf8() else Text.from_latin1(body)
+// Returns none for a file that isn't text, such as a picture.
+pub fn read(page_address: Str, media_type: Str, body: [u8]) -> Page? {
+  is_html = media_type.contains("html") or (media_type == "" and body.trim().starts_with("<"))
+  if is_html { return read_html(page_address, decode(body)) }
+  if not (media_type.starts_with("text/") or media_type.ends_with("xml")) { return none }
 
+  source = decode(body)
+  Page {
+    blocks: source.lines().filter(line => not line.is_blank()).map(line => copy line.trim()),
+    links: if media_type == "text/css" { style_links(page_address, source) } else { [] },
+  }
+}
+
+// Old forums use many encodings. Latin-1 keeps different bytes different, which is all that a
+// comparison needs.
+fn decode(body: [u8]) -> Text { body.utf8() else Text.from_latin1(body) }
+
+const quotes_and_spaces = ascii_set("'\" ")
+
+fn style_links(sheet_address: Str, source: Str) -> List<Link> {
+  source.split_text("url(")
+    .list()[1..]
+    .filter_map(
+      rest => address.resolve(sheet_address, rest.cut(')').0.trim_chars(quotes_and_spaces))
+    )
+}
+
+fn read_html(page_address: Str, source: Str) -> Page {
   var blocks = List<Text>(), references = List<Text>(), base: Text? = none
   var text = "", is_code = false
   for token in html.tokenizer(source) {
@@ -44,7 +67,7 @@ pub fn read(page_address: Str, body: [u8]) -> Page {
 
   end_block(edit blocks, edit text)
   base_address: Text = base else page_address
-  Page { blocks, links: references.filter_map(each_one => address.resolve(base_address, each_one)) }
+  Page { blocks, links: references.filter_map(link => address.resolve(base_address, link)) }
 }
 
 fn end_block(edit blocks: List<Text>, edit text: Text) {
@@ -71,5 +94,5 @@ fn reference_in(tag: html.Tag) -> Str? {
   // <meta http-equiv="refresh" content="0; url=next.html">
   if not (try tag.get("http-equiv")).equals_no_case_ascii("refresh") { return none }
   target = try (try tag.get("content")).cut('=').1
-  target.trim().trim_chars("'")
+  target.trim_chars(quotes_and_spaces)
 }

@@ -5,12 +5,13 @@ test "text is cut into blocks, without markup or scripts" {
     <title>Bees</title><style>p { color: red }</style><script>if (a < b) go()</script>
     <ul><li><a href="/">Home</a><li>Help</ul><p>Honey  is <b>sweet</b>&nbsp;&amp; sticky<br>Ann
     `
-  expect read(here, source).blocks == ["Bees", "Home", "Help", "Honey is sweet & sticky", "Ann"]
+  expect read_html(here, source).blocks
+    == ["Bees", "Home", "Help", "Honey is sweet & sticky", "Ann"]
 }
 
 test "a picture counts as text, without its session code" {
   source = `<img src="file.php?id=5&amp;sid=0123456789abcdef">`
-  expect read(here, source).blocks == ["<img file.php?id=5>"]
+  expect read_html(here, source).blocks == ["<img file.php?id=5>"]
 }
 
 test "links are resolved against the first base" {
@@ -19,7 +20,7 @@ test "links are resolved against the first base" {
     <a href="mailto:ann@forum.example">Ann</a><a name="top"></a><form action="post"></form>
     <meta http-equiv="Refresh" content="0; URL='next'">
     `
-  expect read(here, source).links == [
+  expect read_html(here, source).links == [
     :web("http://forum.example/b/t?x=1&y=2"),
     :web("http://forum.example/b/i.png"),
     :web("http://forum.example/b/next"),
@@ -27,9 +28,18 @@ test "links are resolved against the first base" {
 }
 
 test "pages that aren't UTF-8 are still told apart" {
-  expect read(here, [0xe9]).blocks != read(here, [0xe8]).blocks
+  expect read(here, "text/html", [0xe9]) != read(here, "text/html", [0xe8])
+}
+
+test "other text is read by lines, and a style sheet has links" {
+  expect read(here, "text/calendar", "BEGIN\r\n\r\nEND") == Page { blocks: ["BEGIN", "END"] }
+  expect read(here, "text/css", `a { background: url( 'b.png' ), url(data:,x) }`)?.links
+    == [:web("http://forum.example/a/b.png")]
+  expect read(here, "", " <p>Hi")?.blocks == ["Hi"]
+  expect read(here, "image/png", "<a href='x'>") is none
 }
 
 test "any bytes can be read" (body: List<u8>) {
-  expect read(here, body).blocks.all(block => not block.is_blank())
+  expect read(here, each("text/html", "text/css"), body) is some(page)
+    and page.blocks.all(block => not block.is_blank())
 }
