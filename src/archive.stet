@@ -8,6 +8,9 @@ import ./visitor { Document }
 // How much of an address goes into its file's name.
 const max_name_hint = 80
 
+// A page that's judged to be a copy is still kept, in case the judgment was wrong.
+pub type Shelf = pages | copies
+
 pub type Archive { folder: Path }
 
 // Fails unless the folder is new or empty, so that an earlier run's pages are never replaced.
@@ -21,16 +24,22 @@ pub fn create(folder: Path) -> Archive {
 
   // Of two runs that both found the folder empty, only one can make this file.
   io.save_new("{folder}/index.csv", csv_line(["address", "file"]))
-  io.make_folders("{folder}/pages")
+  for shelf in Shelf.all { io.make_folders("{folder}/{shelf.name}") }
   Archive { folder }
 }
 
 // Returns the file's path inside the archive. index.csv is kept up as pages are saved, so that they
 // can be identified even if the program is killed before it writes its reports.
-pub fn Archive.save_page(self, id: Id, page_address: Str, document: Document) -> Text {
+pub fn Archive.save_page(
+  self,
+  shelf: Shelf,
+  id: Id,
+  page_address: Str,
+  document: Document,
+) -> Text {
   name = file_name(id, page_address, document.media_type)
-  io.save("{@folder}/pages/{name}", document.body)
-  file = "pages/{name}"
+  io.save("{@folder}/{shelf.name}/{name}", document.body)
+  file = "{shelf.name}/{name}"
   io.append_lines("{@folder}/index.csv", csv_line([page_address, file]))
   file
 }

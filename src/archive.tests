@@ -4,7 +4,7 @@ with Fs, Disk, FileInfo, FileControl = FakeDisk.new()
 
 test "a page is saved as it came, and listed in the index" {
   document = Document { media_type: "text/html", body: [0xe9, '\r'] }
-  file = create("out").save_page(7, "http://forum.example/view.php?t=1,2", document)
+  file = create("out").save_page(:pages, 7, "http://forum.example/view.php?t=1,2", document)
   expect file == "pages/000007-view-php-t-1-2.html"
   expect io.read("out/pages/000007-view-php-t-1-2.html") == document.body
   expect io.read_text("out/index.csv")

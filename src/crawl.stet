@@ -1,6 +1,8 @@
 // Decides what to request next, and learns from each answer. It uses no ports.
 import ./address { Link }
+import ./archive { Shelf }
 import ./ledger { Fate, Id, Ledger }
+import ./library { Library, Reading }
 import ./page
 import ./robots { Robots }
 import ./visitor { Answer, Document, Stop }
@@ -11,6 +13,7 @@ pub type Crawl {
   origin: Text,
   robots: Robots,
   pub readonly ledger: Ledger = Ledger(),
+  library: Library = Library(),
   line: Deque<Id> = Deque(),
   troubles: Map<Id, Int> = Map(),  // How many attempts at an address have gone wrong.
 }
@@ -27,18 +30,43 @@ pub fn Crawl.address_of(self, id: Id) -> Str { @ledger.entries[id].address }
 pub fn Crawl.next(edit self) -> Id? { @line.pop_front() }
 
 // Takes in the answer for an address. `keep` saves a document and returns its file's name. If that
-// fails, the address isn't recorded as saved.
-pub fn Crawl.record<E>(edit self, id: Id, answer: Answer, keep: fn(Document) -> Text fails E) {
+// fails, the address isn't recorded as saved, and the crawl has to end.
+pub fn Crawl.record<E>(
+  edit self,
+  id: Id,
+  answer: Answer,
+  keep: fn(Shelf, Document) -> Text fails E,
+) {
   match answer {
-    :document(document) => {
-      @ledger.settle(id, :saved(keep(document)))
-      contents = page.read(@address_of(id), document.media_type, document.body) else return
-      for link in contents.links { _ = @discover(link, id) }
-    }
+    :document(document) => @record_document(id, document, keep)
     :redirect(location) => @record_redirect(id, location)
     :gone(why) | :refused(why) => @ledger.settle(id, :failed(why))
     :trouble(why) => @record_trouble(id, why)
   }
+}
+
+fn Crawl.record_document<E>(
+  edit self,
+  id: Id,
+  document: Document,
+  keep: fn(Shelf, Document) -> Text fails E,
+) {
+  (reading, links) = @read(id, document)
+  novelty = @library.add(id, reading)
+  if novelty is :copy_of(original) {
+    _ = keep(:copies, document)
+    @ledger.settle(id, :copy_of(original))
+  } else {
+    @ledger.settle(id, :saved(keep(:pages, document)))
+  }
+
+  for link in links { _ = @discover(link, id) }
+}
+
+fn Crawl.read(self, id: Id, document: Document) -> (Reading, List<Link>) {
+  contents = page.read(@address_of(id), document.media_type, document.body)
+    else return (library.read_file(document.body), [])
+  (library.read_text(contents.blocks), contents.links)
 }
 
 fn Crawl.record_redirect(edit self, id: Id, location: Str) {
@@ -87,6 +115,7 @@ fn Crawl.fate(self, id: Id, ending: Str) -> Fate {
   match @ledger.entries[id].state {
     :waiting => :skipped(ending)
     :saved(file) => :saved(file)
+    :copy_of(original) => :aliased(original, "has the same text as")
     :redirected(target) => :aliased(target, "redirects to")
     :failed(why) => :failed(why)
     :skipped(why) => :skipped(why)

@@ -6,6 +6,7 @@ pub type Id = Size
 pub type State =
   | waiting
   | saved(file: Text)
+  | copy_of(original: Id)
   | redirected(to: Id)
   | failed(why: Text)
   | skipped(why: Text)

@@ -86,6 +86,18 @@ test "every address is recorded as saved, aliased, failed or skipped" {
   })
 }
 
+test "a copy is an alias, and is kept apart" {
+  with_tool(() => {
+    Peers.serve("/", [html("<a href=a>One</a><a href=b>Two</a>")])
+    Peers.serve("/a", [html("<p>Apples<p>Pears")])
+    Peers.serve("/b", [html("<li>Pears<li>Apples")])
+    expect salvage("--budget 50").exit_code == 0
+    expect rows_of("aliases.csv").map(row => row.join("|"))
+      == ["/b|has the same text as|/a|pages/000001-a.html"]
+    expect rows_of("index.csv")[2] == ["/b", "copies/000002-b.html"]
+  })
+}
+
 test "what the budget doesn't reach is skipped" {
   with_tool(() => {
     serve_small_site()

@@ -53,7 +53,7 @@ pub fn save_pages(edit crawl: Crawl, edit visitor: Visitor, archive: Archive) ->
   while crawl.next() is some(id) {
     target = copy crawl.address_of(id)
     answer = visitor.get(target) catch stop { return :stopped(stop) }
-    crawl.record(id, answer, document => archive.save_page(id, target, document)) catch e {
+    crawl.record(id, answer, (shelf, page) => archive.save_page(shelf, id, target, page)) catch e {
       return :cannot_save(e)
     }
   }

@@ -1,0 +1,111 @@
+// Remembers the text of each fetched page, to tell which pages are the same and which add anything.
+import xxh
+import ./ledger { Id }
+import ./outline
+
+// A block is part of a menu once it's on this many of the pages that had new words, and also on one
+// in `menu_share` of them. Copies don't count, or a page's own text would soon pass for a menu.
+const min_menu_pages = 4
+const menu_share = 10
+
+// Only hashes are kept, so that a large site fits in memory.
+data Block { text: u64, outline: u64, size: Size, has_date: Bool }
+
+// A page's blocks are sorted, so that a list in another order reads the same.
+pub type Reading { blocks: List<Block> }
+
+pub fn read_text(blocks: [Text]) -> Reading {
+  Reading { blocks: blocks.map(block_of).sorted_by(block => block.text) }
+}
+
+fn block_of(text: Text) -> Block {
+  shape = outline.of(text)
+  Block {
+    text: xxh.xxh64(text),
+    outline: xxh.xxh64(shape.text),
+    size: text.size,
+    has_date: shape.has_date,
+  }
+}
+
+// A picture or a download is one block, which counts as a little new material whatever its size.
+pub fn read_file(body: [u8]) -> Reading {
+  hash = xxh.xxh64(body)
+  Reading { blocks: [Block { text: hash, outline: hash, size: 1, has_date: false }] }
+}
+
+// What a page adds to those before it.
+pub type Novelty =
+  | words(bytes: Size)  // Text whose outline hasn't been seen.
+  | numbers             // Familiar text with new numbers, which aren't dates.
+  | dates               // Familiar text with new dates.
+  | repeats             // Only text that's on other pages.
+  | copy_of(Id)
+  | empty  // Nothing but menus.
+
+// Two pages that are both empty say nothing about whether their addresses mean the same.
+pub type Likeness = same | different | both_empty
+
+// Where a block has been seen, leaving out copies.
+data Sightings { pages: List<Id> = [], fresh_pages: Size = 0 }
+
+pub type Library {
+  readings: Map<Id, Reading> = Map(),
+  sightings: Map<u64, Sightings> = Map(),
+  outlines: Set<u64> = Set(),
+  fresh_pages: Size = 0,  // How many pages had new words.
+}
+
+pub fn Library.new() -> Library { Library {} }
+
+pub fn Library.add(edit self, id: Id, take reading: Reading) -> Novelty {
+  novelty = @novelty_of(reading)
+  if novelty is not :copy_of(_) { @index(id, reading, is_fresh: novelty is :words(_)) }
+  @readings[id] = reading
+  novelty
+}
+
+fn Library.index(edit self, id: Id, reading: Reading, is_fresh: Bool) {
+  if is_fresh { @fresh_pages += 1 }
+  for block in reading.blocks {
+    @outlines.add(block.outline)
+    edit seen = @sightings.get_or_insert(block.text, Sightings {})
+    if seen.pages.last() == id { continue }
+    seen.pages.push(id)
+    if is_fresh { seen.fresh_pages += 1 }
+  }
+}
+
+fn Library.novelty_of(self, reading: Reading) -> Novelty {
+  content = @content(reading)
+  if content.is_empty() { return :empty }
+
+  unseen = content.filter(block => not @sightings.has(block.text))
+  new_bytes = unseen.filter(block => not @outlines.has(block.outline)).sum(block => block.size)
+  if new_bytes > 0 { return :words(new_bytes) }
+  if unseen.any(block => block.has_date) { return :dates }
+  if not unseen.is_empty() { return :numbers }
+  :copy_of(@find_original(content) else return :repeats)
+}
+
+// An original has every block of its copy, so only the pages with the rarest one need a look.
+fn Library.find_original(self, content: [Block]) -> Id? {
+  rarest = try content.min_by(block => @sightings[block.text].pages.size)
+  @sightings[rarest.text].pages.first_where(id => @content(@readings[id]) == content)
+}
+
+// Pages are compared afresh each time, because more is known about the menus as the run goes on.
+pub fn Library.compare(self, a: Id, b: Id) -> Likeness {
+  content = @content(@readings[a])
+  if content != @content(@readings[b]) { return :different }
+  if content.is_empty() { :both_empty } else { :same }
+}
+
+fn Library.content(self, reading: Reading) -> List<Block> {
+  reading.blocks.filter(block => not @is_menu(block))
+}
+
+fn Library.is_menu(self, block: Block) -> Bool {
+  seen = @sightings.get(block.text) else return false
+  seen.fresh_pages >= min_menu_pages and seen.fresh_pages * menu_share >= @fresh_pages
+}
