@@ -1,0 +1,41 @@
+// Serves two endless patterns, and returns how many requests the second one got.
+fn share_of_second(first: Yield, second: Yield, requests: Int) -> Int {
+  var schedule = Schedule(30), count = 0
+  schedule.add("first", 0)
+  schedule.add("second", 1)
+  for _ in 0..requests {
+    id = schedule.next() else break
+    pattern = if id == 0 { "first" } else { "second" }
+    schedule.record(pattern, if id == 0 { first } else { second })
+    schedule.add(pattern, id)
+    count += id
+  }
+
+  count
+}
+
+test "requests go to the patterns that keep yielding" {
+  expect share_of_second(:much_new, :much_new, 100) == 50
+  expect share_of_second(:much_new, :little_new, 100) == 20
+  expect share_of_second(:much_new, :empty, 100) == 4
+  expect share_of_second(:much_new, :empty, 100_000) == 30
+}
+
+test "a pattern is abandoned just when its latest results were all dry" (yields: List<Yield>) {
+  var schedule = Schedule(3)
+  schedule.add("p", 7)
+  for yield in yields { schedule.record("p", yield) }
+  is_spent = yields.size >= 3 and yields.last_items(3).all(yield => yield.is_dry)
+  expect schedule.is_abandoned("p") == is_spent
+  expect (schedule.next() is none) == is_spent
+}
+
+test "an abandoned pattern keeps its line, and can be revived" {
+  var schedule = Schedule(1)
+  for id in 0..2 { schedule.add("p", id) }
+  expect schedule.next() == 0
+  schedule.record("p", :empty)
+  expect schedule.next() is none
+  schedule.revive("p")
+  expect schedule.next() == 1
+}
