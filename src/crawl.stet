@@ -2,24 +2,36 @@
 import ./address { Link }
 import ./archive { Shelf }
 import ./ledger { Fate, Id, Ledger }
-import ./library { Library, Reading }
+import ./library { Library, Novelty, Reading }
 import ./page
+import ./pattern { Folders, Layout }
 import ./robots { Robots }
-import ./visitor { Answer, Document, Stop }
+import ./schedule { Patience, Schedule, Yield }
+import ./visitor { Answer, Document }
 
 pub const max_attempts = 3
+
+// How many of the pages that led to an address are looked at, to tell whether it's in a trap.
+const trail_length = 3
+
+// A trap can make up endless patterns, as in /a/b/a/b/…, and each would be tried afresh. So those
+// that only turn up behind pages with no new words are treated as one.
+pub const stray_pattern = "(addresses found only behind pages with nothing new)"
 
 pub type Crawl {
   origin: Text,
   robots: Robots,
   pub readonly ledger: Ledger = Ledger(),
   library: Library = Library(),
-  line: Deque<Id> = Deque(),
-  troubles: Map<Id, Int> = Map(),  // How many attempts at an address have gone wrong.
+  folders: Folders = Folders(),
+  pub readonly schedule: Schedule,
+  pub readonly patterns: Map<Id, Text> = Map(),  // For each address that may be requested.
+  fresh: Set<Id> = Set(),                        // The pages that had new words.
+  troubles: Map<Id, Int> = Map(),                // How many attempts at an address have gone wrong.
 }
 
-pub fn Crawl.new(start: Str, take robots: Robots) -> Crawl {
-  var crawl = Crawl { origin: address.origin(start), robots }
+pub fn Crawl.new(start: Str, take robots: Robots, patience: Patience) -> Crawl {
+  var crawl = Crawl { origin: address.origin(start), robots, schedule: Schedule(patience) }
   _ = crawl.discover(:web(start), none)
   crawl
 }
@@ -27,7 +39,7 @@ pub fn Crawl.new(start: Str, take robots: Robots) -> Crawl {
 pub fn Crawl.address_of(self, id: Id) -> Str { @ledger.entries[id].address }
 
 // Returns none when nothing is left that's worth a request.
-pub fn Crawl.next(edit self) -> Id? { @line.pop_front() }
+pub fn Crawl.next(edit self) -> Id? { @schedule.next() }
 
 // Takes in the answer for an address. `keep` saves a document and returns its file's name. If that
 // fails, the address isn't recorded as saved, and the crawl has to end.
@@ -40,7 +52,7 @@ pub fn Crawl.record<E>(
   match answer {
     :document(document) => @record_document(id, document, keep)
     :redirect(location) => @record_redirect(id, location)
-    :gone(why) | :refused(why) => @ledger.settle(id, :failed(why))
+    :gone(why) | :refused(why) => @record_failure(id, why)
     :trouble(why) => @record_trouble(id, why)
   }
 }
@@ -60,7 +72,35 @@ fn Crawl.record_document<E>(
     @ledger.settle(id, :saved(keep(:pages, document)))
   }
 
+  @schedule.record(@patterns[id], @yield_of(id, novelty))
+  if novelty is :words(_) {
+    @fresh.add(id)
+
+    // A page that has nothing new itself is still worth fetching if it leads to something.
+    for finder in @ledger.trail(id, 1) { @schedule.revive(@patterns[finder]) }
+  }
+
   for link in links { _ = @discover(link, id) }
+}
+
+fn Crawl.yield_of(self, id: Id, novelty: Novelty) -> Yield {
+  match novelty {
+    :words(bytes) if bytes >= 1000 => :much_new
+    :words(bytes) if bytes >= 200 => :some_new
+    :words(_) => :little_new
+    :numbers if @feeds_itself(id) => :stamped_out
+    :numbers => :new_numbers
+    :dates => :stamped_out
+    :repeats => :repeats
+    :copy_of(_) => :copy_of_other
+    :empty => :empty
+  }
+}
+
+// Pages that differ only in their numbers may be data, such as scores. But if each leads to the
+// next, they may also go on for ever.
+fn Crawl.feeds_itself(self, id: Id) -> Bool {
+  @ledger.trail(id, trail_length).any(page => @patterns[page] == @patterns[id])
 }
 
 fn Crawl.read(self, id: Id, document: Document) -> (Reading, List<Link>) {
@@ -71,15 +111,21 @@ fn Crawl.read(self, id: Id, document: Document) -> (Reading, List<Link>) {
 
 fn Crawl.record_redirect(edit self, id: Id, location: Str) {
   link = address.resolve(@address_of(id), location)
-    else return @ledger.settle(id, :failed("redirects to {location}"))
+    else return @record_failure(id, "redirects to {location}")
   target = @discover(link, id)
   @ledger.settle(id, :redirected(target))
+  @schedule.record(@patterns[id], :redirect)
 }
 
 fn Crawl.record_trouble(edit self, id: Id, why: Str) {
   @troubles.increment(id)
-  if @troubles[id] < max_attempts { return @line.push_back(id) }
-  @ledger.settle(id, :failed("{why}, on the last of {max_attempts} attempts"))
+  if @troubles[id] < max_attempts { return @schedule.add(@patterns[id], id) }
+  @record_failure(id, "{why}, on the last of {max_attempts} attempts")
+}
+
+fn Crawl.record_failure(edit self, id: Id, why: Str) {
+  @ledger.settle(id, :failed(why))
+  @schedule.record(@patterns[id], :failure)
 }
 
 fn Crawl.discover(edit self, link: Link, found_on: Id?) -> Id {
@@ -90,13 +136,24 @@ fn Crawl.discover(edit self, link: Link, found_on: Id?) -> Id {
   if @ledger.find(text) is some(known) { return known }
 
   id = @ledger.add(text, found_on)
-  if @reason_to_skip(link) is some(why) {
-    @ledger.settle(id, :skipped(why))
-  } else {
-    @line.push_back(id)
-  }
+  if @reason_to_skip(link) is some(why) { @ledger.settle(id, :skipped(why)) } else { @line_up(id) }
 
   id
+}
+
+fn Crawl.line_up(edit self, id: Id) {
+  layout = @layout_of(id)
+  trail = @ledger.trail(id, trail_length)
+  is_stray = not @schedule.lines.has(layout.pattern)
+    and trail.size == trail_length
+    and not trail.any(page => @fresh.has(page))
+  pattern: Str = if is_stray { stray_pattern } else { layout.pattern }
+  @patterns[id] = pattern
+  @schedule.add(pattern, id)
+}
+
+fn Crawl.layout_of(edit self, id: Id) -> Layout {
+  @folders.lay_out(address.path_and_query(@ledger.entries[id].address))
 }
 
 fn Crawl.reason_to_skip(self, link: Link) -> Text? {
@@ -113,6 +170,9 @@ pub fn Crawl.fates(self, ending: Str) -> List<Fate> {
 
 fn Crawl.fate(self, id: Id, ending: Str) -> Fate {
   match @ledger.entries[id].state {
+    :waiting if @schedule.is_abandoned(@patterns[id]) => {
+      :skipped("in the abandoned pattern {@patterns[id]}")
+    }
     :waiting => :skipped(ending)
     :saved(file) => :saved(file)
     :copy_of(original) => :aliased(original, "has the same text as")

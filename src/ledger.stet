@@ -30,6 +30,17 @@ pub fn Ledger.add(edit self, address: Str, found_on: Id?) -> Id {
 
 pub fn Ledger.settle(edit self, id: Id, take state: State) { @entries[id].state = state }
 
+// The pages that led to an address, nearest first, up to `count` of them.
+pub fn Ledger.trail(self, id: Id, count: Size) -> List<Id> {
+  var trail = List<Id>(), at = id
+  while trail.size < count and @entries[at].found_on is some(page) {
+    trail.push(page)
+    at = page
+  }
+
+  trail
+}
+
 // How an address is recorded when the run ends.
 pub type Fate =
   | saved(file: Text)

@@ -10,17 +10,19 @@ import ./address
 import ./archive
 import ./crawl { Crawl }
 import ./rescue
+import ./schedule { Patience }
 import ./visitor { Limits, Visitor }
 
 // Saves a website into a new folder, and learns which of its addresses aren't worth a request.
 data Options {
-  url: cli.Setting,       // the page to start from
-  folder: cli.File,       // a new or empty folder
-  budget: Budget,         // the most requests to make, counting robots.txt and retries
-  pause: Pause = 1s,      // the least time between requests; the site may ask for more
-  timeout: Period = 60s,  // how long one request may take
-  time_limit: Period?,    // start no request after this long, such as 5h
-  ignore_disallow: Bool,  // also request what robots.txt disallows
+  url: cli.Setting,         // the page to start from
+  folder: cli.File,         // a new or empty folder
+  budget: Budget,           // the most requests to make, counting robots.txt and retries
+  patience: Patience = 30,  // abandon a pattern after this many pages in a row with nothing new
+  pause: Pause = 1s,        // the least time between requests; the site may ask for more
+  timeout: Period = 60s,    // how long one request may take
+  time_limit: Period?,      // start no request after this long, such as 5h
+  ignore_disallow: Bool,    // also request what robots.txt disallows
 }
 
 Options is cli.Cli { url as "URL", folder as "FOLDER" }
@@ -59,7 +61,8 @@ fn run(options: Options) {
   // The folder has stayed empty so far, so a run that couldn't begin can simply be repeated.
   folder = archive.create(options.folder.path()) catch e { fail failure(:cannot_write, "{e}") }
   client.obey_crawl_delay(robots.delay else 0s)
-  var crawl = Crawl(start, if options.ignore_disallow { robots.without_disallow() } else { robots })
+  obeyed = if options.ignore_disallow { robots.without_disallow() } else { robots }
+  var crawl = Crawl(start, obeyed, options.patience)
   ending = rescue.save_pages(edit crawl, edit client, folder)
   outcome = rescue.write_reports(crawl, client.spent, ending, folder) catch e {
     fail failure(:cannot_write, "can't write the reports: {e}")

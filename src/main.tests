@@ -98,6 +98,32 @@ test "a copy is an alias, and is kept apart" {
   })
 }
 
+test "the report accounts for an abandoned pattern" {
+  with_tool(() => {
+    Peers.serve("/", [html("<a href=/cal/2027>Calendar</a>")])
+    for year in 2027..2099 {
+      Peers.serve("/cal/{year}", [html("<h1>Events in {year}</h1><a href={year + 1}>Next</a>")])
+    }
+
+    expect salvage("--budget 50 --patience 3").exit_code == 0
+    expect read_file("out/report.txt")?.replace(site(), "") == """
+      Stopped after 6 requests: nothing more was worth a request.
+      6 addresses: 5 saved, 0 aliased, 0 failed, 1 skipped.
+
+      Abandoned patterns
+        /cal/#
+          Fetched 4: 1 with a little new material, 3 with only new dates or counters.
+          Skipped 1 address, such as /cal/2031
+          The last 3 in a row had nothing new.
+
+      Other patterns
+        /
+          Fetched 1: 1 with a little new material.
+
+      """
+  })
+}
+
 test "what the budget doesn't reach is skipped" {
   with_tool(() => {
     serve_small_site()

@@ -1,6 +1,8 @@
 // The tables and the account that a run leaves for people to read.
 import csv
-import ./ledger { Fate, Ledger }
+import ./crawl { Crawl }
+import ./ledger { Fate, Id, Ledger }
+import ./schedule { Line, Yield }
 
 // A link's text comes from the site, and this writer keeps a spreadsheet from running it.
 fn table_with(header: [Text]) -> csv.Writer {
@@ -46,4 +48,42 @@ pub fn summary(fates: [Fate], requests: Int, ending: Str) -> Text {
   ]
   "Stopped after {requests.with_noun("request", "requests")}: {ending}.\n"
     + "{fates.size.with_noun("address", "addresses")}: {counts.join(", ")}.\n"
+}
+
+// Says of each pattern what it yielded, and how many of its addresses were passed over.
+pub fn pattern_account(crawl: Crawl, fates: [Fate]) -> Text {
+  var skipped = Map<Text, List<Id>>()
+  for id, pattern in crawl.patterns {
+    if crawl.ledger.entries[id].state is :waiting and fates[id] is :skipped(_) {
+      skipped.get_or_insert(pattern, []).push(id)
+    }
+  }
+
+  var abandoned = "", others = ""
+  for pattern, line in crawl.schedule.lines {
+    var entry = "  {pattern}\n    {yields_of(line)}\n"
+    ids = skipped.get(pattern) else []
+    if ids.first() is some(example) {
+      count = ids.size.with_noun("address", "addresses")
+      entry.add("    Skipped {count}, such as {crawl.address_of(example)}\n")
+    }
+
+    if crawl.schedule.is_abandoned(pattern) {
+      abandoned.add("{entry}    The last {line.dry_run} in a row had nothing new.\n")
+    } else {
+      others.add(entry)
+    }
+  }
+
+  section("Abandoned patterns", abandoned) + section("Other patterns", others)
+}
+
+fn yields_of(line: Line) -> Text {
+  if line.yields.is_empty() { return "Fetched none." }
+  counts = Yield.all.filter_map(yield => "{try line.yields.get(yield)} with {yield.label}")
+  "Fetched {line.yields.values().sum()}: {counts.join(", ")}."
+}
+
+fn section(title: Str, entries: Str) -> Text {
+  "\n{title}\n{if entries.is_empty() { "  None.\n" } else { entries }}"
 }

@@ -1,0 +1,62 @@
+// Helpers for tests that run a whole crawl against a site that's a function.
+import random
+import url
+import ./address
+import ./crawl { Crawl }
+import ./ledger { Fate }
+import ./robots
+import ./visitor { Answer, Document }
+
+const origin = "http://forum.example"
+
+// `serial` counts the requests, so a site can use it as a clock, or to make up session codes.
+pub data Request { path: Text, query: Text, serial: Int }
+
+pub fn Request.text(self, name: Str) -> Text { url.find_param(@query, name) else "" }
+
+pub fn Request.number(self, name: Str) -> Int { @text(name).to_int() else 0 }
+
+// A paragraph that no other seed gives.
+pub fn prose(seed: Int) -> Text {
+  var rng = random.new(u64.wrap(seed))
+  letters = List.filled_by(250, i => if i % 6 == 5 { ' ' } else { u8('a' + rng.below(26)) })
+  letters.utf8_lossy()
+}
+
+pub fn html(text: Str, links: [Text] = []) -> Answer {
+  anchors = links.map(link => "<a href='{link}'></a>").join("")
+  body = "<nav><li>Home<li>Log in</nav><p>{text}</p>{anchors}"
+  :document(Document { media_type: "text/html", body: body.into_bytes() })
+}
+
+pub fn numbered(count: Int, link: fn(Int) -> Text) -> List<Text> { List.filled_by(count, link) }
+
+pub data Run { crawl: Crawl, requested: List<Text>, fates: List<Fate>, is_finished: Bool }
+
+pub fn crawl_site(budget: Int, site: fn(Request) -> Answer) -> Run {
+  var crawl = Crawl("{origin}/", robots.absent(), 10), requested = List<Text>()
+  while requested.size < budget and crawl.next() is some(id) {
+    target = copy address.path_and_query(crawl.address_of(id))
+    (path, query) = target.cut('?')
+    answer = site(Request { path, query: query else "", serial: requested.size })
+    requested.push(target)
+    crawl.record(id, answer, (_, _) => "file {id}")
+  }
+
+  Run { fates: crawl.fates("budget"), is_finished: requested.size < budget, crawl, requested }
+}
+
+pub fn Run.fate(self, target: Str) -> Fate? { @fates[try @crawl.ledger.find("{origin}{target}")] }
+
+pub fn Run.requests_to(self, prefix: Str) -> Int {
+  @requested.count(target => target.starts_with(prefix))
+}
+
+pub fn Run.saved_under(self, prefix: Str) -> Int {
+  var count = 0
+  for id, fate in @fates {
+    if fate is :saved(_) and @crawl.address_of(id).starts_with("{origin}{prefix}") { count += 1 }
+  }
+
+  count
+}
