@@ -1,0 +1,178 @@
+// Learns which parts of one route's addresses change the page, by comparing fetched pages.
+import ./ledger { Id }
+import ./library { Library }
+import ./pattern { Layout }
+import ./rule { Pair, Rule }
+
+pub type Route {
+  pub readonly rules: Map<Text, Rule> = Map(),  // By the part's name.
+  samples: Map<Id, Layout> = Map(),  // The pages that have been fetched.
+  by_key: Map<Text, Id> = Map(),  // The first sample with each key.
+  by_gap: Map<(Text, Text), Id> = Map(),  // By a part, and the key without it: the latest sample.
+  pub readonly set_aside: List<Id> = [],  // Addresses that are out of line because of the rules.
+}
+
+pub fn Route.new() -> Route { Route {} }
+
+// For each part's name, the different texts on which it has made no difference, in any route. One
+// text isn't enough, since every deleted topic shows the same apology.
+pub type AgreedTexts = Map<Text, Set<Id>>
+const min_agreed_texts = 2
+
+pub type Lesson = nothing | rule_adopted | back_in_line(List<Id>)
+
+// A fetched page that an address is taken to be the same as, and the parts in which they differ.
+pub data StandIn { id: Id, parts: List<Text> }
+
+pub fn Route.stand_in(self, layout: Layout) -> StandIn? {
+  id = try @by_key.get(@key(layout))
+  differing = layout.parts_differing_from(@samples[id])
+
+  // If no value differs, an ignored part is in another position.
+  parts = if differing.is_empty() {
+    layout.parts().filter(part => @ignores(part))
+  } else {
+    differing
+  }
+
+  StandIn { id, parts }
+}
+
+pub fn Route.put_aside(edit self, id: Id) { @set_aside.push(id) }
+
+fn Route.ignores(self, part: Str) -> Bool { @rules.get(part)?.is_ignored else false }
+
+fn Route.key(self, layout: Layout) -> Text { layout.key(part => @ignores(part)) }
+
+fn Route.key_without(self, layout: Layout, gap: Str) -> Text {
+  layout.key(part => part == gap or @ignores(part))
+}
+
+// A sample that differs from the address only in this part, apart from those that are ignored.
+fn Route.twin(self, layout: Layout, part: Str) -> Id? {
+  key = @key_without(layout, part)
+  @by_gap.get((copy part, key)) else @by_key.get(key)
+}
+
+fn Route.rule_for(edit self, part: Str) -> edit Rule { @rules.get_or_insert(part, Rule()) }
+
+// Takes in a page that has just been added to the library. `original` is the page that it copies.
+pub fn Route.learn(
+  edit self,
+  id: Id,
+  layout: Layout,
+  original: Id?,
+  library: Library,
+  edit agreed_texts: AgreedTexts,
+) -> Lesson {
+  if @stand_in(layout) is some(stand_in) {
+    return @check_rules(Pair { earlier: stand_in.id, later: id }, stand_in.parts, layout, library)
+  }
+
+  agreeing = @compare_with_samples(id, layout, original, library)
+  @add_sample(id, layout)
+  var lesson: Lesson = :nothing
+  for part in agreeing {
+    edit texts = agreed_texts.get_or_insert(part, Set())
+    if original is some(text) { texts.add(text) }
+    if texts.size >= min_agreed_texts and @try_to_ignore(part, library) { lesson = :rule_adopted }
+  }
+
+  lesson
+}
+
+// The rules predicted that the pair would be the same. If it isn't, any of `parts` may be to blame.
+fn Route.check_rules(
+  edit self,
+  pair: Pair,
+  parts: [Text],
+  layout: Layout,
+  library: Library,
+) -> Lesson {
+  @add_sample(pair.later, layout)
+  match library.compare(pair.earlier, pair.later) {
+    :same => for part in parts { @rule_for(part).agree(pair) }
+    :both_empty => {}
+    :different => return :back_in_line(@withdraw(parts, pair))
+  }
+
+  :nothing
+}
+
+// Every address that was set aside is returned. Those that another rule still covers will be set
+// aside again when their turn comes.
+fn Route.withdraw(edit self, parts: [Text], counterexample: Pair) -> List<Id> {
+  for part in parts { @rule_for(part).refute(counterexample) }
+  @rebuild_indexes()
+  replace(edit @set_aside, [])
+}
+
+// Returns the parts that made no difference.
+fn Route.compare_with_samples(
+  edit self,
+  id: Id,
+  layout: Layout,
+  original: Id?,
+  library: Library,
+) -> Set<Text> {
+  var agreeing = Set<Text>()
+  for part in layout.parts() {
+    if @ignores(part) { continue }
+    pair = Pair { earlier: @twin(layout, part) else continue, later: id }
+    match library.compare(pair.earlier, id) {
+      :same => {
+        @rule_for(part).agree(pair)
+        agreeing.add(part)
+      }
+      :different => @rule_for(part).refute(pair)
+      :both_empty => {}
+    }
+  }
+
+  // Parts that always change together, such as a session code and a timestamp, have no twins. But
+  // ?topic=5 being the same as ?post=77 says nothing of either part.
+  earlier = original else return agreeing
+  other = @samples.get(earlier) else return agreeing
+  differing = layout.parts_differing_from(other).filter(part => not @ignores(part))
+  if differing.size == 1 or other.pattern == layout.pattern {
+    for part in differing { @rule_for(part).agree(Pair { earlier, later: id }) }
+    agreeing.extend(differing)
+  }
+
+  agreeing
+}
+
+fn Route.try_to_ignore(edit self, part: Str, library: Library) -> Bool {
+  if not @rules[part].has_enough_agreements() { return false }
+  conflict = @find_conflict(part, library)
+  @rule_for(part).decide(conflict)
+  if @ignores(part) { @rebuild_indexes() }
+  @ignores(part)
+}
+
+// Two samples that are different pages, but would have the same key if the part were ignored.
+fn Route.find_conflict(self, part: Str, library: Library) -> Pair? {
+  var first_with_key = Map<Text, Id>()
+  for later, layout in @samples {
+    earlier = first_with_key.get_or_insert(@key_without(layout, part), later)
+    if library.compare(earlier, later) is :different { return Pair { earlier, later } }
+  }
+
+  none
+}
+
+fn Route.add_sample(edit self, id: Id, layout: Layout) {
+  key = @key(layout)
+  if not @by_key.has(key) { @by_key[key] = id }
+  for part in layout.parts() {
+    if not @ignores(part) { @by_gap[(part, @key_without(layout, part))] = id }
+  }
+
+  @samples[id] = layout
+}
+
+fn Route.rebuild_indexes(edit self) {
+  @by_key.clear()
+  @by_gap.clear()
+  for id, layout in replace(edit @samples, Map()) { @add_sample(id, layout) }
+}

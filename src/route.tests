@@ -1,0 +1,112 @@
+import ./library
+import ./pattern { Folders }
+
+data Bench {
+  route: Route = Route(),
+  library: Library = Library(),
+  agreed_texts: AgreedTexts = Map(),
+  fetches: Size = 0,
+}
+
+fn layout_of(query: Str) -> Layout {
+  var folders = Folders()
+  folders.lay_out("/t?{query}")
+}
+
+fn Bench.fetch(edit self, query: Str, text: Str) -> ignorable Lesson {
+  id = @fetches
+  @fetches += 1
+  novelty = @library.add(id, library.read_text(text.words().map(word => copy word)))
+  original: Id? = if novelty is :copy_of(earlier) { earlier } else { none }
+  @route.learn(id, layout_of(query), original, @library, edit @agreed_texts)
+}
+
+// Fetches three topics twice each. Each of `first` and `second` is added to one of the two queries.
+fn Bench.fetch_pairs(edit self, first: Str, second: Str) {
+  topics: [Str] = ["bees", "wasps", "ants"]
+  for id, text in topics {
+    @fetch("id={id}{first}", text)
+    @fetch("id={id}{second}", text)
+  }
+}
+
+test "a part is ignored at the third comparison that agrees" {
+  var bench = Bench {}
+  bench.fetch("id=1&sid=a", "bees")
+  bench.fetch("id=2&sid=a", "wasps")
+  expect bench.fetch("id=1&sid=b", "bees") == :nothing
+  expect bench.fetch("id=2", "wasps") == :nothing
+  expect bench.route.stand_in(layout_of("id=2&sid=z")) is none
+  expect bench.fetch("id=2&sid=c", "wasps") == :rule_adopted
+  expect bench.route.stand_in(layout_of("id=2&sid=z")) == StandIn { id: 1, parts: ["sid"] }
+  expect bench.route.stand_in(layout_of("id=3&sid=a")) is none
+}
+
+test "an earlier difference outweighs later agreements" {
+  var bench = Bench {}
+  bench.fetch("id=9", "moths")
+  bench.fetch("id=9&start=20", "flies")
+  bench.fetch_pairs("", "&start=0")
+  expect not bench.route.ignores("start")
+}
+
+test "pages that are empty, or all show one apology, teach nothing" {
+  var bench = Bench {}
+  text = each("", "deleted")
+  for id in 0..9 { bench.fetch("id={id}", text) }
+  expect not bench.route.ignores("id")
+}
+
+test "parts that always change together are learned together" {
+  var bench = Bench {}
+  bench.fetch_pairs("&sid=a&time=1", "&sid=b&time=2")
+  expect bench.route.ignores("sid") and bench.route.ignores("time")
+}
+
+test "two ways to name a page don't cancel each other" {
+  var bench = Bench {}
+  for n in 1..9 {
+    bench.fetch("topic={n}&sid={n}", "x".repeat(n))
+    bench.fetch("post={n}&sid=0{n}", "x".repeat(n))
+  }
+
+  expect not bench.route.ignores(each("topic", "post"))
+}
+
+test "a counterexample withdraws the rule, and returns what was set aside" {
+  var bench = Bench {}
+  bench.fetch_pairs("", "&start=0")
+  bench.route.put_aside(70)
+  bench.route.put_aside(71)
+  expect bench.fetch("id=0&start=1", "bees") == :nothing
+  expect bench.fetch("id=0&start=20", "flies") == :back_in_line([70, 71])
+  expect bench.route.stand_in(layout_of("id=1&start=20")) is none
+}
+
+test "a counterexample is held against each part that differs, and no other" {
+  var bench = Bench {}
+  bench.fetch_pairs("&a=1&b=1&c=1", "&a=2&b=2&c=2")
+  expect bench.fetch("id=0&a=3&b=3&c=1", "flies") is :back_in_line(_)
+  expect not bench.route.ignores(each("a", "b")) and bench.route.ignores("c")
+}
+
+type Digit = Int where 0 <= it <= 3
+
+test "the rules never mix up two fetched pages that differ" (fetches: List<(Digit, Digit, Digit)>) {
+  var bench = Bench {}, text_of = Map<Text, Text>()
+  bench.fetch_pairs("&a=8&b=8", "&a=9&b=9")
+  for (id, a, b) in fetches {
+    query = "id={id + 10}&a={a}&b={b}"
+    if text_of.has(query) { continue }
+    text_of[query] = "x".repeat(1 + id) + if a + b == 5 { "y" } else { "" }
+    bench.fetch(query, text_of[query])
+  }
+
+  for one, text in text_of {
+    for other, other_text in text_of {
+      if bench.route.key(layout_of(one)) == bench.route.key(layout_of(other)) {
+        expect text == other_text
+      }
+    }
+  }
+}
