@@ -6,6 +6,7 @@ import ./library { Library, Novelty, Reading }
 import ./page
 import ./pattern { Folders, Layout }
 import ./robots { Robots }
+import ./route { AgreedTexts, Route, StandIn }
 import ./schedule { Patience, Schedule, Yield }
 import ./visitor { Answer, Document }
 
@@ -24,6 +25,8 @@ pub type Crawl {
   pub readonly ledger: Ledger = Ledger(),
   library: Library = Library(),
   folders: Folders = Folders(),
+  pub readonly routes: Map<Text, Route> = Map(),
+  agreed_texts: AgreedTexts = Map(),
   pub readonly schedule: Schedule,
   pub readonly patterns: Map<Id, Text> = Map(),  // For each address that may be requested.
   fresh: Set<Id> = Set(),                        // The pages that had new words.
@@ -39,7 +42,16 @@ pub fn Crawl.new(start: Str, take robots: Robots, patience: Patience) -> Crawl {
 pub fn Crawl.address_of(self, id: Id) -> Str { @ledger.entries[id].address }
 
 // Returns none when nothing is left that's worth a request.
-pub fn Crawl.next(edit self) -> Id? { @schedule.next() }
+pub fn Crawl.next(edit self) -> Id? {
+  while @schedule.next() is some(id) {
+    layout = @layout_of(id)
+    edit route = @routes[layout.route]
+    if route.stand_in(layout) is none { return id }
+    route.put_aside(id)
+  }
+
+  none
+}
 
 // Takes in the answer for an address. `keep` saves a document and returns its file's name. If that
 // fails, the address isn't recorded as saved, and the crawl has to end.
@@ -52,7 +64,13 @@ pub fn Crawl.record<E>(
   match answer {
     :document(document) => @record_document(id, document, keep)
     :redirect(location) => @record_redirect(id, location)
-    :gone(why) | :refused(why) => @record_failure(id, why)
+    :gone(why) => {
+      @record_failure(id, why)
+
+      // It's learned from as an empty page, so that a dead link isn't tried with each session code.
+      @learn(id, @library.add(id, library.read_text([])))
+    }
+    :refused(why) => @record_failure(id, why)
     :trouble(why) => @record_trouble(id, why)
   }
 }
@@ -80,7 +98,26 @@ fn Crawl.record_document<E>(
     for finder in @ledger.trail(id, 1) { @schedule.revive(@patterns[finder]) }
   }
 
+  @learn(id, novelty)
   for link in links { _ = @discover(link, id) }
+}
+
+fn Crawl.learn(edit self, id: Id, novelty: Novelty) {
+  layout = @layout_of(id)
+  original: Id? = if novelty is :copy_of(earlier) { earlier } else { none }
+  match @routes[layout.route].learn(id, layout, original, @library, edit @agreed_texts) {
+    :nothing => {}
+    // The copies that taught the rule won't be fetched any more, so they no longer count.
+    :rule_adopted => @schedule.revive(@patterns[id])
+    :back_in_line(ids) => @put_back(ids)
+  }
+}
+
+fn Crawl.put_back(edit self, ids: [Id]) {
+  for id in ids {
+    @schedule.add(@patterns[id], id)
+    @schedule.revive(@patterns[id])
+  }
 }
 
 fn Crawl.yield_of(self, id: Id, novelty: Novelty) -> Yield {
@@ -142,7 +179,9 @@ fn Crawl.discover(edit self, link: Link, found_on: Id?) -> Id {
 }
 
 fn Crawl.line_up(edit self, id: Id) {
+  @folders.add(address.path_and_query(@ledger.entries[id].address))
   layout = @layout_of(id)
+  _ = @routes.get_or_insert(layout.route, Route())
   trail = @ledger.trail(id, trail_length)
   is_stray = not @schedule.lines.has(layout.pattern)
     and trail.size == trail_length
@@ -152,7 +191,7 @@ fn Crawl.line_up(edit self, id: Id) {
   @schedule.add(pattern, id)
 }
 
-fn Crawl.layout_of(edit self, id: Id) -> Layout {
+fn Crawl.layout_of(self, id: Id) -> Layout {
   @folders.lay_out(address.path_and_query(@ledger.entries[id].address))
 }
 
@@ -163,6 +202,11 @@ fn Crawl.reason_to_skip(self, link: Link) -> Text? {
   none
 }
 
+fn Crawl.stand_in(self, id: Id) -> StandIn? {
+  layout = @layout_of(id)
+  @routes[layout.route].stand_in(layout)
+}
+
 // The fate of each address in the ledger, if the run ends now. `ending` says why it does.
 pub fn Crawl.fates(self, ending: Str) -> List<Fate> {
   @ledger.follow_aliases(List.filled_by(@ledger.entries.size, id => @fate(id, ending)))
@@ -170,6 +214,10 @@ pub fn Crawl.fates(self, ending: Str) -> List<Fate> {
 
 fn Crawl.fate(self, id: Id, ending: Str) -> Fate {
   match @ledger.entries[id].state {
+    // This is worked out from the rules as they stand, so no alias outlives its rule.
+    :waiting if @stand_in(id) is some(twin) => {
+      :aliased(twin.id, "differs only in {twin.parts.join(" and ")} from")
+    }
     :waiting if @schedule.is_abandoned(@patterns[id]) => {
       :skipped("in the abandoned pattern {@patterns[id]}")
     }

@@ -56,3 +56,53 @@ test "a trap that makes up new patterns is abandoned too" {
   run = crawl_site(1000, _ => html("Not found", ["a/", "b/"]))
   expect run.is_finished and run.crawl.schedule.is_abandoned(stray_pattern)
 }
+
+// Five boards of ten topics. Each page has a new session code in all of its links.
+fn forum_with_sessions(request: Request) -> Answer {
+  id = request.number("id")
+  sid = "sid=s{request.serial}"
+  menu: List<Text> = ["/?{sid}", "/dead?{sid}"] + numbered(5, i => "/board?id={i}&{sid}")
+  match request.path {
+    "/" => html(prose(-1), menu)
+    "/board" => {
+      var titles = numbered(10, i => prose(1000 + id * 10 + i))
+      if request.text("sort") == "old" { titles.reverse() }
+      sorts: List<Text> = ["/board?id={id}&sort=old&{sid}", "/board?id={id}&sort=new&{sid}"]
+      html(titles.join("<p>"), menu + sorts + numbered(10, i => "/t?id={id * 10 + i}&{sid}"))
+    }
+    "/t" => html(prose(id), menu + ["/t?id={id}&{sid}", "/t?id={id / 2}&{sid}"])
+    else => :gone("HTTP 404")
+  }
+}
+
+test "session codes and sort buttons are learned, and each page is saved once" {
+  run = crawl_site(1000, forum_with_sessions)
+  expect run.is_finished and run.saved_under("/") == 56 and run.requested.size < 130
+  expect run.crawl.routes[each("/", "/board", "/t")].rules["sid"].is_ignored
+  expect run.crawl.routes["/board"].rules["sort"].is_ignored
+  expect not run.crawl.routes["/t"].rules["id"].is_ignored
+}
+
+test "whenever the budget runs out, each alias leads to the page that it would have shown" {
+  run = crawl_site(each(5, 20, 40, 80, 1000), forum_with_sessions)
+  for id, fate in run.fates {
+    :aliased(to, _) = fate else continue
+    expect run.fates[to] is :saved(_)
+    expect page_named_by(run.crawl.address_of(id)) == page_named_by(run.crawl.address_of(to))
+  }
+}
+
+fn page_named_by(link: Str) -> (Text, Text) {
+  (path, query) = link.cut('?')
+  (path, Request { path, query: query else "", serial: 0 }.text("id"))
+}
+
+test "a session code in the path is learned" {
+  run = crawl_site(1000, request => {
+    topic = request.path.cut_last('/').1?.to_int() else -1
+    html(prose(topic), numbered(20, i => "/s/{request.serial}a/t/{i}"))
+  })
+
+  expect run.is_finished and run.saved_under("/s") == 20
+  expect run.crawl.routes["/s/#/t/#"].rules["path segment 2"].is_ignored
+}

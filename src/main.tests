@@ -120,6 +120,10 @@ test "the report accounts for an abandoned pattern" {
         /
           Fetched 1: 1 with a little new material.
 
+      Address parts
+        /cal/#
+          path segment 2 matters: /cal/2029 and /cal/2030 differ
+
       """
   })
 }

@@ -24,13 +24,24 @@ pub type Layout {
   query: List<Piece>,
 }
 
-// The names that have been seen in each folder. It only grows, so an address that has been laid out
-// once always gets the same layout.
+// The names that have been seen in each folder. A full folder takes no more, so an address that has
+// been added always gets the same layout.
 pub type Folders { names: Map<Text, Set<Text>> = Map() }
 
 pub fn Folders.new() -> Folders { Folders {} }
 
-pub fn Folders.lay_out(edit self, path_and_query: Str) -> Layout {
+// Call this once for an address, before laying it out.
+pub fn Folders.add(edit self, path_and_query: Str) {
+  var folder = ""
+  for segment in path_and_query.cut('?').0.trim_prefix("/").split('/') {
+    name = segment.cut(';').0
+    edit known = @names.get_or_insert(folder, Set())
+    if known.size < max_names_in_folder { known.add(outline.of(name).text) }
+    folder.add("/{@label(folder, name)}")
+  }
+}
+
+pub fn Folders.lay_out(self, path_and_query: Str) -> Layout {
   (path_text, query_text) = path_and_query.cut('?')
   var route = "", path = List<Piece>()
   for index, segment in path_text.trim_prefix("/").split('/').list() {
@@ -53,13 +64,11 @@ pub fn Folders.lay_out(edit self, path_and_query: Str) -> Layout {
   Layout { route: with_query(route, fixed), pattern, path, query }
 }
 
-fn Folders.label(edit self, folder: Str, name: Str) -> Text {
+fn Folders.label(self, folder: Str, name: Str) -> Text {
   label = outline.of(name).text
-  if script_endings.any(ending => name.ends_with(ending)) { return label }
-
-  edit known = @names.get_or_insert(folder, Set())
-  if known.size < max_names_in_folder or label == "#" { known.add(label) }
-  if known.has(label) { label } else { "*" }
+  is_script = script_endings.any(ending => name.ends_with(ending))
+  is_known = @names.get(folder) is some(known) and known.has(label)
+  if is_script or is_known or label == "#" { label } else { "*" }
 }
 
 // Some forums separate parameters with `;`.

@@ -1,5 +1,6 @@
 fn layout(path: Str) -> Layout {
   var folders = Folders()
+  folders.add(path)
   folders.lay_out(path)
 }
 
@@ -27,7 +28,12 @@ test "dates and codes in a path don't make new patterns" {
 
 test "a folder with many names holds titles, and earlier addresses keep their layout" {
   var folders = Folders()
-  patterns = List.filled_by(20, i => folders.lay_out("/wiki/{"x".repeat(i + 1)}").pattern)
+  patterns = List.filled_by(20, i => {
+    path = "/wiki/{"x".repeat(i + 1)}"
+    folders.add(path)
+    folders.lay_out(path).pattern
+  })
+
   expect patterns[0] == "/wiki/x" and patterns[16..].all(pattern => pattern == "/wiki/*")
   expect folders.lay_out("/wiki/x").pattern == "/wiki/x"
   expect folders.lay_out("/wiki/edit.php").pattern == "/wiki/edit.php"

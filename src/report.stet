@@ -2,6 +2,7 @@
 import csv
 import ./crawl { Crawl }
 import ./ledger { Fate, Id, Ledger }
+import ./rule { Rule }
 import ./schedule { Line, Yield }
 
 // A link's text comes from the site, and this writer keeps a spreadsheet from running it.
@@ -82,6 +83,30 @@ fn yields_of(line: Line) -> Text {
   if line.yields.is_empty() { return "Fetched none." }
   counts = Yield.all.filter_map(yield => "{try line.yields.get(yield)} with {yield.label}")
   "Fetched {line.yields.values().sum()}: {counts.join(", ")}."
+}
+
+// Says what the comparisons showed about each part.
+pub fn part_account(crawl: Crawl) -> Text {
+  var entries = ""
+  for name, route in crawl.routes {
+    if not route.rules.is_empty() { entries.add("  {name}\n") }
+    for part, rule in route.rules { entries.add("    {part} {verdict(rule, crawl)}\n") }
+  }
+
+  section("Address parts", entries)
+}
+
+fn verdict(rule: Rule, crawl: Crawl) -> Text {
+  agreed = "{rule.agreements.size.with_noun("comparison", "comparisons")} agreed"
+  standing = match rule.counterexample {
+    some(pair) =>
+      "matters: {crawl.address_of(pair.earlier)} and {crawl.address_of(pair.later)} differ"
+    none if rule.is_ignored => "is ignored: {agreed}"
+    none => "is undecided: {agreed}"
+  }
+
+  if rule.withdrawals == 0 { return standing }
+  "{standing}\n      A counterexample withdrew its rule {rule.withdrawals.with_noun("time", "times")}."
 }
 
 fn section(title: Str, entries: Str) -> Text {

@@ -68,6 +68,7 @@ pub fn write_reports(crawl: Crawl, requests: Int, ending: Ending, archive: Archi
   summary = report.summary(fates, requests, ending.text())
   archive.save_report("addresses.csv", report.address_table(crawl.ledger, fates))
   archive.save_report("aliases.csv", report.alias_table(crawl.ledger, fates))
-  archive.save_report("report.txt", summary + report.pattern_account(crawl, fates))
+  account = summary + report.pattern_account(crawl, fates) + report.part_account(crawl)
+  archive.save_report("report.txt", account)
   Outcome { summary, is_anything_saved: fates.any(fate => fate is :saved(_)) }
 }

@@ -10,6 +10,7 @@ data Bench {
 
 fn layout_of(query: Str) -> Layout {
   var folders = Folders()
+  folders.add("/t")
   folders.lay_out("/t?{query}")
 }
 
