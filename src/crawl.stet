@@ -12,6 +12,9 @@ import ./visitor { Answer, Document }
 
 pub const max_attempts = 3
 
+// At most one request in this many is made out of turn to complete a sample pair.
+const trial_interval = 4
+
 // How many of the pages that led to an address are looked at, to tell whether it's in a trap.
 const trail_length = 3
 
@@ -27,6 +30,8 @@ pub type Crawl {
   folders: Folders = Folders(),
   pub readonly routes: Map<Text, Route> = Map(),
   agreed_texts: AgreedTexts = Map(),
+  trials: Deque<Id> = Deque(),
+  picks: Int = 0,
   pub readonly schedule: Schedule,
   pub readonly patterns: Map<Id, Text> = Map(),  // For each address that may be requested.
   fresh: Set<Id> = Set(),                        // The pages that had new words.
@@ -43,15 +48,31 @@ pub fn Crawl.address_of(self, id: Id) -> Str { @ledger.entries[id].address }
 
 // Returns none when nothing is left that's worth a request.
 pub fn Crawl.next(edit self) -> Id? {
-  while @schedule.next() is some(id) {
-    layout = @layout_of(id)
-    edit route = @routes[layout.route]
-    if route.stand_in(layout) is none { return id }
-    route.put_aside(id)
+  @picks += 1
+  if @picks % trial_interval == 0 and @next_trial() is some(id) { return id }
+  @next_in_line()
+}
+
+// A trial is in its pattern's line as well, so it isn't lost if it's dropped here.
+fn Crawl.next_trial(edit self) -> Id? {
+  while @trials.pop_front() is some(id) {
+    if @is_waiting(id) and @stand_in(id) is none { return id }
   }
 
   none
 }
+
+fn Crawl.next_in_line(edit self) -> Id? {
+  while @schedule.next() is some(id) {
+    if not @is_waiting(id) { continue }
+    layout = @layout_of(id)
+    if @routes[layout.route].admit(id, layout) { return id }
+  }
+
+  none
+}
+
+fn Crawl.is_waiting(self, id: Id) -> Bool { @ledger.entries[id].state is :waiting }
 
 // Takes in the answer for an address. `keep` saves a document and returns its file's name. If that
 // fails, the address isn't recorded as saved, and the crawl has to end.
@@ -90,7 +111,12 @@ fn Crawl.record_document<E>(
     @ledger.settle(id, :saved(keep(:pages, document)))
   }
 
-  @schedule.record(@patterns[id], @yield_of(id, novelty))
+  if novelty is :copy_of(_) and @stand_in(id) is not none {
+    @schedule.record_check(@patterns[id])
+  } else {
+    @schedule.record(@patterns[id], @yield_of(id, novelty))
+  }
+
   if novelty is :words(_) {
     @fresh.add(id)
 
@@ -181,7 +207,7 @@ fn Crawl.discover(edit self, link: Link, found_on: Id?) -> Id {
 fn Crawl.line_up(edit self, id: Id) {
   @folders.add(address.path_and_query(@ledger.entries[id].address))
   layout = @layout_of(id)
-  _ = @routes.get_or_insert(layout.route, Route())
+  if @routes.get_or_insert(layout.route, Route()).book_trial(layout) { @trials.push_back(id) }
   trail = @ledger.trail(id, trail_length)
   is_stray = not @schedule.lines.has(layout.pattern)
     and trail.size == trail_length

@@ -20,8 +20,11 @@ fn forum_with_calendar(request: Request, events: [Int] = []) -> Answer {
 test "an endless calendar is abandoned, and every topic is saved" {
   run = crawl_site(1000, request => forum_with_calendar(request))
   expect run.is_finished and run.saved_under("/t") == 40
-  expect run.requests_to("/cal") == 11 and run.requests_to("/day") == 11
-  expect run.fate("/cal?m=11") == :skipped("in the abandoned pattern /cal?m=*")
+
+  // Ten dry pages follow the first of each. The second month is fetched early as a trial, and is
+  // forgiven when the first day turns out to have new words.
+  expect run.requests_to("/cal") == 12 and run.requests_to("/day") == 11
+  expect run.fate("/cal?m=12") == :skipped("in the abandoned pattern /cal?m=*")
 }
 
 test "a tight budget goes to the topics" {
@@ -105,4 +108,24 @@ test "a session code in the path is learned" {
 
   expect run.is_finished and run.saved_under("/s") == 20
   expect run.crawl.routes["/s/#/t/#"].rules["path segment 2"].is_ignored
+}
+
+// Each topic's second page is only linked from the last page of the site. For the first
+// `short_topics`, it's the same as the first page.
+fn forum_with_second_pages(request: Request, short_topics: Int) -> Answer {
+  id = request.number("id")
+  page = request.number("p")
+  match request.path {
+    "/" => html(prose(-1), numbered(60, i => "/t?id={i}"))
+    "/t" if page == 0 =>
+      html(prose(id), if id == 59 { numbered(60, i => "/t?id={i}&p=2") } else { [] })
+    else => html(prose(if id < short_topics { id } else { 100 + id }))
+  }
+}
+
+test "a spot check finds a counterexample, and the skipped addresses are fetched after all" {
+  run = crawl_site(1000, request => forum_with_second_pages(request, 10))
+  rule = run.crawl.routes["/t"].rules["p"]
+  expect rule.withdrawals == 1 and not rule.is_ignored
+  expect run.is_finished and run.saved_under("/t") == 60 + 50
 }

@@ -80,9 +80,10 @@ pub fn pattern_account(crawl: Crawl, fates: [Fate]) -> Text {
 }
 
 fn yields_of(line: Line) -> Text {
-  if line.yields.is_empty() { return "Fetched none." }
-  counts = Yield.all.filter_map(yield => "{try line.yields.get(yield)} with {yield.label}")
-  "Fetched {line.yields.values().sum()}: {counts.join(", ")}."
+  var counts = Yield.all.filter_map(yield => "{try line.yields.get(yield)} with {yield.label}")
+  if line.checks > 0 { counts.push("{line.checks} to check a rule") }
+  if counts.is_empty() { return "Fetched none." }
+  "Fetched {line.yields.values().sum() + line.checks}: {counts.join(", ")}."
 }
 
 // Says what the comparisons showed about each part.

@@ -4,12 +4,26 @@ import ./library { Library }
 import ./pattern { Layout }
 import ./rule { Pair, Rule }
 
+// The most addresses that are fetched out of turn to test one part.
+const max_trials = 6
+
+// An ignored part is checked with each new value until it has had this many. So a sort button has
+// every value checked, and start=0 being harmless doesn't hide start=20.
+const max_checked_values = 8
+
+// The 16th address that would be set aside is checked, then the 32nd, the 64th and so on.
+const first_spot_check = 16
+
 pub type Route {
   pub readonly rules: Map<Text, Rule> = Map(),  // By the part's name.
   samples: Map<Id, Layout> = Map(),  // The pages that have been fetched.
   by_key: Map<Text, Id> = Map(),  // The first sample with each key.
   by_gap: Map<(Text, Text), Id> = Map(),  // By a part, and the key without it: the latest sample.
   pub readonly set_aside: List<Id> = [],  // Addresses that are out of line because of the rules.
+  trials: Map<Text, Set<Id>> = Map(),  // For each part, the samples that have been given a twin.
+  checked_values: Map<Text, Set<Text>> = Map(),
+  covered: Int = 0,  // How many addresses the rules have covered.
+  next_spot_check: Int = first_spot_check,
 }
 
 pub fn Route.new() -> Route { Route {} }
@@ -38,7 +52,52 @@ pub fn Route.stand_in(self, layout: Layout) -> StandIn? {
   StandIn { id, parts }
 }
 
-pub fn Route.put_aside(edit self, id: Id) { @set_aside.push(id) }
+// Whether to fetch an address soon, because it would make a pair that tests an undecided part.
+pub fn Route.book_trial(edit self, layout: Layout) -> Bool {
+  for part in layout.parts() {
+    if @rules.get(part) is some(rule) and not rule.is_undecided() { continue }
+    twin = @twin(layout, part) else continue
+    edit paired = @trials.get_or_insert(part, Set())
+    if paired.size < max_trials and not paired.has(twin) {
+      paired.add(twin)
+      return true
+    }
+  }
+
+  false
+}
+
+// Decides on an address whose turn has come. Returns true if it's to be fetched, either because no
+// rule covers it or as a check on the rules.
+pub fn Route.admit(edit self, id: Id, layout: Layout) -> Bool {
+  stand_in = @stand_in(layout) else return true
+  if @book_check(layout, stand_in.parts) { return true }
+  @set_aside.push(id)
+  false
+}
+
+fn Route.book_check(edit self, layout: Layout, parts: [Text]) -> Bool {
+  if @note_values(layout, parts) { return true }
+  @covered += 1
+  if @covered < @next_spot_check { return false }
+  @next_spot_check *= 2
+  true
+}
+
+// Returns true if any of the values has yet to be checked.
+fn Route.note_values(edit self, layout: Layout, parts: [Text]) -> Bool {
+  var is_any_new = false
+  for part in parts {
+    edit checked = @checked_values.get_or_insert(part, Set())
+    value = layout.value(part)
+    if checked.size < max_checked_values and not checked.has(value) {
+      checked.add(value)
+      is_any_new = true
+    }
+  }
+
+  is_any_new
+}
 
 fn Route.ignores(self, part: Str) -> Bool { @rules.get(part)?.is_ignored else false }
 
@@ -70,6 +129,7 @@ pub fn Route.learn(
   }
 
   agreeing = @compare_with_samples(id, layout, original, library)
+  _ = @note_values(layout, agreeing.keys())
   @add_sample(id, layout)
   var lesson: Lesson = :nothing
   for part in agreeing {

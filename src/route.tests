@@ -77,8 +77,8 @@ test "two ways to name a page don't cancel each other" {
 test "a counterexample withdraws the rule, and returns what was set aside" {
   var bench = Bench {}
   bench.fetch_pairs("", "&start=0")
-  bench.route.put_aside(70)
-  bench.route.put_aside(71)
+  expect not bench.route.admit(70, layout_of("id=0&start=0"))
+  expect not bench.route.admit(71, layout_of("id=1&start=0"))
   expect bench.fetch("id=0&start=1", "bees") == :nothing
   expect bench.fetch("id=0&start=20", "flies") == :back_in_line([70, 71])
   expect bench.route.stand_in(layout_of("id=1&start=20")) is none
@@ -89,6 +89,27 @@ test "a counterexample is held against each part that differs, and no other" {
   bench.fetch_pairs("&a=1&b=1&c=1", "&a=2&b=2&c=2")
   expect bench.fetch("id=0&a=3&b=3&c=1", "flies") is :back_in_line(_)
   expect not bench.route.ignores(each("a", "b")) and bench.route.ignores("c")
+}
+
+test "an undecided part gets one trial for each sample, and a decided part gets none" {
+  var bench = Bench {}
+  bench.fetch("id=1", "bees")
+  expect bench.route.book_trial(layout_of("id=2"))
+  bench.fetch("id=2", "wasps")
+  expect not bench.route.book_trial(layout_of("id=3"))
+  expect bench.route.book_trial(layout_of("id=1&sort=new"))
+  expect not bench.route.book_trial(layout_of("id=1&sort=old"))
+  expect bench.route.book_trial(layout_of("id=2&sort=old"))
+}
+
+test "a rule is checked on its first values, and then less and less often" {
+  var bench = Bench {}, checked = List<Int>()
+  bench.fetch_pairs("", "&sid=a")
+  for n in 1..200 {
+    if bench.route.admit(n, layout_of("id=0&sid={n}")) { checked.push(n) }
+  }
+
+  expect checked == [1, 2, 3, 4, 5, 6, 7, 23, 39, 71, 135]
 }
 
 type Digit = Int where 0 <= it <= 3

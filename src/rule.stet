@@ -38,6 +38,8 @@ pub fn Rule.refute(edit self, pair: Pair) {
   @counterexample = pair
 }
 
+pub fn Rule.is_undecided(self) -> Bool { not @is_ignored and @counterexample is none }
+
 pub fn Rule.has_enough_agreements(self) -> Bool { @agreements.size >= min_agreements }
 
 // `conflict` is a pair of different pages that ignoring the part would have mixed up, if any.

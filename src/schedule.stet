@@ -26,6 +26,7 @@ pub type Line {
   pub readonly waiting: Deque<Id> = Deque(),
   pub readonly yields: Map<Yield, Int> = Map(),
   pub readonly dry_run: Size = 0,  // How many of the latest results in a row were dry.
+  pub readonly checks: Int = 0,    // Requests that only confirmed a rule.
   due: Int,                        // The turn at which it's served next.
 }
 
@@ -63,6 +64,13 @@ pub fn Schedule.record(edit self, pattern: Str, yield: Yield) {
   line.yields.increment(yield)
   line.due = @turn + (yield.rest << if yield.is_dry { min(line.dry_run, max_doublings) } else { 0 })
   line.dry_run = if yield.is_dry { line.dry_run + 1 } else { 0 }
+}
+
+// A check was expected to find a copy, so it says nothing about the pattern's other addresses.
+pub fn Schedule.record_check(edit self, pattern: Str) {
+  edit line = @lines[pattern]
+  line.checks += 1
+  line.due = max(line.due, @turn + Yield.little_new.rest)
 }
 
 // Forgives a pattern's dry results, which takes it up again if it was abandoned.
