@@ -15,6 +15,10 @@ pub const max_attempts = 3
 // At most one request in this many is made out of turn to complete a sample pair.
 const trial_interval = 4
 
+// Before a run ends with requests to spare, it samples this many addresses for each ignored part
+// and for each abandoned pattern.
+const last_looks = 5
+
 // How many of the pages that led to an address are looked at, to tell whether it's in a trap.
 const trail_length = 3
 
@@ -32,6 +36,8 @@ pub type Crawl {
   agreed_texts: AgreedTexts = Map(),
   trials: Deque<Id> = Deque(),
   picks: Int = 0,
+  looks_by_route: Map<Text, Int> = Map(),
+  looks_by_pattern: Map<Text, Int> = Map(),
   pub readonly schedule: Schedule,
   pub readonly patterns: Map<Id, Text> = Map(),  // For each address that may be requested.
   fresh: Set<Id> = Set(),                        // The pages that had new words.
@@ -50,7 +56,7 @@ pub fn Crawl.address_of(self, id: Id) -> Str { @ledger.entries[id].address }
 pub fn Crawl.next(edit self) -> Id? {
   @picks += 1
   if @picks % trial_interval == 0 and @next_trial() is some(id) { return id }
-  @next_in_line()
+  @next_in_line() else @last_look_at_aliases() else @last_look_at_abandoned()
 }
 
 // A trial is in its pattern's line as well, so it isn't lost if it's dropped here.
@@ -70,6 +76,42 @@ fn Crawl.next_in_line(edit self) -> Id? {
   }
 
   none
+}
+
+fn Crawl.last_look_at_aliases(edit self) -> Id? {
+  for name, route in @routes {
+    allowed = last_looks * route.rules.count((_, rule) => rule.is_ignored)
+    taken = @looks_by_route.get(name) else 0
+    if taken >= allowed { continue }
+    id = spread(route.set_aside.filter(id => @is_waiting(id)), taken, allowed) else continue
+    @looks_by_route.increment(name)
+    return id
+  }
+
+  none
+}
+
+fn Crawl.last_look_at_abandoned(edit self) -> Id? {
+  for pattern, line in @schedule.lines {
+    taken = @looks_by_pattern.get(pattern) else 0
+    if taken >= last_looks { continue }
+    waiting = line.waiting.filter(id => @is_waiting(id)).into_list()
+    best = waiting.map(id => @promise(id)).max() else continue
+    @looks_by_pattern.increment(pattern)
+    return spread(waiting.filter(id => @promise(id) == best), taken, last_looks)
+  }
+
+  none
+}
+
+// The best hope is an address that's no alias, and that a page with new words linked to.
+fn Crawl.promise(self, id: Id) -> (Bool, Bool) {
+  (@stand_in(id) is none, @ledger.trail(id, 1).any(page => @fresh.has(page)))
+}
+
+// The sample with this number, of `count` that are evenly spaced. The last is the last address.
+fn spread(ids: [Id], number: Int, count: Int) -> Id? {
+  if ids.is_empty() { none } else { ids[((number + 1) * ids.size - 1) / count] }
 }
 
 fn Crawl.is_waiting(self, id: Id) -> Bool { @ledger.entries[id].state is :waiting }
@@ -119,6 +161,7 @@ fn Crawl.record_document<E>(
 
   if novelty is :words(_) {
     @fresh.add(id)
+    _ = @looks_by_pattern.swap_remove(@patterns[id])
 
     // A page that has nothing new itself is still worth fetching if it leads to something.
     for finder in @ledger.trail(id, 1) { @schedule.revive(@patterns[finder]) }
@@ -135,7 +178,10 @@ fn Crawl.learn(edit self, id: Id, novelty: Novelty) {
     :nothing => {}
     // The copies that taught the rule won't be fetched any more, so they no longer count.
     :rule_adopted => @schedule.revive(@patterns[id])
-    :back_in_line(ids) => @put_back(ids)
+    :back_in_line(ids) => {
+      @put_back(ids)
+      _ = @looks_by_route.swap_remove(layout.route)
+    }
   }
 }
 

@@ -21,10 +21,10 @@ test "an endless calendar is abandoned, and every topic is saved" {
   run = crawl_site(1000, request => forum_with_calendar(request))
   expect run.is_finished and run.saved_under("/t") == 40
 
-  // Ten dry pages follow the first of each. The second month is fetched early as a trial, and is
-  // forgiven when the first day turns out to have new words.
-  expect run.requests_to("/cal") == 12 and run.requests_to("/day") == 11
-  expect run.fate("/cal?m=12") == :skipped("in the abandoned pattern /cal?m=*")
+  // Ten dry pages and five last looks follow the first of each. The second month is fetched early
+  // as a trial, and is forgiven when the first day turns out to have new words.
+  expect run.requests_to("/cal") == 17 and run.requests_to("/day") == 16
+  expect run.fate("/cal?m=17") == :skipped("in the abandoned pattern /cal?m=*")
 }
 
 test "a tight budget goes to the topics" {
@@ -80,7 +80,7 @@ fn forum_with_sessions(request: Request) -> Answer {
 
 test "session codes and sort buttons are learned, and each page is saved once" {
   run = crawl_site(1000, forum_with_sessions)
-  expect run.is_finished and run.saved_under("/") == 56 and run.requested.size < 130
+  expect run.is_finished and run.saved_under("/") == 56 and run.requested.size < 135
   expect run.crawl.routes[each("/", "/board", "/t")].rules["sid"].is_ignored
   expect run.crawl.routes["/board"].rules["sort"].is_ignored
   expect not run.crawl.routes["/t"].rules["id"].is_ignored
@@ -128,4 +128,19 @@ test "a spot check finds a counterexample, and the skipped addresses are fetched
   rule = run.crawl.routes["/t"].rules["p"]
   expect rule.withdrawals == 1 and not rule.is_ignored
   expect run.is_finished and run.saved_under("/t") == 60 + 50
+}
+
+test "a last look finds a counterexample that the spot checks missed" {
+  run = crawl_site(1000, request => forum_with_second_pages(request, 50))
+  expect run.is_finished and run.saved_under("/t") == 60 + 10
+}
+
+test "a last look gets past a long run of deleted topics" {
+  run = crawl_site(1000, request => {
+    id = request.number("id")
+    if request.path == "/" { return html(prose(-1), numbered(100, i => "/t?id={i}")) }
+    if id < 40 { :gone("HTTP 404") } else { html(prose(id)) }
+  })
+
+  expect run.saved_under("/t") == 60
 }

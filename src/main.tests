@@ -107,14 +107,14 @@ test "the report accounts for an abandoned pattern" {
 
     expect salvage("--budget 50 --patience 3").exit_code == 0
     expect read_file("out/report.txt")?.replace(site(), "") == """
-      Stopped after 6 requests: nothing more was worth a request.
-      6 addresses: 5 saved, 0 aliased, 0 failed, 1 skipped.
+      Stopped after 11 requests: nothing more was worth a request.
+      11 addresses: 10 saved, 0 aliased, 0 failed, 1 skipped.
 
       Abandoned patterns
         /cal/#
-          Fetched 4: 1 with a little new material, 3 with only new dates or counters.
-          Skipped 1 address, such as /cal/2031
-          The last 3 in a row had nothing new.
+          Fetched 9: 1 with a little new material, 8 with only new dates or counters.
+          Skipped 1 address, such as /cal/2036
+          The last 8 in a row had nothing new.
 
       Other patterns
         /
@@ -122,7 +122,7 @@ test "the report accounts for an abandoned pattern" {
 
       Address parts
         /cal/#
-          path segment 2 matters: /cal/2029 and /cal/2030 differ
+          path segment 2 matters: /cal/2034 and /cal/2035 differ
 
       """
   })
