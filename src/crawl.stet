@@ -36,6 +36,8 @@ pub type Crawl {
   agreed_texts: AgreedTexts = Map(),
   trials: Deque<Id> = Deque(),
   picks: Int = 0,
+  rechecks: Deque<Id> = Deque(),        // Addresses to fetch a second time.
+  near_copies: Map<Text, Int> = Map(),  // How many each route has had.
   looks_by_route: Map<Text, Int> = Map(),
   looks_by_pattern: Map<Text, Int> = Map(),
   pub readonly schedule: Schedule,
@@ -54,6 +56,7 @@ pub fn Crawl.address_of(self, id: Id) -> Str { @ledger.entries[id].address }
 
 // Returns none when nothing is left that's worth a request.
 pub fn Crawl.next(edit self) -> Id? {
+  if @rechecks.pop_front() is some(id) { return id }
   @picks += 1
   if @picks % trial_interval == 0 and @next_trial() is some(id) { return id }
   @next_in_line() else @last_look_at_aliases() else @last_look_at_abandoned()
@@ -124,6 +127,7 @@ pub fn Crawl.record<E>(
   answer: Answer,
   keep: fn(Shelf, Document) -> Text fails E,
 ) {
+  if not @is_waiting(id) { return @record_recheck(id, answer) }
   match answer {
     :document(document) => @record_document(id, document, keep)
     :redirect(location) => @record_redirect(id, location)
@@ -131,7 +135,7 @@ pub fn Crawl.record<E>(
       @record_failure(id, why)
 
       // It's learned from as an empty page, so that a dead link isn't tried with each session code.
-      @learn(id, @library.add(id, library.read_text([])))
+      @learn(id, @library.add(id, library.read_text(@layout_of(id).route, [])))
     }
     :refused(why) => @record_failure(id, why)
     :trouble(why) => @record_trouble(id, why)
@@ -183,6 +187,34 @@ fn Crawl.learn(edit self, id: Id, novelty: Novelty) {
       _ = @looks_by_route.swap_remove(layout.route)
     }
   }
+
+  for doubted in @routes[layout.route].collect_doubts() { @rechecks.push_back(doubted) }
+  if novelty is :numbers | :dates | :repeats { @suspect_counters(layout.route, id) }
+}
+
+// A clock or a view counter makes a copy look like a page with new numbers, and fetching the
+// earlier page again shows whether that's so. It's done for a route's 1st such page, its 4th, its
+// 16th, …
+fn Crawl.suspect_counters(edit self, route: Str, id: Id) {
+  earlier = @library.near_original(id) else return
+  @near_copies.increment(route)
+  if is_power_of_four(@near_copies[route]) { @rechecks.push_back(earlier) }
+}
+
+fn is_power_of_four(n: Int) -> Bool {
+  n == 1 or (n >= 4 and n % 4 == 0 and is_power_of_four(n / 4))
+}
+
+// The second fetch is only compared with the first, which stays in the archive.
+fn Crawl.record_recheck(edit self, id: Id, answer: Answer) {
+  @schedule.record_check(@patterns[id])
+  :document(document) = answer else return
+  route = @layout_of(id).route
+  if not @library.recheck(id, @read(id, document).0) {
+    @put_back(@routes[route].retire(id, @library))
+  }
+
+  @routes[route].reconsider(@library)
 }
 
 fn Crawl.put_back(edit self, ids: [Id]) {
@@ -213,9 +245,10 @@ fn Crawl.feeds_itself(self, id: Id) -> Bool {
 }
 
 fn Crawl.read(self, id: Id, document: Document) -> (Reading, List<Link>) {
+  route = @layout_of(id).route
   contents = page.read(@address_of(id), document.media_type, document.body)
-    else return (library.read_file(document.body), [])
-  (library.read_text(contents.blocks), contents.links)
+    else return (library.read_file(route, document.body), [])
+  (library.read_text(route, contents.blocks), contents.links)
 }
 
 fn Crawl.record_redirect(edit self, id: Id, location: Str) {

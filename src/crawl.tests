@@ -1,4 +1,4 @@
-import ./sites { Request, crawl_site, html, numbered, prose }
+import ./sites { Request, Run, crawl_site, html, numbered, prose }
 
 // Forty topics, and a calendar with no end. `events` lists the months that have one.
 fn forum_with_calendar(request: Request, events: [Int] = []) -> Answer {
@@ -13,7 +13,7 @@ fn forum_with_calendar(request: Request, events: [Int] = []) -> Answer {
         ["/cal?m={month + 1}"] + numbered(28, d => "/day/{month}/{d}"),
       )
     }
-    else => html("Nothing on day {request.serial} of March")
+    else => html("Nothing on {request.path} in March")
   }
 }
 
@@ -23,7 +23,8 @@ test "an endless calendar is abandoned, and every topic is saved" {
 
   // Ten dry pages and five last looks follow the first of each. The second month is fetched early
   // as a trial, and is forgiven when the first day turns out to have new words.
-  expect run.requests_to("/cal") == 17 and run.requests_to("/day") == 16
+  // The first month is fetched twice, to see whether its heading is a clock.
+  expect run.requests_to("/cal") == 18 and run.requests_to("/day") == 16
   expect run.fate("/cal?m=17") == :skipped("in the abandoned pattern /cal?m=*")
 }
 
@@ -49,7 +50,7 @@ test "dull pages that lead to new ones are followed" {
 test "a list of pages that differ only in their numbers is saved whole" {
   run = crawl_site(1000, request => {
     if request.path == "/" { return html("Scores", numbered(50, i => "/game/{i}")) }
-    html("Score: {request.serial}")
+    html("Score of {request.path}")
   })
 
   expect run.saved_under("/game") == 50
@@ -143,4 +144,43 @@ test "a last look gets past a long run of deleted topics" {
   })
 
   expect run.saved_under("/t") == 60
+}
+
+// The forum with session codes, with one more paragraph on each page.
+fn forum_showing(request: Request, paragraph: Str) -> Answer {
+  :document(document) = forum_with_sessions(request) else return :gone("HTTP 404")
+  :document(Document { ..document, body: concat([document.body, "<p>{paragraph}"]) })
+}
+
+test "a clock on every page doesn't hide the copies" {
+  requests_per_tick = each(1, 7, 30)
+  run = crawl_site(1000, request => {
+    forum_showing(request, "It is now 10:{request.serial / requests_per_tick}")
+  })
+
+  expect run.is_finished and run.requested.size < 170
+  expect count_saved_topics(run) == 50
+  expect run.crawl.routes[each("/board", "/t")].rules["sid"].is_ignored
+}
+
+test "a post during the run isn't blamed on the session code" {
+  posted_at = each(15, 30, 45, 60)
+  run = crawl_site(1000, request => {
+    is_posted = request.path == "/t" and request.number("id") < 3 and request.serial > posted_at
+    forum_showing(request, if is_posted { "Goodbye, all" } else { "" })
+  })
+
+  expect run.is_finished and run.requested.size < 170
+  expect count_saved_topics(run) == 50
+  expect run.crawl.routes["/t"].rules["sid"].is_ignored
+}
+
+fn count_saved_topics(run: Run) -> Int {
+  var topics = Set<Text>()
+  for id, fate in run.fates {
+    (path, topic) = page_named_by(run.crawl.address_of(id))
+    if fate is :saved(_) and path.ends_with("/t") { topics.add(topic) }
+  }
+
+  topics.size
 }

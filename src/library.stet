@@ -12,10 +12,10 @@ const menu_share = 10
 data Block { text: u64, outline: u64, size: Size, has_date: Bool }
 
 // A page's blocks are sorted, so that a list in another order reads the same.
-pub type Reading { blocks: List<Block> }
+pub type Reading { route: Text, blocks: List<Block> }
 
-pub fn read_text(blocks: [Text]) -> Reading {
-  Reading { blocks: blocks.map(block_of).sorted_by(block => block.text) }
+pub fn read_text(route: Str, blocks: [Text]) -> Reading {
+  Reading { route, blocks: blocks.map(block_of).sorted_by(block => block.text) }
 }
 
 fn block_of(text: Text) -> Block {
@@ -29,9 +29,9 @@ fn block_of(text: Text) -> Block {
 }
 
 // A picture or a download is one block, which counts as a little new material whatever its size.
-pub fn read_file(body: [u8]) -> Reading {
+pub fn read_file(route: Str, body: [u8]) -> Reading {
   hash = xxh.xxh64(body)
-  Reading { blocks: [Block { text: hash, outline: hash, size: 1, has_date: false }] }
+  Reading { route, blocks: [Block { text: hash, outline: hash, size: 1, has_date: false }] }
 }
 
 // What a page adds to those before it.
@@ -54,6 +54,8 @@ pub type Library {
   sightings: Map<u64, Sightings> = Map(),
   outlines: Set<u64> = Set(),
   fresh_pages: Size = 0,  // How many pages had new words.
+  // For each route, the outlines whose numbers change by themselves.
+  counters: Map<Text, Set<u64>> = Map(),
 }
 
 pub fn Library.new() -> Library { Library {} }
@@ -94,6 +96,21 @@ fn Library.find_original(self, content: [Block]) -> Id? {
   @sightings[rarest.text].pages.first_where(id => @content(@readings[id]) == content)
 }
 
+// A page of the same route that shares some text with this one alone, and differs only in numbers.
+pub fn Library.near_original(self, id: Id) -> Id? {
+  reading = @readings[id]
+  for block in @content(reading) {
+    [earlier, _] = @sightings[block.text].pages else continue
+    other = @readings[earlier]
+    if other.route == reading.route and other.outlines() == reading.outlines() { return earlier }
+  }
+
+  none
+}
+
+// Menus are included, because one minute's clock may be on enough pages to pass for one.
+fn Reading.outlines(self) -> List<u64> { @blocks.map(block => block.outline).sorted() }
+
 // Pages are compared afresh each time, because more is known about the menus as the run goes on.
 pub fn Library.compare(self, a: Id, b: Id) -> Likeness {
   content = @content(@readings[a])
@@ -101,8 +118,29 @@ pub fn Library.compare(self, a: Id, b: Id) -> Likeness {
   if content.is_empty() { :both_empty } else { :same }
 }
 
+// Takes in a second fetch of the same address. Numbers that have changed are clocks or counters,
+// and are left out of the route's comparisons from now on. Returns true if nothing else has
+// changed.
+pub fn Library.recheck(edit self, id: Id, again: Reading) -> Bool {
+  changed =
+    outlines_only_in(@readings[id], again).intersection(outlines_only_in(again, @readings[id]))
+  @counters.get_or_insert(again.route, Set()).add_all(changed)
+  @content(@readings[id]) == @content(again)
+}
+
+// The outlines of the blocks that the other reading lacks.
+fn outlines_only_in(reading: Reading, other: Reading) -> Set<u64> {
+  shared_texts = Set.of(other.blocks.map(block => block.text))
+  Set.of(
+    reading.blocks.filter(block => not shared_texts.has(block.text)).map(block => block.outline)
+  )
+}
+
 fn Library.content(self, reading: Reading) -> List<Block> {
-  reading.blocks.filter(block => not @is_menu(block))
+  counters = @counters.get(reading.route)
+  reading.blocks.filter(block => {
+    not @is_menu(block) and not (counters is some(outlines) and outlines.has(block.outline))
+  })
 }
 
 fn Library.is_menu(self, block: Block) -> Bool {

@@ -1,4 +1,4 @@
-fn Library.show(edit self, id: Id, blocks: [Text]) -> Novelty { @add(id, read_text(blocks)) }
+fn Library.show(edit self, id: Id, blocks: [Text]) -> Novelty { @add(id, read_text("/t", blocks)) }
 
 // Pages 0 to 3, which share two menus.
 fn forum() -> Library {
@@ -56,7 +56,32 @@ test "text that's on a few pages of a large site isn't a menu" {
 
 test "files are compared by their bytes" {
   var library = Library()
-  expect library.add(0, read_file("png 1")) is :words(_)
-  expect library.add(1, read_file("png 2")) is :words(_)
-  expect library.add(2, read_file("png 1")) == :copy_of(0)
+  expect library.add(0, read_file("/png", "png 1")) is :words(_)
+  expect library.add(1, read_file("/png", "png 2")) is :words(_)
+  expect library.add(2, read_file("/png", "png 1")) == :copy_of(0)
+}
+
+test "a counter is left out once a second fetch has shown it to change, but only in its route" {
+  var library = forum()
+  _ = library.show(4, ["Flies", "Viewed 1 times", "Score: 5"])
+  _ = library.show(5, ["Flies", "Viewed 2 times", "Score: 5"])
+  _ = library.show(6, ["Flies", "Viewed 2 times", "Score: 6"])
+  for id in 7..9 {
+    _ = library.add(id, read_text("/stats", ["Flies", "Viewed {id} times"]))
+  }
+
+  expect library.compare(4, 5) == :different
+
+  expect library.recheck(4, read_text("/t", ["Flies", "Viewed 3 times", "Score: 5"]))
+  expect library.compare(4, 5) == :same
+  expect library.compare(4, 6) == :different and library.compare(7, 8) == :different
+  expect not library.recheck(4, read_text("/t", ["Flies", "Viewed 4 times", "Score: 5", "Bye"]))
+}
+
+test "a page that differs from one other only in its numbers may be a copy of it" {
+  var library = forum()
+  _ = library.show(4, ["Flies", "Viewed 1 times"])
+  _ = library.show(5, ["Flies", "Viewed 2 times"])
+  _ = library.show(6, ["Bees", "Viewed 3 times"])
+  expect library.near_original(5) == 4 and library.near_original(6) is none
 }

@@ -107,12 +107,12 @@ test "the report accounts for an abandoned pattern" {
 
     expect salvage("--budget 50 --patience 3").exit_code == 0
     expect read_file("out/report.txt")?.replace(site(), "") == """
-      Stopped after 11 requests: nothing more was worth a request.
+      Stopped after 12 requests: nothing more was worth a request.
       11 addresses: 10 saved, 0 aliased, 0 failed, 1 skipped.
 
       Abandoned patterns
         /cal/#
-          Fetched 9: 1 with a little new material, 8 with only new dates or counters.
+          Fetched 10: 1 with a little new material, 8 with only new dates or counters, 1 as a check.
           Skipped 1 address, such as /cal/2036
           The last 8 in a row had nothing new.
 

@@ -81,7 +81,7 @@ pub fn pattern_account(crawl: Crawl, fates: [Fate]) -> Text {
 
 fn yields_of(line: Line) -> Text {
   var counts = Yield.all.filter_map(yield => "{try line.yields.get(yield)} with {yield.label}")
-  if line.checks > 0 { counts.push("{line.checks} to check a rule") }
+  if line.checks > 0 { counts.push("{line.checks} as a check") }
   if counts.is_empty() { return "Fetched none." }
   "Fetched {line.yields.values().sum() + line.checks}: {counts.join(", ")}."
 }

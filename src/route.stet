@@ -24,6 +24,8 @@ pub type Route {
   checked_values: Map<Text, Set<Text>> = Map(),
   covered: Int = 0,  // How many addresses the rules have covered.
   next_spot_check: Int = first_spot_check,
+  doubted: Set<Id> = Set(),  // The samples that have been put up for a second fetch.
+  doubts: List<Id> = [],     // Those that haven't been collected yet.
 }
 
 pub fn Route.new() -> Route { Route {} }
@@ -162,9 +164,44 @@ fn Route.check_rules(
 // Every address that was set aside is returned. Those that another rule still covers will be set
 // aside again when their turn comes.
 fn Route.withdraw(edit self, parts: [Text], counterexample: Pair) -> List<Id> {
-  for part in parts { @rule_for(part).refute(counterexample) }
+  for part in parts {
+    @rule_for(part).refute(counterexample)
+    _ = @checked_values.swap_remove(part)
+  }
+
+  @doubt(counterexample)
   @rebuild_indexes()
   replace(edit @set_aside, [])
+}
+
+// On a live site, a pair may differ just because someone posted between the two fetches. So when a
+// pair stands against several agreements, its pages are fetched again, one at a time.
+fn Route.doubt(edit self, pair: Pair) {
+  id = if @doubted.has(pair.earlier) { pair.later } else { pair.earlier }
+  if not @doubted.has(id) { @doubts.push(id) }
+  @doubted.add(id)
+}
+
+// The samples that should be fetched again.
+pub fn Route.collect_doubts(edit self) -> List<Id> { replace(edit @doubts, []) }
+
+// A sample has changed since it was fetched, so it and its copies are no longer evidence, and can't
+// stand in for anything. Returns the addresses to put back in line.
+pub fn Route.retire(edit self, id: Id, library: Library) -> List<Id> {
+  @samples.retain((other, _) => other != id and library.compare(id, other) is not :same)
+  @rebuild_indexes()
+  replace(edit @set_aside, [])
+}
+
+// Drops the counterexamples that a second fetch has explained.
+pub fn Route.reconsider(edit self, library: Library) {
+  for part in @rules.keys() {
+    pair = @rules[part].counterexample else continue
+    stands = @samples.has(pair.earlier)
+      and @samples.has(pair.later)
+      and library.compare(pair.earlier, pair.later) is :different
+    if not stands { @rule_for(part).dismiss_counterexample() }
+  }
 }
 
 // Returns the parts that made no difference.
@@ -206,7 +243,7 @@ fn Route.try_to_ignore(edit self, part: Str, library: Library) -> Bool {
   if not @rules[part].has_enough_agreements() { return false }
   conflict = @find_conflict(part, library)
   @rule_for(part).decide(conflict)
-  if @ignores(part) { @rebuild_indexes() }
+  if conflict is some(pair) { @doubt(pair) } else { @rebuild_indexes() }
   @ignores(part)
 }
 

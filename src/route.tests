@@ -17,7 +17,7 @@ fn layout_of(query: Str) -> Layout {
 fn Bench.fetch(edit self, query: Str, text: Str) -> ignorable Lesson {
   id = @fetches
   @fetches += 1
-  novelty = @library.add(id, library.read_text(text.words().map(word => copy word)))
+  novelty = @library.add(id, library.read_text("/t", text.words().map(word => copy word)))
   original: Id? = if novelty is :copy_of(earlier) { earlier } else { none }
   @route.learn(id, layout_of(query), original, @library, edit @agreed_texts)
 }

@@ -38,6 +38,13 @@ pub fn Rule.refute(edit self, pair: Pair) {
   @counterexample = pair
 }
 
+// For a counterexample that turned out to be the page changing by itself.
+pub fn Rule.dismiss_counterexample(edit self) {
+  claim @is_ignored == old @is_ignored
+
+  @counterexample = none
+}
+
 pub fn Rule.is_undecided(self) -> Bool { not @is_ignored and @counterexample is none }
 
 pub fn Rule.has_enough_agreements(self) -> Bool { @agreements.size >= min_agreements }

@@ -26,7 +26,7 @@ pub type Line {
   pub readonly waiting: Deque<Id> = Deque(),
   pub readonly yields: Map<Yield, Int> = Map(),
   pub readonly dry_run: Size = 0,  // How many of the latest results in a row were dry.
-  pub readonly checks: Int = 0,    // Requests that only confirmed a rule.
+  pub readonly checks: Int = 0,    // Requests that were only made as a check.
   due: Int,                        // The turn at which it's served next.
 }
 
