@@ -72,7 +72,7 @@ fn read_html(page_address: Str, source: Str) -> Page {
 
 fn end_block(edit blocks: List<Text>, edit text: Text) {
   block = text.replace("\u{a0}", " ").words().list().join(" ")
-  if not block.is_empty() { blocks.push(block) }
+  if not block.is_blank() { blocks.push(block) }
   text.clear()
 }
 

@@ -39,6 +39,8 @@ test "other text is read by lines, and a style sheet has links" {
   expect read(here, "image/png", "<a href='x'>") is none
 }
 
+expect read_html(here, "<p>\u{b}</p>").blocks.is_empty()
+
 test "any bytes can be read" (body: List<u8>) {
   expect read(here, each("text/html", "text/css"), body) is some(page)
     and page.blocks.all(block => not block.is_blank())

@@ -42,16 +42,14 @@ pub data StandIn { id: Id, parts: List<Text> }
 
 pub fn Route.stand_in(self, layout: Layout) -> StandIn? {
   id = try @by_key.get(@key(layout))
-  differing = layout.parts_differing_from(@samples[id])
+  StandIn { id, parts: @parts_between(layout, @samples[id]) }
+}
 
-  // If no value differs, an ignored part is in another position.
-  parts = if differing.is_empty() {
-    layout.parts().filter(part => @ignores(part))
-  } else {
-    differing
-  }
-
-  StandIn { id, parts }
+// The ignored parts that give two addresses the same key. If no value differs, one of them is in
+// another position.
+fn Route.parts_between(self, a: Layout, b: Layout) -> List<Text> {
+  differing = a.parts_differing_from(b)
+  if differing.is_empty() { a.parts().filter(part => @ignores(part)) } else { differing }
 }
 
 // Whether to fetch an address soon, because it would make a pair that tests an undecided part.
@@ -155,7 +153,7 @@ fn Route.check_rules(
   match library.compare(pair.earlier, pair.later) {
     :same => for part in parts { @rule_for(part).agree(pair) }
     :both_empty => {}
-    :different => return :back_in_line(@withdraw(parts, pair))
+    :different => return :back_in_line(@withdraw(pair, library))
   }
 
   :nothing
@@ -163,13 +161,20 @@ fn Route.check_rules(
 
 // Every address that was set aside is returned. Those that another rule still covers will be set
 // aside again when their turn comes.
-fn Route.withdraw(edit self, parts: [Text], counterexample: Pair) -> List<Id> {
-  for part in parts {
-    @rule_for(part).refute(counterexample)
-    _ = @checked_values.swap_remove(part)
+fn Route.withdraw(edit self, counterexample: Pair, library: Library) -> List<Id> {
+  @doubt(counterexample)
+
+  // The new page may also differ from other samples, in parts that are still ignored.
+  var conflict: Pair? = counterexample
+  while conflict is some(pair) {
+    for part in @parts_between(@samples[pair.earlier], @samples[pair.later]) {
+      @rule_for(part).refute(pair)
+      _ = @checked_values.swap_remove(part)
+    }
+
+    conflict = @find_conflict(library, layout => @key(layout))
   }
 
-  @doubt(counterexample)
   @rebuild_indexes()
   replace(edit @set_aside, [])
 }
@@ -241,17 +246,17 @@ fn Route.compare_with_samples(
 
 fn Route.try_to_ignore(edit self, part: Str, library: Library) -> Bool {
   if not @rules[part].has_enough_agreements() { return false }
-  conflict = @find_conflict(part, library)
+  conflict = @find_conflict(library, layout => @key_without(layout, part))
   @rule_for(part).decide(conflict)
   if conflict is some(pair) { @doubt(pair) } else { @rebuild_indexes() }
   @ignores(part)
 }
 
-// Two samples that are different pages, but would have the same key if the part were ignored.
-fn Route.find_conflict(self, part: Str, library: Library) -> Pair? {
+// Two samples that are different pages, but have the same key.
+fn Route.find_conflict(self, library: Library, key_of: fn(Layout) -> Text) -> Pair? {
   var first_with_key = Map<Text, Id>()
   for later, layout in @samples {
-    earlier = first_with_key.get_or_insert(@key_without(layout, part), later)
+    earlier = first_with_key.get_or_insert(key_of(layout), later)
     if library.compare(earlier, later) is :different { return Pair { earlier, later } }
   }
 

@@ -112,6 +112,13 @@ test "a rule is checked on its first values, and then less and less often" {
   expect checked == [1, 2, 3, 4, 5, 6, 7, 23, 39, 71, 135]
 }
 
+test "a counterexample is compared with every sample that shares its key" {
+  var bench = Bench {}
+  bench.fetch_pairs("&a=1&b=1", "&a=2&b=2")
+  bench.fetch("id=0&a=2&b=1", "flies")
+  expect not bench.route.ignores(each("a", "b"))
+}
+
 type Digit = Int where 0 <= it <= 3
 
 test "the rules never mix up two fetched pages that differ" (fetches: List<(Digit, Digit, Digit)>) {
