@@ -4,6 +4,7 @@
 import cli
 import io
 import settings
+import sockets
 import system
 import web
 import ./address
@@ -63,12 +64,16 @@ fn run(options: Options) {
   client.obey_crawl_delay(robots.delay else 0s)
   obeyed = if options.ignore_disallow { robots.without_disallow() } else { robots }
   var crawl = Crawl(start, obeyed, options.patience)
-  ending = rescue.save_pages(edit crawl, edit client, folder)
+  (ending, signal) = sockets.until_signal([:int, :term, :hup], 30s, () => {
+    rescue.save_pages(edit crawl, edit client, folder)
+  })
+
   outcome = rescue.write_reports(crawl, client.spent, ending, folder) catch e {
     fail failure(:cannot_write, "can't write the reports: {e}")
   }
 
   Console.print(outcome.summary.trim_end())
+  if signal is some(received) { Signals.exit_with_signal(received) }
   if ending is :cannot_save(e) { fail failure(:cannot_write, "can't save a page: {e}") }
   if not outcome.is_anything_saved {
     fail failure(:nothing_saved, "nothing was saved, and addresses.csv says why")

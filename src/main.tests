@@ -1,7 +1,9 @@
 // These tests run the real main against a fake site, on a simulated network, disk and clock.
 import csv
+import tasks
 import server/scenarios {
   CommandResult, FakeResponse, PeerRequest, Peers, peer_address, read_file, run_command,
+  set_peer_deadline, start_command, wait,
 }
 
 with scenarios
@@ -10,7 +12,7 @@ with scenarios
 shared type FakeSite {
   responses: Map<Text, List<FakeResponse>> = Map(),
   paths: List<Text> = [],
-  times: List<Moment> = [],
+  times: List<MonotonicTime> = [],
 }
 
 FakeSite is Peers {
@@ -18,7 +20,7 @@ FakeSite is Peers {
     path = "/" + request.route[1..].join("/")
     earlier = @paths.count(other => other == path)
     @paths.push(path)
-    @times.push(request.at)
+    @times.push(Clock.monotonic())
     turns = @responses.get(path) else return FakeResponse { status: 404 }
     turns[min(earlier, turns.size - 1)]
   }
@@ -187,5 +189,55 @@ test "bad arguments cost no request" {
     expect salvage(each("", "--budget 1", "--budget 5 --timeout 0s")).exit_code == 2
     expect run_command("forum.example out --budget 5").exit_code == 2
     expect Peers.paths.is_empty()
+  })
+}
+
+test "Ctrl-C in a pause sends nothing more, and leaves the reports" {
+  with_tool(() => {
+    serve_small_site()
+    process = start_command("{site()}/ out --budget 50 --pause 1m")
+    wait(90s)
+    process.signal(:int)
+    expect process.wait_for_exit(1s) == 130
+    expect Peers.paths == ["/robots.txt", "/"]
+    expect rows_of("addresses.csv")[1] == ["/a", "skipped", "the run was interrupted", "/"]
+  })
+}
+
+test "the time limit ends the run" {
+  with_tool(() => {
+    serve_small_site()
+    expect salvage("--budget 50 --pause 40s --time-limit 1m").exit_code == 0
+    expect rows_of("addresses.csv")[1] == ["/a", "skipped", "the time limit was reached", "/"]
+  })
+}
+
+test "whatever fails, the budget and the pauses are kept, and what's listed as saved is there" {
+  with_tool(() => {
+    serve_small_site()
+    Peers.serve("/robots.txt", [FakeResponse { body: "Crawl-delay: 5" }])
+
+    // Otherwise the fake site may see a request up to 30 s after it was sent.
+    set_peer_deadline("forum", 0s)
+    _ = simulate(() => salvage("--budget 5 --pause 0s"))
+    expect Peers.paths.size <= 5
+    for i, path in Peers.paths {
+      if path != "/robots.txt" { expect Peers.times[i] - Peers.times[i - 1] >= 5s }
+    }
+
+    if read_file("out/addresses.csv") is none { return }
+    for row in rows_of("addresses.csv") {
+      if row[1] == "saved" {
+        expect read_file("out/{row[2]}") == Peers.responses[row[0]][0].body
+      }
+    }
+  })
+}
+
+test "of two runs into one folder, one is refused" {
+  with_tool(() => {
+    serve_small_site()
+    codes = tasks.map_index(2, _ => salvage("--budget 50").exit_code)
+    expect codes.count(code => code == 0) == 1 and Peers.paths.count(path => path == "/a") == 1
   })
 }

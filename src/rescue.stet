@@ -10,6 +10,8 @@ import ./visitor { Stop, Visitor }
 // RFC 9309 asks a crawler to follow this many.
 const max_robots_redirects = 5
 
+const progress_interval = 100
+
 pub data UnknownPauses { why: Text }
 
 // Until this succeeds, the pauses that the site wants aren't known, so nothing else is requested.
@@ -54,7 +56,11 @@ pub fn save_pages(edit crawl: Crawl, edit visitor: Visitor, archive: Archive) ->
     target = copy crawl.address_of(id)
     answer = visitor.get(target) catch stop { return :stopped(stop) }
     crawl.record(id, answer, (shelf, page) => archive.save_page(shelf, id, target, page)) catch e {
-      return :cannot_save(e)
+      return if e.reason is :canceled { :stopped(:interrupted) } else { :cannot_save(e) }
+    }
+
+    if visitor.spent % progress_interval == 0 {
+      Log.line("{visitor.spent} requests made, {crawl.ledger.entries.size} addresses found")
     }
   }
 
