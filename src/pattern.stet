@@ -98,17 +98,31 @@ fn with_query(path: Str, pairs: [Text]) -> Text {
 
 fn sorted_once(names: [Text]) -> List<Text> { Set.of(names).keys().sorted() }
 
+// `start=0` or `page=1` often means the same as leaving it out, even though other values matter.
+// So such a pair is also a part of its own, whose name is the whole pair.
+fn Piece.is_default(self) -> Bool {
+  @part is some(name) and (@text == "{name}=0" or @text == "{name}=1")
+}
+
+pub fn is_default_part(part: Str) -> Bool { part.has('=') }
+
 pub fn Layout.parts(self) -> List<Text> {
-  sorted_once(@path.filter_map(piece => piece.part) + @query.filter_map(piece => piece.part))
+  defaults = @query.filter(piece => piece.is_default()).map(piece => piece.text)
+  sorted_once((@path + @query).filter_map(piece => piece.part) + defaults)
 }
 
 // What the address has for a part, or "" if it lacks that part.
 pub fn Layout.value(self, part: Str) -> Text {
-  (@path + @query).filter(piece => piece.part == part).map(piece => piece.text).join("&")
+  name = part.cut('=').0
+  (@path + @query).filter(piece => piece.part == name).map(piece => piece.text).join("&")
 }
 
+// A default only counts against an address that leaves its parameter out.
 pub fn Layout.parts_differing_from(self, other: Layout) -> List<Text> {
-  sorted_once(@parts() + other.parts()).filter(part => @value(part) != other.value(part))
+  sorted_once(@parts() + other.parts()).filter(part => {
+    (mine, theirs) = (@value(part), other.value(part))
+    mine != theirs and (not is_default_part(part) or mine.is_empty() or theirs.is_empty())
+  })
 }
 
 // The address without the ignored parts. Nothing else is changed, not even the parameters' order,
@@ -122,6 +136,7 @@ pub fn Layout.key(self, is_ignored: fn(Str) -> Bool) -> Text {
 
   for piece in @query {
     if piece.part is some(part) and is_ignored(part) { continue }
+    if piece.is_default() and is_ignored(piece.text) { continue }
     key.add("{if has_query { Char(piece.separator) } else { '?' }}{piece.text}")
     has_query = true
   }

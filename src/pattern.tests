@@ -45,6 +45,15 @@ test "a key leaves out the ignored parts" {
   expect layout("/s/9f3a/t;j=1").key(_ => true) == "/s/#/t"
 }
 
+test "a default is a part of its own" {
+  first_page = layout("/t?id=5&start=0")
+  expect first_page.parts() == ["id", "start", "start=0"]
+  expect first_page.parts_differing_from(layout("/t?id=5")) == ["start", "start=0"]
+  expect first_page.parts_differing_from(layout("/t?id=5&start=20")) == ["start"]
+  expect first_page.key(part => part == "start=0") == "/t?id=5"
+  expect layout("/t?start=20").key(part => part == "start=0") == "/t?start=20"
+}
+
 test "with nothing ignored, the key is the address" (picks: List<u8>) {
   tokens: [Str] = ["/", "?", "&", ";", "=", "a", "7", "do"]
   path = "/" + picks.map(pick => tokens[pick % 8]).join("")

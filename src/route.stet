@@ -45,11 +45,12 @@ pub fn Route.stand_in(self, layout: Layout) -> StandIn? {
   StandIn { id, parts: @parts_between(layout, @samples[id]) }
 }
 
-// The ignored parts that give two addresses the same key. If no value differs, one of them is in
+// The ignored parts that give two addresses the same key. If none of them differs, one is in
 // another position.
 fn Route.parts_between(self, a: Layout, b: Layout) -> List<Text> {
-  differing = a.parts_differing_from(b)
-  if differing.is_empty() { a.parts().filter(part => @ignores(part)) } else { differing }
+  differing = a.parts_differing_from(b).filter(part => @ignores(part))
+  if not differing.is_empty() { return differing }
+  Set.of(a.parts() + b.parts()).keys().filter(part => @ignores(part))
 }
 
 // Whether to fetch an address soon, because it would make a pair that tests an undecided part.
@@ -231,17 +232,28 @@ fn Route.compare_with_samples(
     }
   }
 
-  // Parts that always change together, such as a session code and a timestamp, have no twins. But
-  // ?topic=5 being the same as ?post=77 says nothing of either part.
+  // Parts that always change together, such as a session code and a timestamp, have no twins.
   earlier = original else return agreeing
   other = @samples.get(earlier) else return agreeing
   differing = layout.parts_differing_from(other).filter(part => not @ignores(part))
-  if differing.size == 1 or other.pattern == layout.pattern {
+  if @names_page_alike(layout, other, differing) {
     for part in differing { @rule_for(part).agree(Pair { earlier, later: id }) }
     agreeing.extend(differing)
   }
 
   agreeing
+}
+
+// Whether two addresses of one page pick it out in the same way, so that the parts in which they
+// differ are beside the point. ?topic=5 being the same as ?post=77 says nothing of either part.
+fn Route.names_page_alike(self, a: Layout, b: Layout, differing: [Text]) -> Bool {
+  a.pattern == b.pattern
+    or differing.count(part => not pattern.is_default_part(part)) == 1
+    or a.parts().any(part => @matters(part) and a.value(part) == b.value(part))
+}
+
+fn Route.matters(self, part: Str) -> Bool {
+  @rules.get(part) is some(rule) and rule.counterexample is not none
 }
 
 fn Route.try_to_ignore(edit self, part: Str, library: Library) -> Bool {

@@ -51,6 +51,16 @@ test "an earlier difference outweighs later agreements" {
   expect not bench.route.ignores("start")
 }
 
+test "a default can be ignored while other values matter" {
+  var bench = Bench {}
+  bench.fetch("id=9", "moths")
+  bench.fetch("id=9&start=20", "flies")
+  (first, second) = each(("", "&start=0"), ("&start=0", ""))
+  bench.fetch_pairs(first, second)
+  expect bench.route.stand_in(layout_of("id=9&start=0")) == StandIn { id: 0, parts: ["start=0"] }
+  expect bench.route.stand_in(layout_of("id=2&start=20")) is none
+}
+
 test "pages that are empty, or all show one apology, teach nothing" {
   var bench = Bench {}
   text = each("", "deleted")
@@ -62,6 +72,14 @@ test "parts that always change together are learned together" {
   var bench = Bench {}
   bench.fetch_pairs("&sid=a&time=1", "&sid=b&time=2")
   expect bench.route.ignores("sid") and bench.route.ignores("time")
+}
+
+test "extra parts are learned from addresses that share a part that matters" {
+  var bench = Bench {}
+  bench.fetch("id=8", "moths")
+  bench.fetch("id=9", "flies")
+  bench.fetch_pairs("&board=7", "&start=0")
+  expect bench.route.ignores("board") and bench.route.ignores("start=0")
 }
 
 test "two ways to name a page don't cancel each other" {
