@@ -3,22 +3,26 @@ import ./ledger { Id }
 
 pub type Patience = Size where it >= 1, "has to be at least 1"
 
-// What one request brought. `rest` is how many turns its pattern then waits. After a dry result the
-// rest doubles, for as long as the dry results go on.
-pub table Yield | is_dry: Bool | rest: Size | label: Str {
-  much_new      | false        | 1          | "much new text"
-  some_new      | false        | 2          | "some new text"
-  little_new    | false        | 4          | "a little new material"
-  new_numbers   | false        | 8          | "new numbers"
-  stamped_out   | true         | 8          | "only new dates or counters"
-  repeats       | true         | 8          | "only text from other pages"
-  copy_of_other | true         | 8          | "a copy of another page"
-  empty         | true         | 8          | "nothing but menus"
-  redirect      | true         | 8          | "a redirect"
-  failure       | true         | 8          | "an error"
+// What one request brought. `rest` is how many turns its pattern then waits. A dry result has none
+// of its own, and doubles the previous one, so one copy hardly slows a pattern that's doing well.
+pub table Yield | rest: Rest? | label: Str {
+  much_new      | 1           | "much new text"
+  some_new      | 2           | "some new text"
+  little_new    | 8           | "a little new material"
+  new_numbers   | 16          | "new numbers"
+  stamped_out   | none        | "only new dates or counters"
+  repeats       | none        | "only text from other pages"
+  copy_of_other | none        | "a copy of another page"
+  empty         | none        | "nothing but menus"
+  redirect      | none        | "a redirect"
+  failure       | none        | "an error"
 }
 
-const max_doublings = 5
+pub fn Yield.is_dry(self) -> Bool { @rest is none }
+
+const first_rest = 8
+const max_rest = 256
+pub type Rest = Int where 1 <= it <= max_rest
 
 // The addresses of one pattern that are waiting, oldest first. Some may have been fetched out of
 // turn since they joined.
@@ -27,7 +31,8 @@ pub type Line {
   pub readonly yields: Map<Yield, Int> = Map(),
   pub readonly dry_run: Size = 0,  // How many of the latest results in a row were dry.
   pub readonly checks: Int = 0,    // Requests that were only made as a check.
-  due: Int,                        // The turn at which it's served next.
+  rest: Rest = first_rest,
+  due: Int,  // The turn at which it's served next.
 }
 
 pub type Schedule {
@@ -62,20 +67,25 @@ pub fn Schedule.next(edit self) -> Id? {
 pub fn Schedule.record(edit self, pattern: Str, yield: Yield) {
   edit line = @lines[pattern]
   line.yields.increment(yield)
-  line.due = @turn + (yield.rest << if yield.is_dry { min(line.dry_run, max_doublings) } else { 0 })
-  line.dry_run = if yield.is_dry { line.dry_run + 1 } else { 0 }
+  line.rest = yield.rest else line.doubled_rest()
+  line.due = @turn + line.rest
+  line.dry_run = if yield.is_dry() { line.dry_run + 1 } else { 0 }
 }
 
-// A check was expected to find a copy, so it says nothing about the pattern's other addresses.
+// A check was expected to find nothing new, so it's no reason to abandon the pattern.
 pub fn Schedule.record_check(edit self, pattern: Str) {
   edit line = @lines[pattern]
   line.checks += 1
-  line.due = max(line.due, @turn + Yield.little_new.rest)
+  line.rest = line.doubled_rest()
+  line.due = @turn + line.rest
 }
+
+fn Line.doubled_rest(self) -> Rest { min(@rest * 2, max_rest) }
 
 // Forgives a pattern's dry results, which takes it up again if it was abandoned.
 pub fn Schedule.revive(edit self, pattern: Str) {
   edit line = @lines[pattern]
   line.dry_run = 0
-  line.due = min(line.due, @turn + Yield.little_new.rest)
+  line.rest = min(line.rest, first_rest)
+  line.due = min(line.due, @turn + line.rest)
 }

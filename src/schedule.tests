@@ -16,8 +16,8 @@ fn share_of_second(first: Yield, second: Yield, requests: Int) -> Int {
 
 test "requests go to the patterns that keep yielding" {
   expect share_of_second(:much_new, :much_new, 100) == 50
-  expect share_of_second(:much_new, :little_new, 100) == 20
-  expect share_of_second(:much_new, :empty, 100) == 4
+  expect share_of_second(:much_new, :little_new, 90) == 10
+  expect share_of_second(:much_new, :empty, 100) == 3
   expect share_of_second(:much_new, :empty, 100_000) == 30
 }
 
@@ -25,7 +25,7 @@ test "a pattern is abandoned just when its latest results were all dry" (yields:
   var schedule = Schedule(3)
   schedule.add("p", 7)
   for yield in yields { schedule.record("p", yield) }
-  is_spent = yields.size >= 3 and yields.last_items(3).all(yield => yield.is_dry)
+  is_spent = yields.size >= 3 and yields.last_items(3).all(yield => yield.is_dry())
   expect schedule.is_abandoned("p") == is_spent
   expect (schedule.next() is none) == is_spent
 }
