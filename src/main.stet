@@ -28,7 +28,7 @@ data Options {
 
 Options is cli.Cli { url as "URL", folder as "FOLDER" }
 
-type Budget = Size where it >= 2, "has to be at least 2, for robots.txt and one page"
+type Budget = Int where it >= 2  // One is for robots.txt.
 type Pause = Duration where it >= 0s, "can't be negative"
 type Period = Duration where it > 0s, "has to be more than 0s"
 

@@ -103,6 +103,7 @@ fn verdict(rule: Rule, crawl: Crawl) -> Text {
     some(pair) =>
       "matters: {crawl.address_of(pair.earlier)} and {crawl.address_of(pair.later)} differ"
     none if rule.is_ignored => "is ignored: {agreed}"
+    none if rule.has_enough_agreements() => "is undecided: {agreed}, but on too few different pages"
     none => "is undecided: {agreed}"
   }
 

@@ -1,7 +1,7 @@
 // Shares the requests among the patterns by what each has been yielding.
 import ./ledger { Id }
 
-pub type Patience = Size where it >= 1, "has to be at least 1"
+pub type Patience = Int where it >= 1
 
 // What one request brought. `rest` is how many turns its pattern then waits. A dry result has none
 // of its own, and doubles the previous one, so one copy hardly slows a pattern that's doing well.

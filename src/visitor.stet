@@ -25,7 +25,7 @@ pub table Stop | text: Str {
   interrupted  | "the run was interrupted"
 }
 
-pub data Limits { budget: Size, pause: Duration, timeout: Duration, time_limit: Duration }
+pub data Limits { budget: Int, pause: Duration, timeout: Duration, time_limit: Duration }
 
 pub type Visitor {
   site: web.Site,
