@@ -314,6 +314,11 @@ fn Crawl.stand_in(self, id: Id) -> StandIn? {
 
 // The fate of each address in the ledger, if the run ends now. `ending` says why it does.
 pub fn Crawl.fates(self, ending: Str) -> List<Fate> {
+  claim result.size == @ledger.entries.size
+  claim every fate in result {
+    if fate is :aliased(to, _) { to < result.size and result[to] is :saved(_) }
+  }
+
   @ledger.follow_aliases(List.filled_by(@ledger.entries.size, id => @fate(id, ending)))
 }
 

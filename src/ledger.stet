@@ -14,6 +14,9 @@ pub type State =
 pub data Entry { address: Text, found_on: Id?, state: State = :waiting }
 
 pub type Ledger { pub readonly entries: List<Entry> = [], ids: Map<Text, Id> = Map() }
+  // No address is listed twice, since each leads back to its own entry.
+  claim every id in 0..@entries.size { @ids.get(@entries[id].address) == id }
+  claim every address, id in @ids { id < @entries.size and @entries[id].address == address }
 
 pub fn Ledger.new() -> Ledger { Ledger {} }
 
@@ -21,6 +24,9 @@ pub fn Ledger.find(self, address: Str) -> Id? { @ids.get(address) }
 
 // Returns the address's id. An address that's already known is left as it is.
 pub fn Ledger.add(edit self, address: Str, found_on: Id?) -> Id {
+  claim result < @entries.size and @entries[result].address == address
+  claim @entries.size >= old @entries.size and @entries[..old @entries.size] == old @entries
+
   if @find(address) is some(known) { return known }
   id = @entries.size
   @entries.push(Entry { address, found_on })
@@ -28,7 +34,12 @@ pub fn Ledger.add(edit self, address: Str, found_on: Id?) -> Id {
   id
 }
 
-pub fn Ledger.settle(edit self, id: Id, take state: State) { @entries[id].state = state }
+pub fn Ledger.settle(edit self, id: Id, take state: State) {
+  claim @entries.size == old @entries.size
+  claim every at in 0..@entries.size { @entries[at].address == (old @entries)[at].address }
+
+  @entries[id].state = state
+}
 
 // The pages that led to an address, nearest first, up to `count` of them.
 pub fn Ledger.trail(self, id: Id, count: Size) -> List<Id> {
@@ -54,10 +65,17 @@ const max_hops = 20
 // Makes each alias lead straight to a saved page. One that doesn't reach a saved page is no alias,
 // and shares the fate of the address that it does reach.
 pub fn Ledger.follow_aliases(self, fates: [Fate]) -> List<Fate> {
+  claim result.size == fates.size
+  claim every fate in result {
+    if fate is :aliased(to, _) { to < result.size and result[to] is :saved(_) }
+  }
+
   fates.map(fate => if fate is :aliased(to, why) { @follow(fates, to, why) } else { fate })
 }
 
 fn Ledger.follow(self, fates: [Fate], first: Id, why: Str) -> Fate {
+  claim if result is :aliased(to, _) { to < fates.size and fates[to] is :saved(_) }
+
   var at = first
   for _ in 0..max_hops {
     match fates[at] {

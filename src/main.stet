@@ -12,7 +12,10 @@ import ./archive
 import ./crawl { Crawl }
 import ./rescue
 import ./schedule { Patience }
-import ./visitor { Limits, Visitor }
+import ./visitor { Budget, Limits, Visitor }
+
+// So the budget and the pauses cover every request.
+claim never uses network except [visitor.Visitor.get]
 
 // Saves a website into a new folder, and learns which of its addresses aren't worth a request.
 data Options {
@@ -28,7 +31,6 @@ data Options {
 
 Options is cli.Cli { url as "URL", folder as "FOLDER" }
 
-type Budget = Int where it >= 2  // One is for robots.txt.
 type Pause = Duration where it >= 0s, "can't be negative"
 type Period = Duration where it > 0s, "has to be more than 0s"
 

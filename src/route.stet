@@ -71,6 +71,9 @@ pub fn Route.book_trial(edit self, layout: Layout) -> Bool {
 // Decides on an address whose turn has come. Returns true if it's to be fetched, either because no
 // rule covers it or as a check on the rules.
 pub fn Route.admit(edit self, id: Id, layout: Layout) -> Bool {
+  // An address that isn't fetched is remembered, so that it can be put back.
+  claim @set_aside == if result { old @set_aside } else { old @set_aside + [id] }
+
   stand_in = @stand_in(layout) else return true
   if @book_check(layout, stand_in.parts) { return true }
   @set_aside.push(id)
@@ -125,6 +128,12 @@ pub fn Route.learn(
   library: Library,
   edit agreed_texts: AgreedTexts,
 ) -> Lesson {
+  claim if result is :back_in_line(ids) {
+    ids == old @set_aside
+  } else {
+    @set_aside == old @set_aside
+  }
+
   if @stand_in(layout) is some(stand_in) {
     return @check_rules(Pair { earlier: stand_in.id, later: id }, stand_in.parts, layout, library)
   }
@@ -150,6 +159,13 @@ fn Route.check_rules(
   layout: Layout,
   library: Library,
 ) -> Lesson {
+  claim (result is :back_in_line(_)) == (library.compare(pair.earlier, pair.later) is :different)
+  claim if result is :back_in_line(ids) {
+    ids == old @set_aside
+  } else {
+    @set_aside == old @set_aside
+  }
+
   @add_sample(pair.later, layout)
   match library.compare(pair.earlier, pair.later) {
     :same => for part in parts { @rule_for(part).agree(pair) }
@@ -163,6 +179,8 @@ fn Route.check_rules(
 // Every address that was set aside is returned. Those that another rule still covers will be set
 // aside again when their turn comes.
 fn Route.withdraw(edit self, counterexample: Pair, library: Library) -> List<Id> {
+  claim result == old @set_aside and @set_aside.is_empty()
+
   @doubt(counterexample)
 
   // The new page may also differ from other samples, in parts that are still ignored.

@@ -25,7 +25,9 @@ pub table Stop | text: Str {
   interrupted  | "the run was interrupted"
 }
 
-pub data Limits { budget: Int, pause: Duration, timeout: Duration, time_limit: Duration }
+pub type Budget = Int where it >= 2  // One is for robots.txt.
+
+pub data Limits { budget: Budget, pause: Duration, timeout: Duration, time_limit: Duration }
 
 pub type Visitor {
   site: web.Site,
@@ -37,6 +39,7 @@ pub type Visitor {
   retry_after: Duration = 0s,  // What the last response asked for.
   backoff: Duration = 0s,      // What this program adds while the site seems overloaded.
 }
+  claim @spent <= @limits.budget
 
 pub fn Visitor.new(take site: web.Site, limits: Limits) -> Visitor {
   Visitor { site, limits, deadline: Clock.monotonic() + limits.time_limit }
@@ -46,6 +49,18 @@ pub fn Visitor.obey_crawl_delay(edit self, delay: Duration) { @crawl_delay = del
 
 // Waits for its turn, and makes at most one request. Fails with a Stop if it may not.
 pub fn Visitor.get(edit self, target: Str) -> Answer {
+  // Every request is counted, so the type's claim keeps them within the budget.
+  claim web.Http.send.calls.size <= @spent - old @spent <= 1
+  claim @limits == old @limits and @crawl_delay == old @crawl_delay
+
+  // No request goes out until each of the pauses has passed.
+  claim before web.Http.send(_, _, _) {
+    last wait_until(ready, _) returned _
+      and ready >= old @last_answered + old @crawl_delay
+      and ready >= old @last_answered + old @retry_after
+      and ready >= old @last_answered + old @limits.pause
+  }
+
   if @spent >= @limits.budget { fail Stop.budget }
   path = @site.path_to(target) else return :refused("the address can't be requested")
   pause = max(max(@crawl_delay, @retry_after), max(@limits.pause, @backoff))
@@ -62,6 +77,8 @@ pub fn Visitor.get(edit self, target: Str) -> Answer {
 
 // Stops at once if `ready` is past the deadline, since a pause is never cut short.
 fn wait_until(ready: MonotonicTime, deadline: MonotonicTime) {
+  claim if succeeds { last Clock.monotonic returned now and now >= ready }
+
   loop {
     if tasks.is_canceled() { fail Stop.interrupted }
     now = Clock.monotonic()

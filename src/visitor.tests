@@ -1,6 +1,6 @@
 const home = "http://forum.example/"
 
-fn visitor_with(budget: Int = 100, time_limit: Duration = forever) -> Visitor {
+fn visitor_with(budget: Budget = 100, time_limit: Duration = forever) -> Visitor {
   limits = Limits { budget, pause: 1s, timeout: 10s, time_limit }
   Visitor(web.site("http://forum.example"), limits)
 }
