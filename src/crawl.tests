@@ -184,3 +184,38 @@ fn count_saved_topics(run: Run) -> Int {
 
   topics.size
 }
+
+// A small site with no sense to it, whose addresses and texts collide as often as they can.
+type Small = Int where 0 <= it <= 3
+data Target { a: Small, b: Small, has_b: Bool }
+type Reply = text(Small, links: List<Target>) | redirect(Target) | gone | trouble
+
+fn Target.path(self) -> Text {
+  if @has_b { "/p?a={@a}&b={@b}" } else { "/p?a={@a}" }
+}
+
+test "on any site, each link is recorded, and no address is left waiting" (replies: List<Reply>) {
+  var linked = List.filled_by(16, i => "/p?a={i / 4}&b={i % 4}")
+  var seen = Set<Text>()
+  run = crawl_site(1000, request => {
+    is_first_fetch = not seen.has(request.query)
+    seen.add(request.query)
+    if request.serial == 0 { return html("Start", linked) }
+    match replies.get(request.serial - 1) else Reply.text(request.number("a"), []) {
+      :text(seed, targets) => {
+        links = targets.map(target => target.path())
+
+        // A second fetch of a page is only a check, and its links aren't followed.
+        if is_first_fetch { linked.extend(links) }
+        html(prose(seed), links)
+      }
+      :redirect(target) => :redirect(target.path())
+      :gone => :gone("HTTP 404")
+      :trouble => :trouble("HTTP 500")
+    }
+  })
+
+  expect run.is_finished
+  expect linked.all(link => run.fate(link) is not none)
+  expect not run.fates.has(:skipped("budget"))
+}
