@@ -45,7 +45,10 @@ data Failure { problem: Problem, message: Text }
 fn failure(problem: Problem, take message: Text) -> Failure { Failure { problem, message } }
 
 fn run(options: Options) {
-  bad_url = failure(:bad_argument, "URL has to be an http:// or https:// address")
+  bad_url = failure(
+    :bad_argument,
+    "URL has to be http:// or https://, in ASCII, with no user name or #fragment",
+  )
   some(:web(start)) = address.resolve(options.url.text(), "") else fail bad_url
   url = settings.parse_url(options.url.setting()) else fail bad_url
   site = web.origin_site(url) catch _ { fail bad_url }

@@ -188,6 +188,7 @@ test "bad arguments cost no request" {
   with_tool(() => {
     expect salvage(each("", "--budget 1", "--budget 5 --timeout 0s")).exit_code == 2
     expect run_command("forum.example out --budget 5").exit_code == 2
+    expect run_command("{site()}/#top out --budget 5").stderr.contains("#fragment")
     expect Peers.paths.is_empty()
   })
 }
