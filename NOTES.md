@@ -12,5 +12,43 @@
 3. An address part is ignored only after several comparisons agree.
 4. A later counterexample puts the skipped addresses back in line.
 5. Every discovered address is recorded once, as saved, aliased, failed or skipped.
-6. A page that's recorded as saved is on the disk, whole, and an alias leads to such a page.
+6. A page that's recorded as saved is on the disk as it came, and an alias leads to such a page.
 7. A pattern is abandoned only after a long run of pages with nothing new, and each is accounted for.
+
+## Other rules
+
+Requests
+- Only the start address's scheme, host and port are requested, but any path there. `www.` and
+  `https` variants are other sites, and are recorded as skipped.
+- Every request counts: robots.txt, redirects, retries and checks. One is made at a time.
+- No cookies are kept, no forms are sent and no scripts are run. Only linked addresses are requested,
+  apart from robots.txt. Pictures, scripts, style sheets and frames count as links.
+- The site's pauses are Crawl-delay and Request-rate in robots.txt, and Retry-After on any response.
+  They're counted from the end of the last response, and have no cap. If one outlasts `--time-limit`,
+  the run ends. A new run doesn't know of a pause that an earlier one was asked for.
+- robots.txt is read once, as the agent `salvage`. A 4xx other than 408 or 429 means that there's
+  none. If it can't be fetched, or has moved to another site's robots.txt, nothing else is requested.
+- No answer, 408, 429 and 5xx get three attempts. No answer, 429 and 502 to 504 also add a pause,
+  which doubles from 2 s to a minute while they last.
+- A response over 256 MiB is recorded as failed. One that gives no length is taken to be whole.
+- A run can't be resumed. If it's killed outright, only the pages and index.csv are left.
+
+Comparing
+- A menu is a block of text that's on at least four, and a tenth, of the pages that had new words.
+- Pictures' addresses count as text. Files that aren't text are compared by their bytes.
+- Two empty pages neither agree nor disagree. A 404 or 410 counts as an empty page.
+- A rule covers one part in one route, such as `sid` in `/viewtopic.php`. Its part must have been
+  harmless on two different texts somewhere on the site. `start=0` or `page=1` can have its own rule.
+- A word in `action=`, `mode=`, `page=` and the like belongs to the route, and is never ignored.
+- A counterexample withdraws the rule of every ignored part in which the two addresses differ.
+- A suspect page is fetched a second time. Numbers that changed by themselves are then left out of
+  that route's comparisons. If more changed, the page is no longer evidence, and a rule that it broke
+  can be learned again. The second fetch isn't saved, and its links aren't followed.
+- An address whose redirect or stand-in ends at a failed or skipped address shares that status.
+
+Abandoning
+- Pages that differ only in numbers other than dates count as new, unless their pattern links to
+  itself. Month and weekday names are known in English only.
+- A pattern is forgiven when one of its pages leads to a page with new words.
+- Before it ends with requests to spare, a run samples five addresses for each abandoned pattern and
+  each ignored part, and carries on if it finds something.
