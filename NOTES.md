@@ -49,6 +49,7 @@ Comparing
 Abandoning
 - Pages that differ only in numbers other than dates count as new, unless their pattern links to
   itself. Month and weekday names are known in English only.
+- The text of links counts for little, so topics get more requests than the lists of them do.
 - A pattern is forgiven when one of its pages leads to a page with new words.
 - Before it ends with requests to spare, a run samples five addresses for each abandoned pattern and
   each ignored part, and carries on if it finds something.

@@ -13,7 +13,7 @@ import ./visitor { Answer, Document }
 pub const max_attempts = 3
 
 // At most one request in this many is made out of turn to complete a sample pair.
-const trial_interval = 4
+const trial_interval = 10
 
 // Before a run ends with requests to spare, it samples this many addresses for each ignored part
 // and for each abandoned pattern.
@@ -248,7 +248,7 @@ fn Crawl.read(self, id: Id, document: Document) -> (Reading, List<Link>) {
   route = @layout_of(id).route
   contents = page.read(@address_of(id), document.media_type, document.body)
     else return (library.read_file(route, document.body), [])
-  (library.read_text(route, contents.blocks), contents.links)
+  (library.read_text(route, contents.blocks, contents.labels), contents.links)
 }
 
 fn Crawl.record_redirect(edit self, id: Id, location: Str) {

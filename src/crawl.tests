@@ -21,11 +21,10 @@ test "an endless calendar is abandoned, and every topic is saved" {
   run = crawl_site(1000, request => forum_with_calendar(request))
   expect run.is_finished and run.saved_under("/t") == 40
 
-  // Ten dry pages and five last looks follow the first of each. The second month is fetched early
-  // as a trial, and is forgiven when the first day turns out to have new words.
-  // The first month is fetched twice, to see whether its heading is a clock.
-  expect run.requests_to("/cal") == 18 and run.requests_to("/day") == 16
-  expect run.fate("/cal?m=17") == :skipped("in the abandoned pattern /cal?m=*")
+  // Ten dry pages and five last looks follow the first of each. The first month is fetched twice,
+  // to see whether its heading is a clock.
+  expect run.requests_to("/cal") == 17 and run.requests_to("/day") == 16
+  expect run.fate("/cal?m=16") == :skipped("in the abandoned pattern /cal?m=*")
 }
 
 test "a tight budget goes to the topics" {
@@ -81,7 +80,7 @@ fn forum_with_sessions(request: Request) -> Answer {
 
 test "session codes and sort buttons are learned, and each page is saved once" {
   run = crawl_site(1000, forum_with_sessions)
-  expect run.is_finished and run.saved_under("/") == 56 and run.requested.size < 135
+  expect run.is_finished and run.saved_under("/") == 56 and run.requested.size < 140
   expect run.crawl.routes[each("/", "/board", "/t")].rules["sid"].is_ignored
   expect run.crawl.routes["/board"].rules["sort"].is_ignored
   expect not run.crawl.routes["/t"].rules["id"].is_ignored

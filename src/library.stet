@@ -14,16 +14,20 @@ data Block { text: u64, outline: u64, size: Size, has_date: Bool }
 // A page's blocks are sorted, so that a list in another order reads the same.
 pub type Reading { route: Text, blocks: List<Block> }
 
-pub fn read_text(route: Str, blocks: [Text]) -> Reading {
-  Reading { route, blocks: blocks.map(block_of).sorted_by(block => block.text) }
+pub fn read_text(route: Str, blocks: [Text], labels: Set<Text> = Set()) -> Reading {
+  Reading {
+    route,
+    blocks: blocks.map(text => block_of(text, labels.has(text))).sorted_by(block => block.text),
+  }
 }
 
-fn block_of(text: Text) -> Block {
+// A list of titles counts for little, or it would get as many requests as the topics that it lists.
+fn block_of(text: Text, is_label: Bool) -> Block {
   shape = outline.of(text)
   Block {
     text: xxh.xxh64(text),
     outline: xxh.xxh64(shape.text),
-    size: text.size,
+    size: if is_label { 1 } else { text.size },
     has_date: shape.has_date,
   }
 }

@@ -54,6 +54,12 @@ test "text that's on a few pages of a large site isn't a menu" {
   expect library.show(60, ["Bees", "All about Bees", "Thanks"]) == :repeats
 }
 
+test "new labels are new words, but only a few" {
+  var library = forum()
+  titles: [Text] = ["Winter feeding", "Lost queen"]
+  expect library.add(4, read_text("/board", titles, Set.of(titles))) == :words(2)
+}
+
 test "files are compared by their bytes" {
   var library = Library()
   expect library.add(0, read_file("/png", "png 1")) is :words(_)

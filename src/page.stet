@@ -4,7 +4,8 @@ import html/appearance
 import ./address { Link }
 
 // `blocks` has the text of each paragraph, cell, heading and so on, and a line for each picture.
-pub data Page { blocks: List<Text> = [], links: List<Link> = [] }
+// `labels` has the blocks that are mostly the text of links.
+pub data Page { blocks: List<Text> = [], labels: Set<Text> = Set(), links: List<Link> = [] }
 
 // A value this long in a picture's query is likely to be a session code.
 const min_code_size = 16
@@ -45,35 +46,50 @@ fn style_links(sheet_address: Str, source: Str) -> List<Link> {
 }
 
 fn read_html(page_address: Str, source: Str) -> Page {
-  var blocks = List<Text>(), references = List<Text>(), base: Text? = none
-  var text = "", is_code = false
+  var page = Page {}, references = List<Text>(), base: Text? = none
+  var draft = Draft {}, is_code = false, is_in_link = false
   for token in html.tokenizer(source) {
     match token {
       :start(tag) => {
-        if appearance.separates_words(tag.name) { end_block(edit blocks, edit text) }
+        if appearance.separates_words(tag.name) { page.end_block(edit draft) }
         is_code = tag.name == "script" or tag.name == "style"
+        if tag.name == "a" { is_in_link = tag.get("href") is not none }
         if reference_in(tag) is some(reference) { references.push(reference) }
-        if tag.name == "img" and tag.get("src") is some(src) { blocks.push(picture_block(src)) }
+        if tag.name == "img" and tag.get("src") is some(src) {
+          page.blocks.push(picture_block(src))
+        }
+
         if tag.name == "base" and base is none { base = base_in(tag, page_address) }
       }
       :end(name) => {
-        if appearance.separates_words(name) or name == "title" { end_block(edit blocks, edit text) }
+        if appearance.separates_words(name) or name == "title" { page.end_block(edit draft) }
+        if name == "a" { is_in_link = false }
         is_code = false
       }
-      :text(more) => if not is_code { text.add(more) }
+      :text(more) => if not is_code {
+        draft.text.add(more)
+        if is_in_link { draft.link_bytes += more.trim().size }
+      }
       :comment(_) => {}
     }
   }
 
-  end_block(edit blocks, edit text)
+  page.end_block(edit draft)
   base_address: Text = base else page_address
-  Page { blocks, links: references.filter_map(link => address.resolve(base_address, link)) }
+  Page { ..page, links: references.filter_map(link => address.resolve(base_address, link)) }
 }
 
-fn end_block(edit blocks: List<Text>, edit text: Text) {
-  block = text.replace("\u{a0}", " ").words().list().join(" ")
-  if not block.is_blank() { blocks.push(block) }
-  text.clear()
+// The block that's being read.
+data Draft { text: Text = "", link_bytes: Int = 0 }
+
+fn Page.end_block(edit self, edit draft: Draft) {
+  block = draft.text.replace("\u{a0}", " ").words().list().join(" ")
+  if not block.is_blank() {
+    if draft.link_bytes * 2 > block.size { @labels.add(block) }
+    @blocks.push(block)
+  }
+
+  draft = Draft {}
 }
 
 // The pages of a gallery may differ in nothing but their pictures.

@@ -9,6 +9,12 @@ test "text is cut into blocks, without markup or scripts" {
     == ["Bees", "Home", "Help", "Honey is sweet & sticky", "Ann"]
 }
 
+test "a block that's mostly a link is a label" {
+  source =
+    `<li><a href=t>Winter feeding</a> by Ann<li>I read <a href=t>this</a> twice<li><a>Top</a>`
+  expect read_html(here, source).labels.keys() == ["Winter feeding by Ann"]
+}
+
 test "a picture counts as text, without its session code" {
   source = `<img src="file.php?id=5&amp;sid=0123456789abcdef">`
   expect read_html(here, source).blocks == ["<img file.php?id=5>"]

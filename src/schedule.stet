@@ -76,7 +76,9 @@ pub fn Schedule.record(edit self, pattern: Str, yield: Yield) {
 pub fn Schedule.record_check(edit self, pattern: Str) {
   edit line = @lines[pattern]
   line.checks += 1
-  line.rest = line.doubled_rest()
+
+  // Checks come in runs, which mustn't stall a pattern that's doing well.
+  if line.rest >= first_rest { line.rest = line.doubled_rest() }
   line.due = @turn + line.rest
 }
 

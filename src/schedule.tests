@@ -30,6 +30,14 @@ test "a pattern is abandoned just when its latest results were all dry" (yields:
   expect (schedule.next() is none) == is_spent
 }
 
+test "checks neither stall a good pattern nor abandon it" {
+  var schedule = Schedule(3)
+  schedule.add("p", 0)
+  schedule.record("p", :much_new)
+  for _ in 0..9 { schedule.record_check("p") }
+  expect schedule.lines["p"].rest == 1 and not schedule.is_abandoned("p")
+}
+
 test "an abandoned pattern keeps its line, and can be revived" {
   var schedule = Schedule(1)
   for id in 0..2 { schedule.add("p", id) }
