@@ -1,0 +1,127 @@
+// Crawls generated forums that have lines which change by themselves, such as who is online.
+import random
+import ./address
+import ./sites { Request, Run, crawl_site, html, numbered, prose }
+import ./visitor { Answer }
+
+const topics = 24
+const first_with_two_views = 12
+
+table Period   | requests: Int {
+  each_request | 1
+  often        | 7
+  seldom       | 20
+}
+
+// `choices` is how many different texts the line can have.
+table Variety | choices: Int {
+  few         | 3
+  many        | 40
+  endless     | 1_000_000
+}
+
+data Line { period: Period, variety: Variety, is_in_header: Bool }
+
+type Posts = Int where 1 <= it <= 3
+
+// Each topic is linked with v=a and v=b, and in the later topics one post differs between the two.
+data Forum {
+  seed: u16,
+  online: Line?,
+  random_topic: Line?,
+  quotation: Line?,  // It has no fixed words at all.
+  clock: Line?,
+  has_sessions: Bool,
+  posts: Posts,
+  does_first_post_differ: Bool,  // Otherwise it's the last.
+  do_posts_echo_lines: Bool,     // Every third topic's posts begin as the online line does.
+}
+
+fn Forum.words(self, seed: Int) -> Text { prose(Int(@seed) + seed * 65_536).first_bytes(11) }
+
+fn Forum.lines(self, serial: Int, is_header: Bool) -> List<Text> {
+  var texts = List<Text>()
+  for kind, drawn in [@online, @random_topic, @quotation, @clock] {
+    line = drawn else continue
+    if line.is_in_header != is_header { continue }
+    tick = serial / line.period.requests
+    var rng = random.new(u64.wrap(Int(@seed) + (tick * 4 + kind) * 65_536))
+    words = @words(1000 + rng.below(line.variety.choices))
+    texts.push(match kind {
+      0 => "Users online: {words}"
+      1 => "Random topic: {words}"
+      2 => words
+      else => "It is now 10:{tick}"
+    })
+  }
+
+  texts
+}
+
+fn is_second_view(request: Request) -> Bool {
+  request.text("v") == "b" and request.number("id") >= first_with_two_views
+}
+
+fn Forum.posts_for(self, request: Request) -> List<Text> {
+  topic = request.number("id")
+  differing = if @does_first_post_differ { 0 } else { @posts - 1 }
+  opening: Str = if @do_posts_echo_lines and topic % 3 == 0 { "Users online: " } else { "" }
+  numbered(@posts, post => {
+    number = if post == differing and is_second_view(request) { 3 } else { post }
+    "{opening}{@words(topic * 4 + number)}"
+  })
+}
+
+fn Forum.answer(self, request: Request) -> Answer {
+  id = request.number("id")
+  (blocks, links): (List<Text>, List<Text>) = match request.path {
+    "/" => (["Welcome"], numbered(topics * 2, i => "/t?id={i / 2}&v={["a", "b"][i % 2]}"))
+    "/t" => (@posts_for(request), ["/t?id={id}&v={request.text("v")}"])
+    else => (["March {2027 + id}", "No events"], ["/cal?id={id - 1}", "/cal?id={id + 1}"])
+  }
+
+  page = @lines(request.serial, true) + blocks + @lines(request.serial, false) + ["Powered by bees"]
+  sid: Text = if @has_sessions { "&sid=s{request.serial}" } else { "" }
+  html(page.join("<p>"), (links + ["/?id=0", "/cal?id=0"]).map(link => "{link}{sid}"))
+}
+
+// The page that an address shows.
+fn page_at(run: Run, id: Int) -> (Text, Int, Bool) {
+  (path, query) = address.path_and_query(run.crawl.address_of(id)).cut('?')
+  request = Request { path, query: query else "", serial: 0 }
+  (path, request.number("id"), is_second_view(request))
+}
+
+fn check(forum: Forum) {
+  run = crawl_site(400, request => forum.answer(request))
+  var saved_topics = Set<(Text, Int, Bool)>()
+  for id, fate in run.fates {
+    page = page_at(run, id)
+    if fate is :saved(_) and page.0 == "/t" { saved_topics.add(page) }
+    if fate is :aliased(to, _) { expect page == page_at(run, to) }
+  }
+
+  expect saved_topics.size == topics * 2 - first_with_two_views
+  expect run.is_finished and run.requests_to("/cal") < 100
+}
+
+test "changing lines cost no topics, mix up no pages, and don't hold a run in the calendar" (
+  forum: Forum,
+) {
+  set_time_limit(120s)
+  check(forum)
+}
+
+test "a quotation with no fixed words doesn't hold a run in the calendar" {
+  check(Forum {
+    seed: 0,
+    online: none,
+    random_topic: none,
+    quotation: Line { period: :each_request, variety: :endless, is_in_header: false },
+    clock: none,
+    has_sessions: each(false, true),
+    posts: 1,
+    does_first_post_differ: false,
+    do_posts_echo_lines: false,
+  })
+}
