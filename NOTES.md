@@ -14,6 +14,8 @@
 5. Every discovered address is recorded once, as saved, aliased, failed or skipped.
 6. A page that's recorded as saved is on the disk as it came, and an alias leads to such a page.
 7. A pattern is abandoned only after a long run of pages with nothing new, and each is accounted for.
+8. A changing line on every page costs no topics, and doesn't keep the run in an empty calendar.
+9. Two fetched pages whose posts differ are never recorded as one.
 
 ## Other rules
 
@@ -42,8 +44,17 @@ Comparing
 - A word in `action=`, `mode=`, `page=` and the like belongs to the route, and is never ignored.
 - A counterexample withdraws the rule of every ignored part in which the two addresses differ.
 - A suspect page is fetched a second time. Numbers that changed by themselves are then left out of
-  that route's comparisons. If more changed, the page is no longer evidence, and a rule that it broke
-  can be learned again. The second fetch isn't saved, and its links aren't followed.
+  that route's comparisons. If more changed than those and the changing lines, the page is no longer
+  evidence, and a rule that it broke can be learned again. The second fetch isn't saved, and its
+  links aren't followed.
+- A page whose only new words may be a changing line is suspect. At a route's 4th such page, its 16th,
+  its 64th and so on, an older one is fetched again. If its words have changed, so is a page of
+  another kind. Each route is a kind, and so is the start page.
+- A changing line with a first word of its own is left out in every route. One without is left out
+  only in the routes where it has been seen to change.
+- If two blocks of a page fit a line's place, both count, unless the line has kept its distance from
+  the top or the bottom.
+- Copies that were saved before a line was learned stay in pages/.
 - An address whose redirect or stand-in ends at a failed or skipped address shares that status.
 
 Abandoning

@@ -26,6 +26,14 @@ const trail_length = 3
 // that only turn up behind pages with no new words are treated as one.
 pub const stray_pattern = "(addresses found only behind pages with nothing new)"
 
+// A reason to fetch a page again, and see what changes by itself. That's done when a route has had
+// `first` of them, then four times as many, and so on. Any page with just one post looks as if it
+// might have a changing line, so one of those isn't enough.
+table Suspicion | first: Int {
+  counter       | 1
+  changing_line | 4
+}
+
 pub type Crawl {
   origin: Text,
   robots: Robots,
@@ -36,8 +44,9 @@ pub type Crawl {
   agreed_texts: AgreedTexts = Map(),
   trials: Deque<Id> = Deque(),
   picks: Int = 0,
-  rechecks: Deque<Id> = Deque(),        // Addresses to fetch a second time.
-  near_copies: Map<Text, Int> = Map(),  // How many each route has had.
+  rechecks: Deque<Id> = Deque(),  // Addresses to fetch a second time.
+  witness: Id? = none,  // The latest one that was asked for because another page had changed.
+  suspicions: Map<(Text, Suspicion), Int> = Map(),  // How many each route has raised.
   looks_by_route: Map<Text, Int> = Map(),
   looks_by_pattern: Map<Text, Int> = Map(),
   pub readonly schedule: Schedule,
@@ -189,16 +198,24 @@ fn Crawl.learn(edit self, id: Id, novelty: Novelty) {
   }
 
   for doubted in @routes[layout.route].collect_doubts() { @rechecks.push_back(doubted) }
-  if novelty is :numbers | :dates | :repeats { @suspect_counters(layout.route, id) }
+
+  // A clock or a view counter makes a copy look like a page with new numbers.
+  if novelty is :numbers | :dates | :repeats {
+    @suspect(layout.route, :counter, @library.near_original(id))
+  }
+
+  // A changing line makes a copy or an empty page look like a page with other words.
+  if novelty is not :copy_of(_) {
+    @suspect(layout.route, :changing_line, @library.page_with_other_line(id))
+  }
 }
 
-// A clock or a view counter makes a copy look like a page with new numbers, and fetching the
-// earlier page again shows whether that's so. It's done for a route's 1st such page, its 4th, its
-// 16th, …
-fn Crawl.suspect_counters(edit self, route: Str, id: Id) {
-  earlier = @library.near_original(id) else return
-  @near_copies.increment(route)
-  if is_power_of_four(@near_copies[route]) { @rechecks.push_back(earlier) }
+// `page` is the one that would settle the matter, or none if there's nothing to suspect.
+fn Crawl.suspect(edit self, route: Str, suspicion: Suspicion, page: Id?) {
+  id = page else return
+  edit count = @suspicions.get_or_insert((copy route, suspicion), 0)
+  count += 1
+  if count >= suspicion.first and is_power_of_four(count) { @rechecks.push_back(id) }
 }
 
 fn is_power_of_four(n: Int) -> Bool {
@@ -212,9 +229,14 @@ fn Crawl.record_recheck(edit self, id: Id, answer: Answer) {
   route = @layout_of(id).route
   if not @library.recheck(id, @read(id, document).0) {
     @put_back(@routes[route].retire(id, @library))
+
+    // A witness calls no other, or a site that's always changing would be fetched over and over.
+    @witness = if @witness == id { none } else { @library.witness_for(id) }
+    if @witness is some(other) { @rechecks.push_front(other) }
   }
 
-  @routes[route].reconsider(@library)
+  // A line that one route has revealed may explain counterexamples in any other.
+  for _, edit each_route in @routes { each_route.reconsider(@library) }
 }
 
 fn Crawl.put_back(edit self, ids: [Id]) {

@@ -1,5 +1,8 @@
 // Remembers the text of each fetched page, to tell which pages are the same and which add anything.
+part library_lines
+
 import xxh
+import ./changing { Cue, Line, Opening, Place }
 import ./ledger { Id }
 import ./outline
 
@@ -11,13 +14,13 @@ const menu_share = 10
 // Only hashes are kept, so that a large site fits in memory.
 data Block { text: u64, outline: u64, size: Size, has_date: Bool }
 
-// A page's blocks are sorted, so that a list in another order reads the same.
-pub type Reading { route: Text, blocks: List<Block> }
+pub type Reading { route: Text, blocks: List<Block>, openings: List<Opening> }
 
 pub fn read_text(route: Str, blocks: [Text], labels: Set<Text> = Set()) -> Reading {
   Reading {
     route,
-    blocks: blocks.map(text => block_of(text, labels.has(text))).sorted_by(block => block.text),
+    blocks: blocks.map(text => block_of(text, labels.has(text))),
+    openings: blocks.map(text => changing.opening_of(text)),
   }
 }
 
@@ -35,7 +38,8 @@ fn block_of(text: Text, is_label: Bool) -> Block {
 // A picture or a download is one block, which counts as a little new material whatever its size.
 pub fn read_file(route: Str, body: [u8]) -> Reading {
   hash = xxh.xxh64(body)
-  Reading { route, blocks: [Block { text: hash, outline: hash, size: 1, has_date: false }] }
+  block = Block { text: hash, outline: hash, size: 1, has_date: false }
+  Reading { route, blocks: [block], openings: [hash] }
 }
 
 // What a page adds to those before it.
@@ -60,6 +64,10 @@ pub type Library {
   fresh_pages: Size = 0,  // How many pages had new words.
   // For each route, the outlines whose numbers change by themselves.
   counters: Map<Text, Set<u64>> = Map(),
+  pages_by_route: Map<Text, List<Id>> = Map(),  // Those that have any text.
+  lines: Set<Line> = Set(),
+  // For each page that has been fetched again, where it had changed, apart from the known lines.
+  changes: Map<Id, Set<Place>> = Map(),
 }
 
 pub fn Library.new() -> Library { Library {} }
@@ -67,6 +75,7 @@ pub fn Library.new() -> Library { Library {} }
 pub fn Library.add(edit self, id: Id, take reading: Reading) -> Novelty {
   novelty = @novelty_of(reading)
   if novelty is not :copy_of(_) { @index(id, reading, is_fresh: novelty is :words(_)) }
+  if not reading.blocks.is_empty() { @pages_by_route.get_or_insert(reading.route, []).push(id) }
   @readings[id] = reading
   novelty
 }
@@ -91,13 +100,14 @@ fn Library.novelty_of(self, reading: Reading) -> Novelty {
   if new_bytes > 0 { return :words(new_bytes) }
   if unseen.any(block => block.has_date) { return :dates }
   if not unseen.is_empty() { return :numbers }
-  :copy_of(@find_original(content) else return :repeats)
+  :copy_of(@find_original(reading, content) else return :repeats)
 }
 
 // An original has every block of its copy, so only the pages with the rarest one need a look.
-fn Library.find_original(self, content: [Block]) -> Id? {
+fn Library.find_original(self, reading: Reading, content: [Block]) -> Id? {
   rarest = try content.min_by(block => @sightings[block.text].pages.size)
-  @sightings[rarest.text].pages.first_where(id => @content(@readings[id]) == content)
+  wording = @wording(reading)
+  @sightings[rarest.text].pages.first_where(id => @wording(@readings[id]) == wording)
 }
 
 // A page of the same route that shares some text with this one alone, and differs only in numbers.
@@ -106,30 +116,35 @@ pub fn Library.near_original(self, id: Id) -> Id? {
   for block in @content(reading) {
     [earlier, _] = @sightings[block.text].pages else continue
     other = @readings[earlier]
-    if other.route == reading.route and other.outlines() == reading.outlines() { return earlier }
+    if other.route == reading.route and @outlines_of(other) == @outlines_of(reading) {
+      return earlier
+    }
   }
 
   none
 }
 
 // Menus are included, because one minute's clock may be on enough pages to pass for one.
-fn Reading.outlines(self) -> List<u64> { @blocks.map(block => block.outline).sorted() }
+fn Library.outlines_of(self, reading: Reading) -> List<u64> {
+  @without_lines(reading).map(block => block.outline).sorted()
+}
 
 // Pages are compared afresh each time, because more is known about the menus as the run goes on.
 pub fn Library.compare(self, a: Id, b: Id) -> Likeness {
-  content = @content(@readings[a])
-  if content != @content(@readings[b]) { return :different }
-  if content.is_empty() { :both_empty } else { :same }
+  wording = @wording(@readings[a])
+  if wording != @wording(@readings[b]) { return :different }
+  if wording.is_empty() { :both_empty } else { :same }
 }
 
-// Takes in a second fetch of the same address. Numbers that have changed are clocks or counters,
-// and are left out of the route's comparisons from now on. Returns true if nothing else has
-// changed.
+// Takes in a second fetch of the same address, which may reveal a changing line. Numbers that have
+// changed are clocks or counters, and are left out of the route's comparisons from now on. Returns
+// true if nothing else has changed.
 pub fn Library.recheck(edit self, id: Id, again: Reading) -> Bool {
+  @learn_lines(id, again)
   changed =
     outlines_only_in(@readings[id], again).intersection(outlines_only_in(again, @readings[id]))
   @counters.get_or_insert(again.route, Set()).add_all(changed)
-  @content(@readings[id]) == @content(again)
+  @wording(@readings[id]) == @wording(again)
 }
 
 // The outlines of the blocks that the other reading lacks.
@@ -140,9 +155,14 @@ fn outlines_only_in(reading: Reading, other: Reading) -> Set<u64> {
   )
 }
 
+// What's compared. It's sorted, so that a list in another order reads the same.
+fn Library.wording(self, reading: Reading) -> List<u64> {
+  @content(reading).map(block => block.text).sorted()
+}
+
 fn Library.content(self, reading: Reading) -> List<Block> {
   counters = @counters.get(reading.route)
-  reading.blocks.filter(block => {
+  @without_lines(reading).filter(block => {
     not @is_menu(block) and not (counters is some(outlines) and outlines.has(block.outline))
   })
 }

@@ -91,3 +91,103 @@ test "a page that differs from one other only in its numbers may be a copy of it
   _ = library.show(6, ["Bees", "Viewed 3 times"])
   expect library.near_original(5) == 4 and library.near_original(6) is none
 }
+
+// A page of a site whose footer has a line that may change.
+fn with_footer(route: Str, posts: [Text], line: Str) -> Reading {
+  read_text(route, ["Home"] + posts + ["{line}", "Powered by bees"])
+}
+
+// The start page 0, the month 1, and the topics 2 to 5. Each has `opening` and a name in its
+// footer.
+fn forum_with_line(opening: Str) -> Library {
+  var library = Library()
+  pages: [(Str, Text)] = [
+    ("/", "Welcome"),
+    ("/cal", "March"),
+    ("/t", "Bees"),
+    ("/t", "Wasps"),
+    ("/t", "Ants"),
+    ("/t", "Moths"),
+  ]
+  for id, (route, post) in pages {
+    _ = library.add(id, with_footer(route, [post], "{opening}{"a".repeat(id + 1)}"))
+  }
+
+  library
+}
+
+fn Library.see_line_change(edit self, opening: Str) {
+  expect not @recheck(2, with_footer("/t", ["Bees"], "{opening}bo"))
+  expect @witness_for(2) == 0
+  expect @recheck(0, with_footer("/", ["Welcome"], "{opening}cy"))
+}
+
+test "a line is left out once it has changed on two kinds of page" {
+  opening = each("Online: ", "")
+  var library = forum_with_line(opening)
+  expect library.add(6, with_footer("/t", ["Wasps"], "{opening}di")) is :words(_)
+  expect library.page_with_other_line(6) == 3 and library.compare(3, 6) == :different
+
+  library.see_line_change(opening)
+  expect library.compare(3, 6) == :same and library.compare(3, 4) == :different
+  expect library.add(7, with_footer("/t", ["Ants"], "{opening}ed")) == :copy_of(4)
+  expect library.add(8, with_footer("/t", [], "{opening}flo")) == :empty
+  expect library.add(9, with_footer("/t", ["Ants", "k"], "{opening}aaaaa")) == :words(1)
+}
+
+test "a line is left out of other routes only if it has a first word of its own" {
+  (opening, novelty) = each(("Online: ", Novelty.copy_of(1)), ("", Novelty.words(2)))
+  var library = forum_with_line(opening)
+  library.see_line_change(opening)
+  expect library.add(6, with_footer("/cal", ["March"], "{opening}di")) == novelty
+}
+
+test "a post that begins like the line still counts" {
+  var library = forum_with_line("Online: ")
+  library.see_line_change("Online: ")
+  expect library.add(6, with_footer("/t", ["Bees", "Online: me"], "Online: di")) is :words(_)
+  expect library.add(7, with_footer("/t", ["Bees", "Online: me"], "Online: ed")) == :copy_of(6)
+}
+
+test "a post counts even if the block below it begins like the one below the line" {
+  var library = forum_with_line("Online: ")
+  library.see_line_change("Online: ")
+  _ = library.add(6, with_footer("/t", ["Online: me", "Powered up"], "Online: di"))
+  _ = library.add(7, with_footer("/t", ["Online: us", "Powered up"], "Online: di"))
+  expect library.compare(6, 7) == :different
+}
+
+test "posts that change aren't a line, unless another kind of page changes there too" {
+  opening = each("Ann says ", "")
+  var library = forum_with_line(opening)
+  for id, post in ["Bees", "Wasps", "Ants", "Moths"] {
+    expect not library.recheck(id + 2, with_footer("/t", ["{post}"], "{opening}edited"))
+  }
+
+  expect library.recheck(0, with_footer("/", ["Welcome"], "{opening}a"))
+  expect library.add(6, with_footer("/t", ["Bees"], "{opening}more")) is :words(_)
+}
+
+test "a post that's edited on two kinds of page isn't a line, if most pages lack it" {
+  var library = forum_with_line("")
+  _ = library.add(6, with_footer("/t", ["Flies"], "The end"))
+  _ = library.add(7, with_footer("/latest", ["News"], "The end"))
+  expect not library.recheck(6, with_footer("/t", ["Flies"], "The finish"))
+  expect not library.recheck(7, with_footer("/latest", ["News"], "The finish"))
+}
+
+test "copies that a line had hidden no longer turn their text into a menu" {
+  var library = forum_with_line("Online: ")
+  for id in 6..10 {
+    _ = library.add(id, with_footer("/t", ["Bees"], "Online: {"z".repeat(id)}"))
+  }
+
+  library.see_line_change("Online: ")
+  expect library.add(10, with_footer("/t", ["Bees"], "Online: di")) == :copy_of(2)
+}
+
+test "a page with new words away from the menus raises no suspicion of a line" {
+  var library = forum_with_line("Online: ")
+  _ = library.add(6, with_footer("/t", ["Flies", "Gnats", "Midges"], "Online: di"))
+  expect library.page_with_other_line(6) is none
+}
