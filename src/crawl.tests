@@ -218,3 +218,17 @@ test "on any site, each link is recorded, and no address is left waiting" (repli
   expect linked.all(link => run.fate(link) is not none)
   expect not run.fates.has(:skipped("budget"))
 }
+
+test "pages that differ only in a common reply aren't copies" {
+  run = crawl_site(1000, request => {
+    id = request.number("id")
+    if request.path == "/" {
+      return html(prose(-1), numbered(40, i => "/t?id={i % 20}&v={i / 20}"))
+    }
+
+    reply: Str = if (id + request.number("v")) % 2 == 0 { "Thanks" } else { "Agreed" }
+    html("{prose(id)}<p>{reply}")
+  })
+
+  expect run.saved_under("/t") == 40
+}

@@ -125,3 +125,17 @@ test "a quotation with no fixed words doesn't hold a run in the calendar" {
     do_posts_echo_lines: false,
   })
 }
+
+test "a page that has been fetched often isn't taken for another with the same line" {
+  check(Forum {
+    seed: 0,
+    online: Line { period: :each_request, variety: :many, is_in_header: true },
+    random_topic: none,
+    quotation: Line { period: :seldom, variety: :endless, is_in_header: true },
+    clock: none,
+    has_sessions: true,
+    posts: 2,
+    does_first_post_differ: false,
+    do_posts_echo_lines: false,
+  })
+}
