@@ -191,3 +191,24 @@ test "a page with new words away from the menus raises no suspicion of a line" {
   _ = library.add(6, with_footer("/t", ["Flies", "Gnats", "Midges"], "Online: di"))
   expect library.page_with_other_line(6) is none
 }
+
+// With so few to draw from, each reply is soon on enough pages to pass for a menu.
+type Reply = thanks | agreed | bump
+type Topic = Int where 1 <= it <= 6
+
+test "two pages are the same only if they have the same posts" (pages: List<(Topic, List<Reply>)>) {
+  var library = Library(), posts_on: List<List<Text>> = [["Welcome"]]
+  _ = library.show(0, ["Home", "Welcome"])
+  for (topic, replies) in pages {
+    id = posts_on.size
+    posts = ["x".repeat(topic)] + replies.map(reply => copy reply.name)
+    posts_on.push(posts.sorted())
+    if library.show(id, ["Home"] + posts) is :copy_of(original) {
+      expect posts_on[original] == posts_on[id]
+    }
+
+    for other in 0..id {
+      if library.compare(other, id) is :same { expect posts_on[other] == posts_on[id] }
+    }
+  }
+}
