@@ -223,7 +223,7 @@ test "pages that differ only in a common reply aren't copies" {
   run = crawl_site(1000, request => {
     id = request.number("id")
     if request.path == "/" {
-      return html(prose(-1), numbered(40, i => "/t?id={i % 20}&v={i / 20}"))
+      return html(prose(-1), numbered(40, i => "/t?id={i / 2}&v={i % 2}"))
     }
 
     reply: Str = if (id + request.number("v")) % 2 == 0 { "Thanks" } else { "Agreed" }

@@ -12,7 +12,7 @@ const min_menu_pages = 4
 const menu_share = 10
 
 // Only hashes are kept, so that a large site fits in memory.
-data Block { text: u64, outline: u64, size: Size, has_date: Bool }
+data Block { text: u64, outline: u64, size: Size, has_date: Bool, is_label: Bool }
 
 pub type Reading { route: Text, blocks: List<Block>, openings: List<Opening> }
 
@@ -32,13 +32,14 @@ fn block_of(text: Text, is_label: Bool) -> Block {
     outline: xxh.xxh64(shape.text),
     size: if is_label { 1 } else { text.size },
     has_date: shape.has_date,
+    is_label,
   }
 }
 
 // A picture or a download is one block, which counts as a little new material whatever its size.
 pub fn read_file(route: Str, body: [u8]) -> Reading {
   hash = xxh.xxh64(body)
-  block = Block { text: hash, outline: hash, size: 1, has_date: false }
+  block = Block { text: hash, outline: hash, size: 1, has_date: false, is_label: false }
   Reading { route, blocks: [block], openings: [hash] }
 }
 
@@ -131,9 +132,8 @@ fn Library.outlines_of(self, reading: Reading) -> List<u64> {
 
 // Pages are compared afresh each time, because more is known about the menus as the run goes on.
 pub fn Library.compare(self, a: Id, b: Id) -> Likeness {
-  wording = @wording(@readings[a])
-  if wording != @wording(@readings[b]) { return :different }
-  if wording.is_empty() { :both_empty } else { :same }
+  if @content(@readings[a]).is_empty() and @content(@readings[b]).is_empty() { return :both_empty }
+  if @wording(@readings[a]) == @wording(@readings[b]) { :same } else { :different }
 }
 
 // Takes in a second fetch of the same address, which may reveal a changing line. Numbers that have
@@ -157,17 +157,35 @@ fn outlines_only_in(reading: Reading, other: Reading) -> Set<u64> {
 
 // What's compared. It's sorted, so that a list in another order reads the same.
 fn Library.wording(self, reading: Reading) -> List<u64> {
-  @content(reading).map(block => block.text).sorted()
+  @steady_blocks(reading)
+    .filter(block => not @is_surely_menu(block))
+    .map(block => block.text)
+    .sorted()
 }
 
+// What may count as new.
 fn Library.content(self, reading: Reading) -> List<Block> {
+  @steady_blocks(reading).filter(block => not @is_menu(block))
+}
+
+// The blocks that don't change by themselves.
+fn Library.steady_blocks(self, reading: Reading) -> List<Block> {
   counters = @counters.get(reading.route)
-  @without_lines(reading).filter(block => {
-    not @is_menu(block) and not (counters is some(outlines) and outlines.has(block.outline))
-  })
+  @without_lines(reading)
+    .filter(block => not (counters is some(outlines) and outlines.has(block.outline)))
 }
 
 fn Library.is_menu(self, block: Block) -> Bool {
   seen = @sightings.get(block.text) else return false
   seen.fresh_pages >= min_menu_pages and seen.fresh_pages * menu_share >= @fresh_pages
 }
+
+// A common reply, such as "Thanks", can pass for a menu, and it may be all that tells two pages
+// apart.
+fn Library.is_surely_menu(self, block: Block) -> Bool {
+  if not @is_menu(block) { return false }
+  seen = @sightings[block.text]
+  block.is_label or (seen.pages[0] == @start_page() and seen.fresh_pages * 2 > @fresh_pages)
+}
+
+fn Library.start_page(self) -> Id { @readings.key_at(0) }

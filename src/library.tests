@@ -212,3 +212,14 @@ test "two pages are the same only if they have the same posts" (pages: List<(Top
     }
   }
 }
+
+test "pages that were fetched often aren't taken for each other when they show the same line" {
+  var library = forum_with_line("Online: ")
+  for n in 3..7 {
+    _ = library.add(n * 2, with_footer("/", ["Welcome"], "Online: {"y".repeat(n)}"))
+    _ = library.add(n * 2 + 1, with_footer("/cal", ["March"], "Online: {"z".repeat(n)}"))
+  }
+
+  _ = library.add(14, with_footer("/cal", ["March"], "Online: di"))
+  expect library.add(15, with_footer("/", ["Welcome"], "Online: di")) == :repeats
+}

@@ -58,7 +58,7 @@ pub fn Library.page_with_other_line(self, id: Id) -> Id? {
 // A post can be edited, but that doesn't change another kind of page in the same place. The start
 // page is a kind of its own, for the sake of sites that have just one route.
 fn Library.are_different_kinds(self, a: Id, b: Id) -> Bool {
-  start = @readings.key_at(0)
+  start = @start_page()
   a != b and (a == start or b == start or @readings[a].route != @readings[b].route)
 }
 
