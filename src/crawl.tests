@@ -232,3 +232,15 @@ test "pages that differ only in a common reply aren't copies" {
 
   expect run.saved_under("/t") == 40
 }
+
+test "a post that looks like the clock still counts" {
+  topics = numbered(40, i => "/t?id={i / 2}&v={i % 2}")
+  run = crawl_site(1000, request => {
+    id = request.number("id")
+    footer = "10:{request.serial}<p>Powered by bees"
+    if request.path == "/" { return html("Welcome<p>{footer}", topics) }
+    html("{prose(id)}<p>{id}:{request.number("v")}<p>{footer}")
+  })
+
+  expect run.saved_under("/t") == 40
+}
