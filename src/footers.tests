@@ -21,6 +21,9 @@ table Variety | choices: Int {
 
 data Line { period: Period, variety: Variety, is_in_header: Bool }
 
+// The line that every third topic's posts look like.
+type Echo = online | clock
+
 type Posts = Int where 1 <= it <= 3
 
 // Each topic is linked with v=a and v=b, and in the odd topics one post differs between the two.
@@ -33,7 +36,7 @@ data Forum {
   has_sessions: Bool,
   posts: Posts,
   does_first_post_differ: Bool,  // Otherwise it's the last.
-  do_posts_echo_lines: Bool,     // Every third topic's posts begin as the online line does.
+  echo: Echo?,
 }
 
 fn Forum.words(self, seed: Int) -> Text { prose(Int(@seed) + seed * 65_536).first_bytes(11) }
@@ -64,10 +67,14 @@ fn is_second_view(request: Request) -> Bool {
 fn Forum.posts_for(self, request: Request) -> List<Text> {
   topic = request.number("id")
   differing = if @does_first_post_differ { 0 } else { @posts - 1 }
-  opening: Str = if @do_posts_echo_lines and topic % 3 == 0 { "Users online: " } else { "" }
   numbered(@posts, post => {
     number = if post == differing and is_second_view(request) { 3 } else { post }
-    "{opening}{@words(topic * 4 + number)}"
+    words = @words(topic * 4 + number)
+    match @echo {
+      some(:online) if topic % 3 == 0 => "Users online: {words}"
+      some(:clock) if topic % 3 == 0 => "It is now {topic}:{number}"
+      else => words
+    }
   })
 }
 
@@ -121,6 +128,6 @@ test "a quotation with no fixed words doesn't hold a run in the calendar" {
     has_sessions: each(false, true),
     posts: 1,
     does_first_post_differ: false,
-    do_posts_echo_lines: false,
+    echo: none,
   })
 }
