@@ -49,6 +49,7 @@ Comparing
   that route's comparisons. If more changed than those and the changing lines, the page is no longer
   evidence, and a rule that it broke can be learned again. The second fetch isn't saved, and its
   links aren't followed.
+- A counter that's on the start page once is a clock. If a page has two of them, both count.
 - A page whose only new words may be a changing line is suspect. At a route's 4th such page, its 16th,
   its 64th and so on, an older one is fetched again. If its words have changed, so is a page of
   another kind. Each route is a kind, and so is the start page.

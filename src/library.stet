@@ -65,6 +65,7 @@ pub type Library {
   fresh_pages: Size = 0,  // How many pages had new words.
   // For each route, the outlines whose numbers change by themselves.
   counters: Map<Text, Set<u64>> = Map(),
+  clocks: Set<u64> = Set(),  // The counters that change singly, and are on the start page once.
   pages_by_route: Map<Text, List<Id>> = Map(),  // Those that have any text.
   lines: Set<Line> = Set(),
   // For each page that has been fetched again, where it had changed, apart from the known lines.
@@ -136,23 +137,28 @@ pub fn Library.compare(self, a: Id, b: Id) -> Likeness {
   if @wording(@readings[a]) == @wording(@readings[b]) { :same } else { :different }
 }
 
-// Takes in a second fetch of the same address, which may reveal a changing line. Numbers that have
-// changed are clocks or counters, and are left out of the route's comparisons from now on. Returns
-// true if nothing else has changed.
+// Takes in a second fetch of the same address, which may reveal a changing line. Other numbers that
+// have changed are clocks or counters, and are left out of the route's comparisons from now on.
+// Returns true if nothing else has changed.
 pub fn Library.recheck(edit self, id: Id, again: Reading) -> Bool {
   @learn_lines(id, again)
-  changed =
-    outlines_only_in(@readings[id], again).intersection(outlines_only_in(again, @readings[id]))
-  @counters.get_or_insert(again.route, Set()).add_all(changed)
+  gone = Set.of(@outlines_only_in(@readings[id], again))
+  var changed = Map<u64, Int>()
+  for shape in @outlines_only_in(again, @readings[id]) {
+    if gone.has(shape) { changed.increment(shape) }
+  }
+
+  for shape, count in changed {
+    @counters.get_or_insert(again.route, Set()).add(shape)
+    is_clock = count == 1 and @readings[@start_page()].count_outline(shape) == 1
+    if is_clock { @clocks.add(shape) } else { @clocks.swap_remove(shape) }
+  }
+
   @wording(@readings[id]) == @wording(again)
 }
 
-// The outlines of the blocks that the other reading lacks.
-fn outlines_only_in(reading: Reading, other: Reading) -> Set<u64> {
-  shared_texts = Set.of(other.blocks.map(block => block.text))
-  Set.of(
-    reading.blocks.filter(block => not shared_texts.has(block.text)).map(block => block.outline)
-  )
+fn Library.outlines_only_in(self, reading: Reading, other: Reading) -> List<u64> {
+  @positions_only_in(reading, other).map(at => reading.blocks[at].outline)
 }
 
 // What's compared. It's sorted, so that a list in another order reads the same.
@@ -168,12 +174,16 @@ fn Library.content(self, reading: Reading) -> List<Block> {
   @steady_blocks(reading).filter(block => not @is_menu(block))
 }
 
-// The blocks that don't change by themselves.
+// The blocks that don't change by themselves. A page has one clock, so a second is likely a post.
 fn Library.steady_blocks(self, reading: Reading) -> List<Block> {
   counters = @counters.get(reading.route)
-  @without_lines(reading)
-    .filter(block => not (counters is some(outlines) and outlines.has(block.outline)))
+  @without_lines(reading).filter(block => {
+    is_counter = counters is some(outlines) and outlines.has(block.outline)
+    not is_counter or (@clocks.has(block.outline) and reading.count_outline(block.outline) > 1)
+  })
 }
+
+fn Reading.count_outline(self, shape: u64) -> Int { @blocks.count(block => block.outline == shape) }
 
 fn Library.is_menu(self, block: Block) -> Bool {
   seen = @sightings.get(block.text) else return false

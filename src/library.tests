@@ -223,3 +223,10 @@ test "pages that were fetched often aren't taken for each other when they show t
   _ = library.add(14, with_footer("/cal", ["March"], "Online: di"))
   expect library.add(15, with_footer("/", ["Welcome"], "Online: di")) == :repeats
 }
+
+test "a column of counters is left out, even if the start page has one of them" {
+  var library = Library()
+  _ = library.show(0, ["Welcome", "7"])
+  _ = library.show(1, ["Bees", "1", "2"])
+  expect library.recheck(1, read_text("/t", ["Bees", "3", "4"]))
+}

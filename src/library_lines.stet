@@ -111,6 +111,6 @@ fn Library.is_on_most_pages(self, place: Place, route: Str) -> Bool {
 // Until a line was known, copies seemed to have new words, and so their text could pass for a menu.
 fn Library.reread(edit self) {
   readings = replace(edit @readings, Map())
-  self = Library { counters: @counters, lines: @lines, changes: @changes }
+  self = Library { counters: @counters, clocks: @clocks, lines: @lines, changes: @changes }
   for id, reading in take readings { _ = @add(id, reading) }
 }
