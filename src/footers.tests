@@ -131,3 +131,17 @@ test "a quotation with no fixed words doesn't hold a run in the calendar" {
     echo: none,
   })
 }
+
+test "a clock is left out even if its place was learned from a neighbor that changes later" {
+  check(Forum {
+    seed: 11,
+    online: Line { period: :each_request, variety: :few, is_in_header: false },
+    random_topic: none,
+    quotation: Line { period: :seldom, variety: :many, is_in_header: true },
+    clock: Line { period: :each_request, variety: :many, is_in_header: true },
+    has_sessions: true,
+    posts: 1,
+    does_first_post_differ: false,
+    echo: none,
+  })
+}

@@ -137,14 +137,14 @@ pub fn Library.compare(self, a: Id, b: Id) -> Likeness {
   if @wording(@readings[a]) == @wording(@readings[b]) { :same } else { :different }
 }
 
-// Takes in a second fetch of the same address, which may reveal a changing line. Other numbers that
-// have changed are clocks or counters, and are left out of the route's comparisons from now on.
-// Returns true if nothing else has changed.
+// Takes in a second fetch of the same address, which may reveal a changing line. Numbers that have
+// changed are clocks or counters, and are left out of the route's comparisons from now on. Returns
+// true if nothing else has changed.
 pub fn Library.recheck(edit self, id: Id, again: Reading) -> Bool {
   @learn_lines(id, again)
-  gone = Set.of(@outlines_only_in(@readings[id], again))
+  gone = Set.of(outlines_only_in(@readings[id], again))
   var changed = Map<u64, Int>()
-  for shape in @outlines_only_in(again, @readings[id]) {
+  for shape in outlines_only_in(again, @readings[id]) {
     if gone.has(shape) { changed.increment(shape) }
   }
 
@@ -157,8 +157,11 @@ pub fn Library.recheck(edit self, id: Id, again: Reading) -> Bool {
   @wording(@readings[id]) == @wording(again)
 }
 
-fn Library.outlines_only_in(self, reading: Reading, other: Reading) -> List<u64> {
-  @positions_only_in(reading, other).map(at => reading.blocks[at].outline)
+// The outlines of the blocks that the other reading lacks. Known lines are included, since a clock
+// that's one of them may not be found in its place on every page.
+fn outlines_only_in(reading: Reading, other: Reading) -> List<u64> {
+  shared_texts = Set.of(other.blocks.map(block => block.text))
+  reading.blocks.filter(block => not shared_texts.has(block.text)).map(block => block.outline)
 }
 
 // What's compared. It's sorted, so that a list in another order reads the same.
