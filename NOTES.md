@@ -37,8 +37,8 @@ Requests
 
 Comparing
 - A menu is a block of text that's on at least four, and a tenth, of the pages that had new words.
-  It never counts as new. It's left out of comparisons only if it's a link's text, or is on the start
-  page and on most of those pages, since otherwise it may be a common reply.
+  It never counts as new. It's left out of comparisons only if it's a link's text, is in three
+  routes, or is on the start page and most of those pages. Otherwise it may be a common reply.
 - Pictures' addresses count as text. Files that aren't text are compared by their bytes.
 - Two empty pages neither agree nor disagree. A 404 or 410 counts as an empty page.
 - A rule covers one part in one route, such as `sid` in `/viewtopic.php`. Its part must have been

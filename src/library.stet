@@ -11,6 +11,9 @@ import ./outline
 const min_menu_pages = 4
 const menu_share = 10
 
+// A post may be shown in a second route, such as a view for printing, but seldom in a third.
+const min_menu_routes = 3
+
 // Only hashes are kept, so that a large site fits in memory.
 data Block { text: u64, outline: u64, size: Size, has_date: Bool, is_label: Bool }
 
@@ -56,7 +59,11 @@ pub type Novelty =
 pub type Likeness = same | different | both_empty
 
 // Where a block has been seen, leaving out copies.
-data Sightings { pages: List<Id> = [], fresh_pages: Size = 0 }
+data Sightings {
+  pages: List<Id> = [],
+  fresh_pages: Size = 0,
+  routes: List<u64> = [],  // The hashes of up to `min_menu_routes` of them.
+}
 
 pub type Library {
   readings: Map<Id, Reading> = Map(),
@@ -84,12 +91,14 @@ pub fn Library.add(edit self, id: Id, take reading: Reading) -> Novelty {
 
 fn Library.index(edit self, id: Id, reading: Reading, is_fresh: Bool) {
   if is_fresh { @fresh_pages += 1 }
+  route = xxh.xxh64(reading.route)
   for block in reading.blocks {
     @outlines.add(block.outline)
     edit seen = @sightings.get_or_insert(block.text, Sightings {})
     if seen.pages.last() == id { continue }
     seen.pages.push(id)
     if is_fresh { seen.fresh_pages += 1 }
+    if seen.routes.size < min_menu_routes { seen.routes.push_unique(route) }
   }
 }
 
@@ -198,7 +207,9 @@ fn Library.is_menu(self, block: Block) -> Bool {
 fn Library.is_surely_menu(self, block: Block) -> Bool {
   if not @is_menu(block) { return false }
   seen = @sightings[block.text]
-  block.is_label or (seen.pages[0] == @start_page() and seen.fresh_pages * 2 > @fresh_pages)
+  block.is_label
+    or seen.routes.size == min_menu_routes
+    or (seen.pages[0] == @start_page() and seen.fresh_pages * 2 > @fresh_pages)
 }
 
 fn Library.start_page(self) -> Id { @readings.key_at(0) }

@@ -230,3 +230,16 @@ test "a column of counters is left out, even if the start page has one of them" 
   _ = library.show(1, ["Bees", "1", "2"])
   expect library.recheck(1, read_text("/t", ["Bees", "3", "4"]))
 }
+
+test "text that comes and goes in three routes is a menu, and in two it may be a reply" {
+  var library = forum()
+  routes: [Str] = ["/t", "/t", "/print", "/print"]
+  for at, route in routes {
+    _ = library.add(4 + at, read_text(route, ["x".repeat(at + 1), "Tip"]))
+  }
+
+  expect library.show(8, ["Home", "Log in", "Bees", "All about Bees", "Tip"]) == :repeats
+
+  _ = library.add(9, read_text("/cal", ["March", "Tip"]))
+  expect library.compare(0, 8) == :same
+}

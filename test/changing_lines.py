@@ -122,7 +122,7 @@ class Run:
         subprocess.run([os.environ["PROGRAM"], site + "/", folder, *options], check=True)
         self.requests = [forum.page_named_by(address) for address, _ in server.served]
         self.report = read(f"{folder}/report.txt")
-        ending = f"after {len(self.requests)} requests: nothing more was worth a request"
+        ending = f"after {len(self.requests):,} requests: nothing more was worth a request"
         assert ending in self.report, folder
 
         for row in csv.DictReader(read(f"{folder}/aliases.csv").splitlines()):
