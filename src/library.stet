@@ -189,9 +189,10 @@ fn Library.content(self, reading: Reading) -> List<Block> {
 // The blocks that don't change by themselves. A page has one clock, so a second is likely a post.
 fn Library.steady_blocks(self, reading: Reading) -> List<Block> {
   counters = @counters.get(reading.route)
+  ambiguous = @clocks.keys().filter(shape => reading.count_outline(shape) > 1)
   @without_lines(reading).filter(block => {
     is_counter = counters is some(outlines) and outlines.has(block.outline)
-    not is_counter or (@clocks.has(block.outline) and reading.count_outline(block.outline) > 1)
+    not is_counter or ambiguous.has(block.outline)
   })
 }
 

@@ -243,3 +243,16 @@ test "text that comes and goes in three routes is a menu, and in two it may be a
   _ = library.add(9, read_text("/cal", ["March", "Tip"]))
   expect library.compare(0, 8) == :same
 }
+
+test "on a site with one route, the start page is the other kind of page" {
+  var library = Library()
+  posts: [Text] = ["Welcome", "Ants", "Bees", "Moths"]
+  for id, post in posts {
+    _ = library.add(id, with_footer("/", [post], "Online: {post}"))
+  }
+
+  expect not library.recheck(2, with_footer("/", ["Bees"], "Online: bo"))
+  expect library.witness_for(2) == 0
+  expect library.recheck(0, with_footer("/", ["Welcome"], "Online: cy"))
+  expect library.add(4, with_footer("/", ["Ants"], "Online: di")) == :copy_of(1)
+}
