@@ -1,21 +1,20 @@
 # Notes
 
 ## Open questions
-- **Does `Disallow` in robots.txt bind a rescue?** SPEC.md speaks only of pauses. Such addresses are
-  skipped unless `--ignore-disallow` is given. No option shortens the site's pauses.
-- **Is a page in another order a copy?** It's taken to be one, since that's what a sort button makes.
-- **How many comparisons are "several"?** Three.
+None.
 
 ## Rules that must always hold
 1. The site never gets more requests than the budget.
 2. The site's requested pauses are always honored.
-3. An address part is ignored only after several comparisons agree.
+3. An address part is ignored only after three comparisons agree.
 4. A later counterexample puts the skipped addresses back in line.
 5. Every discovered address is recorded once, as saved, aliased, failed or skipped.
 6. A page that's recorded as saved is on the disk as it came, and an alias leads to such a page.
 7. A pattern is abandoned only after a long run of pages with nothing new, and each is accounted for.
 8. A changing line on every page costs no topics, and doesn't keep the run in an empty calendar.
 9. Two fetched pages whose posts differ are never recorded as one.
+
+README.md gives the limits of 8 and 9, where the pages can't show what's a post.
 
 ## Other rules
 
@@ -28,6 +27,8 @@ Requests
 - The site's pauses are Crawl-delay and Request-rate in robots.txt, and Retry-After on any response.
   They're counted from the end of the last response, and have no cap. If one outlasts `--time-limit`,
   the run ends. A new run doesn't know of a pause that an earlier one was asked for.
+- What robots.txt disallows is skipped unless `--ignore-disallow` is given. No option shortens the
+  site's pauses.
 - robots.txt is read once, as the agent `salvage`. A 4xx other than 408 or 429 means that there's
   none. If it can't be fetched, or has moved to another site's robots.txt, nothing else is requested.
 - No answer, 408, 429 and 5xx get three attempts. No answer, 429 and 502 to 504 also add a pause,
@@ -36,6 +37,7 @@ Requests
 - A run can't be resumed. If it's killed outright, only the pages and index.csv are left.
 
 Comparing
+- A page in another order is a copy, since that's what a sort button makes.
 - A menu is a block of text that's on at least four, and a tenth, of the pages that had new words.
   It never counts as new. It's left out of comparisons only if it's a link's text, is in three
   routes, or is on the start page and most of those pages. Otherwise it may be a common reply.
