@@ -73,7 +73,8 @@ pub type Library {
   // For each route, the outlines whose numbers change by themselves.
   counters: Map<Text, Set<u64>> = Map(),
   clocks: Set<u64> = Set(),  // The counters that change singly, and are on the start page once.
-  pages_by_route: Map<Text, List<Id>> = Map(),  // Those that have any text.
+  // The pages that have room for a line beside their own text, which files and dead links don't.
+  pages_by_route: Map<Text, List<Id>> = Map(),
   lines: Set<Line> = Set(),
   // For each page that has been fetched again, where it had changed, apart from the known lines.
   changes: Map<Id, Set<Place>> = Map(),
@@ -84,7 +85,7 @@ pub fn Library.new() -> Library { Library {} }
 pub fn Library.add(edit self, id: Id, take reading: Reading) -> Novelty {
   novelty = @novelty_of(reading)
   if novelty is not :copy_of(_) { @index(id, reading, is_fresh: novelty is :words(_)) }
-  if not reading.blocks.is_empty() { @pages_by_route.get_or_insert(reading.route, []).push(id) }
+  if reading.blocks.size > 1 { @pages_by_route.get_or_insert(reading.route, []).push(id) }
   @readings[id] = reading
   novelty
 }

@@ -256,3 +256,14 @@ test "on a site with one route, the start page is the other kind of page" {
   expect library.recheck(0, with_footer("/", ["Welcome"], "Online: cy"))
   expect library.add(4, with_footer("/", ["Ants"], "Online: di")) == :copy_of(1)
 }
+
+test "a file is never taken for a changing line, or fetched again to look for one" {
+  var library = Library()
+  _ = library.add(0, read_file("/chart", "png 1"))
+  _ = library.add(1, read_file("/png", "png 2"))
+  _ = library.add(2, read_file("/png", "png 3"))
+  expect library.page_with_other_line(2) is none
+  expect not library.recheck(0, read_file("/chart", "png 4"))
+  expect not library.recheck(1, read_file("/png", "png 5"))
+  expect library.compare(1, 2) == :different
+}

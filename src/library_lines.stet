@@ -104,7 +104,7 @@ fn Library.learn_lines(edit self, id: Id, again: Reading) {
 }
 
 fn Library.is_on_most_pages(self, place: Place, route: Str) -> Bool {
-  pages = @pages_by_route[route]
+  pages = @pages_by_route.get(route) else return false
   pages.count(id => changing.find(place, @readings[id].openings) is not none) * 2 > pages.size
 }
 
