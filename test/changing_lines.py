@@ -1,6 +1,6 @@
 #!/usr/bin/env python3
-# Runs the built program, $PROGRAM, against forums whose footers have lines that change by
-# themselves. Each has 400 topics and an endless calendar. SEED picks their words.
+# Runs the built program, $PROGRAM, against forums whose footers have lines or lists that
+# change by themselves. Each has 400 topics and an endless calendar. SEED picks their words.
 import calendar
 import csv
 import dataclasses
@@ -40,18 +40,37 @@ def clock(serial):
     return "It is now " + time.asctime(time.gmtime(serial))
 
 
+def latest_posts(serial, link):
+    ticks = range(serial // 20, serial // 20 - 5, -1)
+    topics = [random.Random(f"{SEED} latest {tick}").randrange(TOPICS) for tick in ticks]
+    return "Latest posts", [link(f"/topic?t={topic}", title(topic)) for topic in topics]
+
+
+def random_topics(serial, link):
+    topics = random.Random(f"{SEED} random {serial}").sample(range(TOPICS), 5)
+    return "Random topics", [link(f"/topic?t={topic}", title(topic)) for topic in topics]
+
+
+def online_now(serial, _link):
+    ticks = range(serial // 20, serial // 20 - 4, -1)
+    names = prose("names", 40).split()
+    return "Online now", [random.Random(f"{SEED} online {tick}").choice(names) for tick in ticks]
+
+
 @dataclasses.dataclass
 class Forum:
     lines: list
+    box: object = None  # Gives the heading and the entries of a list in the footer.
     has_sessions: bool = True
     has_short_topics: bool = False
+    has_second_pages: bool = False
     has_views: bool = False  # Topics are linked with v=a and v=b, which differ from topic 200 on.
     events: range = range(0)
 
     def page_named_by(self, address):
         parts = urllib.parse.urlsplit(address)
         query = dict(urllib.parse.parse_qsl(parts.query))
-        numbers = [int(query[name]) for name in ("f", "start", "t", "m") if name in query]
+        numbers = [int(query[name]) for name in ("f", "t", "start", "m") if name in query]
         if query.get("v") == "b" and numbers[0] >= 200:
             numbers.append("b")
         return (parts.path, *numbers)
@@ -69,6 +88,8 @@ class Forum:
                 return links + [link(f"/board?f={board}&start={start + 25}", "Next")] * (start < 75)
             case ("/topic", topic, *view):
                 itself = [] if self.has_views else [link(f"/topic?t={topic}", "Link")]
+                if self.has_second_pages and not view:
+                    itself.append(link(f"/topic?t={topic}&start=10", "Next"))
                 if self.has_short_topics:
                     return [prose(f"post {topic}", 5)] + itself
                 return [title(topic)] + [prose((topic, view, n), 40) for n in range(3)] + itself
@@ -90,8 +111,12 @@ class Forum:
 
         blocks = [link("/", "Home"), link("/calendar?m=0", "Calendar")]
         blocks += self.blocks_of(self.page_named_by(address), link)
-        blocks += [line(serial) for line in self.lines] + ["Powered by a forum"]
-        return "".join(f"<p>{block}</p>" for block in blocks).encode()
+        blocks += [line(serial) for line in self.lines]
+        page = "".join(f"<p>{block}</p>" for block in blocks)
+        if self.box:
+            heading, entries = self.box(serial, link)
+            page += f"<h3>{heading}</h3><ul>{''.join(f'<li>{entry}</li>' for entry in entries)}</ul>"
+        return f"{page}<p>Powered by a forum</p>".encode()
 
 
 class Handler(http.server.BaseHTTPRequestHandler):
@@ -116,9 +141,9 @@ def read(path, mode="r"):
 class Run:
     """Runs the program, and checks what has to hold in every case."""
 
-    def __init__(self, folder, forum):
+    def __init__(self, folder, forum, budget=4000):
         server.forum, server.served = forum, []
-        options = ["--budget", "4000", "--pause", "0s"]
+        options = ["--budget", str(budget), "--pause", "0s"]
         subprocess.run([os.environ["PROGRAM"], site + "/", folder, *options], check=True)
         self.requests = [forum.page_named_by(address) for address, _ in server.served]
         self.report = read(f"{folder}/report.txt")
@@ -135,6 +160,7 @@ class Run:
                 assert read(f"{folder}/{row['detail']}", "rb") == first_bodies[row["address"]], row
                 self.saved.add(forum.page_named_by(row["address"]))
         assert self.saved >= {("/topic", topic) for topic in range(TOPICS)}, folder
+        assert sum(page[0] == "/board" for page in self.saved) == 16, folder
 
     def has_abandoned_calendar(self):
         return "  /calendar?" in self.report.partition("Other patterns")[0]
@@ -170,4 +196,20 @@ assert run.saved >= {("/calendar", month) for month in range(-60, 0)}
 assert run.has_abandoned_calendar()
 
 run = Run("views", Forum([online], has_views=True))
+assert run.saved >= {("/topic", topic, "b") for topic in range(200, TOPICS)}
+
+run = Run("latest-posts", Forum([], latest_posts))
+assert run.has_abandoned_calendar()
+
+Run("random-topics", Forum([], random_topics))
+Run("online-now", Forum([], online_now))
+Run("tight", Forum([], latest_posts), budget=1500)
+
+run = Run("second-pages", Forum([], latest_posts, has_second_pages=True))
+assert run.saved >= {("/topic", topic, 10) for topic in range(TOPICS)}
+
+run = Run("latest-events", Forum([], latest_posts, events=range(-60, 0)))
+assert run.saved >= {("/calendar", month) for month in range(-60, 0)}
+
+run = Run("latest-views", Forum([], latest_posts, has_views=True))
 assert run.saved >= {("/topic", topic, "b") for topic in range(200, TOPICS)}
