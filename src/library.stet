@@ -1,5 +1,5 @@
 // Remembers the text of each fetched page, to tell which pages are the same and which add anything.
-part library_lines
+part library_extras, library_lines
 
 import xxh
 import ./changing { Cue, Line, Opening, Place }
@@ -17,6 +17,11 @@ const min_menu_routes = 3
 // Only hashes are kept, so that a large site fits in memory.
 data Block { text: u64, outline: u64, size: Size, has_date: Bool, is_label: Bool }
 
+// A list of titles counts for little, or it would get as many requests as the topics that it lists.
+fn Block.weight(self) -> Size {
+  if @is_label { 1 } else { @size }
+}
+
 pub type Reading { route: Text, blocks: List<Block>, openings: List<Opening> }
 
 pub fn read_text(route: Str, blocks: [Text], labels: Set<Text> = Set()) -> Reading {
@@ -27,13 +32,14 @@ pub fn read_text(route: Str, blocks: [Text], labels: Set<Text> = Set()) -> Readi
   }
 }
 
-// A list of titles counts for little, or it would get as many requests as the topics that it lists.
+fn Reading.texts(self) -> Set<u64> { Set.of(@blocks.map(block => block.text)) }
+
 fn block_of(text: Text, is_label: Bool) -> Block {
   shape = outline.of(text)
   Block {
     text: xxh.xxh64(text),
     outline: xxh.xxh64(shape.text),
-    size: if is_label { 1 } else { text.size },
+    size: text.size,
     has_date: shape.has_date,
     is_label,
   }
@@ -108,7 +114,7 @@ fn Library.novelty_of(self, reading: Reading) -> Novelty {
   if content.is_empty() { return :empty }
 
   unseen = content.filter(block => not @sightings.has(block.text))
-  new_bytes = unseen.filter(block => not @outlines.has(block.outline)).sum(block => block.size)
+  new_bytes = unseen.filter(block => not @outlines.has(block.outline)).sum(block => block.weight())
   if new_bytes > 0 { return :words(new_bytes) }
   if unseen.any(block => block.has_date) { return :dates }
   if not unseen.is_empty() { return :numbers }
@@ -170,16 +176,17 @@ pub fn Library.recheck(edit self, id: Id, again: Reading) -> Bool {
 // The outlines of the blocks that the other reading lacks. Known lines are included, since a clock
 // that's one of them may not be found in its place on every page.
 fn outlines_only_in(reading: Reading, other: Reading) -> List<u64> {
-  shared_texts = Set.of(other.blocks.map(block => block.text))
+  shared_texts = other.texts()
   reading.blocks.filter(block => not shared_texts.has(block.text)).map(block => block.outline)
 }
 
-// What's compared. It's sorted, so that a list in another order reads the same.
+// It's sorted, so that a list in another order reads the same.
 fn Library.wording(self, reading: Reading) -> List<u64> {
-  @steady_blocks(reading)
-    .filter(block => not @is_surely_menu(block))
-    .map(block => block.text)
-    .sorted()
+  @compared_blocks(reading).map(block => block.text).sorted()
+}
+
+fn Library.compared_blocks(self, reading: Reading) -> List<Block> {
+  @steady_blocks(reading).filter(block => not @is_surely_menu(block))
 }
 
 // What may count as new.

@@ -267,3 +267,43 @@ test "a file is never taken for a changing line, or fetched again to look for on
   expect not library.recheck(1, read_file("/png", "png 5"))
   expect library.compare(1, 2) == :different
 }
+
+fn Library.show_links(edit self, id: Id, blocks: [Text], labels: [Text]) {
+  _ = @add(id, read_text("/t", blocks + labels, Set.of(labels)))
+}
+
+test "a page's extra text is new, common in its route, or from elsewhere on the site" {
+  var library = forum()
+  _ = library.add(4, read_text("/online", ["Alice"]))
+  (text, extra) = each<(Text, Extra)>(
+    ("Ouch", :new_text),
+    ("Score: 5", :new_text),
+    ("All about Ants", :common_text),
+    ("Alice", :nothing),
+    ("Log in", :nothing),
+  )
+
+  _ = library.show(5, ["Home", "Wasps", "All about Wasps", text])
+  expect library.closest(5) == 1 and library.extra(5, 1) == extra
+}
+
+test "new links only count if the page is mostly other text" {
+  var library = forum()
+  library.show_links(4, ["Wasps", "All about Wasps"], ["Lost queen"])
+  expect library.extra(4, 1) == :nothing
+
+  titles: [Text] = ["Winter feeding", "A swarm in the chimney"]
+  library.show_links(5, ["Wasps", "All about Wasps"], titles)
+  expect library.extra(5, 1) == :new_links
+  library.show_links(6, ["Ants"], titles)
+  expect library.extra(6, 2) == :nothing
+}
+
+test "the closest page has the same post, and not just the same links" {
+  var library = forum()
+  titles: [Text] = ["Winter feeding", "A swarm in the chimney"]
+  library.show_links(4, ["Hornets"], titles)
+  expect library.closest(4) is none
+  library.show_links(5, ["Wasps"], titles)
+  expect library.closest(5) == 1
+}

@@ -12,7 +12,7 @@ fn Library.positions_without_lines(self, reading: Reading) -> List<Size> {
 
 // The blocks whose text the other reading lacks, apart from the known lines.
 fn Library.positions_only_in(self, reading: Reading, other: Reading) -> List<Size> {
-  texts = Set.of(other.blocks.map(block => block.text))
+  texts = other.texts()
   @positions_without_lines(reading).filter(at => not texts.has(reading.blocks[at].text))
 }
 

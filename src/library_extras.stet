@@ -1,0 +1,40 @@
+// Measures what a page adds to another that's nearly the same, such as one with an older list of
+// the latest posts.
+part of library
+
+// The most that a page has, and the other lacks.
+pub type Extra =
+  | new_text     // Text that no earlier page had, other than that of links.
+  | new_links    // It's mostly other text, and some of its links are new.
+  | common_text  // Text from other pages of this route alone, which may be a reply like "Thanks".
+  | nothing
+
+pub fn Library.extra(self, id: Id, other: Id) -> Extra {
+  blocks = @compared_blocks(@readings[id])
+  texts = @readings[other].texts()
+  own = blocks.filter(block => not texts.has(block.text))
+  unseen = own.filter(block => @sightings[block.text].pages[0] == id)
+  if unseen.any(block => not block.is_label) { return :new_text }
+
+  is_mostly_own = own.sum(block => block.size) * 2 > blocks.sum(block => block.size)
+  if is_mostly_own and not unseen.is_empty() { return :new_links }
+  if own.any(block => not block.is_label and @sightings[block.text].routes.size == 1) {
+    return :common_text
+  }
+
+  :nothing
+}
+
+// Of the pages that brought this one's text to its route, the one that has the most of it.
+pub fn Library.closest(self, id: Id) -> Id? {
+  reading = @readings[id]
+  blocks = @compared_blocks(reading)
+  sources = blocks.filter_map(block => {
+    @sightings[block.text].pages.first_where(page => @readings[page].route == reading.route)
+  })
+
+  Set.of(sources).keys().filter(page => page != id).max_by(page => {
+    texts = @readings[page].texts()
+    blocks.filter(block => texts.has(block.text)).sum(block => block.weight())
+  })
+}
