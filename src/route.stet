@@ -16,7 +16,7 @@ const first_spot_check = 16
 
 pub type Route {
   pub readonly rules: Map<Text, Rule> = Map(),  // By the part's name.
-  samples: Map<Id, Layout> = Map(),  // The pages that have been fetched.
+  pub readonly samples: Map<Id, Layout> = Map(),  // The pages that have been fetched.
   by_key: Map<Text, Id> = Map(),  // The first sample with each key.
   by_gap: Map<(Text, Text), Id> = Map(),  // By a part, and the key without it: the latest sample.
   pub readonly set_aside: List<Id> = [],  // Addresses that are out of line because of the rules.
@@ -264,7 +264,7 @@ fn Route.compare_with_samples(
 
 // Whether two addresses of one page pick it out in the same way, so that the parts in which they
 // differ are beside the point. ?topic=5 being the same as ?post=77 says nothing of either part.
-fn Route.names_page_alike(self, a: Layout, b: Layout, differing: [Text]) -> Bool {
+pub fn Route.names_page_alike(self, a: Layout, b: Layout, differing: [Text]) -> Bool {
   a.pattern == b.pattern
     or differing.count(part => not pattern.is_default_part(part)) == 1
     or a.parts().any(part => @matters(part) and a.value(part) == b.value(part))

@@ -1,0 +1,158 @@
+// Learns which changes to an address keep bringing nothing new, even if the pages aren't the same.
+// An address that differs from a fetched one only by such a change is a *variant* of it. That makes
+// it no alias, and only means that it can wait.
+import ./ledger { Id }
+import ./library { Library }
+import ./pattern { Layout }
+import ./route { Route }
+
+const min_fruitless_run = 3
+
+// Every deleted topic shows the same apology, so one page can't show that a part is beside the
+// point. It takes this many in one route, anywhere on the site.
+const min_originals = 2
+
+// What one change has brought in one pattern.
+data Tally {
+  run: Int = 0,   // How many of the latest results in a row were fruitless.
+  lead: Int = 0,  // How many more were fruitless than had new text.
+}
+
+fn Tally.is_fruitless(self) -> Bool { @run >= min_fruitless_run and @lead > 0 }
+
+// Some parts of a route's addresses, which vary together.
+data Change {
+  parts: List<Text>,
+  // The fetched pages, by their addresses without the parts.
+  first_with_key: Map<Text, Id> = Map(),
+  originals: Set<Id> = Set(),         // Those that it has been fruitless on.
+  tallies: Map<Text, Tally> = Map(),  // By pattern.
+}
+
+fn Change.key(self, layout: Layout) -> Text { layout.key(part => @parts.has(part)) }
+
+fn Change.index(edit self, id: Id, layout: Layout) {
+  _ = @first_with_key.get_or_insert(@key(layout), id)
+}
+
+fn Change.tally(self, pattern: Str) -> Tally { @tallies.get(pattern) else Tally {} }
+
+fn Change.is_within(self, other: Change) -> Bool {
+  @parts.size < other.parts.size and @parts.all(part => other.parts.has(part))
+}
+
+pub type Variants {
+  changes: Map<Text, List<Change>> = Map(),  // By route.
+  harmless: Set<List<Text>> = Set(),         // The parts of each change that has enough originals.
+}
+
+pub fn Variants.new() -> Variants { Variants {} }
+
+// `group` names the variants that share a pattern and a change.
+pub data Variant { original: Id, parts: List<Text>, group: Text }
+
+fn group_of(pattern: Str, parts: [Text]) -> Text {
+  "{pattern}, differing only in {parts.join(" and ")}"
+}
+
+pub fn Variants.find(self, id: Id, layout: Layout, pattern: Str) -> Variant? {
+  (at, original) = try @nearest_change(id, layout, pattern)
+  change = @changes[layout.route][at]
+  if not @is_fruitless(change, pattern) { return none }
+  Variant { original, parts: change.parts, group: group_of(pattern, change.parts) }
+}
+
+fn Variants.is_fruitless(self, change: Change, pattern: Str) -> Bool {
+  change.tally(pattern).is_fruitless() and @harmless.has(change.parts)
+}
+
+// The position of the smallest change that leads to the address from another fetched page, and that
+// page. If there are several, it's the one that's least likely to pick out a page.
+fn Variants.nearest_change(self, id: Id, layout: Layout, pattern: Str) -> (Int, Id)? {
+  changes = try @changes.get(layout.route)
+  var fits = List<(Int, Id)>()
+  for at, change in changes {
+    if change.first_with_key.get(change.key(layout)) is some(page) and page != id {
+      fits.push((at, page))
+    }
+  }
+
+  fits
+    .filter(((at, _)) => not fits.any(((other, _)) => changes[other].is_within(changes[at])))
+    .max_by(((at, _)) => (@is_fruitless(changes[at], pattern), changes[at].tally(pattern).lead))
+}
+
+pub type Lesson =
+  | nothing
+  | put_off(patterns: List<Text>)  // These have variants that can wait, as of now.
+  | back_in_line(group: Text)
+
+// Takes in a page that has just been added to the library and to its route.
+pub fn Variants.learn(
+  edit self,
+  id: Id,
+  layout: Layout,
+  pattern: Str,
+  route: Route,
+  library: Library,
+) -> Lesson {
+  if change_behind(id, layout, route, library) is some(parts) { @watch(layout.route, parts, route) }
+  for edit change in @changes.get_or_insert(layout.route, []) { change.index(id, layout) }
+  (at, original) = @nearest_change(id, layout, pattern) else return :nothing
+  match library.extra(id, original) {
+    :new_text => @count_find(layout.route, at, pattern)
+    // They may be another page of a list, or a box of random topics.
+    :new_links => :nothing
+    :common_text | :nothing => @count_fruitless(layout.route, at, pattern, original)
+  }
+}
+
+// The parts in which an address differs from that of a page to which it adds nothing.
+fn change_behind(id: Id, layout: Layout, route: Route, library: Library) -> List<Text>? {
+  original = try library.closest(id)
+  if library.extra(id, original) is :new_text | :new_links { return none }
+  other = try route.samples.get(original)
+  differing = layout.parts_differing_from(other)
+  if differing.is_empty() or not route.names_page_alike(layout, other, differing) { return none }
+
+  // That start=0 can be left out says nothing of start=20.
+  differing.filter(part => not differing.any(default => default.starts_with("{part}=")))
+}
+
+fn Variants.watch(edit self, name: Str, parts: [Text], route: Route) {
+  edit changes = @changes.get_or_insert(name, [])
+  if changes.any(change => change.parts == parts) { return }
+  var change = Change { parts }
+  for id, layout in route.samples { change.index(id, layout) }
+  changes.push(change)
+}
+
+fn Variants.count_find(edit self, route: Str, at: Int, pattern: Str) -> Lesson {
+  was_fruitless = @is_fruitless(@changes[route][at], pattern)
+  edit change = @changes[route][at]
+  change.tallies[pattern] = Tally { run: 0, lead: change.tally(pattern).lead - 1 }
+  if was_fruitless { :back_in_line(group_of(pattern, change.parts)) } else { :nothing }
+}
+
+fn Variants.count_fruitless(edit self, route: Str, at: Int, pattern: Str, original: Id) -> Lesson {
+  parts = copy @changes[route][at].parts
+  before = @fruitless_patterns(parts)
+  edit change = @changes[route][at]
+  tally = change.tally(pattern)
+  change.tallies[pattern] = Tally { run: tally.run + 1, lead: tally.lead + 1 }
+  change.originals.add(original)
+  if change.originals.size >= min_originals { @harmless.add(parts) }
+  patterns = @fruitless_patterns(parts).difference(before).keys()
+  if patterns.is_empty() { :nothing } else { :put_off(patterns) }
+}
+
+// The patterns, in any route, in which changing these parts is fruitless.
+fn Variants.fruitless_patterns(self, parts: [Text]) -> Set<Text> {
+  var patterns = Set<Text>()
+  for _, changes in @changes {
+    change = changes.first_where(change => change.parts == parts) else continue
+    patterns.extend(change.tallies.keys().filter(pattern => @is_fruitless(change, pattern)))
+  }
+
+  patterns
+}
