@@ -140,7 +140,8 @@ fn repeats_before(wanted: Set<Page>, run: Run) -> Int {
 }
 
 fn check(forum: Forum) {
-  run = crawl_site(600, request => forum.answer(request))
+  // A name that first shows on a variant passes for a post, which can cost many spare requests.
+  run = crawl_site(3000, request => forum.answer(request))
   var saved = Set<Page>()
   for id, fate in run.fates {
     if fate is :saved(_) { saved.add(page_at(run, id)) }
@@ -157,4 +158,18 @@ test "variants of saved pages cost no untried page, and only a few requests befo
 ) {
   set_time_limit(120s)
   check(forum)
+}
+
+test "a new name on a variant costs only spare requests" {
+  check(Forum {
+    seed: 0,
+    entries: :names,
+    length: 3,
+    period: :often,
+    is_rolling: true,
+    session: :in_path,
+    has_short_topics: false,
+    has_second_pages: false,
+    event_months: 5,
+  })
 }

@@ -8,6 +8,7 @@ import ./pattern { Folders, Layout }
 import ./robots { Robots }
 import ./route { AgreedTexts, Route, StandIn }
 import ./schedule { Patience, Schedule, Yield }
+import ./variants { Variant, Variants }
 import ./visitor { Answer, Document }
 
 pub const max_attempts = 3
@@ -16,7 +17,7 @@ pub const max_attempts = 3
 const trial_interval = 10
 
 // Before a run ends with requests to spare, it samples this many addresses for each ignored part
-// and for each abandoned pattern.
+// and for each abandoned pattern or group of variants.
 const last_looks = 5
 
 // How many of the pages that led to an address are looked at, to tell whether it's in a trap.
@@ -42,21 +43,28 @@ pub type Crawl {
   folders: Folders = Folders(),
   pub readonly routes: Map<Text, Route> = Map(),
   agreed_texts: AgreedTexts = Map(),
+  variants: Variants = Variants(),
+  variant_turns: Map<Text, Int> = Map(),  // How many of each group have had their turn come.
+  // Variants that a find has put back in line. They may be put off again, but aren't given up.
+  reprieved: Set<Id> = Set(),
   trials: Deque<Id> = Deque(),
   picks: Int = 0,
   rechecks: Deque<Id> = Deque(),  // Addresses to fetch a second time.
   witness: Id? = none,  // The latest one that was asked for because another page had changed.
   suspicions: Map<(Text, Suspicion), Int> = Map(),  // How many each route has raised.
   looks_by_route: Map<Text, Int> = Map(),
-  looks_by_pattern: Map<Text, Int> = Map(),
+  looks_by_line: Map<Text, Int> = Map(),
   pub readonly schedule: Schedule,
+  // The variants, by group. They only get requests that are left over.
+  pub readonly spare: Schedule,
   pub readonly patterns: Map<Id, Text> = Map(),  // For each address that may be requested.
   fresh: Set<Id> = Set(),                        // The pages that had new words.
   troubles: Map<Id, Int> = Map(),                // How many attempts at an address have gone wrong.
 }
 
 pub fn Crawl.new(start: Str, take robots: Robots, patience: Patience) -> Crawl {
-  var crawl = Crawl { origin: address.origin(start), robots, schedule: Schedule(patience) }
+  schedule = Schedule(patience)
+  var crawl = Crawl { origin: address.origin(start), robots, schedule, spare: schedule }
   _ = crawl.discover(:web(start), none)
   crawl
 }
@@ -68,7 +76,18 @@ pub fn Crawl.next(edit self) -> Id? {
   if @rechecks.pop_front() is some(id) { return id }
   @picks += 1
   if @picks % trial_interval == 0 and @next_trial() is some(id) { return id }
-  @next_in_line() else @last_look_at_aliases() else @last_look_at_abandoned()
+  if @next_by_rank() is some(id) { return id }
+  @regroup_variants()
+  @next_by_rank()
+}
+
+fn Crawl.next_by_rank(edit self) -> Id? {
+  @next_in_line()
+    else @last_look_at_aliases()
+    else @last_look_at_abandoned(@schedule)
+    else @next_variant()
+    else @last_look_at_abandoned(@spare)
+    else @next_reprieved()
 }
 
 // A trial is in its pattern's line as well, so it isn't lost if it's dropped here.
@@ -82,9 +101,51 @@ fn Crawl.next_trial(edit self) -> Id? {
 
 fn Crawl.next_in_line(edit self) -> Id? {
   while @schedule.next() is some(id) {
+    if @is_waiting(id) and @admit(id) { return id }
+  }
+
+  none
+}
+
+// Decides on an address whose turn has come. Returns true if it's to be fetched now.
+fn Crawl.admit(edit self, id: Id) -> Bool {
+  if @variant(id) is some(variant) {
+    // The 1st of a group is fetched as a check, then the 4th, the 16th and so on.
+    @variant_turns.increment(variant.group)
+    if is_power_of_four(@variant_turns[variant.group]) { return true }
+    @spare.add(variant.group, id)
+    return false
+  }
+
+  layout = @layout_of(id)
+  @routes[layout.route].admit(id, layout)
+}
+
+fn Crawl.next_variant(edit self) -> Id? {
+  while @spare.next() is some(id) {
     if not @is_waiting(id) { continue }
-    layout = @layout_of(id)
-    if @routes[layout.route].admit(id, layout) { return id }
+    if @variant(id) is some(variant) and not @spare.is_abandoned(variant.group) { return id }
+
+    @schedule.add(@patterns[id], id)
+  }
+
+  none
+}
+
+// What has been learned since a variant was put off may have given it another place.
+fn Crawl.regroup_variants(edit self) {
+  for group in @spare.lines.keys() {
+    for id in @spare.empty_line(group) {
+      if @line_of(id) == group { @spare.add(group, id) } else { @schedule.add(@patterns[id], id) }
+    }
+  }
+}
+
+fn Crawl.next_reprieved(edit self) -> Id? {
+  while not @reprieved.is_empty() {
+    id = @reprieved.key_at(0)
+    _ = @reprieved.swap_remove(id)
+    if @is_waiting(id) and @stand_in(id) is none { return id }
   }
 
   none
@@ -103,13 +164,13 @@ fn Crawl.last_look_at_aliases(edit self) -> Id? {
   none
 }
 
-fn Crawl.last_look_at_abandoned(edit self) -> Id? {
-  for pattern, line in @schedule.lines {
-    taken = @looks_by_pattern.get(pattern) else 0
+fn Crawl.last_look_at_abandoned(edit self, schedule: Schedule) -> Id? {
+  for name, line in schedule.lines {
+    taken = @looks_by_line.get(name) else 0
     if taken >= last_looks { continue }
-    waiting = line.waiting.filter(id => @is_waiting(id)).into_list()
+    waiting = line.waiting.filter(id => @is_waiting(id) and @line_of(id) == name).into_list()
     best = waiting.map(id => @promise(id)).max() else continue
-    @looks_by_pattern.increment(pattern)
+    @looks_by_line.increment(name)
     return spread(waiting.filter(id => @promise(id) == best), taken, last_looks)
   }
 
@@ -169,12 +230,17 @@ fn Crawl.record_document<E>(
   if novelty is :copy_of(_) and @stand_in(id) is not none {
     @schedule.record_check(@patterns[id])
   } else {
-    @schedule.record(@patterns[id], @yield_of(id, novelty))
+    @record_yield(id, @yield_of(id, novelty))
+  }
+
+  // A common reply is nothing new, but it may be a post, and so it's worth spare requests.
+  if @variant(id) is some(variant) and @library.extra(id, variant.original) is :common_text {
+    @spare.revive(variant.group)
   }
 
   if novelty is :words(_) {
     @fresh.add(id)
-    _ = @looks_by_pattern.swap_remove(@patterns[id])
+    _ = @looks_by_line.swap_remove(@line_of(id))
 
     // A page that has nothing new itself is still worth fetching if it leads to something.
     for finder in @ledger.trail(id, 1) { @schedule.revive(@patterns[finder]) }
@@ -184,17 +250,32 @@ fn Crawl.record_document<E>(
   for link in links { _ = @discover(link, id) }
 }
 
+// What a variant brings says nothing of the pages in its pattern that haven't been tried.
+fn Crawl.record_yield(edit self, id: Id, yield: Yield) {
+  match @variant(id) {
+    some(variant) => @spare.record(variant.group, yield)
+    none => @schedule.record(@patterns[id], yield)
+  }
+}
+
 fn Crawl.learn(edit self, id: Id, novelty: Novelty) {
   layout = @layout_of(id)
   original: Id? = if novelty is :copy_of(earlier) { earlier } else { none }
   match @routes[layout.route].learn(id, layout, original, @library, edit @agreed_texts) {
     :nothing => {}
     // The copies that taught the rule won't be fetched any more, so they no longer count.
-    :rule_adopted => @schedule.revive(@patterns[id])
+    :rule_adopted => @forgive_pattern_of(id)
     :back_in_line(ids) => {
       @put_back(ids)
       _ = @looks_by_route.swap_remove(layout.route)
     }
+  }
+
+  match @variants.learn(id, layout, @patterns[id], @routes[layout.route], @library) {
+    :nothing => {}
+    // The variants that taught this no longer count against their patterns.
+    :put_off(patterns) => for pattern in patterns { @schedule.revive(pattern) }
+    :back_in_line(groups) => for group in groups { @reprieve(group) }
   }
 
   for doubted in @routes[layout.route].collect_doubts() { @rechecks.push_back(doubted) }
@@ -242,8 +323,23 @@ fn Crawl.record_recheck(edit self, id: Id, answer: Answer) {
 fn Crawl.put_back(edit self, ids: [Id]) {
   for id in ids {
     @schedule.add(@patterns[id], id)
-    @schedule.revive(@patterns[id])
+    @forgive_pattern_of(id)
   }
+}
+
+// A variant neither counts against its pattern nor for it. Otherwise a rule that's adopted and
+// withdrawn each time a box changes would keep a run in the calendar.
+fn Crawl.forgive_pattern_of(edit self, id: Id) {
+  pattern = @patterns[id]
+  if @variants.find(id, @layout_of(id), pattern) is none { @schedule.revive(pattern) }
+}
+
+fn Crawl.reprieve(edit self, group: Str) {
+  ids = @spare.empty_line(group)
+  @put_back(ids)
+  @reprieved.extend(ids)
+  @spare.revive(group)
+  _ = @looks_by_line.swap_remove(group)
 }
 
 fn Crawl.yield_of(self, id: Id, novelty: Novelty) -> Yield {
@@ -278,7 +374,7 @@ fn Crawl.record_redirect(edit self, id: Id, location: Str) {
     else return @record_failure(id, "redirects to {location}")
   target = @discover(link, id)
   @ledger.settle(id, :redirected(target))
-  @schedule.record(@patterns[id], :redirect)
+  @record_yield(id, :redirect)
 }
 
 fn Crawl.record_trouble(edit self, id: Id, why: Str) {
@@ -289,7 +385,7 @@ fn Crawl.record_trouble(edit self, id: Id, why: Str) {
 
 fn Crawl.record_failure(edit self, id: Id, why: Str) {
   @ledger.settle(id, :failed(why))
-  @schedule.record(@patterns[id], :failure)
+  @record_yield(id, :failure)
 }
 
 fn Crawl.discover(edit self, link: Link, found_on: Id?) -> Id {
@@ -334,6 +430,16 @@ fn Crawl.stand_in(self, id: Id) -> StandIn? {
   @routes[layout.route].stand_in(layout)
 }
 
+// An address that the rules cover is an alias, and no variant.
+fn Crawl.variant(self, id: Id) -> Variant? {
+  layout = @layout_of(id)
+  variant = try @variants.find(id, layout, @patterns[id])
+  if @routes[layout.route].stand_in(layout) is none { variant } else { none }
+}
+
+// The name of the line that accounts for an address, in the schedule or among the spare requests.
+pub fn Crawl.line_of(self, id: Id) -> Text { @variant(id)?.group else @patterns[id] }
+
 // The fate of each address in the ledger, if the run ends now. `ending` says why it does.
 pub fn Crawl.fates(self, ending: Str) -> List<Fate> {
   claim result.size == @ledger.entries.size
@@ -349,6 +455,11 @@ fn Crawl.fate(self, id: Id, ending: Str) -> Fate {
     // This is worked out from the rules as they stand, so no alias outlives its rule.
     :waiting if @stand_in(id) is some(twin) => {
       :aliased(twin.id, "differs only in {twin.parts.join(" and ")} from")
+    }
+    :waiting if @variant(id) is some(variant) => {
+      difference =
+        "differs only in {variant.parts.join(" and ")} from {@address_of(variant.original)}"
+      :skipped("{difference}, and such variants kept bringing nothing new")
     }
     :waiting if @schedule.is_abandoned(@patterns[id]) => {
       :skipped("in the abandoned pattern {@patterns[id]}")

@@ -244,3 +244,56 @@ test "a post that looks like the clock still counts" {
 
   expect run.saved_under("/t") == 40
 }
+
+// Three titles, of which one is replaced with each request.
+fn box(request: Request) -> Text {
+  numbered(3, i => "<p><a href=/>{prose(5000 + (request.serial + i) % 40).first_bytes(20)}</a>")
+    .join("")
+}
+
+// Each of 200 topics is linked with v=a, and then each with v=b, which adds `reply` if there is
+// one.
+fn forum_with_views(request: Request, reply: Text?) -> Answer {
+  if request.path == "/" {
+    return html(box(request), numbered(400, i => "/t?id={i % 200}&v={["a", "b"][i / 200]}"))
+  }
+
+  extra: Text = if request.text("v") == "b" { reply else "" } else { "" }
+  html("{prose(request.number("id"))}<p>{extra}{box(request)}")
+}
+
+test "variants that were passed over are skipped with the reason, and are no aliases" {
+  run = crawl_site(1000, request => forum_with_views(request, none))
+  expect run.is_finished and run.requested.size < 250
+  expect not run.crawl.routes["/t"].rules["v"].is_ignored
+  expect run.fate("/t?id=150&v=b") == :skipped(
+    "differs only in v from http://forum.example/t?id=150&v=a, "
+      + "and such variants kept bringing nothing new"
+  )
+}
+
+test "once a check finds a post in a variant, none of those that were passed over is given up" {
+  // Far more variants than the patience allows lie between these, and a last look meets the last.
+  replied = [50, 120, 199]
+  run = crawl_site(1000, request => {
+    id = request.number("id")
+    forum_with_views(request, if replied.has(id) { prose(1000 + id) } else { none })
+  })
+
+  expect run.is_finished and replied.all(id => run.fate("/t?id={id}&v=b") is some(:saved(_)))
+}
+
+test "variants that have only a common reply get the spare requests" {
+  run = crawl_site(1000, request => forum_with_views(request, "Thanks"))
+  expect run.is_finished and run.saved_under("/t") == 400
+}
+
+test "a calendar whose empty months all look the same is abandoned, and they're no variants" {
+  run = crawl_site(1000, request => {
+    month = request.number("m")
+    html("No events{box(request)}", ["/cal?m={month - 1}", "/cal?m={month + 1}"])
+  })
+
+  expect run.is_finished and run.crawl.schedule.is_abandoned("/cal?m=*")
+  expect run.crawl.spare.lines.is_empty()
+}

@@ -3,7 +3,7 @@ import csv
 import ./crawl { Crawl }
 import ./ledger { Fate, Id, Ledger }
 import ./rule { Rule }
-import ./schedule { Line, Yield }
+import ./schedule { Line, Schedule, Yield }
 
 // A link's text comes from the site, and this writer keeps a spreadsheet from running it.
 fn table_with(header: [Text]) -> csv.Writer {
@@ -54,29 +54,44 @@ pub fn summary(fates: [Fate], requests: Int, ending: Str) -> Text {
 // Says of each pattern what it yielded, and how many of its addresses were passed over.
 pub fn pattern_account(crawl: Crawl, fates: [Fate]) -> Text {
   var skipped = Map<Text, List<Id>>()
-  for id, pattern in crawl.patterns {
-    if crawl.ledger.entries[id].state is :waiting and fates[id] is :skipped(_) {
-      skipped.get_or_insert(pattern, []).push(id)
+  for id, entry in crawl.ledger.entries {
+    if entry.state is :waiting and fates[id] is :skipped(_) {
+      skipped.get_or_insert(crawl.line_of(id), []).push(id)
     }
   }
 
-  var abandoned = "", others = ""
-  for pattern, line in crawl.schedule.lines {
-    var entry = "  {pattern}\n    {yields_of(line)}\n"
-    ids = skipped.get(pattern) else []
-    if ids.first() is some(example) {
-      count = ids.size.with_noun("address", "addresses")
-      entry.add("    Skipped {count}, such as {crawl.address_of(example)}\n")
-    }
-
-    if crawl.schedule.is_abandoned(pattern) {
-      abandoned.add("{entry}    The last {line.dry_run} in a row had nothing new.\n")
-    } else {
-      others.add(entry)
-    }
+  var abandoned = "", others = "", variants = ""
+  for pattern, _ in crawl.schedule.lines {
+    entry = line_account(crawl, crawl.schedule, pattern, skipped)
+    if crawl.schedule.is_abandoned(pattern) { abandoned.add(entry) } else { others.add(entry) }
   }
 
-  section("Abandoned patterns", abandoned) + section("Other patterns", others)
+  for group, _ in crawl.spare.lines {
+    variants.add(line_account(crawl, crawl.spare, group, skipped))
+  }
+
+  account = section("Abandoned patterns", abandoned) + section("Other patterns", others)
+  if variants.is_empty() {
+    account
+  } else {
+    account + section("Variants of fetched pages", variants)
+  }
+}
+
+fn line_account(crawl: Crawl, schedule: Schedule, name: Str, skipped: Map<Text, List<Id>>) -> Text {
+  line = schedule.lines[name]
+  var entry = "  {name}\n    {yields_of(line)}\n"
+  ids = skipped.get(name) else []
+  if ids.first() is some(example) {
+    count = ids.size.with_noun("address", "addresses")
+    entry.add("    Skipped {count}, such as {crawl.address_of(example)}\n")
+  }
+
+  if schedule.is_abandoned(name) {
+    entry.add("    The last {line.dry_run} in a row had nothing new.\n")
+  }
+
+  entry
 }
 
 fn yields_of(line: Line) -> Text {

@@ -43,10 +43,20 @@ pub type Schedule {
 
 pub fn Schedule.new(patience: Patience) -> Schedule { Schedule { patience } }
 
-pub fn Schedule.is_abandoned(self, pattern: Str) -> Bool { @lines[pattern].dry_run >= @patience }
+pub fn Schedule.is_abandoned(self, pattern: Str) -> Bool {
+  @lines.get(pattern) is some(line) and line.dry_run >= @patience
+}
+
+fn Schedule.open(edit self, pattern: Str) { _ = @lines.get_or_insert(pattern, Line { due: @turn }) }
 
 pub fn Schedule.add(edit self, pattern: Str, id: Id) {
-  @lines.get_or_insert(pattern, Line { due: @turn }).waiting.push_back(id)
+  @open(pattern)
+  @lines[pattern].waiting.push_back(id)
+}
+
+pub fn Schedule.empty_line(edit self, pattern: Str) -> List<Id> {
+  @open(pattern)
+  replace(edit @lines[pattern].waiting, Deque()).into_list()
 }
 
 // Returns none if the only addresses left are in abandoned patterns.
@@ -65,6 +75,7 @@ pub fn Schedule.next(edit self) -> Id? {
 }
 
 pub fn Schedule.record(edit self, pattern: Str, yield: Yield) {
+  @open(pattern)
   edit line = @lines[pattern]
   line.yields.increment(yield)
   line.rest = yield.rest else line.doubled_rest()

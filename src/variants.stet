@@ -6,27 +6,23 @@ import ./library { Library }
 import ./pattern { Layout }
 import ./route { Route }
 
-const min_fruitless_run = 3
+// How many more results without new text it takes for a change to count as fruitless. Each find
+// adds one, so a few deleted topics don't outweigh all those before them.
+const first_credit = 3
+const max_credit = 10
+type Credit = Int where 0 <= it <= max_credit
 
 // Every deleted topic shows the same apology, so one page can't show that a part is beside the
 // point. It takes this many in one route, anywhere on the site.
 const min_originals = 2
-
-// What one change has brought in one pattern.
-data Tally {
-  run: Int = 0,   // How many of the latest results in a row were fruitless.
-  lead: Int = 0,  // How many more were fruitless than had new text.
-}
-
-fn Tally.is_fruitless(self) -> Bool { @run >= min_fruitless_run and @lead > 0 }
 
 // Some parts of a route's addresses, which vary together.
 data Change {
   parts: List<Text>,
   // The fetched pages, by their addresses without the parts.
   first_with_key: Map<Text, Id> = Map(),
-  originals: Set<Id> = Set(),         // Those that it has been fruitless on.
-  tallies: Map<Text, Tally> = Map(),  // By pattern.
+  originals: Set<Id> = Set(),          // Those that it has been fruitless on.
+  credits: Map<Text, Credit> = Map(),  // By pattern.
 }
 
 fn Change.key(self, layout: Layout) -> Text { layout.key(part => @parts.has(part)) }
@@ -35,7 +31,7 @@ fn Change.index(edit self, id: Id, layout: Layout) {
   _ = @first_with_key.get_or_insert(@key(layout), id)
 }
 
-fn Change.tally(self, pattern: Str) -> Tally { @tallies.get(pattern) else Tally {} }
+fn Change.credit(self, pattern: Str) -> Credit { @credits.get(pattern) else first_credit }
 
 fn Change.is_within(self, other: Change) -> Bool {
   @parts.size < other.parts.size and @parts.all(part => other.parts.has(part))
@@ -63,7 +59,7 @@ pub fn Variants.find(self, id: Id, layout: Layout, pattern: Str) -> Variant? {
 }
 
 fn Variants.is_fruitless(self, change: Change, pattern: Str) -> Bool {
-  change.tally(pattern).is_fruitless() and @harmless.has(change.parts)
+  change.credit(pattern) == 0 and @harmless.has(change.parts)
 }
 
 // The position of the smallest change that leads to the address from another fetched page, and that
@@ -79,13 +75,13 @@ fn Variants.nearest_change(self, id: Id, layout: Layout, pattern: Str) -> (Int, 
 
   fits
     .filter(((at, _)) => not fits.any(((other, _)) => changes[other].is_within(changes[at])))
-    .max_by(((at, _)) => (@is_fruitless(changes[at], pattern), changes[at].tally(pattern).lead))
+    .max_by(((at, _)) => (@is_fruitless(changes[at], pattern), -changes[at].credit(pattern)))
 }
 
 pub type Lesson =
   | nothing
   | put_off(patterns: List<Text>)  // These have variants that can wait, as of now.
-  | back_in_line(group: Text)
+  | back_in_line(groups: List<Text>)
 
 // Takes in a page that has just been added to the library and to its route.
 pub fn Variants.learn(
@@ -127,19 +123,25 @@ fn Variants.watch(edit self, name: Str, parts: [Text], route: Route) {
   changes.push(change)
 }
 
+// A find also counts for each change that has the same parts and more.
 fn Variants.count_find(edit self, route: Str, at: Int, pattern: Str) -> Lesson {
-  was_fruitless = @is_fruitless(@changes[route][at], pattern)
-  edit change = @changes[route][at]
-  change.tallies[pattern] = Tally { run: 0, lead: change.tally(pattern).lead - 1 }
-  if was_fruitless { :back_in_line(group_of(pattern, change.parts)) } else { :nothing }
+  var groups = List<Text>()
+  for other in 0..@changes[route].size {
+    if other != at and not @changes[route][at].is_within(@changes[route][other]) { continue }
+    was_fruitless = @is_fruitless(@changes[route][other], pattern)
+    edit change = @changes[route][other]
+    change.credits[pattern] = (change.credit(pattern) + 1).clamp(first_credit, max_credit)
+    if was_fruitless { groups.push(group_of(pattern, change.parts)) }
+  }
+
+  if groups.is_empty() { :nothing } else { :back_in_line(groups) }
 }
 
 fn Variants.count_fruitless(edit self, route: Str, at: Int, pattern: Str, original: Id) -> Lesson {
   parts = copy @changes[route][at].parts
   before = @fruitless_patterns(parts)
   edit change = @changes[route][at]
-  tally = change.tally(pattern)
-  change.tallies[pattern] = Tally { run: tally.run + 1, lead: tally.lead + 1 }
+  change.credits[pattern] = max(change.credit(pattern) - 1, 0)
   change.originals.add(original)
   if change.originals.size >= min_originals { @harmless.add(parts) }
   patterns = @fruitless_patterns(parts).difference(before).keys()
@@ -151,7 +153,7 @@ fn Variants.fruitless_patterns(self, parts: [Text]) -> Set<Text> {
   var patterns = Set<Text>()
   for _, changes in @changes {
     change = changes.first_where(change => change.parts == parts) else continue
-    patterns.extend(change.tallies.keys().filter(pattern => @is_fruitless(change, pattern)))
+    patterns.extend(change.credits.keys().filter(pattern => @is_fruitless(change, pattern)))
   }
 
   patterns

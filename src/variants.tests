@@ -56,16 +56,18 @@ test "a variant with a post of its own puts its group back in line" {
   var bench = Bench {}
   bench.fetch_pairs("&v=a", "&v=b")
   expect bench.fetch("/t?id=1&v=c", "wasps ouch")
-    == :back_in_line("/t?id=*&v=*, differing only in v")
+    == :back_in_line(["/t?id=*&v=*, differing only in v"])
   expect bench.parts_changed_in("/t?id=2&v=c") is none
 }
 
-test "a change that has mostly brought new text doesn't wait" {
+test "a change that has often brought new text gets ten tries" {
   var bench = Bench {}
   bench.fetch_pairs("&p=a", "&p=b")
-  for n in 1..10 { bench.fetch("/t?id=1&p={n + 1}", "x".repeat(n)) }
-  for n in 1..4 { bench.fetch("/t?id=2&p={n + 1}", "ants") }
+  for n in 1..30 { bench.fetch("/t?id=1&p={n + 1}", "x".repeat(n)) }
+  for n in 1..10 { bench.fetch("/t?id=2&p={n + 1}", "ants") }
   expect bench.parts_changed_in("/t?id=0&p=2") is none
+  bench.fetch("/t?id=2&p=99", "ants")
+  expect bench.parts_changed_in("/t?id=0&p=2") == ["p"]
 }
 
 test "pages that all show one apology aren't variants of it" {

@@ -200,6 +200,8 @@ assert run.saved >= {("/topic", topic, "b") for topic in range(200, TOPICS)}
 
 run = Run("latest-posts", Forum([], latest_posts))
 assert run.has_abandoned_calendar()
+variants = run.report.partition("Variants of fetched pages")[2]
+assert re.search(r"/topic\S*, differing only in sid\n +Fetched .*\n +Skipped ", variants), run.report
 
 Run("random-topics", Forum([], random_topics))
 Run("online-now", Forum([], online_now))
