@@ -173,3 +173,17 @@ test "a new name on a variant costs only spare requests" {
     event_months: 5,
   })
 }
+
+test "a rule that comes and goes with the box costs only a few checks" {
+  check(Forum {
+    seed: 0,
+    entries: :names,
+    length: 4,
+    period: :seldom,
+    is_rolling: true,
+    session: :in_query,
+    has_short_topics: true,
+    has_second_pages: true,
+    event_months: 3,
+  })
+}

@@ -188,7 +188,7 @@ fn Route.withdraw(edit self, counterexample: Pair, library: Library) -> List<Id>
   while conflict is some(pair) {
     for part in @parts_between(@samples[pair.earlier], @samples[pair.later]) {
       @rule_for(part).refute(pair)
-      _ = @checked_values.swap_remove(part)
+      @uncheck_values(part, pair)
     }
 
     conflict = @find_conflict(library, layout => @key(layout))
@@ -196,6 +196,13 @@ fn Route.withdraw(edit self, counterexample: Pair, library: Library) -> List<Id>
 
   @rebuild_indexes()
   replace(edit @set_aside, [])
+}
+
+// If the rule is learned again, the values that broke it are checked again. The others aren't,
+// since a changing box can break a rule many times over.
+fn Route.uncheck_values(edit self, part: Str, pair: Pair) {
+  edit checked = @checked_values.get(part) else return
+  for id in [pair.earlier, pair.later] { _ = checked.swap_remove(@samples[id].value(part)) }
 }
 
 // On a live site, a pair may differ just because someone posted between the two fetches. So when a
