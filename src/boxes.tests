@@ -66,9 +66,11 @@ fn Forum.box(self, serial: Int) -> List<Text> {
   newest = if @is_rolling { tick } else { tick * @length }
   numbered(@length, age => {
     var rng = random.new(u64.wrap(Int(@seed) + (newest - age) * 65_536))
-    drawn = rng.below(topics)
+    drawn = rng.below(topics / 2)
     match @entries {
-      :links => @link(serial, "t?id={drawn}", @title(drawn))
+      // On so small a forum these titles pass for menus, which is a limit that README.md gives. So
+      // the odd topics stay out of the box, and tell the pages of a board apart.
+      :links => @link(serial, "t?id={drawn * 2}", @title(drawn * 2))
       :names => @words(2000 + drawn % 12).first_bytes(5)
     }
   })
