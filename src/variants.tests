@@ -8,6 +8,7 @@ data Bench {
   library: Library = Library(),
   agreed_texts: AgreedTexts = Map(),
   fetches: Size = 0,
+  has_box: Bool = true,  // Every page then has a link that no other has, so none is a copy.
 }
 
 fn layout_of(target: Str) -> Layout {
@@ -16,12 +17,12 @@ fn layout_of(target: Str) -> Layout {
   folders.lay_out(target)
 }
 
-// Each word is a block. Every page also has a link that no other has, so none is a copy.
+// Each word is a block.
 fn Bench.fetch(edit self, target: Str, text: Str) -> ignorable Lesson {
   id = @fetches
   @fetches += 1
-  (layout, label) = (layout_of(target), "{id}")
-  blocks = text.words().map(word => copy word) + [label]
+  (layout, label) = (layout_of(target), if @has_box { "{id}" } else { "" })
+  blocks = "{text} {label}".words().map(word => copy word)
   _ = @library.add(id, library.read_text(layout.route, blocks, Set.of([label])))
   edit route = @routes.get_or_insert(layout.route, Route())
   _ = route.learn(id, layout, none, @library, edit @agreed_texts)
@@ -103,4 +104,15 @@ test "a default that brings nothing says nothing of other values" {
   bench.fetch("/t?id=7", "moths")
   expect bench.parts_changed_in("/t?id=7&start=0") == ["start=0"]
   expect bench.parts_changed_in("/t?id=7&start=20") is none
+}
+
+test "the pages of a list aren't variants, even if a box has shown all their titles" {
+  var bench = Bench { has_box: false }
+  bench.fetch("/box", "a b c d e f g h i j k l")
+  bench.fetch("/board?f=1&start=5", "a b c")
+  bench.fetch("/board?f=2&start=5", "d e f")
+  bench.fetch("/board?f=1&start=10", "a g h")
+  bench.fetch("/board?f=2&start=10", "d i j")
+  bench.fetch("/board?f=1&start=15", "b k l")
+  expect bench.parts_changed_in("/board?f=2&start=15") is none
 }
