@@ -1,5 +1,9 @@
 #!/bin/sh
-# A whole evening's worth: 15,000 topics, in about 17,000 requests. Run it in an empty folder, with
-# the built program's path in PROGRAM and a free port in PORT.
+# A whole evening's worth: 15,000 topics, in about 17,000 requests, and then in about 20,500 with a
+# box of random topics. Run it in an empty folder, with the built program's path in PROGRAM and a free
+# port in PORT.
 set -e
-TOPICS=15000 "$(dirname "$0")/../test/forum.py"
+forum="$(cd "$(dirname "$0")/../test" && pwd)/forum.py"
+mkdir plain box
+(cd plain && TOPICS=15000 "$forum")
+(cd box && TOPICS=15000 BOX=5 "$forum")

@@ -33,8 +33,16 @@ pub fn Library.closest(self, id: Id) -> Id? {
     @sightings[block.text].pages.first_where(page => @readings[page].route == reading.route)
   })
 
-  Set.of(sources).keys().filter(page => page != id).max_by(page => {
-    texts = @readings[page].texts()
-    blocks.filter(block => texts.has(block.text)).sum(block => block.weight())
-  })
+  Set.of(sources).keys().filter(page => page != id).max_by(page => @weight_on(page, blocks))
+}
+
+// Whether most of a page is on the other one too.
+pub fn Library.resembles(self, id: Id, other: Id) -> Bool {
+  blocks = @compared_blocks(@readings[id])
+  @weight_on(other, blocks) * 2 > blocks.sum(block => block.weight())
+}
+
+fn Library.weight_on(self, page: Id, blocks: [Block]) -> Int {
+  texts = @readings[page].texts()
+  blocks.filter(block => texts.has(block.text)).sum(block => block.weight())
 }

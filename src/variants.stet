@@ -21,7 +21,7 @@ data Change {
   parts: List<Text>,
   // The fetched pages, by their addresses without the parts.
   first_with_key: Map<Text, Id> = Map(),
-  originals: Set<Id> = Set(),          // Those that it has been fruitless on.
+  originals: Set<Id> = Set(),          // Those that it has only repeated.
   credits: Map<Text, Credit> = Map(),  // By pattern.
 }
 
@@ -99,7 +99,11 @@ pub fn Variants.learn(
     :new_text => @count_find(layout.route, at, pattern)
     // They may be another page of a list, or a box of random topics.
     :new_links => :nothing
-    :common_text | :nothing => @count_fruitless(layout.route, at, pattern, original)
+    :common_text | :nothing => {
+      // Another page of a list has nothing new either, if a box has shown all its titles.
+      repeated: Id? = if library.resembles(id, original) { original } else { none }
+      @count_fruitless(layout.route, at, pattern, repeated)
+    }
   }
 }
 
@@ -137,12 +141,12 @@ fn Variants.count_find(edit self, route: Str, at: Int, pattern: Str) -> Lesson {
   if groups.is_empty() { :nothing } else { :back_in_line(groups) }
 }
 
-fn Variants.count_fruitless(edit self, route: Str, at: Int, pattern: Str, original: Id) -> Lesson {
+fn Variants.count_fruitless(edit self, route: Str, at: Int, pattern: Str, repeated: Id?) -> Lesson {
   parts = copy @changes[route][at].parts
   before = @fruitless_patterns(parts)
   edit change = @changes[route][at]
   change.credits[pattern] = max(change.credit(pattern) - 1, 0)
-  change.originals.add(original)
+  if repeated is some(original) { change.originals.add(original) }
   if change.originals.size >= min_originals { @harmless.add(parts) }
   patterns = @fruitless_patterns(parts).difference(before).keys()
   if patterns.is_empty() { :nothing } else { :put_off(patterns) }

@@ -1,7 +1,7 @@
 #!/usr/bin/env python3
 # Runs the built program, $PROGRAM, against a forum on the loopback address, in an empty folder.
 # The forum has session codes, sort buttons, a clock, view counters and an endless calendar.
-# TOPICS sets its size.
+# TOPICS sets its size, and BOX how many links to random topics each page has.
 import calendar
 import collections
 import csv
@@ -14,6 +14,7 @@ import time
 import urllib.parse
 
 TOPICS = int(os.environ.get("TOPICS", 300))
+BOX = int(os.environ.get("BOX", 0))
 BOARDS = 3
 PER_PAGE = 25
 THIS_MONTH = str(2027 * 12)
@@ -76,6 +77,8 @@ PAGES = {
 def render(path, query):
     text, links = PAGES[path](query)
     sid = os.urandom(16).hex()
+    for topic in random.Random(len(requests)).sample(range(TOPICS), BOX):
+        links.append((f"viewtopic.php?f={topic % BOARDS}&t={topic}", prose(topic, 8)))
     links += [("/?", "Home"), ("calendar.php?", "Calendar")]
     items = "".join(
         f'<li><a href="{href}{"" if href.endswith("?") else "&amp;"}sid={sid}">{label}</a>'
@@ -151,7 +154,7 @@ wanted |= {(str(topic), "10") for topic in range(TOPICS) if has_second_page(topi
 
 # With requests to spare, it saves every topic, and stops by itself.
 assert salvage("whole", 100 * TOPICS) == wanted
-assert len(requests) < 1.2 * len(wanted) + 350, len(requests)
+assert len(requests) < (1.3 if BOX else 1.2) * len(wanted) + 350, len(requests)
 with open("whole/report.txt") as report:
     abandoned = report.read().partition("Other patterns")[0]
 assert "/calendar.php" in abandoned and "/day.php" in abandoned
@@ -159,4 +162,5 @@ for row in read_table("whole/aliases.csv"):
     assert page_named_by(row["alias"]) == page_named_by(row["saved_address"]), row
 
 # With too few, most of them go to topics, although learning takes about a hundred.
-assert len(salvage("tight", 300)) > 180
+if not BOX:
+    assert len(salvage("tight", 300)) > 180
