@@ -125,8 +125,7 @@ fn Crawl.next_variant(edit self) -> Id? {
   while @spare.next() is some(id) {
     if not @is_waiting(id) { continue }
     if @variant(id) is some(variant) and not @spare.is_abandoned(variant.group) { return id }
-
-    @schedule.add(@patterns[id], id)
+    @schedule.add(@patterns[id], id)  // It no longer belongs in the line that it came from.
   }
 
   none

@@ -36,10 +36,11 @@ pub fn Library.closest(self, id: Id) -> Id? {
   Set.of(sources).keys().filter(page => page != id).max_by(page => @weight_on(page, blocks))
 }
 
-// Whether most of a page is on the other one too.
-pub fn Library.resembles(self, id: Id, other: Id) -> Bool {
+// Whether most of a page is on the other one, and came from there. Having nothing new isn't enough,
+// since a box may have shown all the titles on another page of a list.
+pub fn Library.is_repeat_of(self, id: Id, other: Id) -> Bool {
   blocks = @compared_blocks(@readings[id])
-  @weight_on(other, blocks) * 2 > blocks.sum(block => block.weight())
+  @closest(id) == other and @weight_on(other, blocks) * 2 > blocks.sum(block => block.weight())
 }
 
 fn Library.weight_on(self, page: Id, blocks: [Block]) -> Int {

@@ -100,8 +100,7 @@ pub fn Variants.learn(
     // They may be another page of a list, or a box of random topics.
     :new_links => :nothing
     :common_text | :nothing => {
-      // Another page of a list has nothing new either, if a box has shown all its titles.
-      repeated: Id? = if library.resembles(id, original) { original } else { none }
+      repeated: Id? = if library.is_repeat_of(id, original) { original } else { none }
       @count_fruitless(layout.route, at, pattern, repeated)
     }
   }

@@ -116,3 +116,9 @@ test "the pages of a list aren't variants, even if a box has shown all their tit
   bench.fetch("/board?f=1&start=15", "b k l")
   expect bench.parts_changed_in("/board?f=2&start=15") is none
 }
+
+test "days that all show one text aren't variants, however many months they're in" {
+  var bench = Bench { has_box: false }
+  for n in 0..12 { bench.fetch("/day?m={2 + n / 4}&d={2 + n % 4}", "nothing") }
+  expect bench.parts_changed_in("/day?m=3&d=9") is none
+}
