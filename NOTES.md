@@ -13,8 +13,12 @@ None.
 7. A pattern is abandoned only after a long run of pages with nothing new, and each is accounted for.
 8. A changing line on every page costs no topics, and doesn't keep the run in an empty calendar.
 9. Two fetched pages whose posts differ are never recorded as one.
+10. Variants of saved pages never cost a linked page that hasn't been requested at all, beyond the
+    requests for a few checks.
+11. If a check finds a variant with posts of its own, those that were passed over go back in line.
 
-README.md gives the limits of 8 and 9, where the pages can't show what's a post.
+README.md gives the limits of 8 to 10, where the pages can't show what's a post, or the addresses
+which part picks out a page.
 
 ## Other rules
 
@@ -62,10 +66,24 @@ Comparing
 - Copies that were saved before a line was learned stay in pages/.
 - An address whose redirect or stand-in ends at a failed or skipped address shares that status.
 
+Variants
+- They're grouped by their pattern and the parts in which they differ. Parts that change together,
+  such as a session code and a timestamp, make one group. Variants of a dead link wait too.
+- It takes three results in a row with nothing new for a group to wait. Each result with new text
+  adds one to that, up to ten. New dates and numbers are new text here, so months aren't variants.
+- A variant's new links are nothing new if most of its text is the same. Otherwise they count neither
+  way.
+- The 1st, 4th, 16th, 64th and so on of a group are fetched as checks.
+- With requests to spare, a group is fetched until `--patience` in a row have nothing new. Text that
+  may be a common reply keeps it going.
+- A find also puts back the pattern's groups that differ in the same parts and more. What's put back
+  may have to wait again, and is then fetched last.
+- A rule that's adopted or withdrawn because of a variant doesn't forgive the pattern.
+
 Abandoning
 - Pages that differ only in numbers other than dates count as new, unless their pattern links to
   itself. Month and weekday names are known in English only.
 - The text of links counts for little, so topics get more requests than the lists of them do.
 - A pattern is forgiven when one of its pages leads to a page with new words.
-- Before it ends with requests to spare, a run samples five addresses for each abandoned pattern and
-  each ignored part, and carries on if it finds something.
+- Before it ends with requests to spare, a run samples five addresses for each abandoned pattern,
+  each ignored part and each group of variants, and carries on if it finds something.
