@@ -145,3 +145,17 @@ test "a clock is left out even if its place was learned from a neighbor that cha
     echo: none,
   })
 }
+
+test "a line is learned afresh once the neighbor that it was known by has changed" {
+  check(Forum {
+    seed: 26,
+    online: Line { period: :each_request, variety: :endless, is_in_header: true },
+    random_topic: Line { period: :seldom, variety: :few, is_in_header: false },
+    quotation: Line { period: :often, variety: :few, is_in_header: true },
+    clock: none,
+    has_sessions: false,
+    posts: 1,
+    does_first_post_differ: false,
+    echo: none,
+  })
+}
