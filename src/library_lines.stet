@@ -10,21 +10,27 @@ fn Library.positions_without_lines(self, reading: Reading) -> List<Size> {
   List.filled_by(reading.blocks.size, at => Size(at)).filter(at => not lines.has(at))
 }
 
-// The blocks whose text the other reading lacks, apart from the known lines.
-fn Library.positions_only_in(self, reading: Reading, other: Reading) -> List<Size> {
-  texts = other.texts()
-  @positions_without_lines(reading).filter(at => not texts.has(reading.blocks[at].text))
+// The blocks whose text the other reading lacks, and whether each is a known line.
+fn Library.positions_only_in(self, reading: Reading, other: Reading) -> List<(Size, Bool)> {
+  (texts, unknown) = (other.texts(), Set.of(@positions_without_lines(reading)))
+  List
+    .filled_by(reading.blocks.size, at => Size(at))
+    .filter(at => not texts.has(reading.blocks[at].text))
+    .map(at => (at, not unknown.has(at)))
 }
 
-// The blocks in whose place the other reading has other text, by their positions.
+// The blocks in whose place the other reading has other text, by their positions. A line is only
+// left out if it's known in both, since it may have been learned by a neighbor that has changed.
 fn Library.replaced(self, reading: Reading, other: Reading) -> Map<Size, Place> {
-  var new_cues = Set<Cue>(), places = Map<Size, Place>()
-  for at in @positions_only_in(other, reading) {
+  var new_cues = Set<Cue>(), unknown_cues = Set<Cue>(), places = Map<Size, Place>()
+  for (at, is_known) in @positions_only_in(other, reading) {
     new_cues.extend(changing.words_at(other.openings, at))
+    if not is_known { unknown_cues.extend(changing.words_at(other.openings, at)) }
   }
 
-  for at in @positions_only_in(reading, other) {
-    words = changing.words_at(reading.openings, at).filter(cue => new_cues.has(cue))
+  for (at, is_known) in @positions_only_in(reading, other) {
+    words = changing.words_at(reading.openings, at)
+      .filter(cue => if is_known { unknown_cues.has(cue) } else { new_cues.has(cue) })
     if not words.is_empty() {
       places[at] = words + changing.distances_at(reading.openings, at)
     }
