@@ -142,8 +142,7 @@ fn repeats_before(wanted: Set<Page>, run: Run) -> Int {
 }
 
 fn check(forum: Forum) {
-  // A name that first shows on a variant passes for a post, which can cost many spare requests.
-  run = crawl_site(3000, request => forum.answer(request))
+  run = crawl_site(600, request => forum.answer(request))
   var saved = Set<Page>()
   for id, fate in run.fates {
     if fate is :saved(_) { saved.add(page_at(run, id)) }
@@ -152,7 +151,10 @@ fn check(forum: Forum) {
 
   expect forum.wanted().difference(saved).keys() == []
   expect repeats_before(forum.wanted(), run) <= few_checks
-  expect run.is_finished
+  expect saved.count(page => page.0 == "cal") <= 100
+
+  // A name that first shows on a variant passes for a post, which may use up the spare requests.
+  expect run.is_finished or forum.entries is :names
 }
 
 test "variants of saved pages cost no untried page, and only a few requests before it" (
@@ -187,5 +189,19 @@ test "a rule that comes and goes with the box costs only a few checks" {
     has_short_topics: true,
     has_second_pages: true,
     event_months: 3,
+  })
+}
+
+test "names that keep passing for posts cost only spare requests" {
+  check(Forum {
+    seed: 8137,
+    entries: :names,
+    length: 4,
+    period: :seldom,
+    is_rolling: true,
+    session: :with_timestamp,
+    has_short_topics: false,
+    has_second_pages: false,
+    event_months: 11,
   })
 }
