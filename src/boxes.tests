@@ -205,3 +205,17 @@ test "names that keep passing for posts cost only spare requests" {
     event_months: 11,
   })
 }
+
+test "a page that has changed by itself still has variants" {
+  check(Forum {
+    seed: 6,
+    entries: :links,
+    length: 6,
+    period: :each_request,
+    is_rolling: true,
+    session: :in_query,
+    has_short_topics: false,
+    has_second_pages: true,
+    event_months: 3,
+  })
+}
