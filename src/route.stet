@@ -17,6 +17,7 @@ const first_spot_check = 16
 pub type Route {
   pub readonly rules: Map<Text, Rule> = Map(),  // By the part's name.
   pub readonly samples: Map<Id, Layout> = Map(),  // The pages that have been fetched.
+  pub readonly retired: Map<Id, Layout> = Map(),  // Those that are no longer evidence.
   by_key: Map<Text, Id> = Map(),  // The first sample with each key.
   by_gap: Map<(Text, Text), Id> = Map(),  // By a part, and the key without it: the latest sample.
   pub readonly set_aside: List<Id> = [],  // Addresses that are out of line because of the rules.
@@ -39,6 +40,11 @@ pub type Lesson = nothing | rule_adopted | back_in_line(List<Id>)
 
 // A fetched page that an address is taken to be the same as, and the parts in which they differ.
 pub data StandIn { id: Id, parts: List<Text> }
+
+// For any page that the route has taken in.
+pub fn Route.layout_of(self, id: Id) -> read Layout {
+  if @samples.has(id) { @samples[id] } else { @retired[id] }
+}
 
 pub fn Route.stand_in(self, layout: Layout) -> StandIn? {
   id = try @by_key.get(@key(layout))
@@ -219,7 +225,11 @@ pub fn Route.collect_doubts(edit self) -> List<Id> { replace(edit @doubts, []) }
 // A sample has changed since it was fetched, so it and its copies are no longer evidence, and can't
 // stand in for anything. Returns the addresses to put back in line.
 pub fn Route.retire(edit self, id: Id, library: Library) -> List<Id> {
-  @samples.retain((other, _) => other != id and library.compare(id, other) is not :same)
+  for other, layout in @samples {
+    if other == id or library.compare(id, other) is :same { @retired[other] = layout }
+  }
+
+  @samples.retain((other, _) => not @retired.has(other))
   @rebuild_indexes()
   replace(edit @set_aside, [])
 }

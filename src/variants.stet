@@ -110,7 +110,7 @@ pub fn Variants.learn(
 fn change_behind(id: Id, layout: Layout, route: Route, library: Library) -> List<Text>? {
   original = try library.closest(id)
   if library.extra(id, original) is :new_text | :new_links { return none }
-  other = try route.samples.get(original)
+  other = route.layout_of(original)
   differing = layout.parts_differing_from(other)
   if differing.is_empty() or not route.names_page_alike(layout, other, differing) { return none }
 
@@ -122,6 +122,7 @@ fn Variants.watch(edit self, name: Str, parts: [Text], route: Route) {
   edit changes = @changes.get_or_insert(name, [])
   if changes.any(change => change.parts == parts) { return }
   var change = Change { parts }
+  for id, layout in route.retired { change.index(id, layout) }
   for id, layout in route.samples { change.index(id, layout) }
   changes.push(change)
 }
