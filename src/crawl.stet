@@ -233,7 +233,7 @@ fn Crawl.record_document<E>(
   }
 
   // A common reply is nothing new, but it may be a post, and so it's worth spare requests.
-  if @variant(id) is some(variant) and @library.extra(id, variant.original) is :common_text {
+  if @variant(id) is some(variant) and @library.may_add_a_reply(id, variant.original) {
     @spare.revive(variant.group)
   }
 

@@ -25,6 +25,12 @@ pub fn Library.extra(self, id: Id, other: Id) -> Extra {
   :nothing
 }
 
+// Whether a page has common text that the other lacks, and isn't just some third page again, as a
+// link to one of that page's posts would show.
+pub fn Library.may_add_a_reply(self, id: Id, other: Id) -> Bool {
+  [other, @closest(id) else other].all(page => @extra(id, page) is :common_text)
+}
+
 // Of the pages that brought this one's text to its route, the one that has the most of it.
 pub fn Library.closest(self, id: Id) -> Id? {
   reading = @readings[id]
