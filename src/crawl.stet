@@ -329,8 +329,10 @@ fn Crawl.put_back(edit self, ids: [Id]) {
 // A variant neither counts against its pattern nor for it. Otherwise a rule that's adopted and
 // withdrawn each time a box changes would keep a run in the calendar.
 fn Crawl.forgive_pattern_of(edit self, id: Id) {
-  pattern = @patterns[id]
-  if @variants.find(id, @layout_of(id), pattern) is none { @schedule.revive(pattern) }
+  (layout, pattern) = (@layout_of(id), @patterns[id])
+  if @variants.find(id, layout, pattern, @routes[layout.route]) is none {
+    @schedule.revive(pattern)
+  }
 }
 
 fn Crawl.reprieve(edit self, group: Str) {
@@ -432,8 +434,9 @@ fn Crawl.stand_in(self, id: Id) -> StandIn? {
 // An address that the rules cover is an alias, and no variant.
 fn Crawl.variant(self, id: Id) -> Variant? {
   layout = @layout_of(id)
-  variant = try @variants.find(id, layout, @patterns[id])
-  if @routes[layout.route].stand_in(layout) is none { variant } else { none }
+  route = @routes[layout.route]
+  variant = try @variants.find(id, layout, @patterns[id], route)
+  if route.stand_in(layout) is none { variant } else { none }
 }
 
 // The name of the line that accounts for an address, in the schedule or among the spare requests.

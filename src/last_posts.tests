@@ -136,3 +136,9 @@ const usual = Forum {
 test "links to posts that are already saved don't use up the spare requests" {
   check(Forum { ..usual, is_last_post_first: each(false, true) })
 }
+
+test "a session code that's ignored doesn't split a group of variants" {
+  groups = check(usual).crawl.spare.lines.keys()
+  expect groups.has("/t?p=*&sid=*&t=*, differing only in p")
+  expect not groups.any(group => group.ends_with("p and sid"))
+}

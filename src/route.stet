@@ -109,7 +109,7 @@ fn Route.note_values(edit self, layout: Layout, parts: [Text]) -> Bool {
   is_any_new
 }
 
-fn Route.ignores(self, part: Str) -> Bool { @rules.get(part)?.is_ignored else false }
+pub fn Route.ignores(self, part: Str) -> Bool { @rules.get(part)?.is_ignored else false }
 
 fn Route.key(self, layout: Layout) -> Text { layout.key(part => @ignores(part)) }
 

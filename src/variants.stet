@@ -47,15 +47,18 @@ pub fn Variants.new() -> Variants { Variants {} }
 // `group` names the variants that share a pattern and a change.
 pub data Variant { original: Id, parts: List<Text>, group: Text }
 
-fn group_of(pattern: Str, parts: [Text]) -> Text {
+// A part that's ignored, such as a session code, doesn't split a group.
+fn group_of(pattern: Str, change: Change, route: Route) -> Text {
+  telling = change.parts.filter(part => not route.ignores(part))
+  parts = if telling.is_empty() { change.parts } else { telling }
   "{pattern}, differing only in {parts.join(" and ")}"
 }
 
-pub fn Variants.find(self, id: Id, layout: Layout, pattern: Str) -> Variant? {
+pub fn Variants.find(self, id: Id, layout: Layout, pattern: Str, route: Route) -> Variant? {
   (at, original) = try @nearest_change(id, layout, pattern)
   change = @changes[layout.route][at]
   if not @is_fruitless(change, pattern) { return none }
-  Variant { original, parts: change.parts, group: group_of(pattern, change.parts) }
+  Variant { original, parts: change.parts, group: group_of(pattern, change, route) }
 }
 
 fn Variants.is_fruitless(self, change: Change, pattern: Str) -> Bool {
@@ -96,7 +99,7 @@ pub fn Variants.learn(
   for edit change in @changes.get_or_insert(layout.route, []) { change.index(id, layout) }
   (at, original) = @nearest_change(id, layout, pattern) else return :nothing
   match library.extra(id, original) {
-    :new_text => @count_find(layout.route, at, pattern)
+    :new_text => @count_find(layout.route, at, pattern, route)
     // They may be another page of a list, or a box of random topics.
     :new_links => :nothing
     :common_text | :nothing => {
@@ -128,14 +131,14 @@ fn Variants.watch(edit self, name: Str, parts: [Text], route: Route) {
 }
 
 // A find also counts for each change that has the same parts and more.
-fn Variants.count_find(edit self, route: Str, at: Int, pattern: Str) -> Lesson {
+fn Variants.count_find(edit self, name: Str, at: Int, pattern: Str, route: Route) -> Lesson {
   var groups = List<Text>()
-  for other in 0..@changes[route].size {
-    if other != at and not @changes[route][at].is_within(@changes[route][other]) { continue }
-    was_fruitless = @is_fruitless(@changes[route][other], pattern)
-    edit change = @changes[route][other]
+  for other in 0..@changes[name].size {
+    if other != at and not @changes[name][at].is_within(@changes[name][other]) { continue }
+    was_fruitless = @is_fruitless(@changes[name][other], pattern)
+    edit change = @changes[name][other]
     change.credits[pattern] = (change.credit(pattern) + 1).clamp(first_credit, max_credit)
-    if was_fruitless { groups.push(group_of(pattern, change.parts)) }
+    if was_fruitless { groups.push_unique(group_of(pattern, change, route)) }
   }
 
   if groups.is_empty() { :nothing } else { :back_in_line(groups) }

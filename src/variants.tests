@@ -43,7 +43,7 @@ fn Bench.fetch_pairs(edit self, first: Str, second: Str) -> ignorable Lesson {
 
 fn Bench.parts_changed_in(self, target: Str) -> List<Text>? {
   layout = layout_of(target)
-  @variants.find(@fetches, layout, layout.pattern)?.parts
+  @variants.find(@fetches, layout, layout.pattern, @routes[layout.route])?.parts
 }
 
 test "variants can wait once three in a row have brought nothing, and untried pages can't" {
