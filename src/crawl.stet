@@ -47,6 +47,8 @@ pub type Crawl {
   variant_turns: Map<Text, Int> = Map(),  // How many of each group have had their turn come.
   // Variants that a find has put back in line. They may be put off again, but aren't given up.
   reprieved: Set<Id> = Set(),
+  // For each group that has had a find, how many addresses had been discovered by the latest.
+  known_at_find: Map<Text, Size> = Map(),
   trials: Deque<Id> = Deque(),
   picks: Int = 0,
   rechecks: Deque<Id> = Deque(),  // Addresses to fetch a second time.
@@ -251,10 +253,11 @@ fn Crawl.record_document<E>(
 
 // What a variant brings says nothing of the pages in its pattern that haven't been tried.
 fn Crawl.record_yield(edit self, id: Id, yield: Yield) {
-  match @variant(id) {
-    some(variant) => @spare.record(variant.group, yield)
-    none => @schedule.record(@patterns[id], yield)
-  }
+  variant = @variant(id) else return @schedule.record(@patterns[id], yield)
+  @spare.record(variant.group, yield)
+
+  // A find vouches for the addresses before it, so their group goes on until they're done.
+  if id < (@known_at_find.get(variant.group) else 0) { @spare.keep_pace(variant.group) }
 }
 
 fn Crawl.learn(edit self, id: Id, novelty: Novelty) {
@@ -339,6 +342,7 @@ fn Crawl.reprieve(edit self, group: Str) {
   ids = @spare.empty_line(group)
   @put_back(ids)
   @reprieved.extend(ids)
+  @known_at_find[group] = @ledger.entries.size
   @spare.revive(group)
   _ = @looks_by_line.swap_remove(group)
 }

@@ -297,3 +297,45 @@ test "a calendar whose empty months all look the same is abandoned, and they're 
   expect run.is_finished and run.crawl.schedule.is_abandoned("/cal?m=*")
   expect run.crawl.spare.lines.is_empty()
 }
+
+test "aliases that a counterexample puts back aren't then given up as variants" {
+  // A last look meets the last of these. No sample of an abandoned group would meet the others.
+  replied = [71, 133, 199]
+  run = crawl_site(1000, request => {
+    if request.path == "/" {
+      return html(prose(-1), numbered(400, i => "/t?id={i % 200}&v={["a", "b"][i / 200]}"))
+    }
+
+    id = request.number("id")
+    html(prose(if request.text("v") == "b" and replied.has(id) { 1000 + id } else { id }))
+  })
+
+  expect run.crawl.routes["/t"].rules["v"].withdrawals == 1
+  expect run.is_finished and replied.all(id => run.fate("/t?id={id}&v=b") is some(:saved(_)))
+}
+
+test "variants among which a post has been found go ahead of those that have brought nothing" {
+  // The first check meets topic 3, before the others have been passed over.
+  replied = [3, 33]
+  scripts: [Str] = ["t", "a", "b", "c"]
+  run = crawl_site(1000, request => {
+    if request.path == "/" {
+      links = numbered(
+        320,
+        i => "/{scripts[i / 80]}?id={i / 80 * 40 + i % 40}&v={["a", "b"][i / 40 % 2]}",
+      )
+      return html(box(request), links)
+    }
+
+    id = request.number("id")
+    forum_with_views(request, if replied.has(id) { prose(1000 + id) } else { none })
+  })
+
+  found_at = run.requested.find("/t?id=33&v=b") else panic("it was given up")
+  others = run.requested[..found_at].count(
+    target => target.ends_with("v=b") and not target.starts_with("/t")
+  )
+
+  // Giving those three groups up takes more than 50 requests.
+  expect others <= 30
+}

@@ -102,3 +102,13 @@ pub fn Schedule.revive(edit self, pattern: Str) {
   line.rest = min(line.rest, first_rest)
   line.due = min(line.due, @turn + line.rest)
 }
+
+// Forgives a pattern's dry results, and has it rest no longer than it takes, on average, to bring
+// something. So of two that seldom do, the better one gets more turns.
+pub fn Schedule.keep_pace(edit self, pattern: Str) {
+  edit line = @lines[pattern]
+  finds = line.yields.filter_map((yield, count) => if yield.is_dry() { none } else { count }).sum()
+  line.dry_run = 0
+  line.rest = (line.yields.values().sum() / max(finds, 1)).clamp(1, line.rest)
+  line.due = min(line.due, @turn + line.rest)
+}

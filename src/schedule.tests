@@ -47,3 +47,21 @@ test "an abandoned pattern keeps its line, and can be revived" {
   schedule.revive("p")
   expect schedule.next() == 1
 }
+
+test "patterns that are kept going share the requests by how often each has brought something" {
+  var schedule = Schedule(3), served = [0, 0]
+  (names, results_per_find) = (["often", "seldom"], [10, 40])
+  for id in 0..2 { schedule.add(names[id], id) }
+  for _ in 0..2000 {
+    id = schedule.next() else panic("neither is abandoned")
+    schedule.record(
+      names[id],
+      if served[id] % results_per_find[id] == 0 { :much_new } else { :empty },
+    )
+    schedule.keep_pace(names[id])
+    schedule.add(names[id], id)
+    served[id] += 1
+  }
+
+  expect served[0] > 3 * served[1] > 0
+}
