@@ -6,7 +6,7 @@ import ./library { Library, Novelty, Reading }
 import ./page
 import ./pattern { Folders, Layout }
 import ./robots { Robots }
-import ./route { AgreedTexts, Route, StandIn }
+import ./route { HarmlessParts, Route, StandIn }
 import ./schedule { Patience, Schedule, Yield }
 import ./variants { Variant, Variants }
 import ./visitor { Answer, Document }
@@ -42,7 +42,7 @@ pub type Crawl {
   library: Library = Library(),
   folders: Folders = Folders(),
   pub readonly routes: Map<Text, Route> = Map(),
-  agreed_texts: AgreedTexts = Map(),
+  harmless: HarmlessParts = Map(),
   variants: Variants = Variants(),
   variant_turns: Map<Text, Int> = Map(),  // How many of each group have had their turn come.
   // Variants that a find has put back in line. They may be put off again, but aren't given up.
@@ -263,7 +263,7 @@ fn Crawl.record_yield(edit self, id: Id, yield: Yield) {
 fn Crawl.learn(edit self, id: Id, novelty: Novelty) {
   layout = @layout_of(id)
   original: Id? = if novelty is :copy_of(earlier) { earlier } else { none }
-  match @routes[layout.route].learn(id, layout, original, @library, edit @agreed_texts) {
+  match @routes[layout.route].learn(id, layout, original, @library, edit @harmless) {
     :nothing => {}
     // The copies that taught the rule won't be fetched any more, so they no longer count.
     :rule_adopted => @forgive_pattern_of(id)

@@ -31,9 +31,11 @@ pub type Route {
 
 pub fn Route.new() -> Route { Route {} }
 
-// For each part's name, the different texts on which it has made no difference, in any route. One
-// text isn't enough, since every deleted topic shows the same apology.
-pub type AgreedTexts = Map<Text, Set<Id>>
+// Where a part has made no difference, anywhere on the site.
+pub data Harmless { texts: Set<Id> = Set(), routes: Set<Text> = Set() }
+pub type HarmlessParts = Map<Text, Harmless>  // By the part's name.
+
+// One text isn't enough, since every deleted topic shows the same apology.
 const min_agreed_texts = 2
 
 pub type Lesson = nothing | rule_adopted | back_in_line(List<Id>)
@@ -132,7 +134,7 @@ pub fn Route.learn(
   layout: Layout,
   original: Id?,
   library: Library,
-  edit agreed_texts: AgreedTexts,
+  edit harmless: HarmlessParts,
 ) -> Lesson {
   claim if result is :back_in_line(ids) {
     ids == old @set_aside
@@ -149,9 +151,11 @@ pub fn Route.learn(
   @add_sample(id, layout)
   var lesson: Lesson = :nothing
   for part in agreeing {
-    edit texts = agreed_texts.get_or_insert(part, Set())
-    if original is some(text) { texts.add(text) }
-    if texts.size >= min_agreed_texts and @try_to_ignore(part, library) { lesson = :rule_adopted }
+    edit record = harmless.get_or_insert(part, Harmless {})
+    record.routes.add(layout.route)
+    if original is some(text) { record.texts.add(text) }
+    if record.texts.size < min_agreed_texts { continue }
+    if @try_to_ignore(part, harmless, library) { lesson = :rule_adopted }
   }
 
   lesson
@@ -291,12 +295,30 @@ fn Route.matters(self, part: Str) -> Bool {
   @rules.get(part) is some(rule) and rule.counterexample is not none
 }
 
-fn Route.try_to_ignore(edit self, part: Str, library: Library) -> Bool {
+fn Route.try_to_ignore(edit self, part: Str, harmless: HarmlessParts, library: Library) -> Bool {
   if not @rules[part].has_enough_agreements() { return false }
-  conflict = @find_conflict(library, layout => @key_without(layout, part))
+  innocent = @less_suspect_than(part, harmless)
+  conflict = @find_conflict(library, layout => {
+    layout.key(other => other == part or @ignores(other) or innocent.has(other))
+  })
+
   @rule_for(part).decide(conflict)
   if conflict is some(pair) { @doubt(pair) } else { @rebuild_indexes() }
   @ignores(part)
+}
+
+// The parts that can't excuse this one when two pages differ. Otherwise a session code would, since
+// it differs between almost any two addresses. They've been harmless in more routes, and haven't
+// been seen to matter here without it.
+fn Route.less_suspect_than(self, part: Str, harmless: HarmlessParts) -> List<Text> {
+  harmless.keys().filter(other => {
+    harmless[other].routes.size > harmless[part].routes.size and not @matters_without(other, part)
+  })
+}
+
+fn Route.matters_without(self, part: Str, other: Str) -> Bool {
+  pair = @rules.get(part)?.counterexample else return false
+  not @layout_of(pair.earlier).parts_differing_from(@layout_of(pair.later)).has(other)
 }
 
 // Two samples that are different pages, but have the same key.

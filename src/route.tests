@@ -4,7 +4,7 @@ import ./pattern { Folders }
 data Bench {
   route: Route = Route(),
   library: Library = Library(),
-  agreed_texts: AgreedTexts = Map(),
+  harmless: HarmlessParts = Map(),
   fetches: Size = 0,
 }
 
@@ -19,7 +19,7 @@ fn Bench.fetch(edit self, query: Str, text: Str) -> ignorable Lesson {
   @fetches += 1
   novelty = @library.add(id, library.read_text("/t", text.words().map(word => copy word)))
   original: Id? = if novelty is :copy_of(earlier) { earlier } else { none }
-  @route.learn(id, layout_of(query), original, @library, edit @agreed_texts)
+  @route.learn(id, layout_of(query), original, @library, edit @harmless)
 }
 
 // Fetches three topics twice each. Each of `first` and `second` is added to one of the two queries.
@@ -156,4 +156,29 @@ test "the rules never mix up two fetched pages that differ" (fetches: List<(Digi
       }
     }
   }
+}
+
+test "a session code doesn't take the blame for a part that differed along with it" {
+  var bench = Bench {}
+  bench.harmless["sid"] = Harmless { routes: Set.of(["/board"]) }
+  bench.fetch_pairs("&sid=a", "&sid=b")
+  bench.fetch_pairs("&sid=c&p=7", "&sid=c&p=8")
+  expect bench.route.ignores("sid") and bench.route.ignores("p")
+  expect bench.fetch("id=0&sid=d&p=9", "flies") is :back_in_line(_)
+
+  // These agree on p before any agree on the code.
+  for n in 5..9 {
+    bench.fetch("id={n}&sid=e", "x".repeat(n))
+    bench.fetch("id={n}&sid=e&p=7", "x".repeat(n))
+  }
+
+  for n in 5..9 { bench.fetch("id={n}&sid=f", "x".repeat(n)) }
+  expect bench.route.ignores("sid") and not bench.route.ignores("p")
+}
+
+test "a part that matters here hides nothing, however harmless it is elsewhere" {
+  var bench = Bench {}
+  bench.harmless["id"] = Harmless { routes: Set.of(["/a", "/b"]) }
+  bench.fetch_pairs("", "&sort=new")
+  expect bench.route.ignores("sort")
 }

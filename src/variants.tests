@@ -1,12 +1,12 @@
 import ./library
 import ./pattern { Folders }
-import ./route { AgreedTexts }
+import ./route { HarmlessParts }
 
 data Bench {
   variants: Variants = Variants(),
   routes: Map<Text, Route> = Map(),
   library: Library = Library(),
-  agreed_texts: AgreedTexts = Map(),
+  harmless: HarmlessParts = Map(),
   fetches: Size = 0,
   has_box: Bool = true,  // Every page then has a link that no other has, so none is a copy.
 }
@@ -25,7 +25,7 @@ fn Bench.fetch(edit self, target: Str, text: Str) -> ignorable Lesson {
   blocks = "{text} {label}".words().map(word => copy word)
   _ = @library.add(id, library.read_text(layout.route, blocks, Set.of([label])))
   edit route = @routes.get_or_insert(layout.route, Route())
-  _ = route.learn(id, layout, none, @library, edit @agreed_texts)
+  _ = route.learn(id, layout, none, @library, edit @harmless)
   @variants.learn(id, layout, layout.pattern, route, @library)
 }
 
