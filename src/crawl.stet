@@ -20,6 +20,10 @@ const trial_interval = 10
 // and for each abandoned pattern or group of variants.
 const last_looks = 5
 
+// A part that may pick out a page, such as a post's number, can be harmless on all but a few. So
+// it's tried on up to this many more.
+const close_looks = 100
+
 // How many of the pages that led to an address are looked at, to tell whether it's in a trap.
 const trail_length = 3
 
@@ -47,14 +51,13 @@ pub type Crawl {
   variant_turns: Map<Text, Int> = Map(),  // How many of each group have had their turn come.
   // Variants that a find has put back in line. They may be put off again, but aren't given up.
   reprieved: Set<Id> = Set(),
-  // For each group that has had a find, how many addresses had been discovered by the latest.
-  known_at_find: Map<Text, Size> = Map(),
   trials: Deque<Id> = Deque(),
   picks: Int = 0,
   rechecks: Deque<Id> = Deque(),  // Addresses to fetch a second time.
   witness: Id? = none,  // The latest one that was asked for because another page had changed.
   suspicions: Map<(Text, Suspicion), Int> = Map(),  // How many each route has raised.
   looks_by_route: Map<Text, Int> = Map(),
+  doubtful_aliases: Deque<Id> = Deque(),  // Those that are due a close look.
   looks_by_line: Map<Text, Int> = Map(),
   pub readonly schedule: Schedule,
   // The variants, by group. They only get requests that are left over.
@@ -87,6 +90,7 @@ fn Crawl.next_by_rank(edit self) -> Id? {
   @next_in_line()
     else @last_look_at_aliases()
     else @last_look_at_abandoned(@schedule)
+    else @next_doubtful_alias()
     else @next_variant()
     else @last_look_at_abandoned(@spare)
     else @next_reprieved()
@@ -137,7 +141,12 @@ fn Crawl.next_variant(edit self) -> Id? {
 fn Crawl.regroup_variants(edit self) {
   for group in @spare.lines.keys() {
     for id in @spare.empty_line(group) {
-      if @line_of(id) == group { @spare.add(group, id) } else { @schedule.add(@patterns[id], id) }
+      if @variant(id) is some(variant) and variant.group == group {
+        @spare.add(group, id)
+        if variant.precedes_find { @reprieved.add(id) }
+      } else {
+        @schedule.add(@patterns[id], id)
+      }
     }
   }
 }
@@ -159,7 +168,32 @@ fn Crawl.last_look_at_aliases(edit self) -> Id? {
     if taken >= allowed { continue }
     id = spread(route.set_aside.filter(id => @is_waiting(id)), taken, allowed) else continue
     @looks_by_route.increment(name)
+    if taken + 1 == allowed {
+      for alias in @pick_doubtful_aliases(route) { @doubtful_aliases.push_back(alias) }
+    }
+
     return id
+  }
+
+  none
+}
+
+fn Crawl.pick_doubtful_aliases(self, route: Route) -> List<Id> {
+  parts = route.rules.keys().filter(part => route.ignores(part) and @may_pick_out_a_page(part))
+  parts.flat_map(part => {
+    ids = route.untried_aliases(part, id => if @is_waiting(id) { @layout_of(id) } else { none })
+    count = min(ids.size, close_looks)
+    List.filled_by(count, number => spread(ids, number, count)).filter_map(id => id)
+  })
+}
+
+fn Crawl.may_pick_out_a_page(self, part: Str) -> Bool {
+  not @routes.any((_, route) => route.ignores(part) and route.shares_a_value_of(part))
+}
+
+fn Crawl.next_doubtful_alias(edit self) -> Id? {
+  while @doubtful_aliases.pop_front() is some(id) {
+    if @is_waiting(id) and @stand_in(id) is not none { return id }
   }
 
   none
@@ -255,9 +289,7 @@ fn Crawl.record_document<E>(
 fn Crawl.record_yield(edit self, id: Id, yield: Yield) {
   variant = @variant(id) else return @schedule.record(@patterns[id], yield)
   @spare.record(variant.group, yield)
-
-  // A find vouches for the addresses before it, so their group goes on until they're done.
-  if id < (@known_at_find.get(variant.group) else 0) { @spare.keep_pace(variant.group) }
+  if variant.precedes_find { @spare.keep_pace(variant.group) }
 }
 
 fn Crawl.learn(edit self, id: Id, novelty: Novelty) {
@@ -273,7 +305,8 @@ fn Crawl.learn(edit self, id: Id, novelty: Novelty) {
     }
   }
 
-  match @variants.learn(id, layout, @patterns[id], @routes[layout.route], @library) {
+  known = @ledger.entries.size
+  match @variants.learn(id, layout, @patterns[id], @routes[layout.route], @library, known) {
     :nothing => {}
     // The variants that taught this no longer count against their patterns.
     :put_off(patterns) => for pattern in patterns { @schedule.revive(pattern) }
@@ -342,7 +375,6 @@ fn Crawl.reprieve(edit self, group: Str) {
   ids = @spare.empty_line(group)
   @put_back(ids)
   @reprieved.extend(ids)
-  @known_at_find[group] = @ledger.entries.size
   @spare.revive(group)
   _ = @looks_by_line.swap_remove(group)
 }

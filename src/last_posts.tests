@@ -9,7 +9,7 @@ const topics = 60
 const per_board_page = 20
 const posts_per_page = 3
 
-type Gap = Int where 2 <= it <= 6
+type Gap = Int where 2 <= it <= 20
 type Lead = Int where 0 <= it <= 20
 
 data Forum {
@@ -141,4 +141,44 @@ test "a session code that's ignored doesn't split a group of variants" {
   groups = check(usual).crawl.spare.lines.keys()
   expect groups.has("/t?p=*&sid=*&t=*, differing only in p")
   expect not groups.any(group => group.ends_with("p and sid"))
+}
+
+test "a post's number isn't ignored just because the checks met only short topics" {
+  is_last_post_first = each(false, true)
+  run = check(Forum {
+    ..usual,
+    short_lead: 20,
+    long_gap: 20,
+    has_post_links: false,
+    is_last_post_first,
+  })
+
+  expect run.crawl.routes["/t"].rules["p"].withdrawals == 1
+}
+
+test "a page that was saved by its last post's address is checked by its own" {
+  check(Forum {
+    seed: 6,
+    short_lead: 10,
+    long_gap: 4,
+    is_last_post_first: true,
+    has_post_links: false,
+    has_all_page_links: true,
+  })
+}
+
+test "links to last posts cost no page, and mix up none" (forum: Forum) {
+  set_time_limit(120s)
+  check(forum)
+}
+
+test "a find still counts once the session code that it withdrew is ignored again" {
+  check(Forum {
+    seed: 0,
+    short_lead: 15,
+    long_gap: 15,
+    is_last_post_first: true,
+    has_post_links: false,
+    has_all_page_links: false,
+  })
 }

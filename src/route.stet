@@ -61,6 +61,38 @@ fn Route.parts_between(self, a: Layout, b: Layout) -> List<Text> {
   Set.of(a.parts() + b.parts()).keys().filter(part => @ignores(part))
 }
 
+// Whether one value of an ignored part has been seen in the addresses of two pages, as a session
+// code's is. A post's number never is.
+pub fn Route.shares_a_value_of(self, part: Str) -> Bool {
+  var keys = Map<(Text, Text), Text>()
+  for _, layout in @samples {
+    (value, key) = (layout.value(part), @key(layout))
+    if not value.is_empty() and keys.get_or_insert((layout.pattern, value), key) != key {
+      return true
+    }
+  }
+
+  false
+}
+
+// One alias for each page on which an ignored part hasn't been tried. `layout_of` gives none for an
+// address that has been fetched since it was set aside.
+pub fn Route.untried_aliases(self, part: Str, layout_of: fn(Id) -> Layout?) -> List<Id> {
+  tried = Set.of(@samples.filter_map((_, layout) => @stand_in_differing_in(part, layout)))
+  var aliases = Map<Id, Id>()
+  for id in @set_aside {
+    page = @stand_in_differing_in(part, layout_of(id) else continue) else continue
+    if not tried.has(page) { _ = aliases.get_or_insert(page, id) }
+  }
+
+  aliases.values()
+}
+
+fn Route.stand_in_differing_in(self, part: Str, layout: Layout) -> Id? {
+  id = (try @stand_in(layout)).id
+  if layout.value(part) != @samples[id].value(part) { id } else { none }
+}
+
 // Whether to fetch an address soon, because it would make a pair that tests an undecided part.
 pub fn Route.book_trial(edit self, layout: Layout) -> Bool {
   for part in layout.parts() {

@@ -23,6 +23,8 @@ data Change {
   first_with_key: Map<Text, Id> = Map(),
   originals: Set<Id> = Set(),          // Those that it has only repeated.
   credits: Map<Text, Credit> = Map(),  // By pattern.
+  // For each pattern in which it has had a find, how many addresses were known at the latest.
+  known_at_find: Map<Text, Size> = Map(),
 }
 
 fn Change.key(self, layout: Layout) -> Text { layout.key(part => @parts.has(part)) }
@@ -44,21 +46,32 @@ pub type Variants {
 
 pub fn Variants.new() -> Variants { Variants {} }
 
-// `group` names the variants that share a pattern and a change.
-pub data Variant { original: Id, parts: List<Text>, group: Text }
+// `group` names the variants that share a pattern and a change. One that was discovered before a
+// find among them is never given up.
+pub data Variant { original: Id, parts: List<Text>, group: Text, precedes_find: Bool }
 
 // A part that's ignored, such as a session code, doesn't split a group.
+fn Change.telling_parts(self, route: Route) -> List<Text> {
+  telling = @parts.filter(part => not route.ignores(part))
+  if telling.is_empty() { @parts } else { telling }
+}
+
 fn group_of(pattern: Str, change: Change, route: Route) -> Text {
-  telling = change.parts.filter(part => not route.ignores(part))
-  parts = if telling.is_empty() { change.parts } else { telling }
-  "{pattern}, differing only in {parts.join(" and ")}"
+  "{pattern}, differing only in {change.telling_parts(route).join(" and ")}"
 }
 
 pub fn Variants.find(self, id: Id, layout: Layout, pattern: Str, route: Route) -> Variant? {
   (at, original) = try @nearest_change(id, layout, pattern)
   change = @changes[layout.route][at]
   if not @is_fruitless(change, pattern) { return none }
-  Variant { original, parts: change.parts, group: group_of(pattern, change, route) }
+
+  // The find may be filed under another change, if a session code was ignored then or is now.
+  precedes_find = @changes[layout.route].any(other => {
+    id < (other.known_at_find.get(pattern) else 0)
+      and other.telling_parts(route).all(part => change.parts.has(part))
+  })
+
+  Variant { original, parts: change.parts, group: group_of(pattern, change, route), precedes_find }
 }
 
 fn Variants.is_fruitless(self, change: Change, pattern: Str) -> Bool {
@@ -86,7 +99,8 @@ pub type Lesson =
   | put_off(patterns: List<Text>)  // These have variants that can wait, as of now.
   | back_in_line(groups: List<Text>)
 
-// Takes in a page that has just been added to the library and to its route.
+// Takes in a page that has just been added to the library and to its route. `known` is how many
+// addresses have been discovered.
 pub fn Variants.learn(
   edit self,
   id: Id,
@@ -94,12 +108,16 @@ pub fn Variants.learn(
   pattern: Str,
   route: Route,
   library: Library,
+  known: Size,
 ) -> Lesson {
   if change_behind(id, layout, route, library) is some(parts) { @watch(layout.route, parts, route) }
   for edit change in @changes.get_or_insert(layout.route, []) { change.index(id, layout) }
   (at, original) = @nearest_change(id, layout, pattern) else return :nothing
   match library.extra(id, original) {
-    :new_text => @count_find(layout.route, at, pattern, route)
+    :new_text => {
+      @changes[layout.route][at].known_at_find[pattern] = known
+      @count_find(layout.route, at, pattern, route)
+    }
     // They may be another page of a list, or a box of random topics.
     :new_links => :nothing
     :common_text | :nothing => {

@@ -26,7 +26,7 @@ fn Bench.fetch(edit self, target: Str, text: Str) -> ignorable Lesson {
   _ = @library.add(id, library.read_text(layout.route, blocks, Set.of([label])))
   edit route = @routes.get_or_insert(layout.route, Route())
   _ = route.learn(id, layout, none, @library, edit @harmless)
-  @variants.learn(id, layout, layout.pattern, route, @library)
+  @variants.learn(id, layout, layout.pattern, route, @library, @fetches)
 }
 
 // Fetches three topics twice each. Each of `first` and `second` is added to one of the two queries.
