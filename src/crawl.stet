@@ -21,8 +21,8 @@ const trial_interval = 10
 const last_looks = 5
 
 // A part that may pick out a page, such as a post's number, can be harmless on all but a few. So
-// it's tried on up to this many more.
-const close_looks = 100
+// its aliases or variants are tried on up to this many more.
+const max_close_looks = 100
 
 // How many of the pages that led to an address are looked at, to tell whether it's in a trap.
 const trail_length = 3
@@ -57,7 +57,7 @@ pub type Crawl {
   witness: Id? = none,  // The latest one that was asked for because another page had changed.
   suspicions: Map<(Text, Suspicion), Int> = Map(),  // How many each route has raised.
   looks_by_route: Map<Text, Int> = Map(),
-  doubtful_aliases: Deque<Id> = Deque(),  // Those that are due a close look.
+  close_looks: Deque<Id> = Deque(),
   looks_by_line: Map<Text, Int> = Map(),
   pub readonly schedule: Schedule,
   // The variants, by group. They only get requests that are left over.
@@ -90,9 +90,9 @@ fn Crawl.next_by_rank(edit self) -> Id? {
   @next_in_line()
     else @last_look_at_aliases()
     else @last_look_at_abandoned(@schedule)
-    else @next_doubtful_alias()
     else @next_variant()
     else @last_look_at_abandoned(@spare)
+    else @next_close_look()
     else @next_reprieved()
 }
 
@@ -168,32 +168,8 @@ fn Crawl.last_look_at_aliases(edit self) -> Id? {
     if taken >= allowed { continue }
     id = spread(route.set_aside.filter(id => @is_waiting(id)), taken, allowed) else continue
     @looks_by_route.increment(name)
-    if taken + 1 == allowed {
-      for alias in @pick_doubtful_aliases(route) { @doubtful_aliases.push_back(alias) }
-    }
-
+    if taken + 1 == allowed { @book_close_looks_at_aliases(route) }
     return id
-  }
-
-  none
-}
-
-fn Crawl.pick_doubtful_aliases(self, route: Route) -> List<Id> {
-  parts = route.rules.keys().filter(part => route.ignores(part) and @may_pick_out_a_page(part))
-  parts.flat_map(part => {
-    ids = route.untried_aliases(part, id => if @is_waiting(id) { @layout_of(id) } else { none })
-    count = min(ids.size, close_looks)
-    List.filled_by(count, number => spread(ids, number, count)).filter_map(id => id)
-  })
-}
-
-fn Crawl.may_pick_out_a_page(self, part: Str) -> Bool {
-  not @routes.any((_, route) => route.ignores(part) and route.shares_a_value_of(part))
-}
-
-fn Crawl.next_doubtful_alias(edit self) -> Id? {
-  while @doubtful_aliases.pop_front() is some(id) {
-    if @is_waiting(id) and @stand_in(id) is not none { return id }
   }
 
   none
@@ -206,7 +182,45 @@ fn Crawl.last_look_at_abandoned(edit self, schedule: Schedule) -> Id? {
     waiting = line.waiting.filter(id => @is_waiting(id) and @line_of(id) == name).into_list()
     best = waiting.map(id => @promise(id)).max() else continue
     @looks_by_line.increment(name)
+    if taken + 1 == last_looks { @book_close_looks_at_variants(waiting) }
     return spread(waiting.filter(id => @promise(id) == best), taken, last_looks)
+  }
+
+  none
+}
+
+fn Crawl.book_close_looks_at_aliases(edit self, route: Route) {
+  for part, rule in route.rules {
+    if not rule.is_ignored or not @may_pick_out_a_page(part) { continue }
+    @book_close_looks(route.untried_aliases(part, id => if @is_waiting(id) {
+      @layout_of(id)
+    } else {
+      none
+    }))
+  }
+}
+
+// `ids` are one line's. If they're variants, one is taken for each page that they vary.
+fn Crawl.book_close_looks_at_variants(edit self, ids: [Id]) {
+  example = @variant(ids[0]) else return
+  if not example.parts.any(part => @may_pick_out_a_page(part)) { return }
+  @book_close_looks(Map.of(ids, id => (@variant(id)?.original, id)).values())
+}
+
+fn Crawl.book_close_looks(edit self, ids: [Id]) {
+  count = min(ids.size, max_close_looks)
+  for number in 0..count {
+    if spread(ids, number, count) is some(id) { @close_looks.push_back(id) }
+  }
+}
+
+fn Crawl.may_pick_out_a_page(self, part: Str) -> Bool {
+  not @routes.any((_, route) => route.shares_a_value_of(part))
+}
+
+fn Crawl.next_close_look(edit self) -> Id? {
+  while @close_looks.pop_front() is some(id) {
+    if @is_waiting(id) { return id }
   }
 
   none

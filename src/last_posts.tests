@@ -182,3 +182,7 @@ test "a find still counts once the session code that it withdrew is ignored agai
     has_all_page_links: false,
   })
 }
+
+test "a few long topics' first pages aren't given up as variants of their last" {
+  check(Forum { ..usual, short_lead: 16, long_gap: 15, is_last_post_first: true })
+}

@@ -61,12 +61,12 @@ fn Route.parts_between(self, a: Layout, b: Layout) -> List<Text> {
   Set.of(a.parts() + b.parts()).keys().filter(part => @ignores(part))
 }
 
-// Whether one value of an ignored part has been seen in the addresses of two pages, as a session
+// Whether one value of a part has been seen in the addresses of two pages, as a session
 // code's is. A post's number never is.
 pub fn Route.shares_a_value_of(self, part: Str) -> Bool {
   var keys = Map<(Text, Text), Text>()
   for _, layout in @samples {
-    (value, key) = (layout.value(part), @key(layout))
+    (value, key) = (layout.value(part), @key_without(layout, part))
     if not value.is_empty() and keys.get_or_insert((layout.pattern, value), key) != key {
       return true
     }
