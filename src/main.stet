@@ -64,6 +64,10 @@ fn run(options: Options) {
     fail failure(:nothing_saved, "can't learn the site's pauses from robots.txt: {e.why}")
   }
 
+  for line in robots.unclear {
+    Log.line("can't be sure what robots.txt means by {line}, so check that --pause covers it")
+  }
+
   // The folder has stayed empty so far, so a run that couldn't begin can simply be repeated.
   folder = archive.create(options.folder.path()) catch e { fail failure(:cannot_write, "{e}") }
   client.obey_crawl_delay(robots.delay else 0s)

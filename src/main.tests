@@ -151,6 +151,17 @@ test "no option shortens the site's pauses" {
   })
 }
 
+test "a delay with a unit is kept, and one that can't be read is reported" {
+  with_tool(() => {
+    Peers.serve("/robots.txt", [FakeResponse { body: "Crawl-delay: 0,5 min\nRequest-rate: slow" }])
+    Peers.serve("/", [html("Home")])
+    expect salvage("--budget 50").stderr
+      == `can't be sure what robots.txt means by "request-rate: slow", so check that --pause covers it`
+        + "\n"
+    expect Peers.gaps() == [30]
+  })
+}
+
 test "a page that keeps failing is tried three times" {
   with_tool(() => {
     Peers.serve("/", [FakeResponse { status: 500 }])

@@ -1,9 +1,15 @@
 // What a site's robots.txt asks of this program (RFC 9309, with Crawl-delay and Request-rate).
+import ./period
+
 pub const agent = "salvage"
 
 data PathRule { pattern: Text, is_allowed: Bool }
 
-pub type Robots { pub readonly delay: Duration? = none, rules: List<PathRule> = [] }
+pub type Robots {
+  pub readonly delay: Duration? = none,
+  pub readonly unclear: List<Text> = [],  // The lines about pauses that couldn't be read in full.
+  rules: List<PathRule> = [],
+}
 
 // What a site with no robots.txt asks.
 pub fn absent() -> Robots { Robots {} }
@@ -30,11 +36,9 @@ pub fn parse(file: [u8]) -> Robots {
     }
   }
 
-  if is_named {
-    Robots { ..for_us, delay: for_us.delay else for_anyone.delay }
-  } else {
-    for_anyone
-  }
+  if not is_named { return for_anyone }
+  if for_us.delay is not none { return for_us }
+  Robots { ..for_us, delay: for_anyone.delay, unclear: for_us.unclear + for_anyone.unclear }
 }
 
 fn Robots.add(edit self, field: Str, value: Str) {
@@ -42,8 +46,15 @@ fn Robots.add(edit self, field: Str, value: Str) {
     "allow" | "disallow" if not value.is_empty() => {
       @rules.push(PathRule { pattern: encode_non_ascii(value), is_allowed: field == "allow" })
     }
-    "crawl-delay" => @slow_to(parse_period(value) else return)
-    "request-rate" => @slow_to(parse_request_rate(value) else return)
+    "crawl-delay" => {
+      asked = period.read(value)
+      if asked is some(delay) { @slow_to(delay.length) }
+      if asked?.is_partial() else true { @unclear.push("{field}: {value}") }
+    }
+    "request-rate" => match parse_request_rate(value) {
+      some(delay) => @slow_to(delay)
+      none => @unclear.push("{field}: {value}")
+    }
     else => {}
   }
 }
@@ -60,23 +71,13 @@ fn encode_non_ascii(pattern: Str) -> Text {
   encoded
 }
 
-// Reads "10", "0.5", "30s", "2m" or "1h".
-fn parse_period(text: Str) -> Duration? {
-  unit = if text.ends_with("h") { 3600.0 } else if text.ends_with("m") { 60.0 } else { 1.0 }
-  count = try text.trim_chars(units).to_float()
-  if not (count >= 0.0) { return none }
-  Duration.from_float_seconds(count * unit) else forever
-}
-
-const units = ascii_set("smh ")
-
 // Reads "1/10s", which means one request in ten seconds. Hours of the day may follow, and the rate
 // is then kept at all hours.
 fn parse_request_rate(text: Str) -> Duration? {
-  (count, period) = text.cut('/')
+  (count, time) = text.cut('/')
   requests = try count.trim().to_int()
   if requests < 1 { return none }
-  whole = try parse_period(try (try period).words().first())
+  whole = (try period.read((try time).trim())).length
   share = whole / requests
   if share * requests < whole { share + 1us } else { share }
 }

@@ -12,12 +12,26 @@ test "the longest delay that's meant for this program is kept" {
 test "a request rate is a delay too" {
   expect parse("Request-rate: 1/10").delay == 10s
   expect parse("Request-rate: 2/1m 0900-1700").delay == 30s
+  expect parse("Request-rate: 1/10 0900-1700").delay == 10s
+  expect parse("Request-rate: 1 / 2 minutes").delay == 2m
   expect parse("Request-rate: 3/1s").delay == 333_334us
 }
 
 test "a delay that can't be read asks for nothing, and a huge one isn't cut short" {
   expect parse(each("Crawl-delay: soon", "Crawl-delay: -1", "Request-rate: 0/5")).delay is none
   expect parse("Crawl-delay: 1e30").delay == forever
+}
+
+test "a delay may have a unit or a decimal comma" {
+  robots = parse(each("Crawl-delay: 0.5 seconds", "Crawl-delay: 0,5"))
+  expect robots.delay == 500ms and robots.unclear.is_empty()
+}
+
+test "a pause that's meant for this program, and can't be read in full, is noted" {
+  line: Text = each("crawl-delay: soon", "crawl-delay: 1m30s", "request-rate: slow")
+  expect parse(line).unclear == [line]
+  expect parse("User-agent: *\n{line}\nUser-agent: salvage\nAllow: /").unclear == [line]
+  expect parse("User-agent: other\n{line}").unclear.is_empty()
 }
 
 test "the longest matching rule decides" {

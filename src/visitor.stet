@@ -2,6 +2,7 @@
 import tasks
 import time
 import web
+import ./period
 import ./robots
 
 // A response is held in memory, and a trap may send one that never ends.
@@ -108,9 +109,14 @@ fn requested_wait(sent: web.SendResult, now: Moment) -> Duration {
 
   // A date is on the site's clock, which may differ from this machine's.
   site_now = time.parse_http(response.header("date") else "", now) else now
-  waits = response.headers.all("retry-after")
-    .filter_map(value => time.parse_retry_after(value, site_now, limit: forever))
-  waits.max() else 0s
+  response.headers.all("retry-after").filter_map(value => read_wait(value, site_now)).max() else 0s
+}
+
+// The standard allows a number of seconds or a date, but "2 minutes" is a request too.
+fn read_wait(value: [u8], site_now: Moment) -> Duration? {
+  if time.parse_retry_after(value, site_now, limit: forever) is some(wait) { return wait }
+  written = try period.read(try value.utf8())
+  if written.is_partial() { none } else { written.length }
 }
 
 fn seems_overloaded(sent: web.SendResult) -> Bool {

@@ -31,6 +31,7 @@ test "the longest of the pauses is kept" {
   expect wait_after([web.reply(each(200, 302, 429, 503), "", [("retry-after", "90")])], 7s) == 90
   expect wait_after([web.reply(429, "", [("retry-after", "0")])], 7s) == 7
   expect wait_after([web.reply(429, "", [("retry-after", "5"), ("retry-after", "50")])]) == 50
+  expect wait_after([web.reply(429, "", [("retry-after", "2 minutes")])]) == 120
   expect wait_after([web.reply(503, "", [("retry-after", "259200")])]) == 259_200
 }
 
