@@ -17,6 +17,17 @@ import ./visitor { Budget, Limits, Visitor }
 // So the budget and the pauses cover every request.
 claim never uses network except [visitor.Visitor.get]
 
+// One visitor knows of every request, and of every pause that the site has asked for.
+claim before Visitor.new(_, _) { not Visitor.new called }
+
+// Only robots.txt is requested until it has been read, and every later request waits for its delay.
+claim before Visitor.get(client, _) {
+  every rescue.read_robots returned robots { client.crawl_delay >= (robots.delay else 0s) }
+}
+
+claim before rescue.save_pages(_, _, _) { rescue.read_robots returned _ }
+claim never uses Visitor.get except [rescue.read_robots, rescue.save_pages]
+
 // Saves a website into a new folder, and learns which of its addresses aren't worth a request.
 data Options {
   url: cli.Setting,         // the page to start from
@@ -45,6 +56,10 @@ data Failure { problem: Problem, message: Text }
 fn failure(problem: Problem, take message: Text) -> Failure { Failure { problem, message } }
 
 fn run(options: Options) {
+  claim before Visitor.get(sender, _) {
+    sender.limits.budget == options.budget and sender.limits.pause == options.pause
+  }
+
   bad_url = failure(
     :bad_argument,
     "URL has to be http:// or https://, in ASCII, with no user name or #fragment",

@@ -30,12 +30,13 @@ pub type Budget = Int where it >= 2  // One is for robots.txt.
 
 pub data Limits { budget: Budget, pause: Duration, timeout: Duration, time_limit: Duration }
 
-pub type Visitor {
+// It can't be copied, since a copy would know nothing of the other's requests.
+pub unique type Visitor {
   site: web.Site,
   pub readonly limits: Limits,
   pub readonly spent: Size = 0,
   deadline: MonotonicTime,
-  crawl_delay: Duration = 0s,
+  pub readonly crawl_delay: Duration = 0s,
   last_answered: MonotonicTime = MonotonicTime.distant_past(),
   retry_after: Duration = 0s,  // What the last response asked for.
   backoff: Duration = 0s,      // What this program adds while the site seems overloaded.
@@ -46,7 +47,11 @@ pub fn Visitor.new(take site: web.Site, limits: Limits) -> Visitor {
   Visitor { site, limits, deadline: Clock.monotonic() + limits.time_limit }
 }
 
-pub fn Visitor.obey_crawl_delay(edit self, delay: Duration) { @crawl_delay = delay }
+pub fn Visitor.obey_crawl_delay(edit self, delay: Duration) {
+  claim identical(self, Visitor { ..old self, crawl_delay: delay })
+
+  @crawl_delay = delay
+}
 
 // Waits for its turn, and makes at most one request. Fails with a Stop if it may not.
 pub fn Visitor.get(edit self, target: Str) -> Answer {
@@ -62,6 +67,17 @@ pub fn Visitor.get(edit self, target: Str) -> Answer {
       and ready >= old @last_answered + old @limits.pause
   }
 
+  // The next pause is counted from the end of this response, and includes what it asks for.
+  claim after send_once returned sent {
+    last read_clocks returned now
+      and @last_answered == now.0
+      and @retry_after == requested_wait(sent, now.1)
+  }
+
+  claim if send_once never called {
+    @last_answered == old @last_answered and @retry_after == old @retry_after
+  }
+
   if @spent >= @limits.budget { fail Stop.budget }
   path = @site.path_to(target) else return :refused("the address can't be requested")
   pause = max(max(@crawl_delay, @retry_after), max(@limits.pause, @backoff))
@@ -69,11 +85,18 @@ pub fn Visitor.get(edit self, target: Str) -> Answer {
 
   @spent += 1
   sent = send_once(@site, path, @limits.timeout)
-  @last_answered = Clock.monotonic()
-  @retry_after = requested_wait(sent, Clock.now())
+  (answered, date) = read_clocks()
+  @last_answered = answered
+  @retry_after = requested_wait(sent, date)
   @backoff = if seems_overloaded(sent) { (@backoff * 2).clamp(2s, max_backoff) } else { 0s }
   if sent is :canceled(_) { fail Stop.interrupted }
   answer_of(sent)
+}
+
+fn read_clocks() -> (MonotonicTime, Moment) {
+  claim last Clock.monotonic returned now and result.0 == now
+
+  (Clock.monotonic(), Clock.now())
 }
 
 // Stops at once if `ready` is past the deadline, since a pause is never cut short.
@@ -105,11 +128,23 @@ fn send_once(site: web.Site, path: Url, timeout: Duration) -> web.SendResult {
 }
 
 fn requested_wait(sent: web.SendResult, now: Moment) -> Duration {
-  :response(response) = sent else return 0s
+  // Whatever the status, it's as long as each Retry-After that has a standard form.
+  claim if sent is :response(reply) {
+    every value in reply.headers.all("retry-after") {
+      if time.parse_retry_after(value, site_time(reply, now), limit: forever) is some(wait) {
+        result >= wait
+      }
+    }
+  }
 
-  // A date is on the site's clock, which may differ from this machine's.
-  site_now = time.parse_http(response.header("date") else "", now) else now
+  :response(response) = sent else return 0s
+  site_now = site_time(response, now)
   response.headers.all("retry-after").filter_map(value => read_wait(value, site_now)).max() else 0s
+}
+
+// A date is on the site's clock, which may differ from this machine's.
+fn site_time(response: web.Response, now: Moment) -> Moment {
+  time.parse_http(response.header("date") else "", now) else now
 }
 
 // The standard allows a number of seconds or a date, but "2 minutes" is a request too.
