@@ -68,6 +68,8 @@ pub type Crawl {
 }
 
 pub fn Crawl.new(start: Str, take robots: Robots, patience: Patience) -> Crawl {
+  claim result.schedule.patience == patience and result.spare.patience == patience
+
   schedule = Schedule(patience)
   var crawl = Crawl { origin: address.origin(start), robots, schedule, spare: schedule }
   _ = crawl.discover(:web(start), none)
@@ -394,6 +396,9 @@ fn Crawl.reprieve(edit self, group: Str) {
 }
 
 fn Crawl.yield_of(self, id: Id, novelty: Novelty) -> Yield {
+  // A page with new words never counts against its pattern.
+  claim if novelty is :words(_) { not result.is_dry() }
+
   match novelty {
     :words(bytes) if bytes >= 1000 => :much_new
     :words(bytes) if bytes >= 200 => :some_new

@@ -32,7 +32,14 @@ pub type Line {
   pub readonly dry_run: Size = 0,  // How many of the latest results in a row were dry.
   pub readonly checks: Int = 0,    // Requests that were only made as a check.
   rest: Rest = first_rest,
-  due: Int,  // The turn at which it's served next.
+  due: Int,                                          // The turn at which it's served next.
+  results: ProofOnly<List<Yield>> = proof_only([]),  // All that have been recorded, in order.
+}
+  claim ends_dry(@results, @dry_run)
+
+spec fn ends_dry(results: [Yield], count: Int) -> Bool {
+  0 <= count <= results.size
+    and every at in results.size - count..results.size { results[at].is_dry() }
 }
 
 pub type Schedule {
@@ -40,30 +47,65 @@ pub type Schedule {
   pub readonly lines: Map<Text, Line> = Map(),
   turn: Int = 0,
 }
+  claim every method { @patience == old @patience }
 
-pub fn Schedule.new(patience: Patience) -> Schedule { Schedule { patience } }
+pub fn Schedule.new(patience: Patience) -> Schedule {
+  claim result.patience == patience and result.lines.is_empty()
+
+  Schedule { patience }
+}
+
+spec fn Schedule.results_of(self, pattern: Str) -> [Yield] {
+  if @lines.get(pattern) is some(line) { line.results } else { [] }
+}
+
+pub spec fn Schedule.has_in_line(self, pattern: Str, id: Id) -> Bool {
+  @lines.get(pattern) is some(line) and line.waiting.has(id)
+}
+
+// Whether every address that was in a line of `before` is still there.
+pub spec fn Schedule.keeps_all_of(self, before: Schedule) -> Bool {
+  every pattern: Text, id: Id {
+    if before.has_in_line(pattern, id) { @has_in_line(pattern, id) }
+  }
+}
 
 pub fn Schedule.is_abandoned(self, pattern: Str) -> Bool {
+  // It takes `patience` results in a row with nothing new.
+  claim if result { ends_dry(@results_of(pattern), @patience) }
+
   @lines.get(pattern) is some(line) and line.dry_run >= @patience
 }
 
 fn Schedule.open(edit self, pattern: Str) { _ = @lines.get_or_insert(pattern, Line { due: @turn }) }
 
 pub fn Schedule.add(edit self, pattern: Str, id: Id) {
+  claim @has_in_line(pattern, id) and @keeps_all_of(old self)
+
   @open(pattern)
   @lines[pattern].waiting.push_back(id)
 }
 
 pub fn Schedule.empty_line(edit self, pattern: Str) -> List<Id> {
+  claim every id: Id { result.has(id) == (old self).has_in_line(pattern, id) }
+
   @open(pattern)
   replace(edit @lines[pattern].waiting, Deque()).into_list()
 }
 
 // Returns none if the only addresses left are in abandoned patterns.
 pub fn Schedule.next(edit self) -> Id? {
-  var soonest: Text? = none, soonest_due = Int.max_value()
+  claim (result is none)
+    == every _, line in old @lines { line.waiting.is_empty() or line.dry_run >= @patience }
+
+  claim every pattern: Text, id: Id {
+    if (old self).has_in_line(pattern, id) { @has_in_line(pattern, id) or result == id }
+  }
+
+  var soonest: Text? = none, soonest_due = 0
   for pattern, line in @lines {
-    if line.due < soonest_due and not line.waiting.is_empty() and not @is_abandoned(pattern) {
+    is_sooner = soonest is none or line.due < soonest_due
+    if is_sooner and not line.waiting.is_empty() and not @is_abandoned(pattern) {
       soonest = pattern
       soonest_due = line.due
     }
@@ -75,16 +117,27 @@ pub fn Schedule.next(edit self) -> Id? {
 }
 
 pub fn Schedule.record(edit self, pattern: Str, yield: Yield) {
+  claim @results_of(pattern) == (old self).results_of(pattern) + [yield]
+  claim every other: Text {
+    other == pattern or identical(@lines.get(other), (old @lines).get(other))
+  }
+
+  claim if not yield.is_dry() { not @is_abandoned(pattern) }
+  claim @keeps_all_of(old self)
+
   @open(pattern)
   edit line = @lines[pattern]
   line.yields.increment(yield)
   line.rest = yield.rest else line.doubled_rest()
   line.due = @turn + line.rest
   line.dry_run = if yield.is_dry() { line.dry_run + 1 } else { 0 }
+  line.results = proof_only(line.results + [yield])
 }
 
 // A check was expected to find nothing new, so it's no reason to abandon the pattern.
 pub fn Schedule.record_check(edit self, pattern: Str) {
+  claim @lines[pattern].dry_run == (old @lines)[pattern].dry_run and @keeps_all_of(old self)
+
   edit line = @lines[pattern]
   line.checks += 1
 
@@ -97,6 +150,8 @@ fn Line.doubled_rest(self) -> Rest { min(@rest * 2, max_rest) }
 
 // Forgives a pattern's dry results, which takes it up again if it was abandoned.
 pub fn Schedule.revive(edit self, pattern: Str) {
+  claim not @is_abandoned(pattern) and @keeps_all_of(old self)
+
   edit line = @lines[pattern]
   line.dry_run = 0
   line.rest = min(line.rest, first_rest)
@@ -106,6 +161,8 @@ pub fn Schedule.revive(edit self, pattern: Str) {
 // Forgives a pattern's dry results, and has it rest no longer than it takes, on average, to bring
 // something. So of two that seldom do, the better one gets more turns.
 pub fn Schedule.keep_pace(edit self, pattern: Str) {
+  claim not @is_abandoned(pattern) and @keeps_all_of(old self)
+
   edit line = @lines[pattern]
   finds = line.yields.filter_map((yield, count) => if yield.is_dry() { none } else { count }).sum()
   line.dry_run = 0
