@@ -310,25 +310,8 @@ fn Crawl.record_yield(edit self, id: Id, yield: Yield) {
 
 fn Crawl.learn(edit self, id: Id, novelty: Novelty) {
   layout = @layout_of(id)
-  original: Id? = if novelty is :copy_of(earlier) { earlier } else { none }
-  match @routes[layout.route].learn(id, layout, original, @library, edit @harmless) {
-    :nothing => {}
-    // The copies that taught the rule won't be fetched any more, so they no longer count.
-    :rule_adopted => @forgive_pattern_of(id)
-    :back_in_line(ids) => {
-      @put_back(ids)
-      _ = @looks_by_route.swap_remove(layout.route)
-    }
-  }
-
-  known = @ledger.entries.size
-  match @variants.learn(id, layout, @patterns[id], @routes[layout.route], @library, known) {
-    :nothing => {}
-    // The variants that taught this no longer count against their patterns.
-    :put_off(patterns) => for pattern in patterns { @schedule.revive(pattern) }
-    :back_in_line(groups) => for group in groups { @reprieve(group) }
-  }
-
+  @learn_rules(id, layout, if novelty is :copy_of(earlier) { earlier } else { none })
+  @learn_variants(id, layout)
   for doubted in @routes[layout.route].collect_doubts() { @rechecks.push_back(doubted) }
 
   // A clock or a view counter makes a copy look like a page with new numbers.
@@ -339,6 +322,38 @@ fn Crawl.learn(edit self, id: Id, novelty: Novelty) {
   // A changing line makes a copy or an empty page look like a page with other words.
   if novelty is not :copy_of(_) {
     @suspect(layout.route, :changing_line, @library.page_with_other_line(id))
+  }
+}
+
+fn Crawl.learn_rules(edit self, id: Id, layout: Layout, original: Id?) {
+  claim after Route.learn returned :back_in_line(ids) {
+    every alias in ids { @is_in_line(alias) }
+  }
+
+  match @routes[layout.route].learn(id, layout, original, @library, edit @harmless) {
+    :nothing => {}
+    // The copies that taught the rule won't be fetched any more, so they no longer count.
+    :rule_adopted => @forgive_pattern_of(id)
+    :back_in_line(ids) => {
+      @put_back(ids)
+      _ = @looks_by_route.swap_remove(layout.route)
+    }
+  }
+}
+
+fn Crawl.learn_variants(edit self, id: Id, layout: Layout) {
+  claim after Variants.learn returned :back_in_line(groups) {
+    every group in groups { @has_reprieved(group, old @spare) }
+  }
+
+  claim @schedule.keeps_all_of(old @schedule)
+
+  known = @ledger.entries.size
+  match @variants.learn(id, layout, @patterns[id], @routes[layout.route], @library, known) {
+    :nothing => {}
+    // The variants that taught this no longer count against their patterns.
+    :put_off(patterns) => for pattern in patterns { @schedule.revive(pattern) }
+    :back_in_line(groups) => @reprieve(groups)
   }
 }
 
@@ -356,6 +371,10 @@ fn is_power_of_four(n: Int) -> Bool {
 
 // The second fetch is only compared with the first, which stays in the archive.
 fn Crawl.record_recheck(edit self, id: Id, answer: Answer) {
+  claim after Route.retire returned ids {
+    every alias in ids { @is_in_line(alias) }
+  }
+
   @schedule.record_check(@patterns[id])
   :document(document) = answer else return
   route = @layout_of(id).route
@@ -371,7 +390,14 @@ fn Crawl.record_recheck(edit self, id: Id, answer: Answer) {
   for _, edit each_route in @routes { each_route.reconsider(@library) }
 }
 
+spec fn Crawl.is_in_line(self, id: Id) -> Bool {
+  @patterns.get(id) is some(pattern) and @schedule.has_in_line(pattern, id)
+}
+
 fn Crawl.put_back(edit self, ids: [Id]) {
+  claim every id in ids { @is_in_line(id) }
+  claim @schedule.keeps_all_of(old @schedule)
+
   for id in ids {
     @schedule.add(@patterns[id], id)
     @forgive_pattern_of(id)
@@ -387,12 +413,30 @@ fn Crawl.forgive_pattern_of(edit self, id: Id) {
   }
 }
 
-fn Crawl.reprieve(edit self, group: Str) {
-  ids = @spare.empty_line(group)
-  @put_back(ids)
-  @reprieved.extend(ids)
-  @spare.revive(group)
-  _ = @looks_by_line.swap_remove(group)
+spec fn Crawl.has_reprieved(self, group: Str, spare: Schedule) -> Bool {
+  every id: Id {
+    if spare.has_in_line(group, id) { @is_in_line(id) and @reprieved.has(id) }
+  }
+}
+
+fn Crawl.reprieve(edit self, groups: [Text]) {
+  claim every group in groups { @has_reprieved(group, old @spare) }
+  claim @schedule.keeps_all_of(old @schedule)
+
+  for at, group in groups {
+    invariant every done in groups[..at] { @has_reprieved(done, old @spare) }
+    invariant every name: Text, id: Id {
+      if (old @spare).has_in_line(name, id) {
+        @spare.has_in_line(name, id) or (@is_in_line(id) and @reprieved.has(id))
+      }
+    }
+
+    ids = @spare.empty_line(group)
+    @put_back(ids)
+    @reprieved.extend(ids)
+    @spare.revive(group)
+    _ = @looks_by_line.swap_remove(group)
+  }
 }
 
 fn Crawl.yield_of(self, id: Id, novelty: Novelty) -> Yield {

@@ -174,6 +174,12 @@ pub fn Route.learn(
     @set_aside == old @set_aside
   }
 
+  // Any page that differs from its stand-in is a counterexample, whyever it was fetched.
+  claim if (old self).stand_in(layout) is some(twin)
+      and library.compare(twin.id, id) is :different {
+    result is :back_in_line(_)
+  }
+
   if @stand_in(layout) is some(stand_in) {
     return @check_rules(Pair { earlier: stand_in.id, later: id }, stand_in.parts, layout, library)
   }
@@ -261,6 +267,8 @@ pub fn Route.collect_doubts(edit self) -> List<Id> { replace(edit @doubts, []) }
 // A sample has changed since it was fetched, so it and its copies are no longer evidence, and can't
 // stand in for anything. Returns the addresses to put back in line.
 pub fn Route.retire(edit self, id: Id, library: Library) -> List<Id> {
+  claim result == old @set_aside and @set_aside.is_empty()
+
   for other, layout in @samples {
     if other == id or library.compare(id, other) is :same { @retired[other] = layout }
   }
@@ -272,6 +280,8 @@ pub fn Route.retire(edit self, id: Id, library: Library) -> List<Id> {
 
 // Drops the counterexamples that a second fetch has explained.
 pub fn Route.reconsider(edit self, library: Library) {
+  claim @set_aside == old @set_aside
+
   for part in @rules.keys() {
     pair = @rules[part].counterexample else continue
     stands = @samples.has(pair.earlier)

@@ -88,6 +88,9 @@ pub fn Schedule.add(edit self, pattern: Str, id: Id) {
 
 pub fn Schedule.empty_line(edit self, pattern: Str) -> List<Id> {
   claim every id: Id { result.has(id) == (old self).has_in_line(pattern, id) }
+  claim every other: Text {
+    other == pattern or identical(@lines.get(other), (old @lines).get(other))
+  }
 
   @open(pattern)
   replace(edit @lines[pattern].waiting, Deque()).into_list()
