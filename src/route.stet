@@ -228,22 +228,40 @@ fn Route.check_rules(
 // aside again when their turn comes.
 fn Route.withdraw(edit self, counterexample: Pair, library: Library) -> List<Id> {
   claim result == old @set_aside and @set_aside.is_empty()
+  claim every part in (old self).suspects(counterexample) { not @ignores(part) }
 
+  spec suspects = @suspects(counterexample)
+  @blame(counterexample)
   @doubt(counterexample)
 
   // The new page may also differ from other samples, in parts that are still ignored.
-  var conflict: Pair? = counterexample
-  while conflict is some(pair) {
-    for part in @parts_between(@samples[pair.earlier], @samples[pair.later]) {
-      @rule_for(part).refute(pair)
-      @uncheck_values(part, pair)
-    }
+  while @find_conflict(library, layout => @key(layout)) is some(pair) {
+    invariant every part in suspects { not @ignores(part) }
 
-    conflict = @find_conflict(library, layout => @key(layout))
+    @blame(pair)
   }
 
   @rebuild_indexes()
   replace(edit @set_aside, [])
+}
+
+fn Route.suspects(self, pair: Pair) -> List<Text> {
+  @parts_between(@samples[pair.earlier], @samples[pair.later])
+}
+
+fn Route.blame(edit self, pair: Pair) {
+  claim every part in (old self).suspects(pair) { not @ignores(part) }
+  claim every part: Text {
+    if @ignores(part) { (old self).ignores(part) }
+  }
+
+  parts = @suspects(pair)
+  for at, part in parts {
+    invariant every done in parts[..at] { not @ignores(done) }
+
+    @rule_for(part).refute(pair)
+    @uncheck_values(part, pair)
+  }
 }
 
 // If the rule is learned again, the values that broke it are checked again. The others aren't,
@@ -385,6 +403,8 @@ fn Route.add_sample(edit self, id: Id, layout: Layout) {
 }
 
 fn Route.rebuild_indexes(edit self) {
+  claim identical(@rules, old @rules)
+
   @by_key.clear()
   @by_gap.clear()
   for id, layout in replace(edit @samples, Map()) { @add_sample(id, layout) }

@@ -61,6 +61,15 @@ fn group_of(pattern: Str, change: Change, route: Route) -> Text {
 }
 
 pub fn Variants.find(self, id: Id, layout: Layout, pattern: Str, route: Route) -> Variant? {
+  // It takes another fetched page, and a change that has used up its tries in this pattern.
+  claim if result is some(variant) {
+    variant.original != id
+      and @harmless.has(variant.parts)
+      and any change in @changes[layout.route] {
+        change.parts == variant.parts and change.credit(pattern) == 0
+      }
+  }
+
   (at, original) = try @nearest_change(id, layout, pattern)
   change = @changes[layout.route][at]
   if not @is_fruitless(change, pattern) { return none }
@@ -81,6 +90,10 @@ fn Variants.is_fruitless(self, change: Change, pattern: Str) -> Bool {
 // The position of the smallest change that leads to the address from another fetched page, and that
 // page. If there are several, it's the one that's least likely to pick out a page.
 fn Variants.nearest_change(self, id: Id, layout: Layout, pattern: Str) -> (Int, Id)? {
+  claim if result is some((at, page)) {
+    @changes.get(layout.route) is some(changes) and 0 <= at < changes.size and page != id
+  }
+
   changes = try @changes.get(layout.route)
   var fits = List<(Int, Id)>()
   for at, change in changes {
@@ -110,6 +123,13 @@ pub fn Variants.learn(
   library: Library,
   known: Size,
 ) -> Lesson {
+  // A page that has text of its own is counted as a find, and never against its change.
+  claim after Variants.nearest_change returned some((_, original)) {
+    if library.extra(id, original) is :new_text {
+      last Variants.count_find returned lesson and result == lesson
+    }
+  }
+
   if change_behind(id, layout, route, library) is some(parts) { @watch(layout.route, parts, route) }
   for edit change in @changes.get_or_insert(layout.route, []) { change.index(id, layout) }
   (at, original) = @nearest_change(id, layout, pattern) else return :nothing
@@ -150,8 +170,28 @@ fn Variants.watch(edit self, name: Str, parts: [Text], route: Route) {
 
 // A find also counts for each change that has the same parts and more.
 fn Variants.count_find(edit self, name: Str, at: Int, pattern: Str, route: Route) -> Lesson {
+  require 0 <= at < @changes[name].size
+
+  // The change gets its tries back, and if its variants were waiting, their group is named.
+  claim @changes[name][at].credit(pattern) >= 3
+  claim if (old self).is_fruitless((old @changes)[name][at], pattern) {
+    result is :back_in_line(named) and named.has(group_of(pattern, (old @changes)[name][at], route))
+  }
+
   var groups = List<Text>()
+  spec found = @changes[name][at]
   for other in 0..@changes[name].size {
+    invariant @changes.has(name) and @changes[name].size == (old @changes)[name].size
+    invariant identical(@harmless, old @harmless)
+    invariant if other <= at {
+      identical(@changes[name][at], found)
+    } else {
+      @changes[name][at].credit(pattern) >= 3
+        and if (old self).is_fruitless(found, pattern) {
+          groups.has(group_of(pattern, found, route))
+        }
+    }
+
     if other != at and not @changes[name][at].is_within(@changes[name][other]) { continue }
     was_fruitless = @is_fruitless(@changes[name][other], pattern)
     edit change = @changes[name][other]
@@ -163,6 +203,9 @@ fn Variants.count_find(edit self, name: Str, at: Int, pattern: Str, route: Route
 }
 
 fn Variants.count_fruitless(edit self, route: Str, at: Int, pattern: Str, repeated: Id?) -> Lesson {
+  // One result costs one try.
+  claim @changes[route][at].credit(pattern) >= (old @changes)[route][at].credit(pattern) - 1
+
   parts = copy @changes[route][at].parts
   before = @fruitless_patterns(parts)
   edit change = @changes[route][at]
