@@ -43,7 +43,29 @@ pub fn crawl_site(budget: Int, site: fn(Request) -> Answer) -> Run {
     crawl.record(id, answer, (_, _) => "file {id}")
   }
 
-  Run { fates: crawl.fates("budget"), is_finished: requested.size < budget, crawl, requested }
+  is_finished = requested.size < budget
+  expect_none_stranded(crawl, is_finished)
+  Run { fates: crawl.fates("budget"), is_finished, crawl, requested }
+}
+
+// An address that's waiting has to be somewhere that it can be put back from. If the run has ended
+// by itself, only the rules or an abandoned line may be holding it.
+fn expect_none_stranded(crawl: Crawl, is_finished: Bool) {
+  var held = Set<Int>()
+  for _, route in crawl.routes {
+    for id in route.set_aside { held.add(id) }
+  }
+
+  for schedule in [crawl.schedule, crawl.spare] {
+    for name, line in schedule.lines {
+      if is_finished and not schedule.is_abandoned(name) { continue }
+      for id in line.waiting { held.add(id) }
+    }
+  }
+
+  for id, entry in crawl.ledger.entries {
+    if entry.state is :waiting { expect held.has(id) }
+  }
 }
 
 pub fn Run.fate(self, target: Str) -> Fate? { @fates[try @crawl.ledger.find("{origin}{target}")] }
