@@ -37,6 +37,10 @@ pub fn Archive.save_page(
   page_address: Str,
   document: Document,
 ) -> Text {
+  claim if succeeds {
+    any io.save(_, bytes, _) returned _ { bytes == document.body }
+  }
+
   name = file_name(id, page_address, document.media_type)
   io.save("{@folder}/{shelf.name}/{name}", document.body)
   file = "{shelf.name}/{name}"

@@ -10,6 +10,7 @@ import web
 import ./address
 import ./archive
 import ./crawl { Crawl }
+import ./ledger { Ledger }
 import ./rescue
 import ./schedule { Patience }
 import ./visitor { Budget, Limits, Visitor }
@@ -27,6 +28,13 @@ claim before Visitor.get(client, _) {
 
 claim before rescue.save_pages(_, _, _) { rescue.read_robots returned _ }
 claim never uses Visitor.get except [rescue.read_robots, rescue.save_pages]
+
+// No address is recorded as saved until its file has been written.
+claim before Ledger.settle(_, _, state) {
+  if state is :saved(file) {
+    last archive.Archive.save_page returned written and written == file
+  }
+}
 
 // Saves a website into a new folder, and learns which of its addresses aren't worth a request.
 data Options {
