@@ -230,16 +230,11 @@ fn Route.withdraw(edit self, counterexample: Pair, library: Library) -> List<Id>
   claim result == old @set_aside and @set_aside.is_empty()
   claim every part in (old self).suspects(counterexample) { not @ignores(part) }
 
-  spec suspects = @suspects(counterexample)
   @blame(counterexample)
   @doubt(counterexample)
 
   // The new page may also differ from other samples, in parts that are still ignored.
-  while @find_conflict(library, layout => @key(layout)) is some(pair) {
-    invariant every part in suspects { not @ignores(part) }
-
-    @blame(pair)
-  }
+  while @find_conflict(library, layout => @key(layout)) is some(pair) { @blame(pair) }
 
   @rebuild_indexes()
   replace(edit @set_aside, [])
