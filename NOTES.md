@@ -31,6 +31,8 @@ Requests
 - The site's pauses are Crawl-delay and Request-rate in robots.txt, and Retry-After on any response.
   They're counted from the end of the last response, and have no cap. If one outlasts `--time-limit`,
   the run ends. A new run doesn't know of a pause that an earlier one was asked for.
+- A pause may have a unit, as in `500ms` or `2 minutes`, or a decimal comma. `1,500` is 1500. If a line
+  of robots.txt can't be read in full, the run warns, and goes on with what it could read.
 - What robots.txt disallows is skipped unless `--ignore-disallow` is given. No option shortens the
   site's pauses.
 - robots.txt is read once, as the agent `salvage`. A 4xx other than 408 or 429 means that there's
@@ -51,6 +53,8 @@ Comparing
   harmless on two different texts somewhere on the site. `start=0` or `page=1` can have its own rule.
 - A word in `action=`, `mode=`, `page=` and the like belongs to the route, and is never ignored.
 - A counterexample withdraws the rule of every ignored part in which the two addresses differ.
+  A part isn't ignored if two pages then differ only by a part that has been harmless in more routes,
+  such as a session code, unless that one has been seen to matter in this route without it.
 - A suspect page is fetched a second time. Numbers that changed by themselves are then left out of
   that route's comparisons. If more changed than those and the changing lines, the page is no longer
   evidence, and a rule that it broke can be learned again. The second fetch isn't saved, and its
@@ -68,16 +72,18 @@ Comparing
 
 Variants
 - They're grouped by their pattern and the parts in which they differ. Parts that change together,
-  such as a session code and a timestamp, make one group. Variants of a dead link wait too.
+  such as a session code and a timestamp, make one group, and an ignored part doesn't split one.
+  Variants of a dead link wait too.
 - It takes three results in a row with nothing new for a group to wait. Each result with new text
   adds one to that, up to ten. New dates and numbers are new text here, so months aren't variants.
 - A variant's new links are nothing new if most of its text is the same. Otherwise they count neither
   way.
 - The 1st, 4th, 16th, 64th and so on of a group are fetched as checks.
 - With requests to spare, a group is fetched until `--patience` in a row have nothing new. Text that
-  may be a common reply keeps it going.
+  may be a common reply keeps it going, unless the page is just another saved page again.
 - A find also puts back the pattern's groups that differ in the same parts and more. What's put back
-  may have to wait again, and is then fetched last.
+  may have to wait again. No variant that was discovered before a find in its group is given up, and
+  such groups share the spare requests by how often each has brought something.
 - A rule that's adopted or withdrawn because of a variant doesn't forgive the pattern.
 
 Abandoning
@@ -87,3 +93,5 @@ Abandoning
 - A pattern is forgiven when one of its pages leads to a page with new words.
 - Before it ends with requests to spare, a run samples five addresses for each abandoned pattern,
   each ignored part and each group of variants, and carries on if it finds something.
+- A part may be a post's number if no value of it has been fetched in the addresses of two pages. Its
+  aliases, and each group of its variants, then get up to 100 more samples, each of another page.
