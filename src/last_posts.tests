@@ -186,3 +186,14 @@ test "a find still counts once the session code that it withdrew is ignored agai
 test "a few long topics' first pages aren't given up as variants of their last" {
   check(Forum { ..usual, short_lead: 16, long_gap: 15, is_last_post_first: true })
 }
+
+test "a session code that has taken the blame for another part hands it back" {
+  check(Forum {
+    seed: 2,
+    short_lead: 16,
+    long_gap: 20,
+    is_last_post_first: true,
+    has_post_links: false,
+    has_all_page_links: true,
+  })
+}

@@ -193,7 +193,11 @@ pub fn Route.learn(
     record.routes.add(layout.route)
     if original is some(text) { record.texts.add(text) }
     if record.texts.size < min_agreed_texts { continue }
-    if @try_to_ignore(part, harmless, library) { lesson = :rule_adopted }
+    if @try_to_ignore(part, harmless, library) {
+      lesson = :rule_adopted
+    } else if @misplaced_counterexample(part, harmless, library) is some(pair) {
+      return :back_in_line(@withdraw(pair, library))
+    }
   }
 
   lesson
@@ -374,6 +378,29 @@ fn Route.less_suspect_than(self, part: Str, harmless: HarmlessParts) -> List<Tex
 fn Route.matters_without(self, part: Str, other: Str) -> Bool {
   pair = @rules.get(part)?.counterexample else return false
   not @layout_of(pair.earlier).parts_differing_from(@layout_of(pair.later)).has(other)
+}
+
+// The pair that keeps a part from being ignored, if it's really a counterexample to the rules of
+// parts that have been harmless in fewer routes. It is if those would tell all the pages apart.
+fn Route.misplaced_counterexample(
+  self,
+  part: Str,
+  harmless: HarmlessParts,
+  library: Library,
+) -> Pair? {
+  if not @rules[part].has_enough_agreements() { return none }
+  pair = try @rules[part].counterexample
+  weaker = @rules.keys().filter(other => {
+    @ignores(other) and harmless[other].routes.size < harmless[part].routes.size
+  })
+
+  differing = @samples[pair.earlier].parts_differing_from(@samples[pair.later])
+  if not differing.any(other => weaker.has(other)) { return none }
+  conflict = @find_conflict(library, layout => {
+    layout.key(other => other == part or (@ignores(other) and not weaker.has(other)))
+  })
+
+  if conflict is none { pair } else { none }
 }
 
 // Two samples that are different pages, but have the same key.
