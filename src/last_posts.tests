@@ -197,3 +197,14 @@ test "a session code that has taken the blame for another part hands it back" {
     has_all_page_links: true,
   })
 }
+
+test "a second page that matches the last post says nothing of the first page" {
+  check(Forum {
+    seed: 7,
+    short_lead: 12,
+    long_gap: 12,
+    is_last_post_first: true,
+    has_post_links: false,
+    has_all_page_links: true,
+  })
+}

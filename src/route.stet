@@ -75,22 +75,23 @@ pub fn Route.shares_a_value_of(self, part: Str) -> Bool {
   false
 }
 
-// One alias for each page on which an ignored part hasn't been tried. `layout_of` gives none for an
-// address that has been fetched since it was set aside.
+// One alias for each page and pattern in which an ignored part hasn't been tried. `layout_of` gives
+// none for an address that has been fetched since it was set aside.
 pub fn Route.untried_aliases(self, part: Str, layout_of: fn(Id) -> Layout?) -> List<Id> {
-  tried = Set.of(@samples.filter_map((_, layout) => @stand_in_differing_in(part, layout)))
-  var aliases = Map<Id, Id>()
+  tried = Set.of(@samples.filter_map((_, layout) => @trial_of(part, layout)))
+  var aliases = Map<(Id, Text), Id>()
   for id in @set_aside {
-    page = @stand_in_differing_in(part, layout_of(id) else continue) else continue
-    if not tried.has(page) { _ = aliases.get_or_insert(page, id) }
+    trial = @trial_of(part, layout_of(id) else continue) else continue
+    if not tried.has(trial) { _ = aliases.get_or_insert(trial, id) }
   }
 
   aliases.values()
 }
 
-fn Route.stand_in_differing_in(self, part: Str, layout: Layout) -> Id? {
+// The page and the pattern in which fetching an address tries a part, if it does.
+fn Route.trial_of(self, part: Str, layout: Layout) -> (Id, Text)? {
   id = (try @stand_in(layout)).id
-  if layout.value(part) != @samples[id].value(part) { id } else { none }
+  if layout.value(part) != @samples[id].value(part) { (id, layout.pattern) } else { none }
 }
 
 // Whether to fetch an address soon, because it would make a pair that tests an undecided part.
