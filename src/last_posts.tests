@@ -208,3 +208,7 @@ test "a second page that matches the last post says nothing of the first page" {
     has_all_page_links: true,
   })
 }
+
+test "a change that happens to fit every topic doesn't hide the one behind their copies" {
+  check(Forum { ..usual, seed: 11, short_lead: 2, long_gap: 16, is_last_post_first: true })
+}

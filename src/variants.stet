@@ -70,7 +70,7 @@ pub fn Variants.find(self, id: Id, layout: Layout, pattern: Str, route: Route) -
       }
   }
 
-  (at, original) = try @nearest_change(id, layout, pattern)
+  (at, original) = try @nearest_change(id, layout, pattern, none)
   change = @changes[layout.route][at]
   if not @is_fruitless(change, pattern) { return none }
 
@@ -88,8 +88,15 @@ fn Variants.is_fruitless(self, change: Change, pattern: Str) -> Bool {
 }
 
 // The position of the smallest change that leads to the address from another fetched page, and that
-// page. If there are several, it's the one that's least likely to pick out a page.
-fn Variants.nearest_change(self, id: Id, layout: Layout, pattern: Str) -> (Int, Id)? {
+// page. If there are several, it's the one that's least likely to pick out a page. `behind` is the
+// change that's known to have led from the page that this one repeats, if there is one.
+fn Variants.nearest_change(
+  self,
+  id: Id,
+  layout: Layout,
+  pattern: Str,
+  behind: List<Text>?,
+) -> (Int, Id)? {
   claim if result is some((at, page)) {
     @changes.get(layout.route) is some(changes) and 0 <= at < changes.size and page != id
   }
@@ -104,7 +111,10 @@ fn Variants.nearest_change(self, id: Id, layout: Layout, pattern: Str) -> (Int, 
 
   fits
     .filter(((at, _)) => not fits.any(((other, _)) => changes[other].is_within(changes[at])))
-    .max_by(((at, _)) => (@is_fruitless(changes[at], pattern), -changes[at].credit(pattern)))
+    .max_by(((at, _)) => {
+      change = changes[at]
+      (@is_fruitless(change, pattern), behind == change.parts, -change.credit(pattern))
+    })
 }
 
 pub type Lesson =
@@ -130,9 +140,10 @@ pub fn Variants.learn(
     }
   }
 
-  if change_behind(id, layout, route, library) is some(parts) { @watch(layout.route, parts, route) }
+  behind = change_behind(id, layout, route, library)
+  if behind is some(parts) { @watch(layout.route, parts, route) }
   for edit change in @changes.get_or_insert(layout.route, []) { change.index(id, layout) }
-  (at, original) = @nearest_change(id, layout, pattern) else return :nothing
+  (at, original) = @nearest_change(id, layout, pattern, behind) else return :nothing
   match library.extra(id, original) {
     :new_text => {
       @changes[layout.route][at].known_at_find[pattern] = known
