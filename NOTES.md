@@ -54,7 +54,8 @@ Comparing
 - A word in `action=`, `mode=`, `page=` and the like belongs to the route, and is never ignored.
 - A counterexample withdraws the rule of every ignored part in which the two addresses differ.
   A part isn't ignored if two pages then differ only by a part that has been harmless in more routes,
-  such as a session code, unless that one has been seen to matter in this route without it.
+  such as a session code, unless that one has been seen to matter in this route without it. If
+  it's already ignored, it loses its rule when that alone would let the session code be ignored.
 - A suspect page is fetched a second time. Numbers that changed by themselves are then left out of
   that route's comparisons. If more changed than those and the changing lines, the page is no longer
   evidence, and a rule that it broke can be learned again. The second fetch isn't saved, and its
@@ -94,4 +95,4 @@ Abandoning
 - Before it ends with requests to spare, a run samples five addresses for each abandoned pattern,
   each ignored part and each group of variants, and carries on if it finds something.
 - A part may be a post's number if no value of it has been fetched in the addresses of two pages. Its
-  aliases, and each group of its variants, then get up to 100 more samples, each of another page.
+  aliases, and each group of its variants, then get up to 100 more samples, spread over the pages.
