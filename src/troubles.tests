@@ -40,3 +40,28 @@ test "three errors in a row don't cost a board" {
 
   expect run.saved_under("/t") == all_topics
 }
+
+type Members = Int where 0 <= it <= 400
+
+test "however many addresses are broken, they get few requests while topics wait" (
+  members: Members,
+) {
+  run = crawl_site(all_topics + 20, request => forum(request, members))
+  expect run.saved_under("/t") == all_topics
+}
+
+// It begins after the start page, and is over while some topics have yet to be tried.
+data Outage { start: Start, length: Length }
+type Start = Int where 1 <= it <= 40
+type Length = Int where 1 <= it <= 60
+
+test "an outage costs nothing but its own requests" (outage: Outage) {
+  undisturbed = crawl_site(1000, request => forum(request))
+  run = crawl_site(1000, request => {
+    is_down = outage.start <= request.serial < outage.start + outage.length
+    if is_down { :trouble("HTTP 503") } else { forum(request) }
+  })
+
+  expect run.saved_under("/") == undisturbed.saved_under("/")
+  expect run.requested.size <= undisturbed.requested.size + outage.length
+}
