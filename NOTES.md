@@ -39,6 +39,8 @@ Requests
   none. If it can't be fetched, or has moved to another site's robots.txt, nothing else is requested.
 - No answer, 408, 429 and 5xx get three attempts. No answer, 429 and 502 to 504 also add a pause,
   which doubles from 2 s to a minute while they last.
+- Between its attempts, an address waits until 50 other requests have been answered, or nothing else is
+  in line. Each error slows its pattern, but only an address's last counts towards abandoning it.
 - A response over 256 MiB is recorded as failed. One that gives no length is taken to be whole.
 - A run can't be resumed. If it's killed outright, only the pages and index.csv are left.
 

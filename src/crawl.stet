@@ -5,13 +5,12 @@ import ./ledger { Fate, Id, Ledger }
 import ./library { Library, Novelty, Reading }
 import ./page
 import ./pattern { Folders, Layout }
+import ./retries { Retries }
 import ./robots { Robots }
 import ./route { HarmlessParts, Route, StandIn }
 import ./schedule { Patience, Schedule, Yield }
 import ./variants { Variant, Variants }
 import ./visitor { Answer, Document }
-
-pub const max_attempts = 3
 
 // At most one request in this many is made out of turn to complete a sample pair.
 const trial_interval = 10
@@ -64,7 +63,7 @@ pub type Crawl {
   pub readonly spare: Schedule,
   pub readonly patterns: Map<Id, Text> = Map(),  // For each address that may be requested.
   fresh: Set<Id> = Set(),                        // The pages that had new words.
-  troubles: Map<Id, Int> = Map(),                // How many attempts at an address have gone wrong.
+  pub readonly retries: Retries = Retries(),
 }
 
 pub fn Crawl.new(start: Str, take robots: Robots, patience: Patience) -> Crawl {
@@ -90,6 +89,7 @@ pub fn Crawl.next(edit self) -> Id? {
 
 fn Crawl.next_by_rank(edit self) -> Id? {
   @next_in_line()
+    else @next_retry()
     else @last_look_at_aliases()
     else @last_look_at_abandoned(@schedule)
     else @next_variant()
@@ -113,6 +113,12 @@ fn Crawl.next_in_line(edit self) -> Id? {
   }
 
   none
+}
+
+// With nothing else in line, there's nothing for the held addresses to wait for.
+fn Crawl.next_retry(edit self) -> Id? {
+  for id in @retries.release_all() { @schedule.add(@patterns[id], id) }
+  @next_in_line()
 }
 
 // Decides on an address whose turn has come. Returns true if it's to be fetched now.
@@ -248,6 +254,10 @@ pub fn Crawl.record<E>(
   answer: Answer,
   keep: fn(Shelf, Document) -> Text fails E,
 ) {
+  if answer is not :trouble(_) {
+    for due in @retries.count_answer() { @schedule.add(@patterns[due], due) }
+  }
+
   if not @is_waiting(id) { return @record_recheck(id, answer) }
   match answer {
     :document(document) => @record_document(id, document, keep)
@@ -478,9 +488,12 @@ fn Crawl.record_redirect(edit self, id: Id, location: Str) {
 }
 
 fn Crawl.record_trouble(edit self, id: Id, why: Str) {
-  @troubles.increment(id)
-  if @troubles[id] < max_attempts { return @schedule.add(@patterns[id], id) }
-  @record_failure(id, "{why}, on the last of {max_attempts} attempts")
+  if not @retries.hold(id) {
+    return @record_failure(id, "{why}, on the last of {retries.max_attempts} attempts")
+  }
+
+  variant = @variant(id) else return @schedule.record_trouble(@patterns[id])
+  @spare.record_trouble(variant.group)
 }
 
 fn Crawl.record_failure(edit self, id: Id, why: Str) {

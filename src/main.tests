@@ -168,6 +168,8 @@ test "a page that keeps failing is tried three times" {
     expect salvage("--budget 50").exit_code == 1
     expect Peers.paths == ["/robots.txt", "/", "/", "/"]
     expect rows_of("addresses.csv")[0][2] == "HTTP 500, on the last of 3 attempts"
+    expect read_file("out/report.txt") is some(account)
+      and account.contains("Fetched 3: 1 with an error, 2 with an error worth retrying.")
   })
 }
 

@@ -97,8 +97,9 @@ fn line_account(crawl: Crawl, schedule: Schedule, name: Str, skipped: Map<Text, 
 fn yields_of(line: Line) -> Text {
   var counts = Yield.all.filter_map(yield => "{try line.yields.get(yield)} with {yield.label}")
   if line.checks > 0 { counts.push("{line.checks} as a check") }
+  if line.troubles > 0 { counts.push("{line.troubles} with an error worth retrying") }
   if counts.is_empty() { return "Fetched none." }
-  "Fetched {line.yields.values().sum() + line.checks}: {counts.join(", ")}."
+  "Fetched {line.yields.values().sum() + line.checks + line.troubles}: {counts.join(", ")}."
 }
 
 // Says what the comparisons showed about each part.

@@ -4,6 +4,7 @@ import ./address
 import ./archive { Archive }
 import ./crawl { Crawl }
 import ./report
+import ./retries
 import ./robots { Robots }
 import ./visitor { Stop, Visitor }
 
@@ -23,7 +24,7 @@ pub fn read_robots(edit visitor: Visitor, origin: Str) -> Robots {
       :gone(_) | :refused(_) => return robots.absent()
       :trouble(why) => {
         troubles += 1
-        if troubles == crawl.max_attempts { fail UnknownPauses { why } }
+        if troubles == retries.max_attempts { fail UnknownPauses { why } }
       }
       :redirect(location) => {
         some(:web(next)) = address.resolve(target, location) else return robots.absent()

@@ -31,6 +31,7 @@ pub type Line {
   pub readonly yields: Map<Yield, Int> = Map(),
   pub readonly dry_run: Size = 0,  // How many of the latest results in a row were dry.
   pub readonly checks: Int = 0,    // Requests that were only made as a check.
+  pub readonly troubles: Int = 0,  // Requests that went wrong, and left their address waiting.
   rest: Rest = first_rest,
   due: Int,                                          // The turn at which it's served next.
   results: ProofOnly<List<Yield>> = proof_only([]),  // All that have been recorded, in order.
@@ -146,6 +147,18 @@ pub fn Schedule.record_check(edit self, pattern: Str) {
 
   // Checks come in runs, which mustn't stall a pattern that's doing well.
   if line.rest >= first_rest { line.rest = line.doubled_rest() }
+  line.due = @turn + line.rest
+}
+
+// The site may only be down, so that's no reason to abandon the pattern. But it takes a turn as a
+// dry result does, or a broken script would get every request.
+pub fn Schedule.record_trouble(edit self, pattern: Str) {
+  claim @is_abandoned(pattern) == (old self).is_abandoned(pattern) and @keeps_all_of(old self)
+
+  @open(pattern)
+  edit line = @lines[pattern]
+  line.troubles += 1
+  line.rest = line.doubled_rest()
   line.due = @turn + line.rest
 }
 

@@ -56,6 +56,10 @@ fn expect_none_stranded(crawl: Crawl, is_finished: Bool) {
     for id in route.set_aside { held.add(id) }
   }
 
+  if not is_finished {
+    for retry in crawl.retries.held { held.add(retry.id) }
+  }
+
   for schedule in [crawl.schedule, crawl.spare] {
     for name, line in schedule.lines {
       if is_finished and not schedule.is_abandoned(name) { continue }

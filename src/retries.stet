@@ -1,0 +1,42 @@
+// Holds the addresses whose requests went wrong, so that one outage can't use up their attempts.
+import ./ledger { Id }
+
+pub const max_attempts = 3
+
+// An address is held until the site has answered this many other requests.
+const gap = 50
+
+pub data Held { id: Id, until: Int }
+
+pub type Retries {
+  troubles: Map<Id, Int> = Map(),  // How many attempts at an address have gone wrong.
+  answers: Int = 0,
+  pub readonly held: Deque<Held> = Deque(),  // Oldest first.
+}
+
+pub fn Retries.new() -> Retries { Retries {} }
+
+// Takes in an attempt that went wrong. Returns false if it was the address's last.
+pub fn Retries.hold(edit self, id: Id) -> Bool {
+  @troubles.increment(id)
+  if @troubles[id] >= max_attempts { return false }
+  @held.push_back(Held { id, until: @answers + gap })
+  true
+}
+
+// Takes in a request that didn't go wrong, and returns the addresses that have been held long
+// enough.
+pub fn Retries.count_answer(edit self) -> List<Id> {
+  @answers += 1
+  var due = List<Id>()
+  while @held.first() is some(oldest) and oldest.until <= @answers {
+    due.push(oldest.id)
+    _ = @held.pop_front()
+  }
+
+  due
+}
+
+pub fn Retries.release_all(edit self) -> List<Id> {
+  replace(edit @held, Deque()).map(held => held.id)
+}
