@@ -14,3 +14,33 @@ test "topics are saved although their links redirect twice" {
 
   expect run.saved_under("/t") == topics
 }
+
+// A page that differs from the others only in its numbers is new too.
+type Material = words | numbers
+type Hops = Int where 0 <= it <= 5
+
+// Each topic's link passes through `hops` redirects. The members' pages have only a little text.
+fn moved_forum(request: Request, hops: Hops, material: Material) -> Answer {
+  stops = numbered(hops, hop => "/{"r".repeat(hop + 1)}") + ["/t"]
+  id = request.number("id")
+  match request.path {
+    "/" => html(
+      prose(-1),
+      numbered(topics, i => "{stops[0]}?id={i}") + numbered(topics, i => "/member?id={i}"),
+    )
+    "/member" => html(prose(1000 + id).first_bytes(20))
+    "/t" if material is :numbers => html("Score: {id}")
+    "/t" => html(numbered(5, post => prose(2000 + id * 5 + post)).join("<p>"))
+    else => :redirect("{stops[request.path.size - 1]}?id={id}")
+  }
+}
+
+test "redirects cost no page" (hops: Hops, material: Material) {
+  run = crawl_site(1000, request => moved_forum(request, hops, material))
+  expect run.is_finished and run.saved_under("/t") == topics
+}
+
+test "a tight budget goes to the topics, whatever redirects lead to them" (hops: Hops) {
+  run = crawl_site((hops + 1) * (topics + 15), request => moved_forum(request, hops, :words))
+  expect run.saved_under("/t") == topics
+}
