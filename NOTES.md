@@ -93,7 +93,8 @@ Abandoning
 - Pages that differ only in numbers other than dates count as new, unless their pattern links to
   itself. Month and weekday names are known in English only.
 - The text of links counts for little, so topics get more requests than the lists of them do.
-- A pattern is forgiven when one of its pages leads to a page with new words.
+- A pattern is forgiven when one of its pages leads to a page with new words, even by way of redirects.
+  A pattern of redirects gets its turns by what the pages behind them bring.
 - Before it ends with requests to spare, a run samples five addresses for each abandoned pattern,
   each ignored part and each group of variants, and carries on if it finds something.
 - A part may be a post's number if no value of it has been fetched in the addresses of two pages. Its

@@ -8,7 +8,7 @@ import ./pattern { Folders, Layout }
 import ./retries { Retries }
 import ./robots { Robots }
 import ./route { HarmlessParts, Route, StandIn }
-import ./schedule { Patience, Schedule, Yield }
+import ./schedule { Patience, Rest, Schedule, Yield }
 import ./variants { Variant, Variants }
 import ./visitor { Answer, Document }
 
@@ -291,7 +291,9 @@ fn Crawl.record_document<E>(
   if novelty is :copy_of(_) and @stand_in(id) is not none {
     @schedule.record_check(@patterns[id])
   } else {
-    @record_yield(id, @yield_of(id, novelty))
+    yield = @yield_of(id, novelty)
+    @record_yield(id, yield)
+    if yield.rest is some(rest) { @credit_redirects(id, rest) }
   }
 
   // A common reply is nothing new, but it may be a post, and so it's worth spare requests.
@@ -304,11 +306,19 @@ fn Crawl.record_document<E>(
     _ = @looks_by_line.swap_remove(@line_of(id))
 
     // A page that has nothing new itself is still worth fetching if it leads to something.
-    for finder in @ledger.trail(id, 1) { @schedule.revive(@patterns[finder]) }
+    for finder in @ledger.trail(@ledger.as_linked(id), 1) { @schedule.revive(@patterns[finder]) }
   }
 
   @learn(id, novelty)
   for link in links { _ = @discover(link, id) }
+}
+
+// A redirect is dry when it comes, but it's as good as the page that it turns out to lead to.
+fn Crawl.credit_redirects(edit self, page: Id, rest: Rest) {
+  for hop in @ledger.redirects_to(page) {
+    @schedule.revive(@patterns[hop], rest)
+    _ = @looks_by_line.swap_remove(@line_of(hop))
+  }
 }
 
 // What a variant brings says nothing of the pages in its pattern that haven't been tried.
@@ -469,7 +479,7 @@ fn Crawl.yield_of(self, id: Id, novelty: Novelty) -> Yield {
 // Pages that differ only in their numbers may be data, such as scores. But if each leads to the
 // next, they may also go on for ever.
 fn Crawl.feeds_itself(self, id: Id) -> Bool {
-  @ledger.trail(id, trail_length).any(page => @patterns[page] == @patterns[id])
+  @ledger.trail(@ledger.as_linked(id), trail_length).any(page => @patterns[page] == @patterns[id])
 }
 
 fn Crawl.read(self, id: Id, document: Document) -> (Reading, List<Link>) {

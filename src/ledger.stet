@@ -52,6 +52,20 @@ pub fn Ledger.trail(self, id: Id, count: Size) -> List<Id> {
   trail
 }
 
+// The redirects by which an address was found, nearest first.
+pub fn Ledger.redirects_to(self, id: Id) -> List<Id> {
+  var hops = List<Id>(), at = id
+  while @entries[at].found_on is some(hop) and @entries[hop].state is :redirected(_) {
+    hops.push(hop)
+    at = hop
+  }
+
+  hops
+}
+
+// The address that a link had, before any redirects led from there to this one.
+pub fn Ledger.as_linked(self, id: Id) -> Id { @redirects_to(id).last() else id }
+
 // How an address is recorded when the run ends.
 pub type Fate =
   | saved(file: Text)

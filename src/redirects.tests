@@ -44,3 +44,14 @@ test "a tight budget goes to the topics, whatever redirects lead to them" (hops:
   run = crawl_site((hops + 1) * (topics + 15), request => moved_forum(request, hops, :words))
   expect run.saved_under("/t") == topics
 }
+
+test "a calendar is abandoned, whatever redirects lead from month to month" (hops: Hops) {
+  stops = numbered(hops, hop => "/{"r".repeat(hop + 1)}") + ["/cal"]
+  run = crawl_site(1000, request => {
+    month = request.number("m")
+    if request.path is "/" | "/cal" { return html("Month {month}", ["{stops[0]}?m={month + 1}"]) }
+    :redirect("{stops[request.path.size - 1]}?m={month}")
+  })
+
+  expect run.is_finished and run.requests_to("/cal") <= 20
+}

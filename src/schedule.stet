@@ -164,13 +164,14 @@ pub fn Schedule.record_trouble(edit self, pattern: Str) {
 
 fn Line.doubled_rest(self) -> Rest { min(@rest * 2, max_rest) }
 
-// Forgives a pattern's dry results, which takes it up again if it was abandoned.
-pub fn Schedule.revive(edit self, pattern: Str) {
+// Forgives a pattern's dry results, which takes it up again if it was abandoned. It then waits for
+// no more than `rest` turns.
+pub fn Schedule.revive(edit self, pattern: Str, rest: Rest = first_rest) {
   claim not @is_abandoned(pattern) and @keeps_all_of(old self)
 
   edit line = @lines[pattern]
   line.dry_run = 0
-  line.rest = min(line.rest, first_rest)
+  line.rest = min(line.rest, rest)
   line.due = min(line.due, @turn + line.rest)
 }
 
