@@ -55,3 +55,48 @@ test "a calendar is abandoned, whatever redirects lead from month to month" (hop
 
   expect run.is_finished and run.requests_to("/cal") <= 20
 }
+
+const many_topics = 200
+
+// Each topic has a "Last post" link. A short topic's shows its only page, and a long one's
+// redirects to its second page.
+data LastPosts { short_lead: ShortLead, long_gap: LongGap, hops: SomeHops, has_page_links: Bool }
+type ShortLead = Int where 5 <= it <= 100
+type LongGap = Int where 1 <= it <= 9
+type SomeHops = Int where 1 <= it <= 3
+
+fn LastPosts.is_long(self, topic: Int) -> Bool { topic >= @short_lead and topic % @long_gap == 0 }
+
+fn LastPosts.answer(self, request: Request) -> Answer {
+  id = request.number("id")
+  stops = numbered(@hops - 1, hop => "/{"r".repeat(hop + 1)}?id={id}") + ["/t?id={id}&start=10"]
+  match request.path {
+    "/" => html(
+      prose(-1),
+      numbered(many_topics, i => "/t?id={i}")
+        + numbered(many_topics, i => "/t?id={i}&p={5000 + i}"),
+    )
+    "/t" if request.number("start") > 0 => html(prose(1000 + id))
+    "/t" if not @is_long(id) => html(prose(id))
+    "/t" if request.number("p") > 0 => :redirect(stops[0])
+    "/t" => html(prose(id), if @has_page_links { [stops[@hops - 1]] } else { [] })
+    else => :redirect(stops[request.path.size - 1])
+  }
+}
+
+// Every second page is saved, and none is taken for its topic's first.
+fn LastPosts.check(self) {
+  run = crawl_site(2000, request => @answer(request))
+  expect run.is_finished
+  for id in 0..many_topics {
+    if not @is_long(id) { continue }
+    expect run.fate("/t?id={id}&start=10") is some(:saved(_))
+    if run.fate("/t?id={id}&p={5000 + id}") is some(:aliased(to, _)) {
+      expect run.crawl.address_of(to).ends_with("start=10")
+    }
+  }
+}
+
+test "a check that redirects to another page is a counterexample" {
+  LastPosts { short_lead: 30, long_gap: 1, hops: 1, has_page_links: false }.check()
+}
