@@ -61,7 +61,7 @@ const many_topics = 200
 // Each topic has a "Last post" link. A short topic's shows its only page, and a long one's
 // redirects to its second page.
 data LastPosts { short_lead: ShortLead, long_gap: LongGap, hops: SomeHops, has_page_links: Bool }
-type ShortLead = Int where 5 <= it <= 100
+type ShortLead = Int where 0 <= it <= 100
 type LongGap = Int where 1 <= it <= 9
 type SomeHops = Int where 1 <= it <= 3
 
@@ -99,4 +99,47 @@ fn LastPosts.check(self) {
 
 test "a check that redirects to another page is a counterexample" {
   LastPosts { short_lead: 30, long_gap: 1, hops: 1, has_page_links: false }.check()
+}
+
+test "wherever a check is redirected, no page is lost or taken for another" (forum: LastPosts) {
+  set_time_limit(120s)
+  forum.check()
+}
+
+test "a check that redirects to the same page is no counterexample" (hops: SomeHops) {
+  run = crawl_site(1000, request => {
+    id = request.number("id")
+    stops = numbered(hops - 1, hop => "/{"r".repeat(hop + 1)}") + ["/t"]
+    sid = "sid=s{request.serial}"
+    if request.path == "/" {
+      return html(prose(-1), numbered(topics, i => "/t?id={i}&{sid}"))
+    }
+
+    if request.path != "/t" { return :redirect("{stops[request.path.size - 1]}?id={id}") }
+
+    // After a while, the forum drops the session code from each address.
+    if request.serial > 45 and request.text("sid") != "" { return :redirect("{stops[0]}?id={id}") }
+    html(prose(id), ["/t?id={id}&{sid}"])
+  })
+
+  rule = run.crawl.routes["/t"].rules["sid"]
+  expect run.is_finished and rule.is_ignored and rule.withdrawals == 0
+  expect run.fates.any(fate => fate is :aliased(_, "redirects to"))
+}
+
+test "a redirect that came before a rule counts against it too" {
+  run = crawl_site(1000, request => {
+    id = request.number("id")
+    if request.path == "/" {
+      return html(prose(-1), numbered(2 * topics, i => "/t?id={i % topics}&v={i / topics + 2}"))
+    }
+
+    if request.query == "id=0&v=3" {
+      :redirect("/later")
+    } else {
+      html(prose(if request.path == "/t" { id } else { -2 }))
+    }
+  })
+
+  expect run.is_finished and not run.crawl.routes["/t"].rules["v"].is_ignored
 }
