@@ -51,6 +51,8 @@ Comparing
   routes, or is on the start page and most of those pages. Otherwise it may be a common reply.
 - Pictures' addresses count as text. Files that aren't text are compared by their bytes.
 - Two empty pages neither agree nor disagree. A 404 or 410 counts as an empty page.
+- A redirect that ends at another page than the rules predict is a counterexample, and one that ends at
+  a new post is a find for its variants. A redirect never counts as an agreement.
 - A rule covers one part in one route, such as `sid` in `/viewtopic.php`. Its part must have been
   harmless on two different texts somewhere on the site. `start=0` or `page=1` can have its own rule.
 - A word in `action=`, `mode=`, `page=` and the like belongs to the route, and is never ignored.

@@ -63,6 +63,8 @@ pub type Crawl {
   pub readonly spare: Schedule,
   pub readonly patterns: Map<Id, Text> = Map(),  // For each address that may be requested.
   fresh: Set<Id> = Set(),                        // The pages that had new words.
+  redirects: Map<Text, List<Id>> = Map(),        // By route.
+  unjudged: List<Id> = [],                       // Redirects that may be counterexamples.
   pub readonly retries: Retries = Retries(),
 }
 
@@ -271,6 +273,8 @@ pub fn Crawl.record<E>(
     :refused(why) => @record_failure(id, why)
     :trouble(why) => @record_trouble(id, why)
   }
+
+  for redirect in replace(edit @unjudged, []) { @judge_redirect(redirect) }
 }
 
 fn Crawl.record_document<E>(
@@ -318,6 +322,7 @@ fn Crawl.credit_redirects(edit self, page: Id, rest: Rest) {
   for hop in @ledger.redirects_to(page) {
     @schedule.revive(@patterns[hop], rest)
     _ = @looks_by_line.swap_remove(@line_of(hop))
+    @learn_variant_redirect(hop, page)
   }
 }
 
@@ -332,7 +337,7 @@ fn Crawl.learn(edit self, id: Id, novelty: Novelty) {
   layout = @layout_of(id)
   @learn_rules(id, layout, if novelty is :copy_of(earlier) { earlier } else { none })
   @learn_variants(id, layout)
-  for doubted in @routes[layout.route].collect_doubts() { @rechecks.push_back(doubted) }
+  @recheck_doubts(layout.route)
 
   // A clock or a view counter makes a copy look like a page with new numbers.
   if novelty is :numbers | :dates | :repeats {
@@ -353,7 +358,10 @@ fn Crawl.learn_rules(edit self, id: Id, layout: Layout, original: Id?) {
   match @routes[layout.route].learn(id, layout, original, @library, edit @harmless) {
     :nothing => {}
     // The copies that taught the rule won't be fetched any more, so they no longer count.
-    :rule_adopted => @forgive_pattern_of(id)
+    :rule_adopted => {
+      @forgive_pattern_of(id)
+      @unjudged.extend(@redirects.get(layout.route) else [])
+    }
     :back_in_line(ids) => {
       @put_back(ids)
       _ = @looks_by_route.swap_remove(layout.route)
@@ -375,6 +383,36 @@ fn Crawl.learn_variants(edit self, id: Id, layout: Layout) {
     :put_off(patterns) => for pattern in patterns { @schedule.revive(pattern) }
     :back_in_line(groups) => @reprieve(groups)
   }
+}
+
+fn Crawl.learn_variant_redirect(edit self, id: Id, page: Id) {
+  claim after Variants.learn_redirect returned :back_in_line(groups) {
+    every group in groups { @has_reprieved(group, old @spare) }
+  }
+
+  (layout, known) = (@layout_of(id), @ledger.entries.size)
+  route = @routes[layout.route]
+  lesson = @variants.learn_redirect(id, page, layout, @patterns[id], route, @library, known)
+  if lesson is :back_in_line(groups) { @reprieve(groups) }
+}
+
+// A redirect is a counterexample if it ends at another page than the rules take it for. It's no
+// evidence otherwise, since it may only be to a notice that the site is down.
+fn Crawl.judge_redirect(edit self, id: Id) {
+  if @library.has(id) { return }
+  twin = @stand_in(id) else return
+  var page = @ledger.destination(id)
+  if @is_waiting(page) { page = @stand_in(page)?.id else return @unjudged.push(id) }
+  if not @library.has(page) or @library.compare(twin.id, page) is not :different { return }
+
+  layout = @layout_of(id)
+  @library.add_redirect(id, layout.route, page)
+  @learn_rules(id, layout, none)
+  @recheck_doubts(layout.route)
+}
+
+fn Crawl.recheck_doubts(edit self, route: Str) {
+  for doubted in @routes[route].collect_doubts() { @rechecks.push_back(doubted) }
 }
 
 // `page` is the one that would settle the matter, or none if there's nothing to suspect.
@@ -495,6 +533,8 @@ fn Crawl.record_redirect(edit self, id: Id, location: Str) {
   target = @discover(link, id)
   @ledger.settle(id, :redirected(target))
   @record_yield(id, :redirect)
+  @redirects.get_or_insert(@layout_of(id).route, []).push(id)
+  @unjudged.push(id)
 }
 
 fn Crawl.record_trouble(edit self, id: Id, why: Str) {

@@ -76,6 +76,17 @@ pub type Fate =
 // Browsers give up after this many redirects.
 const max_hops = 20
 
+// Where an address's redirects end, as far as they've been followed.
+pub fn Ledger.destination(self, id: Id) -> Id {
+  var at = id
+  for _ in 0..max_hops {
+    :redirected(next) = @entries[at].state else break
+    at = next
+  }
+
+  at
+}
+
 // Makes each alias lead straight to a saved page. One that doesn't reach a saved page is no alias,
 // and shares the fate of the address that it does reach.
 pub fn Ledger.follow_aliases(self, fates: [Fate]) -> List<Fate> {

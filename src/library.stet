@@ -96,6 +96,13 @@ pub fn Library.add(edit self, id: Id, take reading: Reading) -> Novelty {
   novelty
 }
 
+pub fn Library.has(self, id: Id) -> Bool { @readings.has(id) }
+
+// Takes in an address of `route` that redirects to a page, as if it had shown that page itself.
+pub fn Library.add_redirect(edit self, id: Id, route: Str, page: Id) {
+  _ = @add(id, Reading { ..@readings[page], route })
+}
+
 fn Library.index(edit self, id: Id, reading: Reading, is_fresh: Bool) {
   if is_fresh { @fresh_pages += 1 }
   route = xxh.xxh64(reading.route)

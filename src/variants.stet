@@ -158,6 +158,24 @@ pub fn Variants.learn(
   }
 }
 
+// Takes in an address that has led by a redirect to `page`, which has just been added to the
+// library.
+pub fn Variants.learn_redirect(
+  edit self,
+  id: Id,
+  page: Id,
+  layout: Layout,
+  pattern: Str,
+  route: Route,
+  library: Library,
+  known: Size,
+) -> Lesson {
+  (at, original) = @nearest_change(id, layout, pattern, none) else return :nothing
+  if library.extra(page, original) is not :new_text { return :nothing }
+  @changes[layout.route][at].known_at_find[pattern] = known
+  @count_find(layout.route, at, pattern, route)
+}
+
 // The parts in which an address differs from that of a page to which it adds nothing.
 fn change_behind(id: Id, layout: Layout, route: Route, library: Library) -> List<Text>? {
   original = try library.closest(id)
