@@ -122,9 +122,12 @@ fn wait_until(ready: MonotonicTime, deadline: MonotonicTime) {
 fn send_once(site: web.Site, path: Url, timeout: Duration) -> web.SendResult {
   client = web.Client { site, timeout, network: web.Network { reuse: :never } }
 
-  // `truncate_body` keeps the Retry-After of an error whose body breaks off.
-  headers: [(Str, Str)] = [("user-agent", robots.agent)]
-  client.send(path, web.Request { headers, max_body: max_body_bytes, truncate_body: true })
+  client.send(path, web.Request {
+    headers: [("user-agent", robots.agent)],
+    max_body: max_body_bytes,
+    truncate_body: true,          // This keeps the Retry-After of an error whose body breaks off.
+    allow_close_delimited: true,  // Old https servers end a body by just hanging up.
+  })
 }
 
 fn requested_wait(sent: web.SendResult, now: Moment) -> Duration {
