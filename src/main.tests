@@ -197,6 +197,13 @@ test "a site that has moved is named" {
   })
 }
 
+test "robots.txt isn't taken to be missing because its new address has a query" {
+  with_tool(() => {
+    Peers.serve("/robots.txt", [redirect("https://new.example/robots.txt?from=forum")])
+    expect salvage("--budget 50").exit_code == 1 and Peers.paths == ["/robots.txt"]
+  })
+}
+
 test "bad arguments cost no request" {
   with_tool(() => {
     expect salvage(each("", "--budget 1", "--budget 5 --timeout 0s")).exit_code == 2

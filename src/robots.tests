@@ -52,3 +52,13 @@ test "a group for this program replaces the rules for everyone" {
 test "any rule can be tried on any path" (pattern: Text, path: Text) {
   _ = parse("Disallow: {pattern}").allows(path)
 }
+
+test "a delay isn't lost to the way that the file is written" {
+  file = each(
+    "User-agent: *\nSitemap: /map.xml\nUser-agent: other\nCrawl-delay: 9",
+    "User-agent: *\nCrawl-delay 9",
+    "User-agent: other, *\nCrawl-delay: 9",
+  )
+
+  expect parse(file).delay == 9s
+}
