@@ -62,3 +62,40 @@ test "a delay isn't lost to the way that the file is written" {
 
   expect parse(file).delay == 9s
 }
+
+table Naming | lines: Str {
+  plain      | "User-agent: *"
+  by_name    | "USER-AGENT : Salvage/1.0"
+  in_a_list  | "User-agent: other, salvage"
+  remarked   | "User-agent: * (all robots)"
+  no_colon   | "User agent *"
+  hard_space | "User-agent:\u{a0}*"
+  first      | "User-agent: *\nSitemap: http://forum.example/map.xml\nUser-agent: other"
+  last       | "User-agent: other\nHost: forum.example\n\nUser-agent: *"
+}
+
+table Asking  | line: Str {
+  plain       | "Crawl-delay: 9"
+  joined      | "crawldelay:9"
+  spaced      | "  Crawl delay : 9 # please"
+  underscored | "Crawl_Delay = 9"
+  no_colon    | "Crawl-delay\t9 seconds"
+  rate        | "Request rate 1/9"
+}
+
+type Encoding = utf8 | utf16
+
+fn Encoding.encode(self, text: Str) -> List<u8> {
+  if self is :utf8 { return copy text.bytes }
+  var bytes: List<u8> = [0xff, 0xfe]
+  for c in text.chars { bytes.put_le16(u16(Int(c))) }
+  bytes
+}
+
+test "a delay is read however its lines are written, and only if it's meant for this program" {
+  (asking, encoding) = (each(Asking.all), each(Encoding.all))
+  others = "User-agent: slow\r\nCrawl-delay: 99\r\n"
+  file = "{others}{each(Naming.all).lines}\r\n{asking.line}\r\n{others}"
+  robots = parse(encoding.encode(file))
+  expect robots.delay == 9s and robots.unclear.is_empty()
+}
