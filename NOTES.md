@@ -35,6 +35,7 @@ Requests
   of robots.txt can't be read in full, the run warns, and goes on with what it could read.
 - What robots.txt disallows is skipped unless `--ignore-disallow` is given. No option shortens the
   site's pauses.
+- A field of robots.txt may lack its hyphen or its colon, and a User-agent line may list several.
 - robots.txt is read once, as the agent `salvage`. A 4xx other than 408 or 429 means that there's
   none. If it can't be fetched, or has moved to another site's robots.txt, nothing else is requested.
 - No answer, 408, 429 and 5xx get three attempts. No answer, 429 and 502 to 504 also add a pause,

@@ -30,7 +30,7 @@ pub fn read_robots(edit visitor: Visitor, origin: Str) -> Robots {
         some(:web(next)) = address.resolve(target, location) else return robots.absent()
         if address.origin(next) != origin {
           // A closing site often sends every unknown address to its new home page.
-          if not next.ends_with("/robots.txt") { return robots.absent() }
+          if not next.cut('?').0.ends_with("/robots.txt") { return robots.absent() }
           fail UnknownPauses { why: "it has moved to {next}, so start from that site" }
         }
 

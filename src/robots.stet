@@ -1,4 +1,5 @@
 // What a site's robots.txt asks of this program (RFC 9309, with Crawl-delay and Request-rate).
+import extra/mime
 import ./period
 
 pub const agent = "salvage"
@@ -20,13 +21,12 @@ pub fn parse(file: [u8]) -> Robots {
   // A group is a run of User-agent lines and the lines that follow it. Lines that come before any
   // group are taken to be for everyone.
   var agents: List<Text> = ["*"], is_naming_agents = false
-  for line in file.utf8_lossy().trim_prefix("\u{feff}").replace("\r", "\n").lines() {
-    (written_field, some(written_value)) = line.cut('#').0.cut(':') else continue
-    field = written_field.trim().lower_ascii()
-    value = written_value.trim()
-    if field == "user-agent" {
+  text = mime.decode_web_page_lossy(file, "text/plain")
+  for line in text.replace("\r", "\n").replace("\u{a0}", " ").lines() {
+    (field, value) = read_line(line.cut('#').0) else continue
+    if field is :user_agent {
       if not is_naming_agents { agents.clear() }
-      agents.push(value.cut('/').0.lower_ascii())
+      agents.extend(value.split(',').map(name => name.trim().cut(' ').0.cut('/').0.lower_ascii()))
       is_named = is_named or agents.has(agent)
       is_naming_agents = true
     } else {
@@ -41,19 +41,53 @@ pub fn parse(file: [u8]) -> Robots {
   Robots { ..for_us, delay: for_anyone.delay, unclear: for_us.unclear + for_anyone.unclear }
 }
 
-fn Robots.add(edit self, field: Str, value: Str) {
-  match field {
-    "allow" | "disallow" if not value.is_empty() => {
-      @rules.push(PathRule { pattern: encode_non_ascii(value), is_allowed: field == "allow" })
+// Any other line, such as Sitemap, is passed over, and doesn't end a run of User-agent lines.
+table Field    | label: Str {
+  user_agent   | "user-agent"
+  allow        | "allow"
+  disallow     | "disallow"
+  crawl_delay  | "crawl-delay"
+  request_rate | "request-rate"
+}
+
+const word_gaps = ascii_set("-_ \t")
+const value_gaps = ascii_set(":= \t")
+
+// The file is written by hand, so "Crawl delay 10" is read as "Crawl-delay: 10".
+fn read_line(line: Str) -> (Field, Str)? {
+  for field in Field.all {
+    if after_label(line, field.label) is some(rest) {
+      return (field, rest[rest.skip(0, value_gaps)..].trim_end())
     }
-    "crawl-delay" => {
+  }
+
+  none
+}
+
+fn after_label(line: Str, label: Str) -> Str? {
+  var rest = line
+  for word in label.split('-') {
+    rest = rest[rest.skip(0, word_gaps)..]
+    if not rest.first_bytes(word.size).equals_no_case_ascii(word) { return none }
+    rest = rest[word.size..]
+  }
+
+  if rest.get(0)?.is_letter() else false { none } else { rest }
+}
+
+fn Robots.add(edit self, field: Field, value: Str) {
+  match field {
+    :allow | :disallow if not value.is_empty() => {
+      @rules.push(PathRule { pattern: encode_non_ascii(value), is_allowed: field is :allow })
+    }
+    :crawl_delay => {
       asked = period.read(value)
       if asked is some(delay) { @slow_to(delay.length) }
-      if asked?.is_partial() else true { @unclear.push("{field}: {value}") }
+      if asked?.is_partial() else true { @unclear.push("{field.label}: {value}") }
     }
-    "request-rate" => match parse_request_rate(value) {
+    :request_rate => match parse_request_rate(value) {
       some(delay) => @slow_to(delay)
-      none => @unclear.push("{field}: {value}")
+      none => @unclear.push("{field.label}: {value}")
     }
     else => {}
   }
