@@ -99,3 +99,8 @@ test "a delay is read however its lines are written, and only if it's meant for 
   robots = parse(encoding.encode(file))
   expect robots.delay == 9s and robots.unclear.is_empty()
 }
+
+test "a pause isn't cut short without a warning" {
+  line: Text = each("request-rate: 1/1:30", "crawl-delay: 2 Stunden", "crawl-delay: 1 week")
+  expect parse(line).unclear == [line]
+}

@@ -80,3 +80,12 @@ test "each kind of response is told apart" {
   expect answer_for(web.reply(500)) == :trouble("HTTP 500")
   expect answer_for(:response(web.Response { status: 200, truncated: true })) is :refused(_)
 }
+
+fn wait_for(retry_after: Str) -> Int {
+  date = "Mon, 01 Jan 2001 10:00:00 GMT"
+  wait_after([web.reply(429, "", [("date", date), ("retry-after", retry_after)])])
+}
+
+test "a Retry-After that isn't in a standard form is still kept" {
+  expect wait_for(each("90, 90", "1m30s", "Mon, 01 Jan 2001 10:01:30 +0000")) == 90
+}
