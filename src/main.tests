@@ -162,6 +162,16 @@ test "a delay with a unit is kept, and one that can't be read is reported" {
   })
 }
 
+test "a Retry-After that can't be read in full is reported, once" {
+  with_tool(() => {
+    (value, gap) = each(("soon", 2), ("5 Minuten", 300))
+    busy = FakeResponse { status: 429, headers: [("retry-after", value)] }
+    Peers.serve("/", [busy, busy, html("Home")])
+    warning = salvage("--budget 50").stderr.lines().filter(line => line.contains("Retry-After"))
+    expect warning.size == 1 and warning[0].contains(value) and Peers.gaps()[1] == gap
+  })
+}
+
 test "a page that keeps failing is tried three times" {
   with_tool(() => {
     Peers.serve("/", [FakeResponse { status: 500 }])

@@ -89,3 +89,25 @@ fn wait_for(retry_after: Str) -> Int {
 test "a Retry-After that isn't in a standard form is still kept" {
   expect wait_for(each("90, 90", "1m30s", "Mon, 01 Jan 2001 10:01:30 +0000")) == 90
 }
+
+type Minutes = Int where 1 <= it <= 50
+type Seconds = Int where 0 <= it <= 59
+
+test "a wait is the same however it's written" (minutes: Minutes, seconds: Seconds) {
+  total = minutes * 60 + seconds
+  clock = "{minutes.zero_pad(2)}:{seconds.zero_pad(2)}"
+  forms: [Text] = [
+    "{total}",
+    "{total}, {total}",
+    "5, {total}",
+    "5-{total} seconds",
+    "{minutes}m{seconds}s",
+    "{minutes} minutes, {seconds} seconds",
+    "Mon, 01 Jan 2001 10:{clock} GMT",
+    "Mon, 01 Jan 2001 10:{clock} UTC",
+    "Mon, 01 Jan 2001 11:{clock} +0100",
+    "2001-01-01T10:{clock}Z",
+    "2001-01-01T05:{clock}-05:00",
+  ]
+  for form in forms { expect wait_for(form) == total }
+}
