@@ -31,8 +31,9 @@ Requests
 - The site's pauses are Crawl-delay and Request-rate in robots.txt, and Retry-After on any response.
   They're counted from the end of the last response, and have no cap. If one outlasts `--time-limit`,
   the run ends. A new run doesn't know of a pause that an earlier one was asked for.
-- A pause may have a unit, as in `500ms` or `2 minutes`, or a decimal comma. `1,500` is 1500. If a line
-  of robots.txt can't be read in full, the run warns, and goes on with what it could read.
+- A pause may have units, as in `500ms` or `1m30s`, or a decimal comma. `1,500` is 1500, and of a range
+  or a list the longest is kept. A date may be in any zone. If a pause can't be read in full, the run
+  warns, and goes on with what it could read. It warns of Retry-After only once.
 - What robots.txt disallows is skipped unless `--ignore-disallow` is given. No option shortens the
   site's pauses.
 - A field of robots.txt may lack its hyphen or its colon, and a User-agent line may list several.

@@ -16,6 +16,10 @@ test length_of {
   "2m"          => 2m
   "2 Minutes"   => 2m
   "1 hour"      => 1h
+  "1m30s"       => 90s
+  "1-2 min"     => 2m
+  "10, 5"       => 10s
+  "10 20"       => 10s
   "1d"          => 24h
   "1e3"         => 1000s
   "1e30"        => forever

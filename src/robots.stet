@@ -1,6 +1,6 @@
 // What a site's robots.txt asks of this program (RFC 9309, with Crawl-delay and Request-rate).
 import extra/mime
-import ./period
+import ./period { Period }
 
 pub const agent = "salvage"
 
@@ -80,14 +80,10 @@ fn Robots.add(edit self, field: Field, value: Str) {
     :allow | :disallow if not value.is_empty() => {
       @rules.push(PathRule { pattern: encode_non_ascii(value), is_allowed: field is :allow })
     }
-    :crawl_delay => {
-      asked = period.read(value)
+    :crawl_delay | :request_rate => {
+      asked = if field is :crawl_delay { period.read(value) } else { parse_request_rate(value) }
       if asked is some(delay) { @slow_to(delay.length) }
       if asked?.is_partial() else true { @unclear.push("{field.label}: {value}") }
-    }
-    :request_rate => match parse_request_rate(value) {
-      some(delay) => @slow_to(delay)
-      none => @unclear.push("{field.label}: {value}")
     }
     else => {}
   }
@@ -107,13 +103,20 @@ fn encode_non_ascii(pattern: Str) -> Text {
 
 // Reads "1/10s", which means one request in ten seconds. Hours of the day may follow, and the rate
 // is then kept at all hours.
-fn parse_request_rate(text: Str) -> Duration? {
+fn parse_request_rate(text: Str) -> Period? {
   (count, time) = text.cut('/')
   requests = try count.trim().to_int()
   if requests < 1 { return none }
-  whole = (try period.read((try time).trim())).length
-  share = whole / requests
-  if share * requests < whole { share + 1us } else { share }
+  whole = try period.read(without_hours((try time).trim()))
+  share = whole.length / requests
+  Period { ..whole, length: if share * requests < whole.length { share + 1us } else { share } }
+}
+
+// Hours of the day are written as in 0900-1700.
+fn without_hours(time: Str) -> Str {
+  (before, some(last)) = time.cut_last(' ') else return time
+  is_hours = last.size == 9 and last.split('-').all(hour => hour.parse_digits(10) is not none)
+  if is_hours { before } else { time }
 }
 
 pub fn Robots.without_disallow(self) -> Robots { Robots { delay: @delay } }

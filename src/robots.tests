@@ -14,6 +14,7 @@ test "a request rate is a delay too" {
   expect parse("Request-rate: 2/1m 0900-1700").delay == 30s
   expect parse("Request-rate: 1/10 0900-1700").delay == 10s
   expect parse("Request-rate: 1 / 2 minutes").delay == 2m
+  expect parse("Request-rate: 1/1m30s 0900-1700") == Robots { delay: 90s }
   expect parse("Request-rate: 3/1s").delay == 333_334us
 }
 
@@ -28,7 +29,7 @@ test "a delay may have a unit or a decimal comma" {
 }
 
 test "a pause that's meant for this program, and can't be read in full, is noted" {
-  line: Text = each("crawl-delay: soon", "crawl-delay: 1m30s", "request-rate: slow")
+  line: Text = each("crawl-delay: soon", "crawl-delay: 1:30", "request-rate: slow")
   expect parse(line).unclear == [line]
   expect parse("User-agent: *\n{line}\nUser-agent: salvage\nAllow: /").unclear == [line]
   expect parse("User-agent: other\n{line}").unclear.is_empty()

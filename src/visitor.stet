@@ -2,6 +2,7 @@
 import tasks
 import time
 import web
+import zone
 import ./period
 import ./robots
 
@@ -40,6 +41,7 @@ pub unique type Visitor {
   last_answered: MonotonicTime = MonotonicTime.distant_past(),
   retry_after: Duration = 0s,  // What the last response asked for.
   backoff: Duration = 0s,      // What this program adds while the site seems overloaded.
+  has_warned: Bool = false,
 }
   claim @spent <= @limits.budget
 
@@ -89,6 +91,11 @@ pub fn Visitor.get(edit self, target: Str) -> Answer {
   @last_answered = answered
   @retry_after = requested_wait(sent, date)
   @backoff = if seems_overloaded(sent) { (@backoff * 2).clamp(2s, max_backoff) } else { 0s }
+  if not @has_warned and unclear_wait(sent, date) is some(value) {
+    Log.line("can't be sure what Retry-After means by {value}, so check that --pause covers it")
+    @has_warned = true
+  }
+
   if sent is :canceled(_) { fail Stop.interrupted }
   answer_of(sent)
 }
@@ -150,11 +157,24 @@ fn site_time(response: web.Response, now: Moment) -> Moment {
   time.parse_http(response.header("date") else "", now) else now
 }
 
-// The standard allows a number of seconds or a date, but "2 minutes" is a request too.
+// The standard allows a number of seconds or a date in GMT, but "2 minutes" is a request too.
 fn read_wait(value: [u8], site_now: Moment) -> Duration? {
   if time.parse_retry_after(value, site_now, limit: forever) is some(wait) { return wait }
-  written = try period.read(try value.utf8())
-  if written.is_partial() { none } else { written.length }
+  text = value.utf8_lossy()
+  if read_date(text) is some(date) { return max(date - site_now, 0s) }
+  period.read(text)?.length
+}
+
+fn read_date(text: Str) -> Moment? { time.parse(text) else zone.parse_email_date(text)?.moment() }
+
+// A Retry-After that can't be read in full, and so may ask for more than is waited.
+fn unclear_wait(sent: web.SendResult, now: Moment) -> Text? {
+  :response(response) = sent else return none
+  response.headers.all("retry-after").map(value => value.utf8_lossy()).first_where(text => {
+    time.parse_retry_after(text, now) is none
+      and read_date(text) is none
+      and (period.read(text)?.is_partial() else true)
+  })
 }
 
 fn seems_overloaded(sent: web.SendResult) -> Bool {
