@@ -51,3 +51,8 @@ test "any bytes can be read" (body: List<u8>) {
   expect read(here, each("text/html", "text/css"), body) is some(page)
     and page.blocks.all(block => not block.is_blank())
 }
+
+test "an imported style sheet and a background are links" {
+  source = `<style>@import url("skin.css");</style><td background="tile.gif">`
+  expect read_html(here, source).links == [:web("{here}skin.css"), :web("{here}tile.gif")]
+}
