@@ -22,3 +22,7 @@ test "any link that resolves splits into an origin and a path" (reference: Text)
 }
 
 expect split("https://forum.example:8443/a?b=/c") == ("https://forum.example:8443", "/a?b=/c")
+
+test "a backslash before the query is a slash, as it is to a browser" {
+  expect resolve(page, `..\img\c.gif?x=\`) == :web("http://forum.example/img/c.gif?x=%5C")
+}

@@ -56,3 +56,45 @@ test "an imported style sheet and a background are links" {
   source = `<style>@import url("skin.css");</style><td background="tile.gif">`
   expect read_html(here, source).links == [:web("{here}skin.css"), :web("{here}tile.gif")]
 }
+
+// The ways to name a file, which stands in the place of FILE.
+const in_css: [Str] = [
+  `p { background: url(FILE) }`,
+  `p { background: URL( "FILE" ) }`,
+  `@font-face { src: url('FILE') }`,
+  `@import url(FILE);`,
+  `@import "FILE";`,
+  `@IMPORT'FILE' screen;`,
+]
+
+const in_html: [Str] = [
+  `<a href="FILE">`,
+  `<link rel=stylesheet href="FILE">`,
+  `<script src="FILE"></script>`,
+  `<img src="FILE">`,
+  `<img srcset="data:,x 1x,FILE 2x">`,
+  `<source srcset="FILE, data:,x 2x">`,
+  `<input type=image src="FILE">`,
+  `<body background="FILE">`,
+  `<div style="background: url('FILE')">`,
+  `<video poster="FILE">`,
+  `<track src="FILE">`,
+  `<object data="FILE">`,
+  `<iframe src="FILE"></iframe>`,
+]
+
+test "a file is found however a page names it" {
+  (media_type, source) = each(
+    in_css.map(css => ("text/css", copy css))
+      + in_css.map(css => ("text/html", "<style>{css}</style>"))
+      + in_html.map(markup => ("text/html", copy markup))
+  )
+
+  path = each("b/c.png", "c,d.png?v=1")
+  expect read(here, media_type, source.replace("FILE", path))?.links == [:web("{here}{path}")]
+}
+
+test "a quoted name in a style sheet may have brackets" {
+  expect read(here, "text/css", `p { background: url("b(1).png") }`)?.links
+    == [:web("{here}b(1).png")]
+}
