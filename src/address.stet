@@ -13,8 +13,14 @@ pub fn resolve(base: Str, reference: Str) -> Link? {
   (target, _) = written.cut('#')
   if scheme_of(target) is some(scheme) and scheme != "http" and scheme != "https" { return none }
 
-  absolute = url.resolve(base, target) else return :malformed(target)
+  absolute = url.resolve(base, with_slashes(target)) else return :malformed(target)
   :web(normalize(absolute) else return :malformed(target))
+}
+
+// Browsers read a backslash before the query as a slash.
+fn with_slashes(reference: Str) -> Text {
+  query_start = reference.find_or_end('?')
+  reference[..query_start].replace("\\", "/") + reference[query_start..]
 }
 
 fn scheme_of(reference: Str) -> Text? {

@@ -2,6 +2,7 @@
 import html
 import html/appearance
 import ./address { Link }
+import ./references
 
 // `blocks` has the text of each paragraph, cell, heading and so on, and a line for each picture.
 // `labels` has the blocks that are mostly the text of links.
@@ -10,14 +11,6 @@ pub data Page { blocks: List<Text> = [], labels: Set<Text> = Set(), links: List<
 // A value this long in a picture's query is likely to be a session code.
 const min_code_size = 16
 
-table link_attribute(tag: Str) -> Str? {
-  "a" or "area" or "link"                  => "href"
-  "img" or "script" or "frame" or "iframe" => "src"
-  "audio" or "video" or "source"           => "src"
-  "embed"                                  => "src"
-  else                                     => none
-}
-
 // Returns none for a file that isn't text, such as a picture.
 pub fn read(page_address: Str, media_type: Str, body: [u8]) -> Page? {
   is_html = media_type.contains("html") or (media_type == "" and body.trim().starts_with("<"))
@@ -25,9 +18,10 @@ pub fn read(page_address: Str, media_type: Str, body: [u8]) -> Page? {
   if not (media_type.starts_with("text/") or media_type.ends_with("xml")) { return none }
 
   source = decode(body)
+  named = if media_type == "text/css" { references.in_style(source) } else { List<Text>() }
   Page {
     blocks: source.lines().filter(line => not line.is_blank()).map(line => copy line.trim()),
-    links: if media_type == "text/css" { style_links(page_address, source) } else { [] },
+    links: named.filter_map(link => address.resolve(page_address, link)),
   }
 }
 
@@ -35,26 +29,19 @@ pub fn read(page_address: Str, media_type: Str, body: [u8]) -> Page? {
 // comparison needs.
 fn decode(body: [u8]) -> Text { body.utf8() else Text.from_latin1(body) }
 
-const quotes_and_spaces = ascii_set("'\" ")
-
-fn style_links(sheet_address: Str, source: Str) -> List<Link> {
-  source.split_text("url(")
-    .list()[1..]
-    .filter_map(
-      rest => address.resolve(sheet_address, rest.cut(')').0.trim_chars(quotes_and_spaces))
-    )
-}
+// The elements whose text isn't shown.
+type Code = script | style
 
 fn read_html(page_address: Str, source: Str) -> Page {
-  var page = Page {}, references = List<Text>(), base: Text? = none
-  var draft = Draft {}, is_code = false, is_in_link = false
+  var page = Page {}, named = List<Text>(), base: Text? = none
+  var draft = Draft {}, code: Code? = none, is_in_link = false
   for token in html.tokenizer(source) {
     match token {
       :start(tag) => {
         if appearance.separates_words(tag.name) { page.end_block(edit draft) }
-        is_code = tag.name == "script" or tag.name == "style"
+        code = Code.from_name(tag.name)
         if tag.name == "a" { is_in_link = tag.get("href") is not none }
-        if reference_in(tag) is some(reference) { references.push(reference) }
+        named.append(references.in_tag(tag))
         if tag.name == "img" and tag.get("src") is some(src) {
           page.blocks.push(picture_block(src))
         }
@@ -64,9 +51,10 @@ fn read_html(page_address: Str, source: Str) -> Page {
       :end(name) => {
         if appearance.separates_words(name) or name == "title" { page.end_block(edit draft) }
         if name == "a" { is_in_link = false }
-        is_code = false
+        code = none
       }
-      :text(more) => if not is_code {
+      :text(css) if code is some(:style) => named.append(references.in_style(css))
+      :text(more) => if code is none {
         draft.text.add(more)
         if is_in_link { draft.link_bytes += more.trim().size }
       }
@@ -76,7 +64,7 @@ fn read_html(page_address: Str, source: Str) -> Page {
 
   page.end_block(edit draft)
   base_address: Text = base else page_address
-  Page { ..page, links: references.filter_map(link => address.resolve(base_address, link)) }
+  Page { ..page, links: named.filter_map(link => address.resolve(base_address, link)) }
 }
 
 // The block that's being read.
@@ -102,13 +90,4 @@ fn picture_block(src: Str) -> Text {
 fn base_in(tag: html.Tag, page_address: Str) -> Text? {
   :web(base) = try address.resolve(page_address, try tag.get("href")) else return none
   base
-}
-
-fn reference_in(tag: html.Tag) -> Str? {
-  if tag.name != "meta" { return tag.get(try link_attribute(tag.name)) }
-
-  // <meta http-equiv="refresh" content="0; url=next.html">
-  if not (try tag.get("http-equiv")).equals_no_case_ascii("refresh") { return none }
-  target = try (try tag.get("content")).cut('=').1
-  target.trim_chars(quotes_and_spaces)
 }
