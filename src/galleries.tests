@@ -21,3 +21,34 @@ test "pages that offer different downloads aren't copies" {
   run = crawl_gallery("<a href='FILE'>Download</a>", i => "/file/{i}.zip")
   expect run.saved_under("/file") == exhibits
 }
+
+const embeddings: [Str] = [
+  "<img src='FILE'>",
+  "<video src='FILE'></video>",
+  "<audio><source src='FILE'></audio>",
+  "<embed src='FILE'>",
+  "<object data='FILE'></object>",
+  "<iframe src='FILE'></iframe>",
+  "<frameset><frame src='FILE'></frameset>",
+  "<meta http-equiv=refresh content='0; url=FILE'>",
+]
+
+const named_files: [Str] = ["/file/N.jpg", "/file?name=summer-holiday-N.JPG", "/file/N.mp3?v=2"]
+
+test "pages that show or offer different files are all saved, and so are the files" {
+  (markup, file) = if each(true, false) {
+    (each(embeddings), each(named_files + ["/file?n=N"]))
+  } else {
+    ("<a href='FILE'>Download</a>", each(named_files))
+  }
+
+  run = crawl_gallery(markup, i => file.replace("N", "{i}"))
+  expect run.saved_under("/show") == exhibits and run.saved_under("/file") == exhibits
+}
+
+test "a session code in a file's address doesn't make another page" {
+  markup = each(embeddings + ["<a href='FILE'>Download</a>"])
+  file = each("/file/1.zip?sid=CODE", "/file/1.zip;jsessionid=CODE", "/file?n=1&s=CODE.node1")
+  run = crawl_gallery(markup, i => file.replace("CODE", prose(i).replace(" ", "").first_bytes(32)))
+  expect run.saved_under("/show") == 1
+}
