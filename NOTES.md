@@ -51,7 +51,9 @@ Comparing
 - A menu is a block of text that's on at least four, and a tenth, of the pages that had new words.
   It never counts as new. It's left out of comparisons only if it's a link's text, is in three
   routes, or is on the start page and most of those pages. Otherwise it may be a common reply.
-- Pictures' addresses count as text. Files that aren't text are compared by their bytes.
+- The addresses of pictures, videos and frames count as text, without their session codes. So do links
+  to files with a common ending, such as .zip or .pdf. Files that aren't text are compared by their
+  bytes.
 - Two empty pages neither agree nor disagree. A 404 or 410 counts as an empty page.
 - A redirect that ends at another page than the rules predict is a counterexample, and one that ends at
   a new post is a find for its variants. A redirect never counts as an agreement.

@@ -4,11 +4,12 @@ import html/appearance
 import ./address { Link }
 import ./references
 
-// `blocks` has the text of each paragraph, cell, heading and so on, and a line for each picture.
+// `blocks` has the text of each paragraph, cell, heading and so on, and a line for each file
+// that the page shows or offers.
 // `labels` has the blocks that are mostly the text of links.
 pub data Page { blocks: List<Text> = [], labels: Set<Text> = Set(), links: List<Link> = [] }
 
-// A value this long in a picture's query is likely to be a session code.
+// A value this long in a file's query is likely to be a session code.
 const min_code_size = 16
 
 // Returns none for a file that isn't text, such as a picture.
@@ -42,10 +43,7 @@ fn read_html(page_address: Str, source: Str) -> Page {
         code = Code.from_name(tag.name)
         if tag.name == "a" { is_in_link = tag.get("href") is not none }
         named.append(references.in_tag(tag))
-        if tag.name == "img" and tag.get("src") is some(src) {
-          page.blocks.push(picture_block(src))
-        }
-
+        if references.exhibit(tag) is some(file) { page.add_file(tag.name, file) }
         if tag.name == "base" and base is none { base = base_in(tag, page_address) }
       }
       :end(name) => {
@@ -80,11 +78,17 @@ fn Page.end_block(edit self, edit draft: Draft) {
   draft = Draft {}
 }
 
-// The pages of a gallery may differ in nothing but their pictures.
-fn picture_block(src: Str) -> Text {
-  (path, query) = src.cut('?')
-  pairs = (query else "").split('&').filter(pair => (pair.cut('=').1 else "").size < min_code_size)
-  "<img {path.cut(';').0}?{pairs.join("&")}>"
+// The pages of a gallery, or of a list of downloads, may differ in nothing but their files.
+fn Page.add_file(edit self, tag_name: Str, file: Str) {
+  (path, query) = file.cut('?')
+  pairs = (query else "").split('&').filter(pair => not is_session_code(pair.cut('=').1 else ""))
+  block = "<{tag_name} {path.cut(';').0}?{pairs.join("&")}>"
+  if tag_name == "a" { @labels.add(block) }
+  @blocks.push(block)
+}
+
+fn is_session_code(value: Str) -> Bool {
+  value.size >= min_code_size and not references.is_file_name(value)
 }
 
 fn base_in(tag: html.Tag, page_address: Str) -> Text? {

@@ -20,6 +20,11 @@ test "a picture counts as text, without its session code" {
   expect read_html(here, source).blocks == ["<img file.php?id=5>"]
 }
 
+test "a link to a file counts as a link's text, and a link to a page doesn't" {
+  page = read_html(here, `<a href="hive.zip"></a><a href="hive.php"></a>`)
+  expect page.blocks == ["<a hive.zip?>"] and page.labels.keys() == page.blocks
+}
+
 test "links are resolved against the first base" {
   source = `
     <a href="t?x=1&amp;y=2">t</a><base href="/b/"><base href="/c/"><img src="i.png">

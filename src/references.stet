@@ -27,6 +27,32 @@ pub fn in_tag(tag: html.Tag) -> List<Text> {
   found
 }
 
+// The file that a tag shows, or offers to download. Other links say nothing of what's on the page.
+pub fn exhibit(tag: html.Tag) -> Str? {
+  match tag.name {
+    "img" | "video" | "audio" | "source" | "embed" | "frame" | "iframe" => tag.get("src")
+    "object" => tag.get("data")
+    "a" => {
+      href = try tag.get("href")
+      if href.split_in(separators).any(piece => is_file_name(piece)) { href } else { none }
+    }
+    else => refresh_target(tag)
+  }
+}
+
+const separators = ascii_set("?&;#")
+
+const file_endings: [Str] = [
+  "jpg", "jpeg", "png", "gif", "bmp", "svg", "webp", "tif", "tiff", "mp3", "ogg", "wav", "flac",
+  "mid", "mp4", "webm", "avi", "mov", "mpg", "wmv", "flv", "swf", "pdf", "txt", "rtf", "doc",
+  "docx", "xls", "xlsx", "ppt", "pptx", "epub", "zip", "rar", "7z", "tar", "gz", "tgz", "bz2", "xz",
+  "exe", "iso",
+]
+
+pub fn is_file_name(text: Str) -> Bool {
+  text.cut_last('.').1 is some(ending) and file_endings.has(ending.lower_ascii())
+}
+
 // <meta http-equiv="refresh" content="0; url=next.html">
 fn refresh_target(tag: html.Tag) -> Str? {
   if tag.name != "meta" or not (try tag.get("http-equiv")).equals_no_case_ascii("refresh") {
