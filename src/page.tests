@@ -103,3 +103,13 @@ test "a quoted name in a style sheet may have brackets" {
   expect read(here, "text/css", `p { background: url("b(1).png") }`)?.links
     == [:web("{here}b(1).png")]
 }
+
+test "one broken character doesn't spoil a page's links" {
+  body = concat([`<a href="thé">Tea</a><p>Caf`, [0xc3], "..."])
+  expect read(here, "text/html", body)?.links == [:web("{here}th%C3%A9")]
+}
+
+test "a link in an old encoding is requested as a browser would request it" {
+  body = concat([`<meta charset=windows-1251><a href="`, [0xff], "?q=", [0xff], `">`])
+  expect read(here, "text/html", body)?.links == [:web("{here}%D1%8F?q=%FF")]
+}
