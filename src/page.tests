@@ -113,3 +113,40 @@ test "a link in an old encoding is requested as a browser would request it" {
   body = concat([`<meta charset=windows-1251><a href="`, [0xff], "?q=", [0xff], `">`])
   expect read(here, "text/html", body)?.links == [:web("{here}%D1%8F?q=%FF")]
 }
+
+type HighByte = u8 where it >= 0x80
+
+test "stray bytes change nothing but their own paragraph" (stray: List<HighByte>, word: Text) {
+  clean = "<a href='{word}é?q=é'></a><p>Thé</p><p>x"
+  expected = read(here, "text/html", clean) else panic("it's HTML")
+  page =
+    read(here, "text/html", concat([clean, stray.map(byte => u8(byte))])) else panic("it's HTML")
+  expect page.links == expected.links and page.blocks.has("Thé") == expected.blocks.has("Thé")
+}
+
+test "different bytes are different text" (a: List<HighByte>, b: List<HighByte>) {
+  pages = [a, b].map(bytes => read(here, "text/plain", concat(["x", bytes.map(byte => u8(byte))])))
+  expect (pages[0] == pages[1]) == (a == b)
+}
+
+// A word in each encoding, as bytes and in UTF-8.
+table Encoding | label: Str     | raw: Str       | word: Str {
+  western      | "iso-8859-1"   | "%E9t%E9"      | "été"
+  russian      | "windows-1251" | "%EC%B8%E4"    | "мёд"
+  old_russian  | "KOI8-R"       | "%CD%A3%C4"    | "мёд"
+  japanese     | "Shift_JIS"    | "%96%A8"       | "蜜"
+  chinese      | "gbk"          | "%B7%E4%C3%DB" | "蜂蜜"
+}
+
+test "in any encoding, a link's path is sent in UTF-8, and its query as it's written" {
+  encoding = each(Encoding.all)
+  meta = each(
+    "<meta charset={encoding.label}>",
+    "<meta http-equiv=Content-Type content='text/html; Charset={encoding.label}'>",
+  )
+
+  raw = encoding.raw.bytes.percent_decode() else panic("it's well formed")
+  body = concat([meta, "<a href='", raw, "?q=", raw, "'>"])
+  expect read(here, "text/html", body)?.links
+    == [:web("{here}{encoding.word.percent_encode()}?q={encoding.raw}")]
+}
