@@ -28,6 +28,8 @@ Requests
 - Every request counts: robots.txt, redirects, retries and checks. One is made at a time.
 - No cookies are kept, no forms are sent and no scripts are run. Only linked addresses are requested,
   apart from robots.txt. Pictures, backgrounds, videos, scripts, style sheets and frames count as links.
+- A link that isn't UTF-8 is requested as a browser would: its path is read in the page's encoding, or
+  else as Windows-1252, and its query is sent as it's written.
 - The site's pauses are Crawl-delay and Request-rate in robots.txt, and Retry-After on any response.
   They're counted from the end of the last response, and have no cap. If one outlasts `--time-limit`,
   the run ends. A new run doesn't know of a pause that an earlier one was asked for.

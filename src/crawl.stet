@@ -522,7 +522,7 @@ fn Crawl.feeds_itself(self, id: Id) -> Bool {
 
 fn Crawl.read(self, id: Id, document: Document) -> (Reading, List<Link>) {
   route = @layout_of(id).route
-  contents = page.read(@address_of(id), document.media_type, document.body)
+  contents = page.read(@address_of(id), document.media_type, document.body, document.charset)
     else return (library.read_file(route, document.body), [])
   (library.read_text(route, contents.blocks, contents.labels), contents.links)
 }

@@ -2,6 +2,7 @@
 import html
 import html/appearance
 import ./address { Link }
+import ./encoding
 import ./references
 
 // `blocks` has the text of each paragraph, cell, heading and so on, and a line for each file
@@ -12,29 +13,32 @@ pub data Page { blocks: List<Text> = [], labels: Set<Text> = Set(), links: List<
 // A value this long in a file's query is likely to be a session code.
 const min_code_size = 16
 
-// Returns none for a file that isn't text, such as a picture.
-pub fn read(page_address: Str, media_type: Str, body: [u8]) -> Page? {
+// Returns none for a file that isn't text, such as a picture. `charset` is the response's.
+pub fn read(page_address: Str, media_type: Str, body: [u8], charset: Text? = none) -> Page? {
   is_html = media_type.contains("html") or (media_type == "" and body.trim().starts_with("<"))
-  if is_html { return read_html(page_address, decode(body)) }
+  if is_html {
+    return read_html(page_address, encoding.decode(body), charset)
+  }
+
   if not (media_type.starts_with("text/") or media_type.ends_with("xml")) { return none }
 
-  source = decode(body)
+  source = encoding.decode(body)
   named = if media_type == "text/css" { references.in_style(source) } else { List<Text>() }
   Page {
     blocks: source.lines().filter(line => not line.is_blank()).map(line => copy line.trim()),
-    links: named.filter_map(link => address.resolve(page_address, link)),
+    links: resolve_all(page_address, named, charset),
   }
 }
 
-// Old forums use many encodings. Latin-1 keeps different bytes different, which is all that a
-// comparison needs.
-fn decode(body: [u8]) -> Text { body.utf8() else Text.from_latin1(body) }
+fn resolve_all(base: Str, named: [Text], charset: Text?) -> List<Link> {
+  named.filter_map(link => address.resolve(base, encoding.as_requested(link, charset)))
+}
 
 // The elements whose text isn't shown.
 type Code = script | style
 
-fn read_html(page_address: Str, source: Str) -> Page {
-  var page = Page {}, named = List<Text>(), base: Text? = none
+fn read_html(page_address: Str, source: Str, response_charset: Text? = none) -> Page {
+  var page = Page {}, named = List<Text>(), base: Text? = none, charset = response_charset
   var draft = Draft {}, code: Code? = none, is_in_link = false
   for token in html.tokenizer(source) {
     match token {
@@ -44,7 +48,8 @@ fn read_html(page_address: Str, source: Str) -> Page {
         if tag.name == "a" { is_in_link = tag.get("href") is not none }
         named.append(references.in_tag(tag))
         if references.exhibit(tag) is some(file) { page.add_file(tag.name, file) }
-        if tag.name == "base" and base is none { base = base_in(tag, page_address) }
+        if tag.name == "base" and base is none { base = base_in(tag, page_address, charset) }
+        if tag.name == "meta" and charset is none { charset = charset_in(tag) }
       }
       :end(name) => {
         if appearance.separates_words(name) or name == "title" { page.end_block(edit draft) }
@@ -62,7 +67,7 @@ fn read_html(page_address: Str, source: Str) -> Page {
 
   page.end_block(edit draft)
   base_address: Text = base else page_address
-  Page { ..page, links: named.filter_map(link => address.resolve(base_address, link)) }
+  Page { ..page, links: resolve_all(base_address, named, charset) }
 }
 
 // The block that's being read.
@@ -91,7 +96,13 @@ fn is_session_code(value: Str) -> Bool {
   value.size >= min_code_size and not references.is_file_name(value)
 }
 
-fn base_in(tag: html.Tag, page_address: Str) -> Text? {
-  :web(base) = try address.resolve(page_address, try tag.get("href")) else return none
+fn base_in(tag: html.Tag, page_address: Str, charset: Text?) -> Text? {
+  href = encoding.as_requested(try tag.get("href"), charset)
+  :web(base) = try address.resolve(page_address, href) else return none
   base
+}
+
+fn charset_in(meta: html.Tag) -> Text? {
+  if meta.get("charset") is some(label) { return label }
+  encoding.named_in(try meta.get("content"))
 }

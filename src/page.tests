@@ -150,3 +150,10 @@ test "in any encoding, a link's path is sent in UTF-8, and its query as it's wri
   expect read(here, "text/html", body)?.links
     == [:web("{here}{encoding.word.percent_encode()}?q={encoding.raw}")]
 }
+
+test "the response's encoding comes before the page's, and Windows-1252 last" {
+  link = concat(["<a href='", [0xff], "'>"])
+  expect read(here, "text/html", concat(["<meta charset=koi8-r>", link]), "windows-1251")?.links
+    == [:web("{here}%D1%8F")]
+  expect read(here, "text/html", link)?.links == [:web("{here}%C3%BF")]
+}

@@ -3,6 +3,7 @@ import tasks
 import time
 import web
 import zone
+import ./encoding
 import ./period
 import ./robots
 
@@ -11,7 +12,7 @@ const max_body_bytes = 256 << 20
 
 const max_backoff = 1m
 
-pub data Document { media_type: Text, body: List<u8> }
+pub data Document { media_type: Text, body: List<u8>, charset: Text? = none }
 
 pub type Answer =
   | document(Document)
@@ -197,8 +198,10 @@ fn answer_to(take response: web.Response) -> Answer {
     200..=299 if response.truncated => :refused("the response is too large")
     206 => :refused(status)  // Only a part of the page came.
     200..=299 => {
-      media_type = (response.header("content-type") else "").cut(';').0.trim().lower_ascii()
-      :document(Document { media_type, body: take response.body })
+      content_type = response.header("content-type") else ""
+      media_type = content_type.cut(';').0.trim().lower_ascii()
+      charset = encoding.named_in(content_type)
+      :document(Document { media_type, body: take response.body, charset })
     }
     301 | 302 | 303 | 307 | 308 => {
       location = response.headers.bytes("location") else return :refused("{status} to nowhere")

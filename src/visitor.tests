@@ -73,7 +73,7 @@ test "another site is never called" with Http = web.FakeHttp {} {
 
 test "each kind of response is told apart" {
   expect answer_for(web.reply(200, "hi", [("content-type", "Text/HTML; charset=utf-8")]))
-    == :document(Document { media_type: "text/html", body: copy "hi".bytes })
+    == :document(Document { media_type: "text/html", body: copy "hi".bytes, charset: "utf-8" })
   expect answer_for(web.reply(301, "", [("location", "/new")])) == :redirect("/new")
   expect answer_for(web.reply(301)) == :refused("HTTP 301 to nowhere")
   expect answer_for(web.reply(403)) == :refused("HTTP 403")
