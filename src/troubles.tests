@@ -65,3 +65,48 @@ test "an outage costs nothing but its own requests" (outage: Outage) {
   expect run.saved_under("/") == undisturbed.saved_under("/")
   expect run.requested.size <= undisturbed.requested.size + outage.length
 }
+
+// For a while, every page is a notice, or redirects to one.
+data Maintenance { start: Start, length: NoticeLength, posts: Posts, is_redirected: Bool }
+type NoticeLength = Int where 1 <= it <= 9  // Ten would use up the patience.
+type Posts = Int where 1 <= it <= 3
+
+fn Maintenance.is_on(self, serial: Int) -> Bool { @start <= serial < @start + @length }
+
+fn Maintenance.answer(self, request: Request) -> Answer {
+  if request.path == "/notice" { return html("Back soon") }
+  if @is_on(request.serial) {
+    return if @is_redirected { :redirect("/notice") } else { html("Back soon") }
+  }
+
+  sid = "sid=s{request.serial}"
+  if request.path == "/" {
+    return html(prose(-1), numbered(topics, i => "/t?id={i}&{sid}"))
+  }
+
+  id = request.number("id")
+  posts = numbered(@posts, post => prose(id * 3 + post)).join("<p>")
+  html(posts, ["/?{sid}", "/t?id={id}&{sid}", "/t?id={(id + 1) % topics}&{sid}"])
+}
+
+fn topic_in(target: Str) -> Int? { (try target.cut_text("/t?id=").1).cut('&').0.to_int() }
+
+// Every topic is saved, unless a request for it met the notice.
+fn Maintenance.check(self) {
+  run = crawl_site(1000, request => @answer(request))
+  var accounted = Set<Int?>()
+  for serial, target in run.requested {
+    if @is_on(serial) { accounted.add(topic_in(target)) }
+  }
+
+  for id, fate in run.fates {
+    if fate is :saved(_) { accounted.add(topic_in(run.crawl.address_of(id))) }
+  }
+
+  expect run.is_finished
+  expect List.filled_by(topics, topic => topic).filter(topic => not accounted.has(topic)) == []
+}
+
+test "a notice in the place of the posts doesn't make them a changing line" {
+  Maintenance { start: 10, length: 9, posts: 1, is_redirected: false }.check()
+}
