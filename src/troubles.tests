@@ -110,3 +110,13 @@ fn Maintenance.check(self) {
 test "a notice in the place of the posts doesn't make them a changing line" {
   Maintenance { start: 10, length: 9, posts: 1, is_redirected: false }.check()
 }
+
+test "a notice, whenever it comes, costs only the pages that it stood in for" {
+  set_time_limit(120s)
+  Maintenance {
+    start: each(1..=40),
+    length: each(3, 6, 9),
+    posts: each(1, 3),
+    is_redirected: each(false, true),
+  }.check()
+}
