@@ -76,6 +76,7 @@ Comparing
   another kind. Each route is a kind, and so is the start page.
 - A changing line with a first word of its own is left out in every route. One without is left out
   only in the routes where it has been seen to change.
+- Two pages that have both lost all their own text teach no line, since a notice may have replaced them.
 - If two blocks of a page fit a line's place, both count, unless the line has kept its distance from
   the top or the bottom.
 - Copies that were saved before a line was learned stay in pages/.

@@ -84,6 +84,7 @@ pub type Library {
   lines: Set<Line> = Set(),
   // For each page that has been fetched again, where it had changed, apart from the known lines.
   changes: Map<Id, Set<Place>> = Map(),
+  swapped: Set<Id> = Set(),  // Those that had nothing left of their own, as when the site is down.
 }
 
 pub fn Library.new() -> Library { Library {} }

@@ -86,12 +86,15 @@ fn Reading.has_any(self, cues: Set<Cue>) -> Bool {
 }
 
 // A line is learned when two kinds of page have changed in one place, which most pages of their
-// routes have.
+// routes have. One of them has to have kept some text, or a notice may have replaced them both.
 fn Library.learn_lines(edit self, id: Id, again: Reading) {
   places = @replaced(@readings[id], again).values()
+  texts = again.texts()
+  if not @content(@readings[id]).any(block => texts.has(block.text)) { @swapped.add(id) }
   known = @lines.size
   for other, other_places in @changes {
     if not @are_different_kinds(id, other) { continue }
+    if @swapped.has(id) and @swapped.has(other) { continue }
     routes = [again.route, @readings[other].route]
     var lines = Set<Line>()
     for place in places {
@@ -117,6 +120,13 @@ fn Library.is_on_most_pages(self, place: Place, route: Str) -> Bool {
 // Until a line was known, copies seemed to have new words, and so their text could pass for a menu.
 fn Library.reread(edit self) {
   readings = replace(edit @readings, Map())
-  self = Library { counters: @counters, clocks: @clocks, lines: @lines, changes: @changes }
+  self = Library {
+    counters: @counters,
+    clocks: @clocks,
+    lines: @lines,
+    changes: @changes,
+    swapped: @swapped,
+  }
+
   for id, reading in take readings { _ = @add(id, reading) }
 }
