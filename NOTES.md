@@ -1,7 +1,22 @@
 # Notes
 
 ## Open questions
-None.
+1. Should a run wait out a site that says it's busy with a 200 or a 403? Today those addresses aren't
+   tried again, and `--patience` of them in a row abandon the topics. The pages look just like a run of
+   deleted or private topics, so telling them apart means fetching a good page again before abandoning.
+   A 5xx outage does the same, but only if it outlasts two attempts at every waiting address.
+2. Should an abandoned pattern get more than five samples when requests are left? A long run of deleted
+   topics can hide good ones behind it, and the run then ends with most of its budget unspent.
+3. Should a second fetch be kept when it differs? Today a post that only it shows is thrown away.
+4. Should links to the same host by `https` or `www.` be followed? Today they're skipped, and listed.
+5. Should numbers count as a counter only in the place where they changed? Today, if a topic shows its
+   views as a bare number, posts that are bare numbers are left out too, and their pages are aliased.
+6. Should a link's target count as text when it has no file ending? Today pages that differ only in a
+   link to `get.php?id=5`, or in a picture named by a long code, are taken for copies.
+7. Should spare requests have a cap? Today a broken script gets two attempts at each of its addresses.
+   A calendar with a new PDF for each month, or three bare changing lines side by side, get all that's
+   left.
+8. Should a response that gives no length be checked for `</html>`? Today one that's cut off is saved.
 
 ## Rules that must always hold
 1. The site never gets more requests than the budget.
@@ -27,12 +42,14 @@ Requests
   `https` variants are other sites, and are recorded as skipped.
 - Every request counts: robots.txt, redirects, retries and checks. One is made at a time.
 - No cookies are kept, no forms are sent and no scripts are run. Only linked addresses are requested,
-  apart from robots.txt. Pictures, backgrounds, videos, scripts, style sheets and frames count as links.
+  apart from robots.txt. Pictures, backgrounds, videos, scripts, style sheets and frames count as
+  links.
 - A link that isn't UTF-8 is requested as a browser would: its path is read in the page's encoding, or
   else as Windows-1252, and its query is sent as it's written.
 - The site's pauses are Crawl-delay and Request-rate in robots.txt, and Retry-After on any response.
   They're counted from the end of the last response, and have no cap. If one outlasts `--time-limit`,
-  the run ends. A new run doesn't know of a pause that an earlier one was asked for.
+  the run ends. A new run doesn't know of a pause that an earlier one was asked for. A Retry-After is
+  missed on a 2xx or 3xx whose body breaks off, since the HTTP client then gives no headers.
 - A pause may have units, as in `500ms` or `1m30s`, or a decimal comma. `1,500` is 1500, and of a range
   or a list the longest is kept. A date may be in any zone. If a pause can't be read in full, the run
   warns, and goes on with what it could read. It warns of Retry-After only once.
