@@ -5,8 +5,9 @@
    tried again, and `--patience` of them in a row abandon the topics. The pages look just like a run of
    deleted or private topics, so telling them apart means fetching a good page again before abandoning.
    A 5xx outage does the same, but only if it outlasts two attempts at every waiting address.
-2. Should an abandoned pattern get more than five samples when requests are left? A long run of deleted
-   topics can hide good ones behind it, and the run then ends with most of its budget unspent.
+2. Should a run that has requests left take more samples before it ends? Today a long run of deleted
+   topics can hide good ones behind it, and a rare long topic can be missed, with most of the budget
+   unspent.
 3. Should a second fetch be kept when it differs? Today a post that only it shows is thrown away.
 4. Should links to the same host by `https` or `www.` be followed? Today they're skipped, and listed.
 5. Should numbers count as a counter only in the place where they changed? Today, if a topic shows its

@@ -396,8 +396,8 @@ fn Crawl.learn_variant_redirect(edit self, id: Id, page: Id) {
   if lesson is :back_in_line(groups) { @reprieve(groups) }
 }
 
-// A redirect is a counterexample if it ends at another page than the rules take it for. It's no
-// evidence otherwise, since it may only be to a notice that the site is down.
+// A redirect is a counterexample if it ends at another page than the rules take it for. Others
+// aren't made samples, or a notice that the site is down would stand in for the real page.
 fn Crawl.judge_redirect(edit self, id: Id) {
   if @library.has(id) { return }
   twin = @stand_in(id) else return

@@ -6,8 +6,7 @@ import ./encoding
 import ./references
 
 // `blocks` has the text of each paragraph, cell, heading and so on, and a line for each file
-// that the page shows or offers.
-// `labels` has the blocks that are mostly the text of links.
+// that the page shows or offers. `labels` has the blocks that are mostly the text of links.
 pub data Page { blocks: List<Text> = [], labels: Set<Text> = Set(), links: List<Link> = [] }
 
 // A value this long in a file's query is likely to be a session code.
