@@ -1,24 +1,5 @@
 # Notes
 
-## Open questions
-1. Should a run wait out a site that says it's busy with a 200 or a 403? Today those addresses aren't
-   tried again, and `--patience` of them in a row abandon the topics. The pages look just like a run of
-   deleted or private topics, so telling them apart means fetching a good page again before abandoning.
-   A 5xx outage does the same, but only if it outlasts two attempts at every waiting address.
-2. Should a run that has requests left take more samples before it ends? Today a long run of deleted
-   topics can hide good ones behind it, and a rare long topic can be missed, with most of the budget
-   unspent.
-3. Should a second fetch be kept when it differs? Today a post that only it shows is thrown away.
-4. Should links to the same host by `https` or `www.` be followed? Today they're skipped, and listed.
-5. Should numbers count as a counter only in the place where they changed? Today, if a topic shows its
-   views as a bare number, posts that are bare numbers are left out too, and their pages are aliased.
-6. Should a link's target count as text when it has no file ending? Today pages that differ only in a
-   link to `get.php?id=5`, or in a picture named by a long code, are taken for copies.
-7. Should spare requests have a cap? Today a broken script gets two attempts at each of its addresses.
-   A calendar with a new PDF for each month, or three bare changing lines side by side, get all that's
-   left.
-8. Should a response that gives no length be checked for `</html>`? Today one that's cut off is saved.
-
 ## Rules that must always hold
 1. The site never gets more requests than the budget.
 2. The site's requested pauses are always honored.
