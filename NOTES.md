@@ -83,8 +83,8 @@ Comparing
 
 Variants
 - They're grouped by their pattern and the parts in which they differ. Parts that change together,
-  such as a session code and a timestamp, make one group, and an ignored part doesn't split one.
-  Variants of a dead link wait too.
+  such as a session code and a timestamp, make one group. An ignored part doesn't split one if it has
+  been harmless in more routes than the others, as a session code has. Variants of a dead link wait too.
 - It takes three results in a row with nothing new for a group to wait. Each result with new text
   adds one to that, up to ten. New dates and numbers are new text here, so months aren't variants.
 - A variant's new links are nothing new if most of its text is the same. Otherwise they count neither

@@ -189,7 +189,10 @@ fn Crawl.last_look_at_abandoned(edit self, schedule: Schedule) -> Id? {
   for name, line in schedule.lines {
     taken = @looks_by_line.get(name) else 0
     if taken >= last_looks { continue }
-    waiting = line.waiting.filter(id => @is_waiting(id) and @line_of(id) == name).into_list()
+
+    // Putting addresses back shuffles a line, so the samples go by the order of discovery.
+    waiting =
+      line.waiting.filter(id => @is_waiting(id) and @line_of(id) == name).into_list().sorted()
     best = waiting.map(id => @promise(id)).max() else continue
     @looks_by_line.increment(name)
     if taken + 1 == last_looks { @book_close_looks_at_variants(waiting) }
@@ -377,7 +380,15 @@ fn Crawl.learn_variants(edit self, id: Id, layout: Layout) {
   claim @schedule.keeps_all_of(old @schedule)
 
   known = @ledger.entries.size
-  match @variants.learn(id, layout, @patterns[id], @routes[layout.route], @library, known) {
+  match @variants.learn(
+    id,
+    layout,
+    @patterns[id],
+    @routes[layout.route],
+    @harmless,
+    @library,
+    known,
+  ) {
     :nothing => {}
     // The variants that taught this no longer count against their patterns.
     :put_off(patterns) => for pattern in patterns { @schedule.revive(pattern) }
@@ -392,7 +403,8 @@ fn Crawl.learn_variant_redirect(edit self, id: Id, page: Id) {
 
   (layout, known) = (@layout_of(id), @ledger.entries.size)
   route = @routes[layout.route]
-  lesson = @variants.learn_redirect(id, page, layout, @patterns[id], route, @library, known)
+  lesson =
+    @variants.learn_redirect(id, page, layout, @patterns[id], route, @harmless, @library, known)
   if lesson is :back_in_line(groups) { @reprieve(groups) }
 }
 
@@ -466,7 +478,7 @@ fn Crawl.put_back(edit self, ids: [Id]) {
 // withdrawn each time a box changes would keep a run in the calendar.
 fn Crawl.forgive_pattern_of(edit self, id: Id) {
   (layout, pattern) = (@layout_of(id), @patterns[id])
-  if @variants.find(id, layout, pattern, @routes[layout.route]) is none {
+  if @variants.find(id, layout, pattern, @routes[layout.route], @harmless) is none {
     @schedule.revive(pattern)
   }
 }
@@ -597,7 +609,7 @@ fn Crawl.stand_in(self, id: Id) -> StandIn? {
 fn Crawl.variant(self, id: Id) -> Variant? {
   layout = @layout_of(id)
   route = @routes[layout.route]
-  variant = try @variants.find(id, layout, @patterns[id], route)
+  variant = try @variants.find(id, layout, @patterns[id], route, @harmless)
   if route.stand_in(layout) is none { variant } else { none }
 }
 

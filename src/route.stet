@@ -35,6 +35,11 @@ pub fn Route.new() -> Route { Route {} }
 pub data Harmless { texts: Set<Id> = Set(), routes: Set<Text> = Set() }
 pub type HarmlessParts = Map<Text, Harmless>  // By the part's name.
 
+// A session code is harmless all over the site, and that sets it apart from a route's own parts.
+pub fn is_more_widely_harmless(part: Str, other: Str, harmless: HarmlessParts) -> Bool {
+  (harmless.get(part)?.routes.size else 0) > (harmless.get(other)?.routes.size else 0)
+}
+
 // One text isn't enough, since every deleted topic shows the same apology.
 const min_agreed_texts = 2
 

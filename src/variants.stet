@@ -4,7 +4,7 @@
 import ./ledger { Id }
 import ./library { Library }
 import ./pattern { Layout }
-import ./route { Route }
+import ./route { HarmlessParts, Route, is_more_widely_harmless }
 
 // How many more results without new text it takes for a change to count as fruitless. Each find
 // adds one, so a few deleted topics don't outweigh all those before them.
@@ -50,17 +50,26 @@ pub fn Variants.new() -> Variants { Variants {} }
 // find among them is never given up.
 pub data Variant { original: Id, parts: List<Text>, group: Text, precedes_find: Bool }
 
-// A part that's ignored, such as a session code, doesn't split a group.
-fn Change.telling_parts(self, route: Route) -> List<Text> {
-  telling = @parts.filter(part => not route.ignores(part))
-  if telling.is_empty() { @parts } else { telling }
+// An ignored session code doesn't split a group. Any other ignored part does, since its rule may be
+// wrong, and its few variants would be lost among the code's thousands.
+fn Change.telling_parts(self, route: Route, tally: HarmlessParts) -> List<Text> {
+  unruled = @parts.filter(part => not route.ignores(part))
+  if unruled.is_empty() { return @parts }
+  @parts.filter(part => not unruled.all(other => is_more_widely_harmless(part, other, tally)))
 }
 
-fn group_of(pattern: Str, change: Change, route: Route) -> Text {
-  "{pattern}, differing only in {change.telling_parts(route).join(" and ")}"
+fn group_of(pattern: Str, change: Change, route: Route, tally: HarmlessParts) -> Text {
+  "{pattern}, differing only in {change.telling_parts(route, tally).join(" and ")}"
 }
 
-pub fn Variants.find(self, id: Id, layout: Layout, pattern: Str, route: Route) -> Variant? {
+pub fn Variants.find(
+  self,
+  id: Id,
+  layout: Layout,
+  pattern: Str,
+  route: Route,
+  tally: HarmlessParts,
+) -> Variant? {
   // It takes another fetched page, and a change that has used up its tries in this pattern.
   claim if result is some(variant) {
     variant.original != id
@@ -77,10 +86,15 @@ pub fn Variants.find(self, id: Id, layout: Layout, pattern: Str, route: Route) -
   // The find may be filed under another change, if a session code was ignored then or is now.
   precedes_find = @changes[layout.route].any(other => {
     id < (other.known_at_find.get(pattern) else 0)
-      and other.telling_parts(route).all(part => change.parts.has(part))
+      and other.telling_parts(route, tally).all(part => change.parts.has(part))
   })
 
-  Variant { original, parts: change.parts, group: group_of(pattern, change, route), precedes_find }
+  Variant {
+    original,
+    parts: change.parts,
+    group: group_of(pattern, change, route, tally),
+    precedes_find,
+  }
 }
 
 fn Variants.is_fruitless(self, change: Change, pattern: Str) -> Bool {
@@ -130,6 +144,7 @@ pub fn Variants.learn(
   layout: Layout,
   pattern: Str,
   route: Route,
+  tally: HarmlessParts,
   library: Library,
   known: Size,
 ) -> Lesson {
@@ -147,7 +162,7 @@ pub fn Variants.learn(
   match library.extra(id, original) {
     :new_text => {
       @changes[layout.route][at].known_at_find[pattern] = known
-      @count_find(layout.route, at, pattern, route)
+      @count_find(layout.route, at, pattern, route, tally)
     }
     // They may be another page of a list, or a box of random topics.
     :new_links => :nothing
@@ -167,13 +182,14 @@ pub fn Variants.learn_redirect(
   layout: Layout,
   pattern: Str,
   route: Route,
+  tally: HarmlessParts,
   library: Library,
   known: Size,
 ) -> Lesson {
   (at, original) = @nearest_change(id, layout, pattern, none) else return :nothing
   if library.extra(page, original) is not :new_text { return :nothing }
   @changes[layout.route][at].known_at_find[pattern] = known
-  @count_find(layout.route, at, pattern, route)
+  @count_find(layout.route, at, pattern, route, tally)
 }
 
 // The parts in which an address differs from that of a page to which it adds nothing.
@@ -198,13 +214,21 @@ fn Variants.watch(edit self, name: Str, parts: [Text], route: Route) {
 }
 
 // A find also counts for each change that has the same parts and more.
-fn Variants.count_find(edit self, name: Str, at: Int, pattern: Str, route: Route) -> Lesson {
+fn Variants.count_find(
+  edit self,
+  name: Str,
+  at: Int,
+  pattern: Str,
+  route: Route,
+  tally: HarmlessParts,
+) -> Lesson {
   require 0 <= at < @changes[name].size
 
   // The change gets its tries back, and if its variants were waiting, their group is named.
   claim @changes[name][at].credit(pattern) >= 3
   claim if (old self).is_fruitless((old @changes)[name][at], pattern) {
-    result is :back_in_line(named) and named.has(group_of(pattern, (old @changes)[name][at], route))
+    result is :back_in_line(named)
+      and named.has(group_of(pattern, (old @changes)[name][at], route, tally))
   }
 
   var groups = List<Text>()
@@ -217,7 +241,7 @@ fn Variants.count_find(edit self, name: Str, at: Int, pattern: Str, route: Route
     } else {
       @changes[name][at].credit(pattern) >= 3
         and if (old self).is_fruitless(found, pattern) {
-          groups.has(group_of(pattern, found, route))
+          groups.has(group_of(pattern, found, route, tally))
         }
     }
 
@@ -225,7 +249,7 @@ fn Variants.count_find(edit self, name: Str, at: Int, pattern: Str, route: Route
     was_fruitless = @is_fruitless(@changes[name][other], pattern)
     edit change = @changes[name][other]
     change.credits[pattern] = (change.credit(pattern) + 1).clamp(first_credit, max_credit)
-    if was_fruitless { groups.push_unique(group_of(pattern, change, route)) }
+    if was_fruitless { groups.push_unique(group_of(pattern, change, route, tally)) }
   }
 
   if groups.is_empty() { :nothing } else { :back_in_line(groups) }

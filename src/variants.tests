@@ -26,7 +26,7 @@ fn Bench.fetch(edit self, target: Str, text: Str) -> ignorable Lesson {
   _ = @library.add(id, library.read_text(layout.route, blocks, Set.of([label])))
   edit route = @routes.get_or_insert(layout.route, Route())
   _ = route.learn(id, layout, none, @library, edit @harmless)
-  @variants.learn(id, layout, layout.pattern, route, @library, @fetches)
+  @variants.learn(id, layout, layout.pattern, route, @harmless, @library, @fetches)
 }
 
 // Fetches three topics twice each. Each of `first` and `second` is added to one of the two queries.
@@ -43,7 +43,7 @@ fn Bench.fetch_pairs(edit self, first: Str, second: Str) -> ignorable Lesson {
 
 fn Bench.parts_changed_in(self, target: Str) -> List<Text>? {
   layout = layout_of(target)
-  @variants.find(@fetches, layout, layout.pattern, @routes[layout.route])?.parts
+  @variants.find(@fetches, layout, layout.pattern, @routes[layout.route], @harmless)?.parts
 }
 
 test "variants can wait once three in a row have brought nothing, and untried pages can't" {
