@@ -272,3 +272,16 @@ test "of two runs into one folder, one is refused" {
     expect codes.count(code => code == 0) == 1 and Peers.paths.count(path => path == "/a") == 1
   })
 }
+
+// The body is shorter than the length that's given.
+fn broken_off(status: Int, headers: [(Text, Text)]) -> FakeResponse {
+  FakeResponse { status, headers: headers + [("content-length", "500")], body: "x".repeat(50) }
+}
+
+test "a Retry-After is honored when the page breaks off" {
+  with_tool(() => {
+    Peers.serve("/", [broken_off(200, [("retry-after", "10")]), html("Home")])
+    expect salvage("--budget 50 --pause 0s").exit_code == 0
+    expect Peers.gaps() == [0, 10] and read_file("out/pages/000000-.html") == "Home"
+  })
+}
