@@ -285,3 +285,22 @@ test "a Retry-After is honored when the page breaks off" {
     expect Peers.gaps() == [0, 10] and read_file("out/pages/000000-.html") == "Home"
   })
 }
+
+test "whatever its status, a response that breaks off is followed by a pause, and isn't saved" {
+  with_tool(() => {
+    status = each(200, 203, 206, 301, 302, 307, 403, 404, 429, 500, 503)
+    path = each("/robots.txt", "/")
+    Peers.serve("/", [html("Home")])
+    Peers.serve(path, [
+      broken_off(status, [("retry-after", "10"), ("location", "/")]),
+      html("Home"),
+    ])
+    _ = salvage("--budget 50 --pause 0s")
+
+    // The client gives no headers of a redirect that breaks off, so it counts as no answer.
+    pause = if 300 <= status < 400 { 2 } else { 10 }
+    at = Peers.paths.find(path) else panic("it's always requested")
+    if Peers.gaps().get(at) is some(gap) { expect gap == pause }
+    expect (read_file("out/pages/000000-.html") else "Home") == "Home"
+  })
+}
