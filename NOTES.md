@@ -2,7 +2,7 @@
 
 ## Rules that must always hold
 1. The site never gets more requests than the budget.
-2. The site's requested pauses are always honored.
+2. The site's requested pauses are always honored, also when the response that asks for one breaks off.
 3. An address part is ignored only after three comparisons agree.
 4. A later counterexample puts the skipped addresses back in line.
 5. Every discovered address is recorded once, as saved, aliased, failed or skipped.
@@ -14,8 +14,8 @@
     requests for a few checks.
 11. If a check finds a variant with posts of its own, those that were passed over go back in line.
 
-README.md gives the limits of 8 to 10, where the pages can't show what's a post, or the addresses
-which part picks out a page.
+README.md gives the limit of 2, where a response's headers can't be had, and those of 8 to 10,
+where the pages can't show what's a post, or the addresses which part picks out a page.
 
 ## Other rules
 
@@ -30,8 +30,7 @@ Requests
   else as Windows-1252, and its query is sent as it's written.
 - The site's pauses are Crawl-delay and Request-rate in robots.txt, and Retry-After on any response.
   They're counted from the end of the last response, and have no cap. If one outlasts `--time-limit`,
-  the run ends. A new run doesn't know of a pause that an earlier one was asked for. A Retry-After is
-  missed on a 2xx or 3xx whose body breaks off, since the HTTP client then gives no headers.
+  the run ends. A new run doesn't know of a pause that an earlier one was asked for.
 - A pause may have units, as in `500ms` or `1m30s`, or a decimal comma. `1,500` is 1500, and of a range
   or a list the longest is kept. A date may be in any zone. If a pause can't be read in full, the run
   warns, and goes on with what it could read. It warns of Retry-After only once.

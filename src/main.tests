@@ -304,3 +304,19 @@ test "whatever its status, a response that breaks off is followed by a pause, an
     expect (read_file("out/pages/000000-.html") else "Home") == "Home"
   })
 }
+
+test "a body that comes too slowly is given up at the timeout, and its Retry-After is honored" {
+  with_tool(() => {
+    Peers.serve("/robots.txt", [html("")])
+    slow = scenarios.Behavior {
+      headers: [("retry-after", "100")],
+      body: "x".repeat(5000),
+      send_duration: 60s,
+    }
+
+    scenarios.set_peer_behavior("forum", slow)
+    run = salvage("--budget 50 --timeout 10s --time-limit 100s")
+    expect run.exit_code == 1 and run.stderr.contains("the time limit was reached")
+    expect Peers.paths == ["/robots.txt"]
+  })
+}

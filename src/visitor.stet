@@ -130,12 +130,34 @@ fn wait_until(ready: MonotonicTime, deadline: MonotonicTime) {
 fn send_once(site: web.Site, path: Url, timeout: Duration) -> web.SendResult {
   client = web.Client { site, timeout, network: web.Network { reuse: :never } }
 
-  client.send(path, web.Request {
+  request = web.Request {
     headers: [("user-agent", robots.agent)],
     max_body: max_body_bytes,
     truncate_body: true,          // This keeps the Retry-After of an error whose body breaks off.
     allow_close_delimited: true,  // Old https servers end a body by just hanging up.
-  })
+  }
+
+  // A 2xx is read in pieces, since its headers would otherwise be lost if its body broke off.
+  var call = web.open(request, timeout, it => client.send(path, it)) catch sent { return sent }
+  var body = List<u8>(), piece = List<u8>()
+  while call.next(edit piece) catch failure { return cut_short(call.response, failure) } {
+    body.extend(piece)
+  }
+
+  :response(web.Response { ..call.response, body })
+}
+
+// The response whose headers came, and whose body then failed.
+fn cut_short(head: web.Response, failure: web.SendResult) -> web.SendResult {
+  end: web.BodyEnd = match failure {
+    :canceled(_) => return failure
+    :too_large(_, limit) => :over_limit(limit)
+    :truncated(_, :out_of_time) => :broke_off(:timed_out)
+    :truncated(_, cause) => :broke_off(cause)
+    else => :broke_off(:ended_early)
+  }
+
+  :response(web.Response { ..head, truncated: true, end })
 }
 
 fn requested_wait(sent: web.SendResult, now: Moment) -> Duration {
@@ -178,9 +200,11 @@ fn unclear_wait(sent: web.SendResult, now: Moment) -> Text? {
   })
 }
 
+// A status that came without its headers counts as no answer, since they may have asked for a
+// pause.
 fn seems_overloaded(sent: web.SendResult) -> Bool {
-  status = sent.status() else return true
-  status is 429 | 502 | 503 | 504
+  :response(response) = sent else return true
+  response.status is 429 | 502 | 503 | 504
 }
 
 fn answer_of(take sent: web.SendResult) -> Answer {
@@ -195,6 +219,9 @@ fn answer_of(take sent: web.SendResult) -> Answer {
 fn answer_to(take response: web.Response) -> Answer {
   status = "HTTP {response.status}"
   match response.status {
+    200..=299 if response.end is :broke_off(cause) => {
+      :trouble(web.SendResult.truncated(response.status, cause).describe())
+    }
     200..=299 if response.truncated => :refused("the response is too large")
     206 => :refused(status)  // Only a part of the page came.
     200..=299 => {
