@@ -1,5 +1,6 @@
 // These tests run the real main against a fake site, on a simulated network, disk and clock.
 import csv
+import gzip
 import tasks
 import server/scenarios {
   CommandResult, FakeResponse, PeerRequest, Peers, peer_address, read_file, run_command,
@@ -318,5 +319,25 @@ test "a body that comes too slowly is given up at the timeout, and its Retry-Aft
     run = salvage("--budget 50 --timeout 10s --time-limit 100s")
     expect run.exit_code == 1 and run.stderr.contains("the time limit was reached")
     expect Peers.paths == ["/robots.txt"]
+  })
+}
+
+// The response with its body sent as `bytes`, in this Content-Encoding.
+fn encoded(response: FakeResponse, coding: Str, bytes: [u8]) -> FakeResponse {
+  headers = response.headers + [("content-encoding", copy coding)]
+  FakeResponse { ..response, headers, binary_body: copy bytes }
+}
+
+fn gzipped(response: FakeResponse) -> FakeResponse {
+  encoded(response, "gzip", gzip.compress(response.body))
+}
+
+test "a site that sends gzip unasked is read, and its crawl delay is kept" {
+  with_tool(() => {
+    Peers.serve("/robots.txt", [gzipped(FakeResponse { body: "User-agent: *\nCrawl-delay: 1" })])
+    Peers.serve("/", [gzipped(html("<a href=/a>Link</a>"))])
+    Peers.serve("/a", [gzipped(html("Apples"))])
+    expect salvage("--budget 5 --pause 0s").exit_code == 0
+    expect Peers.gaps() == [1, 1] and read_file("out/pages/000001-a.html") == "Apples"
   })
 }
