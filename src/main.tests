@@ -3,8 +3,8 @@ import csv
 import gzip
 import tasks
 import server/scenarios {
-  CommandResult, FakeResponse, PeerRequest, Peers, peer_address, read_file, run_command,
-  set_peer_deadline, start_command, wait,
+  CommandResult, FakeResponse, PeerRequest, Peers, peer_address, read_file, read_file_bytes,
+  run_command, set_peer_deadline, start_command, wait,
 }
 
 with scenarios
@@ -339,5 +339,89 @@ test "a site that sends gzip unasked is read, and its crawl delay is kept" {
     Peers.serve("/a", [gzipped(html("Apples"))])
     expect salvage("--budget 5 --pause 0s").exit_code == 0
     expect Peers.gaps() == [1, 1] and read_file("out/pages/000001-a.html") == "Apples"
+  })
+}
+
+test "a page is saved unpacked, however its encoding is named" {
+  with_tool(() => {
+    (plain, once) = (copy "Apples".bytes, gzip.compress("Apples"))
+    (coding, bytes): (Str, List<u8>) = each(
+      ("gzip", once),
+      ("X-GZip", once),
+      ("identity, gzip", once),
+      ("gzip, gzip", gzip.compress(once)),
+      ("gzip", gzip.compress("App") + gzip.compress("les")),
+      ("identity", plain),
+      ("none", plain),
+      ("UTF-8", plain),
+    )
+
+    Peers.serve("/", [encoded(html(""), coding, bytes)])
+    expect salvage("--budget 5").exit_code == 0
+    expect read_file("out/pages/000000-.html") == "Apples"
+  })
+}
+
+test "a .gz file stays packed once, whatever the server calls it" {
+  with_tool(() => {
+    file = gzip.compress("Apples")
+    (path, media_type): (Str, Text) = each(
+      ("/a.gz", "application/gzip"),
+      ("/a.tar.gz", "application/x-tar"),
+      ("/get", "application/x-gzip"),
+    )
+
+    download = FakeResponse { headers: [("content-type", media_type)], binary_body: file }
+    Peers.serve("/", [html("<a href={path}>Download</a>")])
+    Peers.serve(path, [
+      each(
+        download,
+        encoded(download, "gzip", file),
+        encoded(download, "gzip", gzip.compress(file)),
+      ),
+    ])
+
+    expect salvage("--budget 5").exit_code == 0
+    expect read_file_bytes("out/{rows_of("addresses.csv")[1][2]}") == file
+  })
+}
+
+// A response that can't be unpacked, and a word from the reason.
+fn unreadable(text: Str) -> (FakeResponse, Str) {
+  packed = gzip.compress(text)
+  var flipped = copy packed
+  flipped[packed.size - 6] ^= 1
+  (coding, bytes, reason): (Str, List<u8>, Str) = each(
+    ("gzip", copy packed[..packed.size - 10], "truncated"),
+    ("gzip", flipped, "checksum"),
+    ("gzip", copy text.bytes, "gzip"),
+    ("br", packed, "br"),
+    ("compress, gzip", packed, "compress"),
+  )
+
+  (encoded(html(""), coding, bytes), reason)
+}
+
+test "a page that can't be unpacked is failed with the reason, and its Retry-After is honored" {
+  with_tool(() => {
+    (response, reason) = unreadable("All about apples and pears")
+    Peers.serve("/", [html("<a href=/a>One</a><a href=/b>Two</a>")])
+    Peers.serve("/a", [
+      FakeResponse { ..response, headers: response.headers + [("retry-after", "10")] },
+    ])
+
+    expect salvage("--budget 50").exit_code == 0
+    row = rows_of("addresses.csv")[1]
+    expect row[1] == "failed" and row[2].contains(reason) and Peers.gaps()[2] == 10
+  })
+}
+
+test "a robots.txt that can't be unpacked counts as one that can't be fetched" {
+  with_tool(() => {
+    (response, reason) = unreadable("User-agent: *\nCrawl-delay: 1")
+    Peers.serve("/robots.txt", [response])
+    run = salvage("--budget 50")
+    expect run.exit_code == 1 and run.stderr.contains(reason)
+    expect Peers.paths.all(path => path == "/robots.txt")
   })
 }

@@ -2,6 +2,7 @@
 # Runs the built program, $PROGRAM, against a site whose responses are as large as they may be, or
 # larger. Those that fail ask for a pause.
 import csv
+import gzip
 import http.server
 import os
 import subprocess
@@ -15,6 +16,8 @@ PAUSE = 1
 FILES = {
     "/largest": ({}, bytes(LIMIT)),
     "/too-large": ({"Retry-After": PAUSE}, bytes(LIMIT + 1)),
+    "/largest-packed": ({"Content-Encoding": "gzip"}, gzip.compress(b"x" * LIMIT, 1)),
+    "/too-large-packed": ({"Content-Encoding": "gzip", "Retry-After": PAUSE}, gzip.compress(bytes(LIMIT + 1), 1)),
 }
 
 requests = []  # When each one arrived, and the pause that the site asked for after it.
@@ -49,5 +52,6 @@ for (arrived, pause), (next_arrived, _) in zip(requests, requests[1:]):
 
 with open("out/addresses.csv", encoding="utf-8-sig") as table:
     details = {row["address"].removeprefix(origin): row["detail"] for row in csv.DictReader(table)}
-assert os.path.getsize(f"out/{details['/largest']}") == LIMIT
-assert details["/too-large"] == "the response is too large"
+for form in ["", "-packed"]:
+    assert os.path.getsize(f"out/{details['/largest' + form]}") == LIMIT
+    assert details["/too-large" + form] == "the response is too large"
