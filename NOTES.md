@@ -2,11 +2,13 @@
 
 ## Rules that must always hold
 1. The site never gets more requests than the budget.
-2. The site's requested pauses are always honored, also when the response that asks for one breaks off.
+2. The site's requested pauses are always honored, also when the response that asks for one is compressed
+   or breaks off.
 3. An address part is ignored only after three comparisons agree.
 4. A later counterexample puts the skipped addresses back in line.
 5. Every discovered address is recorded once, as saved, aliased, failed or skipped.
-6. A page that's recorded as saved is on the disk as it came, and an alias leads to such a page.
+6. A page that's recorded as saved is on the disk as it came, with any Content-Encoding undone, and an
+   alias leads to such a page.
 7. A pattern is abandoned only after a long run of pages with nothing new, and each is accounted for.
 8. A changing line on every page costs no topics, and doesn't keep the run in an empty calendar.
 9. Two fetched pages whose posts differ are never recorded as one.
@@ -38,12 +40,17 @@ Requests
   site's pauses.
 - A field of robots.txt may lack its hyphen or its colon, and a User-agent line may list several.
 - robots.txt is read once, as the agent `salvage`. A 4xx other than 408 or 429 means that there's
-  none. If it can't be fetched, or has moved to another site's robots.txt, nothing else is requested.
+  none. If it can't be fetched or unpacked, or has moved to another site's robots.txt, nothing else is
+  requested.
 - No answer, 408, 429 and 5xx get three attempts. No answer, 429 and 502 to 504 also add a pause,
   which doubles from 2 s to a minute while they last.
 - Between its attempts, an address waits until 50 other requests have been answered, or nothing else is
   in line. Each error slows its pattern, but only an address's last counts towards abandoning it.
-- A response over 256 MiB is recorded as failed. One that gives no length is taken to be whole.
+- A response over 256 MiB, before or after it's unpacked, is recorded as failed.
+- gzip is the one Content-Encoding that's undone. `identity`, `none` and `utf-8` mean that there is none.
+  Packed data that's cut off gets three attempts, and any other damage or encoding fails at once.
+- A file whose type is gzip, or whose name ends in .gz or .tgz and isn't HTML, stays packed once, even if
+  the server calls that its encoding.
 - A run can't be resumed. If it's killed outright, only the pages and index.csv are left.
 
 Comparing

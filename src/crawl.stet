@@ -273,7 +273,7 @@ pub fn Crawl.record<E>(
       // It's learned from as an empty page, so that a dead link isn't tried with each session code.
       @learn(id, @library.add(id, library.read_text(@layout_of(id).route, [])))
     }
-    :refused(why) => @record_failure(id, why)
+    :refused(why) | :unreadable(why) => @record_failure(id, why)
     :trouble(why) => @record_trouble(id, why)
   }
 

@@ -425,3 +425,11 @@ test "a robots.txt that can't be unpacked counts as one that can't be fetched" {
     expect Peers.paths.all(path => path == "/robots.txt")
   })
 }
+
+test "a robots.txt that comes as a .gz file isn't taken for an empty one" {
+  with_tool(() => {
+    file = FakeResponse { headers: [("content-type", "application/gzip")], body: "Crawl-delay: 1" }
+    Peers.serve("/robots.txt", [gzipped(file)])
+    expect salvage("--budget 50").exit_code == 1 and Peers.paths == ["/robots.txt"]
+  })
+}

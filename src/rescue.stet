@@ -3,6 +3,7 @@ import io
 import ./address
 import ./archive { Archive }
 import ./crawl { Crawl }
+import ./packing
 import ./report
 import ./retries
 import ./robots { Robots }
@@ -20,8 +21,12 @@ pub fn read_robots(edit visitor: Visitor, origin: Str) -> Robots {
   var target = "{origin}/robots.txt", redirects = 0, troubles = 0
   loop {
     match visitor.get(target) catch stop { fail UnknownPauses { why: stop.text } } {
+      :document(document) if packing.is_packed(document.body) => {
+        fail UnknownPauses { why: "it came as a .gz file" }
+      }
       :document(document) => return robots.parse(document.body)
       :gone(_) | :refused(_) => return robots.absent()
+      :unreadable(why) => fail UnknownPauses { why }
       :trouble(why) => {
         troubles += 1
         if troubles == retries.max_attempts { fail UnknownPauses { why } }

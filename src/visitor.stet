@@ -4,11 +4,14 @@ import time
 import web
 import zone
 import ./encoding
+import ./packing
 import ./period
 import ./robots
 
-// A response is held in memory, and a trap may send one that never ends.
+// A response is held in memory, and a trap may send one that never ends, or unpacks without end.
 const max_body_bytes = 256 << 20
+
+const too_large = "the response is too large"
 
 const max_backoff = 1m
 
@@ -17,9 +20,10 @@ pub data Document { media_type: Text, body: List<u8>, charset: Text? = none }
 pub type Answer =
   | document(Document)
   | redirect(location: Text)
-  | gone(why: Text)     // The site says that nothing is at this address.
-  | refused(why: Text)  // Asking again wouldn't help.
-  | trouble(why: Text)  // Asking again might help.
+  | gone(why: Text)        // The site says that nothing is at this address.
+  | refused(why: Text)     // Asking again wouldn't help.
+  | unreadable(why: Text)  // Something came, but it's too large or can't be unpacked.
+  | trouble(why: Text)     // Asking again might help.
 
 // Why no more requests can be made.
 pub table Stop | text: Str {
@@ -98,7 +102,7 @@ pub fn Visitor.get(edit self, target: Str) -> Answer {
   }
 
   if sent is :canceled(_) { fail Stop.interrupted }
-  answer_of(sent)
+  answer_of(sent, target)
 }
 
 fn read_clocks() -> (MonotonicTime, Moment) {
@@ -207,29 +211,30 @@ fn seems_overloaded(sent: web.SendResult) -> Bool {
   response.status is 429 | 502 | 503 | 504
 }
 
-fn answer_of(take sent: web.SendResult) -> Answer {
+fn answer_of(take sent: web.SendResult, target: Str) -> Answer {
   match take sent {
-    :response(response) => answer_to(response)
-    :too_large(_, _) => :refused("the response is too large")
+    :response(response) => answer_to(response, target)
+    :too_large(_, _) => :unreadable(too_large)
     :invalid(why) => :refused(why)
     other => :trouble(other.describe())
   }
 }
 
-fn answer_to(take response: web.Response) -> Answer {
+fn answer_to(take response: web.Response, target: Str) -> Answer {
   status = "HTTP {response.status}"
   match response.status {
     200..=299 if response.end is :broke_off(cause) => {
       :trouble(web.SendResult.truncated(response.status, cause).describe())
     }
-    200..=299 if response.truncated => :refused("the response is too large")
+    200..=299 if response.truncated => :unreadable(too_large)
     206 => :refused(status)  // Only a part of the page came.
-    200..=299 => {
-      content_type = response.header("content-type") else ""
-      media_type = content_type.cut(';').0.trim().lower_ascii()
-      charset = encoding.named_in(content_type)
-      :document(Document { media_type, body: take response.body, charset })
-    }
+    200..=299 => :document(document_in(response, target) catch problem {
+      return match problem {
+        :too_large => :unreadable(too_large)
+        :cut_off => :trouble("the gzip data is truncated")
+        :unreadable(why) => :unreadable(why)
+      }
+    })
     301 | 302 | 303 | 307 | 308 => {
       location = response.headers.bytes("location") else return :refused("{status} to nowhere")
       :redirect(web.escape_reference(location) else return :refused("{status} to nowhere"))
@@ -238,4 +243,18 @@ fn answer_to(take response: web.Response) -> Answer {
     408 | 429 | 500..=599 => :trouble(status)
     else => :refused(status)
   }
+}
+
+fn document_in(take response: web.Response, target: Str) -> Document {
+  content_type = response.header("content-type") else ""
+  media_type = content_type.cut(';').0.trim().lower_ascii()
+  charset = encoding.named_in(content_type)
+  codings = response.headers.all("content-encoding")
+  body = if packing.is_gz_file(target, media_type) {
+    packing.unpack_gz_file(response.body, codings, max_body_bytes)
+  } else {
+    packing.unpack(take response.body, codings, max_body_bytes)
+  }
+
+  Document { media_type, body, charset }
 }

@@ -78,7 +78,7 @@ test "each kind of response is told apart" {
   expect answer_for(web.reply(301)) == :refused("HTTP 301 to nowhere")
   expect answer_for(web.reply(403)) == :refused("HTTP 403")
   expect answer_for(web.reply(500)) == :trouble("HTTP 500")
-  expect answer_for(:too_large(200, :body)) is :refused(_)
+  expect answer_for(:too_large(200, :body)) == :unreadable("the response is too large")
 }
 
 fn wait_for(retry_after: Str) -> Int {
