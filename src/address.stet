@@ -51,3 +51,16 @@ pub fn split(address: Str) -> (Str, Str) {
 pub fn origin(address: Str) -> Str { split(address).0 }
 
 pub fn path_and_query(address: Str) -> Str { split(address).1 }
+
+// Whether two addresses have one host, but differ in their scheme or in a "www." before it.
+pub fn is_near_miss(address: Str, other: Str) -> Bool {
+  (scheme, host) = scheme_and_host(address)
+  (other_scheme, other_host) = scheme_and_host(other)
+  host.trim_prefix("www.") == other_host.trim_prefix("www.")
+    and (scheme != other_scheme or host != other_host)
+}
+
+fn scheme_and_host(address: Str) -> (Text, Text) {
+  parts = url.parse(address) else panic("a resolved address is a URL")
+  (parts.normalized_scheme() else "", parts.normalized_host() else "")
+}

@@ -18,6 +18,7 @@ test "any link that resolves splits into an origin and a path" (reference: Text)
   if resolve(page, reference) is some(:web(address)) {
     expect origin(address) + path_and_query(address) == address
     expect path_and_query(address).starts_with("/")
+    expect not is_near_miss(address, address)
   }
 }
 
@@ -25,4 +26,11 @@ expect split("https://forum.example:8443/a?b=/c") == ("https://forum.example:844
 
 test "a backslash before the query is a slash, as it is to a browser" {
   expect resolve(page, `..\img\c.gif?x=\`) == :web("http://forum.example/img/c.gif?x=%5C")
+}
+
+test "another scheme or a www. is a near miss, and another host or port isn't" {
+  near: Str = each("https://a.example/", "https://a.example:81/t", "http://WWW.a.example/")
+  expect is_near_miss(near, "http://a.example") and is_near_miss("http://a.example", near)
+  far: Str = each("http://a.example:81/", "https://b.example/", "https://img.a.example/")
+  expect not is_near_miss(far, "http://a.example")
 }

@@ -66,6 +66,8 @@ pub type Crawl {
   redirects: Map<Text, List<Id>> = Map(),        // By route.
   unjudged: List<Id> = [],                       // Redirects that may be counterexamples.
   pub readonly retries: Retries = Retries(),
+  // Addresses that are on another site only by their scheme or a "www.".
+  pub readonly near_misses: List<Id> = [],
 }
 
 pub fn Crawl.new(start: Str, take robots: Robots, patience: Patience) -> Crawl {
@@ -571,7 +573,12 @@ fn Crawl.discover(edit self, link: Link, found_on: Id?) -> Id {
   if @ledger.find(text) is some(known) { return known }
 
   id = @ledger.add(text, found_on)
-  if @reason_to_skip(link) is some(why) { @ledger.settle(id, :skipped(why)) } else { @line_up(id) }
+  if @reason_to_skip(link) is some(why) {
+    @ledger.settle(id, :skipped(why))
+    if link is :web(_) and address.is_near_miss(text, @origin) { @near_misses.push(id) }
+  } else {
+    @line_up(id)
+  }
 
   id
 }

@@ -51,6 +51,13 @@ pub fn summary(fates: [Fate], requests: Int, ending: Str) -> Text {
     + "{fates.size.with_noun("address", "addresses")}: {counts.join(", ")}.\n"
 }
 
+// A forum that writes its links that way would otherwise be lost with no hint.
+pub fn near_miss_warning(crawl: Crawl) -> Text {
+  example = crawl.near_misses.first() else return ""
+  "Skipped {crawl.near_misses.size.with_noun("address", "addresses")} on the same host by another "
+    + "scheme, or with www. added or dropped, such as {crawl.address_of(example)}\n"
+}
+
 // Says of each pattern what it yielded, and how many of its addresses were passed over.
 pub fn pattern_account(crawl: Crawl, fates: [Fate]) -> Text {
   var skipped = Map<Text, List<Id>>()

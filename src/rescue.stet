@@ -77,7 +77,7 @@ pub data Outcome { summary: Text, is_anything_saved: Bool }
 
 pub fn write_reports(crawl: Crawl, requests: Int, ending: Ending, archive: Archive) -> Outcome {
   fates = crawl.fates(ending.text())
-  summary = report.summary(fates, requests, ending.text())
+  summary = report.summary(fates, requests, ending.text()) + report.near_miss_warning(crawl)
   archive.save_report("addresses.csv", report.address_table(crawl.ledger, fates))
   archive.save_report("aliases.csv", report.alias_table(crawl.ledger, fates))
   account = summary + report.pattern_account(crawl, fates) + report.part_account(crawl)

@@ -1,0 +1,193 @@
+#!/usr/bin/env python3
+# Runs the built program, $PROGRAM, against a forum of 400 topics on 16 boards, whose server
+# misbehaves in a different way for each case. They run side by side, since some take real time.
+import concurrent.futures
+import csv
+import dataclasses
+import functools
+import gzip
+import http.server
+import os
+import random
+import subprocess
+import threading
+import time
+import urllib.parse
+
+BOARDS = 16
+PER_BOARD = 25
+TOPICS = BOARDS * PER_BOARD
+
+
+@functools.cache
+def prose(seed, length):
+    rng = random.Random(str(seed))
+    return " ".join("".join(rng.choices("bcdgklmnprst", k=6)) for _ in range(length))
+
+
+def posts_of(topic):
+    return "".join(f"<p>{prose((topic, i), 40)}" for i in range(3))
+
+
+def page_named_by(address):
+    parts = urllib.parse.urlsplit(address)
+    query = dict(urllib.parse.parse_qsl(parts.query))
+    return parts.path, int(query.get("t", query.get("b", 0)))
+
+
+@dataclasses.dataclass
+class Response:
+    body: bytes
+    status: int = 200
+    headers: dict = dataclasses.field(default_factory=dict)
+
+
+class Handler(http.server.BaseHTTPRequestHandler):
+    def do_GET(self):
+        forum = self.server.forum
+        forum.requests.append((self.path, time.monotonic()))
+        response = forum.respond(self.path)
+        self.send_response(response.status)
+        headers = {"Content-Type": "text/html", "Content-Length": len(response.body), **response.headers}
+        for name, value in headers.items():
+            self.send_header(name, value)
+        self.end_headers()
+        self.wfile.write(response.body)
+
+    def log_message(self, *_):
+        pass
+
+
+class Forum:
+    """Behaves well. Each case overrides `respond` or `topic_address`."""
+
+    def __init__(self, has_session_codes=False):
+        self.has_session_codes = has_session_codes
+        self.requests = []
+
+    def topic_address(self, topic):
+        return f"/topic?t={topic}"
+
+    def respond(self, address):
+        sid = f"&amp;sid={os.urandom(16).hex()}" if self.has_session_codes else ""
+
+        def links(targets):
+            return "".join(f'<p><a href="{href}{sid}">{label}</a>' for href, label in targets)
+
+        match page_named_by(address):
+            case ("/", _):
+                text = links((f"/board?b={b}", prose(("board", b), 2)) for b in range(BOARDS))
+            case ("/board", b):
+                topics = range(b * PER_BOARD, (b + 1) * PER_BOARD)
+                text = links((self.topic_address(t), prose(t, 5)) for t in topics)
+            case ("/topic", t):
+                text = f"<h1>{prose(t, 5)}</h1>{posts_of(t)}"
+            case _:
+                return Response(b"", 404)
+        return Response(text.encode())
+
+    def salvage(self, folder, *options, budget=4000):
+        with http.server.HTTPServer(("127.0.0.1", 0), Handler) as server:
+            server.forum, self.host = self, f"127.0.0.1:{server.server_port}"
+            threading.Thread(target=server.serve_forever, daemon=True).start()
+            command = [os.environ["PROGRAM"], f"http://{self.host}/", folder, "--budget", str(budget)]
+            done = subprocess.run([*command, "--pause", "0s", *options], capture_output=True, text=True)
+            server.shutdown()
+        assert done.returncode == 0, (folder, done.stderr)
+        return Run(folder, done.stdout)
+
+    def gap_after(self, position):
+        return self.requests[position + 1][1] - self.requests[position][1]
+
+
+class Run:
+    def __init__(self, folder, message):
+        self.folder, self.message = folder, message
+        self.report = self.read("report.txt")
+        self.rows = list(csv.DictReader(self.read("addresses.csv").splitlines()))
+        self.aliases = list(csv.DictReader(self.read("aliases.csv").splitlines()))
+
+    def read(self, name):
+        with open(f"{self.folder}/{name}", encoding="utf-8-sig") as file:
+            return file.read()
+
+    def topics(self, *statuses):
+        pages = ((page_named_by(row["address"]), row) for row in self.rows if row["status"] in statuses)
+        return {number: row for (path, number), row in pages if path == "/topic"}
+
+    def saved_topics(self):
+        """Those whose files hold their posts."""
+        return {t for t, row in self.topics("saved").items() if posts_of(t) in self.read(row["detail"])}
+
+    def check_all_saved(self):
+        assert len(self.saved_topics()) == TOPICS, (self.folder, len(self.saved_topics()))
+        for row in self.aliases:
+            assert page_named_by(row["alias"]) == page_named_by(row["saved_address"]), row
+
+
+def check_good_day(has_session_codes):
+    forum = Forum(has_session_codes)
+    run = forum.salvage(f"good-{has_session_codes}")
+    run.check_all_saved()
+    assert len(forum.requests) == 418 and len(run.message.splitlines()) == 2
+    assert "scheme" not in run.report
+
+
+class Compressing(Forum):
+    robots = None
+
+    def respond(self, address):
+        response = super().respond(address)
+        if address == "/robots.txt" and self.robots:
+            response = Response(self.robots)
+        return Response(gzip.compress(response.body), response.status, {"Content-Encoding": "gzip"})
+
+
+def check_compressed():
+    Compressing().salvage("gzip").check_all_saved()
+    forum = Compressing()
+    forum.robots = b"User-agent: *\nCrawl-delay: 1\n"
+    forum.salvage("gzip-delay", budget=5)
+    assert len(forum.requests) == 5 and all(forum.gap_after(at) >= 1 for at in range(4))
+
+
+class Breaking(Forum):
+    broke_at = None
+
+    def respond(self, address):
+        response = super().respond(address)
+        if address != "/board?b=0" or self.broke_at:
+            return response
+        self.broke_at = len(self.requests) - 1
+        return Response(response.body[:50], 200, {"Retry-After": 10, "Content-Length": len(response.body)})
+
+
+def check_broken_off():
+    forum = Breaking()
+    forum.salvage("broken-off").check_all_saved()
+    assert forum.gap_after(forum.broke_at) >= 10
+
+
+class LinkingByHttps(Forum):
+    def topic_address(self, topic):
+        return f"https://{self.host}/topic?t={topic}"
+
+
+def check_other_scheme():
+    forum = LinkingByHttps()
+    run = forum.salvage("https-links")
+    assert len(forum.requests) == 2 + BOARDS and len(run.topics("skipped")) == TOPICS
+    hint = run.message.splitlines()[-1]
+    assert "400 addresses" in hint and forum.topic_address(0) in hint and hint in run.report
+
+
+CASES = [
+    *((check_good_day, codes) for codes in (False, True)),
+    (check_compressed,),
+    (check_broken_off,),
+    (check_other_scheme,),
+]
+
+with concurrent.futures.ThreadPoolExecutor(len(CASES)) as pool:
+    for case in [pool.submit(*case) for case in CASES]:
+        case.result()
