@@ -7,6 +7,7 @@ import dataclasses
 import functools
 import gzip
 import http.server
+import math
 import os
 import random
 import subprocess
@@ -181,7 +182,72 @@ def check_other_scheme():
     assert "400 addresses" in hint and forum.topic_address(0) in hint and hint in run.report
 
 
+NOTICE = "The board is too busy. Please try again in a few minutes."
+
+
+class Busy(Forum):
+    """From the 100th request, every address shows a notice, until one of the limits is reached."""
+
+    def __init__(self, status, seconds=math.inf, most_requests=math.inf, has_session_codes=False):
+        super().__init__(has_session_codes)
+        self.status, self.seconds, self.most_requests = status, seconds, most_requests
+        self.notices = 0
+
+    def respond(self, address):
+        has_begun = len(self.requests) >= 100
+        if has_begun and self.notices < self.most_requests:
+            if time.monotonic() - self.requests[99][1] < self.seconds:
+                self.notices += 1
+                return Response(f"<p>{NOTICE}".encode(), self.status)
+        return super().respond(address)
+
+
+def check_long_spell(status, has_session_codes):
+    forum = Busy(status, seconds=20, has_session_codes=has_session_codes)
+    forum.salvage(f"long-{status}-{has_session_codes}").check_all_saved()
+    assert forum.notices <= 100
+
+
+def check_short_spell(status):
+    Busy(status, seconds=5, most_requests=10).salvage(f"short-{status}").check_all_saved()
+
+
+def check_endless_spell():
+    forum = Busy(200)
+    run = forum.salvage("endless", "--time-limit", "20s")
+    assert "the time limit was reached" in run.message
+    assert "The site had stopped showing its pages" in run.report
+    earlier = [page_named_by(address) for address, _ in forum.requests[:99]]
+    fetched = {number for path, number in earlier if path == "/topic"}
+    assert run.saved_topics() == fetched == run.topics("saved", "aliased").keys()
+    assert len(run.topics("failed", "skipped")) == TOPICS - len(fetched)
+
+
+class Private(Forum):
+    def __init__(self, status):
+        super().__init__()
+        self.status = status
+
+    def respond(self, address):
+        path, number = page_named_by(address)
+        if path == "/topic" and 100 <= number < 250:
+            return Response(b"<p>You can't read this topic.", self.status)
+        return super().respond(address)
+
+
+def check_private_topics(status):
+    forum = Private(status)
+    run = forum.salvage(f"private-{status}")
+    assert len(run.saved_topics()) == 250 and "nothing more was worth a request" in run.message
+    assert len(forum.requests) <= 800 and forum.requests[-1][1] - forum.requests[0][1] < 60
+    assert "stopped showing" not in run.report
+
+
 CASES = [
+    *((check_long_spell, status, codes) for status in (200, 403, 500) for codes in (False, True)),
+    *((check_short_spell, status) for status in (200, 403)),
+    (check_endless_spell,),
+    *((check_private_topics, status) for status in (200, 403, 404)),
     *((check_good_day, codes) for codes in (False, True)),
     (check_compressed,),
     (check_broken_off,),
