@@ -31,21 +31,31 @@ pub fn html(text: Str, links: [Text] = []) -> Answer {
 
 pub fn numbered(count: Int, link: fn(Int) -> Text) -> List<Text> { List.filled_by(count, link) }
 
-pub data Run { crawl: Crawl, requested: List<Text>, fates: List<Fate>, is_finished: Bool }
+pub data Run {
+  crawl: Crawl,
+  requested: List<Text>,
+  files: Map<Int, List<u8>>,  // By the address's id.
+  fates: List<Fate>,
+  is_finished: Bool,
+}
 
 pub fn crawl_site(budget: Int, site: fn(Request) -> Answer) -> Run {
   var crawl = Crawl("{origin}/", robots.absent(), 10), requested = List<Text>()
+  var files = Map<Int, List<u8>>()
   while requested.size < budget and crawl.next() is some(id) {
     target = copy address.path_and_query(crawl.address_of(id))
     (path, query) = target.cut('?')
     answer = site(Request { path, query: query else "", serial: requested.size })
     requested.push(target)
-    crawl.record(id, answer, (_, _) => "file {id}")
+    crawl.record(id, answer, (_, document) => {
+      files[id] = document.body
+      "file {id}"
+    })
   }
 
   is_finished = requested.size < budget
   expect_none_stranded(crawl, is_finished)
-  Run { fates: crawl.fates("budget"), is_finished, crawl, requested }
+  Run { fates: crawl.fates("budget"), is_finished, crawl, requested, files }
 }
 
 // An address that's waiting has to be somewhere that it can be put back from. If the run has ended

@@ -1,0 +1,138 @@
+// Crawls generated forums on which, for a spell, every address shows a notice.
+import ./address
+import ./sites { Request, Run, crawl_site, html, numbered, prose }
+import ./visitor { Answer, Document }
+
+const boards = 3
+const per_board = 20
+const topics = boards * per_board
+
+// A `dressed` notice has the menu, links and a clock, and is as long as a topic.
+type Notice = bare | dressed | forbidden | missing | broken | redirected | redirected_with_return
+
+// What a run of topics shows for good.
+type Closure = none_closed | apology | forbidden | missing
+
+data Forum { has_session_codes: Bool, closure: Closure, notice: Notice }
+
+fn Forum.is_closed(self, topic: Int) -> Bool { @closure is not :none_closed and 20 <= topic < 28 }
+
+fn Forum.links(self, request: Request, targets: [Text]) -> List<Text> {
+  sid: Text = if @has_session_codes { "&sid=s{request.serial}" } else { "" }
+  (targets + ["/?id=0"]).map(target => "{target}{sid}")
+}
+
+fn Forum.page(self, request: Request) -> Answer {
+  id = request.number("id")
+  match request.path {
+    "/notice" => html("Too busy")
+    "/" => html(prose(-1), @links(request, numbered(boards, i => "/board?id={i}")))
+    "/board" =>
+      html(prose(-2 - id), @links(request, numbered(per_board, i => "/t?id={id * per_board + i}")))
+    _ if not @is_closed(id) => html(prose(id), @links(request, ["/t?id={id}"]))
+    else => match @closure {
+      :forbidden => :refused("HTTP 403")
+      :missing => :gone("HTTP 404")
+      else => html("You can't read this topic.")
+    }
+  }
+}
+
+fn Forum.notice_for(self, request: Request) -> Answer {
+  match @notice {
+    :bare => :document(Document { media_type: "text/html", body: copy "Too busy".bytes })
+    :dressed => html("Too busy {prose(-9)}<p>Load: {request.serial}", @links(request, []))
+    :forbidden => :refused("HTTP 403")
+    :missing => :gone("HTTP 404")
+    :broken => :trouble("HTTP 500")
+    _ if request.path == "/notice" => html("Too busy")
+    :redirected => :redirect("/notice")
+    :redirected_with_return => :redirect("/notice?from={request.path}&id={request.number("id")}")
+  }
+}
+
+// The requests are numbered from 0, which is the start page's.
+fn Forum.crawl(self, start: Int, length: Int, budget: Int = 2000) -> Run {
+  crawl_site(budget, request => {
+    if start <= request.serial < start + length { @notice_for(request) } else { @page(request) }
+  })
+}
+
+// A script, and its board or topic. The closed topics are all one page.
+fn Forum.page_at(self, run: Run, id: Int) -> (Text, Int) {
+  (path, query) = address.path_and_query(run.crawl.address_of(id)).cut('?')
+  number = Request { path, query: query else "", serial: 0 }.number("id")
+  (path, if path == "/notice" or (path == "/t" and @is_closed(number)) { -1 } else { number })
+}
+
+// Checks that nothing is recorded on the strength of the notice, and returns the topics saved.
+fn Forum.saved_topics(self, run: Run) -> Set<Int> {
+  var saved = Set<Int>()
+  for id, fate in run.fates {
+    (script, number) = @page_at(run, id)
+    if fate is :aliased(to, _) { expect @page_at(run, to) == (script, number) }
+    if run.files.get(id) is some(file) { expect file.contains("Too busy") == (script == "/notice") }
+    if fate is :saved(_) and script == "/t" and number >= 0 {
+      expect run.files[id].contains(prose(number))
+      saved.add(number)
+    }
+  }
+
+  saved
+}
+
+fn Forum.check_all_saved(self, start: Int, length: Int) {
+  run = @crawl(start, length)
+  open_topics = List.filled_by(topics, topic => topic).filter(topic => not @is_closed(topic))
+  expect run.is_finished and @saved_topics(run).keys().sorted() == open_topics
+}
+
+// It begins while topics are waiting. README.md gives the limit of one that's shorter.
+type Start = Int where 1 <= it <= 55
+type Length = Int where 4 <= it <= 200
+
+test "a spell costs no page, whatever it looks like and whenever it comes" (
+  forum: Forum,
+  start: Start,
+  length: Length,
+) {
+  set_time_limit(120s)
+  forum.check_all_saved(start, length)
+}
+
+test "a spell that never ends leaves what was saved before it, and nothing of its own" (
+  forum: Forum,
+  start: Start,
+) {
+  set_time_limit(120s)
+  run = forum.crawl(start, 1000, budget: start + 40)
+  before = forum.saved_topics(forum.crawl(start, 0, budget: start))
+  expect not run.is_finished and forum.saved_topics(run) == before
+}
+
+test "a notice that stands out costs no page, even if only one request meets it" {
+  set_time_limit(120s)
+  notice: Notice = each(:bare, :forbidden, :broken, :redirected)
+  forum = Forum { has_session_codes: false, closure: :none_closed, notice }
+
+  // These include the run's last request.
+  forum.check_all_saved(each(20, 40, forum.crawl(0, 0).requested.size - 1), each(1, 2, 3))
+}
+
+test "a second spell costs no page either" (
+  first: Forum,
+  notice: Notice,
+  start: Start,
+  gap: Start,
+) {
+  set_time_limit(120s)
+  second = Forum { ..first, notice }
+  run = crawl_site(2000, request => match request.serial - start {
+    0..=9 => first.notice_for(request)
+    since if 10 + gap <= since < 20 + gap => second.notice_for(request)
+    else => first.page(request)
+  })
+
+  wanted = List.filled_by(topics, topic => topic).count(topic => not first.is_closed(topic))
+  expect run.is_finished and first.saved_topics(run).size == wanted
+}
