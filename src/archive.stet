@@ -48,6 +48,20 @@ pub fn Archive.save_page(
   file
 }
 
+// Removes an address's file, and its row in index.csv.
+pub fn Archive.discard_page(self, id: Id) {
+  index: Path = "{@folder}/index.csv"
+  prefix = name_prefix(id)
+  rows = io.read_text(index)
+  kept = rows.lines().filter(row => not (row.cut_last('/').1 else "").starts_with(prefix))
+  io.save(index, kept.map(row => "{row}\n").join(""))
+  for shelf in Shelf.all {
+    for name in io.list_names("{@folder}/{shelf.name}") {
+      if name.starts_with(prefix) { io.remove("{@folder}/{shelf.name}/{name}") }
+    }
+  }
+}
+
 pub fn Archive.save_report(self, name: Str, text: Str) { io.save("{@folder}/{name}", text) }
 
 fn csv_line(cells: [Text]) -> Text {
@@ -60,8 +74,10 @@ fn csv_line(cells: [Text]) -> Text {
 fn file_name(id: Id, page_address: Str, media_type: Str) -> Text {
   path = address.path_and_query(page_address)
   hint = path.split_in(not_alphanumeric).filter(word => not word.is_empty()).join("-")
-  "{id.zero_pad(6)}-{hint.first_bytes(max_name_hint)}.{extension(media_type, path)}"
+  "{name_prefix(id)}{hint.first_bytes(max_name_hint)}.{extension(media_type, path)}"
 }
+
+fn name_prefix(id: Id) -> Text { "{id.zero_pad(6)}-" }
 
 const not_alphanumeric = ascii_set_where(c => not (c.is_letter() or c.is_digit()))
 

@@ -22,3 +22,13 @@ test "an address can't choose an awkward file name" {
   expect file_name(2, "http://forum.example/a./b?../..", "") == "000002-a-b.bin"
   expect file_name(3, "http://forum.example/{"x".repeat(999)}", "").size < 100
 }
+
+test "a page that's discarded leaves neither its file nor its row" {
+  archive = create("out")
+  document = Document { media_type: "text/html", body: [] }
+  _ = archive.save_page(each(Shelf.all), 7, "http://forum.example/busy", document)
+  file = archive.save_page(:pages, 70, "http://forum.example/000007-", document)
+  archive.discard_page(7)
+  expect io.read_text("out/index.csv") == "address,file\nhttp://forum.example/000007-,{file}\n"
+  expect io.list_names("out/pages") + io.list_names("out/copies") == ["000070-000007.html"]
+}

@@ -99,6 +99,14 @@ pub fn Library.add(edit self, id: Id, take reading: Reading) -> Novelty {
 
 pub fn Library.has(self, id: Id) -> Bool { @readings.has(id) }
 
+// Leaves it as if these pages had never been added.
+pub fn Library.forget(edit self, ids: Set<Id>) {
+  @readings.retain((id, _) => not ids.has(id))
+  @changes.retain((id, _) => not ids.has(id))
+  @swapped = @swapped.difference(ids)
+  @reread()
+}
+
 // Takes in an address of `route` that redirects to a page, as if it had shown that page itself.
 pub fn Library.add_redirect(edit self, id: Id, route: Str, page: Id) {
   _ = @add(id, Reading { ..@readings[page], route })

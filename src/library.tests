@@ -307,3 +307,10 @@ test "the closest page has the same post, and not just the same links" {
   library.show_links(5, ["Wasps"], titles)
   expect library.closest(5) == 1
 }
+
+test "the text of a page that's forgotten is new again" {
+  var library = forum()
+  _ = library.show(4, ["Home", "Busy"])
+  library.forget(Set.of([4]))
+  expect not library.has(4) and library.show(5, ["Home", "Busy"]) == :words(4)
+}

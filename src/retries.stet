@@ -24,6 +24,9 @@ pub fn Retries.hold(edit self, id: Id) -> Bool {
   true
 }
 
+// Gives an address its attempts back, since the trouble was the whole site's.
+pub fn Retries.forgive(edit self, id: Id) { _ = @troubles.swap_remove(id) }
+
 // Takes in a request that didn't go wrong, and returns the addresses that have been held long
 // enough.
 pub fn Retries.count_answer(edit self) -> List<Id> {

@@ -301,6 +301,19 @@ pub fn Route.retire(edit self, id: Id, library: Library) -> List<Id> {
   replace(edit @set_aside, [])
 }
 
+// Drops samples that were never the site's pages, with the comparisons that they took part in.
+// Returns the addresses to put back in line.
+pub fn Route.forget(edit self, ids: Set<Id>, library: Library) -> List<Id> {
+  claim result == old @set_aside and @set_aside.is_empty()
+
+  @samples.retain((id, _) => not ids.has(id))
+  @retired.retain((id, _) => not ids.has(id))
+  for part in @rules.keys() { @rule_for(part).forget(ids) }
+  @reconsider(library)
+  @rebuild_indexes()
+  replace(edit @set_aside, [])
+}
+
 // Drops the counterexamples that a second fetch has explained.
 pub fn Route.reconsider(edit self, library: Library) {
   claim @set_aside == old @set_aside

@@ -182,3 +182,24 @@ test "a part that matters here hides nothing, however harmless it is elsewhere" 
   bench.fetch_pairs("", "&sort=new")
   expect bench.route.ignores("sort")
 }
+
+fn Bench.forget(edit self, id: Id) {
+  @library.forget(Set.of([id]))
+  _ = @route.forget(Set.of([id]), @library)
+}
+
+test "a page that's forgotten is no counterexample, no agreement and no stand-in" {
+  var bench = Bench {}
+  bench.fetch("id=9&sid=a", "moths")
+  bench.fetch("id=9&sid=b", "busy")
+  bench.forget(1)
+  bench.fetch_pairs("&sid=a", "&sid=b")
+  expect bench.route.ignores("sid")
+
+  bench.fetch("id=8&sid=a", "busy")
+  bench.forget(8)
+  expect bench.route.ignores("sid") and bench.route.stand_in(layout_of("id=8&sid=z")) is none
+
+  bench.forget(2)
+  expect not bench.route.ignores("sid")
+}

@@ -45,6 +45,12 @@ pub fn Rule.dismiss_counterexample(edit self) {
   @counterexample = none
 }
 
+// Drops the agreements that rest on any of these pages.
+pub fn Rule.forget(edit self, ids: Set<Id>) {
+  @agreements.retain((later, earlier) => not ids.has(later) and not ids.has(earlier))
+  @is_ignored = @is_ignored and @agreements.size >= min_agreements
+}
+
 pub fn Rule.is_undecided(self) -> Bool { not @is_ignored and @counterexample is none }
 
 pub fn Rule.has_enough_agreements(self) -> Bool { @agreements.size >= min_agreements }

@@ -192,6 +192,16 @@ pub fn Variants.learn_redirect(
   @count_find(layout.route, at, pattern, route, tally)
 }
 
+// From now on, nothing is a variant of these pages.
+pub fn Variants.forget(edit self, ids: Set<Id>) {
+  for _, edit changes in @changes {
+    for edit change in changes {
+      change.first_with_key.retain((_, page) => not ids.has(page))
+      change.originals = change.originals.difference(ids)
+    }
+  }
+}
+
 // The parts in which an address differs from that of a page to which it adds nothing.
 fn change_behind(id: Id, layout: Layout, route: Route, library: Library) -> List<Text>? {
   original = try library.closest(id)

@@ -122,3 +122,12 @@ test "days that all show one text aren't variants, however many months they're i
   for n in 0..12 { bench.fetch("/day?m={2 + n / 4}&d={2 + n % 4}", "nothing") }
   expect bench.parts_changed_in("/day?m=3&d=9") is none
 }
+
+test "a page that's forgotten has no variants" {
+  var bench = Bench {}
+  bench.fetch_pairs("&sid=a", "&sid=b")
+  bench.fetch("/t?id=9&sid=a", "busy")
+  expect bench.parts_changed_in("/t?id=9&sid=z") == ["sid"]
+  bench.variants.forget(Set.of([6]))
+  expect bench.parts_changed_in("/t?id=9&sid=z") is none
+}
