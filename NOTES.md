@@ -15,9 +15,11 @@
 10. Variants of saved pages never cost a linked page that hasn't been requested at all, beyond the
     requests for a few checks.
 11. If a check finds a variant with posts of its own, those that were passed over go back in line.
+12. A spell in which the whole site shows a notice costs only time and requests. No page is given up
+    because of it, or recorded as saved or aliased when all that came is the notice.
 
-README.md gives the limit of 2, where a response's headers can't be had, and those of 8 to 10,
-where the pages can't show what's a post, or the addresses which part picks out a page.
+README.md gives the limits of 2, 8 to 10 and 12, where a response's headers can't be had, the pages
+can't show what's a post or a notice, or the addresses which part picks out a page.
 
 ## Other rules
 
@@ -52,6 +54,20 @@ Requests
 - A file whose type is gzip, or whose name ends in .gz or .tgz and isn't HTML, stays packed once, even if
   the server calls that its encoding.
 - A run can't be resumed. If it's killed outright, only the pages and index.csv are left.
+
+Spells
+- Answers are alike if they're all errors, or are pages or redirects that differ only in their numbers.
+  Two in a row raise a doubt, or three of a page with 250 bytes of text or more.
+- An answer stands out if it's a route's first error or redirect after its pages, an HTML page with less
+  than half the text of the route's smallest, or a second fetch that has lost all its own text.
+- Once a known page is up, the address in doubt is requested again, unless its error is retried anyway.
+  If it still shows some of the same text, the first answer is kept. If the run ends in between, the address is skipped.
+- A page or a redirect that has come again while the site was up is only doubted at 16 in a row. Errors
+  are doubted at every second, so a run of dead links takes twice the requests.
+- A notice that was taken for a page is removed from the folder and index.csv, and what was learned
+  from it is dropped. The links that it had stay, and a rule that it broke has to be learned again.
+- Attempts that fell in a spell don't count. An address that still shows a spell's notice afterwards
+  gets three attempts, and is then failed.
 
 Comparing
 - A page in another order is a copy, since that's what a sort button makes.

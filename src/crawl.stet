@@ -3,6 +3,7 @@ import ./address { Link }
 import ./archive { Shelf }
 import ./ledger { Fate, Id, Ledger }
 import ./library { Library, Novelty, Reading }
+import ./lookout { Lookout, Sight }
 import ./page
 import ./pattern { Folders, Layout }
 import ./retries { Retries }
@@ -52,7 +53,9 @@ pub type Crawl {
   reprieved: Set<Id> = Set(),
   trials: Deque<Id> = Deque(),
   picks: Int = 0,
-  rechecks: Deque<Id> = Deque(),  // Addresses to fetch a second time.
+  pub readonly lookout: Lookout = Lookout(),
+  answer_in_doubt: Answer? = none,
+  pub readonly rechecks: Deque<Id> = Deque(),  // Addresses to fetch a second time.
   witness: Id? = none,  // The latest one that was asked for because another page had changed.
   suspicions: Map<(Text, Suspicion), Int> = Map(),  // How many each route has raised.
   looks_by_route: Map<Text, Int> = Map(),
@@ -64,7 +67,8 @@ pub type Crawl {
   pub readonly patterns: Map<Id, Text> = Map(),  // For each address that may be requested.
   fresh: Set<Id> = Set(),                        // The pages that had new words.
   redirects: Map<Text, List<Id>> = Map(),        // By route.
-  unjudged: List<Id> = [],                       // Redirects that may be counterexamples.
+  redirect_targets: Set<Id> = Set(),
+  unjudged: List<Id> = [],  // Redirects that may be counterexamples.
   pub readonly retries: Retries = Retries(),
   // Addresses that are on another site only by their scheme or a "www.".
   pub readonly near_misses: List<Id> = [],
@@ -83,7 +87,7 @@ pub fn Crawl.address_of(self, id: Id) -> Str { @ledger.entries[id].address }
 
 // Returns none when nothing is left that's worth a request.
 pub fn Crawl.next(edit self) -> Id? {
-  if @rechecks.pop_front() is some(id) { return id }
+  if (@lookout.next() else @rechecks.pop_front()) is some(id) { return id }
   @picks += 1
   if @picks % trial_interval == 0 and @next_trial() is some(id) { return id }
   if @next_by_rank() is some(id) { return id }
@@ -253,27 +257,102 @@ fn spread(ids: [Id], number: Int, count: Int) -> Id? {
 
 fn Crawl.is_waiting(self, id: Id) -> Bool { @ledger.entries[id].state is :waiting }
 
-// Takes in the answer for an address. `keep` saves a document and returns its file's name. If that
-// fails, the address isn't recorded as saved, and the crawl has to end.
+// Takes in the answer for an address. `keep` saves a document and returns its file's name, and
+// `discard` removes an address's file. If either fails, the address isn't recorded as saved, and
+// the crawl has to end.
 pub fn Crawl.record<E>(
   edit self,
   id: Id,
   answer: Answer,
+  keep: fn(Shelf, Document) -> Text fails E,
+  discard: fn(Id) fails E,
+) {
+  (reading, links) = @read(id, answer)
+  verdict = @lookout.judge(id, @sight_of(id, answer, reading), @is_waiting(id))
+  for notice in @take_back(verdict.taken_back) { discard(notice) }
+  match verdict.trust {
+    :own => @record_own(id, answer, reading, links, keep)
+    :in_doubt => @answer_in_doubt = answer
+    :confirmed => {
+      first = @answer_in_doubt.take() else panic("only an answer that was in doubt is confirmed")
+      (first_reading, first_links) = @read(id, first)
+      @record_own(id, first, first_reading, first_links, keep)
+    }
+    :notice => if @is_waiting(id) { @record_trouble(id, "only the site's notice came") }
+    :control => {}
+  }
+}
+
+fn Crawl.sight_of(self, id: Id, answer: Answer, reading: Reading) -> Sight {
+  sight = reading.sight()
+  match answer {
+    :document(document) => Sight {
+      ..sight,
+      is_behind_redirect: @redirect_targets.has(id),
+      is_html: page.is_html(document.media_type, document.body),
+      has_lost_its_text: @library.has(id) and @library.has_lost_its_text(id, reading),
+    }
+    :redirect(location) => Sight { ..sight, look: lookout.redirect_to(location) }
+    :gone(_) | :refused(_) => Sight { ..sight, look: :error }
+    :unreadable(_) | :trouble(_) => Sight { ..sight, look: :error, is_retried: true }
+  }
+}
+
+// Undoes what these addresses' answers led to, and has them requested next. Returns those that have
+// a file.
+fn Crawl.take_back(edit self, noticed: [Id]) -> List<Id> {
+  if noticed.is_empty() { return [] }
+  var ids = Set.of(noticed)
+  for id, entry in @ledger.entries {
+    if entry.state is :copy_of(original) and ids.has(original) { ids.add(id) }
+  }
+
+  filed = ids.keys().filter(id => @ledger.entries[id].state is :saved(_) | :copy_of(_))
+  @unlearn(ids)
+  for id in ids {
+    @ledger.settle(id, :waiting)
+    @retries.forgive(id)
+    @forgive_pattern_of(id)
+    @rechecks.push_back(id)
+  }
+
+  filed
+}
+
+fn Crawl.unlearn(edit self, ids: Set<Id>) {
+  @unjudged.retain(id => not ids.has(id))
+  for _, edit redirects in @redirects { redirects.retain(id => not ids.has(id)) }
+  routes = Set.of(ids.keys().filter(id => @library.has(id)).map(id => @layout_of(id).route))
+  if routes.is_empty() { return }
+
+  @fresh = @fresh.difference(ids)
+  @library.forget(ids)
+  @variants.forget(ids)
+  for _, edit record in @harmless { record.texts = record.texts.difference(ids) }
+  for route in routes { @put_back(@routes[route].forget(ids, @library)) }
+}
+
+fn Crawl.record_own<E>(
+  edit self,
+  id: Id,
+  answer: Answer,
+  take reading: Reading,
+  links: [Link],
   keep: fn(Shelf, Document) -> Text fails E,
 ) {
   if answer is not :trouble(_) {
     for due in @retries.count_answer() { @schedule.add(@patterns[due], due) }
   }
 
-  if not @is_waiting(id) { return @record_recheck(id, answer) }
+  if not @is_waiting(id) { return @record_recheck(id, answer, reading) }
   match answer {
-    :document(document) => @record_document(id, document, keep)
+    :document(document) => @record_document(id, document, reading, links, keep)
     :redirect(location) => @record_redirect(id, location)
     :gone(why) => {
       @record_failure(id, why)
 
       // It's learned from as an empty page, so that a dead link isn't tried with each session code.
-      @learn(id, @library.add(id, library.read_text(@layout_of(id).route, [])))
+      @learn(id, @library.add(id, reading))
     }
     :refused(why) | :unreadable(why) => @record_failure(id, why)
     :trouble(why) => @record_trouble(id, why)
@@ -286,9 +365,10 @@ fn Crawl.record_document<E>(
   edit self,
   id: Id,
   document: Document,
+  take reading: Reading,
+  links: [Link],
   keep: fn(Shelf, Document) -> Text fails E,
 ) {
-  (reading, links) = @read(id, document)
   novelty = @library.add(id, reading)
   if novelty is :copy_of(original) {
     _ = keep(:copies, document)
@@ -442,15 +522,15 @@ fn is_power_of_four(n: Int) -> Bool {
 }
 
 // The second fetch is only compared with the first, which stays in the archive.
-fn Crawl.record_recheck(edit self, id: Id, answer: Answer) {
+fn Crawl.record_recheck(edit self, id: Id, answer: Answer, again: Reading) {
   claim after Route.retire returned ids {
     every alias in ids { @is_in_line(alias) }
   }
 
   @schedule.record_check(@patterns[id])
-  :document(document) = answer else return
+  if answer is not :document(_) or not @library.has(id) { return }
   route = @layout_of(id).route
-  if not @library.recheck(id, @read(id, document).0) {
+  if not @library.recheck(id, again) {
     @put_back(@routes[route].retire(id, @library))
 
     // A witness calls no other, or a site that's always changing would be fetched over and over.
@@ -534,8 +614,10 @@ fn Crawl.feeds_itself(self, id: Id) -> Bool {
   @ledger.trail(@ledger.as_linked(id), trail_length).any(page => @patterns[page] == @patterns[id])
 }
 
-fn Crawl.read(self, id: Id, document: Document) -> (Reading, List<Link>) {
+// Any answer but a document reads as an empty page.
+fn Crawl.read(self, id: Id, answer: Answer) -> (Reading, List<Link>) {
   route = @layout_of(id).route
+  :document(document) = answer else return (library.read_text(route, []), [])
   contents = page.read(@address_of(id), document.media_type, document.body, document.charset)
     else return (library.read_file(route, document.body), [])
   (library.read_text(route, contents.blocks, contents.labels), contents.links)
@@ -546,6 +628,7 @@ fn Crawl.record_redirect(edit self, id: Id, location: Str) {
     else return @record_failure(id, "redirects to {location}")
   target = @discover(link, id)
   @ledger.settle(id, :redirected(target))
+  @redirect_targets.add(target)
   @record_yield(id, :redirect)
   @redirects.get_or_insert(@layout_of(id).route, []).push(id)
   @unjudged.push(id)
@@ -622,6 +705,11 @@ fn Crawl.variant(self, id: Id) -> Variant? {
 
 // The name of the line that accounts for an address, in the schedule or among the spare requests.
 pub fn Crawl.line_of(self, id: Id) -> Text { @variant(id)?.group else @patterns[id] }
+
+// Whether the site is down, or a spell has left an address that got its notice unfetched.
+pub fn Crawl.is_cut_off(self) -> Bool {
+  @lookout.is_site_down or @lookout.noticed.any(id => @is_waiting(id))
+}
 
 // The fate of each address in the ledger, if the run ends now. `ending` says why it does.
 pub fn Crawl.fates(self, ending: Str) -> List<Fate> {

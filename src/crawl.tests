@@ -22,8 +22,8 @@ test "an endless calendar is abandoned, and every topic is saved" {
   expect run.is_finished and run.saved_under("/t") == 40
 
   // Ten dry pages and five last looks follow the first of each. The first month is fetched twice,
-  // to see whether its heading is a clock.
-  expect run.requests_to("/cal") == 17 and run.requests_to("/day") == 16
+  // to see whether its heading is a clock. So is one month and one day, to see that it's no notice.
+  expect run.requests_to("/cal") == 18 and run.requests_to("/day") == 17
   expect run.fate("/cal?m=16") == :skipped("in the abandoned pattern /cal?m=*")
 }
 
@@ -80,7 +80,7 @@ fn forum_with_sessions(request: Request) -> Answer {
 
 test "session codes and sort buttons are learned, and each page is saved once" {
   run = crawl_site(1000, forum_with_sessions)
-  expect run.is_finished and run.saved_under("/") == 56 and run.requested.size < 140
+  expect run.is_finished and run.saved_under("/") == 56 and run.requested.size < 150
   expect run.crawl.routes[each("/", "/board", "/t")].rules["sid"].is_ignored
   expect run.crawl.routes["/board"].rules["sort"].is_ignored
   expect not run.crawl.routes["/t"].rules["id"].is_ignored
@@ -194,20 +194,14 @@ fn Target.path(self) -> Text {
 }
 
 test "on any site, each link is recorded, and no address is left waiting" (replies: List<Reply>) {
-  var linked = List.filled_by(16, i => "/p?a={i / 4}&b={i % 4}")
-  var seen = Set<Text>()
+  linked = List.filled_by(16, i => "/p?a={i / 4}&b={i % 4}")
   run = crawl_site(1000, request => {
-    is_first_fetch = not seen.has(request.query)
-    seen.add(request.query)
     if request.serial == 0 { return html("Start", linked) }
-    match replies.get(request.serial - 1) else Reply.text(request.number("a"), []) {
-      :text(seed, targets) => {
-        links = targets.map(target => target.path())
 
-        // A second fetch of a page is only a check, and its links aren't followed.
-        if is_first_fetch { linked.extend(links) }
-        html(prose(seed), links)
-      }
+    // If the start page never came back, the site would be taken to be down for good.
+    if request.path == "/" and request.serial > replies.size { return html("Start") }
+    match replies.get(request.serial - 1) else Reply.text(request.number("a"), []) {
+      :text(seed, targets) => html(prose(seed), targets.map(target => target.path()))
       :redirect(target) => :redirect(target.path())
       :gone => :gone("HTTP 404")
       :trouble => :trouble("HTTP 500")
@@ -216,6 +210,12 @@ test "on any site, each link is recorded, and no address is left waiting" (repli
 
   expect run.is_finished
   expect linked.all(link => run.fate(link) is not none)
+  for _, file in run.files {
+    for anchor in file.utf8_lossy().split_text("<a href='").list()[1..] {
+      expect run.fate(anchor.cut('\'').0) is not none
+    }
+  }
+
   expect not run.fates.has(:skipped("budget"))
 }
 

@@ -4,6 +4,7 @@ part library_extras, library_lines
 import xxh
 import ./changing { Cue, Line, Opening, Place }
 import ./ledger { Id }
+import ./lookout { Sight }
 import ./outline
 
 // A block is part of a menu once it's on this many of the pages that had new words, and also on one
@@ -50,6 +51,18 @@ pub fn read_file(route: Str, body: [u8]) -> Reading {
   hash = xxh.xxh64(body)
   block = Block { text: hash, outline: hash, size: 1, has_date: false, is_label: false }
   Reading { route, blocks: [block], openings: [hash] }
+}
+
+// What a page looks like, whatever its numbers. Changing lines are kept, so that a look means the
+// same all through a run.
+pub fn Reading.sight(self) -> Sight {
+  outlines = @blocks.map(block => block.outline)
+  Sight {
+    look: :page(xxh.xxh64(outlines.flat_map(shape => shape.le_bytes()))),
+    route: @route,
+    outlines: Set.of(outlines),
+    size: @blocks.sum(block => block.size),
+  }
 }
 
 // What a page adds to those before it.

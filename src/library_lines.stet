@@ -85,12 +85,17 @@ fn Reading.has_any(self, cues: Set<Cue>) -> Bool {
   false
 }
 
+// Whether a second fetch has nothing left of a page's own text.
+pub fn Library.has_lost_its_text(self, id: Id, again: Reading) -> Bool {
+  texts = again.texts()
+  not @content(@readings[id]).any(block => texts.has(block.text))
+}
+
 // A line is learned when two kinds of page have changed in one place, which most pages of their
 // routes have. One of them has to have kept some text, or a notice may have replaced them both.
 fn Library.learn_lines(edit self, id: Id, again: Reading) {
   places = @replaced(@readings[id], again).values()
-  texts = again.texts()
-  if not @content(@readings[id]).any(block => texts.has(block.text)) { @swapped.add(id) }
+  if @has_lost_its_text(id, again) { @swapped.add(id) }
   known = @lines.size
   for other, other_places in @changes {
     if not @are_different_kinds(id, other) { continue }

@@ -9,11 +9,14 @@ import server/scenarios {
 
 with scenarios
 
+data Spell { notice: FakeResponse, first: Int, length: Int }
+
 // Each path gets its responses in turn, and then the last one again. Any other path gets a 404.
 shared type FakeSite {
   responses: Map<Text, List<FakeResponse>> = Map(),
   paths: List<Text> = [],
   times: List<MonotonicTime> = [],
+  spell: Spell? = none,
 }
 
 FakeSite is Peers {
@@ -22,6 +25,10 @@ FakeSite is Peers {
     earlier = @paths.count(other => other == path)
     @paths.push(path)
     @times.push(Clock.monotonic())
+    if @spell is some(spell) and 0 <= @paths.size - spell.first < spell.length {
+      return spell.notice
+    }
+
     turns = @responses.get(path) else return FakeResponse { status: 404 }
     turns[min(earlier, turns.size - 1)]
   }
@@ -110,7 +117,7 @@ test "the report accounts for an abandoned pattern" {
 
     expect salvage("--budget 50 --patience 3").exit_code == 0
     expect read_file("out/report.txt")?.replace(site(), "") == """
-      Stopped after 12 requests: nothing more was worth a request.
+      Stopped after 14 requests: nothing more was worth a request.
       11 addresses: 10 saved, 0 aliased, 0 failed, 1 skipped.
 
       Abandoned patterns
@@ -431,5 +438,52 @@ test "a robots.txt that comes as a .gz file isn't taken for an empty one" {
     file = FakeResponse { headers: [("content-type", "application/gzip")], body: "Crawl-delay: 1" }
     Peers.serve("/robots.txt", [gzipped(file)])
     expect salvage("--budget 50").exit_code == 1 and Peers.paths == ["/robots.txt"]
+  })
+}
+
+// From its `first` request on, the site answers `length` of them with the notice.
+fn serve_spell(notice: FakeResponse, first: Int, length: Int) {
+  Peers.serve("/", [html("<a href=a>One</a><a href=b>Two</a><a href=c>Three</a>")])
+  Peers.serve("/a", [html("Apples")])
+  Peers.serve("/b", [html("Pears")])
+  Peers.serve("/c", [html("Plums")])
+  Peers.spell = Spell { notice, first, length }
+}
+
+test "a spell slows the run as a 503 does, and leaves nothing behind" {
+  with_tool(() => {
+    serve_spell(FakeResponse { ..html("Too busy"), status: each(200, 403, 500, 503) }, 4, 9)
+    run = salvage("--budget 50 --pause 0s")
+    expect run.stdout.ends_with("4 addresses: 4 saved, 0 aliased, 0 failed, 0 skipped.\n")
+    expect run.stderr.count("the site has stopped showing its pages") == 1
+
+    waits = Peers.gaps()[5..12]
+    expect waits.is_sorted() and waits[0] >= 2 and waits[5..] == [60, 60]
+    files = rows_of("index.csv").split_off(1).map(row => read_file("out/{row[1]}") else "")
+    expect files.sorted() == ["Apples", "Pears", "Plums"]
+  })
+}
+
+test "if the run ends in a spell, the notice isn't saved, and the report says why" {
+  with_tool(() => {
+    serve_spell(FakeResponse { ..html("Too busy"), status: each(200, 403, 500) }, 4, 1000)
+    run = salvage(each("--budget 8", "--budget 50 --time-limit 1m"))
+    expect run.exit_code == 0 and run.stdout.contains("The site had stopped showing its pages")
+    expect read_file("out/report.txt")?.starts_with(run.stdout) == true
+    expect rows_of("addresses.csv").map(row => row[1]) == ["saved", "saved", "skipped", "skipped"]
+    expect rows_of("index.csv").size == 2 and read_file("out/pages/000002-b.html") is none
+  })
+}
+
+test "whatever fails in a spell, what's listed as saved is there" {
+  with_tool(() => {
+    serve_spell(html("Too busy"), 4, 4)
+    set_peer_deadline("forum", 0s)
+    _ = simulate(() => salvage("--budget 14 --pause 0s"))
+    expect Peers.paths.size <= 14
+    if read_file("out/addresses.csv") is none { return }
+    for row in rows_of("addresses.csv") {
+      if row[1] == "saved" { expect read_file("out/{row[2]}") is not none }
+    }
   })
 }

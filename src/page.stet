@@ -12,10 +12,13 @@ pub data Page { blocks: List<Text> = [], labels: Set<Text> = Set(), links: List<
 // A value this long in a file's query is likely to be a session code.
 const min_code_size = 16
 
+pub fn is_html(media_type: Str, body: [u8]) -> Bool {
+  media_type.contains("html") or (media_type == "" and body.trim().starts_with("<"))
+}
+
 // Returns none for a file that isn't text, such as a picture. `charset` is the response's.
 pub fn read(page_address: Str, media_type: Str, body: [u8], charset: Text? = none) -> Page? {
-  is_html = media_type.contains("html") or (media_type == "" and body.trim().starts_with("<"))
-  if is_html {
+  if is_html(media_type, body) {
     return read_html(page_address, encoding.decode(body), charset)
   }
 

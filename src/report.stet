@@ -51,6 +51,11 @@ pub fn summary(fates: [Fate], requests: Int, ending: Str) -> Text {
     + "{fates.size.with_noun("address", "addresses")}: {counts.join(", ")}.\n"
 }
 
+pub fn spell_warning(crawl: Crawl) -> Text {
+  if not crawl.is_cut_off() { return "" }
+  "The site had stopped showing its pages, and the run ended before it could fetch them again.\n"
+}
+
 // A forum that writes its links that way would otherwise be lost with no hint.
 pub fn near_miss_warning(crawl: Crawl) -> Text {
   example = crawl.near_misses.first() else return ""

@@ -61,8 +61,22 @@ pub fn save_pages(edit crawl: Crawl, edit visitor: Visitor, archive: Archive) ->
   while crawl.next() is some(id) {
     target = copy crawl.address_of(id)
     answer = visitor.get(target) catch stop { return :stopped(stop) }
-    crawl.record(id, answer, (shelf, page) => archive.save_page(shelf, id, target, page)) catch e {
+    was_down = crawl.lookout.is_site_down
+    crawl.record(
+      id,
+      answer,
+      (shelf, page) => archive.save_page(shelf, id, target, page),
+      notice => archive.discard_page(notice),
+    ) catch e {
       return if e.reason is :canceled { :stopped(:interrupted) } else { :cannot_save(e) }
+    }
+
+    if crawl.lookout.is_site_down {
+      if not was_down {
+        Log.line("the site has stopped showing its pages, so waiting for it")
+      }
+
+      visitor.back_off()
     }
 
     if visitor.spent % progress_interval == 0 {
@@ -77,7 +91,9 @@ pub data Outcome { summary: Text, is_anything_saved: Bool }
 
 pub fn write_reports(crawl: Crawl, requests: Int, ending: Ending, archive: Archive) -> Outcome {
   fates = crawl.fates(ending.text())
-  summary = report.summary(fates, requests, ending.text()) + report.near_miss_warning(crawl)
+  summary = report.summary(fates, requests, ending.text())
+    + report.spell_warning(crawl)
+    + report.near_miss_warning(crawl)
   archive.save_report("addresses.csv", report.address_table(crawl.ledger, fates))
   archive.save_report("aliases.csv", report.alias_table(crawl.ledger, fates))
   account = summary + report.pattern_account(crawl, fates) + report.part_account(crawl)

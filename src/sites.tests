@@ -47,10 +47,17 @@ pub fn crawl_site(budget: Int, site: fn(Request) -> Answer) -> Run {
     (path, query) = target.cut('?')
     answer = site(Request { path, query: query else "", serial: requested.size })
     requested.push(target)
-    crawl.record(id, answer, (_, document) => {
-      files[id] = document.body
-      "file {id}"
-    })
+    var kept: List<u8>? = none
+    crawl.record(
+      id,
+      answer,
+      (_, document) => {
+        kept = document.body
+        "file {id}"
+      },
+      notice => { _ = files.swap_remove(notice) },
+    )
+    if kept is some(body) { files[id] = body }
   }
 
   is_finished = requested.size < budget
@@ -67,6 +74,8 @@ fn expect_none_stranded(crawl: Crawl, is_finished: Bool) {
   }
 
   if not is_finished {
+    for id in crawl.rechecks { held.add(id) }
+    if crawl.lookout.doubted() is some(id) { held.add(id) }
     for retry in crawl.retries.held { held.add(retry.id) }
   }
 

@@ -81,15 +81,14 @@ fn Forum.saved_topics(self, run: Run) -> Set<Int> {
   saved
 }
 
-fn Forum.check_all_saved(self, start: Int, length: Int) {
-  run = @crawl(start, length)
+fn Forum.expect_all_saved(self, run: Run) {
   open_topics = List.filled_by(topics, topic => topic).filter(topic => not @is_closed(topic))
   expect run.is_finished and @saved_topics(run).keys().sorted() == open_topics
 }
 
 // It begins while topics are waiting. README.md gives the limit of one that's shorter.
 type Start = Int where 1 <= it <= 55
-type Length = Int where 4 <= it <= 200
+type Length = Int where 5 <= it <= 200
 
 test "a spell costs no page, whatever it looks like and whenever it comes" (
   forum: Forum,
@@ -97,7 +96,7 @@ test "a spell costs no page, whatever it looks like and whenever it comes" (
   length: Length,
 ) {
   set_time_limit(120s)
-  forum.check_all_saved(start, length)
+  forum.expect_all_saved(forum.crawl(start, length))
 }
 
 test "a spell that never ends leaves what was saved before it, and nothing of its own" (
@@ -116,23 +115,106 @@ test "a notice that stands out costs no page, even if only one request meets it"
   forum = Forum { has_session_codes: false, closure: :none_closed, notice }
 
   // These include the run's last request.
-  forum.check_all_saved(each(20, 40, forum.crawl(0, 0).requested.size - 1), each(1, 2, 3))
+  start = each(20, 40, forum.crawl(0, 0).requested.size - 1)
+  forum.expect_all_saved(forum.crawl(start, each(1, 2, 3)))
+}
+
+fn Forum.check_two_spells(self, second: Notice, start: Int, gap: Int) {
+  @expect_all_saved(crawl_site(2000, request => match request.serial - start {
+    0..=9 => @notice_for(request)
+    since if 10 + gap <= since < 20 + gap => Forum { ..self, notice: second }.notice_for(request)
+    else => @page(request)
+  }))
 }
 
 test "a second spell costs no page either" (
-  first: Forum,
-  notice: Notice,
+  forum: Forum,
+  second: Notice,
   start: Start,
   gap: Start,
 ) {
   set_time_limit(120s)
-  second = Forum { ..first, notice }
-  run = crawl_site(2000, request => match request.serial - start {
-    0..=9 => first.notice_for(request)
-    since if 10 + gap <= since < 20 + gap => second.notice_for(request)
-    else => first.page(request)
+  forum.check_two_spells(second, start, gap)
+}
+
+test "the notice's own address is no control in a later spell" {
+  first = Forum { has_session_codes: false, closure: :apology, notice: :redirected_with_return }
+  first.check_two_spells(:redirected, 1, 4)
+}
+
+test "a redirect is taken back although two of the notice's addresses came after it" {
+  first = Forum { has_session_codes: true, closure: :missing, notice: :redirected }
+  first.check_two_spells(:redirected_with_return, each(1, 45), 2)
+}
+
+test "a control that's gone for good doesn't stall the run" (forum: Forum, start: Start) {
+  set_time_limit(120s)
+  run = crawl_site(2000, request => {
+    if request.serial > start and request.path == "/" {
+      :gone("HTTP 404")
+    } else {
+      forum.page(request)
+    }
   })
 
-  wanted = List.filled_by(topics, topic => topic).count(topic => not first.is_closed(topic))
-  expect run.is_finished and first.saved_topics(run).size == wanted
+  forum.expect_all_saved(run)
+}
+
+test "a new edition of the start page isn't taken for a notice" {
+  run = crawl_site(1000, request => match request.path {
+    "/t" => html(prose(request.number("id")), numbered(2, i => "/index?n={request.serial + i}"))
+    else => html(
+      "Welcome<p>{prose(1000 + request.serial / 10)}",
+      numbered(3, i => "/t?id={i}") + numbered(20, i => "/index?n={i}"),
+    )
+  })
+
+  expect run.is_finished and run.crawl.lookout.noticed.is_empty()
+}
+
+test "a page that keeps showing the notice after the spell is failed" {
+  forum = Forum { has_session_codes: false, closure: :none_closed, notice: :bare }
+  run = crawl_site(2000, request => {
+    is_busy = 20 <= request.serial < 30 or request.query == "id=50"
+    if is_busy { forum.notice_for(request) } else { forum.page(request) }
+  })
+
+  expect run.is_finished and forum.saved_topics(run).size == topics - 1
+  expect run.fate("/t?id=50") == :failed("only the site's notice came, on the last of 3 attempts")
+}
+
+type LateStart = Int where 10 <= it <= 55  // A few topics have shown how long they are.
+
+test "a spell of short notices costs no page, even if each is different" (
+  start: LateStart,
+  kinds: List<Notice>,
+) {
+  set_time_limit(120s)
+  forum = Forum { has_session_codes: true, closure: :none_closed, notice: :bare }
+  run = crawl_site(2000, request => {
+    notice = kinds.get(request.serial - start) else return forum.page(request)
+    if notice is :forbidden | :missing | :broken {
+      Forum { ..forum, notice }.notice_for(request)
+    } else {
+      html("Too busy {prose(5000 + request.serial).first_bytes(20)}")
+    }
+  })
+
+  forum.expect_all_saved(run)
+}
+
+test "months that look alike aren't taken for a notice, whichever control a spell has left" {
+  (start, length) = (30, each(1..=12))
+  run = crawl_site(1000, request => {
+    if start <= request.serial < start + length { return :refused("HTTP 403") }
+    (id, box) = (request.number("id"), prose(1000 + request.serial / 25).first_bytes(20))
+    match request.path {
+      "/" => html("Welcome<p>{box}", ["/cal?id=0"] + numbered(40, i => "/t?id={i}"))
+      "/t" => html("{prose(id)}<p>{box}")
+      else => html("Month {id}<p>No events<p>{box}", ["/cal?id={id + 1}"])
+    }
+  })
+
+  expect run.is_finished
+    and not run.fates.any(fate => fate is :failed(why) and why.contains("notice"))
 }

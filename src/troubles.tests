@@ -63,12 +63,14 @@ test "an outage costs nothing but its own requests" (outage: Outage) {
   })
 
   expect run.saved_under("/") == undisturbed.saved_under("/")
-  expect run.requested.size <= undisturbed.requested.size + outage.length
+
+  // One more request shows that the site is back.
+  expect run.requested.size <= undisturbed.requested.size + outage.length + 1
 }
 
 // For a while, every page is a notice, or redirects to one.
 data Maintenance { start: Start, length: NoticeLength, posts: Posts, is_redirected: Bool }
-type NoticeLength = Int where 1 <= it <= 9  // Ten would use up the patience.
+type NoticeLength = Int where 1 <= it <= 9  // src/spells.tests has longer ones.
 type Posts = Int where 1 <= it <= 3
 
 fn Maintenance.is_on(self, serial: Int) -> Bool { @start <= serial < @start + @length }

@@ -44,8 +44,9 @@ pub unique type Visitor {
   deadline: MonotonicTime,
   pub readonly crawl_delay: Duration = 0s,
   last_answered: MonotonicTime = MonotonicTime.distant_past(),
-  retry_after: Duration = 0s,  // What the last response asked for.
-  backoff: Duration = 0s,      // What this program adds while the site seems overloaded.
+  retry_after: Duration = 0s,      // What the last response asked for.
+  backoff: Duration = 0s,          // What this program adds while the site seems overloaded.
+  earlier_backoff: Duration = 0s,  // What it added before the last request.
   has_warned: Bool = false,
 }
   claim @spent <= @limits.budget
@@ -59,6 +60,9 @@ pub fn Visitor.obey_crawl_delay(edit self, delay: Duration) {
 
   @crawl_delay = delay
 }
+
+// Takes the last response to mean that the site is overloaded, whatever its status was.
+pub fn Visitor.back_off(edit self) { @backoff = (@earlier_backoff * 2).clamp(2s, max_backoff) }
 
 // Waits for its turn, and makes at most one request. Fails with a Stop if it may not.
 pub fn Visitor.get(edit self, target: Str) -> Answer {
@@ -95,7 +99,8 @@ pub fn Visitor.get(edit self, target: Str) -> Answer {
   (answered, date) = read_clocks()
   @last_answered = answered
   @retry_after = requested_wait(sent, date)
-  @backoff = if seems_overloaded(sent) { (@backoff * 2).clamp(2s, max_backoff) } else { 0s }
+  @earlier_backoff = replace(edit @backoff, 0s)
+  if seems_overloaded(sent) { @back_off() }
   if not @has_warned and unclear_wait(sent, date) is some(value) {
     Log.line("can't be sure what Retry-After means by {value}, so check that --pause covers it")
     @has_warned = true

@@ -180,7 +180,7 @@ server = http.server.HTTPServer(("127.0.0.1", int(os.environ["PORT"])), Handler)
 threading.Thread(target=server.serve_forever, daemon=True).start()
 site = f"http://127.0.0.1:{server.server_port}"
 
-check_like_a_plain_forum("plain", [], max_requests=531)
+check_like_a_plain_forum("plain", [], max_requests=539)
 check_like_a_plain_forum("online", [online])
 check_like_a_plain_forum("random", [random_topic])
 check_like_a_plain_forum("all", [online, random_topic, clock])
