@@ -235,7 +235,8 @@ fn Lookout.settle(edit self, doubt: Doubt, id: Id, sight: Sight, is_waiting: Boo
   if not is_same or @notices.has(first.look) {
     // Unless this request has failed, there was a spell that ended before the control was asked.
     taken_back = if sight.look is :error { List<Id>() } else { @take_back(earlier) }
-    return Verdict { trust: @weigh(id, sight, is_waiting, doubt.round + 1), taken_back }
+    trust = @weigh(id, sight, is_waiting or taken_back.has(id), doubt.round + 1)
+    return Verdict { trust, taken_back }
   }
 
   // What comes again just after a spell may be the start of the next.

@@ -147,6 +147,11 @@ test "a redirect is taken back although two of the notice's addresses came after
   first.check_two_spells(:redirected_with_return, each(1, 45), 2)
 }
 
+test "an address that's taken back by its own second fetch can be taken back again" {
+  first = Forum { has_session_codes: false, closure: :missing, notice: :dressed }
+  first.check_two_spells(:redirected, 33, 4)
+}
+
 test "a control that's gone for good doesn't stall the run" (forum: Forum, start: Start) {
   set_time_limit(120s)
   run = crawl_site(2000, request => {
