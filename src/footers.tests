@@ -159,3 +159,17 @@ test "a line is learned afresh once the neighbor that it was known by has change
     echo: none,
   })
 }
+
+test "topics that differ only in their numbers aren't taken for a notice when a line changes" {
+  check(Forum {
+    seed: 3,
+    online: none,
+    random_topic: Line { period: :often, variety: :few, is_in_header: false },
+    quotation: none,
+    clock: Line { period: :seldom, variety: :few, is_in_header: false },
+    has_sessions: false,
+    posts: 1,
+    does_first_post_differ: false,
+    echo: :clock,
+  })
+}

@@ -151,7 +151,13 @@ fn Lookout.stands_out(self, sight: Sight) -> Bool {
 fn Lookout.best_control(self, doubted: Sight) -> Size? {
   best = try @controls
     .filter(control => control.sight.look != doubted.look and not @notices.has(control.sight.look))
-    .min_by(control => (control.failures, control.likeness_to(doubted)))
+    .min_by(
+      control => (
+        control.failures,
+        control.likeness_to(doubted),
+        control.sight.route == doubted.route,
+      )
+    )
   @controls.find_where(control => control.id == best.id)
 }
 
@@ -202,12 +208,11 @@ fn Lookout.hear_control(edit self, at: Size, sight: Sight) -> List<Id> {
 
 // Takes in a control's answer that shows the site to be down. Returns the addresses to take back.
 fn Lookout.wait_for_site(edit self, at: Size, doubt: Doubt, sight: Sight) -> List<Id> {
-  // A control that's more like the answer than another is may only have a new edition.
   look = doubt.sight.look
-  likeness = @controls[at].likeness_to(sight)
-  is_unlike =
-    @controls.all(other => other.sight.look == look or other.likeness_to(sight) >= likeness)
-  if look is :page(_) and sight.look == look and is_unlike { @notices.add(look) }
+  if look is :page(_) and sight.look == look and @is_unrelated(at, doubt.sight) {
+    @notices.add(look)
+  }
+
   @controls[at].failures += 1
   @control = @best_control(doubt.sight) else at
 
@@ -221,6 +226,15 @@ fn Lookout.wait_for_site(edit self, at: Size, doubt: Doubt, sight: Sight) -> Lis
   @noticed.add_all(noticed)
   if doubt.id is some(id) { @noticed.add(id) }
   @take_back(noticed)
+}
+
+// Whether a control had nothing to do with an answer. Otherwise a changing box could be all that
+// has made them alike. The start page is a kind of its own, for the sake of sites with just one
+// route.
+fn Lookout.is_unrelated(self, at: Size, doubted: Sight) -> Bool {
+  likeness = @controls[at].likeness_to(doubted)
+  (at == 0 or @controls[at].sight.route != doubted.route)
+    and @controls.all(other => other.likeness_to(doubted) >= likeness)
 }
 
 // Takes in the answer of an address that was in doubt, now that the site has been up.

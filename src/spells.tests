@@ -134,7 +134,9 @@ test "a second spell costs no page either" (
   gap: Start,
 ) {
   set_time_limit(120s)
-  forum.check_two_spells(second, start, gap)
+
+  // The second also has to begin while topics are waiting, or too few requests may meet it.
+  forum.check_two_spells(second, start, 1 + gap % (56 - start))
 }
 
 test "the notice's own address is no control in a later spell" {
