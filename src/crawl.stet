@@ -267,6 +267,11 @@ pub fn Crawl.record<E>(
   keep: fn(Shelf, Document) -> Text fails E,
   discard: fn(Id) fails E,
 ) {
+  // While the site is down, no answer is saved, learned from or counted against an address.
+  claim if old @lookout.is_site_down {
+    Crawl.record_own never called and Crawl.record_trouble never called
+  }
+
   (reading, links) = @read(id, answer)
   verdict = @lookout.judge(id, @sight_of(id, answer, reading), @is_waiting(id))
   for notice in @take_back(verdict.taken_back) { discard(notice) }
@@ -294,7 +299,7 @@ fn Crawl.sight_of(self, id: Id, answer: Answer, reading: Reading) -> Sight {
     }
     :redirect(location) => Sight { ..sight, look: lookout.redirect_to(location) }
     :gone(_) | :refused(_) => Sight { ..sight, look: :error }
-    :unreadable(_) | :trouble(_) => Sight { ..sight, look: :error, is_retried: true }
+    :unreadable(_) | :trouble(_) => Sight { ..sight, look: :error, is_asked_once: true }
   }
 }
 

@@ -40,7 +40,7 @@ pub data Sight {
   size: Size = 0,  // Of a page's text.
   is_html: Bool = false,
   is_behind_redirect: Bool = false,
-  is_retried: Bool = false,         // It's an error that gets more attempts anyway.
+  is_asked_once: Bool = false,      // It's an error that isn't requested again because of a doubt.
   has_lost_its_text: Bool = false,  // It's a second fetch, and nothing of the first is left.
 }
 
@@ -83,6 +83,8 @@ pub type Lookout {
   pub readonly is_site_down: Bool = false,
   pub readonly noticed: Set<Id> = Set(),  // The addresses that got the notice during a spell.
 }
+  // While the site is down, nothing but a control is requested.
+  claim if @is_site_down { @control is not none }
 
 pub fn Lookout.new() -> Lookout { Lookout {} }
 
@@ -95,6 +97,8 @@ pub fn Lookout.doubted(self) -> Id? { (try @doubt).id }
 
 // Takes in every answer. `is_waiting` is false for a second fetch.
 pub fn Lookout.judge(edit self, id: Id, sight: Sight, is_waiting: Bool) -> Verdict {
+  claim if old @is_site_down { result.trust is :control }
+
   if @control is some(at) {
     return Verdict { trust: :control, taken_back: @hear_control(at, sight) }
   }
@@ -105,6 +109,8 @@ pub fn Lookout.judge(edit self, id: Id, sight: Sight, is_waiting: Bool) -> Verdi
 
 // Believes an answer, or raises a doubt. `round` counts the address's answers in a row.
 fn Lookout.weigh(edit self, id: Id, sight: Sight, is_waiting: Bool, round: Int) -> Trust {
+  require not @is_site_down
+
   // If each address redirects to a notice of its own, those pages come between the alike answers.
   was_redirect = replace(edit @was_redirect, sight.look is :redirect(_))
   is_detour = was_redirect and sight.is_behind_redirect and sight.look is :page(_)
@@ -119,8 +125,8 @@ fn Lookout.weigh(edit self, id: Id, sight: Sight, is_waiting: Bool, round: Int) 
   }
 
   if @control is not none {
-    @doubt = Doubt { id: if sight.is_retried { none } else { id }, sight, round }
-    if not sight.is_retried { return :in_doubt }
+    @doubt = Doubt { id: if sight.is_asked_once { none } else { id }, sight, round }
+    if not sight.is_asked_once { return :in_doubt }
   }
 
   if is_waiting { @believe(id, sight) }
@@ -143,7 +149,7 @@ fn Lookout.stands_out(self, sight: Sight) -> Bool {
   match sight.look {
     :page(_) if @own_looks.has(sight.look) => false
     :page(_) => sight.has_lost_its_text or (sight.is_html and sight.size * 2 < smallest)
-    :redirect(_) | :error => not sight.is_retried and not @uneven_routes.has(sight.route)
+    :redirect(_) | :error => not sight.is_asked_once and not @uneven_routes.has(sight.route)
   }
 }
 
@@ -166,7 +172,7 @@ fn Lookout.believe(edit self, id: Id, sight: Sight) {
   if sight.look == @last_look { @unchecked.push(id) }
   if sight.look is not :page(_) {
     @pageless = @pageless.last_items(max_pageless - 1) + [id]
-    if not sight.is_retried { @uneven_routes.add(sight.route) }
+    if not sight.is_asked_once { @uneven_routes.add(sight.route) }
   } else if not sight.is_behind_redirect {
     @pageless.clear()
   }
@@ -184,6 +190,8 @@ fn Lookout.believe(edit self, id: Id, sight: Sight) {
 
 // Returns the addresses to take back.
 fn Lookout.hear_control(edit self, at: Size, sight: Sight) -> List<Id> {
+  require @control == at
+
   doubt = @doubt else panic("a control is only asked about a doubt")
 
   // A site may have several notices, or one whose words change.
