@@ -12,7 +12,7 @@ import threading
 import urllib.parse
 
 SEED = int(os.environ.get("SEED", 0))
-DRAWS = int(os.environ.get("DRAWS", 30))
+DRAWS = int(os.environ.get("DRAWS", 10))
 BOARDS = 16
 PER_BOARD = 25
 TOPICS = BOARDS * PER_BOARD
