@@ -17,9 +17,14 @@
 11. If a check finds a variant with posts of its own, those that were passed over go back in line.
 12. A spell in which the whole site shows a notice costs only time and requests. No page is given up
     because of it, or recorded as saved or aliased when all that came is the notice.
+13. Stopping at any moment and carrying on loses no saved page, no discovered address and nothing that
+    was learned. It costs at most five extra requests.
+14. All the runs of a rescue together keep within the budget, and honor the site's pauses, as one run
+    would.
+15. A run that's refused makes no request, and leaves the folder as it was.
 
-README.md gives the limits of 2, 8 to 10 and 12, where a response's headers can't be had, the pages
-can't show what's a post or a notice, or the addresses which part picks out a page.
+README.md gives the limits of 2, 8 to 10 and 12 to 14, where a response's headers can't be had, the
+pages can't show what's a post or a notice, or the addresses which part picks out a page.
 
 ## Other rules
 
@@ -34,16 +39,16 @@ Requests
   else as Windows-1252, and its query is sent as it's written.
 - The site's pauses are Crawl-delay and Request-rate in robots.txt, and Retry-After on any response.
   They're counted from the end of the last response, and have no cap. If one outlasts `--time-limit`,
-  the run ends. A new run doesn't know of a pause that an earlier one was asked for.
+  the run ends.
 - A pause may have units, as in `500ms` or `1m30s`, or a decimal comma. `1,500` is 1500, and of a range
   or a list the longest is kept. A date may be in any zone. If a pause can't be read in full, the run
   warns, and goes on with what it could read. It warns of Retry-After only once.
 - What robots.txt disallows is skipped unless `--ignore-disallow` is given. No option shortens the
   site's pauses.
 - A field of robots.txt may lack its hyphen or its colon, and a User-agent line may list several.
-- robots.txt is read once, as the agent `salvage`. A 4xx other than 408 or 429 means that there's
-  none. If it can't be fetched or unpacked, or has moved to another site's robots.txt, nothing else is
-  requested.
+- robots.txt is read once in each run, as the agent `salvage`. At a rescue's first reading, a 4xx other
+  than 408 or 429 means that there's none. If it can't be fetched or unpacked then, or has moved to
+  another site's robots.txt, nothing else is requested.
 - No answer, 408, 429 and 5xx get three attempts. No answer, 429 and 502 to 504 also add a pause,
   which doubles from 2 s to a minute while they last.
 - Between its attempts, an address waits until 50 other requests have been answered, or nothing else is
@@ -53,7 +58,24 @@ Requests
   Packed data that's cut off gets three attempts, and any other damage or encoding fails at once.
 - A file whose type is gzip, or whose name ends in .gz or .tgz and isn't HTML, stays packed once, even if
   the server calls that its encoding.
-- A run can't be resumed. If it's killed outright, only the pages and index.csv are left.
+
+Resuming
+- Only a robots.txt with a User-agent line replaces an earlier reading, so one that has been deleted
+  stays in force. One without that line can still lengthen the delay, because of rule 2.
+- The program's own pauses after errors and in a spell carry on too. `--pause` is this run's, and is
+  counted from the last run's last response.
+- A request that was under way at a kill counts as ending when the next run starts, or at its timeout if
+  that's sooner. Its address is requested again, and doesn't lose an attempt.
+- What's newly disallowed is skipped, unless it's an alias. It isn't fetched as a check either.
+- Second chances and a new `--patience` take effect once the run has tried robots.txt. A run that stops
+  before then only notes which files are missing. A lower `--patience` can abandon a pattern at once.
+- An address that failed gets its three new attempts even in an abandoned pattern, and failing again
+  doesn't count against the pattern. One that was disallowed joins its pattern's line like a new link.
+- A saved page whose file is missing or shorter than it was is requested first, and judged afresh, and
+  so are its copies. What's left of their files stays, unlisted in index.csv, until they're fetched.
+  A file that has only been edited is left alone, and a missing file in copies/ isn't fetched again.
+- If an answer was in doubt when a run stopped, the one that confirms it is saved.
+- Only the closing message says how many requests this run made. report.txt doesn't.
 
 Spells
 - Answers are alike if they're all errors, or are pages or redirects that differ only in their numbers.
