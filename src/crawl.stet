@@ -1,6 +1,7 @@
 // Decides what to request next, and learns from each answer. It uses no ports.
 import ./address { Link }
 import ./archive { Shelf }
+import ./finding { Finding }
 import ./ledger { Fate, Id, Ledger }
 import ./library { Library, Novelty, Reading }
 import ./lookout { Lookout, Sight }
@@ -54,7 +55,7 @@ pub type Crawl {
   trials: Deque<Id> = Deque(),
   picks: Int = 0,
   pub readonly lookout: Lookout = Lookout(),
-  answer_in_doubt: Answer? = none,
+  in_doubt: Finding? = none,
   pub readonly rechecks: Deque<Id> = Deque(),  // Addresses to fetch a second time.
   witness: Id? = none,  // The latest one that was asked for because another page had changed.
   suspicions: Map<(Text, Suspicion), Int> = Map(),  // How many each route has raised.
@@ -257,14 +258,14 @@ fn spread(ids: [Id], number: Int, count: Int) -> Id? {
 
 fn Crawl.is_waiting(self, id: Id) -> Bool { @ledger.entries[id].state is :waiting }
 
-// Takes in the answer for an address. `keep` saves a document and returns its file's name, and
-// `discard` removes an address's file. If either fails, the address isn't recorded as saved, and
-// the crawl has to end.
+// Takes in what was read from an address's answer. `keep` saves a document of that size and returns
+// its file's name, and `discard` removes an address's file. If either fails, the address isn't
+// recorded as saved, and the crawl has to end.
 pub fn Crawl.record<E>(
   edit self,
   id: Id,
-  answer: Answer,
-  keep: fn(Shelf, Document) -> Text fails E,
+  finding: Finding,
+  keep: fn(Shelf, Document, Size) -> Text fails E,
   discard: fn(Id) fails E,
 ) {
   // While the site is down, no answer is saved, learned from or counted against an address.
@@ -272,16 +273,14 @@ pub fn Crawl.record<E>(
     Crawl.record_own never called and Crawl.record_trouble never called
   }
 
-  (reading, links) = @read(id, answer)
-  verdict = @lookout.judge(id, @sight_of(id, answer, reading), @is_waiting(id))
+  verdict = @lookout.judge(id, finding.sight, @is_waiting(id))
   for notice in @take_back(verdict.taken_back) { discard(notice) }
   match verdict.trust {
-    :own => @record_own(id, answer, reading, links, keep)
-    :in_doubt => @answer_in_doubt = answer
+    :own => @record_own(id, finding, keep)
+    :in_doubt => @in_doubt = finding
     :confirmed => {
-      first = @answer_in_doubt.take() else panic("only an answer that was in doubt is confirmed")
-      (first_reading, first_links) = @read(id, first)
-      @record_own(id, first, first_reading, first_links, keep)
+      first = @in_doubt.take() else panic("only an answer that was in doubt is confirmed")
+      @record_own(id, first, keep)
     }
     :notice => if @is_waiting(id) { @record_trouble(id, "only the site's notice came") }
     :control => {}
@@ -340,24 +339,25 @@ fn Crawl.unlearn(edit self, ids: Set<Id>) {
 fn Crawl.record_own<E>(
   edit self,
   id: Id,
-  answer: Answer,
-  take reading: Reading,
-  links: [Link],
-  keep: fn(Shelf, Document) -> Text fails E,
+  finding: Finding,
+  keep: fn(Shelf, Document, Size) -> Text fails E,
 ) {
+  answer = finding.answer
   if answer is not :trouble(_) {
     for due in @retries.count_answer() { @schedule.add(@patterns[due], due) }
   }
 
-  if not @is_waiting(id) { return @record_recheck(id, answer, reading) }
+  if not @is_waiting(id) { return @record_recheck(id, answer, finding.reading) }
   match answer {
-    :document(document) => @record_document(id, document, reading, links, keep)
+    :document(document) => {
+      @record_document(id, finding, shelf => keep(shelf, document, finding.size))
+    }
     :redirect(location) => @record_redirect(id, location)
     :gone(why) => {
       @record_failure(id, why)
 
       // It's learned from as an empty page, so that a dead link isn't tried with each session code.
-      @learn(id, @library.add(id, reading))
+      @learn(id, @library.add(id, finding.reading))
     }
     :refused(why) | :unreadable(why) => @record_failure(id, why)
     :trouble(why) => @record_trouble(id, why)
@@ -366,20 +366,13 @@ fn Crawl.record_own<E>(
   for redirect in replace(edit @unjudged, []) { @judge_redirect(redirect) }
 }
 
-fn Crawl.record_document<E>(
-  edit self,
-  id: Id,
-  document: Document,
-  take reading: Reading,
-  links: [Link],
-  keep: fn(Shelf, Document) -> Text fails E,
-) {
-  novelty = @library.add(id, reading)
+fn Crawl.record_document<E>(edit self, id: Id, finding: Finding, keep: fn(Shelf) -> Text fails E) {
+  novelty = @library.add(id, finding.reading)
   if novelty is :copy_of(original) {
-    _ = keep(:copies, document)
+    _ = keep(:copies)
     @ledger.settle(id, :copy_of(original))
   } else {
-    @ledger.settle(id, :saved(keep(:pages, document)))
+    @ledger.settle(id, :saved(keep(:pages)))
   }
 
   if novelty is :copy_of(_) and @stand_in(id) is not none {
@@ -404,7 +397,7 @@ fn Crawl.record_document<E>(
   }
 
   @learn(id, novelty)
-  for link in links { _ = @discover(link, id) }
+  for link in finding.links { _ = @discover(link, id) }
 }
 
 // A redirect is dry when it comes, but it's as good as the page that it turns out to lead to.
@@ -619,8 +612,15 @@ fn Crawl.feeds_itself(self, id: Id) -> Bool {
   @ledger.trail(@ledger.as_linked(id), trail_length).any(page => @patterns[page] == @patterns[id])
 }
 
+pub fn Crawl.read(self, id: Id, take answer: Answer) -> Finding {
+  (reading, links) = @read_contents(id, answer)
+  sight = @sight_of(id, answer, reading)
+  size = if answer is :document(document) { document.body.size } else { 0 }
+  Finding { answer, size, sight, reading, links }
+}
+
 // Any answer but a document reads as an empty page.
-fn Crawl.read(self, id: Id, answer: Answer) -> (Reading, List<Link>) {
+fn Crawl.read_contents(self, id: Id, answer: Answer) -> (Reading, List<Link>) {
   route = @layout_of(id).route
   :document(document) = answer else return (library.read_text(route, []), [])
   contents = page.read(@address_of(id), document.media_type, document.body, document.charset)

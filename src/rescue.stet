@@ -64,8 +64,8 @@ pub fn save_pages(edit crawl: Crawl, edit visitor: Visitor, archive: Archive) ->
     was_down = crawl.lookout.is_site_down
     crawl.record(
       id,
-      answer,
-      (shelf, page) => archive.save_page(shelf, id, target, page),
+      crawl.read(id, answer),
+      (shelf, page, _) => archive.save_page(shelf, id, target, page),
       notice => archive.discard_page(notice),
     ) catch e {
       return if e.reason is :canceled { :stopped(:interrupted) } else { :cannot_save(e) }

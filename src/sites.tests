@@ -50,8 +50,8 @@ pub fn crawl_site(budget: Int, site: fn(Request) -> Answer) -> Run {
     var kept: List<u8>? = none
     crawl.record(
       id,
-      answer,
-      (_, document) => {
+      crawl.read(id, answer),
+      (_, document, _) => {
         kept = document.body
         "file {id}"
       },
