@@ -43,7 +43,7 @@ pub fn Archive.save_page(
 
   name = file_name(id, page_address, document.media_type)
   io.save("{@folder}/{shelf.name}/{name}", document.body)
-  file = "{shelf.name}/{name}"
+  file = file_of(shelf, id, page_address, document.media_type)
   io.append_lines("{@folder}/index.csv", csv_line([page_address, file]))
   file
 }
@@ -63,6 +63,11 @@ pub fn Archive.discard_page(self, id: Id) {
 }
 
 pub fn Archive.save_report(self, name: Str, text: Str) { io.save("{@folder}/{name}", text) }
+
+// A page's path inside the archive.
+pub fn file_of(shelf: Shelf, id: Id, page_address: Str, media_type: Str) -> Text {
+  "{shelf.name}/{file_name(id, page_address, media_type)}"
+}
 
 fn csv_line(cells: [Text]) -> Text {
   var writer = csv.Writer.for_programs(',', :lf)

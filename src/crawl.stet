@@ -84,6 +84,11 @@ pub fn Crawl.new(start: Str, take robots: Robots, patience: Patience) -> Crawl {
   crawl
 }
 
+// Begins another run.
+pub fn Crawl.carry_on(edit self) {
+  @in_doubt = none  // The record doesn't have its bytes.
+}
+
 pub fn Crawl.address_of(self, id: Id) -> Str { @ledger.entries[id].address }
 
 // Returns none when nothing is left that's worth a request.
@@ -278,10 +283,8 @@ pub fn Crawl.record<E>(
   match verdict.trust {
     :own => @record_own(id, finding, keep)
     :in_doubt => @in_doubt = finding
-    :confirmed => {
-      first = @in_doubt.take() else panic("only an answer that was in doubt is confirmed")
-      @record_own(id, first, keep)
-    }
+    // The first answer is gone if it came in an earlier run.
+    :confirmed => @record_own(id, @in_doubt.take() else finding, keep)
     :notice => if @is_waiting(id) { @record_trouble(id, "only the site's notice came") }
     :control => {}
   }
@@ -616,7 +619,10 @@ pub fn Crawl.read(self, id: Id, take answer: Answer) -> Finding {
   (reading, links) = @read_contents(id, answer)
   sight = @sight_of(id, answer, reading)
   size = if answer is :document(document) { document.body.size } else { 0 }
-  Finding { answer, size, sight, reading, links }
+
+  // One large page may be the control thousands of times, which mustn't fill the record.
+  abridged = @lookout.abridge(sight) else return Finding { answer, size, sight, reading, links }
+  Finding { answer, size, sight: abridged, reading: library.read_text(sight.route, []), links: [] }
 }
 
 // Any answer but a document reads as an empty page.

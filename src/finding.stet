@@ -2,7 +2,7 @@
 import ./address { Link }
 import ./library { Reading }
 import ./lookout { Sight }
-import ./visitor { Answer }
+import ./visitor { Answer, Document }
 
 pub data Finding {
   answer: Answer,
@@ -10,4 +10,10 @@ pub data Finding {
   sight: Sight,
   reading: Reading,
   links: List<Link>,
+}
+
+pub fn Finding.without_body(self) -> Finding {
+  :document(document) = @answer else return self
+  answer = Answer.document(Document { media_type: document.media_type, body: [] })
+  Finding { answer, size: @size, sight: @sight, reading: @reading, links: @links }
 }

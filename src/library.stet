@@ -1,6 +1,7 @@
 // Remembers the text of each fetched page, to tell which pages are the same and which add anything.
 part library_extras, library_lines
 
+import bytes { Bytes }
 import xxh
 import ./changing { Cue, Line, Opening, Place }
 import ./ledger { Id }
@@ -24,6 +25,7 @@ fn Block.weight(self) -> Size {
 }
 
 pub type Reading { route: Text, blocks: List<Block>, openings: List<Opening> }
+pub Reading is Bytes
 
 pub fn read_text(route: Str, blocks: [Text], labels: Set<Text> = Set()) -> Reading {
   Reading {

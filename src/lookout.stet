@@ -95,6 +95,12 @@ pub fn Lookout.next(self) -> Id? {
 
 pub fn Lookout.doubted(self) -> Id? { (try @doubt).id }
 
+// If a control is being asked, returns as much of its answer as is looked at.
+pub fn Lookout.abridge(self, sight: Sight) -> Sight? {
+  if @control is none { return none }
+  Sight { ..sight, outlines: sight.outlines.intersection((try @doubt).sight.outlines) }
+}
+
 // Takes in every answer. `is_waiting` is false for a second fetch.
 pub fn Lookout.judge(edit self, id: Id, sight: Sight, is_waiting: Bool) -> Verdict {
   claim if old @is_site_down { result.trust is :control }

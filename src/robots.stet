@@ -1,4 +1,5 @@
 // What a site's robots.txt asks of this program (RFC 9309, with Crawl-delay and Request-rate).
+import bytes { Bytes }
 import extra/mime
 import ./period { Period }
 
@@ -11,6 +12,8 @@ pub type Robots {
   pub readonly unclear: List<Text> = [],  // The lines about pauses that couldn't be read in full.
   rules: List<PathRule> = [],
 }
+
+pub Robots is Bytes
 
 // What a site with no robots.txt asks.
 pub fn absent() -> Robots { Robots {} }

@@ -2,7 +2,10 @@
 import random
 import url
 import ./address
+import ./archive
 import ./crawl { Crawl }
+import ./history { History }
+import ./journal { Entry, Terms }
 import ./ledger { Fate }
 import ./robots
 import ./visitor { Answer, Document }
@@ -39,30 +42,63 @@ pub data Run {
   is_finished: Bool,
 }
 
+// What lasts from one run to the next, and the terms of the next.
+pub data Rescue {
+  terms: Terms = Terms { robots: robots.absent(), ignore_disallow: false, patience: 10 },
+  record: List<List<u8>>? = some([]),
+  requested: List<Text> = [],
+  files: Map<Int, List<u8>> = Map(),
+}
+
+pub fn Rescue.new() -> Rescue { Rescue {} }
+
 pub fn crawl_site(budget: Int, site: fn(Request) -> Answer) -> Run {
-  var crawl = Crawl("{origin}/", robots.absent(), 10), requested = List<Text>()
-  var files = Map<Int, List<u8>>()
-  while requested.size < budget and crawl.next() is some(id) {
+  var rescue = Rescue { record: none }  // Keeping one would only slow the test.
+  rescue.run(budget, site)
+}
+
+// `budget` is for all the runs together.
+pub fn Rescue.run(edit self, budget: Int, site: fn(Request) -> Answer) -> Run {
+  var crawl = @replay()
+  while @requested.size < budget and crawl.next() is some(id) {
     target = copy address.path_and_query(crawl.address_of(id))
     (path, query) = target.cut('?')
-    answer = site(Request { path, query: query else "", serial: requested.size })
-    requested.push(target)
+    finding = crawl.read(id, site(Request { path, query: query else "", serial: @requested.size }))
+    @requested.push(target)
+    if edit @record is some(record) {
+      record.push(Entry.finding(id, finding.without_body()).encode())
+    }
+
     var kept: List<u8>? = none
     crawl.record(
       id,
-      crawl.read(id, answer),
-      (_, document, _) => {
+      finding,
+      (shelf, document, _) => {
         kept = document.body
-        "file {id}"
+        archive.file_of(shelf, id, "{origin}{target}", document.media_type)
       },
-      notice => { _ = files.swap_remove(notice) },
+      notice => { _ = @files.swap_remove(notice) },
     )
-    if kept is some(body) { files[id] = body }
+    if kept is some(body) { @files[id] = body }
   }
 
-  is_finished = requested.size < budget
+  is_finished = @requested.size < budget
   expect_none_stranded(crawl, is_finished)
-  Run { fates: crawl.fates("budget"), is_finished, crawl, requested, files }
+  Run { fates: crawl.fates("budget"), is_finished, crawl, requested: @requested, files: @files }
+}
+
+fn Rescue.replay(edit self) -> Crawl {
+  var history = History { start: "{origin}/" }
+  if edit @record is some(record) {
+    for payload in record {
+      entry = journal.decode(payload) else panic("an entry can't be read back")
+      history.add(entry) catch _ { panic("the crawl took another course") }
+    }
+
+    record.push(Entry.terms(@terms).encode())
+  }
+
+  history.crawl_under(@terms)
 }
 
 // An address that's waiting has to be somewhere that it can be put back from. If the run has ended

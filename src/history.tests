@@ -1,0 +1,64 @@
+import ./robots
+import ./sites { Request, Rescue, crawl_site, html, numbered, prose }
+import ./visitor { Answer }
+
+// It has session codes, other views that stop being copies, a calendar, a dead link, a broken one
+// and a redirect. Ten requests from `spell` on get a notice.
+fn forum(request: Request, spell: Int) -> Answer {
+  if spell <= request.serial < spell + 10 { return html("Too busy") }
+  (id, sid) = (request.number("id"), "sid=s{request.serial}")
+  match request.path {
+    "/" => {
+      others: List<Text> = ["/cal?id=0", "/dead", "/broken", "/old"]
+      html(prose(-1), others + numbered(30, i => "/t?id={i}&v=a&{sid}"))
+    }
+    "/t" => {
+      is_other = request.text("v") == "b" and id >= 20
+      html(prose(if is_other { 100 + id } else { id }), ["/t?id={id}&v=b&{sid}"])
+    }
+    "/cal" => html("March {2000 + id}<p>No events", ["/cal?id={id + 1}"])
+    "/broken" => :trouble("HTTP 500")
+    "/old" => :redirect("/t?id=3")
+    else => :gone("HTTP 404")
+  }
+}
+
+type Count = Int where 1 <= it <= 60
+
+test "however often it stops, a rescue makes the same requests with the same results" (
+  spell: Count,
+  lengths: [Count; 3],
+) {
+  set_time_limit(120s)
+  var rescue = Rescue()
+  for length in lengths {
+    _ = rescue.run(rescue.requested.size + length, request => forum(request, spell))
+  }
+
+  unbroken = crawl_site(1000, request => forum(request, spell))
+  resumed = rescue.run(1000, request => forum(request, spell))
+  expect resumed.requested == unbroken.requested and resumed.fates == unbroken.fates
+  expect resumed.files == unbroken.files
+}
+
+test "a page that was in doubt at a stop is saved with its bytes" {
+  var rescue = Rescue()
+  for budget in 1..20 {
+    _ = rescue.run(budget, request => match request.path {
+      "/" => html(prose(-1), numbered(5, i => "/game/{i}"))
+      else => html("Score of {request.path}")
+    })
+  }
+
+  expect rescue.requested.size > 6 and rescue.files.size == 6
+  expect rescue.files.all((_, file) => not file.is_empty())
+}
+
+test "a finding for another address than the crawl would request is refused" {
+  var history = History { start: "http://forum.example/" }
+  terms = Terms { robots: robots.absent(), ignore_disallow: false, patience: 30 }
+  finding = history.crawl_under(terms).read(0, html("Home"))
+  expect history.add(:finding(0, finding)) fails Unfit {}
+  history.add(:terms(terms))
+  expect history.add(:finding(1, finding)) fails Unfit {}
+}
