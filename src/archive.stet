@@ -1,5 +1,6 @@
-// The folder that a run leaves behind.
+// The folder that a rescue leaves behind.
 import csv
+import file_trees
 import io
 import ./address
 import ./ledger { Id }
@@ -13,17 +14,22 @@ pub type Shelf = pages | copies
 
 pub type Archive { folder: Path }
 
-// Fails unless the folder is new or empty, so that an earlier run's pages are never replaced.
-pub fn check_unused(folder: Path) {
+// A killed run keeps its lock for as long as the system takes to end it.
+const lock_wait = 200ms
+
+// Keeps other runs out until it's dropped, or the program ends. It leaves no file.
+pub fn lock(folder: Path) -> io.Lock {
   io.make_folders(folder)
-  if not io.list_names(folder).is_empty() { fail io.error(folder, :not_empty) }
+  io.lock("{folder}/", lock_wait)
 }
 
-pub fn create(folder: Path) -> Archive {
-  check_unused(folder)
+// A run that was killed as it began may have left a save unfinished.
+pub fn is_unused(folder: Path) -> Bool {
+  io.list_names(folder).all(name => file_trees.is_unfinished(name))
+}
 
-  // Of two runs that both found the folder empty, only one can make this file.
-  io.save_new("{folder}/index.csv", csv_line(["address", "file"]))
+pub fn open(folder: Path) -> Archive {
+  io.append_lines("{folder}/index.csv", [], header: csv_line(["address", "file"]))
   for shelf in Shelf.all { io.make_folders("{folder}/{shelf.name}") }
   Archive { folder }
 }

@@ -2,6 +2,11 @@ import system { FakeDisk }
 
 with Fs, Disk, FileInfo, FileControl = FakeDisk.new()
 
+fn create(folder: Path) -> Archive {
+  io.make_folders(folder)
+  open(folder)
+}
+
 test "a page is saved as it came, and listed in the index" {
   document = Document { media_type: "text/html", body: [0xe9, '\r'] }
   file = create("out").save_page(:pages, 7, "http://forum.example/view.php?t=1,2", document)
@@ -12,8 +17,11 @@ test "a page is saved as it came, and listed in the index" {
 }
 
 test "a folder that's in use is refused" {
-  _ = create("out")
-  expect create("out") fails io.Error { reason: :not_empty, .. }
+  _lock = lock("out")
+  expect lock("out") fails io.Error { reason: :busy, .. }
+  expect is_unused("out")
+  _ = open("out")
+  expect not is_unused("out")
 }
 
 test "an address can't choose an awkward file name" {

@@ -1,42 +1,93 @@
 // Rebuilds a rescue from its record. A crawl uses no ports, so the same findings lead it to just
 // where it was.
-import ./archive { Shelf }
+import io
+import ./archive
 import ./crawl { Crawl }
 import ./finding { Finding }
-import ./journal { Entry, Terms }
+import ./frames
+import ./journal { Entry, Journal, Terms }
 import ./ledger { Id }
-import ./visitor { Document }
-
-// The entry can't have come next in this version of the program.
-pub data Unfit {}
+import ./visitor { Past, Pauses }
 
 pub data History {
   start: Text,
+  record_size: Size = 0,  // It's 0 for a new rescue.
+  past: Past = Past {},
   terms: Terms? = none,  // The latest.
   crawl: Crawl? = none,  // There's none until robots.txt has been read.
 }
 
+pub fn History.is_new(self) -> Bool { @record_size == 0 }
+
+// Why a run can't use a folder.
+pub type Refusal = not_a_rescue | needs_resume | other_start(Text) | damaged | other_version
+
+pub fn Refusal.text(self) -> Text {
+  match self {
+    :not_a_rescue => "it isn't empty, and holds no rescue that can be resumed"
+    :needs_resume => "it holds a rescue, so add --resume to carry that on"
+    :other_start(start) => "its rescue started from {start}, so give that address"
+    :damaged => "its rescue's record is damaged"
+    :other_version => "its rescue's record wasn't written by this version of salvage"
+  }
+}
+
+// Reads the folder's rescue, or begins one in memory if the folder is unused.
+pub fn load(folder: Path, start: Str, may_resume: Bool) -> History {
+  var history = History { start }
+  if archive.is_unused(folder) { return history }
+  if not io.exists(journal.path_in(folder)) { fail Refusal.not_a_rescue }
+  if not may_resume { fail Refusal.needs_resume }
+
+  file = io.read(journal.path_in(folder))
+  written = frames.split(file) else fail Refusal.damaged
+  first = written.first() else fail Refusal.damaged
+  some(:start(began_at)) = journal.decode(first.payload) else fail Refusal.other_version
+  if began_at != start { fail Refusal.other_start(began_at) }
+
+  history.record_size = first.end()
+  for frame in written[1..] {
+    history.add(journal.decode(frame.payload) else fail Refusal.other_version)
+    history.record_size = frame.end()
+  }
+
+  history
+}
+
+pub fn History.open_record(self, folder: Path) -> Journal {
+  if @is_new() { journal.create(folder, @start) } else { journal.open(folder, @record_size) }
+}
+
 pub fn History.add(edit self, take entry: Entry) {
   match take entry {
-    :start(_) => fail Unfit {}
-    :terms(terms) => {
-      @crawl = @crawl_under(terms)
-      @terms = terms
+    :start(_) => fail Refusal.other_version
+    // Unless its response follows, all that's known is when it must have ended.
+    :request(latest_end) => {
+      @past.requests += 1
+      @past.pauses = Pauses { answered: latest_end }
     }
+    :response(pauses) => @past.pauses = pauses
+    :terms(terms) => _ = @begin_run(terms)
     :finding(id, finding) => @replay(id, finding)
   }
 }
 
-// Hands over the crawl, for a run with these terms.
-pub fn History.crawl_under(edit self, terms: Terms) -> Crawl {
-  var crawl = @crawl.take() else return Crawl(@start, terms.obeyed(), terms.patience)
-  crawl.carry_on()
-  crawl
+// Returns the crawl, ready for a run with these terms.
+pub fn History.begin_run(edit self, terms: Terms) -> edit Crawl {
+  if edit @crawl is some(crawl) {
+    crawl.carry_on()
+  } else {
+    @crawl = Crawl(@start, terms.obeyed(), terms.patience)
+  }
+
+  @past.crawl_delay = terms.robots.delay else 0s
+  @terms = terms
+  @crawl else panic("it has just been made")
 }
 
 fn History.replay(edit self, id: Id, finding: Finding) {
-  edit crawl = @crawl else fail Unfit {}
-  if crawl.next() != id { fail Unfit {} }
+  edit crawl = @crawl else fail Refusal.other_version
+  if crawl.next() != id { fail Refusal.other_version }
   target = copy crawl.address_of(id)
   crawl.record(
     id,

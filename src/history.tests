@@ -57,8 +57,8 @@ test "a page that was in doubt at a stop is saved with its bytes" {
 test "a finding for another address than the crawl would request is refused" {
   var history = History { start: "http://forum.example/" }
   terms = Terms { robots: robots.absent(), ignore_disallow: false, patience: 30 }
-  finding = history.crawl_under(terms).read(0, html("Home"))
-  expect history.add(:finding(0, finding)) fails Unfit {}
+  finding = Crawl(history.start, terms.robots, 30).read(0, html("Home"))
+  expect history.add(:finding(0, finding)) fails Refusal.other_version
   history.add(:terms(terms))
-  expect history.add(:finding(1, finding)) fails Unfit {}
+  expect history.add(:finding(1, finding)) fails Refusal.other_version
 }

@@ -3,8 +3,8 @@ import csv
 import gzip
 import tasks
 import server/scenarios {
-  CommandResult, FakeResponse, PeerRequest, Peers, peer_address, read_file, read_file_bytes,
-  run_command, set_peer_deadline, start_command, wait,
+  CommandResult, FakeResponse, PeerRequest, Peers, main_host, peer_address, read_file,
+  read_file_bytes, run_command, set_peer_deadline, start_command, wait,
 }
 
 with scenarios
@@ -191,7 +191,7 @@ test "a page that keeps failing is tried three times" {
   })
 }
 
-test "nothing is requested while the pauses are unknown, and the run can be repeated" {
+test "nothing is requested while the pauses are unknown, and the run can be resumed" {
   with_tool(() => {
     down = FakeResponse { status: 503 }
     Peers.serve("/robots.txt", [down, down, down, redirect("/rules.txt")])
@@ -202,7 +202,8 @@ test "nothing is requested while the pauses are unknown, and the run can be repe
       stderr: "salvage: can't learn the site's pauses from robots.txt: HTTP 503\n",
     }
 
-    expect salvage("--budget 50").exit_code == 0
+    expect salvage("--budget 50").exit_code == 2
+    expect salvage("--budget 50 --resume").exit_code == 0
     expect Peers.paths[3..] == ["/robots.txt", "/rules.txt", "/"] and Peers.gaps().last() == 5
   })
 }
@@ -485,5 +486,138 @@ test "whatever fails in a spell, what's listed as saved is there" {
     for row in rows_of("addresses.csv") {
       if row[1] == "saved" { expect read_file("out/{row[2]}") is not none }
     }
+  })
+}
+
+fn serve_fruit() { serve_spell(html(""), 0, 0) }
+
+fn statuses() -> List<Text> { rows_of("addresses.csv").map(row => row[1]) }
+
+fn files() -> Map<Text, List<u8>> { main_host().edit_disk(disk => disk.files) }
+
+test "a rescue carries on within one budget, and the message covers all of it" {
+  with_tool(() => {
+    serve_fruit()
+    expect not salvage("--budget 3 --resume").stdout.contains("This run")
+    tables = ["addresses.csv", "aliases.csv", "index.csv"].map(name => rows_of(name))
+    expect salvage(each("--budget 3 --resume", "--budget 2 --resume")) == CommandResult {
+      stdout: "Stopped after 3 requests: the request budget ran out.\n"
+        + "4 addresses: 2 saved, 0 aliased, 0 failed, 2 skipped.\nThis run made 0 requests.\n",
+    }
+
+    expect ["addresses.csv", "aliases.csv", "index.csv"].map(name => rows_of(name)) == tables
+    expect salvage("--budget 50 --resume") == CommandResult {
+      stdout: "Stopped after 6 requests: nothing more was worth a request.\n"
+        + "4 addresses: 4 saved, 0 aliased, 0 failed, 0 skipped.\nThis run made 3 requests.\n",
+    }
+
+    expect Peers.paths == ["/robots.txt", "/", "/a", "/robots.txt", "/b", "/c"]
+  })
+}
+
+test "a rescue whose budget went on robots.txt writes its reports when it's resumed" {
+  with_tool(() => {
+    Peers.serve("/robots.txt", [FakeResponse { status: 500 }])
+    expect salvage("--budget 2").exit_code == 1 and read_file("out/addresses.csv") is none
+    expect salvage("--budget 2 --resume").exit_code == 1 and Peers.paths.size == 2
+    expect rows_of("addresses.csv") == [["/", "skipped", "the request budget ran out", ""]]
+  })
+}
+
+test "a pause holds into the next run, and the time in between counts" {
+  with_tool(() => {
+    serve_fruit()
+    (asked, delay, pause) = each((100, 0, 0), (0, 100, 0), (0, 0, 100))
+    Peers.serve("/", [FakeResponse { headers: [("retry-after", "{asked}")] }])
+    Peers.serve("/robots.txt", [FakeResponse { body: "User-agent: *\nCrawl-delay: {delay}" }])
+
+    _ = salvage("--budget 2")
+    between = each(0, 60, 120)
+    wait(1s * between)
+    _ = salvage("--budget 3 --resume --pause {pause}s")
+    expect Peers.paths[2] == "/robots.txt" and Peers.gaps()[1] == max(between, 100)
+  })
+}
+
+test "a clock that's set back doesn't lengthen a pause beyond what was asked" {
+  with_tool(() => {
+    Peers.serve("/", [FakeResponse { headers: [("retry-after", "100")] }])
+    _ = salvage("--budget 2")
+    scenarios.move_clock(-24h)
+    _ = salvage("--budget 3 --resume")
+    expect Peers.gaps()[1] == 100
+  })
+}
+
+test "a request that's under way at a stop is counted, paced and made again" {
+  with_tool(() => {
+    serve_fruit()
+    Peers.serve("/robots.txt", [FakeResponse { body: "User-agent: *\nCrawl-delay: 10" }])
+    Peers.serve("/a", [FakeResponse { ..html("Apples"), delay_ms: 20_000 }, html("Apples")])
+    process = start_command("{site()}/ out --budget 6")
+    wait(25.5s)
+    process.signal(each(:kill, :int))
+    _ = process.wait_for_exit(1s)
+    expect salvage("--budget 6 --resume").stdout.starts_with("Stopped after 6 requests")
+    expect Peers.paths == ["/robots.txt", "/", "/a", "/robots.txt", "/a", "/b"]
+    expect Peers.gaps() == [10, 10, 15, 10, 10]
+  })
+}
+
+test "a Retry-After is honored after Ctrl-C in its body" {
+  with_tool(() => {
+    Peers.serve("/robots.txt", [html("")])
+    slow = scenarios.Behavior {
+      headers: [("retry-after", "100")],
+      body: "x".repeat(5000),
+      send_duration: 30s,
+    }
+
+    scenarios.set_peer_behavior("forum", slow)
+    process = start_command("{site()}/ out --budget 50")
+    wait(15s)
+    process.signal(:int)
+    expect process.wait_for_exit(1s) == 130
+    expect salvage("--budget 50 --resume --time-limit 90s").stdout.contains("made 0 requests")
+  })
+}
+
+// Checks that the command is refused with these words, and does nothing.
+fn expect_refusal(command: Str, words: Str) {
+  (files_before, requests) = (files(), Peers.paths.size)
+  run = run_command("{command} --budget 50")
+  expect run.exit_code == 2 and run.stderr.contains(words)
+  expect files() == files_before and Peers.paths.size == requests
+}
+
+test "a rescue is only carried on when that's asked for, and from its own start" {
+  with_tool(() => {
+    serve_fruit()
+    _ = salvage("--budget 3")
+    expect_refusal("{site()}/ out", "--resume")
+    expect_refusal("{site()}/a out --resume", "started from {site()}/,")
+  })
+}
+
+test "a folder with anything but a whole rescue is refused" {
+  with_tool(() => {
+    serve_fruit()
+    _ = salvage("--budget 3")
+    var record = read_file_bytes("out/rescue.record") else panic("every rescue has a record")
+    record[record.size / 2] ^= 1
+    scenarios.write_file("out/rescue.record", each(record, []))
+    expect_refusal("{site()}/ out --resume", "damaged")
+    scenarios.remove_file("out/rescue.record")
+    expect_refusal(each("{site()}/ out --resume", "{site()}/ out"), "holds no rescue")
+  })
+}
+
+test "a folder that another run is using is refused, and that run goes on unharmed" {
+  with_tool(() => {
+    serve_fruit()
+    process = start_command("{site()}/ out --budget 50 --pause 1m")
+    wait(90s)
+    expect_refusal("{site()}/ out --resume", "another run")
+    expect process.wait_for_exit(5m) == 0 and statuses() == ["saved", "saved", "saved", "saved"]
   })
 }

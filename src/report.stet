@@ -51,6 +51,10 @@ pub fn summary(fates: [Fate], requests: Int, ending: Str) -> Text {
     + "{fates.size.with_noun("address", "addresses")}: {counts.join(", ")}.\n"
 }
 
+pub fn share_of_run(requests: Int) -> Text {
+  "This run made {requests.with_noun("request", "requests")}.\n"
+}
+
 pub fn spell_warning(crawl: Crawl) -> Text {
   if not crawl.is_cut_off() { return "" }
   "The site had stopped showing its pages, and the run ended before it could fetch them again.\n"

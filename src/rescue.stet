@@ -3,6 +3,7 @@ import io
 import ./address
 import ./archive { Archive }
 import ./crawl { Crawl }
+import ./journal { Journal }
 import ./packing
 import ./report
 import ./retries
@@ -17,10 +18,10 @@ const progress_interval = 100
 pub data UnknownPauses { why: Text }
 
 // Until this succeeds, the pauses that the site wants aren't known, so nothing else is requested.
-pub fn read_robots(edit visitor: Visitor, origin: Str) -> Robots {
+pub fn read_robots(edit visitor: Visitor, edit record: Journal, origin: Str) -> Robots {
   var target = "{origin}/robots.txt", redirects = 0, troubles = 0
   loop {
-    match visitor.get(target) catch stop { fail UnknownPauses { why: stop.text } } {
+    match visitor.get(target, edit record) {
       :document(document) if packing.is_packed(document.body) => {
         fail UnknownPauses { why: "it came as a .gz file" }
       }
@@ -47,29 +48,39 @@ pub fn read_robots(edit visitor: Visitor, origin: Str) -> Robots {
   }
 }
 
-pub type Ending = finished | stopped(Stop) | cannot_save(io.Error)
+pub type Ending = finished | stopped(Stop) | cannot_save(io.Error) | unknown_pauses(why: Text)
 
 fn Ending.text(self) -> Text {
   match self {
     :finished => "nothing more was worth a request"
     :stopped(stop) => stop.text
     :cannot_save(_) => "a page couldn't be written to the disk"
+    :unknown_pauses(why) => why
   }
 }
 
-pub fn save_pages(edit crawl: Crawl, edit visitor: Visitor, archive: Archive) -> Ending {
+// Fails with a Stop or an io.Error, unless it runs out of addresses that are worth a request.
+pub fn save_pages(
+  edit crawl: Crawl,
+  edit visitor: Visitor,
+  edit record: Journal,
+  archive: Archive,
+) {
   while crawl.next() is some(id) {
     target = copy crawl.address_of(id)
-    answer = visitor.get(target) catch stop { return :stopped(stop) }
+    finding = crawl.read(id, visitor.get(target, edit record))
+    record.add(:finding(id, finding.without_body()))
     was_down = crawl.lookout.is_site_down
-    crawl.record(
-      id,
-      crawl.read(id, answer),
-      (shelf, page, _) => archive.save_page(shelf, id, target, page),
-      notice => archive.discard_page(notice),
-    ) catch e {
-      return if e.reason is :canceled { :stopped(:interrupted) } else { :cannot_save(e) }
-    }
+
+    // What's in the record is finished even after Ctrl-C.
+    as_cleanup(
+      () => crawl.record(
+        id,
+        finding,
+        (shelf, page, _) => archive.save_page(shelf, id, target, page),
+        notice => archive.discard_page(notice),
+      )
+    )
 
     if crawl.lookout.is_site_down {
       if not was_down {
@@ -83,8 +94,6 @@ pub fn save_pages(edit crawl: Crawl, edit visitor: Visitor, archive: Archive) ->
       Log.line("{visitor.spent} requests made, {crawl.ledger.entries.size} addresses found")
     }
   }
-
-  :finished
 }
 
 pub data Outcome { summary: Text, is_anything_saved: Bool }

@@ -98,7 +98,7 @@ fn Rescue.replay(edit self) -> Crawl {
     record.push(Entry.terms(@terms).encode())
   }
 
-  history.crawl_under(@terms)
+  history.begin_run(@terms)
 }
 
 // An address that's waiting has to be somewhere that it can be put back from. If the run has ended

@@ -4,6 +4,7 @@ import time
 import web
 import zone
 import ./encoding
+import ./journal { Journal }
 import ./packing
 import ./period
 import ./robots
@@ -36,23 +37,54 @@ pub type Budget = Int where it >= 2  // One is for robots.txt.
 
 pub data Limits { budget: Budget, pause: Duration, timeout: Duration, time_limit: Duration }
 
+// What follows from a response. It goes by the date, since a later run may be on another machine.
+pub data Pauses {
+  answered: Moment,
+  retry_after: Duration = 0s,
+  backoff: Duration = 0s,
+  earlier_backoff: Duration = 0s,
+}
+
+// What a run takes over from those before it.
+pub data Past { requests: Size = 0, pauses: Pauses? = none, crawl_delay: Duration = 0s }
+
 // It can't be copied, since a copy would know nothing of the other's requests.
 pub unique type Visitor {
   site: web.Site,
   pub readonly limits: Limits,
-  pub readonly spent: Size = 0,
+  pub readonly spent: Size,  // By all the runs.
+  pub readonly spent_earlier: Size,
   deadline: MonotonicTime,
-  pub readonly crawl_delay: Duration = 0s,
+  pub readonly crawl_delay: Duration,
   last_answered: MonotonicTime = MonotonicTime.distant_past(),
   retry_after: Duration = 0s,      // What the last response asked for.
   backoff: Duration = 0s,          // What this program adds while the site seems overloaded.
   earlier_backoff: Duration = 0s,  // What it added before the last request.
   has_warned: Bool = false,
 }
-  claim @spent <= @limits.budget
+  // Earlier runs may have had a larger budget, and this one then makes no request.
+  claim @spent <= @limits.budget or @spent == @spent_earlier
 
-pub fn Visitor.new(take site: web.Site, limits: Limits) -> Visitor {
-  Visitor { site, limits, deadline: Clock.monotonic() + limits.time_limit }
+pub fn Visitor.new(take site: web.Site, limits: Limits, past: Past = Past {}) -> Visitor {
+  // The date is read first, so any time between the two readings only lengthens a pause.
+  (date, now) = (Clock.now(), Clock.monotonic())
+  var visitor = Visitor {
+    site,
+    limits,
+    spent: past.requests,
+    spent_earlier: past.requests,
+    deadline: now + limits.time_limit,
+    crawl_delay: past.crawl_delay,
+  }
+
+  if past.pauses is some(pauses) {
+    visitor.last_answered = now - max(date - pauses.answered, 0s)
+    visitor.retry_after = pauses.retry_after
+    visitor.backoff = pauses.backoff
+    visitor.earlier_backoff = pauses.earlier_backoff
+  }
+
+  visitor
 }
 
 pub fn Visitor.obey_crawl_delay(edit self, delay: Duration) {
@@ -64,8 +96,9 @@ pub fn Visitor.obey_crawl_delay(edit self, delay: Duration) {
 // Takes the last response to mean that the site is overloaded, whatever its status was.
 pub fn Visitor.back_off(edit self) { @backoff = (@earlier_backoff * 2).clamp(2s, max_backoff) }
 
-// Waits for its turn, and makes at most one request. Fails with a Stop if it may not.
-pub fn Visitor.get(edit self, target: Str) -> Answer {
+// Waits for its turn, and makes at most one request. Fails with a Stop if it may not, and with
+// an io.Error if the request or its pauses can't be recorded.
+pub fn Visitor.get(edit self, target: Str, edit record: Journal) -> Answer {
   // Every request is counted, so the type's claim keeps them within the budget.
   claim web.Http.send.calls.size <= @spent - old @spent <= 1
   claim @limits == old @limits and @crawl_delay == old @crawl_delay
@@ -94,20 +127,34 @@ pub fn Visitor.get(edit self, target: Str) -> Answer {
   pause = max(max(@crawl_delay, @retry_after), max(@limits.pause, @backoff))
   wait_until(@last_answered + pause, @deadline)
 
+  record.add(:request(Clock.now() + @limits.timeout))
   @spent += 1
   sent = send_once(@site, path, @limits.timeout)
   (answered, date) = read_clocks()
   @last_answered = answered
   @retry_after = requested_wait(sent, date)
   @earlier_backoff = replace(edit @backoff, 0s)
-  if seems_overloaded(sent) { @back_off() }
+  if seems_overloaded(sent) and sent is not :canceled(_) { @back_off() }
+  record.add(:response(Pauses {
+    answered: date,
+    retry_after: @retry_after,
+    backoff: @backoff,
+    earlier_backoff: @earlier_backoff,
+  }))
+
   if not @has_warned and unclear_wait(sent, date) is some(value) {
     Log.line("can't be sure what Retry-After means by {value}, so check that --pause covers it")
     @has_warned = true
   }
 
-  if sent is :canceled(_) { fail Stop.interrupted }
+  if was_interrupted(sent) { fail Stop.interrupted }
   answer_of(sent, target)
+}
+
+// Ctrl-C in a body leaves its headers, since the next run has to honor their Retry-After.
+fn was_interrupted(sent: web.SendResult) -> Bool {
+  sent is :canceled(_)
+    or (sent is :response(response) and response.truncated and tasks.is_canceled())
 }
 
 fn read_clocks() -> (MonotonicTime, Moment) {
@@ -159,7 +206,6 @@ fn send_once(site: web.Site, path: Url, timeout: Duration) -> web.SendResult {
 // The response whose headers came, and whose body then failed.
 fn cut_short(head: web.Response, failure: web.SendResult) -> web.SendResult {
   end: web.BodyEnd = match failure {
-    :canceled(_) => return failure
     :too_large(_, limit) => :over_limit(limit)
     :truncated(_, :out_of_time) => :broke_off(:timed_out)
     :truncated(_, cause) => :broke_off(cause)

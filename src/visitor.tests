@@ -1,4 +1,15 @@
+import io
+import system { FakeDisk }
+
+with Fs, Disk, FileInfo, FileControl = FakeDisk.new()
+
 const home = "http://forum.example/"
+
+fn Visitor.visit(edit self, target: Str) -> Answer {
+  io.make_folders("out")
+  var record = journal.create("out", home)
+  @get(target, edit record)
+}
 
 fn visitor_with(budget: Budget = 100, time_limit: Duration = forever) -> Visitor {
   limits = Limits { budget, pause: 1s, timeout: 10s, time_limit }
@@ -9,10 +20,10 @@ fn visitor_with(budget: Budget = 100, time_limit: Duration = forever) -> Visitor
 fn wait_after(replies: [web.SendResult], crawl_delay: Duration = 0s) -> Int {
   with Http = web.FakeHttp { replies: copy replies } {
     var visitor = visitor_with()
-    for _ in replies { _ = visitor.get(home) }
+    for _ in replies { _ = visitor.visit(home) }
     visitor.obey_crawl_delay(crawl_delay)
     start = Clock.monotonic()
-    _ = visitor.get(home)
+    _ = visitor.visit(home)
     (Clock.monotonic() - start).seconds()
   }
 }
@@ -20,7 +31,7 @@ fn wait_after(replies: [web.SendResult], crawl_delay: Duration = 0s) -> Int {
 fn answer_for(reply: web.SendResult) -> Answer {
   with Http = web.FakeHttp { replies: [reply] } {
     var visitor = visitor_with()
-    visitor.get(home)
+    visitor.visit(home)
   }
 }
 
@@ -51,23 +62,23 @@ test "an overloaded site gets longer and longer pauses, until it recovers" {
 
 test "failed requests count against the budget" with Http = web.FakeHttp { replies: [:timed_out] } {
   var visitor = visitor_with(budget: 2)
-  expect visitor.get(home) is :trouble(_)
-  expect visitor.get(home) == :gone("HTTP 404")
-  expect visitor.get(home) fails Stop.budget
+  expect visitor.visit(home) is :trouble(_)
+  expect visitor.visit(home) == :gone("HTTP 404")
+  expect visitor.visit(home) fails Stop.budget
   expect Http.sent.size == 2
 }
 
 test "a pause that outlasts the time limit ends the run" {
   with Http = web.FakeHttp { replies: [web.reply(503, "", [("retry-after", "7200")])] } {
     var visitor = visitor_with(time_limit: 1h)
-    _ = visitor.get(home)
-    expect visitor.get(home) fails Stop.time_limit
+    _ = visitor.visit(home)
+    expect visitor.visit(home) fails Stop.time_limit
   }
 }
 
 test "another site is never called" with Http = web.FakeHttp {} {
   var visitor = visitor_with()
-  expect visitor.get("http://other.example/") is :refused(_)
+  expect visitor.visit("http://other.example/") is :refused(_)
   expect Http.sent.is_empty()
 }
 
