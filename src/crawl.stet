@@ -32,6 +32,8 @@ const trail_length = 3
 // that only turn up behind pages with no new words are treated as one.
 pub const stray_pattern = "(addresses found only behind pages with nothing new)"
 
+const disallowed = "disallowed by robots.txt"
+
 // A reason to fetch a page again, and see what changes by itself. That's done when a route has had
 // `first` of them, then four times as many, and so on. Any page with just one post looks as if it
 // might have a changing line, so one of those isn't enough.
@@ -85,20 +87,39 @@ pub fn Crawl.new(start: Str, take robots: Robots, patience: Patience) -> Crawl {
 }
 
 // Begins another run.
-pub fn Crawl.carry_on(edit self) {
+pub fn Crawl.carry_on(edit self, take robots: Robots) {
   @in_doubt = none  // The record doesn't have its bytes.
+  @robots = robots
+  for id in 0..@ledger.entries.size {
+    if @is_waiting(id) and not @allows(id) { @ledger.settle(id, :skipped(disallowed)) }
+  }
+
+  var lookout = replace(edit @lookout, Lookout())
+  lookout.limit_to(id => @allows(id))
+  @lookout = lookout
 }
+
+fn Crawl.allows(self, id: Id) -> Bool { @robots.allows(address.path_and_query(@address_of(id))) }
 
 pub fn Crawl.address_of(self, id: Id) -> Str { @ledger.entries[id].address }
 
 // Returns none when nothing is left that's worth a request.
 pub fn Crawl.next(edit self) -> Id? {
-  if (@lookout.next() else @rechecks.pop_front()) is some(id) { return id }
+  if (@lookout.next() else @next_recheck()) is some(id) { return id }
   @picks += 1
   if @picks % trial_interval == 0 and @next_trial() is some(id) { return id }
   if @next_by_rank() is some(id) { return id }
   @regroup_variants()
   @next_by_rank()
+}
+
+// It may have been fetched before robots.txt disallowed it.
+fn Crawl.next_recheck(edit self) -> Id? {
+  while @rechecks.pop_front() is some(id) {
+    if @allows(id) { return id }
+  }
+
+  none
 }
 
 fn Crawl.next_by_rank(edit self) -> Id? {
@@ -317,7 +338,7 @@ fn Crawl.take_back(edit self, noticed: [Id]) -> List<Id> {
   filed = ids.keys().filter(id => @ledger.entries[id].state is :saved(_) | :copy_of(_))
   @unlearn(ids)
   for id in ids {
-    @ledger.settle(id, :waiting)
+    @ledger.settle(id, if @allows(id) { :waiting } else { :skipped(disallowed) })
     @retries.forgive(id)
     @forgive_pattern_of(id)
     @rechecks.push_back(id)
@@ -697,7 +718,7 @@ fn Crawl.layout_of(self, id: Id) -> Layout {
 fn Crawl.reason_to_skip(self, link: Link) -> Text? {
   :web(found) = link else return "not a valid address"
   if address.origin(found) != @origin { return "on another site" }
-  if not @robots.allows(address.path_and_query(found)) { return "disallowed by robots.txt" }
+  if not @robots.allows(address.path_and_query(found)) { return disallowed }
   none
 }
 
@@ -735,7 +756,8 @@ pub fn Crawl.fates(self, ending: Str) -> List<Fate> {
 fn Crawl.fate(self, id: Id, ending: Str) -> Fate {
   match @ledger.entries[id].state {
     // This is worked out from the rules as they stand, so no alias outlives its rule.
-    :waiting if @stand_in(id) is some(twin) => {
+    // One that has since been disallowed needs no request, so it's still an alias.
+    :waiting | :skipped(_) if @patterns.has(id) and @stand_in(id) is some(twin) => {
       :aliased(twin.id, "differs only in {twin.parts.join(" and ")} from")
     }
     :waiting if @variant(id) is some(variant) => {

@@ -14,7 +14,10 @@ fn forum(request: Request, spell: Int) -> Answer {
     }
     "/t" => {
       is_other = request.text("v") == "b" and id >= 20
-      html(prose(if is_other { 100 + id } else { id }), ["/t?id={id}&v=b&{sid}"])
+      html(prose(if is_other { 100 + id } else { id }), [
+        "/t?id={id}&v=a&{sid}",
+        "/t?id={id}&v=b&{sid}",
+      ])
     }
     "/cal" => html("March {2000 + id}<p>No events", ["/cal?id={id + 1}"])
     "/broken" => :trouble("HTTP 500")
@@ -61,4 +64,44 @@ test "a finding for another address than the crawl would request is refused" {
   expect history.add(:finding(0, finding)) fails Refusal.other_version
   history.add(:terms(terms))
   expect history.add(:finding(1, finding)) fails Refusal.other_version
+}
+
+fn disallowing(path: Str) -> robots.Robots { robots.parse("User-agent: *\nDisallow: {path}") }
+
+type Barred = home | topics | other_views | everything
+
+test "what's newly disallowed isn't requested for any reason, and stays saved if it was" (
+  spell: Count,
+  length: Count,
+  barred: Barred,
+) {
+  set_time_limit(120s)
+  var rescue = Rescue()
+  before = rescue.run(length, request => forum(request, spell))
+  rescue.terms.robots = disallowing(match barred {
+    :home => "/$"
+    :topics => "/t"
+    :other_views => "/*v=b"
+    :everything => "/"
+  })
+
+  after = rescue.run(1000, request => forum(request, spell))
+  expect after.is_finished
+  expect after.requested[length..].all(target => rescue.terms.robots.allows(target))
+  for id, fate in before.fates {
+    if fate is :saved(_) and not before.files[id].contains("Too busy") {
+      expect after.fates[id] == fate
+    }
+  }
+}
+
+test "an alias that's newly disallowed is still an alias" {
+  var rescue = Rescue()
+  before = rescue.run(60, request => forum(request, 1000))
+  expect before.fates.any(fate => fate is :aliased(_, why) and why.starts_with("differs"))
+  rescue.terms.robots = disallowing("/")
+  after = rescue.run(1000, request => forum(request, 1000))
+  for id, fate in before.fates {
+    if fate is :aliased(_, _) { expect after.fates[id] == fate }
+  }
 }

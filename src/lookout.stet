@@ -46,7 +46,7 @@ pub data Sight {
 
 pub fn redirect_to(location: Str) -> Look { :redirect(xxh.xxh64(outline.of(location).text)) }
 
-data Control { id: Id, sight: Sight, failures: Int = 0 }
+data Control { id: Id, sight: Sight, failures: Int = 0, is_allowed: Bool = true }
 
 fn Control.likeness_to(self, other: Sight) -> Size {
   @sight.outlines.intersection(other.outlines).size
@@ -94,6 +94,20 @@ pub fn Lookout.next(self) -> Id? {
 }
 
 pub fn Lookout.doubted(self) -> Id? { (try @doubt).id }
+
+// From now on, only these addresses may be requested.
+pub fn Lookout.limit_to(edit self, is_allowed: fn(Id) -> Bool) {
+  for edit control in @controls { control.is_allowed = is_allowed(control.id) }
+  var doubt = @doubt.take() else return
+  if doubt.id is some(id) and not is_allowed(id) { doubt.id = none }
+  if @control is some(at) and not @controls[at].is_allowed {
+    other = @best_control(doubt.sight)
+    @is_site_down = @is_site_down and other is not none
+    @control = other
+  }
+
+  if doubt.id is not none or @control is not none { @doubt = doubt }
+}
 
 // If a control is being asked, returns as much of its answer as is looked at.
 pub fn Lookout.abridge(self, sight: Sight) -> Sight? {
@@ -162,6 +176,7 @@ fn Lookout.stands_out(self, sight: Sight) -> Bool {
 // Of those that have failed least, the one that's least like the answer in doubt.
 fn Lookout.best_control(self, doubted: Sight) -> Size? {
   best = try @controls
+    .filter(control => control.is_allowed)
     .filter(control => control.sight.look != doubted.look and not @notices.has(control.sight.look))
     .min_by(
       control => (
@@ -189,7 +204,8 @@ fn Lookout.believe(edit self, id: Id, sight: Sight) {
   // A page that a redirect led to may be the notice's own address, which stays up.
   is_fit = not sight.is_behind_redirect
     and not @controls.any(control => control.id == id or control.sight.look == sight.look)
-  if @controls.is_empty() or (is_fit and @controls.size < max_controls) {
+  if @controls.is_empty()
+      or (is_fit and @controls.count(control => control.is_allowed) < max_controls) {
     @controls.push(Control { id, sight })
   }
 }

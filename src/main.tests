@@ -621,3 +621,30 @@ test "a folder that another run is using is refused, and that run goes on unharm
     expect process.wait_for_exit(5m) == 0 and statuses() == ["saved", "saved", "saved", "saved"]
   })
 }
+
+test "the earlier robots.txt stays in force unless a new one has a User-agent line" {
+  with_tool(() => {
+    serve_fruit()
+    Peers.serve("/robots.txt", [
+      FakeResponse { body: "User-agent: *\nDisallow: /b\nCrawl-delay: 5" },
+    ])
+    _ = salvage("--budget 2")
+    notice = FakeResponse { ..html("Too busy"), status: each(200, 403, 404, 500) }
+    Peers.serve("/robots.txt", [each(notice, redirect("https://new.example/robots.txt"))])
+    expect salvage("--budget 50 --resume").exit_code == 0
+    expect statuses() == ["saved", "saved", "skipped", "saved"]
+    expect Peers.gaps().all(gap => gap == 5)
+  })
+}
+
+test "a spell's pauses go on doubling in the next run" {
+  with_tool(() => {
+    serve_spell(FakeResponse { ..html("Too busy"), status: each(200, 403) }, 4, 7)
+    _ = salvage("--budget 50 --pause 0s --time-limit 10s")
+    first_run = Peers.paths.size
+    _ = salvage("--budget 50 --pause 0s --resume")
+    expect Peers.paths[first_run] == "/robots.txt"
+    expect Peers.gaps()[first_run - 3..first_run + 2] == [2, 4, 8, 0, 16]
+    expect statuses() == ["saved", "saved", "saved", "saved"]
+  })
+}

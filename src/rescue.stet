@@ -18,7 +18,21 @@ const progress_interval = 100
 pub data UnknownPauses { why: Text }
 
 // Until this succeeds, the pauses that the site wants aren't known, so nothing else is requested.
-pub fn read_robots(edit visitor: Visitor, edit record: Journal, origin: Str) -> Robots {
+// `earlier` is what was in force in the last run.
+pub fn read_robots(
+  edit visitor: Visitor,
+  edit record: Journal,
+  origin: Str,
+  earlier: Robots?,
+) -> Robots {
+  known = earlier else return fetch_robots(edit visitor, edit record, origin)
+  known.updated_by(fetch_robots(edit visitor, edit record, origin) catch UnknownPauses(unknown) {
+    Log.line("can't read robots.txt, so its earlier reading stays in force: {unknown.why}")
+    return known
+  })
+}
+
+fn fetch_robots(edit visitor: Visitor, edit record: Journal, origin: Str) -> Robots {
   var target = "{origin}/robots.txt", redirects = 0, troubles = 0
   loop {
     match visitor.get(target, edit record) {

@@ -11,6 +11,7 @@ pub type Robots {
   pub readonly delay: Duration? = none,
   pub readonly unclear: List<Text> = [],  // The lines about pauses that couldn't be read in full.
   rules: List<PathRule> = [],
+  has_agent: Bool = false,  // Whether the file has a User-agent line, which a notice lacks.
 }
 
 pub Robots is Bytes
@@ -32,6 +33,7 @@ pub fn parse(file: [u8]) -> Robots {
       agents.extend(value.split(',').map(name => name.trim().cut(' ').0.cut('/').0.lower_ascii()))
       is_named = is_named or agents.has(agent)
       is_naming_agents = true
+      (for_us.has_agent, for_anyone.has_agent) = (true, true)
     } else {
       if agents.has(agent) { for_us.add(field, value) }
       if agents.has("*") { for_anyone.add(field, value) }
@@ -120,6 +122,20 @@ fn without_hours(time: Str) -> Str {
   (before, some(last)) = time.cut_last(' ') else return time
   is_hours = last.size == 9 and last.split('-').all(hour => hour.parse_digits(10) is not none)
   if is_hours { before } else { time }
+}
+
+// What's in force once a later run has read `newer`.
+pub fn Robots.updated_by(self, newer: Robots) -> Robots {
+  // A pause that the site asks for now is always honored, and a notice lifts nothing.
+  claim (result.delay else 0s) >= (newer.delay else 0s)
+  claim if not newer.has_agent {
+    result.rules == @rules and (result.delay else 0s) >= (@delay else 0s)
+  }
+
+  if newer.has_agent { return newer }
+  var kept = Robots { ..self, unclear: Set.of(@unclear + newer.unclear).keys() }
+  if newer.delay is some(delay) { kept.slow_to(delay) }
+  kept
 }
 
 pub fn Robots.without_disallow(self) -> Robots { Robots { delay: @delay } }

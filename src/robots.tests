@@ -105,3 +105,13 @@ test "a pause isn't cut short without a warning" {
   line: Text = each("request-rate: 1/1:30", "crawl-delay: 2 Stunden", "crawl-delay: 1 week")
   expect parse(line).unclear == [line]
 }
+
+test "only a file with a User-agent line replaces an earlier one" {
+  earlier = parse("User-agent: *\nDisallow: /a\nCrawl-delay: 5")
+  expect earlier.updated_by(each(absent(), parse("<p>Too busy"), parse("Crawl-delay: 1")))
+    == earlier
+  slower = earlier.updated_by(parse("Disallow: /b\nCrawl-delay: 9"))
+  expect slower.delay == 9s and not slower.allows("/a") and slower.allows("/b")
+  lifted = earlier.updated_by(parse("User-agent: other\nDisallow: /"))
+  expect lifted.delay is none and lifted.allows("/a")
+}

@@ -57,9 +57,10 @@ pub unique type Visitor {
   deadline: MonotonicTime,
   pub readonly crawl_delay: Duration,
   last_answered: MonotonicTime = MonotonicTime.distant_past(),
-  retry_after: Duration = 0s,      // What the last response asked for.
-  backoff: Duration = 0s,          // What this program adds while the site seems overloaded.
-  earlier_backoff: Duration = 0s,  // What it added before the last request.
+  retry_after: Duration = 0s,           // What the last response asked for.
+  pub readonly backoff: Duration = 0s,  // What this program adds while the site seems overloaded.
+  earlier_backoff: Duration = 0s,       // What it added before the last request.
+  lapsed_backoff: Duration = 0s,        // What it added before this run's robots.txt.
   has_warned: Bool = false,
 }
   // Earlier runs may have had a larger budget, and this one then makes no request.
@@ -95,6 +96,14 @@ pub fn Visitor.obey_crawl_delay(edit self, delay: Duration) {
 
 // Takes the last response to mean that the site is overloaded, whatever its status was.
 pub fn Visitor.back_off(edit self) { @backoff = (@earlier_backoff * 2).clamp(2s, max_backoff) }
+
+// If the next response seems overloaded, the pause doubles from this one, which has been waited
+// out.
+pub fn Visitor.recall_backoff(edit self, backoff: Duration) {
+  claim identical(self, Visitor { ..old self, lapsed_backoff: backoff })
+
+  @lapsed_backoff = backoff
+}
 
 // Waits for its turn, and makes at most one request. Fails with a Stop if it may not, and with
 // an io.Error if the request or its pauses can't be recorded.
@@ -133,7 +142,7 @@ pub fn Visitor.get(edit self, target: Str, edit record: Journal) -> Answer {
   (answered, date) = read_clocks()
   @last_answered = answered
   @retry_after = requested_wait(sent, date)
-  @earlier_backoff = replace(edit @backoff, 0s)
+  @earlier_backoff = max(replace(edit @backoff, 0s), replace(edit @lapsed_backoff, 0s))
   if seems_overloaded(sent) and sent is not :canceled(_) { @back_off() }
   record.add(:response(Pauses {
     answered: date,
