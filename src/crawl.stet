@@ -1,4 +1,6 @@
 // Decides what to request next, and learns from each answer. It uses no ports.
+part crawl_resuming
+
 import ./address { Link }
 import ./archive { Shelf }
 import ./finding { Finding }
@@ -73,6 +75,9 @@ pub type Crawl {
   redirect_targets: Set<Id> = Set(),
   unjudged: List<Id> = [],  // Redirects that may be counterexamples.
   pub readonly retries: Retries = Retries(),
+  // Addresses that an earlier run gave up. They get all their attempts, whatever their pattern
+  // does.
+  second_chances: Set<Id> = Set(),
   // Addresses that are on another site only by their scheme or a "www.".
   pub readonly near_misses: List<Id> = [],
 }
@@ -86,22 +91,9 @@ pub fn Crawl.new(start: Str, take robots: Robots, patience: Patience) -> Crawl {
   crawl
 }
 
-// Begins another run.
-pub fn Crawl.carry_on(edit self, take robots: Robots) {
-  @in_doubt = none  // The record doesn't have its bytes.
-  @robots = robots
-  for id in 0..@ledger.entries.size {
-    if @is_waiting(id) and not @allows(id) { @ledger.settle(id, :skipped(disallowed)) }
-  }
-
-  var lookout = replace(edit @lookout, Lookout())
-  lookout.limit_to(id => @allows(id))
-  @lookout = lookout
-}
+pub fn Crawl.address_of(self, id: Id) -> Str { @ledger.entries[id].address }
 
 fn Crawl.allows(self, id: Id) -> Bool { @robots.allows(address.path_and_query(@address_of(id))) }
-
-pub fn Crawl.address_of(self, id: Id) -> Str { @ledger.entries[id].address }
 
 // Returns none when nothing is left that's worth a request.
 pub fn Crawl.next(edit self) -> Id? {
@@ -125,6 +117,7 @@ fn Crawl.next_recheck(edit self) -> Id? {
 fn Crawl.next_by_rank(edit self) -> Id? {
   @next_in_line()
     else @next_retry()
+    else @next_second_chance()
     else @last_look_at_aliases()
     else @last_look_at_abandoned(@schedule)
     else @next_variant()
@@ -668,7 +661,11 @@ fn Crawl.record_redirect(edit self, id: Id, location: Str) {
 
 fn Crawl.record_trouble(edit self, id: Id, why: Str) {
   if not @retries.hold(id) {
-    return @record_failure(id, "{why}, on the last of {retries.max_attempts} attempts")
+    last = "{why}, on the last of {retries.max_attempts} attempts"
+    if not @second_chances.has(id) { return @record_failure(id, last) }
+
+    // It has counted against its pattern before, and those that are tried again come in a row.
+    @ledger.settle(id, :failed(last))
   }
 
   variant = @variant(id) else return @schedule.record_trouble(@patterns[id])

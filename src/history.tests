@@ -2,14 +2,14 @@ import ./robots
 import ./sites { Request, Rescue, crawl_site, html, numbered, prose }
 import ./visitor { Answer }
 
-// It has session codes, other views that stop being copies, a calendar, a dead link, a broken one
+// It has session codes, other views that stop being copies, a calendar, a dead link, a flaky one
 // and a redirect. Ten requests from `spell` on get a notice.
 fn forum(request: Request, spell: Int) -> Answer {
   if spell <= request.serial < spell + 10 { return html("Too busy") }
   (id, sid) = (request.number("id"), "sid=s{request.serial}")
   match request.path {
     "/" => {
-      others: List<Text> = ["/cal?id=0", "/dead", "/broken", "/old"]
+      others: List<Text> = ["/cal?id=0", "/dead", "/flaky", "/old"]
       html(prose(-1), others + numbered(30, i => "/t?id={i}&v=a&{sid}"))
     }
     "/t" => {
@@ -20,7 +20,7 @@ fn forum(request: Request, spell: Int) -> Answer {
       ])
     }
     "/cal" => html("March {2000 + id}<p>No events", ["/cal?id={id + 1}"])
-    "/broken" => :trouble("HTTP 500")
+    "/flaky" if request.serial < 40 => :trouble("HTTP 500")
     "/old" => :redirect("/t?id=3")
     else => :gone("HTTP 404")
   }
@@ -66,9 +66,16 @@ test "a finding for another address than the crawl would request is refused" {
   expect history.add(:finding(1, finding)) fails Refusal.other_version
 }
 
-fn disallowing(path: Str) -> robots.Robots { robots.parse("User-agent: *\nDisallow: {path}") }
+table Barred  | path: Str {
+  home        | "/$"
+  topics      | "/t"
+  other_views | "/*v=b"
+  everything  | "/"
+}
 
-type Barred = home | topics | other_views | everything
+fn disallowing(barred: Barred) -> robots.Robots {
+  robots.parse("User-agent: *\nDisallow: {barred.path}")
+}
 
 test "what's newly disallowed isn't requested for any reason, and stays saved if it was" (
   spell: Count,
@@ -78,13 +85,7 @@ test "what's newly disallowed isn't requested for any reason, and stays saved if
   set_time_limit(120s)
   var rescue = Rescue()
   before = rescue.run(length, request => forum(request, spell))
-  rescue.terms.robots = disallowing(match barred {
-    :home => "/$"
-    :topics => "/t"
-    :other_views => "/*v=b"
-    :everything => "/"
-  })
-
+  rescue.terms.robots = disallowing(barred)
   after = rescue.run(1000, request => forum(request, spell))
   expect after.is_finished
   expect after.requested[length..].all(target => rescue.terms.robots.allows(target))
@@ -99,9 +100,86 @@ test "an alias that's newly disallowed is still an alias" {
   var rescue = Rescue()
   before = rescue.run(60, request => forum(request, 1000))
   expect before.fates.any(fate => fate is :aliased(_, why) and why.starts_with("differs"))
-  rescue.terms.robots = disallowing("/")
+  rescue.terms.robots = disallowing(:everything)
   after = rescue.run(1000, request => forum(request, 1000))
   for id, fate in before.fates {
     if fate is :aliased(_, _) { expect after.fates[id] == fate }
   }
+}
+
+test "what was disallowed is saved once it's permitted, whenever it was discovered" (
+  length: Count,
+  more: Count,
+  barred: Barred,
+  is_barred_at_first: Bool,
+  is_ignored: Bool,
+) {
+  set_time_limit(120s)
+  var rescue = Rescue()
+  if not is_barred_at_first { _ = rescue.run(length, request => forum(request, 1000)) }
+  rescue.terms.robots = disallowing(barred)
+  _ = rescue.run(length + more, request => forum(request, 1000))
+  if is_ignored {
+    rescue.terms.ignore_disallow = true
+  } else {
+    rescue.terms.robots = robots.absent()
+  }
+
+  run = rescue.run(1000, request => forum(request, 1000))
+  expect run.is_finished and not run.fates.has(:skipped("disallowed by robots.txt"))
+  for topic in 0..30 {
+    expect run.files.any((_, file) => file.contains(prose(topic)))
+  }
+}
+
+// The topics that `answer` gives none for are in good order.
+fn topics(request: Request, count: Int, answer: fn(Int) -> Answer?) -> Answer {
+  if request.path == "/" { return html(prose(-1), numbered(count, i => "/t?id={i}")) }
+  answer(request.number("id")) else html(prose(request.number("id")))
+}
+
+fn error_if(is_broken: Bool) -> Answer? {
+  if is_broken { :trouble("HTTP 500") } else { none }
+}
+
+test "each address that failed gets three new attempts, even in an abandoned pattern" {
+  var rescue = Rescue()
+  first = rescue.run(1000, request => topics(request, 12, id => error_if(id > 0)))
+  expect first.crawl.schedule.is_abandoned("/t?id=*")
+  second = rescue.run(1000, request => topics(request, 12, id => error_if(id > 0)))
+  for id in 1..12 {
+    expect second.requested.count(target => target == "/t?id={id}") == 6
+    expect second.fate("/t?id={id}") == :failed("HTTP 500, on the last of 3 attempts")
+  }
+
+  expect rescue.run(1000, request => topics(request, 12, _ => none)).saved_under("/t") == 12
+}
+
+test "failing again doesn't count against a pattern" {
+  var rescue = Rescue()
+  first = rescue.run(1000, request => topics(request, 30, id => error_if(id % 5 == 1)))
+  second = rescue.run(1000, request => topics(request, 30, id => error_if(id % 5 == 1)))
+  expect second.crawl.schedule.lines["/t?id=*"].yields
+    == first.crawl.schedule.lines["/t?id=*"].yields
+}
+
+test "an address that's gone or refused gets no second chance" {
+  var rescue = Rescue()
+  answer: Answer = each(:gone("HTTP 404"), :refused("HTTP 403"), :unreadable("too large"))
+  first = rescue.run(1000, request => topics(request, 5, id => if id == 2 { answer } else { none }))
+  expect rescue.run(1000, request => topics(request, 5, _ => none)).requested == first.requested
+}
+
+test "an abandoned pattern is taken up again only with more patience than its dry run" {
+  var rescue = Rescue()
+  first = rescue.run(1000, request => forum(request, 1000))
+  dry_run = first.crawl.schedule.lines["/cal?id=*"].dry_run
+  rescue.terms.patience = each(1, 10, dry_run)
+  expect rescue.run(1000, request => forum(request, 1000)).requests_to("/cal")
+    == first.requests_to("/cal")
+
+  // Five last looks follow the four more months.
+  rescue.terms.patience = dry_run + 4
+  calendar = rescue.run(1000, request => forum(request, 1000)).crawl.schedule.lines["/cal?id=*"]
+  expect calendar.dry_run == dry_run + 9
 }

@@ -24,7 +24,11 @@ pub fn Retries.hold(edit self, id: Id) -> Bool {
   true
 }
 
-// Gives an address its attempts back, since the trouble was the whole site's.
+pub fn Retries.out_of_attempts(self) -> List<Id> {
+  @troubles.keys().filter(id => @troubles[id] >= max_attempts)
+}
+
+// Gives an address its attempts back.
 pub fn Retries.forgive(edit self, id: Id) { _ = @troubles.swap_remove(id) }
 
 // Takes in a request that didn't go wrong, and returns the addresses that have been held long

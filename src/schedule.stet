@@ -56,6 +56,12 @@ pub fn Schedule.new(patience: Patience) -> Schedule {
   Schedule { patience }
 }
 
+pub fn Schedule.with_patience(take self, patience: Patience) -> Schedule {
+  claim result.patience == patience and result.keeps_all_of(self)
+
+  Schedule { ..self, patience }
+}
+
 spec fn Schedule.results_of(self, pattern: Str) -> [Yield] {
   if @lines.get(pattern) is some(line) { line.results } else { [] }
 }

@@ -1,0 +1,60 @@
+// Readies a crawl for another run, whose options and robots.txt may differ from the last one's.
+part of crawl
+
+pub fn Crawl.carry_on(edit self, take robots: Robots, patience: Patience) {
+  @in_doubt = none  // The record doesn't have its bytes.
+  if robots != @robots { @obey(robots) }
+  for id in @retries.out_of_attempts() {
+    if @ledger.entries[id].state is not :failed(_) or not @allows(id) { continue }
+    @ledger.settle(id, :waiting)
+    @retries.forgive(id)
+    @second_chances.add(id)
+    @schedule.add(@patterns[id], id)
+  }
+
+  @set_patience(patience)
+}
+
+fn Crawl.obey(edit self, take robots: Robots) {
+  @robots = robots
+  for id in 0..@ledger.entries.size {
+    if @is_waiting(id) and not @allows(id) {
+      @ledger.settle(id, :skipped(disallowed))
+    } else if @ledger.entries[id].state == :skipped(disallowed) and @allows(id) {
+      @ledger.settle(id, :waiting)
+      if @patterns.has(id) { @schedule.add(@patterns[id], id) } else { @line_up(id) }
+      _ = @looks_by_line.swap_remove(@patterns[id])
+    }
+  }
+
+  var lookout = replace(edit @lookout, Lookout())
+  lookout.limit_to(id => @allows(id))
+  @lookout = lookout
+}
+
+// A line that this takes up again gets its last looks anew, if it's abandoned again.
+fn Crawl.set_patience(edit self, patience: Patience) {
+  claim @schedule.patience == patience and @spare.patience == patience
+
+  abandoned = @looks_by_line.keys().filter(line => @is_abandoned(line))
+  @schedule = @schedule.with_patience(patience)
+  @spare = @spare.with_patience(patience)
+  for line in abandoned {
+    if not @is_abandoned(line) { _ = @looks_by_line.swap_remove(line) }
+  }
+}
+
+fn Crawl.is_abandoned(self, line: Str) -> Bool {
+  @schedule.is_abandoned(line) or @spare.is_abandoned(line)
+}
+
+// One whose line is still served has had its turn by now, so these are in abandoned ones.
+fn Crawl.next_second_chance(edit self) -> Id? {
+  while not @second_chances.is_empty() {
+    id = @second_chances.key_at(0)
+    if @is_waiting(id) and @stand_in(id) is none { return id }
+    _ = @second_chances.swap_remove(id)
+  }
+
+  none
+}
