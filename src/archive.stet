@@ -1,5 +1,6 @@
 // The folder that a rescue leaves behind.
 import csv
+import file_changes
 import file_trees
 import io
 import ./address
@@ -11,6 +12,39 @@ const max_name_hint = 80
 
 // A page that's judged to be a copy is still kept, in case the judgment was wrong.
 pub type Shelf = pages | copies
+
+// A page's file.
+pub data Filed { id: Id, page_address: Text, shelf: Shelf, name: Text, size: Size }
+
+pub fn filed(shelf: Shelf, id: Id, page_address: Str, media_type: Str, size: Size) -> Filed {
+  Filed { id, page_address, shelf, name: file_name(id, page_address, media_type), size }
+}
+
+// Its path inside the archive.
+pub fn Filed.file(self) -> Text { "{@shelf.name}/{@name}" }
+
+fn Filed.path_in(self, folder: Path) -> Path { "{folder}/{@shelf.name}/{@name}" }
+
+pub fn Filed.size_in(self, folder: Path) -> Int? { io.stat(@path_in(folder))?.size }
+
+fn Filed.index_row(self) -> Text { csv_line([@page_address, @file()]) }
+
+// The files that earlier runs have written.
+pub type Stock {
+  pub readonly kept: Map<Id, Filed> = Map(),  // Oldest first.
+  discarded: List<Filed> = [],
+}
+
+pub fn Stock.new() -> Stock { Stock {} }
+
+pub fn Stock.add(edit self, take page: Filed) { @kept[page.id] = page }
+
+pub fn Stock.discard(edit self, id: Id) {
+  @discarded.push(@kept.get(id) else return)
+  @kept.retain((other, _) => other != id)
+}
+
+pub fn Stock.ids(self) -> Set<Id> { Set.of(@kept.keys() + @discarded.map(page => page.id)) }
 
 pub type Archive { folder: Path }
 
@@ -28,9 +62,33 @@ pub fn is_unused(folder: Path) -> Bool {
   io.list_names(folder).all(name => file_trees.is_unfinished(name))
 }
 
-pub fn open(folder: Path) -> Archive {
-  io.append_lines("{folder}/index.csv", [], header: csv_line(["address", "file"]))
-  for shelf in Shelf.all { io.make_folders("{folder}/{shelf.name}") }
+// The addresses that have a file, as far as the names show.
+pub fn ids_in(folder: Path) -> List<Id> {
+  var ids = List<Id>()
+  for shelf in Shelf.all {
+    if not io.exists("{folder}/{shelf.name}") { continue }
+    ids.extend(io.list_names("{folder}/{shelf.name}").filter_map(name => id_in(name)))
+  }
+
+  ids
+}
+
+// Finishes or clears away whatever a killed run was in the middle of.
+pub fn open(folder: Path, stock: Stock) -> Archive {
+  _ = file_changes.remove_temps(folder)
+  for shelf in Shelf.all {
+    io.make_folders("{folder}/{shelf.name}")
+    _ = file_changes.remove_temps("{folder}/{shelf.name}")
+    io.sync("{folder}/{shelf.name}")
+  }
+
+  for page in stock.discarded {
+    is_replaced = stock.kept.get(page.id)?.file() == page.file()
+    if not is_replaced and io.exists(page.path_in(folder)) { io.remove(page.path_in(folder)) }
+  }
+
+  rows = stock.kept.values().map(page => page.index_row())
+  io.save("{folder}/index.csv", csv_line(["address", "file"]) + rows.join(""))
   Archive { folder }
 }
 
@@ -47,11 +105,10 @@ pub fn Archive.save_page(
     any io.save(_, bytes, _) returned _ { bytes == document.body }
   }
 
-  name = file_name(id, page_address, document.media_type)
-  io.save("{@folder}/{shelf.name}/{name}", document.body)
-  file = file_of(shelf, id, page_address, document.media_type)
-  io.append_lines("{@folder}/index.csv", csv_line([page_address, file]))
-  file
+  page = filed(shelf, id, page_address, document.media_type, document.body.size)
+  io.save(page.path_in(@folder), document.body)
+  io.append_lines("{@folder}/index.csv", page.index_row())
+  page.file()
 }
 
 // Removes an address's file, and its row in index.csv.
@@ -70,11 +127,6 @@ pub fn Archive.discard_page(self, id: Id) {
 
 pub fn Archive.save_report(self, name: Str, text: Str) { io.save("{@folder}/{name}", text) }
 
-// A page's path inside the archive.
-pub fn file_of(shelf: Shelf, id: Id, page_address: Str, media_type: Str) -> Text {
-  "{shelf.name}/{file_name(id, page_address, media_type)}"
-}
-
 fn csv_line(cells: [Text]) -> Text {
   var writer = csv.Writer.for_programs(',', :lf)
   writer.write_row(cells)
@@ -89,6 +141,11 @@ fn file_name(id: Id, page_address: Str, media_type: Str) -> Text {
 }
 
 fn name_prefix(id: Id) -> Text { "{id.zero_pad(6)}-" }
+
+fn id_in(name: Str) -> Id? {
+  id = try name.cut('-').0.to_int()
+  if id >= 0 and name.starts_with(name_prefix(id)) { id } else { none }
+}
 
 const not_alphanumeric = ascii_set_where(c => not (c.is_letter() or c.is_digit()))
 

@@ -4,7 +4,7 @@ with Fs, Disk, FileInfo, FileControl = FakeDisk.new()
 
 fn create(folder: Path) -> Archive {
   io.make_folders(folder)
-  open(folder)
+  open(folder, Stock())
 }
 
 test "a page is saved as it came, and listed in the index" {
@@ -20,7 +20,7 @@ test "a folder that's in use is refused" {
   _lock = lock("out")
   expect lock("out") fails io.Error { reason: :busy, .. }
   expect is_unused("out")
-  _ = open("out")
+  _ = open("out", Stock())
   expect not is_unused("out")
 }
 
@@ -39,4 +39,26 @@ test "a page that's discarded leaves neither its file nor its row" {
   archive.discard_page(7)
   expect io.read_text("out/index.csv") == "address,file\nhttp://forum.example/000007-,{file}\n"
   expect io.list_names("out/pages") + io.list_names("out/copies") == ["000070-000007.html"]
+}
+
+test "opening a folder leaves it as the stock has it" {
+  archive = create("out")
+  document = Document { media_type: "text/html", body: [] }
+  var stock = Stock()
+  for id in [2, 1, 3] {
+    _ = archive.save_page(:pages, id, "http://forum.example/{id}", document)
+    stock.add(filed(:pages, id, "http://forum.example/{id}", "text/html", 0))
+  }
+
+  stock.discard(1)
+  stock.discard(2)
+  stock.add(filed(:pages, 2, "http://forum.example/2", "text/html", 0))
+  io.save("out/pages/2027-notes.txt", "Mine")
+  _ = open("out", stock)
+  expect io.list_names("out/pages") == ["000002-2.html", "000003-3.html", "2027-notes.txt"]
+  expect ids_in("out") == [2, 3]
+  expect io.read_text("out/index.csv").lines()[1..] == [
+    "http://forum.example/3,pages/000003-3.html",
+    "http://forum.example/2,pages/000002-2.html",
+  ]
 }

@@ -1,7 +1,7 @@
 // Rebuilds a rescue from its record. A crawl uses no ports, so the same findings lead it to just
 // where it was.
 import io
-import ./archive
+import ./archive { Stock }
 import ./crawl { Crawl }
 import ./finding { Finding }
 import ./frames
@@ -15,6 +15,7 @@ pub data History {
   past: Past = Past {},
   terms: Terms? = none,  // The latest.
   crawl: Crawl? = none,  // There's none until robots.txt has been read.
+  stock: Stock = Stock(),
 }
 
 pub fn History.is_new(self) -> Bool { @record_size == 0 }
@@ -47,11 +48,29 @@ pub fn load(folder: Path, start: Str, may_resume: Bool) -> History {
 
   history.record_size = first.end()
   for frame in written[1..] {
-    history.add(journal.decode(frame.payload) else fail Refusal.other_version)
+    entry = journal.decode(frame.payload) else fail Refusal.other_version
+    if frame.at == written.last()?.at and history.was_cut_off(entry, folder) { break }
+    history.add(entry)
     history.record_size = frame.end()
   }
 
+  // Each file is in the record before it's written, so the record has lost its end.
+  known = history.stock.ids()
+  if archive.ids_in(folder).any(id => not known.has(id)) { fail Refusal.damaged }
   history
+}
+
+// Whether the run ended after it had recorded this finding, and before it had written its file.
+fn History.was_cut_off(self, last: Entry, folder: Path) -> Bool {
+  if last is not :finding(_, _) { return false }
+  var later = copy self
+  later.add(last)
+  page = later.stock.kept.values().last() else return false
+  if @stock.kept.get(page.id) == page { return false }
+  size = page.size_in(folder) else return true
+
+  // The file may still be one that the address had before.
+  size != page.size and @stock.ids().has(page.id)
 }
 
 pub fn History.open_record(self, folder: Path) -> Journal {
@@ -69,6 +88,7 @@ pub fn History.add(edit self, take entry: Entry) {
     :response(pauses) => @past.pauses = pauses
     :terms(terms) => _ = @begin_run(terms)
     :finding(id, finding) => @replay(id, finding)
+    :stop => {}
   }
 }
 
@@ -89,10 +109,16 @@ fn History.replay(edit self, id: Id, finding: Finding) {
   edit crawl = @crawl else fail Refusal.other_version
   if crawl.next() != id { fail Refusal.other_version }
   target = copy crawl.address_of(id)
+  var saved: archive.Filed? = none
   crawl.record(
     id,
     finding,
-    (shelf, page, _) => archive.file_of(shelf, id, target, page.media_type),
-    _ => {},
+    (shelf, document, size) => {
+      page = archive.filed(shelf, id, target, document.media_type, size)
+      saved = page
+      page.file()
+    },
+    notice => @stock.discard(notice),
   )
+  if saved is some(page) { @stock.add(page) }
 }

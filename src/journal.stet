@@ -23,7 +23,8 @@ pub type Entry =
   | request(latest_end: Moment)  // One is about to be sent.
   | response(Pauses)
   | terms(Terms)
-  | finding(Id, Finding)
+  | finding(Id, Finding)  // Its page's file is written next.
+  | stop                  // The last finding's file has been written.
 
 pub Entry is Bytes { is_saved = true }
 

@@ -98,7 +98,7 @@ fn run(options: Options) {
   }
 
   var record = so_far.open_record(path) catch e { fail failure(:cannot_write, "{e}") }
-  folder = archive.open(path) catch e { fail failure(:cannot_write, "{e}") }
+  folder = archive.open(path, so_far.stock) catch e { fail failure(:cannot_write, "{e}") }
   time_limit = if options.time_limit is some(limit) {
     limit - (Clock.monotonic() - began)
   } else {
@@ -167,8 +167,9 @@ fn make_requests(
     }
 
     record.add(:terms(terms))
-    rescue.save_pages(edit so_far.begin_run(terms), edit client, edit record, folder)
-    Ending.finished
+    ending = rescue.save_pages(edit so_far.begin_run(terms), edit client, edit record, folder)
+    record.add(:stop)
+    ending
   } catch e {
     match e {
       UnknownPauses(unknown) => :unknown_pauses(unknown.why)

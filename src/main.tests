@@ -648,3 +648,64 @@ test "a spell's pauses go on doubling in the next run" {
     expect statuses() == ["saved", "saved", "saved", "saved"]
   })
 }
+
+// The folder's pages and copies, by their paths in it.
+fn page_files() -> Map<Text, List<u8>> {
+  var found = Map<Text, List<u8>>()
+  for path, bytes in files() {
+    file = path.cut_text("out/").1 else continue
+    if file.contains("/") { found[file] = bytes }
+  }
+
+  found
+}
+
+fn expect_all_saved_and_listed() {
+  saved = rows_of("addresses.csv").map(row => row[2])
+  expect statuses().all(status => status == "saved")
+  expect rows_of("index.csv").map(row => row[1]).sorted() == saved
+  expect page_files().keys().sorted() == saved
+}
+
+test "whatever stops a run, the next keeps its pages, its pauses and its count, and finishes" {
+  with_tool(() => {
+    serve_fruit()
+    Peers.serve("/robots.txt", [FakeResponse { body: "User-agent: *\nCrawl-delay: 5" }])
+    Peers.serve("/a", [html("Apples"), html("Other apples")])
+    set_peer_deadline("forum", 0s)
+    _ = simulate(() => salvage("--budget 50 --pause 0s --resume"))
+    (before, first_run) = (page_files(), Peers.paths.size)
+    run = salvage("--budget 50 --pause 0s --resume")
+    expect run.exit_code == 0 and Peers.paths.size - first_run <= 5
+    expect_all_saved_and_listed()
+    for file, bytes in before {
+      if not file.contains("/.") { expect page_files()[file] == bytes }
+    }
+
+    counted = run.stdout.split(' ').get(2)?.to_int() else panic("the message gives the count")
+    expect counted >= Peers.paths.size
+    if Peers.paths.find("/") is some(at) { expect Peers.gaps()[at - 1..].all(gap => gap >= 5) }
+  })
+}
+
+test "whatever stops a run in a spell, the next leaves no notice" {
+  with_tool(() => {
+    serve_spell(html("Too busy"), 5, 8)
+    set_peer_deadline("forum", 0s)
+    _ = salvage("--budget 3 --pause 0s")
+    _ = simulate(only: [:crash], () => salvage("--budget 50 --pause 0s --resume"))
+    expect salvage("--budget 50 --pause 0s --resume").exit_code == 0
+    expect_all_saved_and_listed()
+    expect page_files().all((_, bytes) => not bytes.contains("Too busy"))
+  })
+}
+
+test "a record that has lost the entries of saved pages is refused" {
+  with_tool(() => {
+    serve_fruit()
+    _ = salvage("--budget 50")
+    record = read_file_bytes("out/rescue.record") else panic("every rescue has a record")
+    scenarios.write_file("out/rescue.record", record[..record.size / 2])
+    expect_refusal("{site()}/ out --resume", "damaged")
+  })
+}

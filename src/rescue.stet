@@ -73,16 +73,17 @@ fn Ending.text(self) -> Text {
   }
 }
 
-// Fails with a Stop or an io.Error, unless it runs out of addresses that are worth a request.
+// Fails if the record or a page can't be written.
 pub fn save_pages(
   edit crawl: Crawl,
   edit visitor: Visitor,
   edit record: Journal,
   archive: Archive,
-) {
+) -> Ending {
   while crawl.next() is some(id) {
     target = copy crawl.address_of(id)
-    finding = crawl.read(id, visitor.get(target, edit record))
+    answer = visitor.get(target, edit record) catch Stop(stop) { return :stopped(stop) }
+    finding = crawl.read(id, answer)
     record.add(:finding(id, finding.without_body()))
     was_down = crawl.lookout.is_site_down
 
@@ -108,6 +109,8 @@ pub fn save_pages(
       Log.line("{visitor.spent} requests made, {crawl.ledger.entries.size} addresses found")
     }
   }
+
+  :finished
 }
 
 pub data Outcome { summary: Text, is_anything_saved: Bool }

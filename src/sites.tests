@@ -73,9 +73,9 @@ pub fn Rescue.run(edit self, budget: Int, site: fn(Request) -> Answer) -> Run {
     crawl.record(
       id,
       finding,
-      (shelf, document, _) => {
+      (shelf, document, size) => {
         kept = document.body
-        archive.file_of(shelf, id, "{origin}{target}", document.media_type)
+        archive.filed(shelf, id, "{origin}{target}", document.media_type, size).file()
       },
       notice => { _ = @files.swap_remove(notice) },
     )
