@@ -27,26 +27,49 @@ fn Filed.path_in(self, folder: Path) -> Path { "{folder}/{@shelf.name}/{@name}" 
 
 pub fn Filed.size_in(self, folder: Path) -> Int? { io.stat(@path_in(folder))?.size }
 
+pub fn Filed.is_whole_in(self, folder: Path) -> Bool {
+  @size_in(folder) is some(size) and size >= @size
+}
+
 fn Filed.index_row(self) -> Text { csv_line([@page_address, @file()]) }
 
 // The files that earlier runs have written.
 pub type Stock {
   pub readonly kept: Map<Id, Filed> = Map(),  // Oldest first.
+  leftovers: Map<Id, Filed> = Map(),          // These stay until they're fetched again.
   discarded: List<Filed> = [],
 }
 
 pub fn Stock.new() -> Stock { Stock {} }
 
-pub fn Stock.add(edit self, take page: Filed) { @kept[page.id] = page }
+pub fn Stock.add(edit self, take page: Filed) {
+  if @leftovers.swap_remove(page.id) is some(earlier) { @discarded.push(earlier) }
+  @kept[page.id] = page
+}
 
 pub fn Stock.discard(edit self, id: Id) {
   @discarded.push(@kept.get(id) else return)
   @kept.retain((other, _) => other != id)
 }
 
-pub fn Stock.ids(self) -> Set<Id> { Set.of(@kept.keys() + @discarded.map(page => page.id)) }
+pub fn Stock.unlist(edit self, ids: Set<Id>) {
+  for id, page in @kept {
+    if ids.has(id) { @leftovers[id] = page }
+  }
 
-pub type Archive { folder: Path }
+  @kept.retain((id, _) => not ids.has(id))
+}
+
+pub fn Stock.ids(self) -> Set<Id> {
+  Set.of(@kept.keys() + @leftovers.keys() + @discarded.map(page => page.id))
+}
+
+// The saved pages whose files are missing or have been cut short.
+pub fn Stock.lost_in(self, folder: Path) -> List<Id> {
+  @kept.keys().filter(id => @kept[id].shelf is :pages and not @kept[id].is_whole_in(folder))
+}
+
+pub type Archive { folder: Path, leftovers: Map<Id, Filed> }
 
 // A killed run keeps its lock for as long as the system takes to end it.
 const lock_wait = 200ms
@@ -83,13 +106,13 @@ pub fn open(folder: Path, stock: Stock) -> Archive {
   }
 
   for page in stock.discarded {
-    is_replaced = stock.kept.get(page.id)?.file() == page.file()
+    is_replaced = (stock.kept.get(page.id) else stock.leftovers.get(page.id))?.file() == page.file()
     if not is_replaced and io.exists(page.path_in(folder)) { io.remove(page.path_in(folder)) }
   }
 
-  rows = stock.kept.values().map(page => page.index_row())
+  rows = stock.kept.values().filter(page => page.is_whole_in(folder)).map(page => page.index_row())
   io.save("{folder}/index.csv", csv_line(["address", "file"]) + rows.join(""))
-  Archive { folder }
+  Archive { folder, leftovers: stock.leftovers }
 }
 
 // Returns the file's path inside the archive. index.csv is kept up as pages are saved, so that they
@@ -108,6 +131,10 @@ pub fn Archive.save_page(
   page = filed(shelf, id, page_address, document.media_type, document.body.size)
   io.save(page.path_in(@folder), document.body)
   io.append_lines("{@folder}/index.csv", page.index_row())
+  if @leftovers.get(id) is some(earlier) and earlier.file() != page.file() {
+    io.remove(earlier.path_in(@folder))
+  }
+
   page.file()
 }
 

@@ -58,3 +58,40 @@ fn Crawl.next_second_chance(edit self) -> Id? {
 
   none
 }
+
+// Has these saved pages requested first, and judged afresh. So is whatever was taken to show the
+// same, or a page would come back as a copy of its own copy. Returns all those addresses.
+pub fn Crawl.lose(edit self, pages: [Id]) -> Set<Id> {
+  claim every id in pages { @ledger.entries[id].state is :waiting | :skipped(_) }
+
+  var ids = Set<Id>(), more = copy pages
+  while not more.is_empty() {
+    ids.extend(more)
+    more = @showing_same_as(ids)
+  }
+
+  @unlearn(ids)
+  for id in ids.keys().reversed() {
+    @ledger.settle(id, if @allows(id) { :waiting } else { :skipped(disallowed) })
+    @retries.forgive(id)
+    @second_chances.add(id)
+    @rechecks.push_front(id)
+  }
+
+  ids
+}
+
+fn Crawl.showing_same_as(self, ids: Set<Id>) -> List<Id> {
+  var others = List<Id>()
+  for id, entry in @ledger.entries {
+    is_same = not ids.has(id) and match entry.state {
+      :copy_of(original) => ids.has(original)
+      :redirected(_) if @library.has(id) => ids.any(page => @library.compare(id, page) is :same)
+      else => false
+    }
+
+    if is_same { others.push(id) }
+  }
+
+  others
+}

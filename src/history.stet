@@ -16,6 +16,8 @@ pub data History {
   terms: Terms? = none,  // The latest.
   crawl: Crawl? = none,  // There's none until robots.txt has been read.
   stock: Stock = Stock(),
+  // The pages that this run has found to be lost. The crawl knows, but the record doesn't yet.
+  lost: List<Id> = [],
 }
 
 pub fn History.is_new(self) -> Bool { @record_size == 0 }
@@ -57,6 +59,10 @@ pub fn load(folder: Path, start: Str, may_resume: Bool) -> History {
   // Each file is in the record before it's written, so the record has lost its end.
   known = history.stock.ids()
   if archive.ids_in(folder).any(id => not known.has(id)) { fail Refusal.damaged }
+
+  lost = history.stock.lost_in(folder)
+  history.add(:lost(lost))
+  history.lost = lost
   history
 }
 
@@ -86,6 +92,7 @@ pub fn History.add(edit self, take entry: Entry) {
       @past.pauses = Pauses { answered: latest_end }
     }
     :response(pauses) => @past.pauses = pauses
+    :lost(ids) => @lose(ids)
     :terms(terms) => _ = @begin_run(terms)
     :finding(id, finding) => @replay(id, finding)
     :stop => {}
@@ -103,6 +110,11 @@ pub fn History.begin_run(edit self, terms: Terms) -> edit Crawl {
   @past.crawl_delay = terms.robots.delay else 0s
   @terms = terms
   @crawl else panic("it has just been made")
+}
+
+fn History.lose(edit self, ids: [Id]) {
+  if not ids.all(id => @stock.kept.has(id)) { fail Refusal.other_version }
+  if edit @crawl is some(crawl) { @stock.unlist(crawl.lose(ids)) }
 }
 
 fn History.replay(edit self, id: Id, finding: Finding) {

@@ -1,29 +1,37 @@
+import xxh
 import ./robots
 import ./sites { Request, Rescue, crawl_site, html, numbered, prose }
 import ./visitor { Answer }
 
 // It has session codes, other views that stop being copies, a calendar, a dead link, a flaky one
 // and a redirect. Ten requests from `spell` on get a notice.
-fn forum(request: Request, spell: Int) -> Answer {
+fn forum(request: Request, spell: Int) -> Answer { forum_with(request, spell, request.serial) }
+
+// Each address has a session code of its own, so it gives the same bytes when a stop has left it in
+// doubt, and the later answer is the one that's saved.
+fn steady_forum(request: Request, spell: Int) -> Answer {
+  forum_with(request, spell, xxh.xxh32(request.query))
+}
+
+fn forum_with(request: Request, spell: Int, session: Int) -> Answer {
   if spell <= request.serial < spell + 10 { return html("Too busy") }
-  (id, sid) = (request.number("id"), "sid=s{request.serial}")
+  (id, sid) = (request.number("id"), "sid=s{session}")
   match request.path {
     "/" => {
       others: List<Text> = ["/cal?id=0", "/dead", "/flaky", "/old"]
       html(prose(-1), others + numbered(30, i => "/t?id={i}&v=a&{sid}"))
     }
-    "/t" => {
-      is_other = request.text("v") == "b" and id >= 20
-      html(prose(if is_other { 100 + id } else { id }), [
-        "/t?id={id}&v=a&{sid}",
-        "/t?id={id}&v=b&{sid}",
-      ])
-    }
+    "/t" => html(topic_text(request), ["/t?id={id}&v=a&{sid}", "/t?id={id}&v=b&{sid}"])
     "/cal" => html("March {2000 + id}<p>No events", ["/cal?id={id + 1}"])
     "/flaky" if request.serial < 40 => :trouble("HTTP 500")
     "/old" => :redirect("/t?id=3")
     else => :gone("HTTP 404")
   }
+}
+
+fn topic_text(request: Request) -> Text {
+  id = request.number("id")
+  prose(if request.text("v") == "b" and id >= 20 { 100 + id } else { id })
 }
 
 type Count = Int where 1 <= it <= 60
@@ -35,11 +43,11 @@ test "however often it stops, a rescue makes the same requests with the same res
   set_time_limit(120s)
   var rescue = Rescue()
   for length in lengths {
-    _ = rescue.run(rescue.requested.size + length, request => forum(request, spell))
+    _ = rescue.run(rescue.requested.size + length, request => steady_forum(request, spell))
   }
 
-  unbroken = crawl_site(1000, request => forum(request, spell))
-  resumed = rescue.run(1000, request => forum(request, spell))
+  unbroken = crawl_site(1000, request => steady_forum(request, spell))
+  resumed = rescue.run(1000, request => steady_forum(request, spell))
   expect resumed.requested == unbroken.requested and resumed.fates == unbroken.fates
   expect resumed.files == unbroken.files
 }
@@ -182,4 +190,62 @@ test "an abandoned pattern is taken up again only with more patience than its dr
   rescue.terms.patience = dry_run + 4
   calendar = rescue.run(1000, request => forum(request, 1000)).crawl.schedule.lines["/cal?id=*"]
   expect calendar.dry_run == dry_run + 9
+}
+
+test "whichever saved pages are lost, they come back, and each alias still leads to its page" (
+  length: Count,
+  first: Count,
+  step: Count,
+  more: Count,
+) {
+  set_time_limit(120s)
+  var rescue = Rescue()
+  before = rescue.run(2 * length, request => forum(request, 1000))
+  saved = before.files.keys().filter(id => before.fates[id] is :saved(_))
+  lost = saved.filter(id => (id + first) % (1 + step % 5) == 0)
+  rescue.lose(lost)
+  stopped = rescue.run(rescue.requested.size + more - 1, request => forum(request, 1000))
+  for id, fate in stopped.fates {
+    if fate is :saved(_) { expect stopped.files.has(id) }
+  }
+
+  run = rescue.run(1000, request => forum(request, 1000))
+  expect run.is_finished and lost.all(id => run.files.has(id))
+  for id, fate in run.fates {
+    if run.crawl.address_of(id).cut('?').1 is not some(query) { continue }
+    request = Request { path: "/t", query, serial: 0 }
+    is_variant = fate is :skipped(why) and why.contains("such variants")
+    if request.text("v").is_empty() or is_variant { continue }
+
+    // As in an unbroken run, `v` stays ignored if no sample lands on a view with its own posts.
+    is_guess = fate is :aliased(_, why) and why.ends_with(" v from")
+    if is_guess and request.number("id") >= 20 { continue }
+    page = if fate is :aliased(to, _) { to } else { id }
+    expect run.files[page].contains(topic_text(request))
+  }
+}
+
+fn with_copies(request: Request) -> Answer { topics(request, 8, id => html(prose(id % 6))) }
+
+test "a lost page comes back as itself, and not as a copy of its copies" {
+  var rescue = Rescue()
+  before = rescue.run(1000, with_copies)
+  expect before.fate("/t?id=7") == :aliased(2, "has the same text as")
+  rescue.lose([2])
+  after = rescue.run(1000, with_copies)
+  expect after.fates == before.fates
+  expect after.requested[before.requested.size..][..2] == ["/t?id=1", "/t?id=7"]
+}
+
+test "if a lost page has gone from the site, its copy takes its place" {
+  var rescue = Rescue()
+  _ = rescue.run(1000, with_copies)
+  rescue.lose([2])
+  after = rescue.run(1000, request => if request.number("id") == 1 {
+    :gone("HTTP 404")
+  } else {
+    with_copies(request)
+  })
+
+  expect after.fate("/t?id=1") == :failed("HTTP 404") and after.fate("/t?id=7") is some(:saved(_))
 }

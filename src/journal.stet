@@ -22,6 +22,7 @@ pub type Entry =
   | start(address: Text)         // It comes first, and only once.
   | request(latest_end: Moment)  // One is about to be sent.
   | response(Pauses)
+  | lost(List<Id>)  // These saved pages' files weren't whole when the run began.
   | terms(Terms)
   | finding(Id, Finding)  // Its page's file is written next.
   | stop                  // The last finding's file has been written.

@@ -166,6 +166,7 @@ fn make_requests(
       patience: options.patience,
     }
 
+    if not so_far.lost.is_empty() { record.add(:lost(so_far.lost)) }
     record.add(:terms(terms))
     ending = rescue.save_pages(edit so_far.begin_run(terms), edit client, edit record, folder)
     record.add(:stop)

@@ -709,3 +709,43 @@ test "a record that has lost the entries of saved pages is refused" {
     expect_refusal("{site()}/ out --resume", "damaged")
   })
 }
+
+test "a page whose file is missing or cut short isn't saved until it has been fetched again" {
+  with_tool(() => {
+    serve_fruit()
+    _ = salvage("--budget 50")
+    before = page_files()
+    scenarios.remove_file(each("out/pages/000000-.html", "out/pages/000001-a.html"))
+    scenarios.write_file("out/pages/000003-c.html", each("", "Plum"))
+    expect salvage(each("--budget 5 --resume", "--budget 6 --resume")).stdout.contains("2 saved")
+    expect statuses()[3] == "skipped" and rows_of("index.csv").size == 2
+    expect salvage("--budget 50 --resume").stdout.contains("This run made 3 requests")
+    expect_all_saved_and_listed()
+    expect before.all((file, bytes) => page_files()[file] == bytes)
+  })
+}
+
+test "a file that's put back before any request, or that's only been edited, isn't fetched again" {
+  with_tool(() => {
+    serve_fruit()
+    _ = salvage("--budget 50")
+    scenarios.remove_file("out/pages/000001-a.html")
+    _ = salvage("--budget 5 --resume")
+    scenarios.write_file("out/pages/000001-a.html", each("Apples", "Apples, with a note"))
+    expect salvage("--budget 50 --resume").stdout.contains("This run made 1 request")
+    expect_all_saved_and_listed()
+  })
+}
+
+test "whatever stops the run, a lost page that comes back under another name has one file" {
+  with_tool(() => {
+    serve_fruit()
+    Peers.serve("/a", [html("Apples"), FakeResponse { body: "Apples" }])
+    _ = salvage("--budget 50")
+    scenarios.write_file("out/pages/000001-a.html", "")
+    _ = simulate(only: [:crash], () => salvage("--budget 50 --resume"))
+    expect salvage("--budget 50 --resume").exit_code == 0
+    expect_all_saved_and_listed()
+    expect read_file("out/pages/000001-a.bin") == "Apples"
+  })
+}

@@ -87,6 +87,12 @@ pub fn Rescue.run(edit self, budget: Int, site: fn(Request) -> Answer) -> Run {
   Run { fates: crawl.fates("budget"), is_finished, crawl, requested: @requested, files: @files }
 }
 
+// Deletes these saved pages' files.
+pub fn Rescue.lose(edit self, ids: [Int]) {
+  for id in ids { _ = @files.swap_remove(id) }
+  if edit @record is some(record) { record.push(Entry.lost(ids.map(id => Size(id))).encode()) }
+}
+
 fn Rescue.replay(edit self) -> Crawl {
   var history = History { start: "{origin}/" }
   if edit @record is some(record) {
