@@ -254,6 +254,12 @@ CASES = [
     (check_other_scheme,),
 ]
 
-with concurrent.futures.ThreadPoolExecutor(len(CASES)) as pool:
-    for case in [pool.submit(*case) for case in CASES]:
-        case.result()
+
+def check_side_by_side(cases):
+    with concurrent.futures.ThreadPoolExecutor(len(cases)) as pool:
+        for case in [pool.submit(*case) for case in cases]:
+            case.result()
+
+
+if __name__ == "__main__":
+    check_side_by_side(CASES)
