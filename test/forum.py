@@ -7,6 +7,7 @@ import collections
 import csv
 import http.server
 import os
+import pathlib
 import random
 import subprocess
 import threading
@@ -127,11 +128,11 @@ def read_table(path):
         return list(csv.DictReader(file))
 
 
-def salvage(folder, budget):
+def salvage(folder, budget, *options):
     """Checks what has to hold of any run, and returns the topics' pages that were saved."""
     requests.clear()
     command = [os.environ["PROGRAM"], site, folder, "--budget", str(budget), "--pause", "0s"]
-    subprocess.run(command, check=True)
+    subprocess.run([*command, *options], check=True)
     assert len(requests) <= budget
     for (arrived, pause), (next_arrived, _) in zip(requests, requests[1:]):
         assert next_arrived - arrived >= pause
@@ -160,6 +161,15 @@ with open("whole/report.txt") as report:
 assert "/calendar.php" in abandoned and "/day.php" in abandoned
 for row in read_table("whole/aliases.csv"):
     assert page_named_by(row["alias"]) == page_named_by(row["saved_address"]), row
+
+# It's soon carried on, with nothing left to do, and its record is smaller than the rest of the folder.
+began = time.monotonic()
+assert salvage("whole", 100 * TOPICS, "--resume") == wanted
+assert len(requests) <= 5 and requests[0][0] - began < 120
+sizes = {path.name: path.stat().st_size for path in pathlib.Path("whole").rglob("*") if path.is_file()}
+record_size = sizes.pop("rescue.record")
+assert record_size < sum(sizes.values())
+print(f"Resumed in {requests[0][0] - began:.1f} s, from {record_size} bytes beside {sum(sizes.values())}")
 
 # With too few, most of them go to topics, although learning takes about a hundred.
 if not BOX:
