@@ -59,19 +59,28 @@ fn Crawl.next_second_chance(edit self) -> Id? {
   none
 }
 
+pub spec fn Crawl.has_none_saved(self, ids: [Id]) -> Bool {
+  every id in ids { @ledger.entries.get(id)?.state is not some(:saved(_)) }
+}
+
 // Has these saved pages requested first, and judged afresh. So is whatever was taken to show the
 // same, or a page would come back as a copy of its own copy. Returns all those addresses.
 pub fn Crawl.lose(edit self, pages: [Id]) -> Set<Id> {
-  claim every id in pages { @ledger.entries[id].state is :waiting | :skipped(_) }
+  claim @has_none_saved(pages)
 
-  var ids = Set<Id>(), more = copy pages
+  var ids = Set.of(pages), more = @showing_same_as(ids)
   while not more.is_empty() {
+    invariant every id in pages { ids.has(id) }
+
     ids.extend(more)
     more = @showing_same_as(ids)
   }
 
   @unlearn(ids)
-  for id in ids.keys().reversed() {
+  in_order = ids.keys()
+  for at, id in reverse in_order {
+    invariant @has_none_saved(in_order[at..])
+
     @ledger.settle(id, if @allows(id) { :waiting } else { :skipped(disallowed) })
     @retries.forgive(id)
     @second_chances.add(id)

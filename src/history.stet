@@ -37,6 +37,13 @@ pub fn Refusal.text(self) -> Text {
 
 // Reads the folder's rescue, or begins one in memory if the folder is unused.
 pub fn load(folder: Path, start: Str, may_resume: Bool) -> History {
+  // No page counts as saved if its file wasn't found whole.
+  claim if succeeds {
+    every Stock.lost_in returned lost {
+      if result.crawl is some(crawl) { crawl.has_none_saved(lost) }
+    }
+  }
+
   var history = History { start }
   if archive.is_unused(folder) { return history }
   if not io.exists(journal.path_in(folder)) { fail Refusal.not_a_rescue }
@@ -84,6 +91,8 @@ pub fn History.open_record(self, folder: Path) -> Journal {
 }
 
 pub fn History.add(edit self, take entry: Entry) {
+  claim @past.requests == old @past.requests + (if entry is :request(_) { 1 } else { 0 })
+
   match take entry {
     :start(_) => fail Refusal.other_version
     // Unless its response follows, all that's known is when it must have ended.
@@ -113,6 +122,8 @@ pub fn History.begin_run(edit self, terms: Terms) -> edit Crawl {
 }
 
 fn History.lose(edit self, ids: [Id]) {
+  claim if succeeds and @crawl is some(crawl) { crawl.has_none_saved(ids) }
+
   if not ids.all(id => @stock.kept.has(id)) { fail Refusal.other_version }
   if edit @crawl is some(crawl) { @stock.unlist(crawl.lose(ids)) }
 }

@@ -23,7 +23,9 @@ import ./visitor { Budget, Limits, Stop, Visitor }
 claim never uses network except [visitor.Visitor.get]
 
 // One visitor knows of every request, and of every pause that the site has asked for.
-claim before Visitor.new(_, _, _) { not Visitor.new called }
+claim before Visitor.new(_, _, past) {
+  not Visitor.new called and last history.load returned so_far and past == so_far.past
+}
 
 // Only robots.txt is requested until it has been read, and every later request waits for its delay.
 claim before Visitor.get(client, _, _) {
@@ -33,12 +35,19 @@ claim before Visitor.get(client, _, _) {
 claim before rescue.save_pages(_, _, _, _) { rescue.read_robots returned _ }
 claim never uses Visitor.get except [rescue.read_robots, rescue.save_pages]
 
-// No address is recorded as saved until its file has been written.
+// No address is recorded as saved until its file has been written, apart from those that earlier
+// runs saved, whose files `history.load` checks.
 claim before Ledger.settle(_, _, state) {
-  if state is :saved(file) {
+  if state is :saved(file) and history.load returned _ {
     last archive.Archive.save_page returned written and written == file
   }
 }
+
+// A run that's refused writes no page, record or report, and makes no request.
+claim before Visitor.get(_, _, _) { archive.lock returned _ and history.load returned _ }
+claim before io.save(_, _, _) { archive.lock returned _ and history.load returned _ }
+claim before journal.open(_, _) { archive.lock returned _ and history.load returned _ }
+claim before archive.open(_, _) { archive.lock returned _ and history.load returned _ }
 
 // Saves a website into a folder, and learns which of its addresses aren't worth a request.
 data Options {

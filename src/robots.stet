@@ -127,7 +127,7 @@ fn without_hours(time: Str) -> Str {
 // What's in force once a later run has read `newer`.
 pub fn Robots.updated_by(self, newer: Robots) -> Robots {
   // A pause that the site asks for now is always honored, and a notice lifts nothing.
-  claim (result.delay else 0s) >= (newer.delay else 0s)
+  claim if newer.delay is some(asked) { result.delay is some(delay) and delay >= asked }
   claim if not newer.has_agent {
     result.rules == @rules and (result.delay else 0s) >= (@delay else 0s)
   }

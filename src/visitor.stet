@@ -67,6 +67,16 @@ pub unique type Visitor {
   claim @spent <= @limits.budget or @spent == @spent_earlier
 
 pub fn Visitor.new(take site: web.Site, limits: Limits, past: Past = Past {}) -> Visitor {
+  claim result.spent == past.requests and result.crawl_delay == past.crawl_delay
+
+  // No more of a pause counts as over than the time since the last run's last response.
+  claim if past.pauses is some(pauses) {
+    result.retry_after == pauses.retry_after
+      and last Clock.now returned date
+      and last Clock.monotonic returned now
+      and result.last_answered >= now - max(date - pauses.answered, 0s)
+  }
+
   // The date is read first, so any time between the two readings only lengthens a pause.
   (date, now) = (Clock.now(), Clock.monotonic())
   var visitor = Visitor {
@@ -125,6 +135,19 @@ pub fn Visitor.get(edit self, target: Str, edit record: Journal) -> Answer {
     last read_clocks returned now
       and @last_answered == now.0
       and @retry_after == requested_wait(sent, now.1)
+  }
+
+  // The record has each request before it's sent, and its pause before the answer is used.
+  claim before web.Http.send(_, _, _) {
+    last Journal.add(_, entry) returned _ and entry is :request(_)
+  }
+
+  claim if succeeds {
+    after send_once returned _ {
+      last Journal.add(_, entry) returned _
+        and entry is :response(pauses)
+        and pauses.retry_after == @retry_after
+    }
   }
 
   claim if send_once never called {
