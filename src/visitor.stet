@@ -121,6 +121,7 @@ pub fn Visitor.get(edit self, target: Str, edit record: Journal) -> Answer {
   // Every request is counted, so the type's claim keeps them within the budget.
   claim web.Http.send.calls.size <= @spent - old @spent <= 1
   claim @limits == old @limits and @crawl_delay == old @crawl_delay
+  claim if old @spent >= @limits.budget { web.Http.send never called }
 
   // No request goes out until each of the pauses has passed.
   claim before web.Http.send(_, _, _) {
