@@ -74,6 +74,7 @@ Resuming
 - A saved page whose file is missing or shorter than it was is requested first, and judged afresh, and
   so are its copies. What's left of their files stays, unlisted in index.csv, until they're fetched.
   A file that has only been edited is left alone, and a missing file in copies/ isn't fetched again.
+- Each run writes index.csv afresh from the record, and leaves any files of the user's own alone.
 - If an answer was in doubt when a run stopped, the one that confirms it is saved.
 - Only the closing message says how many requests this run made. report.txt doesn't.
 
