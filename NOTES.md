@@ -1,5 +1,9 @@
 # Notes
 
+## Open questions
+- Should `--exclude` cover robots.txt? Rules 2 and 16 clash when a TEXT matches it, or an address that it
+  redirects to, such as `/login`. For now it's read anyway, redirects and all, since it has the site's pauses.
+
 ## Rules that must always hold
 1. The site never gets more requests than the budget.
 2. The site's requested pauses are always honored, also when the response that asks for one is compressed
@@ -22,6 +26,9 @@
 14. All the runs of a rescue together keep within the budget, and honor the site's pauses, as one run
     would.
 15. A run that's refused makes no request, and leaves the folder as it was.
+16. None of the budget is spent on an address that `--exclude` names, apart from reading robots.txt.
+17. Excluding is never final: a later run without that TEXT saves what was left out, as far as it
+    would save any other link.
 
 README.md gives the limits of 2, 8 to 10 and 12 to 14, where a response's headers can't be had, the
 pages can't show what's a post or a notice, or the addresses which part picks out a page.
@@ -77,6 +84,18 @@ Resuming
 - Each run writes index.csv afresh from the record, and leaves any files of the user's own alone.
 - If an answer was in doubt when a run stopped, the one that confirms it is saved.
 - Only the closing message says how many requests this run made. report.txt doesn't.
+
+Excluding
+- A TEXT may begin with a dash, so whatever follows `--exclude` is taken for one.
+- It's matched against the address as it's listed, so `é` has to be given as `%C3%A9`.
+- An excluded page that an earlier run saved isn't fetched again, whether as a check, to see if the site
+  is up, or because its file is missing. In that last case it's skipped, and so are its excluded aliases.
+- An excluded address that an earlier run aliased is skipped if its rule is withdrawn. One that was still
+  waiting doesn't become an alias.
+- One that had failed stays failed, and gets its second chance when the TEXT is dropped.
+- When a TEXT is dropped, its addresses go to the front of their lines, and their patterns are forgiven
+  and get their last samples anew. They can then be aliased or abandoned like any others.
+- The tables and the lines go by this run's TEXTs, even if it stops before it has tried robots.txt.
 
 Spells
 - Answers are alike if they're all errors, or are pages or redirects that differ only in their numbers.
