@@ -3,8 +3,9 @@ part crawl_resuming
 
 import ./address { Link }
 import ./archive { Shelf }
+import ./exclusion
 import ./finding { Finding }
-import ./ledger { Fate, Id, Ledger }
+import ./ledger { Fate, Id, Ledger, State }
 import ./library { Library, Novelty, Reading }
 import ./lookout { Lookout, Sight }
 import ./page
@@ -47,6 +48,7 @@ table Suspicion | first: Int {
 pub type Crawl {
   origin: Text,
   robots: Robots,
+  pub readonly exclusions: List<Text>,
   pub readonly ledger: Ledger = Ledger(),
   library: Library = Library(),
   folders: Folders = Folders(),
@@ -82,18 +84,30 @@ pub type Crawl {
   pub readonly near_misses: List<Id> = [],
 }
 
-pub fn Crawl.new(start: Str, take robots: Robots, patience: Patience) -> Crawl {
+pub fn Crawl.new(
+  start: Str,
+  take robots: Robots,
+  patience: Patience,
+  exclusions: [Text] = [],
+) -> Crawl {
   claim result.schedule.patience == patience and result.spare.patience == patience
 
   schedule = Schedule(patience)
-  var crawl = Crawl { origin: address.origin(start), robots, schedule, spare: schedule }
+  var crawl = Crawl { origin: address.origin(start), robots, exclusions, schedule, spare: schedule }
   _ = crawl.discover(:web(start), none)
   crawl
 }
 
 pub fn Crawl.address_of(self, id: Id) -> Str { @ledger.entries[id].address }
 
-fn Crawl.allows(self, id: Id) -> Bool { @robots.allows(address.path_and_query(@address_of(id))) }
+// The state of one of this site's addresses, for as long as it has no answer.
+fn Crawl.unfetched_state(self, id: Id) -> State {
+  target = @address_of(id)
+  if not @robots.allows(address.path_and_query(target)) { return :skipped(disallowed) }
+  if exclusion.first_match(@exclusions, target) is some(text) { :excluded(text) } else { :waiting }
+}
+
+fn Crawl.allows(self, id: Id) -> Bool { @unfetched_state(id) is :waiting }
 
 // Returns none when nothing is left that's worth a request.
 pub fn Crawl.next(edit self) -> Id? {
@@ -105,7 +119,7 @@ pub fn Crawl.next(edit self) -> Id? {
   @next_by_rank()
 }
 
-// It may have been fetched before robots.txt disallowed it.
+// It may have been fetched before it was disallowed or excluded.
 fn Crawl.next_recheck(edit self) -> Id? {
   while @rechecks.pop_front() is some(id) {
     if @allows(id) { return id }
@@ -331,7 +345,7 @@ fn Crawl.take_back(edit self, noticed: [Id]) -> List<Id> {
   filed = ids.keys().filter(id => @ledger.entries[id].state is :saved(_) | :copy_of(_))
   @unlearn(ids)
   for id in ids {
-    @ledger.settle(id, if @allows(id) { :waiting } else { :skipped(disallowed) })
+    @ledger.settle(id, @unfetched_state(id))
     @retries.forgive(id)
     @forgive_pattern_of(id)
     @rechecks.push_back(id)
@@ -689,7 +703,8 @@ fn Crawl.discover(edit self, link: Link, found_on: Id?) -> Id {
     @ledger.settle(id, :skipped(why))
     if link is :web(_) and address.is_near_miss(text, @origin) { @near_misses.push(id) }
   } else {
-    @line_up(id)
+    @ledger.settle(id, @unfetched_state(id))
+    if @is_waiting(id) { @line_up(id) }
   }
 
   id
@@ -715,7 +730,6 @@ fn Crawl.layout_of(self, id: Id) -> Layout {
 fn Crawl.reason_to_skip(self, link: Link) -> Text? {
   :web(found) = link else return "not a valid address"
   if address.origin(found) != @origin { return "on another site" }
-  if not @robots.allows(address.path_and_query(found)) { return disallowed }
   none
 }
 
@@ -771,5 +785,6 @@ fn Crawl.fate(self, id: Id, ending: Str) -> Fate {
     :redirected(target) => :aliased(target, "redirects to")
     :failed(why) => :failed(why)
     :skipped(why) => :skipped(why)
+    :excluded(text) => :skipped(exclusion.detail(text))
   }
 }

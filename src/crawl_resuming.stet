@@ -81,7 +81,7 @@ pub fn Crawl.lose(edit self, pages: [Id]) -> Set<Id> {
   for at, id in reverse in_order {
     invariant @has_none_saved(in_order[at..])
 
-    @ledger.settle(id, if @allows(id) { :waiting } else { :skipped(disallowed) })
+    @ledger.settle(id, @unfetched_state(id))
     @retries.forgive(id)
     @second_chances.add(id)
     @rechecks.push_front(id)

@@ -113,7 +113,7 @@ pub fn History.begin_run(edit self, terms: Terms) -> edit Crawl {
   if edit @crawl is some(crawl) {
     crawl.carry_on(terms.obeyed(), terms.patience)
   } else {
-    @crawl = Crawl(@start, terms.obeyed(), terms.patience)
+    @crawl = Crawl(@start, terms.obeyed(), terms.patience, terms.exclusions)
   }
 
   @past.crawl_delay = terms.robots.delay else 0s

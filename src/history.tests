@@ -1,3 +1,4 @@
+import codec
 import xxh
 import ./robots
 import ./sites { Request, Rescue, crawl_site, html, numbered, prose }
@@ -248,4 +249,10 @@ test "if a lost page has gone from the site, its copy takes its place" {
   })
 
   expect after.fate("/t?id=1") == :failed("HTTP 404") and after.fate("/t?id=7") is some(:saved(_))
+}
+
+test "terms that were recorded before there was --exclude are read with no exclusions" {
+  payload = codec.from_hex("c156d283e3880c8b64f5181e842f27cd52a39809bf606000e001") else panic("hex")
+  terms = Terms { robots: robots.absent(), ignore_disallow: true, patience: 30, exclusions: [] }
+  expect journal.decode(payload) is some(:terms(decoded)) and decoded == terms
 }

@@ -12,7 +12,12 @@ import ./schedule { Patience }
 import ./visitor { Pauses }
 
 // What a run goes by, once it has tried robots.txt.
-pub data Terms { robots: Robots, ignore_disallow: Bool, patience: Patience }
+pub data Terms {
+  robots: Robots,
+  ignore_disallow: Bool,
+  patience: Patience,
+  exclusions: List<Text> = [],
+}
 
 pub fn Terms.obeyed(self) -> Robots {
   if @ignore_disallow { @robots.without_disallow() } else { @robots }

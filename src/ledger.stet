@@ -10,6 +10,7 @@ pub type State =
   | redirected(to: Id)
   | failed(why: Text)
   | skipped(why: Text)
+  | excluded(text: Text)
 
 pub data Entry { address: Text, found_on: Id?, state: State = :waiting }
 

@@ -1,0 +1,11 @@
+// The addresses that the user has named with --exclude.
+import ./address
+
+// The first of the texts that excludes a resolved address, if any does.
+pub fn first_match(texts: [Text], target: Str) -> Text? {
+  path = address.path_and_query(target)
+  texts.first_where(text => path.contains(text))
+}
+
+// What addresses.csv says of an address that this text has left out.
+pub fn detail(text: Str) -> Text { "excluded by --exclude {text}" }
