@@ -80,6 +80,7 @@ pub type Crawl {
   // Addresses that an earlier run gave up. They get all their attempts, whatever their pattern
   // does.
   second_chances: Set<Id> = Set(),
+  kept_aliases: Set<Id> = Set(),  // Addresses that were aliases when they were excluded.
   // Addresses that are on another site only by their scheme or a "www.".
   pub readonly near_misses: List<Id> = [],
 }
@@ -764,11 +765,16 @@ pub fn Crawl.fates(self, ending: Str) -> List<Fate> {
   @ledger.follow_aliases(List.filled_by(@ledger.entries.size, id => @fate(id, ending)))
 }
 
+// An alias needs no request, so it's still one if it has since been disallowed or excluded.
+fn Crawl.alias_of(self, id: Id) -> StandIn? {
+  is_left_out = @ledger.entries[id].state is :excluded(_) and not @kept_aliases.has(id)
+  if @patterns.has(id) and not is_left_out { @stand_in(id) } else { none }
+}
+
 fn Crawl.fate(self, id: Id, ending: Str) -> Fate {
   match @ledger.entries[id].state {
     // This is worked out from the rules as they stand, so no alias outlives its rule.
-    // One that has since been disallowed needs no request, so it's still an alias.
-    :waiting | :skipped(_) if @patterns.has(id) and @stand_in(id) is some(twin) => {
+    :waiting | :skipped(_) | :excluded(_) if @alias_of(id) is some(twin) => {
       :aliased(twin.id, "differs only in {twin.parts.join(" and ")} from")
     }
     :waiting if @variant(id) is some(variant) => {

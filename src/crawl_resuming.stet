@@ -1,9 +1,9 @@
 // Readies a crawl for another run, whose options and robots.txt may differ from the last one's.
 part of crawl
 
-pub fn Crawl.carry_on(edit self, take robots: Robots, patience: Patience) {
+pub fn Crawl.carry_on(edit self, take robots: Robots, patience: Patience, exclusions: [Text]) {
   @in_doubt = none  // The record doesn't have its bytes.
-  if robots != @robots { @obey(robots) }
+  @obey(robots, exclusions)
   for id in @retries.out_of_attempts() {
     if @ledger.entries[id].state is not :failed(_) or not @allows(id) { continue }
     @ledger.settle(id, :waiting)
@@ -15,16 +15,23 @@ pub fn Crawl.carry_on(edit self, take robots: Robots, patience: Patience) {
   @set_patience(patience)
 }
 
-fn Crawl.obey(edit self, take robots: Robots) {
+fn Crawl.obey(edit self, take robots: Robots, exclusions: [Text]) {
+  if robots == @robots and exclusions == @exclusions { return }
   @robots = robots
+  @exclusions = exclusions
   for id in 0..@ledger.entries.size {
-    if @is_waiting(id) and not @allows(id) {
-      @ledger.settle(id, :skipped(disallowed))
-    } else if @ledger.entries[id].state == :skipped(disallowed) and @allows(id) {
-      @ledger.settle(id, :waiting)
-      if @patterns.has(id) { @schedule.add(@patterns[id], id) } else { @line_up(id) }
-      _ = @looks_by_line.swap_remove(@patterns[id])
-    }
+    was = copy @ledger.entries[id].state
+    is_unfetched = was is :waiting | :excluded(_) or was == :skipped(disallowed)
+    if not is_unfetched { continue }
+    state = @unfetched_state(id)
+    if state == was { continue }
+
+    is_kept = state is :excluded(_) and @alias_of(id) is not none
+    if is_kept { @kept_aliases.add(id) } else { _ = @kept_aliases.swap_remove(id) }
+    @ledger.settle(id, state)
+    if state is not :waiting { continue }
+    if @patterns.has(id) { @schedule.add(@patterns[id], id) } else { @line_up(id) }
+    _ = @looks_by_line.swap_remove(@patterns[id])
   }
 
   var lookout = replace(edit @lookout, Lookout())

@@ -45,3 +45,16 @@ test "a redirect to an excluded address is skipped too" {
     "redirects to http://forum.example/login, which was skipped: excluded by --exclude /login"
   )
 }
+
+test "the reason follows each run's texts and robots.txt" {
+  var rescue = rescue_excluding(["/member"])
+  _ = rescue.run(1000, forum)
+  rescue.terms.exclusions = ["r?id=2", "/member"]
+  expect rescue.run(1000, forum).fate("/member?id=2") == :skipped("excluded by --exclude r?id=2")
+  rescue.terms.robots = robots.parse("User-agent: *\nDisallow: /member")
+  expect rescue.run(1000, forum).fate("/member?id=2") == :skipped("disallowed by robots.txt")
+  rescue.terms.ignore_disallow = true
+  run = rescue.run(1000, forum)
+  expect run.fate("/member?id=2") == :skipped("excluded by --exclude r?id=2")
+  expect run.requests_to("/member") == 0
+}

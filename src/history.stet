@@ -111,7 +111,7 @@ pub fn History.add(edit self, take entry: Entry) {
 // Returns the crawl, ready for a run with these terms.
 pub fn History.begin_run(edit self, terms: Terms) -> edit Crawl {
   if edit @crawl is some(crawl) {
-    crawl.carry_on(terms.obeyed(), terms.patience)
+    crawl.carry_on(terms.obeyed(), terms.patience, terms.exclusions)
   } else {
     @crawl = Crawl(@start, terms.obeyed(), terms.patience, terms.exclusions)
   }

@@ -1,5 +1,6 @@
 import codec
 import xxh
+import ./ledger { Fate }
 import ./robots
 import ./sites { Request, Rescue, crawl_site, html, numbered, prose }
 import ./visitor { Answer }
@@ -255,4 +256,94 @@ test "terms that were recorded before there was --exclude are read with no exclu
   payload = codec.from_hex("c156d283e3880c8b64f5181e842f27cd52a39809bf606000e001") else panic("hex")
   terms = Terms { robots: robots.absent(), ignore_disallow: true, patience: 30, exclusions: [] }
   expect journal.decode(payload) is some(:terms(decoded)) and decoded == terms
+}
+
+// Between them, they name pages that are used as controls, checks, retries and redirects' targets.
+table Unwanted | text: Str {
+  topics       | "/t"
+  some_topics  | "id=1"
+  first_views  | "v=a"
+  other_views  | "v=b"
+  some_codes   | "sid=s1"
+  calendar     | "/cal"
+  flaky        | "/flaky"
+}
+
+data Stage { length: Count, unwanted: [Unwanted; 2], count: Int where 0 <= it <= 2 }
+
+fn Stage.texts(self) -> List<Text> { @unwanted[..@count].map(it => copy it.text) }
+
+test "whatever each run excludes, it isn't requested, and is listed as excluded or as it was" (
+  spell: Count,
+  stages: [Stage; 3],
+) {
+  set_time_limit(120s)
+  var rescue = Rescue(), before = List<Fate>()
+  for stage in stages {
+    (texts, spent) = (stage.texts(), rescue.requested.size)
+    rescue.terms.exclusions = texts
+
+    // With no request yet, only the texts can have changed anything.
+    begun = rescue.run(spent, request => forum(request, spell))
+    for id, fate in before {
+      if fate is :saved(_) | :aliased(_, _) { expect begun.fates[id] == fate }
+    }
+
+    run = rescue.run(spent + stage.length, request => forum(request, spell))
+    expect run.requested[spent..].all(target => not texts.any(text => target.contains(text)))
+    for id, fate in run.fates {
+      target = run.crawl.address_of(id).trim_prefix("http://forum.example")
+      if texts.first_where(text => target.contains(text)) is some(text) {
+        was_waiting = before.get(id) is none or before[id] == :skipped("budget")
+        if was_waiting { expect fate == :skipped("excluded by --exclude {text}") }
+      } else {
+        expect not (fate is :skipped(why) and why.starts_with("excluded"))
+      }
+    }
+
+    before = run.fates
+  }
+}
+
+test "an alias that's newly excluded is still an alias, and a saved page stays saved" {
+  var rescue = Rescue()
+  before = rescue.run(60, request => forum(request, 1000))
+  expect before.fates.any(fate => fate is :aliased(_, why) and why.starts_with("differs"))
+  for text in ["/t", "id="] {
+    rescue.terms.exclusions = [text]
+    after = rescue.run(1000, request => forum(request, 1000))
+    for id, fate in before.fates {
+      if fate is :saved(_) | :aliased(_, _) { expect after.fates[id] == fate }
+    }
+  }
+}
+
+test "what was excluded is saved once the text is dropped, whenever it was discovered" (
+  stages: [Stage; 2],
+) {
+  set_time_limit(120s)
+  var rescue = Rescue()
+  for stage in stages {
+    rescue.terms.exclusions = stage.texts()
+    _ = rescue.run(rescue.requested.size + 2 * stage.length, request => forum(request, 1000))
+  }
+
+  rescue.terms.exclusions = []
+  run = rescue.run(1000, request => forum(request, 1000))
+  expect run.is_finished and run.fate("/cal?id=0") is some(:saved(_))
+  for topic in 0..30 {
+    expect run.files.any((_, file) => file.contains(prose(topic)))
+  }
+}
+
+test "an excluded address that failed, or whose file is lost, waits until the text is dropped" {
+  var rescue = Rescue()
+  first = rescue.run(1000, request => topics(request, 5, id => error_if(id == 3)))
+  rescue.lose([2])
+  rescue.terms.exclusions = ["/t"]
+  second = rescue.run(1000, request => topics(request, 5, _ => none))
+  expect second.requested == first.requested and second.fate("/t?id=3") is some(:failed(_))
+  expect second.fate("/t?id=1") == :skipped("excluded by --exclude /t")
+  rescue.terms.exclusions = []
+  expect rescue.run(1000, request => topics(request, 5, _ => none)).saved_under("/t") == 5
 }
