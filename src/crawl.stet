@@ -526,7 +526,10 @@ fn Crawl.judge_redirect(edit self, id: Id) {
   if @library.has(id) { return }
   twin = @stand_in(id) else return
   var page = @ledger.destination(id)
-  if @is_waiting(page) { page = @stand_in(page)?.id else return @unjudged.push(id) }
+  if @ledger.entries[page].state is :waiting | :excluded(_) {
+    page = @alias_of(page)?.id else return @unjudged.push(id)
+  }
+
   if not @library.has(page) or @library.compare(twin.id, page) is not :different { return }
 
   layout = @layout_of(id)

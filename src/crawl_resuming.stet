@@ -19,6 +19,7 @@ fn Crawl.obey(edit self, take robots: Robots, exclusions: [Text]) {
   if robots == @robots and exclusions == @exclusions { return }
   @robots = robots
   @exclusions = exclusions
+  var readmitted = List<Id>()
   for id in 0..@ledger.entries.size {
     was = copy @ledger.entries[id].state
     is_unfetched = was is :waiting | :excluded(_) or was == :skipped(disallowed)
@@ -32,11 +33,24 @@ fn Crawl.obey(edit self, take robots: Robots, exclusions: [Text]) {
     if state is not :waiting { continue }
     if @patterns.has(id) { @schedule.add(@patterns[id], id) } else { @line_up(id) }
     _ = @looks_by_line.swap_remove(@patterns[id])
+    if was is :excluded(_) { readmitted.push(id) }
   }
 
+  @make_up_for_exclusion(readmitted)
   var lookout = replace(edit @lookout, Lookout())
   lookout.limit_to(id => @allows(id))
   @lookout = lookout
+}
+
+// Their lines may have been given up, and their routes' last looks taken, while they were out.
+fn Crawl.make_up_for_exclusion(edit self, ids: [Id]) {
+  for id in ids { _ = @looks_by_route.swap_remove(@layout_of(id).route) }
+  for line, members in ids.group_by(id => @line_of(id)) {
+    edit schedule = if @schedule.lines.has(line) { @schedule } else { @spare }
+    schedule.put_first(line, members)
+    schedule.revive(line)
+    _ = @looks_by_line.swap_remove(line)
+  }
 }
 
 // A line that this takes up again gets its last looks anew, if it's abandoned again.
