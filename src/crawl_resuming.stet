@@ -15,6 +15,8 @@ pub fn Crawl.carry_on(edit self, take robots: Robots, patience: Patience, exclus
   @set_patience(patience)
 }
 
+pub fn Crawl.exclude(edit self, exclusions: [Text]) { @obey(@robots, exclusions) }
+
 fn Crawl.obey(edit self, take robots: Robots, exclusions: [Text]) {
   if robots == @robots and exclusions == @exclusions { return }
   @robots = robots

@@ -10,6 +10,7 @@ import web
 import ./address
 import ./archive { Archive }
 import ./crawl { Crawl }
+import ./exclusion
 import ./history { History, Refusal }
 import ./journal { Journal, Terms }
 import ./ledger { Ledger }
@@ -59,11 +60,17 @@ data Options {
   timeout: Period = 60s,    // how long one request may take
   time_limit: Period?,      // start no request after this run has gone on this long, such as 5h
   ignore_disallow: Bool,    // also request what robots.txt disallows
+  exclude: Texts,           // leave out addresses whose path and query contain this; repeatable
   resume: Bool,             // carry on the rescue in FOLDER, or start one if there's none
 }
 
-Options is cli.Cli { url as "URL", folder as "FOLDER" }
+Options is cli.Cli {
+  url as "URL", folder as "FOLDER", exclude as "--exclude TEXT"
+}
 
+fn Options.exclusions(self) -> List<Text> { Set.of(@exclude.map(given => given.text())).keys() }
+
+type Texts = List<cli.AnyText>
 type Pause = Duration where it >= 0s, "can't be negative"
 type Period = Duration where it > 0s, "has to be more than 0s"
 
@@ -90,6 +97,12 @@ fn run(options: Options) {
   some(:web(start)) = address.resolve(options.url.text(), "") else fail bad_url
   url = settings.parse_url(options.url.setting()) else fail bad_url
   site = web.origin_site(url) catch _ { fail bad_url }
+  exclusions = options.exclusions()
+  if exclusions.has("") { fail failure(:bad_argument, "--exclude can't be empty") }
+  if exclusion.first_match(exclusions, start) is some(text) {
+    fail failure(:bad_argument, "--exclude {text} would leave out URL itself")
+  }
+
   path = options.folder.path()
   _lock = archive.lock(path) catch e {
     fail if e.reason is :busy {
@@ -131,7 +144,9 @@ fn run(options: Options) {
     fail failure(:nothing_saved, "can't learn the site's pauses from robots.txt: {why}")
   }
 
-  crawl = so_far.crawl.take() else Crawl(start, robots.absent(), options.patience)
+  // The run may have stopped before it could tell the crawl its terms.
+  var crawl = so_far.crawl.take() else Crawl(start, robots.absent(), options.patience)
+  crawl.exclude(exclusions)
   outcome = rescue.write_reports(crawl, client.spent, ending, folder) catch e {
     fail failure(:cannot_write, "can't write the reports: {e}")
   }
@@ -173,6 +188,7 @@ fn make_requests(
       robots: rules,
       ignore_disallow: options.ignore_disallow,
       patience: options.patience,
+      exclusions: options.exclusions(),
     }
 
     if not so_far.lost.is_empty() { record.add(:lost(so_far.lost)) }

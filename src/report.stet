@@ -1,6 +1,7 @@
 // The tables and the account that a run leaves for people to read.
 import csv
 import ./crawl { Crawl }
+import ./exclusion
 import ./ledger { Fate, Id, Ledger }
 import ./rule { Rule }
 import ./schedule { Line, Schedule, Yield }
@@ -53,6 +54,18 @@ pub fn summary(fates: [Fate], requests: Int, ending: Str) -> Text {
 
 pub fn share_of_run(requests: Int) -> Text {
   "This run made {requests.with_noun("request", "requests")}.\n"
+}
+
+// A text that has left out nothing gets its line too, since it may be mistyped.
+pub fn exclusion_counts(texts: [Text], fates: [Fate]) -> Text {
+  var lines = ""
+  for text in texts {
+    left_out = Fate.skipped(exclusion.detail(text))
+    count = fates.count(fate => fate == left_out)
+    lines.add("--exclude {text} left out {count.with_noun("address", "addresses")}.\n")
+  }
+
+  lines
 }
 
 pub fn spell_warning(crawl: Crawl) -> Text {
