@@ -60,7 +60,7 @@ data Options {
   timeout: Period = 60s,    // how long one request may take
   time_limit: Period?,      // start no request after this run has gone on this long, such as 5h
   ignore_disallow: Bool,    // also request what robots.txt disallows
-  exclude: Texts,           // leave out addresses whose path and query contain this; repeatable
+  exclude: Texts,           // leave out addresses whose path and query contain this
   resume: Bool,             // carry on the rescue in FOLDER, or start one if there's none
 }
 
