@@ -306,4 +306,5 @@ CASES = [
     (refusals,),
 ]
 
-check_side_by_side([(check, codes, *case) for case in CASES for codes in (False, True)])
+if __name__ == "__main__":
+    check_side_by_side([(check, codes, *case) for case in CASES for codes in (False, True)])
