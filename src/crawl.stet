@@ -101,8 +101,16 @@ pub fn Crawl.new(
 
 pub fn Crawl.address_of(self, id: Id) -> Str { @ledger.entries[id].address }
 
+spec fn Crawl.is_named(self, id: Id) -> Bool {
+  exclusion.is_named(@ledger.entries[id].address, @exclusions)
+}
+
 // The state of one of this site's addresses, for as long as it has no answer.
 fn Crawl.unfetched_state(self, id: Id) -> State {
+  claim result is :waiting | :skipped(_) | :excluded(_)
+  claim if result is :waiting { not @is_named(id) }
+  claim if result is :excluded(_) { @is_named(id) }
+
   target = @address_of(id)
   if not @robots.allows(address.path_and_query(target)) { return :skipped(disallowed) }
   if exclusion.first_match(@exclusions, target) is some(text) { :excluded(text) } else { :waiting }
@@ -696,6 +704,9 @@ fn Crawl.record_failure(edit self, id: Id, why: Str) {
 }
 
 fn Crawl.discover(edit self, link: Link, found_on: Id?) -> Id {
+  // A new address that's excluded doesn't wait for a request.
+  claim if result >= old @ledger.entries.size and @is_named(result) { not @is_waiting(result) }
+
   text = match link {
     :web(found) | :malformed(found) => found
   }

@@ -17,12 +17,31 @@ pub fn Crawl.carry_on(edit self, take robots: Robots, patience: Patience, exclus
 
 pub fn Crawl.exclude(edit self, exclusions: [Text]) { @obey(@robots, exclusions) }
 
+spec fn Crawl.follows_exclusions(self, id: Id) -> Bool {
+  state = @ledger.entries[id].state
+  if @is_named(id) { state is not :waiting } else { state is not :excluded(_) }
+}
+
 fn Crawl.obey(edit self, take robots: Robots, exclusions: [Text]) {
+  claim @exclusions == exclusions and @ledger.entries.size == old @ledger.entries.size
+
+  // Nothing that the new texts name still waits, and nothing else is still excluded.
+  claim if exclusions != old @exclusions {
+    every id in 0..@ledger.entries.size { @follows_exclusions(id) }
+  }
+
+  // No page that has been fetched is given up.
+  claim every id, entry in old @ledger.entries {
+    if entry.state is :saved(_) | :copy_of(_) | :redirected(_) { @ledger.entries[id] == entry }
+  }
+
   if robots == @robots and exclusions == @exclusions { return }
   @robots = robots
   @exclusions = exclusions
   var readmitted = List<Id>()
   for id in 0..@ledger.entries.size {
+    invariant every done in 0..id { @follows_exclusions(done) }
+
     was = copy @ledger.entries[id].state
     is_unfetched = was is :waiting | :excluded(_) or was == :skipped(disallowed)
     if not is_unfetched { continue }

@@ -89,6 +89,13 @@ fn run(options: Options) {
     sender.limits.budget == options.budget and sender.limits.pause == options.pause
   }
 
+  // A bad TEXT is refused before the folder is made or locked, and so before any request.
+  claim before archive.lock(_) {
+    not options.exclusions().has("")
+      and last address.resolve returned some(:web(first))
+      and not exclusion.is_named(first, options.exclusions())
+  }
+
   began = Clock.monotonic()
   bad_url = failure(
     :bad_argument,
