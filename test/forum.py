@@ -171,6 +171,13 @@ record_size = sizes.pop("rescue.record")
 assert record_size < sum(sizes.values())
 print(f"Resumed in {requests[0][0] - began:.1f} s, from {record_size} bytes beside {sum(sizes.values())}")
 
+# Texts can be added and dropped along the way, and every topic is still saved in the end.
+if not BOX:
+    early = salvage("picky", TOPICS // 2, "--exclude", "posting", "--exclude", "start=10")
+    assert early and all(start == "0" for _, start in early)
+    assert salvage("picky", 100 * TOPICS, "--resume", "--exclude", "/viewtopic") == early
+    assert salvage("picky", 100 * TOPICS, "--resume") == wanted
+
 # With too few, most of them go to topics, although learning takes about a hundred.
 if not BOX:
     assert len(salvage("tight", 300)) > 180
