@@ -89,9 +89,9 @@ Excluding
 - A TEXT may begin with a dash, so whatever follows `--exclude` is taken for one.
 - It's matched against the address as it's listed, so `é` has to be given as `%C3%A9`.
 - An excluded page that an earlier run saved isn't fetched again, whether as a check, to see if the site
-  is up, or because its file is missing. In that last case it's skipped, and so are its excluded aliases.
-- An excluded address that an earlier run aliased is skipped if its rule is withdrawn. One that was still
-  waiting doesn't become an alias.
+  is up, or because its file is missing. In that last case it's skipped.
+- An excluded address that an earlier run aliased is skipped if its rule is withdrawn, and may be if its
+  page's file is missing. One that was still waiting doesn't become an alias.
 - One that had failed stays failed, and gets its second chance when the TEXT is dropped.
 - When a TEXT is dropped, its addresses go to the front of their lines, and their patterns are forgiven
   and get their last samples anew. They can then be aliased or abandoned like any others.
