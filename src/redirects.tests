@@ -143,3 +143,16 @@ test "a redirect that came before a rule counts against it too" {
 
   expect run.is_finished and not run.crawl.routes["/t"].rules["v"].is_ignored
 }
+
+test "topics are saved although they've moved to addresses of the same pattern" {
+  run = crawl_site(1000, request => {
+    id = request.number("id")
+    if request.path == "/" {
+      return html(prose(-1), numbered(topics, i => "/t?f=3&id={i}"))
+    }
+
+    if request.number("f") == 99 { html(prose(id)) } else { :redirect("/t?f=99&id={id}") }
+  })
+
+  expect run.saved_under("/t") == topics
+}

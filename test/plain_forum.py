@@ -70,10 +70,13 @@ class Forum:
         return f"/topic?t={topic}"
 
     def respond(self, address):
-        sid = f"&amp;sid={os.urandom(16).hex()}" if self.has_session_codes else ""
+        sid = f"sid={os.urandom(16).hex()}"
+
+        def coded(href):
+            return f"{href}{'&amp;' if '?' in href else '?'}{sid}" if self.has_session_codes else href
 
         def links(targets):
-            return "".join(f'<p><a href="{href}{sid}">{label}</a>' for href, label in targets)
+            return "".join(f'<p><a href="{coded(href)}">{label}</a>' for href, label in targets)
 
         match page_named_by(address):
             case ("/", _):
