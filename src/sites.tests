@@ -147,3 +147,7 @@ pub fn Run.saved_under(self, prefix: Str) -> Int {
 
   count
 }
+
+pub fn Run.has_saved(self, text: Str) -> Bool {
+  @files.any((id, file) => @fates[id] is :saved(_) and file.contains(text))
+}
