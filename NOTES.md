@@ -29,6 +29,7 @@
 16. None of the budget is spent on an address that `--exclude` names, apart from reading robots.txt.
 17. Excluding is never final: a later run without that TEXT saves what was left out, as far as it
     would save any other link.
+18. A page with posts of its own isn't given up because it's behind a redirect.
 
 README.md gives the limits of 2, 8 to 10 and 12 to 14, where a response's headers can't be had, the
 pages can't show what's a post or a notice, or the addresses which part picks out a page.
@@ -100,6 +101,7 @@ Excluding
 Spells
 - Answers are alike if they're all errors, or are pages or redirects that differ only in their numbers.
   Two in a row raise a doubt, or three of a page with 250 bytes of text or more.
+  Pages that came straight after their redirects make a row of their own.
 - An answer stands out if it's a route's first error or redirect after its pages, an HTML page with less
   than half the text of the route's smallest, or a second fetch that has lost all its own text.
 - Once a known page is up, the address in doubt is requested again, unless its error is retried anyway.
@@ -166,7 +168,9 @@ Abandoning
   itself. Month and weekday names are known in English only.
 - The text of links counts for little, so topics get more requests than the lists of them do.
 - A pattern is forgiven when one of its pages leads to a page with new words, even by way of redirects.
-  A pattern of redirects gets its turns by what the pages behind them bring.
+- A redirect is followed at once, for up to 20 hops. One that leads to an alias or a variant isn't,
+  unless it came from one. Patterns get their turns by what comes at the end, and a chain that brings
+  nothing new counts once against each pattern on the way.
 - Before it ends with requests to spare, a run samples five addresses for each abandoned pattern,
   each ignored part and each group of variants, and carries on if it finds something.
 - A part may be a post's number if no value of it has been fetched in the addresses of two pages. Its

@@ -1,5 +1,5 @@
 // Decides what to request next, and learns from each answer. It uses no ports.
-part crawl_resuming
+part crawl_redirects, crawl_resuming
 
 import ./address { Link }
 import ./archive { Shelf }
@@ -13,7 +13,7 @@ import ./pattern { Folders, Layout }
 import ./retries { Retries }
 import ./robots { Robots }
 import ./route { HarmlessParts, Route, StandIn }
-import ./schedule { Patience, Rest, Schedule, Yield }
+import ./schedule { Patience, Schedule, Yield }
 import ./variants { Variant, Variants }
 import ./visitor { Answer, Document }
 
@@ -62,7 +62,8 @@ pub type Crawl {
   picks: Int = 0,
   pub readonly lookout: Lookout = Lookout(),
   in_doubt: Finding? = none,
-  pub readonly rechecks: Deque<Id> = Deque(),  // Addresses to fetch a second time.
+  // Addresses to fetch a second time, or else ahead of all the lines.
+  pub readonly rechecks: Deque<Id> = Deque(),
   witness: Id? = none,  // The latest one that was asked for because another page had changed.
   suspicions: Map<(Text, Suspicion), Int> = Map(),  // How many each route has raised.
   looks_by_route: Map<Text, Int> = Map(),
@@ -75,6 +76,8 @@ pub type Crawl {
   fresh: Set<Id> = Set(),                        // The pages that had new words.
   redirects: Map<Text, List<Id>> = Map(),        // By route.
   redirect_targets: Set<Id> = Set(),
+  // The redirects that have been followed to an address, until its own result is in.
+  leads: Map<Id, List<Id>> = Map(),
   unjudged: List<Id> = [],  // Redirects that may be counterexamples.
   pub readonly retries: Retries = Retries(),
   // Addresses that an earlier run gave up. They get all their attempts, whatever their pattern
@@ -417,10 +420,9 @@ fn Crawl.record_document<E>(edit self, id: Id, finding: Finding, keep: fn(Shelf)
 
   if novelty is :copy_of(_) and @stand_in(id) is not none {
     @schedule.record_check(@patterns[id])
+    @rate_redirects(id, :copy_of_other)
   } else {
-    yield = @yield_of(id, novelty)
-    @record_yield(id, yield)
-    if yield.rest is some(rest) { @credit_redirects(id, rest) }
+    @record_yield(id, @yield_of(id, novelty))
   }
 
   // A common reply is nothing new, but it may be a post, and so it's worth spare requests.
@@ -440,20 +442,21 @@ fn Crawl.record_document<E>(edit self, id: Id, finding: Finding, keep: fn(Shelf)
   for link in finding.links { _ = @discover(link, id) }
 }
 
-// A redirect is dry when it comes, but it's as good as the page that it turns out to lead to.
-fn Crawl.credit_redirects(edit self, page: Id, rest: Rest) {
-  for hop in @ledger.redirects_to(page) {
-    @schedule.revive(@patterns[hop], rest)
-    _ = @looks_by_line.swap_remove(@line_of(hop))
-    @learn_variant_redirect(hop, page)
-  }
-}
-
 // What a variant brings says nothing of the pages in its pattern that haven't been tried.
 fn Crawl.record_yield(edit self, id: Id, yield: Yield) {
-  variant = @variant(id) else return @schedule.record(@patterns[id], yield)
-  @spare.record(variant.group, yield)
-  if variant.precedes_find { @spare.keep_pace(variant.group) }
+  if @variant(id) is some(variant) {
+    @spare.record(variant.group, yield)
+    if variant.precedes_find { @spare.keep_pace(variant.group) }
+  } else {
+    @schedule.record(@patterns[id], yield)
+  }
+
+  @rate_redirects(id, yield)
+}
+
+fn Crawl.record_excused(edit self, id: Id, yield: Yield) {
+  variant = @variant(id) else return @schedule.record_excused(@patterns[id], yield)
+  @spare.record_excused(variant.group, yield)
 }
 
 fn Crawl.learn(edit self, id: Id, novelty: Novelty) {
@@ -672,17 +675,6 @@ fn Crawl.read_contents(self, id: Id, answer: Answer) -> (Reading, List<Link>) {
   contents = page.read(@address_of(id), document.media_type, document.body, document.charset)
     else return (library.read_file(route, document.body), [])
   (library.read_text(route, contents.blocks, contents.labels), contents.links)
-}
-
-fn Crawl.record_redirect(edit self, id: Id, location: Str) {
-  link = address.resolve(@address_of(id), location)
-    else return @record_failure(id, "redirects to {location}")
-  target = @discover(link, id)
-  @ledger.settle(id, :redirected(target))
-  @redirect_targets.add(target)
-  @record_yield(id, :redirect)
-  @redirects.get_or_insert(@layout_of(id).route, []).push(id)
-  @unjudged.push(id)
 }
 
 fn Crawl.record_trouble(edit self, id: Id, why: Str) {

@@ -75,7 +75,7 @@ pub type Fate =
   | skipped(why: Text)
 
 // Browsers give up after this many redirects.
-const max_hops = 20
+pub const max_hops = 20
 
 // Where an address's redirects end, as far as they've been followed.
 pub fn Ledger.destination(self, id: Id) -> Id {

@@ -56,6 +56,22 @@ fn Control.likeness_to(self, other: Sight) -> Size {
 // has the outlines that it lacks, which are no menus.
 data Doubt { id: Id?, sight: Sight, round: Int, own_text: Set<u64> = Set() }
 
+// Alike answers in a row.
+data Streak {
+  sight: Sight? = none,  // The first one's.
+  size: Int = 0,
+  unchecked: List<Id> = [],  // The addresses that were taken to show it.
+}
+
+fn Streak.add(edit self, sight: Sight) {
+  if @sight?.look != sight.look { self = Streak { sight } }
+  @size += 1
+}
+
+fn Streak.believe(edit self, id: Id, look: Look) {
+  if @sight?.look == look { @unchecked.push(id) }
+}
+
 pub type Trust =
   | own        // The answer is what the address shows.
   | in_doubt   // The address will be requested again.
@@ -73,11 +89,10 @@ pub type Lookout {
   notices: Set<Look> = Set(),         // The pages that a control has shown in place of its own.
   smallest: Map<Text, Size> = Map(),  // The least text on an HTML page, by route.
   uneven_routes: Set<Text> = Set(),   // Those that have given an error or a redirect.
-  last_look: Look? = none,
-  alike: Int = 0,              // How many answers in a row have had it.
-  unchecked: List<Id> = [],    // The addresses that were taken to show it.
-  pageless: List<Id> = [],     // The latest errors and redirects, with no linked page among them.
-  was_redirect: Bool = false,  // Whether the last answer was one.
+  streak: Streak = Streak {},
+  detours: Streak = Streak {},  // Of the pages that came straight after their redirects.
+  pageless: List<Id> = [],      // The latest errors and redirects, with no linked page among them.
+  was_redirect: Bool = false,   // Whether the last answer was one.
   doubt: Doubt? = none,
   control: Size? = none,  // The position of the one that's being asked.
   pub readonly is_site_down: Bool = false,
@@ -131,18 +146,16 @@ pub fn Lookout.judge(edit self, id: Id, sight: Sight, is_waiting: Bool) -> Verdi
 fn Lookout.weigh(edit self, id: Id, sight: Sight, is_waiting: Bool, round: Int) -> Trust {
   require not @is_site_down
 
-  // If each address redirects to a notice of its own, those pages come between the alike answers.
+  // Redirects and their pages take turns, and either may be what's alike in a spell.
   was_redirect = replace(edit @was_redirect, sight.look is :redirect(_))
   is_detour = was_redirect and sight.is_behind_redirect and sight.look is :page(_)
-  if not is_detour or @is_suspect(sight) {
-    if sight.look != @last_look { @start_run(sight.look) }
-    @alike += 1
-    is_repeated =
-      @alike >= doubtful_run(sight.look, @own_looks.has(sight.look), sight.size < short_text)
-    if round <= max_rounds and (is_repeated or @is_suspect(sight)) {
-      @control = @best_control(sight)
-    }
-  }
+  if sight.look is :page(_) and not is_detour { @detours = Streak {} }
+  is_suspect = @is_suspect(sight)
+  edit streak = if is_detour and not is_suspect { @detours } else { @streak }
+  streak.add(sight)
+  is_repeated =
+    streak.size >= doubtful_run(sight.look, @own_looks.has(sight.look), sight.size < short_text)
+  if round <= max_rounds and (is_repeated or is_suspect) { @control = @best_control(sight) }
 
   if @control is not none {
     @doubt = Doubt { id: if sight.is_asked_once { none } else { id }, sight, round }
@@ -151,12 +164,6 @@ fn Lookout.weigh(edit self, id: Id, sight: Sight, is_waiting: Bool, round: Int) 
 
   if is_waiting { @believe(id, sight) }
   :own
-}
-
-fn Lookout.start_run(edit self, look: Look) {
-  @last_look = look
-  @alike = 0
-  @unchecked.clear()
 }
 
 // Whether an answer is in doubt even if it comes alone.
@@ -190,7 +197,8 @@ fn Lookout.best_control(self, doubted: Sight) -> Size? {
 
 fn Lookout.believe(edit self, id: Id, sight: Sight) {
   @looks[id] = sight.look
-  if sight.look == @last_look { @unchecked.push(id) }
+  @streak.believe(id, sight.look)
+  @detours.believe(id, sight.look)
   if sight.look is not :page(_) {
     @pageless = @pageless.last_items(max_pageless - 1) + [id]
     if not sight.is_asked_once { @uneven_routes.add(sight.route) }
@@ -230,7 +238,7 @@ fn Lookout.hear_control(edit self, at: Size, sight: Sight) -> List<Id> {
   if doubt.id is none {
     @doubt = none
     @pageless.clear()
-    @start_run(:error)
+    @streak = Streak {}
   }
 
   []
@@ -239,8 +247,10 @@ fn Lookout.hear_control(edit self, at: Size, sight: Sight) -> List<Id> {
 // Takes in a control's answer that shows the site to be down. Returns the addresses to take back.
 fn Lookout.wait_for_site(edit self, at: Size, doubt: Doubt, sight: Sight) -> List<Id> {
   look = doubt.sight.look
-  if look is :page(_) and sight.look == look and @is_unrelated(at, doubt.sight) {
-    @notices.add(look)
+  for suspect in [doubt.sight, @detours.sight else doubt.sight] {
+    if sight.look is :page(_) and sight.look == suspect.look and @is_unrelated(at, suspect) {
+      @notices.add(sight.look)
+    }
   }
 
   @controls[at].failures += 1
@@ -269,9 +279,13 @@ fn Lookout.is_unrelated(self, at: Size, doubted: Sight) -> Bool {
 
 // Takes in the answer of an address that was in doubt, now that the site has been up.
 fn Lookout.settle(edit self, doubt: Doubt, id: Id, sight: Sight, is_waiting: Bool) -> Verdict {
-  earlier = Set.of(@unchecked + replace(edit @pageless, []))
   first = doubt.sight
-  @start_run(sight.look)
+  var earlier = Set.of(@streak.unchecked + replace(edit @pageless, []))
+  if @detours.sight?.look == first.look {
+    earlier.extend(replace(edit @detours, Streak {}).unchecked)
+  }
+
+  @streak = Streak { sight }
   if @notices.has(sight.look) { return Verdict { trust: :notice } }
 
   // A box may have changed in between.
@@ -284,14 +298,15 @@ fn Lookout.settle(edit self, doubt: Doubt, id: Id, sight: Sight, is_waiting: Boo
   }
 
   // What comes again just after a spell may be the start of the next.
-  if @noticed.has(id) { @alike = 1 } else { @own_looks.add(first.look) }
+  if @noticed.has(id) { @streak.size = 1 } else { @own_looks.add(first.look) }
   if is_waiting { @believe(id, first) }
   Verdict { trust: :confirmed }
 }
 
 fn Lookout.take_back(edit self, ids: Set<Id>) -> List<Id> {
   @looks.retain((id, _) => not ids.has(id))
-  @unchecked.retain(id => not ids.has(id))
+  @streak.unchecked.retain(id => not ids.has(id))
+  @detours.unchecked.retain(id => not ids.has(id))
   @pageless.retain(id => not ids.has(id))
   ids.keys()
 }

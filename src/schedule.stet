@@ -151,6 +151,28 @@ pub fn Schedule.record(edit self, pattern: Str, yield: Yield) {
   line.results = proof_only(line.results + [yield])
 }
 
+// Takes in a dry result that's no reason to abandon the pattern. It only takes a turn as one does.
+pub fn Schedule.record_excused(edit self, pattern: Str, yield: Yield) {
+  claim @is_abandoned(pattern) == (old self).is_abandoned(pattern) and @keeps_all_of(old self)
+
+  @open(pattern)
+  edit line = @lines[pattern]
+  line.yields.increment(yield)
+  line.rest = line.doubled_rest()
+  line.due = @turn + line.rest
+}
+
+// Counts a redirect that was excused while it was followed, and has led to nothing new.
+pub fn Schedule.record_dead_end(edit self, pattern: Str) {
+  claim @results_of(pattern) == (old self).results_of(pattern) + [:redirect]
+  claim @keeps_all_of(old self)
+
+  @open(pattern)
+  edit line = @lines[pattern]
+  line.dry_run += 1
+  line.results = proof_only(line.results + [:redirect])
+}
+
 // A check was expected to find nothing new, so it's no reason to abandon the pattern.
 pub fn Schedule.record_check(edit self, pattern: Str) {
   claim @lines[pattern].dry_run == (old @lines)[pattern].dry_run and @keeps_all_of(old self)

@@ -1,0 +1,55 @@
+// Follows redirects, and rates each by the page that it leads to.
+part of crawl
+
+fn Crawl.record_redirect(edit self, id: Id, location: Str) {
+  link = address.resolve(@address_of(id), location)
+    else return @record_failure(id, "redirects to {location}")
+  target = @discover(link, id)
+  @ledger.settle(id, :redirected(target))
+  @redirect_targets.add(target)
+  if @is_worth_following(id, target) {
+    @record_excused(id, :redirect)
+    @leads[target] = (@leads.swap_remove(id) else []) + [id]
+    @rechecks.push_front(target)
+  } else {
+    @record_yield(id, :redirect)
+  }
+
+  @redirects.get_or_insert(@layout_of(id).route, []).push(id)
+  @unjudged.push(id)
+}
+
+// An alias or a variant waits for its turn, unless the redirect came from one that was being
+// checked.
+fn Crawl.is_worth_following(self, id: Id, target: Id) -> Bool {
+  @is_waiting(target)
+    and @ledger.redirects_to(id).size < ledger.max_hops
+    and (@is_likely_copy(id) or not @is_likely_copy(target))
+}
+
+fn Crawl.is_likely_copy(self, id: Id) -> Bool {
+  @stand_in(id) is not none or @variant(id) is not none
+}
+
+// A redirect is as good as what came at its end. However many there were on the way, they count
+// against a line only once.
+fn Crawl.rate_redirects(edit self, end: Id, yield: Yield) {
+  followed = @leads.swap_remove(end) else []
+  if yield.rest is some(rest) {
+    for hop in Set.of(@ledger.redirects_to(end) + followed) {
+      @schedule.revive(@patterns[hop], rest)
+      _ = @looks_by_line.swap_remove(@line_of(hop))
+      @learn_variant_redirect(hop, end)
+    }
+
+    return
+  }
+
+  for line, hop in Map.of(followed, hop => (@line_of(hop), hop)) {
+    if line == @line_of(end) or @stand_in(hop) is not none { continue }
+    variant = @variant(hop)
+    edit schedule = if variant is none { @schedule } else { @spare }
+    schedule.record_dead_end(line)
+    if variant?.precedes_find == true { schedule.keep_pace(line) }
+  }
+}
