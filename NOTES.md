@@ -1,8 +1,7 @@
 # Notes
 
 ## Open questions
-- Should `--exclude` cover robots.txt? Rules 2 and 16 clash when a TEXT matches it, or an address that it
-  redirects to, such as `/login`. For now it's read anyway, redirects and all, since it has the site's pauses.
+None.
 
 ## Rules that must always hold
 1. The site never gets more requests than the budget.
@@ -26,7 +25,8 @@
 14. All the runs of a rescue together keep within the budget, and honor the site's pauses, as one run
     would.
 15. A run that's refused makes no request, and leaves the folder as it was.
-16. None of the budget is spent on an address that `--exclude` names, apart from reading robots.txt.
+16. None of the budget is spent on an address that `--exclude` names, apart from reading robots.txt and
+    following its redirects.
 17. Excluding is never final: a later run without that TEXT saves what was left out, as far as it
     would save any other link.
 18. A page with posts of its own isn't given up because it's behind a redirect.
