@@ -1,5 +1,5 @@
 // Crawls forums whose links lead to their pages by way of redirects.
-import ./sites { Request, Run, crawl_site, html, numbered, prose }
+import ./sites { Request, Rescue, Run, crawl_site, html, numbered, prose }
 import ./visitor { Answer }
 
 const topics = 60
@@ -155,4 +155,19 @@ test "topics are saved although they've moved to addresses of the same pattern" 
   })
 
   expect run.saved_under("/t") == topics
+}
+
+test "a start page that redirects to get a new session code isn't taken for a spell" {
+  var rescue = Rescue()
+  for (budget, sid) in [(20, "1a"), (1000, "2a")] {
+    run = rescue.run(budget, request => {
+      id = request.number("id")
+      if request.text("sid") != sid { return :redirect("{request.path}?id={id}&sid={sid}") }
+      if request.path == "/t" { return html(prose(id)) }
+      html(prose(-1), numbered(topics, i => "/t?id={i}&sid={sid}"))
+    })
+
+    expect not run.crawl.is_cut_off()
+    expect budget == 20 or run.saved_under("/t") == topics
+  }
 }
