@@ -30,6 +30,7 @@ None.
 17. Excluding is never final: a later run without that TEXT saves what was left out, as far as it
     would save any other link.
 18. A page with posts of its own isn't given up because it's behind a redirect.
+19. Expired session codes cost only requests.
 
 README.md gives the limits of 2, 8 to 10 and 12 to 14, where a response's headers can't be had, the
 pages can't show what's a post or a notice, or the addresses which part picks out a page.
@@ -101,7 +102,10 @@ Excluding
 Spells
 - Answers are alike if they're all errors, or are pages or redirects that differ only in their numbers.
   Two in a row raise a doubt, or three of a page with 250 bytes of text or more.
-  Pages that came straight after their redirects make a row of their own.
+  Redirects and the pages behind them don't break each other's rows.
+- If a known page, or any other second fetch, redirects within its route, up to four hops are followed,
+  with no pause of the program's own. What comes is that page's answer, and the addresses on the way
+  join their lines. If it lacks half the page's own text, the site isn't up.
 - An answer stands out if it's a route's first error or redirect after its pages, an HTML page with less
   than half the text of the route's smallest, or a second fetch that has lost all its own text.
 - Once a known page is up, the address in doubt is requested again, unless its error is retried anyway.
@@ -170,7 +174,8 @@ Abandoning
 - A pattern is forgiven when one of its pages leads to a page with new words, even by way of redirects.
 - A redirect is followed at once, for up to 20 hops. One that leads to an alias or a variant isn't,
   unless it came from one. Patterns get their turns by what comes at the end, and a chain that brings
-  nothing new counts once against each pattern on the way.
+  nothing new counts once against each pattern on the way. An address that a chain comes back to is
+  requested once more, since the session code that it gave may have expired.
 - Before it ends with requests to spare, a run samples five addresses for each abandoned pattern,
   each ignored part and each group of variants, and carries on if it finds something.
 - A part may be a post's number if no value of it has been fetched in the addresses of two pages. Its

@@ -78,6 +78,7 @@ pub type Crawl {
   redirect_targets: Set<Id> = Set(),
   // The redirects that have been followed to an address, until its own result is in.
   leads: Map<Id, List<Id>> = Map(),
+  pub readonly renewal: Renewal? = none,
   unjudged: List<Id> = [],  // Redirects that may be counterexamples.
   pub readonly retries: Retries = Retries(),
   // Addresses that an earlier run gave up. They get all their attempts, whatever their pattern
@@ -123,7 +124,7 @@ fn Crawl.allows(self, id: Id) -> Bool { @unfetched_state(id) is :waiting }
 
 // Returns none when nothing is left that's worth a request.
 pub fn Crawl.next(edit self) -> Id? {
-  if (@lookout.next() else @next_recheck()) is some(id) { return id }
+  if (@renewal?.address else @lookout.next() else @next_recheck()) is some(id) { return id }
   @picks += 1
   if @picks % trial_interval == 0 and @next_trial() is some(id) { return id }
   if @next_by_rank() is some(id) { return id }
@@ -303,12 +304,17 @@ fn spread(ids: [Id], number: Int, count: Int) -> Id? {
 
 fn Crawl.is_waiting(self, id: Id) -> Bool { @ledger.entries[id].state is :waiting }
 
+// Whether the address that's being requested may be saved, or is only compared with what it showed.
+fn Crawl.is_first_fetch(self, id: Id) -> Bool {
+  @is_waiting(id) and not @lookout.is_asking_control()
+}
+
 // Takes in what was read from an address's answer. `keep` saves a document of that size and returns
 // its file's name, and `discard` removes an address's file. If either fails, the address isn't
 // recorded as saved, and the crawl has to end.
 pub fn Crawl.record<E>(
   edit self,
-  id: Id,
+  requested: Id,
   finding: Finding,
   keep: fn(Shelf, Document, Size) -> Text fails E,
   discard: fn(Id) fails E,
@@ -317,6 +323,10 @@ pub fn Crawl.record<E>(
   claim if old @lookout.is_site_down {
     Crawl.record_own never called and Crawl.record_trouble never called
   }
+
+  id = @renewal?.page else requested
+  @renewal = @renewal_after(requested, finding.answer)
+  if @renewal is not none { return }
 
   verdict = @lookout.judge(id, finding.sight, @is_waiting(id))
   for notice in @take_back(verdict.taken_back) { discard(notice) }
@@ -335,9 +345,14 @@ fn Crawl.sight_of(self, id: Id, answer: Answer, reading: Reading) -> Sight {
   match answer {
     :document(document) => Sight {
       ..sight,
-      is_behind_redirect: @redirect_targets.has(id),
+      is_behind_redirect: @renewal is not none
+        or (@is_first_fetch(id) and @redirect_targets.has(id)),
       is_html: page.is_html(document.media_type, document.body),
-      has_lost_its_text: @library.has(id) and @library.has_lost_its_text(id, reading),
+      has_lost_its_text: if @renewal is some(renewal) {
+        @library.has(renewal.page) and @library.has_lost_most_text(renewal.page, reading)
+      } else {
+        @library.has(id) and @library.has_lost_its_text(id, reading)
+      },
     }
     :redirect(location) => Sight { ..sight, look: lookout.redirect_to(location) }
     :gone(_) | :refused(_) => Sight { ..sight, look: :error }

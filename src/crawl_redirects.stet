@@ -7,6 +7,9 @@ fn Crawl.record_redirect(edit self, id: Id, location: Str) {
   target = @discover(link, id)
   @ledger.settle(id, :redirected(target))
   @redirect_targets.add(target)
+
+  // A way back may be no loop, but only a session code that has expired since it was given out.
+  if @leads.get(id) is some(hops) and hops.count(hop => hop == target) == 1 { @reopen(target) }
   if @is_worth_following(id, target) {
     @record_excused(id, :redirect)
     @leads[target] = (@leads.swap_remove(id) else []) + [id]
@@ -17,6 +20,13 @@ fn Crawl.record_redirect(edit self, id: Id, location: Str) {
 
   @redirects.get_or_insert(@layout_of(id).route, []).push(id)
   @unjudged.push(id)
+}
+
+fn Crawl.reopen(edit self, id: Id) {
+  if @ledger.entries[id].state is not :redirected(_) or not @allows(id) { return }
+  @unlearn(Set.of([id]))
+  @ledger.settle(id, :waiting)
+  @schedule.add(@patterns[id], id)
 }
 
 // An alias or a variant waits for its turn, unless the redirect came from one that was being
@@ -52,4 +62,25 @@ fn Crawl.rate_redirects(edit self, end: Id, yield: Yield) {
     schedule.record_dead_end(line)
     if variant?.precedes_find == true { schedule.keep_pace(line) }
   }
+}
+
+// An expired session code may be dropped by one redirect and replaced by the next, and the new one
+// may have expired too if the run stopped in between.
+const max_renewal_hops = 4
+
+// A page that's fetched a second time may redirect to get a new session code. What `address` shows
+// is then taken as that page's answer.
+pub data Renewal { page: Id, address: Id, hops: Int }
+
+// A redirect that leaves the route is no renewal, and is the page's answer itself.
+fn Crawl.renewal_after(edit self, requested: Id, answer: Answer) -> Renewal? {
+  :redirect(location) = answer else return none
+  if @renewal is none and @is_first_fetch(requested) { return none }
+  (page, hops) = (@renewal?.page else requested, @renewal?.hops else 0)
+  some(:web(next)) = address.resolve(@address_of(requested), location) else return none
+  if hops == max_renewal_hops or address.origin(next) != @origin { return none }
+  if @folders.lay_out(address.path_and_query(next)).route != @layout_of(page).route { return none }
+
+  target = @discover(:web(next), requested)
+  if @allows(target) { Renewal { page, address: target, hops: hops + 1 } } else { none }
 }

@@ -38,6 +38,7 @@ fn Crawl.obey(edit self, take robots: Robots, exclusions: [Text]) {
   if robots == @robots and exclusions == @exclusions { return }
   @robots = robots
   @exclusions = exclusions
+  @renewal = none
   var readmitted = List<Id>()
   for id in 0..@ledger.entries.size {
     invariant every done in 0..id { @follows_exclusions(done) }
@@ -119,6 +120,7 @@ pub fn Crawl.lose(edit self, pages: [Id]) -> Set<Id> {
   }
 
   @unlearn(ids)
+  if @renewal is some(renewal) and ids.has(renewal.page) { @renewal = none }
   in_order = ids.keys()
   for at, id in reverse in_order {
     invariant @has_none_saved(in_order[at..])

@@ -91,6 +91,13 @@ pub fn Library.has_lost_its_text(self, id: Id, again: Reading) -> Bool {
   not @content(@readings[id]).any(block => texts.has(block.text))
 }
 
+// Whether less than half of a page's own text is left, whatever its numbers are now.
+pub fn Library.has_lost_most_text(self, id: Id, again: Reading) -> Bool {
+  (content, outlines) = (@content(@readings[id]), again.sight().outlines)
+  left = content.filter(block => outlines.has(block.outline))
+  left.sum(block => block.size) * 2 < content.sum(block => block.size)
+}
+
 // A line is learned when two kinds of page have changed in one place, which most pages of their
 // routes have. One of them has to have kept some text, or a notice may have replaced them both.
 fn Library.learn_lines(edit self, id: Id, again: Reading) {

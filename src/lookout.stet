@@ -40,8 +40,9 @@ pub data Sight {
   size: Size = 0,  // Of a page's text.
   is_html: Bool = false,
   is_behind_redirect: Bool = false,
-  is_asked_once: Bool = false,      // It's an error that isn't requested again because of a doubt.
-  has_lost_its_text: Bool = false,  // It's a second fetch, and nothing of the first is left.
+  is_asked_once: Bool = false,  // It's an error that isn't requested again because of a doubt.
+  // It's a second fetch, and nothing of the first is left, or behind a redirect less than half.
+  has_lost_its_text: Bool = false,
 }
 
 pub fn redirect_to(location: Str) -> Look { :redirect(xxh.xxh64(outline.of(location).text)) }
@@ -85,14 +86,14 @@ pub data Verdict { trust: Trust, taken_back: List<Id> = [] }
 pub type Lookout {
   looks: Map<Id, Look> = Map(),  // What each address has been taken to show.
   controls: List<Control> = [],
-  own_looks: Set<Look> = Set(),       // Those that came again while the site was up.
-  notices: Set<Look> = Set(),         // The pages that a control has shown in place of its own.
+  own_looks: Set<Look> = Set(),  // Those that came again while the site was up.
+  notices: Set<Look> = Set(),  // The pages that a control has shown in place of its own.
   smallest: Map<Text, Size> = Map(),  // The least text on an HTML page, by route.
-  uneven_routes: Set<Text> = Set(),   // Those that have given an error or a redirect.
-  streak: Streak = Streak {},
-  detours: Streak = Streak {},  // Of the pages that came straight after their redirects.
-  pageless: List<Id> = [],      // The latest errors and redirects, with no linked page among them.
-  was_redirect: Bool = false,   // Whether the last answer was one.
+  uneven_routes: Set<Text> = Set(),  // Those that have given an error or a redirect.
+  answers: Streak = Streak {},  // It leaves out the pages that come straight after their redirects.
+  pages: Streak = Streak {},  // It leaves out the redirects.
+  pageless: List<Id> = [],  // The latest errors and redirects, with no linked page among them.
+  was_redirect: Bool = false,  // Whether the last answer was one.
   doubt: Doubt? = none,
   control: Size? = none,  // The position of the one that's being asked.
   pub readonly is_site_down: Bool = false,
@@ -107,6 +108,8 @@ pub fn Lookout.new() -> Lookout { Lookout {} }
 pub fn Lookout.next(self) -> Id? {
   if @control is some(at) { @controls[at].id } else { @doubted() }
 }
+
+pub fn Lookout.is_asking_control(self) -> Bool { @control is not none }
 
 pub fn Lookout.doubted(self) -> Id? { (try @doubt).id }
 
@@ -149,12 +152,11 @@ fn Lookout.weigh(edit self, id: Id, sight: Sight, is_waiting: Bool, round: Int) 
   // Redirects and their pages take turns, and either may be what's alike in a spell.
   was_redirect = replace(edit @was_redirect, sight.look is :redirect(_))
   is_detour = was_redirect and sight.is_behind_redirect and sight.look is :page(_)
-  if sight.look is :page(_) and not is_detour { @detours = Streak {} }
   is_suspect = @is_suspect(sight)
-  edit streak = if is_detour and not is_suspect { @detours } else { @streak }
-  streak.add(sight)
+  if not is_detour or is_suspect { @count_alike(sight) } else { @pages.add(sight) }
+  alike = if sight.look is :page(_) { @pages.size } else { @answers.size }
   is_repeated =
-    streak.size >= doubtful_run(sight.look, @own_looks.has(sight.look), sight.size < short_text)
+    alike >= doubtful_run(sight.look, @own_looks.has(sight.look), sight.size < short_text)
   if round <= max_rounds and (is_repeated or is_suspect) { @control = @best_control(sight) }
 
   if @control is not none {
@@ -164,6 +166,11 @@ fn Lookout.weigh(edit self, id: Id, sight: Sight, is_waiting: Bool, round: Int) 
 
   if is_waiting { @believe(id, sight) }
   :own
+}
+
+fn Lookout.count_alike(edit self, sight: Sight) {
+  @answers.add(sight)
+  if sight.look is not :redirect(_) { @pages.add(sight) }
 }
 
 // Whether an answer is in doubt even if it comes alone.
@@ -197,8 +204,8 @@ fn Lookout.best_control(self, doubted: Sight) -> Size? {
 
 fn Lookout.believe(edit self, id: Id, sight: Sight) {
   @looks[id] = sight.look
-  @streak.believe(id, sight.look)
-  @detours.believe(id, sight.look)
+  @answers.believe(id, sight.look)
+  @pages.believe(id, sight.look)
   if sight.look is not :page(_) {
     @pageless = @pageless.last_items(max_pageless - 1) + [id]
     if not sight.is_asked_once { @uneven_routes.add(sight.route) }
@@ -227,7 +234,9 @@ fn Lookout.hear_control(edit self, at: Size, sight: Sight) -> List<Id> {
   // A site may have several notices, or one whose words change.
   has_shrunk = sight.size * 2 < @controls[at].sight.size
   is_alike = sight.look == doubt.sight.look
-  @is_site_down = sight.look is not :page(_) or is_alike or has_shrunk or @notices.has(sight.look)
+  is_elsewhere = sight.is_behind_redirect and sight.has_lost_its_text
+  is_notice = is_alike or has_shrunk or is_elsewhere or @notices.has(sight.look)
+  @is_site_down = sight.look is not :page(_) or is_notice
   if @is_site_down { return @wait_for_site(at, doubt, sight) }
 
   // One that has failed may be gone for good, so this one is asked first from now on.
@@ -238,7 +247,7 @@ fn Lookout.hear_control(edit self, at: Size, sight: Sight) -> List<Id> {
   if doubt.id is none {
     @doubt = none
     @pageless.clear()
-    @streak = Streak {}
+    @answers = Streak {}
   }
 
   []
@@ -247,7 +256,7 @@ fn Lookout.hear_control(edit self, at: Size, sight: Sight) -> List<Id> {
 // Takes in a control's answer that shows the site to be down. Returns the addresses to take back.
 fn Lookout.wait_for_site(edit self, at: Size, doubt: Doubt, sight: Sight) -> List<Id> {
   look = doubt.sight.look
-  for suspect in [doubt.sight, @detours.sight else doubt.sight] {
+  for suspect in [doubt.sight, @pages.sight else doubt.sight] {
     if sight.look is :page(_) and sight.look == suspect.look and @is_unrelated(at, suspect) {
       @notices.add(sight.look)
     }
@@ -280,12 +289,12 @@ fn Lookout.is_unrelated(self, at: Size, doubted: Sight) -> Bool {
 // Takes in the answer of an address that was in doubt, now that the site has been up.
 fn Lookout.settle(edit self, doubt: Doubt, id: Id, sight: Sight, is_waiting: Bool) -> Verdict {
   first = doubt.sight
-  var earlier = Set.of(@streak.unchecked + replace(edit @pageless, []))
-  if @detours.sight?.look == first.look {
-    earlier.extend(replace(edit @detours, Streak {}).unchecked)
+  var earlier = Set.of(@answers.unchecked + replace(edit @pageless, []))
+  if first.look is :page(_) {
+    earlier.extend(replace(edit @pages, Streak { sight }).unchecked)
   }
 
-  @streak = Streak { sight }
+  @answers = Streak { sight }
   if @notices.has(sight.look) { return Verdict { trust: :notice } }
 
   // A box may have changed in between.
@@ -298,15 +307,15 @@ fn Lookout.settle(edit self, doubt: Doubt, id: Id, sight: Sight, is_waiting: Boo
   }
 
   // What comes again just after a spell may be the start of the next.
-  if @noticed.has(id) { @streak.size = 1 } else { @own_looks.add(first.look) }
+  if @noticed.has(id) { @count_alike(sight) } else { @own_looks.add(first.look) }
   if is_waiting { @believe(id, first) }
   Verdict { trust: :confirmed }
 }
 
 fn Lookout.take_back(edit self, ids: Set<Id>) -> List<Id> {
   @looks.retain((id, _) => not ids.has(id))
-  @streak.unchecked.retain(id => not ids.has(id))
-  @detours.unchecked.retain(id => not ids.has(id))
+  @answers.unchecked.retain(id => not ids.has(id))
+  @pages.unchecked.retain(id => not ids.has(id))
   @pageless.retain(id => not ids.has(id))
   ids.keys()
 }

@@ -97,7 +97,9 @@ pub fn save_pages(
       )
     )
 
-    if crawl.lookout.is_site_down {
+    if crawl.renewal is not none {
+      visitor.defer_backoff()
+    } else if crawl.lookout.is_site_down {
       if not was_down {
         Log.line("the site has stopped showing its pages, so waiting for it")
       }

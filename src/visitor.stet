@@ -60,7 +60,7 @@ pub unique type Visitor {
   retry_after: Duration = 0s,           // What the last response asked for.
   pub readonly backoff: Duration = 0s,  // What this program adds while the site seems overloaded.
   earlier_backoff: Duration = 0s,       // What it added before the last request.
-  lapsed_backoff: Duration = 0s,        // What it added before this run's robots.txt.
+  lapsed_backoff: Duration = 0s,        // What it added before robots.txt, or before a redirect.
   has_warned: Bool = false,
 }
   // Earlier runs may have had a larger budget, and this one then makes no request.
@@ -106,6 +106,10 @@ pub fn Visitor.obey_crawl_delay(edit self, delay: Duration) {
 
 // Takes the last response to mean that the site is overloaded, whatever its status was.
 pub fn Visitor.back_off(edit self) { @backoff = (@earlier_backoff * 2).clamp(2s, max_backoff) }
+
+// Takes the last response to say nothing of the site's load, so the next one's pause doubles as
+// this one's would have.
+pub fn Visitor.defer_backoff(edit self) { @lapsed_backoff = @earlier_backoff }
 
 // If the next response seems overloaded, the pause doubles from this one, which has been waited
 // out.
