@@ -29,11 +29,12 @@ None.
     following its redirects.
 17. Excluding is never final: a later run without that TEXT saves what was left out, as far as it
     would save any other link.
-18. A page with posts of its own isn't given up because it's behind a redirect.
+18. A page with posts of its own isn't given up because it's behind a redirect, or because other links
+    lead to pages that are already saved.
 19. Expired session codes cost only requests.
 
-README.md gives the limits of 2, 8 to 10 and 12 to 14, where a response's headers can't be had, the
-pages can't show what's a post or a notice, or the addresses which part picks out a page.
+README.md gives the limits of 2, 8 to 10, 12 to 14, 18 and 19, where a response's headers can't be had,
+the pages can't show what's a post or a notice, or the addresses which part picks out a page.
 
 ## Other rules
 
@@ -128,6 +129,9 @@ Comparing
 - Two empty pages neither agree nor disagree. A 404 or 410 counts as an empty page.
 - A redirect that ends at another page than the rules predict is a counterexample, and one that ends at
   a new post is a find for its variants. A redirect never counts as an agreement.
+- A query's first piece with no `=`, as in `?57-a-title`, is named as a path is: after 16 names in one
+  place, the rest are `*`. A value that has one word between two numbers, as `topic=57.msg900` does, makes
+  a pattern of its own, unless the word is a month or a weekday.
 - A rule covers one part in one route, such as `sid` in `/viewtopic.php`. Its part must have been
   harmless on two different texts somewhere on the site. `start=0` or `page=1` can have its own rule.
 - A word in `action=`, `mode=`, `page=` and the like belongs to the route, and is never ignored.
@@ -180,3 +184,4 @@ Abandoning
   each ignored part and each group of variants, and carries on if it finds something.
 - A part may be a post's number if no value of it has been fetched in the addresses of two pages. Its
   aliases, and each group of its variants, then get up to 100 more samples, spread over the pages.
+  Aliases of one page count apart if they were found on different pages.

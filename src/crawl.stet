@@ -258,11 +258,13 @@ fn Crawl.last_look_at_abandoned(edit self, schedule: Schedule) -> Id? {
 fn Crawl.book_close_looks_at_aliases(edit self, route: Route) {
   for part, rule in route.rules {
     if not rule.is_ignored or not @may_pick_out_a_page(part) { continue }
-    @book_close_looks(route.untried_aliases(part, id => if @is_waiting(id) {
-      @layout_of(id)
-    } else {
-      none
-    }))
+    @book_close_looks(
+      route.untried_aliases(
+        part,
+        id => if @is_waiting(id) { @layout_of(id) } else { none },
+        id => @ledger.entries[id].found_on,
+      )
+    )
   }
 }
 
@@ -462,11 +464,26 @@ fn Crawl.record_yield(edit self, id: Id, yield: Yield) {
   if @variant(id) is some(variant) {
     @spare.record(variant.group, yield)
     if variant.precedes_find { @spare.keep_pace(variant.group) }
+  } else if yield.is_dry() and @is_link_to_own_page(id) {
+    @schedule.record_excused(@patterns[id], yield)
   } else {
     @schedule.record(@patterns[id], yield)
   }
 
   @rate_redirects(id, yield)
+}
+
+// Whether an address was found on a page with new words, has that page's form, and has led to it
+// again, as a post's link does. The topic's later pages may have that form too.
+fn Crawl.is_link_to_own_page(self, id: Id) -> Bool {
+  link = @ledger.as_linked(id)
+  finder = @ledger.entries[link].found_on else return false
+  page = @stand_in(finder)?.id else finder
+  if not @fresh.has(page) or @layout_of(link).pattern != @layout_of(page).pattern { return false }
+  end = @ledger.destination(id)
+  shown = if @library.has(end) { end } else { @alias_of(end)?.id else return false }
+  shown == page
+    or (@library.is_repeat_of(shown, page) and @library.extra(shown, page) is not :new_text)
 }
 
 fn Crawl.record_excused(edit self, id: Id, yield: Yield) {

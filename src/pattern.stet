@@ -13,6 +13,10 @@ const verbs: [Str] = ["act", "action", "cmd", "do", "func", "mode", "module", "o
 
 const script_endings: [Str] = [".php", ".asp", ".aspx", ".cgi", ".pl", ".jsp", ".cfm"]
 
+const separators = ascii_set("&;")
+const digits = ascii_set("0123456789")
+const joiners = ascii_set(".,-_/:")
+
 // A stretch of an address. A piece that has a `part` is left out, or replaced by `blank`, if that
 // part is ignored.
 data Piece { separator: u8, text: Text, part: Text? = none, blank: Text? = none }
@@ -32,13 +36,35 @@ pub fn Folders.new() -> Folders { Folders {} }
 
 // Call this once for an address, before laying it out.
 pub fn Folders.add(edit self, path_and_query: Str) {
-  var folder = ""
-  for segment in path_and_query.cut('?').0.trim_prefix("/").split('/') {
+  (path, query) = path_and_query.cut('?')
+  script = @add_below("", path.trim_prefix("/"))
+  if title_in(query else "") is some(title) { _ = @add_below("{script}?", title) }
+}
+
+// Returns the folder that `path` leads to.
+fn Folders.add_below(edit self, top: Str, path: Str) -> Text {
+  var folder: Text = top
+  for segment in path.split('/') {
     name = segment.cut(';').0
     edit known = @names.get_or_insert(folder, Set())
     if known.size < max_names_in_folder { known.add(outline.of(name).text) }
     folder.add("/{@label(folder, name)}")
   }
+
+  folder
+}
+
+// A query's first piece with no value. It may be a path, as in showthread.php?57-a-title.
+fn title_in(query: Str) -> Str? {
+  query.split_in(separators).first_where(pair => not pair.has('='))
+}
+
+// What such a piece is called as a part, so that each title doesn't make a pattern of its own.
+fn Folders.name_of_title(self, script: Str, title: Str) -> Text {
+  top = "{script}?"
+  var folder = copy top
+  for name in title.split('/') { folder.add("/{@label(folder, name)}") }
+  folder[top.size + 1..]
 }
 
 pub fn Folders.lay_out(self, path_and_query: Str) -> Layout {
@@ -57,9 +83,13 @@ pub fn Folders.lay_out(self, path_and_query: Str) -> Layout {
     }
   }
 
-  query = if query_text is some(text) { query_pieces(text) } else { List<Piece>() }
+  var query = if query_text is some(text) { query_pieces(text) } else { List<Piece>() }
+  if edit query.first_where(piece => not piece.text.has('=')) is some(title) {
+    title.part = @name_of_title(route, title.text)
+  }
+
   fixed = query.filter(piece => piece.part is none).map(piece => piece.text)
-  varying = query.filter_map(piece => piece.part).map(name => "{name}=*")
+  varying = query.filter_map(piece => "{try piece.part}={form_of(piece.text.cut('=').1 else "")}")
   pattern = with_query(route, fixed + sorted_once(varying))
   Layout { route: with_query(route, fixed), pattern, path, query }
 }
@@ -86,6 +116,18 @@ fn query_pieces(query: Str) -> List<Piece> {
 
 // A name is outlined, or else `?1699` and `?1700` would be two patterns.
 fn parameter_name(pair: Str) -> Text { outline.of(pair.cut('=').0).text }
+
+// A word between two numbers, as in topic=57.msg900, makes another kind of link than topic=57.20.
+fn form_of(value: Str) -> Text {
+  word = value.trim_chars(digits)
+  name = word.trim_chars(joiners)
+  is_marked = not value.starts_with(word)
+    and not value.ends_with(word)
+    and not word.starts_with(name)
+    and name.bytes.all(c => c.is_letter())
+    and not outline.of(name).has_date
+  if is_marked { "*{word}*" } else { "*" }
+}
 
 fn is_verb(pair: Str) -> Bool {
   (name, some(value)) = pair.cut('=') else return false

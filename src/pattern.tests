@@ -59,3 +59,27 @@ test "with nothing ignored, the key is the address" (picks: List<u8>) {
   path = "/" + picks.map(pick => tokens[pick % 8]).join("")
   expect layout(path).key(_ => false) == path
 }
+
+test "a word between two numbers makes a pattern of its own, and no other value does" {
+  expect layout("/i?topic=57.msg900").pattern == "/i?topic=*.msg*"
+  expect layout("/i?topic=57/post-900").pattern == "/i?topic=*/post-*"
+  value =
+    each("", "57", "57.20", "57.new", "msg900", "9f3", "09-Jan-2027", "57-a-title-2", "1a-bc-2")
+  expect layout("/i?topic={value}").pattern == "/i?topic=*"
+}
+
+test "titles in a query stop making patterns, as they do in a path" {
+  (form, last) = each(
+    ("5-W&p=7", "/i?*=*&p=*"),
+    ("s=9f&5-W", "/i?*=*&s=*"),
+    ("threads/W.5/post-7", "/i?threads/*/post-#=*"),
+  )
+  var folders = Folders()
+  patterns = List.filled_by(20, i => {
+    target = "/i?" + form.replace("W", "x".repeat(i + 1))
+    folders.add(target)
+    folders.lay_out(target).pattern
+  })
+
+  expect Set.of(patterns[..16]).size == 16 and patterns[16..].all(pattern => pattern == last)
+}

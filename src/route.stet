@@ -80,23 +80,33 @@ pub fn Route.shares_a_value_of(self, part: Str) -> Bool {
   false
 }
 
-// One alias for each page and pattern in which an ignored part hasn't been tried. `layout_of` gives
-// none for an address that has been fetched since it was set aside.
-pub fn Route.untried_aliases(self, part: Str, layout_of: fn(Id) -> Layout?) -> List<Id> {
-  tried = Set.of(@samples.filter_map((_, layout) => @trial_of(part, layout)))
-  var aliases = Map<(Id, Text), Id>()
+// An ignored part is tried on a page, in a pattern, by a link on a page. A post's link on a topic's
+// second page is taken for the first page, and may be the only kind that doesn't show it.
+data Trial { page: Id, pattern: Text, found_on: Id? }
+
+// One alias for each trial of an ignored part that hasn't been made. `layout_of` gives none for an
+// address that has been fetched since it was set aside.
+pub fn Route.untried_aliases(
+  self,
+  part: Str,
+  layout_of: fn(Id) -> Layout?,
+  found_on: fn(Id) -> Id?,
+) -> List<Id> {
+  tried = Set.of(@samples.filter_map((id, layout) => @trial_of(part, layout, found_on(id))))
+  var aliases = Map<Trial, Id>()
   for id in @set_aside {
-    trial = @trial_of(part, layout_of(id) else continue) else continue
+    trial = @trial_of(part, layout_of(id) else continue, found_on(id)) else continue
     if not tried.has(trial) { _ = aliases.get_or_insert(trial, id) }
   }
 
   aliases.values()
 }
 
-// The page and the pattern in which fetching an address tries a part, if it does.
-fn Route.trial_of(self, part: Str, layout: Layout) -> (Id, Text)? {
-  id = (try @stand_in(layout)).id
-  if layout.value(part) != @samples[id].value(part) { (id, layout.pattern) } else { none }
+// The trial of a part that fetching an address makes, if it makes one.
+fn Route.trial_of(self, part: Str, layout: Layout, found_on: Id?) -> Trial? {
+  page = (try @stand_in(layout)).id
+  if layout.value(part) == @samples[page].value(part) { return none }
+  Trial { page, pattern: layout.pattern, found_on }
 }
 
 // Whether to fetch an address soon, because it would make a pair that tests an undecided part.

@@ -92,7 +92,7 @@ CASES = [
     (post_links, "vbulletin", 1000, 1000),
     (post_links, "vbulletin", 10000, 1500),
     (post_links, "xenforo", 1000, 1000),
-    (post_links, "yabb", 10000, 5700),  # Every post's link is fetched, which is README.md's limit.
+    (post_links, "yabb", 10000, 6100),  # Every post's link is fetched, which is README.md's limit.
 ]
 
 if __name__ == "__main__":
