@@ -125,3 +125,16 @@ test "a redirect to an excluded page is a counterexample once that page has been
 
   expect run.saved_under("/post") == 50
 }
+
+test "a board that's let in later has its topics saved, although their pattern was abandoned" {
+  run = change_of_mind("b=1", request => {
+    (board, id) = (request.number("b"), request.number("id"))
+    match request.path {
+      "/" => html(prose(-1), numbered(3, i => "/board?b={i}"))
+      "/board" => html(prose(-2 - board), numbered(20, i => "/t?id={board * 20 + i}"))
+      else => if id < 40 { html(prose(id)) } else { :gone("HTTP 404") }
+    }
+  })
+
+  expect run.saved_under("/t") == 40
+}

@@ -96,6 +96,31 @@ def bad_arguments(site):
         assert not site.requests and not os.path.exists(site.folder), text
 
 
-CASES = [profiles_and_a_change_of_mind, several_texts, added_later, redirect, disallowed_as_well, bad_arguments]
+def let_in_later(site, how, status):
+    def alter(address, response):
+        path, number = page_named_by(address)
+        if is_broken and (path, number) == ("/board", 3):
+            return Response(b"", 500)
+        is_deleted = path == "/topic" and number >= 360
+        return Response(b"<p>You can't read this topic.", status) if is_deleted else response
 
-check_side_by_side([(check, codes, case) for case in CASES for codes in (False, True)])
+    site.alter, is_broken = alter, how == "broken"
+    site.robots = "User-agent: *\nDisallow: /board?b=3" if how == "disallowed" else None
+    assert len(site.resume(*excluding("b=3") * (how == "excluded")).saved_topics()) == 335
+    is_broken = False
+    run = site.resume(*["--ignore-disallow"] * (how == "disallowed"))
+    assert run.saved_topics() == set(range(360)) and len(run.requests) <= 150, (site.folder, len(run.requests))
+
+
+CASES = [
+    (profiles_and_a_change_of_mind,),
+    (several_texts,),
+    (added_later,),
+    (redirect,),
+    (disallowed_as_well,),
+    (bad_arguments,),
+    *((let_in_later, how, status) for how in ("excluded", "disallowed", "broken") for status in (404, 200)),
+]
+
+if __name__ == "__main__":
+    check_side_by_side([(check, codes, *case) for case in CASES for codes in (False, True)])
