@@ -1,0 +1,93 @@
+// Rescues generated forums twice: in one run, and in several that leave some boards out at first.
+import ./robots
+import ./sites { Request, Rescue, Run, crawl_site, html, numbered, prose }
+import ./visitor { Answer }
+
+const boards = 6
+const per_board = 16
+const topics = boards * per_board
+
+type Board = Int where 0 <= it < boards
+type Deleted = Int where 0 <= it <= 50
+
+data Forum {
+  deleted: Deleted,  // How many of the last topics.
+  is_gone_with_404: Bool,
+  has_session_codes: Bool,
+  has_second_pages: Bool,  // Of each board, and of each topic.
+  has_archive: Bool,       // The last board also links to a topic of each other board.
+}
+
+fn Forum.page(self, request: Request, text: Str, targets: [Text]) -> Answer {
+  sid: Text = if @has_session_codes { "&sid=s{request.serial}" } else { "" }
+  html(text, (targets + ["/cal?m=0"]).map(target => "{target}{sid}"))
+}
+
+fn Forum.answer(self, request: Request) -> Answer {
+  (id, page) = (request.number("id"), request.number("page"))
+  next: List<Text> = if @has_second_pages and page == 0 {
+    ["{request.path}?id={id}&page=2"]
+  } else {
+    []
+  }
+
+  match request.path {
+    "/" => @page(request, prose(-1), numbered(boards, i => "/board?id={i}"))
+    "/board" => {
+      count = if @has_second_pages { per_board / 2 } else { per_board }
+      own = numbered(count, i => "/t?id={id * per_board + page / 2 * count + i}")
+      archived = if @has_archive and id == boards - 1 { boards - 1 } else { 0 }
+      others = numbered(archived, i => "/t?id={i * per_board}")
+      @page(request, prose(-2 - id * 3 - page), own + others + next)
+    }
+    "/cal" => {
+      month = request.number("m")
+      @page(request, "March {2000 + month}<p>No events", ["/cal?m={month + 1}"])
+    }
+    _ if id < topics - @deleted => @page(request, prose(id * 3 + page), next)
+    else => if @is_gone_with_404 { :gone("HTTP 404") } else { html("You can't read this topic.") }
+  }
+}
+
+type Bar = excluded | disallowed | broken
+
+// A run that leaves some boards out. It may stop before it's done.
+data Stage { bar: Bar, barred: [Board; 2], length: Length }
+type Length = Int where 20 <= it <= 400
+
+fn Forum.run_stage(self, edit rescue: Rescue, stage: Stage) {
+  paths = stage.barred.map(board => "/board?id={board}")
+  rescue.terms.exclusions = if stage.bar is :excluded { paths } else { [] }
+  disallowed: List<Text> = if stage.bar is :disallowed { paths } else { [] }
+  rescue.terms.robots =
+    robots.parse("User-agent: *\n" + disallowed.map(path => "Disallow: {path}\n").join(""))
+
+  // A broken board is only left out once it has had all its attempts.
+  length = if stage.bar is :broken { 3000 } else { stage.length }
+  _ = rescue.run(rescue.requested.size + length, request => {
+    is_barred = request.path == "/board" and stage.barred.has(request.number("id"))
+    if is_barred and stage.bar is :broken { :trouble("HTTP 500") } else { @answer(request) }
+  })
+}
+
+fn saved_pages(run: Run) -> Set<Int> {
+  Set.of(List.filled_by(topics * 3, seed => seed).filter(seed => run.has_saved(prose(seed))))
+}
+
+fn Forum.check(self, stages: [Stage]) {
+  var rescue = Rescue()
+  for stage in stages { @run_stage(edit rescue, stage) }
+  rescue.terms = Rescue().terms
+  run = rescue.run(3000, request => @answer(request))
+  unbroken = crawl_site(3000, request => @answer(request))
+  expect saved_pages(unbroken).difference(saved_pages(run)).keys() == []
+  expect run.is_finished and run.saved_under("/cal") <= 20 * (1 + stages.size)
+}
+
+test "pages that are let in later bring all that they would have brought at once" (
+  forum: Forum,
+  stages: [Stage; 2],
+) {
+  set_time_limit(120s)
+  forum.check(stages)
+}
