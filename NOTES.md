@@ -32,8 +32,9 @@ None.
 18. A page with posts of its own isn't given up because it's behind a redirect, or because other links
     lead to pages that are already saved.
 19. Expired session codes cost only requests.
+20. Letting a page in later also saves the pages behind it, as far as a run that never left it out would.
 
-README.md gives the limits of 2, 8 to 10, 12 to 14, 18 and 19, where a response's headers can't be had,
+README.md gives the limits of 2, 8 to 10, 12 to 14 and 18 to 20, where a response's headers can't be had,
 the pages can't show what's a post or a notice, or the addresses which part picks out a page.
 
 ## Other rules
@@ -80,7 +81,9 @@ Resuming
 - Second chances and a new `--patience` take effect once the run has tried robots.txt. A run that stops
   before then only notes which files are missing. A lower `--patience` can abandon a pattern at once.
 - An address that failed gets its three new attempts even in an abandoned pattern, and failing again
-  doesn't count against the pattern. One that was disallowed joins its pattern's line like a new link.
+  doesn't count against the pattern.
+- The lines for what a run lets in also take any waiting address that those pages link to, unless it's an
+  alias or a variant. The report numbers the runs that got as far as robots.txt.
 - A saved page whose file is missing or shorter than it was is requested first, and judged afresh, and
   so are its copies. What's left of their files stays, unlisted in index.csv, until they're fetched.
   A file that has only been edited is left alone, and a missing file in copies/ isn't fetched again.
@@ -96,8 +99,6 @@ Excluding
 - An excluded address that an earlier run aliased is skipped if its rule is withdrawn, and may be if its
   page's file is missing. One that was still waiting doesn't become an alias.
 - One that had failed stays failed, and gets its second chance when the TEXT is dropped.
-- When a TEXT is dropped, its addresses go to the front of their lines, and their patterns are forgiven
-  and get their last samples anew. They can then be aliased or abandoned like any others.
 - The tables and the lines go by this run's TEXTs, even if it stops before it has tried robots.txt.
 
 Spells

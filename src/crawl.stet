@@ -84,6 +84,9 @@ pub type Crawl {
   // Addresses that an earlier run gave up. They get all their attempts, whatever their pattern
   // does.
   second_chances: Set<Id> = Set(),
+  run: Int = 1,
+  // Addresses that an earlier run left out, and those behind them, with the run that let them in.
+  latecomers: Map<Id, Int> = Map(),
   kept_aliases: Set<Id> = Set(),  // Addresses that were aliases when they were excluded.
   // Addresses that are on another site only by their scheme or a "www.".
   pub readonly near_misses: List<Id> = [],
@@ -162,9 +165,10 @@ fn Crawl.next_trial(edit self) -> Id? {
   none
 }
 
+// A latecomer may still be in the line that it had before, too.
 fn Crawl.next_in_line(edit self) -> Id? {
   while @schedule.next() is some(id) {
-    if @is_waiting(id) and @admit(id) { return id }
+    if @is_waiting(id) and not @schedule.is_abandoned(@patterns[id]) and @admit(id) { return id }
   }
 
   none
@@ -735,9 +739,17 @@ fn Crawl.discover(edit self, link: Link, found_on: Id?) -> Id {
     :web(found) | :malformed(found) => found
   }
 
-  if @ledger.find(text) is some(known) { return known }
+  late_run = if found_on is some(page) { @latecomers.get(page) } else { none }
+  if @ledger.find(text) is some(known) {
+    if late_run is some(run) and run > (@latecomers.get(known) else 0) {
+      if @is_waiting(known) and not @is_likely_copy(known) { @let_in(known, run) }
+    }
+
+    return known
+  }
 
   id = @ledger.add(text, found_on)
+  if late_run is some(run) { @latecomers[id] = run }
   if @reason_to_skip(link) is some(why) {
     @ledger.settle(id, :skipped(why))
     if link is :web(_) and address.is_near_miss(text, @origin) { @near_misses.push(id) }
@@ -754,10 +766,18 @@ fn Crawl.line_up(edit self, id: Id) {
   layout = @layout_of(id)
   if @routes.get_or_insert(layout.route, Route()).book_trial(layout) { @trials.push_back(id) }
   trail = @ledger.trail(id, trail_length)
+  late: Text = if @latecomers.get(id) is some(run) { " (let in by run {run})" } else { "" }
   is_stray = not @schedule.lines.has(layout.pattern)
+    and not @schedule.lines.has(layout.pattern + late)
     and trail.size == trail_length
     and not trail.any(page => @fresh.has(page))
-  pattern: Str = if is_stray { stray_pattern } else { layout.pattern }
+  pattern = (if is_stray { stray_pattern } else { layout.pattern }) + late
+
+  // The route's last looks may have been taken before these addresses came.
+  if not late.is_empty() and not @schedule.lines.has(pattern) {
+    _ = @looks_by_route.swap_remove(layout.route)
+  }
+
   @patterns[id] = pattern
   @schedule.add(pattern, id)
 }

@@ -3,19 +3,25 @@ part of crawl
 
 pub fn Crawl.carry_on(edit self, take robots: Robots, patience: Patience, exclusions: [Text]) {
   @in_doubt = none  // The record doesn't have its bytes.
+  @run += 1
   @obey(robots, exclusions)
   for id in @retries.out_of_attempts() {
     if @ledger.entries[id].state is not :failed(_) or not @allows(id) { continue }
     @ledger.settle(id, :waiting)
     @retries.forgive(id)
     @second_chances.add(id)
+    @latecomers[id] = @run
     @schedule.add(@patterns[id], id)
   }
 
   @set_patience(patience)
 }
 
-pub fn Crawl.exclude(edit self, exclusions: [Text]) { @obey(@robots, exclusions) }
+// For a run that may have stopped before it could call `carry_on`.
+pub fn Crawl.exclude(edit self, exclusions: [Text]) {
+  @run += 1
+  @obey(@robots, exclusions)
+}
 
 spec fn Crawl.follows_exclusions(self, id: Id) -> Bool {
   state = @ledger.entries[id].state
@@ -39,7 +45,6 @@ fn Crawl.obey(edit self, take robots: Robots, exclusions: [Text]) {
   @robots = robots
   @exclusions = exclusions
   @renewal = none
-  var readmitted = List<Id>()
   for id in 0..@ledger.entries.size {
     invariant every done in 0..id { @follows_exclusions(done) }
 
@@ -52,27 +57,19 @@ fn Crawl.obey(edit self, take robots: Robots, exclusions: [Text]) {
     is_kept = state is :excluded(_) and @alias_of(id) is not none
     if is_kept { @kept_aliases.add(id) } else { _ = @kept_aliases.swap_remove(id) }
     @ledger.settle(id, state)
-    if state is not :waiting { continue }
-    if @patterns.has(id) { @schedule.add(@patterns[id], id) } else { @line_up(id) }
-    _ = @looks_by_line.swap_remove(@patterns[id])
-    if was is :excluded(_) { readmitted.push(id) }
+    if state is :waiting { @let_in(id, @run) }
   }
 
-  @make_up_for_exclusion(readmitted)
   var lookout = replace(edit @lookout, Lookout())
   lookout.limit_to(id => @allows(id))
   @lookout = lookout
 }
 
-// Their lines may have been given up, and their routes' last looks taken, while they were out.
-fn Crawl.make_up_for_exclusion(edit self, ids: [Id]) {
-  for id in ids { _ = @looks_by_route.swap_remove(@layout_of(id).route) }
-  for line, members in ids.group_by(id => @line_of(id)) {
-    edit schedule = if @schedule.lines.has(line) { @schedule } else { @spare }
-    schedule.put_first(line, members)
-    schedule.revive(line)
-    _ = @looks_by_line.swap_remove(line)
-  }
+// Each run's latecomers have lines of their own. In the others they'd be behind addresses that came
+// after them, or find that the line has been given up.
+fn Crawl.let_in(edit self, id: Id, run: Int) {
+  @latecomers[id] = run
+  @line_up(id)
 }
 
 // A line that this takes up again gets its last looks anew, if it's abandoned again.

@@ -93,13 +93,6 @@ pub fn Schedule.add(edit self, pattern: Str, id: Id) {
   @lines[pattern].waiting.push_back(id)
 }
 
-// These join a line ahead of all the others, or move there if they're in it.
-pub fn Schedule.put_first(edit self, pattern: Str, ids: [Id]) {
-  moved = Set.of(ids)
-  others = @empty_line(pattern).filter(id => not moved.has(id))
-  @lines[pattern].waiting = Deque.of(ids + others)
-}
-
 pub fn Schedule.empty_line(edit self, pattern: Str) -> List<Id> {
   claim every id: Id { result.has(id) == (old self).has_in_line(pattern, id) }
   claim every other: Text {

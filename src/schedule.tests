@@ -65,10 +65,3 @@ test "patterns that are kept going share the requests by how often each has brou
 
   expect served[0] > 3 * served[1] > 0
 }
-
-test "addresses that are put first are in line once" {
-  var schedule = Schedule(3)
-  for id in 0..4 { schedule.add("p", id) }
-  schedule.put_first("p", [2, 7])
-  expect schedule.empty_line("p") == [2, 7, 0, 1, 3]
-}
