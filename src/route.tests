@@ -203,3 +203,21 @@ test "a page that's forgotten is no counterexample, no agreement and no stand-in
   bench.forget(2)
   expect not bench.route.ignores("sid")
 }
+
+test "a post's number that was ignored first takes the blame from a session code" {
+  var bench = Bench {}
+  for n in 2..5 {
+    bench.fetch("id={n}&sid=a", "x".repeat(n))
+    bench.fetch("id={n}&sid=a&p={n}0", "x".repeat(n))
+  }
+
+  expect bench.route.ignores("p")
+  bench.fetch("p=1&sid=b", "moths")
+  bench.fetch("p=2&sid=c", "flies")
+  for n in 5..9 {
+    bench.fetch("id={n}&sid=d", "x".repeat(n))
+    bench.fetch("id={n}&sid=e", "x".repeat(n))
+  }
+
+  expect bench.route.ignores("sid") and not bench.route.ignores("p")
+}
