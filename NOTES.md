@@ -140,6 +140,9 @@ Comparing
   A part isn't ignored if two pages then differ only by a part that has been harmless in more routes,
   such as a session code, unless that one has been seen to matter in this route without it. If
   it's already ignored, it loses its rule when that alone would let the session code be ignored.
+- A part looks like a post's number if no value of it has been on two different pages. A page before and
+  after a reply is one page here, so long as either has half of the other. If such a part and another
+  have been harmless in as many routes, it's the one that takes the blame.
 - A suspect page is fetched a second time. Numbers that changed by themselves are then left out of
   that route's comparisons. If more changed than those and the changing lines, the page is no longer
   evidence, and a rule that it broke can be learned again. The second fetch isn't saved, and its
@@ -183,6 +186,6 @@ Abandoning
   requested once more, since the session code that it gave may have expired.
 - Before it ends with requests to spare, a run samples five addresses for each abandoned pattern,
   each ignored part and each group of variants, and carries on if it finds something.
-- A part may be a post's number if no value of it has been fetched in the addresses of two pages. Its
-  aliases, and each group of its variants, then get up to 100 more samples, spread over the pages.
+- If a part looks like a post's number in every route, its aliases, and each group of its variants, then
+  get up to 100 more samples, spread over the pages.
   Aliases of one page count apart if they were found on different pages.

@@ -287,7 +287,7 @@ fn Crawl.book_close_looks(edit self, ids: [Id]) {
 }
 
 fn Crawl.may_pick_out_a_page(self, part: Str) -> Bool {
-  not @routes.any((_, route) => route.shares_a_value_of(part))
+  not @routes.any((_, route) => route.shares_a_value_of(part, @library))
 }
 
 fn Crawl.next_close_look(edit self) -> Id? {

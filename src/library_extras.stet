@@ -49,6 +49,14 @@ pub fn Library.is_repeat_of(self, id: Id, other: Id) -> Bool {
   @closest(id) == other and @weight_on(other, blocks) * 2 > blocks.sum(block => block.weight())
 }
 
+// Whether either page has most of the other, as a topic does before and after a reply.
+pub fn Library.are_versions(self, a: Id, b: Id) -> Bool {
+  [(a, b), (b, a)].any(((page, other)) => {
+    blocks = @compared_blocks(@readings[page])
+    @weight_on(other, blocks) * 2 >= blocks.sum(block => block.weight())
+  })
+}
+
 fn Library.weight_on(self, page: Id, blocks: [Block]) -> Int {
   texts = @readings[page].texts()
   blocks.filter(block => texts.has(block.text)).sum(block => block.weight())

@@ -68,16 +68,23 @@ fn Route.parts_between(self, a: Layout, b: Layout) -> List<Text> {
 
 // Whether one value of a part has been seen in the addresses of two pages, as a session
 // code's is. A post's number never is.
-pub fn Route.shares_a_value_of(self, part: Str) -> Bool {
-  var keys = Map<(Text, Text), Text>()
-  for _, layout in @samples {
-    (value, key) = (layout.value(part), @key_without(layout, part))
-    if not value.is_empty() and keys.get_or_insert((layout.pattern, value), key) != key {
-      return true
-    }
+pub fn Route.shares_a_value_of(self, part: Str, library: Library) -> Bool {
+  var first_with_value = Map<(Text, Text), Id>()
+  for id, layout in @samples {
+    value = layout.value(part)
+    if value.is_empty() { continue }
+    first = first_with_value.get_or_insert((layout.pattern, value), id)
+    if first != id and not library.are_versions(first, id) { return true }
   }
 
   false
+}
+
+// While a session code has lost its rule, any two pages differ in that, and so none can show that a
+// post's number picks them out.
+fn Route.is_hidden_by_a_code(self, part: Str, library: Library) -> Bool {
+  @rules.any((other, rule) => rule.has_lapsed() and @shares_a_value_of(other, library))
+    and not @shares_a_value_of(part, library)
 }
 
 // An ignored part is tried on a page, in a pattern, by a link on a page. A post's link on a topic's
@@ -256,8 +263,19 @@ fn Route.withdraw(edit self, counterexample: Pair, library: Library) -> List<Id>
   // The new page may also differ from other samples, in parts that are still ignored.
   while @find_conflict(library, layout => @key(layout)) is some(pair) { @blame(pair) }
 
+  @suspend_hidden_parts(library)
   @rebuild_indexes()
   replace(edit @set_aside, [])
+}
+
+fn Route.suspend_hidden_parts(edit self, library: Library) {
+  claim every part: Text {
+    if @ignores(part) { (old self).ignores(part) }
+  }
+
+  for part in @rules.keys() {
+    if @ignores(part) and @is_hidden_by_a_code(part, library) { @rule_for(part).suspend() }
+  }
 }
 
 fn Route.suspects(self, pair: Pair) -> List<Text> {
@@ -390,6 +408,11 @@ fn Route.try_to_ignore(edit self, part: Str, harmless: HarmlessParts, library: L
     layout.key(other => other == part or @ignores(other) or innocent.has(other))
   })
 
+  if conflict is none and @is_hidden_by_a_code(part, library) {
+    @rule_for(part).suspend()
+    return false
+  }
+
   @rule_for(part).decide(conflict)
   if conflict is some(pair) { @doubt(pair) } else { @rebuild_indexes() }
   @ignores(part)
@@ -420,7 +443,12 @@ fn Route.misplaced_counterexample(
   if not @rules[part].has_enough_agreements() { return none }
   pair = try @rules[part].counterexample
   weaker = @rules.keys().filter(other => {
-    @ignores(other) and harmless[other].routes.size < harmless[part].routes.size
+    lead = harmless[part].routes.size - (harmless.get(other)?.routes.size else 0)
+    @ignores(other)
+      and (lead > 0
+        or (lead == 0
+          and @shares_a_value_of(part, library)
+          and not @shares_a_value_of(other, library)))
   })
 
   differing = @samples[pair.earlier].parts_differing_from(@samples[pair.later])

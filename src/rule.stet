@@ -38,6 +38,16 @@ pub fn Rule.refute(edit self, pair: Pair) {
   @counterexample = pair
 }
 
+// The comparisons can't be relied on for now, so the count starts again.
+pub fn Rule.suspend(edit self) {
+  claim not @is_ignored and @agreements.is_empty()
+
+  @is_ignored = false
+  @agreements.clear()
+}
+
+pub fn Rule.has_lapsed(self) -> Bool { @withdrawals > 0 and not @is_ignored }
+
 // For a counterexample that turned out to be the page changing by itself.
 pub fn Rule.dismiss_counterexample(edit self) {
   claim @is_ignored == old @is_ignored
