@@ -23,7 +23,13 @@ pub data History {
 pub fn History.is_new(self) -> Bool { @record_size == 0 }
 
 // Why a run can't use a folder.
-pub type Refusal = not_a_rescue | needs_resume | other_start(Text) | damaged | other_version
+pub type Refusal =
+  | not_a_rescue
+  | needs_resume
+  | other_start(Text)
+  | damaged
+  | other_version
+  | other_requests
 
 pub fn Refusal.text(self) -> Text {
   match self {
@@ -32,6 +38,10 @@ pub fn Refusal.text(self) -> Text {
     :other_start(start) => "its rescue started from {start}, so give that address"
     :damaged => "its rescue's record is damaged"
     :other_version => "its rescue's record wasn't written by this version of salvage"
+    :other_requests => {
+      Refusal.other_version.text()
+        + ", which would have made other requests, so use the one that began it, or a new folder"
+    }
   }
 }
 
@@ -130,7 +140,7 @@ fn History.lose(edit self, ids: [Id]) {
 
 fn History.replay(edit self, id: Id, finding: Finding) {
   edit crawl = @crawl else fail Refusal.other_version
-  if crawl.next() != id { fail Refusal.other_version }
+  if crawl.next() != id { fail Refusal.other_requests }
   target = copy crawl.address_of(id)
   var saved: archive.Filed? = none
   crawl.record(

@@ -73,7 +73,7 @@ test "a finding for another address than the crawl would request is refused" {
   finding = Crawl(history.start, terms.robots, 30).read(0, html("Home"))
   expect history.add(:finding(0, finding)) fails Refusal.other_version
   history.add(:terms(terms))
-  expect history.add(:finding(1, finding)) fails Refusal.other_version
+  expect history.add(:finding(1, finding)) fails Refusal.other_requests
 }
 
 table Barred  | path: Str {
