@@ -1,5 +1,5 @@
 // Crawls generated forums twice: as they are, and with each topic behind redirects.
-import ./sites { Request, Rescue, Run, html, numbered, prose }
+import ./sites { Request, Rescue, Run, crawl_site, html, numbered, prose }
 import ./visitor { Answer }
 
 const topics = 50
@@ -91,4 +91,41 @@ test "a spell costs no topic, even if the redirects go on working" (
   })
 
   expect run.is_finished and saved_topics(run).size == topics and not run.has_saved("Too busy")
+}
+
+type Count = Int where 1 <= it <= 10
+
+// An archive lists the moved topics first. Their old links follow, with a few others among them.
+test "links that redirect to saved topics cost none of the topics among them" (
+  has_session_codes: Bool,
+  before: Topic,
+  unmoved: Count,
+) {
+  set_time_limit(120s)
+  run = crawl_site(1000, request => {
+    id = request.number("id")
+    sid: Text = if has_session_codes { "&sid=s{request.serial}" } else { "" }
+    if request.path == "/" {
+      old_links = numbered(topics, i => "/t?f=3&id={i}")
+      links = numbered(topics, i => "/t?f=99&id={i}")
+        + old_links[..before]
+        + numbered(unmoved, i => "/t?f=3&id={topics + i}")
+        + old_links[before..]
+      return html(prose(-1), links.map(link => link + sid))
+    }
+
+    is_moved = request.number("f") == 3 and id < topics
+    if is_moved { :redirect("/t?f=99&id={id}{sid}") } else { html(prose(id)) }
+  })
+
+  expect run.is_finished and run.saved_under("/t") == topics + unmoved
+}
+
+test "links that all redirect to one topic are given up" {
+  run = crawl_site(1000, request => {
+    if request.path == "/" { return html(prose(-1), numbered(200, i => "/t?id={i}")) }
+    if request.number("id") == 0 { html(prose(0)) } else { :redirect("/t?id=0") }
+  })
+
+  expect run.is_finished and run.requested.size < 25
 }
