@@ -180,10 +180,11 @@ Abandoning
   itself. Month and weekday names are known in English only.
 - The text of links counts for little, so topics get more requests than the lists of them do.
 - A pattern is forgiven when one of its pages leads to a page with new words, even by way of redirects.
-- A redirect is followed at once, for up to 20 hops. One that leads to an alias or a variant isn't,
-  unless it came from one. Patterns get their turns by what comes at the end, and a chain that brings
+- A redirect is followed at once, for up to 20 hops. One that leads to an alias isn't, unless it came
+  from an alias or a variant. Patterns get their turns by what comes at the end, and a chain that brings
   nothing new counts once against each pattern on the way. An address that a chain comes back to is
   requested once more, since the session code that it gave may have expired.
+- The first redirect to a saved page with new words doesn't count against that page's own pattern.
 - Before it ends with requests to spare, a run samples five addresses for each abandoned pattern,
   each ignored part and each group of variants, and carries on if it finds something.
 - If a part looks like a post's number in every route, its aliases, and each group of its variants, then

@@ -491,6 +491,8 @@ fn Crawl.is_link_to_own_page(self, id: Id) -> Bool {
 }
 
 fn Crawl.record_excused(edit self, id: Id, yield: Yield) {
+  proved require yield.is_dry()
+
   variant = @variant(id) else return @schedule.record_excused(@patterns[id], yield)
   @spare.record_excused(variant.group, yield)
 }

@@ -6,20 +6,34 @@ fn Crawl.record_redirect(edit self, id: Id, location: Str) {
     else return @record_failure(id, "redirects to {location}")
   target = @discover(link, id)
   @ledger.settle(id, :redirected(target))
-  @redirect_targets.add(target)
+  page = @alias_of(target)?.id else target
+  is_old_address = @is_old_address(id, page)
+  @redirect_targets.extend([target, page])
 
   // A way back may be no loop, but only a session code that has expired since it was given out.
   if @leads.get(id) is some(hops) and hops.count(hop => hop == target) == 1 { @reopen(target) }
-  if @is_worth_following(id, target) {
+  is_followed = @is_worth_following(id, target)
+  if is_followed or is_old_address {
     @record_excused(id, :redirect)
-    @leads[target] = (@leads.swap_remove(id) else []) + [id]
-    @rechecks.push_front(target)
+    hops = (@leads.swap_remove(id) else []) + [id]
+    if is_followed {
+      @leads[target] = hops
+      @rechecks.push_front(target)
+    }
   } else {
     @record_yield(id, :redirect)
   }
 
   @redirects.get_or_insert(@layout_of(id).route, []).push(id)
   @unjudged.push(id)
+}
+
+// The first redirect to a page with new words, from an address of its own pattern, is where that
+// page used to be. It says nothing of the pages that haven't moved.
+fn Crawl.is_old_address(self, id: Id, page: Id) -> Bool {
+  @fresh.has(page)
+    and not @redirect_targets.has(page)
+    and @layout_of(page).pattern == @layout_of(id).pattern
 }
 
 fn Crawl.reopen(edit self, id: Id) {
@@ -29,12 +43,11 @@ fn Crawl.reopen(edit self, id: Id) {
   @schedule.add(@patterns[id], id)
 }
 
-// An alias or a variant waits for its turn, unless the redirect came from one that was being
-// checked.
+// An alias waits for its turn, unless the redirect came from a likely copy that was being checked.
 fn Crawl.is_worth_following(self, id: Id, target: Id) -> Bool {
   @is_waiting(target)
     and @ledger.redirects_to(id).size < ledger.max_hops
-    and (@is_likely_copy(id) or not @is_likely_copy(target))
+    and (@is_likely_copy(id) or @stand_in(target) is none)
 }
 
 fn Crawl.is_likely_copy(self, id: Id) -> Bool {

@@ -146,6 +146,8 @@ pub fn Schedule.record(edit self, pattern: Str, yield: Yield) {
 
 // Takes in a dry result that's no reason to abandon the pattern. It only takes a turn as one does.
 pub fn Schedule.record_excused(edit self, pattern: Str, yield: Yield) {
+  proved require yield.is_dry()
+
   claim @is_abandoned(pattern) == (old self).is_abandoned(pattern) and @keeps_all_of(old self)
 
   @open(pattern)
