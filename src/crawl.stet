@@ -266,7 +266,7 @@ fn Crawl.book_close_looks_at_aliases(edit self, route: Route) {
       route.untried_aliases(
         part,
         id => if @is_waiting(id) { @layout_of(id) } else { none },
-        id => @ledger.entries[id].found_on,
+        id => @ledger.finder(id),
       )
     )
   }

@@ -212,3 +212,13 @@ test "a second page that matches the last post says nothing of the first page" {
 test "a change that happens to fit every topic doesn't hide the one behind their copies" {
   check(Forum { ..usual, seed: 11, short_lead: 2, long_gap: 16, is_last_post_first: true })
 }
+
+test "a link isn't tried again for each copy of the board that it's on" {
+  check(Forum {
+    ..usual,
+    short_lead: 8,
+    long_gap: 7,
+    has_post_links: false,
+    has_all_page_links: false,
+  })
+}

@@ -53,6 +53,12 @@ pub fn Ledger.trail(self, id: Id, count: Size) -> List<Id> {
   trail
 }
 
+// The page on which an address was found, or the one that that's a copy of.
+pub fn Ledger.finder(self, id: Id) -> Id? {
+  page = try @entries[id].found_on
+  if @entries[page].state is :copy_of(original) { original } else { page }
+}
+
 // The redirects by which an address was found, nearest first.
 pub fn Ledger.redirects_to(self, id: Id) -> List<Id> {
   var hops = List<Id>(), at = id
