@@ -1,5 +1,8 @@
 # Reviews
 
+Bugs 1 and 2 of each review have since been fixed, and so has the gap about expired session codes. The owner
+has settled that robots.txt and its redirects are read whatever is excluded.
+
 ## 2027-01-09, at be69296
 
 I read the code and ran the built program against local forums. I tried odd links, redirects, huge pauses,
