@@ -1,41 +1,33 @@
 # Notes
 
-## Open questions
-None.
-
 ## Rules that must always hold
-1. The site never gets more requests than the budget.
-2. The site's requested pauses are always honored, also when the response that asks for one is compressed
-   or breaks off.
+1. The site never gets more requests than the budget, from all the runs of a rescue together.
+2. The site's requested pauses are always honored, also from one run to the next, and when the response
+   that asks for one is compressed or breaks off.
 3. An address part is ignored only after three comparisons agree.
-4. A later counterexample puts the skipped addresses back in line.
+4. A later counterexample puts the skipped addresses back in line. So does a check that finds a variant
+   with posts of its own, for the variants that were passed over.
 5. Every discovered address is recorded once, as saved, aliased, failed or skipped.
 6. A page that's recorded as saved is on the disk as it came, with any Content-Encoding undone, and an
    alias leads to such a page.
 7. A pattern is abandoned only after a long run of pages with nothing new, and each is accounted for.
 8. A changing line on every page costs no topics, and doesn't keep the run in an empty calendar.
 9. Two fetched pages whose posts differ are never recorded as one.
-10. Variants of saved pages never cost a linked page that hasn't been requested at all, beyond the
-    requests for a few checks.
-11. If a check finds a variant with posts of its own, those that were passed over go back in line.
-12. A spell in which the whole site shows a notice costs only time and requests. No page is given up
+10. A page with posts of its own isn't given up because it's behind a redirect, or because other links
+    lead to pages that are already saved. Variants of saved pages never cost a linked page that hasn't
+    been requested at all, beyond the requests for a few checks.
+11. A spell in which the whole site shows a notice costs only time and requests. No page is given up
     because of it, or recorded as saved or aliased when all that came is the notice.
+12. Expired session codes cost only requests.
 13. Stopping at any moment and carrying on loses no saved page, no discovered address and nothing that
     was learned. It costs at most five extra requests.
-14. All the runs of a rescue together keep within the budget, and honor the site's pauses, as one run
-    would.
-15. A run that's refused makes no request, and leaves the folder as it was.
-16. None of the budget is spent on an address that `--exclude` names, apart from reading robots.txt and
+14. A run that's refused makes no request, and leaves the folder as it was.
+15. None of the budget is spent on an address that `--exclude` names, apart from reading robots.txt and
     following its redirects.
-17. Excluding is never final: a later run without that TEXT saves what was left out, as far as it
-    would save any other link.
-18. A page with posts of its own isn't given up because it's behind a redirect, or because other links
-    lead to pages that are already saved.
-19. Expired session codes cost only requests.
-20. Letting a page in later also saves the pages behind it, as far as a run that never left it out would.
+16. Leaving a page out is never final. A later run that lets it in saves it and the pages behind it, as
+    far as a run that never left it out would.
 
-README.md gives the limits of 2, 8 to 10, 12 to 14 and 18 to 20, where a response's headers can't be had,
-the pages can't show what's a post or a notice, or the addresses which part picks out a page.
+README.md gives the limits of 1, 2, 8 to 13 and 16.
 
 ## Other rules
 
