@@ -21,7 +21,8 @@ shared type FakeSite {
 
 FakeSite is Peers {
   fn respond(edit self, request: PeerRequest) -> FakeResponse {
-    path = "/" + request.route[1..].join("/")
+    query = request.query.map((name, value) => "{name}={value}").join("&")
+    path = "/" + request.route[1..].join("/") + if query.is_empty() { "" } else { "?{query}" }
     earlier = @paths.count(other => other == path)
     @paths.push(path)
     @times.push(Clock.monotonic())
@@ -810,5 +811,79 @@ test "whatever stops a run, it requests nothing that's excluded, and the next ca
     expect not Peers.paths.has("/b")
     expect salvage("--budget 50 --resume").exit_code == 0
     expect_all_saved_and_listed()
+  })
+}
+
+const usual_options = "--budget 4000 --pause 0s --resume"
+
+test "a loop of redirects is followed twice, and then failed" {
+  with_tool(() => {
+    Peers.serve("/", [html(`<a href="/a">Apples</a>`)])
+    Peers.serve("/a", [redirect("/b")])
+    Peers.serve("/b", [redirect("/a")])
+    expect salvage(usual_options).exit_code == 0
+    expect Peers.paths == ["/robots.txt", "/", "/a", "/b", "/a", "/b"]
+    expect statuses() == ["saved", "failed", "failed"]
+    expect rows_of("addresses.csv")[1..].all(row => row[2] == "too many redirects")
+  })
+}
+
+test "the page at the end of a chain is saved, and up to 20 hops are its aliases" {
+  with_tool(() => {
+    hops = each(20, 21)
+    Peers.serve("/", [html("<a href=\"/hop?n={hops}\">Apples</a>")])
+    for n in 1..=hops { Peers.serve("/hop?n={n}", [redirect("/hop?n={n - 1}")]) }
+    Peers.serve("/hop?n=0", [html("<p>All about apples")])
+    expect salvage(usual_options).exit_code == 0
+
+    rows = rows_of("addresses.csv")
+    expect rows.size == hops + 2 and rows[hops + 1][..2] == ["/hop?n=0", "saved"]
+    expect rows_of("aliases.csv").map(row => "{row[0]} {row[2]}")
+      == List.filled_by(20, i => "/hop?n={20 - i} /hop?n=0")
+    if hops == 21 {
+      expect rows[1][..3] == ["/hop?n=21", "failed", "too many redirects"]
+    }
+  })
+}
+
+test "robots.txt is read behind five redirects, and taken to be missing behind six" {
+  with_tool(() => {
+    (hops, requests, status, detail): (Int, Int, Text, Text) =
+      each((5, 7, "skipped", "disallowed by robots.txt"), (6, 8, "saved", "pages/000001-a.html"))
+
+    Peers.serve("/", [html(`<a href="/a">Apples</a>`)])
+    Peers.serve("/a", [html("<p>All about apples")])
+    Peers.serve("/robots.txt", [redirect("/r1")])
+    for n in 1..hops { Peers.serve("/r{n}", [redirect("/r{n + 1}")]) }
+    Peers.serve("/r{hops}", [FakeResponse { body: "User-agent: *\nDisallow: /a" }])
+    expect salvage(usual_options).exit_code == 0
+    expect Peers.paths.size == requests and not Peers.paths.has("/r6")
+    expect rows_of("addresses.csv")[1] == ["/a", status, detail, "/"]
+  })
+}
+
+test "a spell's pauses go on doubling across the redirects that renew a session code" {
+  with_tool(() => {
+    (home, busy) = (html("<a href=a>One</a><a href=b>Two</a>"), html("Too busy"))
+    Peers.serve("/", [home, redirect("/?sid=1")])
+    Peers.serve("/?sid=1", [busy, busy, busy, busy, home])
+    Peers.serve("/a", [busy, html("Apples")])
+    Peers.serve("/b", [busy, html("Pears")])
+    expect salvage(usual_options).exit_code == 0
+    expect Peers.paths[4..8] == ["/", "/?sid=1", "/", "/?sid=1"]
+    expect Peers.gaps()[4..14] == [0, 2, 0, 4, 0, 8, 0, 16, 0, 0]
+  })
+}
+
+test "what a run lets in is reported under its number, even if it can make no request" {
+  with_tool(() => {
+    serve_fruit()
+    _ = salvage("--budget 50 --exclude /b")
+    _ = salvage("--budget 4 --resume")
+    expect read_file("out/report.txt")?.contains("/b (let in by run 2)") == true
+
+    // That run didn't get as far as robots.txt, so the next has the same number.
+    _ = salvage("--budget 50 --resume")
+    expect read_file("out/report.txt")?.contains("/b (let in by run 2)") == true
   })
 }
