@@ -1,4 +1,4 @@
-// Follows redirects, and rates each by the page that it leads to.
+// Follows redirects, and rates each and learns from it by the page that it leads to.
 part of crawl
 
 fn Crawl.record_redirect(edit self, id: Id, location: Str) {
@@ -75,6 +75,36 @@ fn Crawl.rate_redirects(edit self, end: Id, yield: Yield) {
     schedule.record_dead_end(line)
     if variant?.precedes_find == true { schedule.keep_pace(line) }
   }
+}
+
+fn Crawl.learn_variant_redirect(edit self, id: Id, page: Id) {
+  claim after Variants.learn_redirect returned :back_in_line(groups) {
+    every group in groups { @has_reprieved(group, old @spare) }
+  }
+
+  (layout, known) = (@layout_of(id), @ledger.entries.size)
+  route = @routes[layout.route]
+  lesson =
+    @variants.learn_redirect(id, page, layout, @patterns[id], route, @harmless, @library, known)
+  if lesson is :back_in_line(groups) { @reprieve(groups) }
+}
+
+// A redirect is a counterexample if it ends at another page than the rules take it for. Others
+// aren't made samples, or a notice that the site is down would stand in for the real page.
+fn Crawl.judge_redirect(edit self, id: Id) {
+  if @library.has(id) { return }
+  twin = @stand_in(id) else return
+  var page = @ledger.destination(id)
+  if @ledger.entries[page].state is :waiting | :excluded(_) {
+    page = @alias_of(page)?.id else return @unjudged.push(id)
+  }
+
+  if not @library.has(page) or @library.compare(twin.id, page) is not :different { return }
+
+  layout = @layout_of(id)
+  @library.add_redirect(id, layout.route, page)
+  @learn_rules(id, layout, none)
+  @recheck_doubts(layout.route)
 }
 
 // An expired session code may be dropped by one redirect and replaced by the next, and the new one

@@ -1,0 +1,166 @@
+// Learns from each page which addresses are aliases or variants, and puts them back in line if that
+// proves wrong.
+part of crawl
+
+// A reason to fetch a page again, and see what changes by itself. That's done when a route has had
+// `first` of them, then four times as many, and so on. Any page with just one post looks as if it
+// might have a changing line, so one of those isn't enough.
+table Suspicion | first: Int {
+  counter       | 1
+  changing_line | 4
+}
+
+fn Crawl.learn(edit self, id: Id, novelty: Novelty) {
+  layout = @layout_of(id)
+  @learn_rules(id, layout, if novelty is :copy_of(earlier) { earlier } else { none })
+  @learn_variants(id, layout)
+  @recheck_doubts(layout.route)
+
+  // A clock or a view counter makes a copy look like a page with new numbers.
+  if novelty is :numbers | :dates | :repeats {
+    @suspect(layout.route, :counter, @library.near_original(id))
+  }
+
+  // A changing line makes a copy or an empty page look like a page with other words.
+  if novelty is not :copy_of(_) {
+    @suspect(layout.route, :changing_line, @library.page_with_other_line(id))
+  }
+}
+
+fn Crawl.learn_rules(edit self, id: Id, layout: Layout, original: Id?) {
+  claim after Route.learn returned :back_in_line(ids) {
+    every alias in ids { @is_in_line(alias) }
+  }
+
+  match @routes[layout.route].learn(id, layout, original, @library, edit @harmless) {
+    :nothing => {}
+    // The copies that taught the rule won't be fetched any more, so they no longer count.
+    :rule_adopted => {
+      @forgive_pattern_of(id)
+      @unjudged.extend(@redirects.get(layout.route) else [])
+    }
+    :back_in_line(ids) => {
+      @put_back(ids)
+      _ = @looks_by_route.swap_remove(layout.route)
+    }
+  }
+}
+
+fn Crawl.learn_variants(edit self, id: Id, layout: Layout) {
+  claim after Variants.learn returned :back_in_line(groups) {
+    every group in groups { @has_reprieved(group, old @spare) }
+  }
+
+  claim @schedule.keeps_all_of(old @schedule)
+
+  known = @ledger.entries.size
+  match @variants.learn(
+    id,
+    layout,
+    @patterns[id],
+    @routes[layout.route],
+    @harmless,
+    @library,
+    known,
+  ) {
+    :nothing => {}
+    // The variants that taught this no longer count against their patterns.
+    :put_off(patterns) => for pattern in patterns { @schedule.revive(pattern) }
+    :back_in_line(groups) => @reprieve(groups)
+  }
+}
+
+fn Crawl.recheck_doubts(edit self, route: Str) {
+  for doubted in @routes[route].collect_doubts() { @rechecks.push_back(doubted) }
+}
+
+// `page` is the one that would settle the matter, or none if there's nothing to suspect.
+fn Crawl.suspect(edit self, route: Str, suspicion: Suspicion, page: Id?) {
+  id = page else return
+  edit count = @suspicions.get_or_insert((copy route, suspicion), 0)
+  count += 1
+  if count >= suspicion.first and is_power_of_four(count) { @rechecks.push_back(id) }
+}
+
+// The second fetch is only compared with the first, which stays in the archive.
+fn Crawl.record_recheck(edit self, id: Id, answer: Answer, again: Reading) {
+  claim after Route.retire returned ids {
+    every alias in ids { @is_in_line(alias) }
+  }
+
+  @schedule.record_check(@patterns[id])
+  if answer is not :document(_) or not @library.has(id) { return }
+  route = @layout_of(id).route
+  if not @library.recheck(id, again) {
+    @put_back(@routes[route].retire(id, @library))
+
+    // A witness calls no other, or a site that's always changing would be fetched over and over.
+    @witness = if @witness == id { none } else { @library.witness_for(id) }
+    if @witness is some(other) { @rechecks.push_front(other) }
+  }
+
+  // A line that one route has revealed may explain counterexamples in any other.
+  for _, edit each_route in @routes { each_route.reconsider(@library) }
+}
+
+fn Crawl.unlearn(edit self, ids: Set<Id>) {
+  @unjudged.retain(id => not ids.has(id))
+  for _, edit redirects in @redirects { redirects.retain(id => not ids.has(id)) }
+  routes = Set.of(ids.keys().filter(id => @library.has(id)).map(id => @layout_of(id).route))
+  if routes.is_empty() { return }
+
+  @fresh = @fresh.difference(ids)
+  @library.forget(ids)
+  @variants.forget(ids)
+  for _, edit record in @harmless { record.texts = record.texts.difference(ids) }
+  for route in routes { @put_back(@routes[route].forget(ids, @library)) }
+}
+
+spec fn Crawl.is_in_line(self, id: Id) -> Bool {
+  @patterns.get(id) is some(pattern) and @schedule.has_in_line(pattern, id)
+}
+
+fn Crawl.put_back(edit self, ids: [Id]) {
+  claim every id in ids { @is_in_line(id) }
+  claim @schedule.keeps_all_of(old @schedule)
+
+  for id in ids {
+    @schedule.add(@patterns[id], id)
+    @forgive_pattern_of(id)
+  }
+}
+
+// A variant neither counts against its pattern nor for it. Otherwise a rule that's adopted and
+// withdrawn each time a box changes would keep a run in the calendar.
+fn Crawl.forgive_pattern_of(edit self, id: Id) {
+  (layout, pattern) = (@layout_of(id), @patterns[id])
+  if @variants.find(id, layout, pattern, @routes[layout.route], @harmless) is none {
+    @schedule.revive(pattern)
+  }
+}
+
+spec fn Crawl.has_reprieved(self, group: Str, spare: Schedule) -> Bool {
+  every id: Id {
+    if spare.has_in_line(group, id) { @is_in_line(id) and @reprieved.has(id) }
+  }
+}
+
+fn Crawl.reprieve(edit self, groups: [Text]) {
+  claim every group in groups { @has_reprieved(group, old @spare) }
+  claim @schedule.keeps_all_of(old @schedule)
+
+  for at, group in groups {
+    invariant every done in groups[..at] { @has_reprieved(done, old @spare) }
+    invariant every name: Text, id: Id {
+      if (old @spare).has_in_line(name, id) {
+        @spare.has_in_line(name, id) or (@is_in_line(id) and @reprieved.has(id))
+      }
+    }
+
+    ids = @spare.empty_line(group)
+    @put_back(ids)
+    @reprieved.extend(ids)
+    @spare.revive(group)
+    _ = @looks_by_line.swap_remove(group)
+  }
+}

@@ -1,0 +1,108 @@
+// Picks the address to request next.
+part of crawl
+
+// At most one request in this many is made out of turn to complete a sample pair.
+const trial_interval = 10
+
+// Returns none when nothing is left that's worth a request.
+pub fn Crawl.next(edit self) -> Id? {
+  if (@renewal?.address else @lookout.next() else @next_recheck()) is some(id) { return id }
+  @picks += 1
+  if @picks % trial_interval == 0 and @next_trial() is some(id) { return id }
+  if @next_by_rank() is some(id) { return id }
+  @regroup_variants()
+  @next_by_rank()
+}
+
+// It may have been fetched before it was disallowed or excluded.
+fn Crawl.next_recheck(edit self) -> Id? {
+  while @rechecks.pop_front() is some(id) {
+    if @allows(id) { return id }
+  }
+
+  none
+}
+
+fn Crawl.next_by_rank(edit self) -> Id? {
+  @next_in_line()
+    else @next_retry()
+    else @next_second_chance()
+    else @last_look_at_aliases()
+    else @last_look_at_abandoned(@schedule)
+    else @next_variant()
+    else @last_look_at_abandoned(@spare)
+    else @next_close_look()
+    else @next_reprieved()
+}
+
+// A trial is in its pattern's line as well, so it isn't lost if it's dropped here.
+fn Crawl.next_trial(edit self) -> Id? {
+  while @trials.pop_front() is some(id) {
+    if @is_waiting(id) and @stand_in(id) is none { return id }
+  }
+
+  none
+}
+
+// A latecomer may still be in the line that it had before, too.
+fn Crawl.next_in_line(edit self) -> Id? {
+  while @schedule.next() is some(id) {
+    if @is_waiting(id) and not @schedule.is_abandoned(@patterns[id]) and @admit(id) { return id }
+  }
+
+  none
+}
+
+// With nothing else in line, there's nothing for the held addresses to wait for.
+fn Crawl.next_retry(edit self) -> Id? {
+  for id in @retries.release_all() { @schedule.add(@patterns[id], id) }
+  @next_in_line()
+}
+
+// Decides on an address whose turn has come. Returns true if it's to be fetched now.
+fn Crawl.admit(edit self, id: Id) -> Bool {
+  if @variant(id) is some(variant) {
+    // The 1st of a group is fetched as a check, then the 4th, the 16th and so on.
+    @variant_turns.increment(variant.group)
+    if is_power_of_four(@variant_turns[variant.group]) { return true }
+    @spare.add(variant.group, id)
+    return false
+  }
+
+  layout = @layout_of(id)
+  @routes[layout.route].admit(id, layout)
+}
+
+fn Crawl.next_variant(edit self) -> Id? {
+  while @spare.next() is some(id) {
+    if not @is_waiting(id) { continue }
+    if @variant(id) is some(variant) and not @spare.is_abandoned(variant.group) { return id }
+    @schedule.add(@patterns[id], id)  // It no longer belongs in the line that it came from.
+  }
+
+  none
+}
+
+// What has been learned since a variant was put off may have given it another place.
+fn Crawl.regroup_variants(edit self) {
+  for group in @spare.lines.keys() {
+    for id in @spare.empty_line(group) {
+      if @variant(id) is some(variant) and variant.group == group {
+        @spare.add(group, id)
+        if variant.precedes_find { @reprieved.add(id) }
+      } else {
+        @schedule.add(@patterns[id], id)
+      }
+    }
+  }
+}
+
+fn Crawl.next_reprieved(edit self) -> Id? {
+  while not @reprieved.is_empty() {
+    id = @reprieved.key_at(0)
+    _ = @reprieved.swap_remove(id)
+    if @is_waiting(id) and @stand_in(id) is none { return id }
+  }
+
+  none
+}
