@@ -17,7 +17,7 @@ import ./pattern { Folders, Layout }
 import ./retries { Retries }
 import ./robots { Robots }
 import ./route { HarmlessParts, Route, StandIn }
-import ./schedule { Patience, Schedule, Yield }
+import ./schedule { LineName, Patience, Schedule, Yield }
 import ./variants { Variant, Variants }
 import ./visitor { Answer, Document }
 
@@ -26,7 +26,7 @@ const trail_length = 3
 
 // A trap can make up endless patterns, as in /a/b/a/b/…, and each would be tried afresh. So those
 // that only turn up behind pages with no new words are treated as one.
-pub const stray_pattern = "(addresses found only behind pages with nothing new)"
+pub const stray_line = "(addresses found only behind pages with nothing new)"
 
 const disallowed = "disallowed by robots.txt"
 
@@ -57,9 +57,9 @@ pub type Crawl {
   pub readonly schedule: Schedule,
   // The variants, by group. They only get requests that are left over.
   pub readonly spare: Schedule,
-  pub readonly patterns: Map<Id, Text> = Map(),  // For each address that may be requested.
-  fresh: Set<Id> = Set(),                        // The pages that had new words.
-  redirects: Map<Text, List<Id>> = Map(),        // By route.
+  usual_lines: Map<Id, LineName> = Map(),  // For each address that may be requested.
+  fresh: Set<Id> = Set(),                  // The pages that had new words.
+  redirects: Map<Text, List<Id>> = Map(),  // By route.
   redirect_targets: Set<Id> = Set(),
   // The redirects that have been followed to an address, until its own result is in.
   leads: Map<Id, List<Id>> = Map(),
@@ -156,19 +156,23 @@ fn Crawl.line_up(edit self, id: Id) {
     and not @schedule.lines.has(layout.pattern + late)
     and trail.size == trail_length
     and not trail.any(page => @fresh.has(page))
-  pattern = (if is_stray { stray_pattern } else { layout.pattern }) + late
+  line = (if is_stray { stray_line } else { layout.pattern }) + late
 
   // The route's last looks may have been taken before these addresses came.
-  if not late.is_empty() and not @schedule.lines.has(pattern) {
+  if not late.is_empty() and not @schedule.lines.has(line) {
     _ = @looks_by_route.swap_remove(layout.route)
   }
 
-  @patterns[id] = pattern
-  @schedule.add(pattern, id)
+  @usual_lines[id] = line
+  @schedule.add(line, id)
 }
 
 fn Crawl.layout_of(self, id: Id) -> Layout {
   @folders.lay_out(address.path_and_query(@ledger.entries[id].address))
+}
+
+fn Crawl.have_same_pattern(self, a: Id, b: Id) -> Bool {
+  @layout_of(a).pattern == @layout_of(b).pattern
 }
 
 fn Crawl.reason_to_skip(self, link: Link) -> Text? {
@@ -186,15 +190,15 @@ fn Crawl.stand_in(self, id: Id) -> StandIn? {
 fn Crawl.variant(self, id: Id) -> Variant? {
   layout = @layout_of(id)
   route = @routes[layout.route]
-  variant = try @variants.find(id, layout, @patterns[id], route, @harmless)
+  variant = try @variants.find(id, layout, @usual_lines[id], route, @harmless)
   if route.stand_in(layout) is none { variant } else { none }
 }
 
 // The name of the line that accounts for an address, in the schedule or among the spare requests.
-pub fn Crawl.line_of(self, id: Id) -> Text { @variant(id)?.group else @patterns[id] }
+pub fn Crawl.line_of(self, id: Id) -> Text { @variant(id)?.group else @usual_lines[id] }
 
 // An alias needs no request, so it's still one if it has since been disallowed or excluded.
 fn Crawl.alias_of(self, id: Id) -> StandIn? {
   is_left_out = @ledger.entries[id].state is :excluded(_) and not @kept_aliases.has(id)
-  if @patterns.has(id) and not is_left_out { @stand_in(id) } else { none }
+  if @usual_lines.has(id) and not is_left_out { @stand_in(id) } else { none }
 }

@@ -57,7 +57,7 @@ test "a list of pages that differ only in their numbers is saved whole" {
 
 test "a trap that makes up new patterns is abandoned too" {
   run = crawl_site(1000, _ => html("Not found", ["a/", "b/"]))
-  expect run.is_finished and run.crawl.schedule.is_abandoned(stray_pattern)
+  expect run.is_finished and run.crawl.schedule.is_abandoned(stray_line)
 }
 
 // Five boards of ten topics. Each page has a new session code in all of its links.

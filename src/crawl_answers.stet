@@ -90,7 +90,7 @@ fn Crawl.take_back(edit self, noticed: [Id]) -> List<Id> {
   for id in ids {
     @ledger.settle(id, @unfetched_state(id))
     @retries.forgive(id)
-    @forgive_pattern_of(id)
+    @forgive_line_of(id)
     @rechecks.push_back(id)
   }
 
@@ -105,7 +105,7 @@ fn Crawl.record_own<E>(
 ) {
   answer = finding.answer
   if answer is not :trouble(_) {
-    for due in @retries.count_answer() { @schedule.add(@patterns[due], due) }
+    for due in @retries.count_answer() { @schedule.add(@usual_lines[due], due) }
   }
 
   if not @is_waiting(id) { return @record_recheck(id, answer, finding.reading) }
@@ -137,7 +137,7 @@ fn Crawl.record_document<E>(edit self, id: Id, finding: Finding, keep: fn(Shelf)
   }
 
   if novelty is :copy_of(_) and @stand_in(id) is not none {
-    @schedule.record_check(@patterns[id])
+    @schedule.record_check(@usual_lines[id])
     @rate_redirects(id, :copy_of_other)
   } else {
     @record_yield(id, @yield_of(id, novelty))
@@ -153,7 +153,7 @@ fn Crawl.record_document<E>(edit self, id: Id, finding: Finding, keep: fn(Shelf)
     _ = @looks_by_line.swap_remove(@line_of(id))
 
     // A page that has nothing new itself is still worth fetching if it leads to something.
-    for finder in @ledger.trail(@ledger.as_linked(id), 1) { @schedule.revive(@patterns[finder]) }
+    for finder in @ledger.trail(@ledger.as_linked(id), 1) { @schedule.revive(@usual_lines[finder]) }
   }
 
   @learn(id, novelty)
@@ -169,7 +169,7 @@ fn Crawl.record_trouble(edit self, id: Id, why: Str) {
     @ledger.settle(id, :failed(last))
   }
 
-  variant = @variant(id) else return @schedule.record_trouble(@patterns[id])
+  variant = @variant(id) else return @schedule.record_trouble(@usual_lines[id])
   @spare.record_trouble(variant.group)
 }
 

@@ -36,7 +36,7 @@ fn Crawl.learn_rules(edit self, id: Id, layout: Layout, original: Id?) {
     :nothing => {}
     // The copies that taught the rule won't be fetched any more, so they no longer count.
     :rule_adopted => {
-      @forgive_pattern_of(id)
+      @forgive_line_of(id)
       @unjudged.extend(@redirects.get(layout.route) else [])
     }
     :back_in_line(ids) => {
@@ -57,15 +57,15 @@ fn Crawl.learn_variants(edit self, id: Id, layout: Layout) {
   match @variants.learn(
     id,
     layout,
-    @patterns[id],
+    @usual_lines[id],
     @routes[layout.route],
     @harmless,
     @library,
     known,
   ) {
     :nothing => {}
-    // The variants that taught this no longer count against their patterns.
-    :put_off(patterns) => for pattern in patterns { @schedule.revive(pattern) }
+    // The variants that taught this no longer count against their lines.
+    :put_off(lines) => for line in lines { @schedule.revive(line) }
     :back_in_line(groups) => @reprieve(groups)
   }
 }
@@ -88,7 +88,7 @@ fn Crawl.record_recheck(edit self, id: Id, answer: Answer, again: Reading) {
     every alias in ids { @is_in_line(alias) }
   }
 
-  @schedule.record_check(@patterns[id])
+  @schedule.record_check(@usual_lines[id])
   if answer is not :document(_) or not @library.has(id) { return }
   route = @layout_of(id).route
   if not @library.recheck(id, again) {
@@ -117,7 +117,7 @@ fn Crawl.unlearn(edit self, ids: Set<Id>) {
 }
 
 spec fn Crawl.is_in_line(self, id: Id) -> Bool {
-  @patterns.get(id) is some(pattern) and @schedule.has_in_line(pattern, id)
+  @usual_lines.get(id) is some(line) and @schedule.has_in_line(line, id)
 }
 
 fn Crawl.put_back(edit self, ids: [Id]) {
@@ -125,17 +125,17 @@ fn Crawl.put_back(edit self, ids: [Id]) {
   claim @schedule.keeps_all_of(old @schedule)
 
   for id in ids {
-    @schedule.add(@patterns[id], id)
-    @forgive_pattern_of(id)
+    @schedule.add(@usual_lines[id], id)
+    @forgive_line_of(id)
   }
 }
 
-// A variant neither counts against its pattern nor for it. Otherwise a rule that's adopted and
+// A variant neither counts against its usual line nor for it. Otherwise a rule that's adopted and
 // withdrawn each time a box changes would keep a run in the calendar.
-fn Crawl.forgive_pattern_of(edit self, id: Id) {
-  (layout, pattern) = (@layout_of(id), @patterns[id])
-  if @variants.find(id, layout, pattern, @routes[layout.route], @harmless) is none {
-    @schedule.revive(pattern)
+fn Crawl.forgive_line_of(edit self, id: Id) {
+  (layout, line) = (@layout_of(id), @usual_lines[id])
+  if @variants.find(id, layout, line, @routes[layout.route], @harmless) is none {
+    @schedule.revive(line)
   }
 }
 

@@ -47,7 +47,7 @@ fn Crawl.next_trial(edit self) -> Id? {
 // A latecomer may still be in the line that it had before, too.
 fn Crawl.next_in_line(edit self) -> Id? {
   while @schedule.next() is some(id) {
-    if @is_waiting(id) and not @schedule.is_abandoned(@patterns[id]) and @admit(id) { return id }
+    if @is_waiting(id) and not @schedule.is_abandoned(@usual_lines[id]) and @admit(id) { return id }
   }
 
   none
@@ -55,7 +55,7 @@ fn Crawl.next_in_line(edit self) -> Id? {
 
 // With nothing else in line, there's nothing for the held addresses to wait for.
 fn Crawl.next_retry(edit self) -> Id? {
-  for id in @retries.release_all() { @schedule.add(@patterns[id], id) }
+  for id in @retries.release_all() { @schedule.add(@usual_lines[id], id) }
   @next_in_line()
 }
 
@@ -77,7 +77,7 @@ fn Crawl.next_variant(edit self) -> Id? {
   while @spare.next() is some(id) {
     if not @is_waiting(id) { continue }
     if @variant(id) is some(variant) and not @spare.is_abandoned(variant.group) { return id }
-    @schedule.add(@patterns[id], id)  // It no longer belongs in the line that it came from.
+    @schedule.add(@usual_lines[id], id)  // It no longer belongs in the line that it came from.
   }
 
   none
@@ -91,7 +91,7 @@ fn Crawl.regroup_variants(edit self) {
         @spare.add(group, id)
         if variant.precedes_find { @reprieved.add(id) }
       } else {
-        @schedule.add(@patterns[id], id)
+        @schedule.add(@usual_lines[id], id)
       }
     }
   }

@@ -19,9 +19,11 @@ fn Crawl.yield_of(self, id: Id, novelty: Novelty) -> Yield {
 }
 
 // Pages that differ only in their numbers may be data, such as scores. But if each leads to the
-// next, they may also go on for ever.
+// next, they may also go on for ever. This goes by lines and not by patterns, since it's a line
+// that would never be abandoned, and a trap's line has many patterns.
 fn Crawl.feeds_itself(self, id: Id) -> Bool {
-  @ledger.trail(@ledger.as_linked(id), trail_length).any(page => @patterns[page] == @patterns[id])
+  @ledger.trail(@ledger.as_linked(id), trail_length)
+    .any(page => @usual_lines[page] == @usual_lines[id])
 }
 
 // What a variant brings says nothing of the pages in its pattern that haven't been tried.
@@ -30,9 +32,9 @@ fn Crawl.record_yield(edit self, id: Id, yield: Yield) {
     @spare.record(variant.group, yield)
     if variant.precedes_find { @spare.keep_pace(variant.group) }
   } else if yield.is_dry() and @is_link_to_own_page(id) {
-    @schedule.record_excused(@patterns[id], yield)
+    @schedule.record_excused(@usual_lines[id], yield)
   } else {
-    @schedule.record(@patterns[id], yield)
+    @schedule.record(@usual_lines[id], yield)
   }
 
   @rate_redirects(id, yield)
@@ -44,7 +46,7 @@ fn Crawl.is_link_to_own_page(self, id: Id) -> Bool {
   link = @ledger.as_linked(id)
   finder = @ledger.entries[link].found_on else return false
   page = @stand_in(finder)?.id else finder
-  if not @fresh.has(page) or @layout_of(link).pattern != @layout_of(page).pattern { return false }
+  if not @fresh.has(page) or not @have_same_pattern(link, page) { return false }
   end = @ledger.destination(id)
   shown = if @library.has(end) { end } else { @alias_of(end)?.id else return false }
   shown == page
@@ -54,6 +56,6 @@ fn Crawl.is_link_to_own_page(self, id: Id) -> Bool {
 fn Crawl.record_excused(edit self, id: Id, yield: Yield) {
   proved require yield.is_dry()
 
-  variant = @variant(id) else return @schedule.record_excused(@patterns[id], yield)
+  variant = @variant(id) else return @schedule.record_excused(@usual_lines[id], yield)
   @spare.record_excused(variant.group, yield)
 }

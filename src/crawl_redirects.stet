@@ -29,18 +29,17 @@ fn Crawl.record_redirect(edit self, id: Id, location: Str) {
 }
 
 // The first redirect to a page with new words, from an address of its own pattern, is where that
-// page used to be. It says nothing of the pages that haven't moved.
+// page used to be. It says nothing of the pages that haven't moved. This goes by patterns and not
+// by lines, since it's about the addresses' form, and another run may have let one of them in.
 fn Crawl.is_old_address(self, id: Id, page: Id) -> Bool {
-  @fresh.has(page)
-    and not @redirect_targets.has(page)
-    and @layout_of(page).pattern == @layout_of(id).pattern
+  @fresh.has(page) and not @redirect_targets.has(page) and @have_same_pattern(page, id)
 }
 
 fn Crawl.reopen(edit self, id: Id) {
   if @ledger.entries[id].state is not :redirected(_) or not @allows(id) { return }
   @unlearn(Set.of([id]))
   @ledger.settle(id, :waiting)
-  @schedule.add(@patterns[id], id)
+  @schedule.add(@usual_lines[id], id)
 }
 
 // An alias waits for its turn, unless the redirect came from a likely copy that was being checked.
@@ -60,7 +59,7 @@ fn Crawl.rate_redirects(edit self, end: Id, yield: Yield) {
   followed = @leads.swap_remove(end) else []
   if yield.rest is some(rest) {
     for hop in Set.of(@ledger.redirects_to(end) + followed) {
-      @schedule.revive(@patterns[hop], rest)
+      @schedule.revive(@usual_lines[hop], rest)
       _ = @looks_by_line.swap_remove(@line_of(hop))
       @learn_variant_redirect(hop, end)
     }
@@ -85,7 +84,7 @@ fn Crawl.learn_variant_redirect(edit self, id: Id, page: Id) {
   (layout, known) = (@layout_of(id), @ledger.entries.size)
   route = @routes[layout.route]
   lesson =
-    @variants.learn_redirect(id, page, layout, @patterns[id], route, @harmless, @library, known)
+    @variants.learn_redirect(id, page, layout, @usual_lines[id], route, @harmless, @library, known)
   if lesson is :back_in_line(groups) { @reprieve(groups) }
 }
 

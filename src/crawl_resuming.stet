@@ -11,7 +11,7 @@ pub fn Crawl.carry_on(edit self, take robots: Robots, patience: Patience, exclus
     @retries.forgive(id)
     @second_chances.add(id)
     @latecomers[id] = @run
-    @schedule.add(@patterns[id], id)
+    @schedule.add(@usual_lines[id], id)
   }
 
   @set_patience(patience)

@@ -90,9 +90,9 @@ pub fn pattern_account(crawl: Crawl, fates: [Fate]) -> Text {
   }
 
   var abandoned = "", others = "", variants = ""
-  for pattern, _ in crawl.schedule.lines {
-    entry = line_account(crawl, crawl.schedule, pattern, skipped)
-    if crawl.schedule.is_abandoned(pattern) { abandoned.add(entry) } else { others.add(entry) }
+  for name, _ in crawl.schedule.lines {
+    entry = line_account(crawl, crawl.schedule, name, skipped)
+    if crawl.schedule.is_abandoned(name) { abandoned.add(entry) } else { others.add(entry) }
   }
 
   for group, _ in crawl.spare.lines {

@@ -1,27 +1,27 @@
-// Serves two endless patterns, and returns how many requests the second one got.
+// Serves two endless lines, and returns how many requests the second one got.
 fn share_of_second(first: Yield, second: Yield, requests: Int) -> Int {
   var schedule = Schedule(30), count = 0
   schedule.add("first", 0)
   schedule.add("second", 1)
   for _ in 0..requests {
     id = schedule.next() else break
-    pattern = if id == 0 { "first" } else { "second" }
-    schedule.record(pattern, if id == 0 { first } else { second })
-    schedule.add(pattern, id)
+    name = if id == 0 { "first" } else { "second" }
+    schedule.record(name, if id == 0 { first } else { second })
+    schedule.add(name, id)
     count += id
   }
 
   count
 }
 
-test "requests go to the patterns that keep yielding" {
+test "requests go to the lines that keep yielding" {
   expect share_of_second(:much_new, :much_new, 100) == 50
   expect share_of_second(:much_new, :little_new, 90) == 10
   expect share_of_second(:much_new, :empty, 100) == 3
   expect share_of_second(:much_new, :empty, 100_000) == 30
 }
 
-test "a pattern is abandoned just when its latest results were all dry" (yields: List<Yield>) {
+test "a line is abandoned just when its latest results were all dry" (yields: List<Yield>) {
   var schedule = Schedule(3)
   schedule.add("p", 7)
   for yield in yields { schedule.record("p", yield) }
@@ -30,7 +30,7 @@ test "a pattern is abandoned just when its latest results were all dry" (yields:
   expect (schedule.next() is none) == is_spent
 }
 
-test "checks neither stall a good pattern nor abandon it" {
+test "checks neither stall a good line nor abandon it" {
   var schedule = Schedule(3)
   schedule.add("p", 0)
   schedule.record("p", :much_new)
@@ -38,7 +38,7 @@ test "checks neither stall a good pattern nor abandon it" {
   expect schedule.lines["p"].rest == 1 and not schedule.is_abandoned("p")
 }
 
-test "an abandoned pattern keeps its line, and can be revived" {
+test "an abandoned line keeps its addresses, and can be revived" {
   var schedule = Schedule(1)
   for id in 0..2 { schedule.add("p", id) }
   expect schedule.next() == 0
@@ -48,7 +48,7 @@ test "an abandoned pattern keeps its line, and can be revived" {
   expect schedule.next() == 1
 }
 
-test "patterns that are kept going share the requests by how often each has brought something" {
+test "lines that are kept going share the requests by how often each has brought something" {
   var schedule = Schedule(3), served = [0, 0]
   (names, results_per_find) = (["often", "seldom"], [10, 40])
   for id in 0..2 { schedule.add(names[id], id) }

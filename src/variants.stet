@@ -1,10 +1,12 @@
 // Learns which changes to an address keep bringing nothing new, even if the pages aren't the same.
 // An address that differs from a fetched one only by such a change is a *variant* of it. That makes
-// it no alias, and only means that it can wait.
+// it no alias, and only means that it can wait. It's learned for each line apart, and `line` is
+// always the name of an address's usual one.
 import ./ledger { Id }
 import ./library { Library }
 import ./pattern { Layout }
 import ./route { HarmlessParts, Route, is_more_widely_harmless }
+import ./schedule { LineName }
 
 // How many more results without new text it takes for a change to count as fruitless. Each find
 // adds one, so a few deleted topics don't outweigh all those before them.
@@ -21,10 +23,10 @@ data Change {
   parts: List<Text>,
   // The fetched pages, by their addresses without the parts.
   first_with_key: Map<Text, Id> = Map(),
-  originals: Set<Id> = Set(),          // Those that it has only repeated.
-  credits: Map<Text, Credit> = Map(),  // By pattern.
-  // For each pattern in which it has had a find, how many addresses were known at the latest.
-  known_at_find: Map<Text, Size> = Map(),
+  originals: Set<Id> = Set(),  // Those that it has only repeated.
+  credits: Map<LineName, Credit> = Map(),
+  // For each line in which it has had a find, how many addresses were known at the latest.
+  known_at_find: Map<LineName, Size> = Map(),
 }
 
 fn Change.key(self, layout: Layout) -> Text { layout.key(part => @parts.has(part)) }
@@ -33,7 +35,7 @@ fn Change.index(edit self, id: Id, layout: Layout) {
   _ = @first_with_key.get_or_insert(@key(layout), id)
 }
 
-fn Change.credit(self, pattern: Str) -> Credit { @credits.get(pattern) else first_credit }
+fn Change.credit(self, line: Str) -> Credit { @credits.get(line) else first_credit }
 
 fn Change.is_within(self, other: Change) -> Bool {
   @parts.size < other.parts.size and @parts.all(part => other.parts.has(part))
@@ -46,9 +48,9 @@ pub type Variants {
 
 pub fn Variants.new() -> Variants { Variants {} }
 
-// `group` names the variants that share a pattern and a change. One that was discovered before a
+// `group` names the variants that share a line and a change. One that was discovered before a
 // find among them is never given up.
-pub data Variant { original: Id, parts: List<Text>, group: Text, precedes_find: Bool }
+pub data Variant { original: Id, parts: List<Text>, group: LineName, precedes_find: Bool }
 
 // An ignored session code doesn't split a group. Any other ignored part does, since its rule may be
 // wrong, and its few variants would be lost among the code's thousands.
@@ -58,47 +60,47 @@ fn Change.telling_parts(self, route: Route, tally: HarmlessParts) -> List<Text> 
   @parts.filter(part => not unruled.all(other => is_more_widely_harmless(part, other, tally)))
 }
 
-fn group_of(pattern: Str, change: Change, route: Route, tally: HarmlessParts) -> Text {
-  "{pattern}, differing only in {change.telling_parts(route, tally).join(" and ")}"
+fn group_of(line: Str, change: Change, route: Route, tally: HarmlessParts) -> LineName {
+  "{line}, differing only in {change.telling_parts(route, tally).join(" and ")}"
 }
 
 pub fn Variants.find(
   self,
   id: Id,
   layout: Layout,
-  pattern: Str,
+  line: Str,
   route: Route,
   tally: HarmlessParts,
 ) -> Variant? {
-  // It takes another fetched page, and a change that has used up its tries in this pattern.
+  // It takes another fetched page, and a change that has used up its tries in this line.
   claim if result is some(variant) {
     variant.original != id
       and @harmless.has(variant.parts)
       and any change in @changes[layout.route] {
-        change.parts == variant.parts and change.credit(pattern) == 0
+        change.parts == variant.parts and change.credit(line) == 0
       }
   }
 
-  (at, original) = try @nearest_change(id, layout, pattern, none)
+  (at, original) = try @nearest_change(id, layout, line, none)
   change = @changes[layout.route][at]
-  if not @is_fruitless(change, pattern) { return none }
+  if not @is_fruitless(change, line) { return none }
 
   // The find may be filed under another change, if a session code was ignored then or is now.
   precedes_find = @changes[layout.route].any(other => {
-    id < (other.known_at_find.get(pattern) else 0)
+    id < (other.known_at_find.get(line) else 0)
       and other.telling_parts(route, tally).all(part => change.parts.has(part))
   })
 
   Variant {
     original,
     parts: change.parts,
-    group: group_of(pattern, change, route, tally),
+    group: group_of(line, change, route, tally),
     precedes_find,
   }
 }
 
-fn Variants.is_fruitless(self, change: Change, pattern: Str) -> Bool {
-  change.credit(pattern) == 0 and @harmless.has(change.parts)
+fn Variants.is_fruitless(self, change: Change, line: Str) -> Bool {
+  change.credit(line) == 0 and @harmless.has(change.parts)
 }
 
 // The position of the smallest change that leads to the address from another fetched page, and that
@@ -108,7 +110,7 @@ fn Variants.nearest_change(
   self,
   id: Id,
   layout: Layout,
-  pattern: Str,
+  line: Str,
   behind: List<Text>?,
 ) -> (Int, Id)? {
   claim if result is some((at, page)) {
@@ -127,14 +129,14 @@ fn Variants.nearest_change(
     .filter(((at, _)) => not fits.any(((other, _)) => changes[other].is_within(changes[at])))
     .max_by(((at, _)) => {
       change = changes[at]
-      (@is_fruitless(change, pattern), behind == change.parts, -change.credit(pattern))
+      (@is_fruitless(change, line), behind == change.parts, -change.credit(line))
     })
 }
 
 pub type Lesson =
   | nothing
-  | put_off(patterns: List<Text>)  // These have variants that can wait, as of now.
-  | back_in_line(groups: List<Text>)
+  | put_off(lines: List<LineName>)  // These have variants that can wait, as of now.
+  | back_in_line(groups: List<LineName>)
 
 // Takes in a page that has just been added to the library and to its route. `known` is how many
 // addresses have been discovered.
@@ -142,7 +144,7 @@ pub fn Variants.learn(
   edit self,
   id: Id,
   layout: Layout,
-  pattern: Str,
+  line: Str,
   route: Route,
   tally: HarmlessParts,
   library: Library,
@@ -158,17 +160,17 @@ pub fn Variants.learn(
   behind = change_behind(id, layout, route, library)
   if behind is some(parts) { @watch(layout.route, parts, route) }
   for edit change in @changes.get_or_insert(layout.route, []) { change.index(id, layout) }
-  (at, original) = @nearest_change(id, layout, pattern, behind) else return :nothing
+  (at, original) = @nearest_change(id, layout, line, behind) else return :nothing
   match library.extra(id, original) {
     :new_text => {
-      @changes[layout.route][at].known_at_find[pattern] = known
-      @count_find(layout.route, at, pattern, route, tally)
+      @changes[layout.route][at].known_at_find[line] = known
+      @count_find(layout.route, at, line, route, tally)
     }
     // They may be another page of a list, or a box of random topics.
     :new_links => :nothing
     :common_text | :nothing => {
       repeated: Id? = if library.is_repeat_of(id, original) { original } else { none }
-      @count_fruitless(layout.route, at, pattern, repeated)
+      @count_fruitless(layout.route, at, line, repeated)
     }
   }
 }
@@ -180,16 +182,16 @@ pub fn Variants.learn_redirect(
   id: Id,
   page: Id,
   layout: Layout,
-  pattern: Str,
+  line: Str,
   route: Route,
   tally: HarmlessParts,
   library: Library,
   known: Size,
 ) -> Lesson {
-  (at, original) = @nearest_change(id, layout, pattern, none) else return :nothing
+  (at, original) = @nearest_change(id, layout, line, none) else return :nothing
   if library.extra(page, original) is not :new_text { return :nothing }
-  @changes[layout.route][at].known_at_find[pattern] = known
-  @count_find(layout.route, at, pattern, route, tally)
+  @changes[layout.route][at].known_at_find[line] = known
+  @count_find(layout.route, at, line, route, tally)
 }
 
 // From now on, nothing is a variant of these pages.
@@ -228,20 +230,20 @@ fn Variants.count_find(
   edit self,
   name: Str,
   at: Int,
-  pattern: Str,
+  line: Str,
   route: Route,
   tally: HarmlessParts,
 ) -> Lesson {
   require 0 <= at < @changes[name].size
 
   // The change gets its tries back, and if its variants were waiting, their group is named.
-  claim @changes[name][at].credit(pattern) >= 3
-  claim if (old self).is_fruitless((old @changes)[name][at], pattern) {
+  claim @changes[name][at].credit(line) >= 3
+  claim if (old self).is_fruitless((old @changes)[name][at], line) {
     result is :back_in_line(named)
-      and named.has(group_of(pattern, (old @changes)[name][at], route, tally))
+      and named.has(group_of(line, (old @changes)[name][at], route, tally))
   }
 
-  var groups = List<Text>()
+  var groups = List<LineName>()
   spec found = @changes[name][at]
   for other in 0..@changes[name].size {
     invariant @changes.has(name) and @changes[name].size == (old @changes)[name].size
@@ -249,43 +251,43 @@ fn Variants.count_find(
     invariant if other <= at {
       identical(@changes[name][at], found)
     } else {
-      @changes[name][at].credit(pattern) >= 3
-        and if (old self).is_fruitless(found, pattern) {
-          groups.has(group_of(pattern, found, route, tally))
+      @changes[name][at].credit(line) >= 3
+        and if (old self).is_fruitless(found, line) {
+          groups.has(group_of(line, found, route, tally))
         }
     }
 
     if other != at and not @changes[name][at].is_within(@changes[name][other]) { continue }
-    was_fruitless = @is_fruitless(@changes[name][other], pattern)
+    was_fruitless = @is_fruitless(@changes[name][other], line)
     edit change = @changes[name][other]
-    change.credits[pattern] = (change.credit(pattern) + 1).clamp(first_credit, max_credit)
-    if was_fruitless { groups.push_unique(group_of(pattern, change, route, tally)) }
+    change.credits[line] = (change.credit(line) + 1).clamp(first_credit, max_credit)
+    if was_fruitless { groups.push_unique(group_of(line, change, route, tally)) }
   }
 
   if groups.is_empty() { :nothing } else { :back_in_line(groups) }
 }
 
-fn Variants.count_fruitless(edit self, route: Str, at: Int, pattern: Str, repeated: Id?) -> Lesson {
+fn Variants.count_fruitless(edit self, route: Str, at: Int, line: Str, repeated: Id?) -> Lesson {
   // One result costs one try.
-  claim @changes[route][at].credit(pattern) >= (old @changes)[route][at].credit(pattern) - 1
+  claim @changes[route][at].credit(line) >= (old @changes)[route][at].credit(line) - 1
 
   parts = copy @changes[route][at].parts
-  before = @fruitless_patterns(parts)
+  before = @fruitless_lines(parts)
   edit change = @changes[route][at]
-  change.credits[pattern] = max(change.credit(pattern) - 1, 0)
+  change.credits[line] = max(change.credit(line) - 1, 0)
   if repeated is some(original) { change.originals.add(original) }
   if change.originals.size >= min_originals { @harmless.add(parts) }
-  patterns = @fruitless_patterns(parts).difference(before).keys()
-  if patterns.is_empty() { :nothing } else { :put_off(patterns) }
+  lines = @fruitless_lines(parts).difference(before).keys()
+  if lines.is_empty() { :nothing } else { :put_off(lines) }
 }
 
-// The patterns, in any route, in which changing these parts is fruitless.
-fn Variants.fruitless_patterns(self, parts: [Text]) -> Set<Text> {
-  var patterns = Set<Text>()
+// The lines, in any route, in which changing these parts is fruitless.
+fn Variants.fruitless_lines(self, parts: [Text]) -> Set<LineName> {
+  var lines = Set<LineName>()
   for _, changes in @changes {
     change = changes.first_where(change => change.parts == parts) else continue
-    patterns.extend(change.credits.keys().filter(pattern => @is_fruitless(change, pattern)))
+    lines.extend(change.credits.keys().filter(line => @is_fruitless(change, line)))
   }
 
-  patterns
+  lines
 }
