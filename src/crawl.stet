@@ -11,13 +11,15 @@ import ./exclusion
 import ./finding { Finding }
 import ./ledger { Fate, Id, Ledger, State }
 import ./library { Library, Novelty, Reading }
+import ./lineup { LineRef, Lineup, Tier }
 import ./lookout { Lookout, Sight }
 import ./page
 import ./pattern { Folders, Layout }
 import ./retries { Retries }
 import ./robots { Robots }
 import ./route { HarmlessParts, Route, StandIn }
-import ./schedule { LineName, Patience, Schedule, Yield }
+import ./schedule { LineName, Patience, Yield }
+import ./thinning
 import ./variants { Variant, Variants }
 import ./visitor { Answer, Document }
 
@@ -40,9 +42,6 @@ pub type Crawl {
   pub readonly routes: Map<Text, Route> = Map(),
   harmless: HarmlessParts = Map(),
   variants: Variants = Variants(),
-  variant_turns: Map<Text, Int> = Map(),  // How many of each group have had their turn come.
-  // Variants that a find has put back in line. They may be put off again, but aren't given up.
-  reprieved: Set<Id> = Set(),
   trials: Deque<Id> = Deque(),
   picks: Int = 0,
   pub readonly lookout: Lookout = Lookout(),
@@ -54,10 +53,7 @@ pub type Crawl {
   looks_by_route: Map<Text, Int> = Map(),
   close_looks: Deque<Id> = Deque(),
   looks_by_line: Map<Text, Int> = Map(),
-  pub readonly schedule: Schedule,
-  // The variants, by group. They only get requests that are left over.
-  pub readonly spare: Schedule,
-  usual_lines: Map<Id, LineName> = Map(),  // For each address that may be requested.
+  pub readonly lineup: Lineup,
   fresh: Set<Id> = Set(),                  // The pages that had new words.
   redirects: Map<Text, List<Id>> = Map(),  // By route.
   redirect_targets: Set<Id> = Set(),
@@ -83,10 +79,9 @@ pub fn Crawl.new(
   patience: Patience,
   exclusions: [Text] = [],
 ) -> Crawl {
-  claim result.schedule.patience == patience and result.spare.patience == patience
+  claim result.lineup.has_patience(patience)
 
-  schedule = Schedule(patience)
-  var crawl = Crawl { origin: address.origin(start), robots, exclusions, schedule, spare: schedule }
+  var crawl = Crawl { origin: address.origin(start), robots, exclusions, lineup: Lineup(patience) }
   _ = crawl.discover(:web(start), none)
   crawl
 }
@@ -111,10 +106,6 @@ fn Crawl.unfetched_state(self, id: Id) -> State {
 fn Crawl.allows(self, id: Id) -> Bool { @unfetched_state(id) is :waiting }
 
 fn Crawl.is_waiting(self, id: Id) -> Bool { @ledger.entries[id].state is :waiting }
-
-fn is_power_of_four(n: Int) -> Bool {
-  n == 1 or (n >= 4 and n % 4 == 0 and is_power_of_four(n / 4))
-}
 
 fn Crawl.discover(edit self, link: Link, found_on: Id?) -> Id {
   // A new address that's excluded doesn't wait for a request.
@@ -152,19 +143,18 @@ fn Crawl.line_up(edit self, id: Id) {
   if @routes.get_or_insert(layout.route, Route()).book_trial(layout) { @trials.push_back(id) }
   trail = @ledger.trail(id, trail_length)
   late: Text = if @latecomers.get(id) is some(run) { " (let in by run {run})" } else { "" }
-  is_stray = not @schedule.lines.has(layout.pattern)
-    and not @schedule.lines.has(layout.pattern + late)
+  is_stray = not @lineup.usual.lines.has(layout.pattern)
+    and not @lineup.usual.lines.has(layout.pattern + late)
     and trail.size == trail_length
     and not trail.any(page => @fresh.has(page))
   line = (if is_stray { stray_line } else { layout.pattern }) + late
 
   // The route's last looks may have been taken before these addresses came.
-  if not late.is_empty() and not @schedule.lines.has(line) {
+  if not late.is_empty() and not @lineup.usual.lines.has(line) {
     _ = @looks_by_route.swap_remove(layout.route)
   }
 
-  @usual_lines[id] = line
-  @schedule.add(line, id)
+  @lineup.join(id, line)
 }
 
 fn Crawl.layout_of(self, id: Id) -> Layout {
@@ -190,15 +180,15 @@ fn Crawl.stand_in(self, id: Id) -> StandIn? {
 fn Crawl.variant(self, id: Id) -> Variant? {
   layout = @layout_of(id)
   route = @routes[layout.route]
-  variant = try @variants.find(id, layout, @usual_lines[id], route, @harmless)
+  variant = try @variants.find(id, layout, @lineup.usual_line(id), route, @harmless)
   if route.stand_in(layout) is none { variant } else { none }
 }
 
-// The name of the line that accounts for an address, in the schedule or among the spare requests.
-pub fn Crawl.line_of(self, id: Id) -> Text { @variant(id)?.group else @usual_lines[id] }
+// The line that an address counts against, and that accounts for it in the report.
+pub fn Crawl.line_of(self, id: Id) -> LineRef { @lineup.line_of(id, @variant(id)) }
 
 // An alias needs no request, so it's still one if it has since been disallowed or excluded.
 fn Crawl.alias_of(self, id: Id) -> StandIn? {
   is_left_out = @ledger.entries[id].state is :excluded(_) and not @kept_aliases.has(id)
-  if @usual_lines.has(id) and not is_left_out { @stand_in(id) } else { none }
+  if @lineup.has(id) and not is_left_out { @stand_in(id) } else { none }
 }

@@ -57,7 +57,7 @@ test "a list of pages that differ only in their numbers is saved whole" {
 
 test "a trap that makes up new patterns is abandoned too" {
   run = crawl_site(1000, _ => html("Not found", ["a/", "b/"]))
-  expect run.is_finished and run.crawl.schedule.is_abandoned(stray_line)
+  expect run.is_finished and run.crawl.lineup.usual.is_abandoned(stray_line)
 }
 
 // Five boards of ten topics. Each page has a new session code in all of its links.
@@ -294,8 +294,8 @@ test "a calendar whose empty months all look the same is abandoned, and they're 
     html("No events{box(request)}", ["/cal?m={month - 1}", "/cal?m={month + 1}"])
   })
 
-  expect run.is_finished and run.crawl.schedule.is_abandoned("/cal?m=*")
-  expect run.crawl.spare.lines.is_empty()
+  expect run.is_finished and run.crawl.lineup.usual.is_abandoned("/cal?m=*")
+  expect run.crawl.lineup.spare.lines.is_empty()
 }
 
 test "aliases that a counterexample puts back aren't then given up as variants" {

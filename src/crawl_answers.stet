@@ -104,10 +104,7 @@ fn Crawl.record_own<E>(
   keep: fn(Shelf, Document, Size) -> Text fails E,
 ) {
   answer = finding.answer
-  if answer is not :trouble(_) {
-    for due in @retries.count_answer() { @schedule.add(@usual_lines[due], due) }
-  }
-
+  if answer is not :trouble(_) { @lineup.rejoin_all(@retries.count_answer()) }
   if not @is_waiting(id) { return @record_recheck(id, answer, finding.reading) }
   match answer {
     :document(document) => {
@@ -137,7 +134,7 @@ fn Crawl.record_document<E>(edit self, id: Id, finding: Finding, keep: fn(Shelf)
   }
 
   if novelty is :copy_of(_) and @stand_in(id) is not none {
-    @schedule.record_check(@usual_lines[id])
+    @lineup.record_check(id)
     @rate_redirects(id, :copy_of_other)
   } else {
     @record_yield(id, @yield_of(id, novelty))
@@ -145,15 +142,15 @@ fn Crawl.record_document<E>(edit self, id: Id, finding: Finding, keep: fn(Shelf)
 
   // A common reply is nothing new, but it may be a post, and so it's worth spare requests.
   if @variant(id) is some(variant) and @library.may_add_a_reply(id, variant.original) {
-    @spare.revive(variant.group)
+    @lineup.revive(:spare, variant.group)
   }
 
   if novelty is :words(_) {
     @fresh.add(id)
-    _ = @looks_by_line.swap_remove(@line_of(id))
+    _ = @looks_by_line.swap_remove(@line_of(id).name)
 
     // A page that has nothing new itself is still worth fetching if it leads to something.
-    for finder in @ledger.trail(@ledger.as_linked(id), 1) { @schedule.revive(@usual_lines[finder]) }
+    for finder in @ledger.trail(@ledger.as_linked(id), 1) { @lineup.revive_usual_line(finder) }
   }
 
   @learn(id, novelty)
@@ -169,8 +166,7 @@ fn Crawl.record_trouble(edit self, id: Id, why: Str) {
     @ledger.settle(id, :failed(last))
   }
 
-  variant = @variant(id) else return @schedule.record_trouble(@usual_lines[id])
-  @spare.record_trouble(variant.group)
+  @lineup.record(@line_of(id), :trouble)
 }
 
 fn Crawl.record_failure(edit self, id: Id, why: Str) {

@@ -22,8 +22,8 @@ fn Crawl.fate(self, id: Id, ending: Str) -> Fate {
         "differs only in {variant.parts.join(" and ")} from {@address_of(variant.original)}"
       :skipped("{difference}, and such variants kept bringing nothing new")
     }
-    :waiting if @schedule.is_abandoned(@usual_lines[id]) => {
-      :skipped("in the abandoned pattern {@usual_lines[id]}")
+    :waiting if @lineup.usual.is_abandoned(@lineup.usual_line(id)) => {
+      :skipped("in the abandoned pattern {@lineup.usual_line(id)}")
     }
     :waiting => :skipped(ending)
     :saved(file) => :saved(file)

@@ -23,14 +23,14 @@ fn Crawl.last_look_at_aliases(edit self) -> Id? {
   none
 }
 
-fn Crawl.last_look_at_abandoned(edit self, schedule: Schedule) -> Id? {
-  for name, line in schedule.lines {
+fn Crawl.last_look_at_abandoned(edit self, tier: Tier) -> Id? {
+  for name, line in copy @lineup.schedule(tier).lines {
     taken = @looks_by_line.get(name) else 0
     if taken >= last_looks { continue }
 
     // Putting addresses back shuffles a line, so the samples go by the order of discovery.
     waiting =
-      line.waiting.filter(id => @is_waiting(id) and @line_of(id) == name).into_list().sorted()
+      line.waiting.filter(id => @is_waiting(id) and @line_of(id).name == name).into_list().sorted()
     best = waiting.map(id => @promise(id)).max() else continue
     @looks_by_line.increment(name)
     if taken + 1 == last_looks { @book_close_looks_at_variants(waiting) }

@@ -29,7 +29,7 @@ fn Crawl.learn(edit self, id: Id, novelty: Novelty) {
 
 fn Crawl.learn_rules(edit self, id: Id, layout: Layout, original: Id?) {
   claim after Route.learn returned :back_in_line(ids) {
-    every alias in ids { @is_in_line(alias) }
+    every alias in ids { @lineup.is_in_line(alias) }
   }
 
   match @routes[layout.route].learn(id, layout, original, @library, edit @harmless) {
@@ -48,16 +48,16 @@ fn Crawl.learn_rules(edit self, id: Id, layout: Layout, original: Id?) {
 
 fn Crawl.learn_variants(edit self, id: Id, layout: Layout) {
   claim after Variants.learn returned :back_in_line(groups) {
-    every group in groups { @has_reprieved(group, old @spare) }
+    every group in groups { @lineup.has_reprieved(group, old @lineup.spare) }
   }
 
-  claim @schedule.keeps_all_of(old @schedule)
+  claim @lineup.usual.keeps_all_of(old @lineup.usual)
 
   known = @ledger.entries.size
   match @variants.learn(
     id,
     layout,
-    @usual_lines[id],
+    @lineup.usual_line(id),
     @routes[layout.route],
     @harmless,
     @library,
@@ -65,7 +65,7 @@ fn Crawl.learn_variants(edit self, id: Id, layout: Layout) {
   ) {
     :nothing => {}
     // The variants that taught this no longer count against their lines.
-    :put_off(lines) => for line in lines { @schedule.revive(line) }
+    :put_off(lines) => for line in lines { @lineup.revive(:usual, line) }
     :back_in_line(groups) => @reprieve(groups)
   }
 }
@@ -79,16 +79,16 @@ fn Crawl.suspect(edit self, route: Str, suspicion: Suspicion, page: Id?) {
   id = page else return
   edit count = @suspicions.get_or_insert((copy route, suspicion), 0)
   count += 1
-  if count >= suspicion.first and is_power_of_four(count) { @rechecks.push_back(id) }
+  if count >= suspicion.first and thinning.is_due(count) { @rechecks.push_back(id) }
 }
 
 // The second fetch is only compared with the first, which stays in the archive.
 fn Crawl.record_recheck(edit self, id: Id, answer: Answer, again: Reading) {
   claim after Route.retire returned ids {
-    every alias in ids { @is_in_line(alias) }
+    every alias in ids { @lineup.is_in_line(alias) }
   }
 
-  @schedule.record_check(@usual_lines[id])
+  @lineup.record_check(id)
   if answer is not :document(_) or not @library.has(id) { return }
   route = @layout_of(id).route
   if not @library.recheck(id, again) {
@@ -116,51 +116,27 @@ fn Crawl.unlearn(edit self, ids: Set<Id>) {
   for route in routes { @put_back(@routes[route].forget(ids, @library)) }
 }
 
-spec fn Crawl.is_in_line(self, id: Id) -> Bool {
-  @usual_lines.get(id) is some(line) and @schedule.has_in_line(line, id)
-}
-
 fn Crawl.put_back(edit self, ids: [Id]) {
-  claim every id in ids { @is_in_line(id) }
-  claim @schedule.keeps_all_of(old @schedule)
+  claim every id in ids { @lineup.is_in_line(id) }
+  claim @lineup.usual.keeps_all_of(old @lineup.usual)
 
-  for id in ids {
-    @schedule.add(@usual_lines[id], id)
-    @forgive_line_of(id)
-  }
+  @lineup.rejoin_all(ids)
+  for id in ids { @forgive_line_of(id) }
 }
 
 // A variant neither counts against its usual line nor for it. Otherwise a rule that's adopted and
 // withdrawn each time a box changes would keep a run in the calendar.
 fn Crawl.forgive_line_of(edit self, id: Id) {
-  (layout, line) = (@layout_of(id), @usual_lines[id])
+  (layout, line) = (@layout_of(id), @lineup.usual_line(id))
   if @variants.find(id, layout, line, @routes[layout.route], @harmless) is none {
-    @schedule.revive(line)
+    @lineup.revive_usual_line(id)
   }
 }
 
-spec fn Crawl.has_reprieved(self, group: Str, spare: Schedule) -> Bool {
-  every id: Id {
-    if spare.has_in_line(group, id) { @is_in_line(id) and @reprieved.has(id) }
-  }
-}
+fn Crawl.reprieve(edit self, groups: [LineName]) {
+  claim every group in groups { @lineup.has_reprieved(group, old @lineup.spare) }
+  claim @lineup.usual.keeps_all_of(old @lineup.usual)
 
-fn Crawl.reprieve(edit self, groups: [Text]) {
-  claim every group in groups { @has_reprieved(group, old @spare) }
-  claim @schedule.keeps_all_of(old @schedule)
-
-  for at, group in groups {
-    invariant every done in groups[..at] { @has_reprieved(done, old @spare) }
-    invariant every name: Text, id: Id {
-      if (old @spare).has_in_line(name, id) {
-        @spare.has_in_line(name, id) or (@is_in_line(id) and @reprieved.has(id))
-      }
-    }
-
-    ids = @spare.empty_line(group)
-    @put_back(ids)
-    @reprieved.extend(ids)
-    @spare.revive(group)
-    _ = @looks_by_line.swap_remove(group)
-  }
+  for id in @lineup.reprieve(groups) { @forgive_line_of(id) }
+  for group in groups { _ = @looks_by_line.swap_remove(group) }
 }

@@ -28,9 +28,9 @@ fn Crawl.next_by_rank(edit self) -> Id? {
     else @next_retry()
     else @next_second_chance()
     else @last_look_at_aliases()
-    else @last_look_at_abandoned(@schedule)
+    else @last_look_at_abandoned(:usual)
     else @next_variant()
-    else @last_look_at_abandoned(@spare)
+    else @last_look_at_abandoned(:spare)
     else @next_close_look()
     else @next_reprieved()
 }
@@ -44,10 +44,9 @@ fn Crawl.next_trial(edit self) -> Id? {
   none
 }
 
-// A latecomer may still be in the line that it had before, too.
 fn Crawl.next_in_line(edit self) -> Id? {
-  while @schedule.next() is some(id) {
-    if @is_waiting(id) and not @schedule.is_abandoned(@usual_lines[id]) and @admit(id) { return id }
+  while @lineup.next_usual() is some(id) {
+    if @is_waiting(id) and @admit(id) { return id }
   }
 
   none
@@ -55,29 +54,22 @@ fn Crawl.next_in_line(edit self) -> Id? {
 
 // With nothing else in line, there's nothing for the held addresses to wait for.
 fn Crawl.next_retry(edit self) -> Id? {
-  for id in @retries.release_all() { @schedule.add(@usual_lines[id], id) }
+  @lineup.rejoin_all(@retries.release_all())
   @next_in_line()
 }
 
 // Decides on an address whose turn has come. Returns true if it's to be fetched now.
 fn Crawl.admit(edit self, id: Id) -> Bool {
-  if @variant(id) is some(variant) {
-    // The 1st of a group is fetched as a check, then the 4th, the 16th and so on.
-    @variant_turns.increment(variant.group)
-    if is_power_of_four(@variant_turns[variant.group]) { return true }
-    @spare.add(variant.group, id)
-    return false
-  }
-
+  if @variant(id) is some(variant) { return @lineup.admit_variant(id, variant.group) }
   layout = @layout_of(id)
   @routes[layout.route].admit(id, layout)
 }
 
 fn Crawl.next_variant(edit self) -> Id? {
-  while @spare.next() is some(id) {
+  while @lineup.next_spare() is some(id) {
     if not @is_waiting(id) { continue }
-    if @variant(id) is some(variant) and not @spare.is_abandoned(variant.group) { return id }
-    @schedule.add(@usual_lines[id], id)  // It no longer belongs in the line that it came from.
+    if @variant(id) is some(variant) and not @lineup.spare.is_abandoned(variant.group) { return id }
+    @lineup.rejoin(id)  // It no longer belongs in the line that it came from.
   }
 
   none
@@ -85,22 +77,19 @@ fn Crawl.next_variant(edit self) -> Id? {
 
 // What has been learned since a variant was put off may have given it another place.
 fn Crawl.regroup_variants(edit self) {
-  for group in @spare.lines.keys() {
-    for id in @spare.empty_line(group) {
+  for group in @lineup.spare.lines.keys() {
+    for id in @lineup.empty_group(group) {
       if @variant(id) is some(variant) and variant.group == group {
-        @spare.add(group, id)
-        if variant.precedes_find { @reprieved.add(id) }
+        @lineup.return_to_group(id, variant)
       } else {
-        @schedule.add(@usual_lines[id], id)
+        @lineup.rejoin(id)
       }
     }
   }
 }
 
 fn Crawl.next_reprieved(edit self) -> Id? {
-  while not @reprieved.is_empty() {
-    id = @reprieved.key_at(0)
-    _ = @reprieved.swap_remove(id)
+  while @lineup.next_reprieved() is some(id) {
     if @is_waiting(id) and @stand_in(id) is none { return id }
   }
 

@@ -23,20 +23,13 @@ fn Crawl.yield_of(self, id: Id, novelty: Novelty) -> Yield {
 // that would never be abandoned, and a trap's line has many patterns.
 fn Crawl.feeds_itself(self, id: Id) -> Bool {
   @ledger.trail(@ledger.as_linked(id), trail_length)
-    .any(page => @usual_lines[page] == @usual_lines[id])
+    .any(page => @lineup.usual_line(page) == @lineup.usual_line(id))
 }
 
-// What a variant brings says nothing of the pages in its pattern that haven't been tried.
 fn Crawl.record_yield(edit self, id: Id, yield: Yield) {
-  if @variant(id) is some(variant) {
-    @spare.record(variant.group, yield)
-    if variant.precedes_find { @spare.keep_pace(variant.group) }
-  } else if yield.is_dry() and @is_link_to_own_page(id) {
-    @schedule.record_excused(@usual_lines[id], yield)
-  } else {
-    @schedule.record(@usual_lines[id], yield)
-  }
-
+  line = @line_of(id)
+  is_excused = line.tier is :usual and yield.is_dry() and @is_link_to_own_page(id)
+  @lineup.record(line, if is_excused { :excused(yield) } else { :rated(yield) })
   @rate_redirects(id, yield)
 }
 
@@ -51,11 +44,4 @@ fn Crawl.is_link_to_own_page(self, id: Id) -> Bool {
   shown = if @library.has(end) { end } else { @alias_of(end)?.id else return false }
   shown == page
     or (@library.is_repeat_of(shown, page) and @library.extra(shown, page) is not :new_text)
-}
-
-fn Crawl.record_excused(edit self, id: Id, yield: Yield) {
-  proved require yield.is_dry()
-
-  variant = @variant(id) else return @schedule.record_excused(@usual_lines[id], yield)
-  @spare.record_excused(variant.group, yield)
 }

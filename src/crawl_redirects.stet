@@ -14,7 +14,7 @@ fn Crawl.record_redirect(edit self, id: Id, location: Str) {
   if @leads.get(id) is some(hops) and hops.count(hop => hop == target) == 1 { @reopen(target) }
   is_followed = @is_worth_following(id, target)
   if is_followed or is_old_address {
-    @record_excused(id, :redirect)
+    @lineup.record(@line_of(id), :excused(:redirect))
     hops = (@leads.swap_remove(id) else []) + [id]
     if is_followed {
       @leads[target] = hops
@@ -39,7 +39,7 @@ fn Crawl.reopen(edit self, id: Id) {
   if @ledger.entries[id].state is not :redirected(_) or not @allows(id) { return }
   @unlearn(Set.of([id]))
   @ledger.settle(id, :waiting)
-  @schedule.add(@usual_lines[id], id)
+  @lineup.rejoin(id)
 }
 
 // An alias waits for its turn, unless the redirect came from a likely copy that was being checked.
@@ -59,32 +59,37 @@ fn Crawl.rate_redirects(edit self, end: Id, yield: Yield) {
   followed = @leads.swap_remove(end) else []
   if yield.rest is some(rest) {
     for hop in Set.of(@ledger.redirects_to(end) + followed) {
-      @schedule.revive(@usual_lines[hop], rest)
-      _ = @looks_by_line.swap_remove(@line_of(hop))
+      @lineup.revive_usual_line(hop, rest)
+      _ = @looks_by_line.swap_remove(@line_of(hop).name)
       @learn_variant_redirect(hop, end)
     }
 
     return
   }
 
-  for line, hop in Map.of(followed, hop => (@line_of(hop), hop)) {
-    if line == @line_of(end) or @stand_in(hop) is not none { continue }
-    variant = @variant(hop)
-    edit schedule = if variant is none { @schedule } else { @spare }
-    schedule.record_dead_end(line)
-    if variant?.precedes_find == true { schedule.keep_pace(line) }
+  for name, hop in Map.of(followed, hop => (@line_of(hop).name, hop)) {
+    if name == @line_of(end).name or @stand_in(hop) is not none { continue }
+    @lineup.record(@line_of(hop), :dead_end)
   }
 }
 
 fn Crawl.learn_variant_redirect(edit self, id: Id, page: Id) {
   claim after Variants.learn_redirect returned :back_in_line(groups) {
-    every group in groups { @has_reprieved(group, old @spare) }
+    every group in groups { @lineup.has_reprieved(group, old @lineup.spare) }
   }
 
   (layout, known) = (@layout_of(id), @ledger.entries.size)
   route = @routes[layout.route]
-  lesson =
-    @variants.learn_redirect(id, page, layout, @usual_lines[id], route, @harmless, @library, known)
+  lesson = @variants.learn_redirect(
+    id,
+    page,
+    layout,
+    @lineup.usual_line(id),
+    route,
+    @harmless,
+    @library,
+    known,
+  )
   if lesson is :back_in_line(groups) { @reprieve(groups) }
 }
 

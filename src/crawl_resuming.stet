@@ -11,7 +11,7 @@ pub fn Crawl.carry_on(edit self, take robots: Robots, patience: Patience, exclus
     @retries.forgive(id)
     @second_chances.add(id)
     @latecomers[id] = @run
-    @schedule.add(@usual_lines[id], id)
+    @lineup.rejoin(id)
   }
 
   @set_patience(patience)
@@ -74,18 +74,17 @@ fn Crawl.let_in(edit self, id: Id, run: Int) {
 
 // A line that this takes up again gets its last looks anew, if it's abandoned again.
 fn Crawl.set_patience(edit self, patience: Patience) {
-  claim @schedule.patience == patience and @spare.patience == patience
+  claim @lineup.has_patience(patience)
 
   abandoned = @looks_by_line.keys().filter(line => @is_abandoned(line))
-  @schedule = @schedule.with_patience(patience)
-  @spare = @spare.with_patience(patience)
+  @lineup.set_patience(patience)
   for line in abandoned {
     if not @is_abandoned(line) { _ = @looks_by_line.swap_remove(line) }
   }
 }
 
 fn Crawl.is_abandoned(self, line: Str) -> Bool {
-  @schedule.is_abandoned(line) or @spare.is_abandoned(line)
+  @lineup.usual.is_abandoned(line) or @lineup.spare.is_abandoned(line)
 }
 
 // One whose line is still served has had its turn by now, so these are in abandoned ones.

@@ -155,7 +155,7 @@ fn error_if(is_broken: Bool) -> Answer? {
 test "each address that failed gets three new attempts, even in an abandoned pattern" {
   var rescue = Rescue()
   first = rescue.run(1000, request => topics(request, 12, id => error_if(id > 0)))
-  expect first.crawl.schedule.is_abandoned("/t?id=*")
+  expect first.crawl.lineup.usual.is_abandoned("/t?id=*")
   second = rescue.run(1000, request => topics(request, 12, id => error_if(id > 0)))
   for id in 1..12 {
     expect second.requested.count(target => target == "/t?id={id}") == 6
@@ -169,8 +169,8 @@ test "failing again doesn't count against a pattern" {
   var rescue = Rescue()
   first = rescue.run(1000, request => topics(request, 30, id => error_if(id % 5 == 1)))
   second = rescue.run(1000, request => topics(request, 30, id => error_if(id % 5 == 1)))
-  expect second.crawl.schedule.lines["/t?id=*"].yields
-    == first.crawl.schedule.lines["/t?id=*"].yields
+  expect second.crawl.lineup.usual.lines["/t?id=*"].yields
+    == first.crawl.lineup.usual.lines["/t?id=*"].yields
 }
 
 test "an address that's gone or refused gets no second chance" {
@@ -183,14 +183,14 @@ test "an address that's gone or refused gets no second chance" {
 test "an abandoned pattern is taken up again only with more patience than its dry run" {
   var rescue = Rescue()
   first = rescue.run(1000, request => forum(request, 1000))
-  dry_run = first.crawl.schedule.lines["/cal?id=*"].dry_run
+  dry_run = first.crawl.lineup.usual.lines["/cal?id=*"].dry_run
   rescue.terms.patience = each(1, 10, dry_run)
   expect rescue.run(1000, request => forum(request, 1000)).requests_to("/cal")
     == first.requests_to("/cal")
 
   // Five last looks follow the four more months.
   rescue.terms.patience = dry_run + 4
-  calendar = rescue.run(1000, request => forum(request, 1000)).crawl.schedule.lines["/cal?id=*"]
+  calendar = rescue.run(1000, request => forum(request, 1000)).crawl.lineup.usual.lines["/cal?id=*"]
   expect calendar.dry_run == dry_run + 9
 }
 

@@ -138,7 +138,7 @@ test "links to posts that are already saved don't use up the spare requests" {
 }
 
 test "a session code that's ignored doesn't split a group of variants" {
-  groups = check(usual).crawl.spare.lines.keys()
+  groups = check(usual).crawl.lineup.spare.lines.keys()
   expect groups.has("/t?p=*&sid=*&t=*, differing only in p")
   expect not groups.any(group => group.ends_with("p and sid"))
 }

@@ -85,18 +85,18 @@ pub fn pattern_account(crawl: Crawl, fates: [Fate]) -> Text {
   var skipped = Map<Text, List<Id>>()
   for id, entry in crawl.ledger.entries {
     if entry.state is :waiting and fates[id] is :skipped(_) {
-      skipped.get_or_insert(crawl.line_of(id), []).push(id)
+      skipped.get_or_insert(crawl.line_of(id).name, []).push(id)
     }
   }
 
   var abandoned = "", others = "", variants = ""
-  for name, _ in crawl.schedule.lines {
-    entry = line_account(crawl, crawl.schedule, name, skipped)
-    if crawl.schedule.is_abandoned(name) { abandoned.add(entry) } else { others.add(entry) }
+  for name, _ in crawl.lineup.usual.lines {
+    entry = line_account(crawl, crawl.lineup.usual, name, skipped)
+    if crawl.lineup.usual.is_abandoned(name) { abandoned.add(entry) } else { others.add(entry) }
   }
 
-  for group, _ in crawl.spare.lines {
-    variants.add(line_account(crawl, crawl.spare, group, skipped))
+  for group, _ in crawl.lineup.spare.lines {
+    variants.add(line_account(crawl, crawl.lineup.spare, group, skipped))
   }
 
   account = section("Abandoned patterns", abandoned) + section("Other patterns", others)

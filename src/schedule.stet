@@ -24,7 +24,7 @@ pub table Yield | rest: Rest? | label: Str {
 
 pub fn Yield.is_dry(self) -> Bool { @rest is none }
 
-const first_rest = 8
+pub const first_rest = 8
 const max_rest = 256
 pub type Rest = Int where 1 <= it <= max_rest
 

@@ -121,7 +121,7 @@ fn expect_none_stranded(crawl: Crawl, is_finished: Bool) {
     for retry in crawl.retries.held { held.add(retry.id) }
   }
 
-  for schedule in [crawl.schedule, crawl.spare] {
+  for schedule in [crawl.lineup.usual, crawl.lineup.spare] {
     for name, line in schedule.lines {
       if is_finished and not schedule.is_abandoned(name) { continue }
       for id in line.waiting { held.add(id) }
