@@ -50,9 +50,7 @@ pub type Crawl {
   pub readonly rechecks: Deque<Id> = Deque(),
   witness: Id? = none,  // The latest one that was asked for because another page had changed.
   suspicions: Map<(Text, Suspicion), Int> = Map(),  // How many each route has raised.
-  looks_by_route: Map<Text, Int> = Map(),
   close_looks: Deque<Id> = Deque(),
-  looks_by_line: Map<Text, Int> = Map(),
   pub readonly lineup: Lineup,
   fresh: Set<Id> = Set(),                  // The pages that had new words.
   redirects: Map<Text, List<Id>> = Map(),  // By route.
@@ -149,9 +147,8 @@ fn Crawl.line_up(edit self, id: Id) {
     and not trail.any(page => @fresh.has(page))
   line = (if is_stray { stray_line } else { layout.pattern }) + late
 
-  // The route's last looks may have been taken before these addresses came.
   if not late.is_empty() and not @lineup.usual.lines.has(line) {
-    _ = @looks_by_route.swap_remove(layout.route)
+    @routes[layout.route].note_latecomers()
   }
 
   @lineup.join(id, line)

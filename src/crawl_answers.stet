@@ -147,7 +147,7 @@ fn Crawl.record_document<E>(edit self, id: Id, finding: Finding, keep: fn(Shelf)
 
   if novelty is :words(_) {
     @fresh.add(id)
-    _ = @looks_by_line.swap_remove(@line_of(id).name)
+    @lineup.note_find(@line_of(id))
 
     // A page that has nothing new itself is still worth fetching if it leads to something.
     for finder in @ledger.trail(@ledger.as_linked(id), 1) { @lineup.revive_usual_line(finder) }

@@ -1,4 +1,5 @@
-// Samples what has been passed over, before a run ends with requests to spare.
+// Samples what has been passed over, before a run ends with requests to spare. Each line and
+// each route counts its own samples, and knows when that count starts again.
 part of crawl
 
 // Before a run ends with requests to spare, it samples this many addresses for each ignored part
@@ -10,61 +11,76 @@ const last_looks = 5
 const max_close_looks = 100
 
 fn Crawl.last_look_at_aliases(edit self) -> Id? {
+  (name, waiting) = try @route_to_sample()
+  allowed = last_looks_in(@routes[name])
+  taken = @routes[name].count_last_look()
+  if taken == allowed { @book_close_looks(@close_looks_at_aliases(@routes[name])) }
+  spread(waiting, taken - 1, allowed)
+}
+
+fn last_looks_in(route: Route) -> Int {
+  last_looks * route.rules.count((_, rule) => rule.is_ignored)
+}
+
+// The first route that has last looks left, and aliases to spend them on.
+fn Crawl.route_to_sample(self) -> (Text, List<Id>)? {
   for name, route in @routes {
-    allowed = last_looks * route.rules.count((_, rule) => rule.is_ignored)
-    taken = @looks_by_route.get(name) else 0
-    if taken >= allowed { continue }
-    id = spread(route.set_aside.filter(id => @is_waiting(id)), taken, allowed) else continue
-    @looks_by_route.increment(name)
-    if taken + 1 == allowed { @book_close_looks_at_aliases(route) }
-    return id
+    if route.last_looks >= last_looks_in(route) { continue }
+    waiting = route.set_aside.filter(id => @is_waiting(id))
+    if not waiting.is_empty() { return (name, waiting) }
   }
 
   none
 }
 
 fn Crawl.last_look_at_abandoned(edit self, tier: Tier) -> Id? {
-  for name, line in copy @lineup.schedule(tier).lines {
-    taken = @looks_by_line.get(name) else 0
-    if taken >= last_looks { continue }
+  (name, waiting) = try @line_to_sample(tier)
+  taken = @lineup.count_last_look(LineRef { tier, name })
+  if taken == last_looks { @book_close_looks(@close_looks_at_variants(waiting)) }
+  best = waiting.map(id => @promise(id)).max()
+  spread(waiting.filter(id => @promise(id) == best), taken - 1, last_looks)
+}
+
+// The first line that has last looks left, and addresses of its own to spend them on.
+fn Crawl.line_to_sample(self, tier: Tier) -> (LineName, List<Id>)? {
+  for name, line in @lineup.schedule(tier).lines {
+    if line.last_looks >= last_looks { continue }
+    waiting = line.waiting.filter(id => @is_waiting(id) and @line_of(id).name == name)
 
     // Putting addresses back shuffles a line, so the samples go by the order of discovery.
-    waiting =
-      line.waiting.filter(id => @is_waiting(id) and @line_of(id).name == name).into_list().sorted()
-    best = waiting.map(id => @promise(id)).max() else continue
-    @looks_by_line.increment(name)
-    if taken + 1 == last_looks { @book_close_looks_at_variants(waiting) }
-    return spread(waiting.filter(id => @promise(id) == best), taken, last_looks)
+    if not waiting.is_empty() { return (name, waiting.into_list().sorted()) }
   }
 
   none
 }
 
-fn Crawl.book_close_looks_at_aliases(edit self, route: Route) {
-  for part, rule in route.rules {
-    if not rule.is_ignored or not @may_pick_out_a_page(part) { continue }
-    @book_close_looks(
-      route.untried_aliases(
-        part,
-        id => if @is_waiting(id) { @layout_of(id) } else { none },
-        id => @ledger.finder(id),
-      )
+fn Crawl.close_looks_at_aliases(self, route: Route) -> List<Id> {
+  parts = route.rules.keys().filter(part => route.ignores(part) and @may_pick_out_a_page(part))
+  parts.flat_map(part => {
+    untried = route.untried_aliases(
+      part,
+      id => if @is_waiting(id) { @layout_of(id) } else { none },
+      id => @ledger.finder(id),
     )
-  }
+
+    close_looks_among(untried)
+  })
 }
 
 // `ids` are one line's. If they're variants, one is taken for each page that they vary.
-fn Crawl.book_close_looks_at_variants(edit self, ids: [Id]) {
-  example = @variant(ids[0]) else return
-  if not example.parts.any(part => @may_pick_out_a_page(part)) { return }
-  @book_close_looks(Map.of(ids, id => (@variant(id)?.original, id)).values())
+fn Crawl.close_looks_at_variants(self, ids: [Id]) -> List<Id> {
+  example = @variant(ids[0]) else return []
+  if not example.parts.any(part => @may_pick_out_a_page(part)) { return [] }
+  close_looks_among(Map.of(ids, id => (@variant(id)?.original, id)).values())
+}
+
+fn close_looks_among(ids: [Id]) -> List<Id> {
+  count = min(ids.size, max_close_looks)
+  List.filled_by(count, number => spread(ids, number, count))
 }
 
 fn Crawl.book_close_looks(edit self, ids: [Id]) {
-  count = min(ids.size, max_close_looks)
-  for number in 0..count {
-    if spread(ids, number, count) is some(id) { @close_looks.push_back(id) }
-  }
+  for id in ids { @close_looks.push_back(id) }
 }
 
 fn Crawl.may_pick_out_a_page(self, part: Str) -> Bool {
@@ -85,6 +101,4 @@ fn Crawl.promise(self, id: Id) -> (Bool, Bool) {
 }
 
 // The sample with this number, of `count` that are evenly spaced. The last is the last address.
-fn spread(ids: [Id], number: Int, count: Int) -> Id? {
-  if ids.is_empty() { none } else { ids[((number + 1) * ids.size - 1) / count] }
-}
+fn spread(ids: [Id], number: Int, count: Int) -> Id { ids[((number + 1) * ids.size - 1) / count] }

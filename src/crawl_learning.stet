@@ -39,10 +39,7 @@ fn Crawl.learn_rules(edit self, id: Id, layout: Layout, original: Id?) {
       @forgive_line_of(id)
       @unjudged.extend(@redirects.get(layout.route) else [])
     }
-    :back_in_line(ids) => {
-      @put_back(ids)
-      _ = @looks_by_route.swap_remove(layout.route)
-    }
+    :back_in_line(ids) => @put_back(ids)
   }
 }
 
@@ -138,5 +135,4 @@ fn Crawl.reprieve(edit self, groups: [LineName]) {
   claim @lineup.usual.keeps_all_of(old @lineup.usual)
 
   for id in @lineup.reprieve(groups) { @forgive_line_of(id) }
-  for group in groups { _ = @looks_by_line.swap_remove(group) }
 }

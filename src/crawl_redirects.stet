@@ -60,7 +60,7 @@ fn Crawl.rate_redirects(edit self, end: Id, yield: Yield) {
   if yield.rest is some(rest) {
     for hop in Set.of(@ledger.redirects_to(end) + followed) {
       @lineup.revive_usual_line(hop, rest)
-      _ = @looks_by_line.swap_remove(@line_of(hop).name)
+      @lineup.note_find(@line_of(hop))
       @learn_variant_redirect(hop, end)
     }
 

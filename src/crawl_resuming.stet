@@ -14,7 +14,7 @@ pub fn Crawl.carry_on(edit self, take robots: Robots, patience: Patience, exclus
     @lineup.rejoin(id)
   }
 
-  @set_patience(patience)
+  @lineup.set_patience(patience)
 }
 
 // For a run that may have stopped before it could call `carry_on`.
@@ -70,21 +70,6 @@ fn Crawl.obey(edit self, take robots: Robots, exclusions: [Text]) {
 fn Crawl.let_in(edit self, id: Id, run: Int) {
   @latecomers[id] = run
   @line_up(id)
-}
-
-// A line that this takes up again gets its last looks anew, if it's abandoned again.
-fn Crawl.set_patience(edit self, patience: Patience) {
-  claim @lineup.has_patience(patience)
-
-  abandoned = @looks_by_line.keys().filter(line => @is_abandoned(line))
-  @lineup.set_patience(patience)
-  for line in abandoned {
-    if not @is_abandoned(line) { _ = @looks_by_line.swap_remove(line) }
-  }
-}
-
-fn Crawl.is_abandoned(self, line: Str) -> Bool {
-  @lineup.usual.is_abandoned(line) or @lineup.spare.is_abandoned(line)
 }
 
 // One whose line is still served has had its turn by now, so these are in abandoned ones.

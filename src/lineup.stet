@@ -130,6 +130,7 @@ pub fn Lineup.reprieve(edit self, groups: [LineName]) -> List<Id> {
     @rejoin_all(ids)
     @reprieved.extend(ids)
     @spare.revive(group)
+    @spare.note_find(group)
     all.extend(ids)
   }
 
@@ -173,6 +174,12 @@ pub fn Lineup.record(edit self, line: LineRef, outcome: Outcome) {
 
 // A check of an alias, or a second fetch, always takes its turn from the usual line.
 pub fn Lineup.record_check(edit self, id: Id) { @usual.record_check(@usual_lines[id]) }
+
+pub fn Lineup.count_last_look(edit self, line: LineRef) -> Int {
+  @schedule(line.tier).count_last_look(line.name)
+}
+
+pub fn Lineup.note_find(edit self, line: LineRef) { @schedule(line.tier).note_find(line.name) }
 
 // Forgives a line's dry results.
 pub fn Lineup.revive(edit self, tier: Tier, name: Str) {

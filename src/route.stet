@@ -27,6 +27,8 @@ pub type Route {
   next_spot_check: Int = first_spot_check,
   doubted: Set<Id> = Set(),  // The samples that have been put up for a second fetch.
   doubts: List<Id> = [],     // Those that haven't been collected yet.
+  // The aliases that have been sampled since a rule was withdrawn, or a later run let others in.
+  pub readonly last_looks: Int = 0,
 }
 
 pub fn Route.new() -> Route { Route {} }
@@ -115,6 +117,15 @@ fn Route.trial_of(self, part: Str, layout: Layout, found_on: Id?) -> Trial? {
   if layout.value(part) == @samples[page].value(part) { return none }
   Trial { page, pattern: layout.pattern, found_on }
 }
+
+// Returns how many the route has had, with this one.
+pub fn Route.count_last_look(edit self) -> Int {
+  @last_looks += 1
+  @last_looks
+}
+
+// A later run has let in addresses of another line, which the last looks so far couldn't land on.
+pub fn Route.note_latecomers(edit self) { @last_looks = 0 }
 
 // Whether to fetch an address soon, because it would make a pair that tests an undecided part.
 pub fn Route.book_trial(edit self, layout: Layout) -> Bool {
@@ -264,6 +275,7 @@ fn Route.withdraw(edit self, counterexample: Pair, library: Library) -> List<Id>
   while @find_conflict(library, layout => @key(layout)) is some(pair) { @blame(pair) }
 
   @suspend_hidden_parts(library)
+  @last_looks = 0
   @rebuild_indexes()
   replace(edit @set_aside, [])
 }

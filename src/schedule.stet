@@ -36,6 +36,8 @@ pub type Line {
   pub readonly dry_run: Size = 0,  // How many of the latest results in a row were dry.
   pub readonly checks: Int = 0,    // Requests that were only made as a check.
   pub readonly troubles: Int = 0,  // Requests that went wrong, and left their address waiting.
+  // The samples that it has had since its latest find, or since more patience took it up again.
+  pub readonly last_looks: Int = 0,
   rest: Rest = first_rest,
   due: Int,                                          // The turn at which it's served next.
   results: ProofOnly<List<Yield>> = proof_only([]),  // All that have been recorded, in order.
@@ -69,7 +71,12 @@ pub fn Schedule.new(patience: Patience) -> Schedule {
 pub fn Schedule.with_patience(take self, patience: Patience) -> Schedule {
   claim result.patience == patience and result.keeps_all_of(self)
 
-  Schedule { ..self, patience }
+  var schedule = Schedule { ..self, patience }
+  for _, edit line in schedule.lines {
+    if @patience <= line.dry_run < patience { line.last_looks = 0 }
+  }
+
+  schedule
 }
 
 spec fn Schedule.results_of(self, name: Str) -> [Yield] {
@@ -196,6 +203,19 @@ pub fn Schedule.record_trouble(edit self, name: Str) {
   edit line = @lines[name]
   line.troubles += 1
   line.rest_from(@turn, none)
+}
+
+// Returns how many the line has had, with this one.
+pub fn Schedule.count_last_look(edit self, name: Str) -> Int {
+  @lines[name].last_looks += 1
+  @lines[name].last_looks
+}
+
+// A line that has led to something is worth sampling again, should it be abandoned once more.
+pub fn Schedule.note_find(edit self, name: Str) {
+  claim @keeps_all_of(old self)
+
+  if edit @lines.get(name) is some(line) { line.last_looks = 0 }
 }
 
 // Forgives a line's dry results, which takes it up again if it was abandoned. It then waits for

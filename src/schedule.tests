@@ -65,3 +65,11 @@ test "lines that are kept going share the requests by how often each has brought
 
   expect served[0] > 3 * served[1] > 0
 }
+
+test "a line's last looks start again only if more patience takes it up again" {
+  var schedule = Schedule(2)
+  for _ in 0..3 { schedule.record("p", :empty) }
+  expect schedule.count_last_look("p") == 1
+  (patience, looks) = each((1, 1), (3, 1), (4, 0))
+  expect schedule.with_patience(patience).lines["p"].last_looks == looks
+}
