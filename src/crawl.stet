@@ -13,13 +13,15 @@ import ./ledger { Fate, Id, Ledger, State }
 import ./library { Library, Novelty, Reading }
 import ./lineup { LineRef, Lineup, Tier }
 import ./lookout { Lookout, Sight }
+import ./out_of_turn { OutOfTurn }
 import ./page
 import ./pattern { Folders, Layout }
+import ./redirects { Redirects }
 import ./retries { Retries }
 import ./robots { Robots }
 import ./route { HarmlessParts, Route, StandIn }
 import ./schedule { LineName, Patience, Yield }
-import ./thinning
+import ./suspicions { Suspicion, Suspicions }
 import ./variants { Variant, Variants }
 import ./visitor { Answer, Document }
 
@@ -42,23 +44,14 @@ pub type Crawl {
   pub readonly routes: Map<Text, Route> = Map(),
   harmless: HarmlessParts = Map(),
   variants: Variants = Variants(),
-  trials: Deque<Id> = Deque(),
-  picks: Int = 0,
+  pub readonly out_of_turn: OutOfTurn = OutOfTurn(),
   pub readonly lookout: Lookout = Lookout(),
   in_doubt: Finding? = none,
-  // Addresses to fetch a second time, or else ahead of all the lines.
-  pub readonly rechecks: Deque<Id> = Deque(),
-  witness: Id? = none,  // The latest one that was asked for because another page had changed.
-  suspicions: Map<(Text, Suspicion), Int> = Map(),  // How many each route has raised.
-  close_looks: Deque<Id> = Deque(),
+  suspicions: Suspicions = Suspicions(),
   pub readonly lineup: Lineup,
-  fresh: Set<Id> = Set(),                  // The pages that had new words.
-  redirects: Map<Text, List<Id>> = Map(),  // By route.
-  redirect_targets: Set<Id> = Set(),
-  // The redirects that have been followed to an address, until its own result is in.
-  leads: Map<Id, List<Id>> = Map(),
+  fresh: Set<Id> = Set(),  // The pages that had new words.
+  redirects: Redirects = Redirects(),
   pub readonly renewal: Renewal? = none,
-  unjudged: List<Id> = [],  // Redirects that may be counterexamples.
   pub readonly retries: Retries = Retries(),
   // Addresses that an earlier run gave up. They get all their attempts, whatever their pattern
   // does.
@@ -138,7 +131,7 @@ fn Crawl.discover(edit self, link: Link, found_on: Id?) -> Id {
 fn Crawl.line_up(edit self, id: Id) {
   @folders.add(address.path_and_query(@ledger.entries[id].address))
   layout = @layout_of(id)
-  if @routes.get_or_insert(layout.route, Route()).book_trial(layout) { @trials.push_back(id) }
+  if @routes.get_or_insert(layout.route, Route()).book_trial(layout) { @out_of_turn.book_trial(id) }
   trail = @ledger.trail(id, trail_length)
   late: Text = if @latecomers.get(id) is some(run) { " (let in by run {run})" } else { "" }
   is_stray = not @lineup.usual.lines.has(layout.pattern)

@@ -26,7 +26,7 @@ fn Crawl.sight_of(self, id: Id, answer: Answer, reading: Reading) -> Sight {
     :document(document) => Sight {
       ..sight,
       is_behind_redirect: @renewal is not none
-        or (@is_first_fetch(id) and @redirect_targets.has(id)),
+        or (@is_first_fetch(id) and @redirects.is_target(id)),
       is_html: page.is_html(document.media_type, document.body),
       has_lost_its_text: if @renewal is some(renewal) {
         @library.has(renewal.page) and @library.has_lost_most_text(renewal.page, reading)
@@ -91,7 +91,7 @@ fn Crawl.take_back(edit self, noticed: [Id]) -> List<Id> {
     @ledger.settle(id, @unfetched_state(id))
     @retries.forgive(id)
     @forgive_line_of(id)
-    @rechecks.push_back(id)
+    @out_of_turn.request_soon(id)
   }
 
   filed
@@ -121,7 +121,7 @@ fn Crawl.record_own<E>(
     :trouble(why) => @record_trouble(id, why)
   }
 
-  for redirect in replace(edit @unjudged, []) { @judge_redirect(redirect) }
+  for redirect in @redirects.take_unjudged() { @judge_redirect(redirect) }
 }
 
 fn Crawl.record_document<E>(edit self, id: Id, finding: Finding, keep: fn(Shelf) -> Text fails E) {

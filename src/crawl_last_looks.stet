@@ -14,7 +14,10 @@ fn Crawl.last_look_at_aliases(edit self) -> Id? {
   (name, waiting) = try @route_to_sample()
   allowed = last_looks_in(@routes[name])
   taken = @routes[name].count_last_look()
-  if taken == allowed { @book_close_looks(@close_looks_at_aliases(@routes[name])) }
+  if taken == allowed {
+    @out_of_turn.book_close_looks(@close_looks_at_aliases(@routes[name]))
+  }
+
   spread(waiting, taken - 1, allowed)
 }
 
@@ -36,7 +39,10 @@ fn Crawl.route_to_sample(self) -> (Text, List<Id>)? {
 fn Crawl.last_look_at_abandoned(edit self, tier: Tier) -> Id? {
   (name, waiting) = try @line_to_sample(tier)
   taken = @lineup.count_last_look(LineRef { tier, name })
-  if taken == last_looks { @book_close_looks(@close_looks_at_variants(waiting)) }
+  if taken == last_looks {
+    @out_of_turn.book_close_looks(@close_looks_at_variants(waiting))
+  }
+
   best = waiting.map(id => @promise(id)).max()
   spread(waiting.filter(id => @promise(id) == best), taken - 1, last_looks)
 }
@@ -79,16 +85,12 @@ fn close_looks_among(ids: [Id]) -> List<Id> {
   List.filled_by(count, number => spread(ids, number, count))
 }
 
-fn Crawl.book_close_looks(edit self, ids: [Id]) {
-  for id in ids { @close_looks.push_back(id) }
-}
-
 fn Crawl.may_pick_out_a_page(self, part: Str) -> Bool {
   not @routes.any((_, route) => route.shares_a_value_of(part, @library))
 }
 
 fn Crawl.next_close_look(edit self) -> Id? {
-  while @close_looks.pop_front() is some(id) {
+  while @out_of_turn.next_close_look() is some(id) {
     if @is_waiting(id) { return id }
   }
 

@@ -2,14 +2,6 @@
 // proves wrong.
 part of crawl
 
-// A reason to fetch a page again, and see what changes by itself. That's done when a route has had
-// `first` of them, then four times as many, and so on. Any page with just one post looks as if it
-// might have a changing line, so one of those isn't enough.
-table Suspicion | first: Int {
-  counter       | 1
-  changing_line | 4
-}
-
 fn Crawl.learn(edit self, id: Id, novelty: Novelty) {
   layout = @layout_of(id)
   @learn_rules(id, layout, if novelty is :copy_of(earlier) { earlier } else { none })
@@ -37,7 +29,7 @@ fn Crawl.learn_rules(edit self, id: Id, layout: Layout, original: Id?) {
     // The copies that taught the rule won't be fetched any more, so they no longer count.
     :rule_adopted => {
       @forgive_line_of(id)
-      @unjudged.extend(@redirects.get(layout.route) else [])
+      @redirects.judge_again(layout.route)
     }
     :back_in_line(ids) => @put_back(ids)
   }
@@ -68,15 +60,13 @@ fn Crawl.learn_variants(edit self, id: Id, layout: Layout) {
 }
 
 fn Crawl.recheck_doubts(edit self, route: Str) {
-  for doubted in @routes[route].collect_doubts() { @rechecks.push_back(doubted) }
+  for doubted in @routes[route].collect_doubts() { @out_of_turn.request_soon(doubted) }
 }
 
 // `page` is the one that would settle the matter, or none if there's nothing to suspect.
 fn Crawl.suspect(edit self, route: Str, suspicion: Suspicion, page: Id?) {
   id = page else return
-  edit count = @suspicions.get_or_insert((copy route, suspicion), 0)
-  count += 1
-  if count >= suspicion.first and thinning.is_due(count) { @rechecks.push_back(id) }
+  if @suspicions.raise(route, suspicion) { @out_of_turn.request_soon(id) }
 }
 
 // The second fetch is only compared with the first, which stays in the archive.
@@ -90,10 +80,7 @@ fn Crawl.record_recheck(edit self, id: Id, answer: Answer, again: Reading) {
   route = @layout_of(id).route
   if not @library.recheck(id, again) {
     @put_back(@routes[route].retire(id, @library))
-
-    // A witness calls no other, or a site that's always changing would be fetched over and over.
-    @witness = if @witness == id { none } else { @library.witness_for(id) }
-    if @witness is some(other) { @rechecks.push_front(other) }
+    if @suspicions.call_witness(id, @library) is some(other) { @out_of_turn.request_next(other) }
   }
 
   // A line that one route has revealed may explain counterexamples in any other.
@@ -101,8 +88,7 @@ fn Crawl.record_recheck(edit self, id: Id, answer: Answer, again: Reading) {
 }
 
 fn Crawl.unlearn(edit self, ids: Set<Id>) {
-  @unjudged.retain(id => not ids.has(id))
-  for _, edit redirects in @redirects { redirects.retain(id => not ids.has(id)) }
+  @redirects.forget(ids)
   routes = Set.of(ids.keys().filter(id => @library.has(id)).map(id => @layout_of(id).route))
   if routes.is_empty() { return }
 

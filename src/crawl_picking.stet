@@ -1,22 +1,18 @@
 // Picks the address to request next.
 part of crawl
 
-// At most one request in this many is made out of turn to complete a sample pair.
-const trial_interval = 10
-
 // Returns none when nothing is left that's worth a request.
 pub fn Crawl.next(edit self) -> Id? {
-  if (@renewal?.address else @lookout.next() else @next_recheck()) is some(id) { return id }
-  @picks += 1
-  if @picks % trial_interval == 0 and @next_trial() is some(id) { return id }
+  if (@renewal?.address else @lookout.next() else @next_urgent()) is some(id) { return id }
+  if @out_of_turn.count_pick() and @next_trial() is some(id) { return id }
   if @next_by_rank() is some(id) { return id }
   @regroup_variants()
   @next_by_rank()
 }
 
 // It may have been fetched before it was disallowed or excluded.
-fn Crawl.next_recheck(edit self) -> Id? {
-  while @rechecks.pop_front() is some(id) {
+fn Crawl.next_urgent(edit self) -> Id? {
+  while @out_of_turn.next_urgent() is some(id) {
     if @allows(id) { return id }
   }
 
@@ -37,7 +33,7 @@ fn Crawl.next_by_rank(edit self) -> Id? {
 
 // A trial is in its pattern's line as well, so it isn't lost if it's dropped here.
 fn Crawl.next_trial(edit self) -> Id? {
-  while @trials.pop_front() is some(id) {
+  while @out_of_turn.next_trial() is some(id) {
     if @is_waiting(id) and @stand_in(id) is none { return id }
   }
 

@@ -8,31 +8,28 @@ fn Crawl.record_redirect(edit self, id: Id, location: Str) {
   @ledger.settle(id, :redirected(target))
   page = @alias_of(target)?.id else target
   is_old_address = @is_old_address(id, page)
-  @redirect_targets.extend([target, page])
 
   // A way back may be no loop, but only a session code that has expired since it was given out.
-  if @leads.get(id) is some(hops) and hops.count(hop => hop == target) == 1 { @reopen(target) }
-  is_followed = @is_worth_following(id, target)
-  if is_followed or is_old_address {
+  if @redirects.is_first_way_back(id, target) { @reopen(target) }
+  if @is_worth_following(id, target) {
     @lineup.record(@line_of(id), :excused(:redirect))
-    hops = (@leads.swap_remove(id) else []) + [id]
-    if is_followed {
-      @leads[target] = hops
-      @rechecks.push_front(target)
-    }
+    @redirects.follow(id, target)
+    @out_of_turn.request_next(target)
+  } else if is_old_address {
+    @lineup.record(@line_of(id), :excused(:redirect))
+    @redirects.end_chain(id)
   } else {
     @record_yield(id, :redirect)
   }
 
-  @redirects.get_or_insert(@layout_of(id).route, []).push(id)
-  @unjudged.push(id)
+  @redirects.add(id, @layout_of(id).route, [target, page])
 }
 
 // The first redirect to a page with new words, from an address of its own pattern, is where that
 // page used to be. It says nothing of the pages that haven't moved. This goes by patterns and not
 // by lines, since it's about the addresses' form, and another run may have let one of them in.
 fn Crawl.is_old_address(self, id: Id, page: Id) -> Bool {
-  @fresh.has(page) and not @redirect_targets.has(page) and @have_same_pattern(page, id)
+  @fresh.has(page) and not @redirects.is_target(page) and @have_same_pattern(page, id)
 }
 
 fn Crawl.reopen(edit self, id: Id) {
@@ -56,7 +53,7 @@ fn Crawl.is_likely_copy(self, id: Id) -> Bool {
 // A redirect is as good as what came at its end. However many there were on the way, they count
 // against a line only once.
 fn Crawl.rate_redirects(edit self, end: Id, yield: Yield) {
-  followed = @leads.swap_remove(end) else []
+  followed = @redirects.end_chain(end)
   if yield.rest is some(rest) {
     for hop in Set.of(@ledger.redirects_to(end) + followed) {
       @lineup.revive_usual_line(hop, rest)
@@ -100,7 +97,7 @@ fn Crawl.judge_redirect(edit self, id: Id) {
   twin = @stand_in(id) else return
   var page = @ledger.destination(id)
   if @ledger.entries[page].state is :waiting | :excluded(_) {
-    page = @alias_of(page)?.id else return @unjudged.push(id)
+    page = @alias_of(page)?.id else return @redirects.judge_later(id)
   }
 
   if not @library.has(page) or @library.compare(twin.id, page) is not :different { return }

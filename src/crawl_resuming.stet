@@ -109,7 +109,7 @@ pub fn Crawl.lose(edit self, pages: [Id]) -> Set<Id> {
     @ledger.settle(id, @unfetched_state(id))
     @retries.forgive(id)
     @second_chances.add(id)
-    @rechecks.push_front(id)
+    @out_of_turn.request_next(id)
   }
 
   ids

@@ -116,7 +116,7 @@ fn expect_none_stranded(crawl: Crawl, is_finished: Bool) {
   }
 
   if not is_finished {
-    for id in crawl.rechecks { held.add(id) }
+    for id in crawl.out_of_turn.urgent { held.add(id) }
     if crawl.lookout.doubted() is some(id) { held.add(id) }
     for retry in crawl.retries.held { held.add(retry.id) }
   }
