@@ -9,6 +9,7 @@ import ./address { Link }
 import ./archive { Shelf }
 import ./exclusion
 import ./finding { Finding }
+import ./latecomers { Latecomers }
 import ./ledger { Fate, Id, Ledger, State }
 import ./library { Library, Novelty, Reading }
 import ./lineup { LineRef, Lineup, Tier }
@@ -21,6 +22,7 @@ import ./retries { Retries }
 import ./robots { Robots }
 import ./route { HarmlessParts, Route, StandIn }
 import ./schedule { LineName, Patience, Yield }
+import ./scope { Scope }
 import ./suspicions { Suspicion, Suspicions }
 import ./variants { Variant, Variants }
 import ./visitor { Answer, Document }
@@ -32,36 +34,34 @@ const trail_length = 3
 // that only turn up behind pages with no new words are treated as one.
 pub const stray_line = "(addresses found only behind pages with nothing new)"
 
-const disallowed = "disallowed by robots.txt"
-
 pub type Crawl {
-  origin: Text,
-  robots: Robots,
-  pub readonly exclusions: List<Text>,
+  // The addresses, and what has become of each.
+  pub readonly scope: Scope,
   pub readonly ledger: Ledger = Ledger(),
+  redirects: Redirects = Redirects(),
+  latecomers: Latecomers = Latecomers(),
+  kept_aliases: Set<Id> = Set(),  // Addresses that were aliases when they were excluded.
+
+  // Where they wait.
+  pub readonly lineup: Lineup,
+  pub readonly out_of_turn: OutOfTurn = OutOfTurn(),
+  pub readonly retries: Retries = Retries(),
+
+  // Whether an answer can be believed.
+  pub readonly lookout: Lookout = Lookout(),
+  in_doubt: Finding? = none,
+  pub readonly renewal: Renewal? = none,
+
+  // What has been learned of the pages.
   library: Library = Library(),
+  fresh: Set<Id> = Set(),  // The pages that had new words.
+  suspicions: Suspicions = Suspicions(),
+
+  // What has been learned of the addresses' parts.
   folders: Folders = Folders(),
   pub readonly routes: Map<Text, Route> = Map(),
   harmless: HarmlessParts = Map(),
   variants: Variants = Variants(),
-  pub readonly out_of_turn: OutOfTurn = OutOfTurn(),
-  pub readonly lookout: Lookout = Lookout(),
-  in_doubt: Finding? = none,
-  suspicions: Suspicions = Suspicions(),
-  pub readonly lineup: Lineup,
-  fresh: Set<Id> = Set(),  // The pages that had new words.
-  redirects: Redirects = Redirects(),
-  pub readonly renewal: Renewal? = none,
-  pub readonly retries: Retries = Retries(),
-  // Addresses that an earlier run gave up. They get all their attempts, whatever their pattern
-  // does.
-  second_chances: Set<Id> = Set(),
-  run: Int = 1,
-  // Addresses that an earlier run left out, and those behind them, with the run that let them in.
-  latecomers: Map<Id, Int> = Map(),
-  kept_aliases: Set<Id> = Set(),  // Addresses that were aliases when they were excluded.
-  // Addresses that are on another site only by their scheme or a "www.".
-  pub readonly near_misses: List<Id> = [],
 }
 
 pub fn Crawl.new(
@@ -72,7 +72,11 @@ pub fn Crawl.new(
 ) -> Crawl {
   claim result.lineup.has_patience(patience)
 
-  var crawl = Crawl { origin: address.origin(start), robots, exclusions, lineup: Lineup(patience) }
+  var crawl = Crawl {
+    scope: Scope { origin: address.origin(start), robots, exclusions },
+    lineup: Lineup(patience),
+  }
+
   _ = crawl.discover(:web(start), none)
   crawl
 }
@@ -80,19 +84,10 @@ pub fn Crawl.new(
 pub fn Crawl.address_of(self, id: Id) -> Str { @ledger.entries[id].address }
 
 spec fn Crawl.is_named(self, id: Id) -> Bool {
-  exclusion.is_named(@ledger.entries[id].address, @exclusions)
+  exclusion.is_named(@ledger.entries[id].address, @scope.exclusions)
 }
 
-// The state of one of this site's addresses, for as long as it has no answer.
-fn Crawl.unfetched_state(self, id: Id) -> State {
-  claim result is :waiting | :skipped(_) | :excluded(_)
-  claim if result is :waiting { not @is_named(id) }
-  claim if result is :excluded(_) { @is_named(id) }
-
-  target = @address_of(id)
-  if not @robots.allows(address.path_and_query(target)) { return :skipped(disallowed) }
-  if exclusion.first_match(@exclusions, target) is some(text) { :excluded(text) } else { :waiting }
-}
+fn Crawl.unfetched_state(self, id: Id) -> State { @scope.unfetched_state(@address_of(id)) }
 
 fn Crawl.allows(self, id: Id) -> Bool { @unfetched_state(id) is :waiting }
 
@@ -106,20 +101,16 @@ fn Crawl.discover(edit self, link: Link, found_on: Id?) -> Id {
     :web(found) | :malformed(found) => found
   }
 
-  late_run = if found_on is some(page) { @latecomers.get(page) } else { none }
   if @ledger.find(text) is some(known) {
-    if late_run is some(run) and run > (@latecomers.get(known) else 0) {
-      if @is_waiting(known) and not @is_likely_copy(known) { @let_in(known, run) }
-    }
-
+    run = @latecomers.later_run(known, found_on) else return known
+    if @is_waiting(known) and not @is_likely_copy(known) { @let_in(known, run) }
     return known
   }
 
   id = @ledger.add(text, found_on)
-  if late_run is some(run) { @latecomers[id] = run }
-  if @reason_to_skip(link) is some(why) {
+  if @latecomers.later_run(id, found_on) is some(run) { @latecomers.add(id, run) }
+  if @scope.reason_to_skip(link) is some(why) {
     @ledger.settle(id, :skipped(why))
-    if link is :web(_) and address.is_near_miss(text, @origin) { @near_misses.push(id) }
   } else {
     @ledger.settle(id, @unfetched_state(id))
     if @is_waiting(id) { @line_up(id) }
@@ -133,7 +124,7 @@ fn Crawl.line_up(edit self, id: Id) {
   layout = @layout_of(id)
   if @routes.get_or_insert(layout.route, Route()).book_trial(layout) { @out_of_turn.book_trial(id) }
   trail = @ledger.trail(id, trail_length)
-  late: Text = if @latecomers.get(id) is some(run) { " (let in by run {run})" } else { "" }
+  late = @latecomers.suffix(id)
   is_stray = not @lineup.usual.lines.has(layout.pattern)
     and not @lineup.usual.lines.has(layout.pattern + late)
     and trail.size == trail_length
@@ -153,12 +144,6 @@ fn Crawl.layout_of(self, id: Id) -> Layout {
 
 fn Crawl.have_same_pattern(self, a: Id, b: Id) -> Bool {
   @layout_of(a).pattern == @layout_of(b).pattern
-}
-
-fn Crawl.reason_to_skip(self, link: Link) -> Text? {
-  :web(found) = link else return "not a valid address"
-  if address.origin(found) != @origin { return "on another site" }
-  none
 }
 
 fn Crawl.stand_in(self, id: Id) -> StandIn? {

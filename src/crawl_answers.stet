@@ -160,7 +160,7 @@ fn Crawl.record_document<E>(edit self, id: Id, finding: Finding, keep: fn(Shelf)
 fn Crawl.record_trouble(edit self, id: Id, why: Str) {
   if not @retries.hold(id) {
     last = "{why}, on the last of {retries.max_attempts} attempts"
-    if not @second_chances.has(id) { return @record_failure(id, last) }
+    if not @retries.is_on_second_chance(id) { return @record_failure(id, last) }
 
     // It has counted against its pattern before, and those that are tried again come in a row.
     @ledger.settle(id, :failed(last))

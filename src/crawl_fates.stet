@@ -39,3 +39,10 @@ fn Crawl.fate(self, id: Id, ending: Str) -> Fate {
 pub fn Crawl.is_cut_off(self) -> Bool {
   @lookout.is_site_down or @lookout.noticed.any(id => @is_waiting(id))
 }
+
+// The addresses that are on another site only by their scheme or a "www.".
+pub fn Crawl.near_misses(self) -> List<Text> {
+  @ledger.entries.filter_map(entry => {
+    if @scope.is_near_miss(entry.address, entry.state) { entry.address } else { none }
+  })
+}

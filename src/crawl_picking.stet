@@ -54,6 +54,16 @@ fn Crawl.next_retry(edit self) -> Id? {
   @next_in_line()
 }
 
+// One whose line is still served has had its turn by now, so these are in abandoned ones.
+fn Crawl.next_second_chance(edit self) -> Id? {
+  while @retries.first_second_chance() is some(id) {
+    if @is_waiting(id) and @stand_in(id) is none { return id }
+    @retries.end_second_chance(id)
+  }
+
+  none
+}
+
 // Decides on an address whose turn has come. Returns true if it's to be fetched now.
 fn Crawl.admit(edit self, id: Id) -> Bool {
   if @variant(id) is some(variant) { return @lineup.admit_variant(id, variant.group) }

@@ -122,7 +122,7 @@ fn Crawl.renewal_after(edit self, requested: Id, answer: Answer) -> Renewal? {
   if @renewal is none and @is_first_fetch(requested) { return none }
   (page, hops) = (@renewal?.page else requested, @renewal?.hops else 0)
   some(:web(next)) = address.resolve(@address_of(requested), location) else return none
-  if hops == max_renewal_hops or address.origin(next) != @origin { return none }
+  if hops == max_renewal_hops or address.origin(next) != @scope.origin { return none }
   if @folders.lay_out(address.path_and_query(next)).route != @layout_of(page).route { return none }
 
   target = @discover(:web(next), requested)

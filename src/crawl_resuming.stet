@@ -3,24 +3,23 @@ part of crawl
 
 pub fn Crawl.carry_on(edit self, take robots: Robots, patience: Patience, exclusions: [Text]) {
   @in_doubt = none  // The record doesn't have its bytes.
-  @run += 1
-  @obey(robots, exclusions)
+  @latecomers.count_run()
+  @obey(robots, exclusions, @latecomers.run)
   for id in @retries.out_of_attempts() {
     if @ledger.entries[id].state is not :failed(_) or not @allows(id) { continue }
     @ledger.settle(id, :waiting)
-    @retries.forgive(id)
-    @second_chances.add(id)
-    @latecomers[id] = @run
+    @retries.give_second_chance(id)
+    @latecomers.add(id, @latecomers.run)
     @lineup.rejoin(id)
   }
 
   @lineup.set_patience(patience)
 }
 
-// For a run that may have stopped before it could call `carry_on`.
+// Has the reports go by the exclusions of a run that may have stopped before it could call
+// `carry_on`. If it did call that, this changes nothing. If not, it would have had the next number.
 pub fn Crawl.exclude(edit self, exclusions: [Text]) {
-  @run += 1
-  @obey(@robots, exclusions)
+  @obey(@scope.robots, exclusions, @latecomers.run + 1)
 }
 
 spec fn Crawl.follows_exclusions(self, id: Id) -> Bool {
@@ -28,11 +27,12 @@ spec fn Crawl.follows_exclusions(self, id: Id) -> Bool {
   if @is_named(id) { state is not :waiting } else { state is not :excluded(_) }
 }
 
-fn Crawl.obey(edit self, take robots: Robots, exclusions: [Text]) {
-  claim @exclusions == exclusions and @ledger.entries.size == old @ledger.entries.size
+// `run` is the number of the one that lets in whatever is no longer left out.
+fn Crawl.obey(edit self, take robots: Robots, exclusions: [Text], run: Int) {
+  claim @scope.exclusions == exclusions and @ledger.entries.size == old @ledger.entries.size
 
   // Nothing that the new texts name still waits, and nothing else is still excluded.
-  claim if exclusions != old @exclusions {
+  claim if exclusions != old @scope.exclusions {
     every id in 0..@ledger.entries.size { @follows_exclusions(id) }
   }
 
@@ -41,23 +41,22 @@ fn Crawl.obey(edit self, take robots: Robots, exclusions: [Text]) {
     if entry.state is :saved(_) | :copy_of(_) | :redirected(_) { @ledger.entries[id] == entry }
   }
 
-  if robots == @robots and exclusions == @exclusions { return }
-  @robots = robots
-  @exclusions = exclusions
+  if robots == @scope.robots and exclusions == @scope.exclusions { return }
+  @scope.robots = robots
+  @scope.exclusions = exclusions
   @renewal = none
   for id in 0..@ledger.entries.size {
     invariant every done in 0..id { @follows_exclusions(done) }
 
     was = copy @ledger.entries[id].state
-    is_unfetched = was is :waiting | :excluded(_) or was == :skipped(disallowed)
-    if not is_unfetched { continue }
+    if not scope.is_unfetched(was) { continue }
     state = @unfetched_state(id)
     if state == was { continue }
 
     is_kept = state is :excluded(_) and @alias_of(id) is not none
     if is_kept { @kept_aliases.add(id) } else { _ = @kept_aliases.swap_remove(id) }
     @ledger.settle(id, state)
-    if state is :waiting { @let_in(id, @run) }
+    if state is :waiting { @let_in(id, run) }
   }
 
   var lookout = replace(edit @lookout, Lookout())
@@ -65,22 +64,9 @@ fn Crawl.obey(edit self, take robots: Robots, exclusions: [Text]) {
   @lookout = lookout
 }
 
-// Each run's latecomers have lines of their own. In the others they'd be behind addresses that came
-// after them, or find that the line has been given up.
 fn Crawl.let_in(edit self, id: Id, run: Int) {
-  @latecomers[id] = run
+  @latecomers.add(id, run)
   @line_up(id)
-}
-
-// One whose line is still served has had its turn by now, so these are in abandoned ones.
-fn Crawl.next_second_chance(edit self) -> Id? {
-  while not @second_chances.is_empty() {
-    id = @second_chances.key_at(0)
-    if @is_waiting(id) and @stand_in(id) is none { return id }
-    _ = @second_chances.swap_remove(id)
-  }
-
-  none
 }
 
 pub spec fn Crawl.has_none_saved(self, ids: [Id]) -> Bool {
@@ -107,8 +93,7 @@ pub fn Crawl.lose(edit self, pages: [Id]) -> Set<Id> {
     invariant @has_none_saved(in_order[at..])
 
     @ledger.settle(id, @unfetched_state(id))
-    @retries.forgive(id)
-    @second_chances.add(id)
+    @retries.give_second_chance(id)
     @out_of_turn.request_next(id)
   }
 

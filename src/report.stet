@@ -75,9 +75,10 @@ pub fn spell_warning(crawl: Crawl) -> Text {
 
 // A forum that writes its links that way would otherwise be lost with no hint.
 pub fn near_miss_warning(crawl: Crawl) -> Text {
-  example = crawl.near_misses.first() else return ""
-  "Skipped {crawl.near_misses.size.with_noun("address", "addresses")} on the same host by another "
-    + "scheme, or with www. added or dropped, such as {crawl.address_of(example)}\n"
+  near_misses = crawl.near_misses()
+  example = near_misses.first() else return ""
+  "Skipped {near_misses.size.with_noun("address", "addresses")} on the same host by another "
+    + "scheme, or with www. added or dropped, such as {example}\n"
 }
 
 // Says of each pattern what it yielded, and how many of its addresses were passed over.

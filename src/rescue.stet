@@ -120,7 +120,7 @@ pub data Outcome { summary: Text, is_anything_saved: Bool }
 pub fn write_reports(crawl: Crawl, requests: Int, ending: Ending, archive: Archive) -> Outcome {
   fates = crawl.fates(ending.text())
   summary = report.summary(fates, requests, ending.text())
-    + report.exclusion_counts(crawl.exclusions, fates)
+    + report.exclusion_counts(crawl.scope.exclusions, fates)
     + report.spell_warning(crawl)
     + report.near_miss_warning(crawl)
   archive.save_report("addresses.csv", report.address_table(crawl.ledger, fates))

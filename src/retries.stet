@@ -12,6 +12,8 @@ pub type Retries {
   troubles: Map<Id, Int> = Map(),  // How many attempts at an address have gone wrong.
   answers: Int = 0,
   pub readonly held: Deque<Held> = Deque(),  // Oldest first.
+  // Addresses that an earlier run gave up. They get all their attempts, whatever their line does.
+  second_chances: Set<Id> = Set(),
 }
 
 pub fn Retries.new() -> Retries { Retries {} }
@@ -30,6 +32,19 @@ pub fn Retries.out_of_attempts(self) -> List<Id> {
 
 // Gives an address its attempts back.
 pub fn Retries.forgive(edit self, id: Id) { _ = @troubles.swap_remove(id) }
+
+pub fn Retries.give_second_chance(edit self, id: Id) {
+  @forgive(id)
+  @second_chances.add(id)
+}
+
+pub fn Retries.is_on_second_chance(self, id: Id) -> Bool { @second_chances.has(id) }
+
+pub fn Retries.first_second_chance(self) -> Id? {
+  if @second_chances.is_empty() { none } else { @second_chances.key_at(0) }
+}
+
+pub fn Retries.end_second_chance(edit self, id: Id) { _ = @second_chances.swap_remove(id) }
 
 // Takes in a request that didn't go wrong, and returns the addresses that have been held long
 // enough.
