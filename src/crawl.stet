@@ -9,6 +9,7 @@ import ./address { Link }
 import ./archive { Shelf }
 import ./exclusion
 import ./finding { Finding }
+import ./harmless { HarmlessParts }
 import ./latecomers { Latecomers }
 import ./ledger { Fate, Id, Ledger, State }
 import ./library { Library, Novelty, Reading }
@@ -20,7 +21,7 @@ import ./pattern { Folders, Layout }
 import ./redirects { Redirects }
 import ./retries { Retries }
 import ./robots { Robots }
-import ./route { HarmlessParts, Route, StandIn }
+import ./route { Route, StandIn }
 import ./schedule { LineName, Patience, Yield }
 import ./scope { Scope }
 import ./suspicions { Suspicion, Suspicions }
@@ -60,7 +61,7 @@ pub type Crawl {
   // What has been learned of the addresses' parts.
   folders: Folders = Folders(),
   pub readonly routes: Map<Text, Route> = Map(),
-  harmless: HarmlessParts = Map(),
+  harmless: HarmlessParts = HarmlessParts(),
   variants: Variants = Variants(),
 }
 

@@ -86,7 +86,7 @@ fn close_looks_among(ids: [Id]) -> List<Id> {
 }
 
 fn Crawl.may_pick_out_a_page(self, part: Str) -> Bool {
-  not @routes.any((_, route) => route.shares_a_value_of(part, @library))
+  @routes.all((_, route) => route.guise_of(part, @library) is :post_number)
 }
 
 fn Crawl.next_close_look(edit self) -> Id? {

@@ -95,7 +95,7 @@ fn Crawl.unlearn(edit self, ids: Set<Id>) {
   @fresh = @fresh.difference(ids)
   @library.forget(ids)
   @variants.forget(ids)
-  for _, edit record in @harmless { record.texts = record.texts.difference(ids) }
+  @harmless.forget(ids)
   for route in routes { @put_back(@routes[route].forget(ids, @library)) }
 }
 

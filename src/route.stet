@@ -1,4 +1,5 @@
 // Learns which parts of one route's addresses change the page, by comparing fetched pages.
+import ./harmless { HarmlessParts }
 import ./ledger { Id }
 import ./library { Library }
 import ./pattern { Layout }
@@ -33,18 +34,6 @@ pub type Route {
 
 pub fn Route.new() -> Route { Route {} }
 
-// Where a part has made no difference, anywhere on the site.
-pub data Harmless { texts: Set<Id> = Set(), routes: Set<Text> = Set() }
-pub type HarmlessParts = Map<Text, Harmless>  // By the part's name.
-
-// A session code is harmless all over the site, and that sets it apart from a route's own parts.
-pub fn is_more_widely_harmless(part: Str, other: Str, harmless: HarmlessParts) -> Bool {
-  (harmless.get(part)?.routes.size else 0) > (harmless.get(other)?.routes.size else 0)
-}
-
-// One text isn't enough, since every deleted topic shows the same apology.
-const min_agreed_texts = 2
-
 pub type Lesson = nothing | rule_adopted | back_in_line(List<Id>)
 
 // A fetched page that an address is taken to be the same as, and the parts in which they differ.
@@ -68,25 +57,29 @@ fn Route.parts_between(self, a: Layout, b: Layout) -> List<Text> {
   Set.of(a.parts() + b.parts()).keys().filter(part => @ignores(part))
 }
 
-// Whether one value of a part has been seen in the addresses of two pages, as a session
-// code's is. A post's number never is.
-pub fn Route.shares_a_value_of(self, part: Str, library: Library) -> Bool {
+// What a part looks like, going by its values in the samples' addresses.
+pub type Guise =
+  | session_code  // One of them has been on two different pages.
+  | post_number   // None has, so it may pick out the page.
+
+// A page before and after a reply is one page here.
+pub fn Route.guise_of(self, part: Str, library: Library) -> Guise {
   var first_with_value = Map<(Text, Text), Id>()
   for id, layout in @samples {
     value = layout.value(part)
     if value.is_empty() { continue }
     first = first_with_value.get_or_insert((layout.pattern, value), id)
-    if first != id and not library.are_versions(first, id) { return true }
+    if first != id and not library.are_versions(first, id) { return :session_code }
   }
 
-  false
+  :post_number
 }
 
 // While a session code has lost its rule, any two pages differ in that, and so none can show that a
 // post's number picks them out.
 fn Route.is_hidden_by_a_code(self, part: Str, library: Library) -> Bool {
-  @rules.any((other, rule) => rule.has_lapsed() and @shares_a_value_of(other, library))
-    and not @shares_a_value_of(part, library)
+  @rules.any((other, rule) => rule.has_lapsed() and @guise_of(other, library) is :session_code)
+    and @guise_of(part, library) is :post_number
 }
 
 // An ignored part is tried on a page, in a pattern, by a link on a page. A post's link on a topic's
@@ -223,10 +216,8 @@ pub fn Route.learn(
   @add_sample(id, layout)
   var lesson: Lesson = :nothing
   for part in agreeing {
-    edit record = harmless.get_or_insert(part, Harmless {})
-    record.routes.add(layout.route)
-    if original is some(text) { record.texts.add(text) }
-    if record.texts.size < min_agreed_texts { continue }
+    harmless.add(part, layout.route, original)
+    if not harmless.has_enough_texts(part) { continue }
     if @try_to_ignore(part, harmless, library) {
       lesson = :rule_adopted
     } else if @misplaced_counterexample(part, harmless, library) is some(pair) {
@@ -434,8 +425,8 @@ fn Route.try_to_ignore(edit self, part: Str, harmless: HarmlessParts, library: L
 // it differs between almost any two addresses. They've been harmless in more routes, and haven't
 // been seen to matter here without it.
 fn Route.less_suspect_than(self, part: Str, harmless: HarmlessParts) -> List<Text> {
-  harmless.keys().filter(other => {
-    harmless[other].routes.size > harmless[part].routes.size and not @matters_without(other, part)
+  harmless.names().filter(other => {
+    harmless.in_more_routes(other, than: part) and not @matters_without(other, part)
   })
 }
 
@@ -445,7 +436,7 @@ fn Route.matters_without(self, part: Str, other: Str) -> Bool {
 }
 
 // The pair that keeps a part from being ignored, if it's really a counterexample to the rules of
-// parts that have been harmless in fewer routes. It is if those would tell all the pages apart.
+// parts that are likelier to blame. It is if those would tell all the pages apart.
 fn Route.misplaced_counterexample(
   self,
   part: Str,
@@ -454,22 +445,33 @@ fn Route.misplaced_counterexample(
 ) -> Pair? {
   if not @rules[part].has_enough_agreements() { return none }
   pair = try @rules[part].counterexample
-  weaker = @rules.keys().filter(other => {
-    lead = harmless[part].routes.size - (harmless.get(other)?.routes.size else 0)
-    @ignores(other)
-      and (lead > 0
-        or (lead == 0
-          and @shares_a_value_of(part, library)
-          and not @shares_a_value_of(other, library)))
+  likelier = @rules.keys().filter(other => {
+    @ignores(other) and @is_likelier_to_blame(other, part, harmless, library)
   })
 
   differing = @samples[pair.earlier].parts_differing_from(@samples[pair.later])
-  if not differing.any(other => weaker.has(other)) { return none }
+  if not differing.any(other => likelier.has(other)) { return none }
   conflict = @find_conflict(library, layout => {
-    layout.key(other => other == part or (@ignores(other) and not weaker.has(other)))
+    layout.key(other => other == part or (@ignores(other) and not likelier.has(other)))
   })
 
   if conflict is none { pair } else { none }
+}
+
+// Whether a difference between two pages is likelier to be this part's doing than the other's. That
+// goes by how widely each has been harmless. But if a session code has only been tried in this
+// route, it ties with a post's number. The number then takes the blame, since a value that has been
+// on two different pages can't be what picked them out, and one that never has may be.
+fn Route.is_likelier_to_blame(
+  self,
+  part: Str,
+  other: Str,
+  harmless: HarmlessParts,
+  library: Library,
+) -> Bool {
+  if harmless.in_more_routes(other, than: part) { return true }
+  if harmless.in_more_routes(part, than: other) { return false }
+  @guise_of(other, library) is :session_code and @guise_of(part, library) is :post_number
 }
 
 // Two samples that are different pages, but have the same key.

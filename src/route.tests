@@ -4,7 +4,7 @@ import ./pattern { Folders }
 data Bench {
   route: Route = Route(),
   library: Library = Library(),
-  harmless: HarmlessParts = Map(),
+  harmless: HarmlessParts = HarmlessParts(),
   fetches: Size = 0,
 }
 
@@ -160,7 +160,7 @@ test "the rules never mix up two fetched pages that differ" (fetches: List<(Digi
 
 test "a session code doesn't take the blame for a part that differed along with it" {
   var bench = Bench {}
-  bench.harmless["sid"] = Harmless { routes: Set.of(["/board"]) }
+  bench.harmless.add("sid", "/board", none)
   bench.fetch_pairs("&sid=a", "&sid=b")
   bench.fetch_pairs("&sid=c&p=7", "&sid=c&p=8")
   expect bench.route.ignores("sid") and bench.route.ignores("p")
@@ -178,7 +178,7 @@ test "a session code doesn't take the blame for a part that differed along with 
 
 test "a part that matters here hides nothing, however harmless it is elsewhere" {
   var bench = Bench {}
-  bench.harmless["id"] = Harmless { routes: Set.of(["/a", "/b"]) }
+  for other in ["/a", "/b"] { bench.harmless.add("id", other, none) }
   bench.fetch_pairs("", "&sort=new")
   expect bench.route.ignores("sort")
 }
@@ -220,4 +220,15 @@ test "a post's number that was ignored first takes the blame from a session code
   }
 
   expect bench.route.ignores("sid") and not bench.route.ignores("p")
+}
+
+test "a part looks like a post's number until one of its values has been on two different pages" {
+  var bench = Bench {}
+  bench.fetch("p=1&sid=a", "bees")
+  bench.fetch("p=1&sid=b", "bees thanks")
+  bench.fetch("p=2&sid=c", "wasps")
+  expect bench.route.guise_of(each("p", "sid"), bench.library) == :post_number
+  bench.fetch("p=3&sid=a", "ants")
+  expect bench.route.guise_of("sid", bench.library) == :session_code
+  expect bench.route.guise_of("p", bench.library) == :post_number
 }

@@ -2,10 +2,11 @@
 // An address that differs from a fetched one only by such a change is a *variant* of it. That makes
 // it no alias, and only means that it can wait. It's learned for each line apart, and `line` is
 // always the name of an address's usual one.
+import ./harmless { HarmlessParts }
 import ./ledger { Id }
 import ./library { Library }
 import ./pattern { Layout }
-import ./route { HarmlessParts, Route, is_more_widely_harmless }
+import ./route { Route }
 import ./schedule { LineName }
 
 // How many more results without new text it takes for a change to count as fruitless. Each find
@@ -42,8 +43,8 @@ fn Change.is_within(self, other: Change) -> Bool {
 }
 
 pub type Variants {
-  changes: Map<Text, List<Change>> = Map(),  // By route.
-  harmless: Set<List<Text>> = Set(),         // The parts of each change that has enough originals.
+  changes: Map<Text, List<Change>> = Map(),   // By route.
+  beside_the_point: Set<List<Text>> = Set(),  // The parts of each change that has enough originals.
 }
 
 pub fn Variants.new() -> Variants { Variants {} }
@@ -54,14 +55,14 @@ pub data Variant { original: Id, parts: List<Text>, group: LineName, precedes_fi
 
 // An ignored session code doesn't split a group. Any other ignored part does, since its rule may be
 // wrong, and its few variants would be lost among the code's thousands.
-fn Change.telling_parts(self, route: Route, tally: HarmlessParts) -> List<Text> {
+fn Change.telling_parts(self, route: Route, harmless: HarmlessParts) -> List<Text> {
   unruled = @parts.filter(part => not route.ignores(part))
   if unruled.is_empty() { return @parts }
-  @parts.filter(part => not unruled.all(other => is_more_widely_harmless(part, other, tally)))
+  @parts.filter(part => not unruled.all(other => harmless.in_more_routes(part, than: other)))
 }
 
-fn group_of(line: Str, change: Change, route: Route, tally: HarmlessParts) -> LineName {
-  "{line}, differing only in {change.telling_parts(route, tally).join(" and ")}"
+fn group_of(line: Str, change: Change, route: Route, harmless: HarmlessParts) -> LineName {
+  "{line}, differing only in {change.telling_parts(route, harmless).join(" and ")}"
 }
 
 pub fn Variants.find(
@@ -70,12 +71,12 @@ pub fn Variants.find(
   layout: Layout,
   line: Str,
   route: Route,
-  tally: HarmlessParts,
+  harmless: HarmlessParts,
 ) -> Variant? {
   // It takes another fetched page, and a change that has used up its tries in this line.
   claim if result is some(variant) {
     variant.original != id
-      and @harmless.has(variant.parts)
+      and @beside_the_point.has(variant.parts)
       and any change in @changes[layout.route] {
         change.parts == variant.parts and change.credit(line) == 0
       }
@@ -88,19 +89,19 @@ pub fn Variants.find(
   // The find may be filed under another change, if a session code was ignored then or is now.
   precedes_find = @changes[layout.route].any(other => {
     id < (other.known_at_find.get(line) else 0)
-      and other.telling_parts(route, tally).all(part => change.parts.has(part))
+      and other.telling_parts(route, harmless).all(part => change.parts.has(part))
   })
 
   Variant {
     original,
     parts: change.parts,
-    group: group_of(line, change, route, tally),
+    group: group_of(line, change, route, harmless),
     precedes_find,
   }
 }
 
 fn Variants.is_fruitless(self, change: Change, line: Str) -> Bool {
-  change.credit(line) == 0 and @harmless.has(change.parts)
+  change.credit(line) == 0 and @beside_the_point.has(change.parts)
 }
 
 // The position of the smallest change that leads to the address from another fetched page, and that
@@ -146,7 +147,7 @@ pub fn Variants.learn(
   layout: Layout,
   line: Str,
   route: Route,
-  tally: HarmlessParts,
+  harmless: HarmlessParts,
   library: Library,
   known: Size,
 ) -> Lesson {
@@ -164,7 +165,7 @@ pub fn Variants.learn(
   match library.extra(id, original) {
     :new_text => {
       @changes[layout.route][at].known_at_find[line] = known
-      @count_find(layout.route, at, line, route, tally)
+      @count_find(layout.route, at, line, route, harmless)
     }
     // They may be another page of a list, or a box of random topics.
     :new_links => :nothing
@@ -184,14 +185,14 @@ pub fn Variants.learn_redirect(
   layout: Layout,
   line: Str,
   route: Route,
-  tally: HarmlessParts,
+  harmless: HarmlessParts,
   library: Library,
   known: Size,
 ) -> Lesson {
   (at, original) = @nearest_change(id, layout, line, none) else return :nothing
   if library.extra(page, original) is not :new_text { return :nothing }
   @changes[layout.route][at].known_at_find[line] = known
-  @count_find(layout.route, at, line, route, tally)
+  @count_find(layout.route, at, line, route, harmless)
 }
 
 // From now on, nothing is a variant of these pages.
@@ -232,7 +233,7 @@ fn Variants.count_find(
   at: Int,
   line: Str,
   route: Route,
-  tally: HarmlessParts,
+  harmless: HarmlessParts,
 ) -> Lesson {
   require 0 <= at < @changes[name].size
 
@@ -240,20 +241,20 @@ fn Variants.count_find(
   claim @changes[name][at].credit(line) >= 3
   claim if (old self).is_fruitless((old @changes)[name][at], line) {
     result is :back_in_line(named)
-      and named.has(group_of(line, (old @changes)[name][at], route, tally))
+      and named.has(group_of(line, (old @changes)[name][at], route, harmless))
   }
 
   var groups = List<LineName>()
   spec found = @changes[name][at]
   for other in 0..@changes[name].size {
     invariant @changes.has(name) and @changes[name].size == (old @changes)[name].size
-    invariant identical(@harmless, old @harmless)
+    invariant identical(@beside_the_point, old @beside_the_point)
     invariant if other <= at {
       identical(@changes[name][at], found)
     } else {
       @changes[name][at].credit(line) >= 3
         and if (old self).is_fruitless(found, line) {
-          groups.has(group_of(line, found, route, tally))
+          groups.has(group_of(line, found, route, harmless))
         }
     }
 
@@ -261,7 +262,7 @@ fn Variants.count_find(
     was_fruitless = @is_fruitless(@changes[name][other], line)
     edit change = @changes[name][other]
     change.credits[line] = (change.credit(line) + 1).clamp(first_credit, max_credit)
-    if was_fruitless { groups.push_unique(group_of(line, change, route, tally)) }
+    if was_fruitless { groups.push_unique(group_of(line, change, route, harmless)) }
   }
 
   if groups.is_empty() { :nothing } else { :back_in_line(groups) }
@@ -276,7 +277,7 @@ fn Variants.count_fruitless(edit self, route: Str, at: Int, line: Str, repeated:
   edit change = @changes[route][at]
   change.credits[line] = max(change.credit(line) - 1, 0)
   if repeated is some(original) { change.originals.add(original) }
-  if change.originals.size >= min_originals { @harmless.add(parts) }
+  if change.originals.size >= min_originals { @beside_the_point.add(parts) }
   lines = @fruitless_lines(parts).difference(before).keys()
   if lines.is_empty() { :nothing } else { :put_off(lines) }
 }

@@ -1,12 +1,11 @@
 import ./library
 import ./pattern { Folders }
-import ./route { HarmlessParts }
 
 data Bench {
   variants: Variants = Variants(),
   routes: Map<Text, Route> = Map(),
   library: Library = Library(),
-  harmless: HarmlessParts = Map(),
+  harmless: HarmlessParts = HarmlessParts(),
   fetches: Size = 0,
   has_box: Bool = true,  // Every page then has a link that no other has, so none is a copy.
 }
