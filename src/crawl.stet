@@ -25,7 +25,7 @@ import ./route { Route, StandIn }
 import ./schedule { LineName, Patience, Yield }
 import ./scope { Scope }
 import ./suspicions { Suspicion, Suspicions }
-import ./variants { Variant, Variants }
+import ./variants { Evidence, Subject, Variant, Variants }
 import ./visitor { Answer, Document }
 
 // How many of the pages that led to an address are looked at, to tell whether it's in a trap.
@@ -152,12 +152,16 @@ fn Crawl.stand_in(self, id: Id) -> StandIn? {
   @routes[layout.route].stand_in(layout)
 }
 
+fn Crawl.subject(self, id: Id) -> Subject {
+  Subject { id, layout: @layout_of(id), line: @lineup.usual_line(id) }
+}
+
 // An address that the rules cover is an alias, and no variant.
 fn Crawl.variant(self, id: Id) -> Variant? {
-  layout = @layout_of(id)
-  route = @routes[layout.route]
-  variant = try @variants.find(id, layout, @lineup.usual_line(id), route, @harmless)
-  if route.stand_in(layout) is none { variant } else { none }
+  subject = @subject(id)
+  route = @routes[subject.layout.route]
+  variant = try @variants.find(subject, route, @harmless)
+  if route.stand_in(subject.layout) is none { variant } else { none }
 }
 
 // The line that an address counts against, and that accounts for it in the report.

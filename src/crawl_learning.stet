@@ -3,9 +3,10 @@
 part of crawl
 
 fn Crawl.learn(edit self, id: Id, novelty: Novelty) {
-  layout = @layout_of(id)
+  page = @subject(id)
+  layout = page.layout
   @learn_rules(id, layout, if novelty is :copy_of(earlier) { earlier } else { none })
-  @learn_variants(id, layout)
+  @learn_variants(page)
   @recheck_doubts(layout.route)
 
   // A clock or a view counter makes a copy look like a page with new numbers.
@@ -35,23 +36,16 @@ fn Crawl.learn_rules(edit self, id: Id, layout: Layout, original: Id?) {
   }
 }
 
-fn Crawl.learn_variants(edit self, id: Id, layout: Layout) {
+fn Crawl.learn_variants(edit self, page: Subject) {
   claim after Variants.learn returned :back_in_line(groups) {
     every group in groups { @lineup.has_reprieved(group, old @lineup.spare) }
   }
 
   claim @lineup.usual.keeps_all_of(old @lineup.usual)
 
-  known = @ledger.entries.size
-  match @variants.learn(
-    id,
-    layout,
-    @lineup.usual_line(id),
-    @routes[layout.route],
-    @harmless,
-    @library,
-    known,
-  ) {
+  (route, known) = (page.layout.route, @ledger.entries.size)
+  evidence = Evidence { route: @routes[route], harmless: @harmless, library: @library, known }
+  match @variants.learn(page, evidence) {
     :nothing => {}
     // The variants that taught this no longer count against their lines.
     :put_off(lines) => for line in lines { @lineup.revive(:usual, line) }
@@ -110,8 +104,8 @@ fn Crawl.put_back(edit self, ids: [Id]) {
 // A variant neither counts against its usual line nor for it. Otherwise a rule that's adopted and
 // withdrawn each time a box changes would keep a run in the calendar.
 fn Crawl.forgive_line_of(edit self, id: Id) {
-  (layout, line) = (@layout_of(id), @lineup.usual_line(id))
-  if @variants.find(id, layout, line, @routes[layout.route], @harmless) is none {
+  subject = @subject(id)
+  if @variants.find(subject, @routes[subject.layout.route], @harmless) is none {
     @lineup.revive_usual_line(id)
   }
 }

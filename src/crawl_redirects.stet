@@ -75,19 +75,10 @@ fn Crawl.learn_variant_redirect(edit self, id: Id, page: Id) {
     every group in groups { @lineup.has_reprieved(group, old @lineup.spare) }
   }
 
-  (layout, known) = (@layout_of(id), @ledger.entries.size)
-  route = @routes[layout.route]
-  lesson = @variants.learn_redirect(
-    id,
-    page,
-    layout,
-    @lineup.usual_line(id),
-    route,
-    @harmless,
-    @library,
-    known,
-  )
-  if lesson is :back_in_line(groups) { @reprieve(groups) }
+  hop = @subject(id)
+  (route, known) = (hop.layout.route, @ledger.entries.size)
+  evidence = Evidence { route: @routes[route], harmless: @harmless, library: @library, known }
+  if @variants.learn_redirect(hop, page, evidence) is :back_in_line(groups) { @reprieve(groups) }
 }
 
 // A redirect is a counterexample if it ends at another page than the rules take it for. Others

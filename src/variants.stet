@@ -1,7 +1,6 @@
 // Learns which changes to an address keep bringing nothing new, even if the pages aren't the same.
 // An address that differs from a fetched one only by such a change is a *variant* of it. That makes
-// it no alias, and only means that it can wait. It's learned for each line apart, and `line` is
-// always the name of an address's usual one.
+// it no alias, and only means that it can wait. It's learned for each usual line apart.
 import ./harmless { HarmlessParts }
 import ./ledger { Id }
 import ./library { Library }
@@ -49,6 +48,18 @@ pub type Variants {
 
 pub fn Variants.new() -> Variants { Variants {} }
 
+// An address, with the name of its usual line.
+pub data Subject { id: Id, layout: Layout, line: LineName }
+
+// What the rest of the crawl has learned. `route` is the subject's, and `known` is how many
+// addresses have been discovered.
+pub data Evidence {
+  route: read Route,
+  harmless: read HarmlessParts,
+  library: read Library,
+  known: Size,
+}
+
 // `group` names the variants that share a line and a change. One that was discovered before a
 // find among them is never given up.
 pub data Variant { original: Id, parts: List<Text>, group: LineName, precedes_find: Bool }
@@ -65,37 +76,31 @@ fn group_of(line: Str, change: Change, route: Route, harmless: HarmlessParts) ->
   "{line}, differing only in {change.telling_parts(route, harmless).join(" and ")}"
 }
 
-pub fn Variants.find(
-  self,
-  id: Id,
-  layout: Layout,
-  line: Str,
-  route: Route,
-  harmless: HarmlessParts,
-) -> Variant? {
+pub fn Variants.find(self, subject: Subject, route: Route, harmless: HarmlessParts) -> Variant? {
   // It takes another fetched page, and a change that has used up its tries in this line.
   claim if result is some(variant) {
-    variant.original != id
+    variant.original != subject.id
       and @beside_the_point.has(variant.parts)
-      and any change in @changes[layout.route] {
-        change.parts == variant.parts and change.credit(line) == 0
+      and any change in @changes[subject.layout.route] {
+        change.parts == variant.parts and change.credit(subject.line) == 0
       }
   }
 
-  (at, original) = try @nearest_change(id, layout, line, none)
-  change = @changes[layout.route][at]
-  if not @is_fruitless(change, line) { return none }
+  (at, original) = try @nearest_change(subject, none)
+  changes = @changes[subject.layout.route]
+  change = changes[at]
+  if not @is_fruitless(change, subject.line) { return none }
 
   // The find may be filed under another change, if a session code was ignored then or is now.
-  precedes_find = @changes[layout.route].any(other => {
-    id < (other.known_at_find.get(line) else 0)
+  precedes_find = changes.any(other => {
+    subject.id < (other.known_at_find.get(subject.line) else 0)
       and other.telling_parts(route, harmless).all(part => change.parts.has(part))
   })
 
   Variant {
     original,
     parts: change.parts,
-    group: group_of(line, change, route, harmless),
+    group: group_of(subject.line, change, route, harmless),
     precedes_find,
   }
 }
@@ -107,21 +112,17 @@ fn Variants.is_fruitless(self, change: Change, line: Str) -> Bool {
 // The position of the smallest change that leads to the address from another fetched page, and that
 // page. If there are several, it's the one that's least likely to pick out a page. `behind` is the
 // change that's known to have led from the page that this one repeats, if there is one.
-fn Variants.nearest_change(
-  self,
-  id: Id,
-  layout: Layout,
-  line: Str,
-  behind: List<Text>?,
-) -> (Int, Id)? {
+fn Variants.nearest_change(self, subject: Subject, behind: List<Text>?) -> (Int, Id)? {
   claim if result is some((at, page)) {
-    @changes.get(layout.route) is some(changes) and 0 <= at < changes.size and page != id
+    @changes.get(subject.layout.route) is some(changes)
+      and 0 <= at < changes.size
+      and page != subject.id
   }
 
-  changes = try @changes.get(layout.route)
+  changes = try @changes.get(subject.layout.route)
   var fits = List<(Int, Id)>()
   for at, change in changes {
-    if change.first_with_key.get(change.key(layout)) is some(page) and page != id {
+    if change.first_with_key.get(change.key(subject.layout)) is some(page) and page != subject.id {
       fits.push((at, page))
     }
   }
@@ -130,7 +131,7 @@ fn Variants.nearest_change(
     .filter(((at, _)) => not fits.any(((other, _)) => changes[other].is_within(changes[at])))
     .max_by(((at, _)) => {
       change = changes[at]
-      (@is_fruitless(change, line), behind == change.parts, -change.credit(line))
+      (@is_fruitless(change, subject.line), behind == change.parts, -change.credit(subject.line))
     })
 }
 
@@ -139,60 +140,44 @@ pub type Lesson =
   | put_off(lines: List<LineName>)  // These have variants that can wait, as of now.
   | back_in_line(groups: List<LineName>)
 
-// Takes in a page that has just been added to the library and to its route. `known` is how many
-// addresses have been discovered.
-pub fn Variants.learn(
-  edit self,
-  id: Id,
-  layout: Layout,
-  line: Str,
-  route: Route,
-  harmless: HarmlessParts,
-  library: Library,
-  known: Size,
-) -> Lesson {
+// Takes in a page that has just been added to the library and to its route.
+pub fn Variants.learn(edit self, page: Subject, evidence: Evidence) -> Lesson {
   // A page that has text of its own is counted as a find, and never against its change.
   claim after Variants.nearest_change returned some((_, original)) {
-    if library.extra(id, original) is :new_text {
+    if evidence.library.extra(page.id, original) is :new_text {
       last Variants.count_find returned lesson and result == lesson
     }
   }
 
-  behind = change_behind(id, layout, route, library)
-  if behind is some(parts) { @watch(layout.route, parts, route) }
-  for edit change in @changes.get_or_insert(layout.route, []) { change.index(id, layout) }
-  (at, original) = @nearest_change(id, layout, line, behind) else return :nothing
-  match library.extra(id, original) {
-    :new_text => {
-      @changes[layout.route][at].known_at_find[line] = known
-      @count_find(layout.route, at, line, route, harmless)
-    }
+  (id, name) = (page.id, page.layout.route)
+  behind = change_behind(id, page.layout, evidence.route, evidence.library)
+  if behind is some(parts) { @watch(name, parts, evidence.route) }
+  for edit change in @changes.get_or_insert(name, []) { change.index(id, page.layout) }
+  (at, original) = @nearest_change(page, behind) else return :nothing
+  match evidence.library.extra(id, original) {
+    :new_text => @note_find(page, at, evidence)
     // They may be another page of a list, or a box of random topics.
     :new_links => :nothing
     :common_text | :nothing => {
-      repeated: Id? = if library.is_repeat_of(id, original) { original } else { none }
-      @count_fruitless(layout.route, at, line, repeated)
+      repeated: Id? = if evidence.library.is_repeat_of(id, original) { original } else { none }
+      @count_fruitless(name, at, page.line, repeated)
     }
   }
 }
 
 // Takes in an address that has led by a redirect to `page`, which has just been added to the
 // library.
-pub fn Variants.learn_redirect(
-  edit self,
-  id: Id,
-  page: Id,
-  layout: Layout,
-  line: Str,
-  route: Route,
-  harmless: HarmlessParts,
-  library: Library,
-  known: Size,
-) -> Lesson {
-  (at, original) = @nearest_change(id, layout, line, none) else return :nothing
-  if library.extra(page, original) is not :new_text { return :nothing }
-  @changes[layout.route][at].known_at_find[line] = known
-  @count_find(layout.route, at, line, route, harmless)
+pub fn Variants.learn_redirect(edit self, hop: Subject, page: Id, evidence: Evidence) -> Lesson {
+  (at, original) = @nearest_change(hop, none) else return :nothing
+  if evidence.library.extra(page, original) is not :new_text { return :nothing }
+  @note_find(hop, at, evidence)
+}
+
+// The subject has brought new text, by the change at this position in its route.
+fn Variants.note_find(edit self, subject: Subject, at: Int, evidence: Evidence) -> Lesson {
+  name = subject.layout.route
+  @changes[name][at].known_at_find[subject.line] = evidence.known
+  @count_find(name, at, subject.line, evidence.route, evidence.harmless)
 }
 
 // From now on, nothing is a variant of these pages.

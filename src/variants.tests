@@ -25,7 +25,8 @@ fn Bench.fetch(edit self, target: Str, text: Str) -> ignorable Lesson {
   _ = @library.add(id, library.read_text(layout.route, blocks, Set.of([label])))
   edit route = @routes.get_or_insert(layout.route, Route())
   _ = route.learn(id, layout, none, @library, edit @harmless)
-  @variants.learn(id, layout, layout.pattern, route, @harmless, @library, @fetches)
+  evidence = Evidence { route, harmless: @harmless, library: @library, known: @fetches }
+  @variants.learn(Subject { id, layout, line: layout.pattern }, evidence)
 }
 
 // Fetches three topics twice each. Each of `first` and `second` is added to one of the two queries.
@@ -42,7 +43,8 @@ fn Bench.fetch_pairs(edit self, first: Str, second: Str) -> ignorable Lesson {
 
 fn Bench.parts_changed_in(self, target: Str) -> List<Text>? {
   layout = layout_of(target)
-  @variants.find(@fetches, layout, layout.pattern, @routes[layout.route], @harmless)?.parts
+  subject = Subject { id: @fetches, layout, line: layout.pattern }
+  @variants.find(subject, @routes[layout.route], @harmless)?.parts
 }
 
 test "variants can wait once three in a row have brought nothing, and untried pages can't" {
