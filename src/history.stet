@@ -80,6 +80,7 @@ pub fn load(folder: Path, start: Str, may_resume: Bool) -> History {
   lost = history.stock.lost_in(folder)
   history.add(:lost(lost))
   history.lost = lost
+  history.past.is_site_down = history.crawl?.lookout.is_site_down else false
   history
 }
 

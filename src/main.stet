@@ -180,12 +180,8 @@ fn make_requests(
   folder: Archive,
 ) -> Ending {
   {
-    // The spell's last answer may have shown it only by its text.
-    if so_far.crawl?.lookout.is_site_down == true { client.back_off() }
-    backoff = client.backoff
     origin = address.origin(so_far.start)
     rules = rescue.read_robots(edit client, edit record, origin, so_far.terms?.robots)
-    client.recall_backoff(backoff)
     for line in rules.unclear {
       Log.line("can't be sure what robots.txt means by {line}, so check that --pause covers it")
     }

@@ -80,6 +80,7 @@ pub fn save_pages(
   edit record: Journal,
   archive: Archive,
 ) -> Ending {
+  visitor.tell_backoff(:crawl_begins)
   while crawl.next() is some(id) {
     target = copy crawl.address_of(id)
     answer = visitor.get(target, edit record) catch Stop(stop) { return :stopped(stop) }
@@ -98,13 +99,13 @@ pub fn save_pages(
     )
 
     if crawl.renewal is not none {
-      visitor.defer_backoff()
+      visitor.tell_backoff(:renewal)
     } else if crawl.lookout.is_site_down {
       if not was_down {
         Log.line("the site has stopped showing its pages, so waiting for it")
       }
 
-      visitor.back_off()
+      visitor.tell_backoff(:overload)
     }
 
     if visitor.spent % progress_interval == 0 {

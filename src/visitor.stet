@@ -3,6 +3,7 @@ import tasks
 import time
 import web
 import zone
+import ./backoff { Backoff }
 import ./encoding
 import ./journal { Journal }
 import ./packing
@@ -14,7 +15,8 @@ const max_body_bytes = 256 << 20
 
 const too_large = "the response is too large"
 
-const max_backoff = 1m
+// A longer wait than any of this program's own is announced.
+const max_silent_wait = backoff.max_pause
 
 pub data Document { media_type: Text, body: List<u8>, charset: Text? = none }
 
@@ -41,12 +43,17 @@ pub data Limits { budget: Budget, pause: Duration, timeout: Duration, time_limit
 pub data Pauses {
   answered: Moment,
   retry_after: Duration = 0s,
-  backoff: Duration = 0s,
-  earlier_backoff: Duration = 0s,
+  backoff: Duration = 0s,          // Backoff.pause
+  earlier_backoff: Duration = 0s,  // Backoff.base
 }
 
 // What a run takes over from those before it.
-pub data Past { requests: Size = 0, pauses: Pauses? = none, crawl_delay: Duration = 0s }
+pub data Past {
+  requests: Size = 0,
+  pauses: Pauses? = none,
+  crawl_delay: Duration = 0s,
+  is_site_down: Bool = false,
+}
 
 // It can't be copied, since a copy would know nothing of the other's requests.
 pub unique type Visitor {
@@ -57,10 +64,8 @@ pub unique type Visitor {
   deadline: MonotonicTime,
   pub readonly crawl_delay: Duration,
   last_answered: MonotonicTime = MonotonicTime.distant_past(),
-  retry_after: Duration = 0s,           // What the last response asked for.
-  pub readonly backoff: Duration = 0s,  // What this program adds while the site seems overloaded.
-  earlier_backoff: Duration = 0s,       // What it added before the last request.
-  lapsed_backoff: Duration = 0s,        // What it added before robots.txt, or before a redirect.
+  retry_after: Duration = 0s,  // What the last response asked for.
+  backoff: Backoff = Backoff(),
   has_warned: Bool = false,
 }
   // Earlier runs may have had a larger budget, and this one then makes no request.
@@ -91,8 +96,7 @@ pub fn Visitor.new(take site: web.Site, limits: Limits, past: Past = Past {}) ->
   if past.pauses is some(pauses) {
     visitor.last_answered = now - max(date - pauses.answered, 0s)
     visitor.retry_after = pauses.retry_after
-    visitor.backoff = pauses.backoff
-    visitor.earlier_backoff = pauses.earlier_backoff
+    visitor.backoff = Backoff(pauses.backoff, pauses.earlier_backoff, past.is_site_down)
   }
 
   visitor
@@ -104,19 +108,11 @@ pub fn Visitor.obey_crawl_delay(edit self, delay: Duration) {
   @crawl_delay = delay
 }
 
-// Takes the last response to mean that the site is overloaded, whatever its status was.
-pub fn Visitor.back_off(edit self) { @backoff = (@earlier_backoff * 2).clamp(2s, max_backoff) }
+// For what the responses' statuses don't show.
+pub fn Visitor.tell_backoff(edit self, news: backoff.News) {
+  claim identical(self, Visitor { ..old self, backoff: @backoff })
 
-// Takes the last response to say nothing of the site's load, so the next one's pause doubles as
-// this one's would have.
-pub fn Visitor.defer_backoff(edit self) { @lapsed_backoff = @earlier_backoff }
-
-// If the next response seems overloaded, the pause doubles from this one, which has been waited
-// out.
-pub fn Visitor.recall_backoff(edit self, backoff: Duration) {
-  claim identical(self, Visitor { ..old self, lapsed_backoff: backoff })
-
-  @lapsed_backoff = backoff
+  @backoff.hear(news)
 }
 
 // Waits for its turn, and makes at most one request. Fails with a Stop if it may not, and with
@@ -161,7 +157,7 @@ pub fn Visitor.get(edit self, target: Str, edit record: Journal) -> Answer {
 
   if @spent >= @limits.budget { fail Stop.budget }
   path = @site.path_to(target) else return :refused("the address can't be requested")
-  pause = max(max(@crawl_delay, @retry_after), max(@limits.pause, @backoff))
+  pause = max(max(@crawl_delay, @retry_after), max(@limits.pause, @backoff.pause))
   wait_until(@last_answered + pause, @deadline)
 
   record.add(:request(Clock.now() + @limits.timeout))
@@ -170,13 +166,13 @@ pub fn Visitor.get(edit self, target: Str, edit record: Journal) -> Answer {
   (answered, date) = read_clocks()
   @last_answered = answered
   @retry_after = requested_wait(sent, date)
-  @earlier_backoff = max(replace(edit @backoff, 0s), replace(edit @lapsed_backoff, 0s))
-  if seems_overloaded(sent) and sent is not :canceled(_) { @back_off() }
+  @backoff.hear(:response)
+  if seems_overloaded(sent) and sent is not :canceled(_) { @backoff.hear(:overload) }
   record.add(:response(Pauses {
     answered: date,
     retry_after: @retry_after,
-    backoff: @backoff,
-    earlier_backoff: @earlier_backoff,
+    backoff: @backoff.pause,
+    earlier_backoff: @backoff.base,
   }))
 
   if not @has_warned and unclear_wait(sent, date) is some(value) {
@@ -210,7 +206,7 @@ fn wait_until(ready: MonotonicTime, deadline: MonotonicTime) {
     if max(now, ready) > deadline { fail Stop.time_limit }
     if now >= ready { return }
 
-    if ready - now > max_backoff {
+    if ready - now > max_silent_wait {
       Log.line("waiting {(ready - now).round_up(1s)} for the site")
     }
 
