@@ -1,10 +1,10 @@
 #!/usr/bin/env python3
-# Runs the built program, $PROGRAM, with --exclude, against the forum of plain_forum.py. Each case is
-# run with and without session codes.
+# Runs the built program, $PROGRAM, with --exclude, against the plain forum. Each case is run with and
+# without session codes.
 import os
 
-from plain_forum import TOPICS, Response, check_side_by_side, page_named_by, prose
-from resume import check
+from helpers.forums import TOPICS, Forum, check_all_saved, page_named_by, prose, saved_topics, topics_in
+from helpers.sites import Response, check_side_by_side
 
 
 def excluding(*texts):
@@ -36,7 +36,7 @@ def profiles_and_a_change_of_mind(site):
 
     site.alter = alter
     run = site.resume(*excluding("/member"))
-    run.check_all_saved()
+    check_all_saved(run)
     assert len(run.requests) <= 425 and not numbers(run.requests, "/member")
     assert skipped(run, "excluded by --exclude /member") == [f"{site.url}member?u={u}" for u in range(40)]
     assert lines_of(run) == ["--exclude /member left out 40 addresses."]
@@ -51,7 +51,7 @@ def several_texts(site):
     others = ["b=15", "/Topic", "t=*", "127.0.0.1"]
     run = site.resume(*excluding("b=1", *others, "b=1"))
     boards = {1, *range(10, 16)}
-    assert not numbers(run.requests, "/board") & boards and len(run.saved_topics()) == 225
+    assert not numbers(run.requests, "/board") & boards and len(saved_topics(run)) == 225
     assert numbers(skipped(run, "excluded by --exclude b=1"), "/board") == boards
     assert lines_of(run) == [
         "--exclude b=1 left out 7 addresses.",
@@ -60,11 +60,11 @@ def several_texts(site):
 
 
 def added_later(site):
-    saved = site.resume(budget=100).saved_topics()
+    saved = saved_topics(site.resume(budget=100))
     run = site.resume(*excluding("/topic"))
-    assert len(saved) == 82 and run.saved_topics() == saved and not numbers(run.requests, "/topic")
+    assert len(saved) == 82 and saved_topics(run) == saved and not numbers(run.requests, "/topic")
     assert lines_of(run) == ["--exclude /topic left out 318 addresses."]
-    site.resume().check_all_saved()
+    check_all_saved(site.resume())
     assert len(site.requests) <= 430
 
 
@@ -72,8 +72,8 @@ def redirect(site):
     moved = Response(b"", 302, {"Location": "/login"})
     site.alter = lambda address, response: moved if page_named_by(address) == ("/topic", 7) else response
     run = site.resume(*excluding("/login"))
-    assert "/login" not in run.requests and run.saved_topics() == set(range(TOPICS)) - {7}
-    assert run.topics("skipped").keys() == {7}
+    assert "/login" not in run.requests and saved_topics(run) == set(range(TOPICS)) - {7}
+    assert topics_in(run, "skipped").keys() == {7}
     assert skipped(run, "excluded by --exclude /login") == [f"{site.url}login"]
     assert lines_of(run) == ["--exclude /login left out 1 address."]
 
@@ -81,7 +81,7 @@ def redirect(site):
 def disallowed_as_well(site):
     site.robots = "User-agent: *\nDisallow: /board?b=15"
     run = site.resume(*excluding("b=15", "b=14"))
-    assert len(run.saved_topics()) == 350
+    assert len(saved_topics(run)) == 350
     assert numbers(skipped(run, "disallowed by robots.txt"), "/board") == {15}
     assert lines_of(run) == ["--exclude b=15 left out 0 addresses.", "--exclude b=14 left out 1 address."]
     run = site.resume(*excluding("b=15", "b=14"), "--ignore-disallow")
@@ -106,10 +106,10 @@ def let_in_later(site, how, status):
 
     site.alter, is_broken = alter, how == "broken"
     site.robots = "User-agent: *\nDisallow: /board?b=3" if how == "disallowed" else None
-    assert len(site.resume(*excluding("b=3") * (how == "excluded")).saved_topics()) == 335
+    assert len(saved_topics(site.resume(*excluding("b=3") * (how == "excluded")))) == 335
     is_broken = False
     run = site.resume(*["--ignore-disallow"] * (how == "disallowed"))
-    assert run.saved_topics() == set(range(360)) and len(run.requests) <= 150, (site.folder, len(run.requests))
+    assert saved_topics(run) == set(range(360)) and len(run.requests) <= 150, (site.folder, len(run.requests))
 
 
 CASES = [
@@ -122,5 +122,4 @@ CASES = [
     *((let_in_later, how, status) for how in ("excluded", "disallowed", "broken") for status in (404, 200)),
 ]
 
-if __name__ == "__main__":
-    check_side_by_side([(check, codes, *case) for case in CASES for codes in (False, True)])
+check_side_by_side(Forum, CASES)

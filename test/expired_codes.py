@@ -1,13 +1,11 @@
 #!/usr/bin/env python3
-# Carries on a rescue with the built program, $PROGRAM, after the forum of plain_forum.py has
-# forgotten the session codes that it gave out.
-import os
+# Carries on a rescue with the built program, $PROGRAM, after the plain forum has forgotten the session
+# codes that it gave out.
 import re
 import time
 
-from plain_forum import NOTICE, Response, check_side_by_side
-from redirects import without_code
-from resume import check
+from helpers.forums import NOTICE, Forum, check_all_saved, with_code, without_code
+from helpers.sites import Response, check_side_by_side
 
 
 def with_sessions(site, is_code_required):
@@ -17,9 +15,7 @@ def with_sessions(site, is_code_required):
     def alter(address, response):
         code = re.search(r"sid=(\w+)", address)
         if address != "/robots.txt" and (code[1] not in known if code else is_code_required):
-            bare = without_code(address)
-            location = f"{bare}{'&' if '?' in bare else '?'}sid={os.urandom(16).hex()}"
-            response = Response(b"", 302, {"Location": location})
+            response = Response(b"", 302, {"Location": with_code(without_code(address), site.new_code())})
         known.update(re.findall(r"sid=(\w+)", response.headers.get("Location", response.body.decode())))
         return response
 
@@ -32,7 +28,7 @@ def expired(site, is_code_required):
     site.resume(budget=100)
     known.clear()
     run = site.resume("--time-limit", "60s")
-    run.check_all_saved()
+    check_all_saved(run)
     assert len(site.requests) <= 1000, (site.folder, len(site.requests))
     assert "stopped showing" not in run.message + run.report
 
@@ -49,11 +45,10 @@ def expired_in_a_spell(site, is_code_required):
         return Response(f"<p>{NOTICE}".encode()) if is_busy and answer.status == 200 else answer
 
     site.alter = alter
-    site.resume("--time-limit", "120s").check_all_saved()
+    check_all_saved(site.resume("--time-limit", "120s"))
     assert not any(NOTICE.encode() in file for file in site.files("*/*").values())
 
 
 CASES = [(case, is_required) for case in (expired, expired_in_a_spell) for is_required in (False, True)]
 
-if __name__ == "__main__":
-    check_side_by_side([(check, True, *case) for case in CASES])
+check_side_by_side(Forum, CASES, session_codes=[True])

@@ -1,23 +1,15 @@
 #!/usr/bin/env python3
-# Runs the built program, $PROGRAM, against the forum of plain_forum.py, with its topics behind
-# redirects.
-import calendar
-import os
+# Runs the built program, $PROGRAM, against the plain forum, with its topics behind redirects.
 import re
 
-from plain_forum import PER_BOARD, TOPICS, Response, check_side_by_side, page_named_by, posts_of, prose
-from resume import check
-
-FINISHED = "nothing more was worth a request"
+from helpers.forums import (
+    PER_BOARD, TOPICS, Forum, month_heading, page_named_by, posts_of, prose, saved_topics, with_code, without_code,
+)
+from helpers.sites import FINISHED, Response, check_side_by_side
 
 
 def redirect(site, address, status=302):
-    sid = f"{'&' if '?' in address else '?'}sid={os.urandom(16).hex()}" if site.has_session_codes else ""
-    return Response(b"", status, {"Location": address + sid})
-
-
-def without_code(address):
-    return re.sub(r"[?&]sid=\w+", "", address)
+    return Response(b"", status, {"Location": with_code(address, site.new_code())})
 
 
 MOVES = {
@@ -39,8 +31,8 @@ def moved(site, how):
 
     site.topic_address, site.alter = lambda topic: MOVES[how](topic)[0], alter
     run = site.resume()
-    aliases = [row for row in run.aliases if without_code(row["alias"]).removeprefix(site.url[:-1]) in old]
-    topics = [old[without_code(row["alias"]).removeprefix(site.url[:-1])] for row in aliases]
+    aliases = [row for row in run.aliases if without_code(row["alias"]).removeprefix(site.origin) in old]
+    topics = [old[without_code(row["alias"]).removeprefix(site.origin)] for row in aliases]
     assert set(topics) == set(range(TOPICS)), (site.folder, len(set(topics)))
     assert all(posts_of(topic) in run.read(row["file"]) for topic, row in zip(topics, aliases))
     assert len(run.requests) <= 1000, (site.folder, len(run.requests))
@@ -67,22 +59,21 @@ def endless_redirects(site):
 def moved_calendar(site):
     def alter(address, response):
         if address == "/":
-            return Response(response.body + site.link("/calendar?c=1&amp;m=0", "Calendar").encode())
+            return Response(response.body + site.link("/calendar?c=1&m=0", "Calendar").encode())
         if not (found := re.match(r"/calendar\?c=(\d)&m=(\d+)", address)):
             return response
         month = int(found[2])
         if found[1] == "1":
             return redirect(site, f"/calendar?c=2&m={month}")
-        heading = f"<h1>{calendar.month_name[month % 12 + 1]} {2027 + month // 12}</h1>"
-        return Response(f"{heading}<p>No events.{site.link(f'/calendar?c=1&amp;m={month + 1}', 'Next')}".encode())
+        heading = f"<h1>{month_heading(month)}</h1>"
+        return Response(f"{heading}<p>No events.{site.link(f'/calendar?c=1&m={month + 1}', 'Next')}".encode())
 
     site.alter = alter
     run = site.resume()
-    assert len(run.saved_topics()) == TOPICS
+    assert len(saved_topics(run)) == TOPICS
     assert FINISHED in run.message and len(run.requests) <= 600, (site.folder, len(run.requests))
 
 
 CASES = [*((moved, how) for how in MOVES), (log_in_first,), (endless_redirects,), (moved_calendar,)]
 
-if __name__ == "__main__":
-    check_side_by_side([(check, codes, *case) for case in CASES for codes in (False, True)])
+check_side_by_side(Forum, CASES)
