@@ -1,13 +1,10 @@
 #!/usr/bin/env python3
 # Runs the built program, $PROGRAM, against a site whose responses are as large as they may be, or
 # larger. Those that fail ask for a pause.
-import csv
 import gzip
-import http.server
 import os
-import subprocess
-import threading
-import time
+
+from helpers.sites import Response, Site
 
 LIMIT = 256 << 20
 PAUSE = 1
@@ -20,38 +17,27 @@ FILES = {
     "/too-large-packed": ({"Content-Encoding": "gzip", "Retry-After": PAUSE}, gzip.compress(bytes(LIMIT + 1), 1)),
 }
 
-requests = []  # When each one arrived, and the pause that the site asked for after it.
+INDEX = "".join(f"<a href={path}>{path}</a>" for path in FILES)
 
 
-class Site(http.server.BaseHTTPRequestHandler):
-    def do_GET(self):
-        index = "".join(f"<a href={path}>{path}</a>" for path in FILES).encode()
-        headers, body = FILES.get(self.path, ({"Content-Type": "text/html"}, index))
-        requests.append((time.monotonic(), headers.get("Retry-After", 0)))
-        self.send_response(200)
-        for name, value in {"Content-Type": "application/octet-stream", **headers}.items():
-            self.send_header(name, value)
-        self.end_headers()
-        try:
-            self.wfile.write(body)
-        except ConnectionError:
-            pass
+class Downloads(Site):
+    robots, gives_lengths = INDEX, False
 
-    def log_message(self, *_):
-        pass
+    def page(self, address):
+        if address not in FILES:
+            return Response(INDEX.encode())
+        headers, body = FILES[address]
+        return Response(body, 200, {"Content-Type": "application/octet-stream", **headers})
 
 
-server = http.server.HTTPServer(("127.0.0.1", int(os.environ["PORT"])), Site)
-threading.Thread(target=server.serve_forever, daemon=True).start()
-origin = f"http://127.0.0.1:{server.server_port}"
+with Downloads().serving("out") as site:
+    run = site.run(budget=50)
 
-options = ["--budget", "50", "--pause", "0s"]
-subprocess.run([os.environ["PROGRAM"], f"{origin}/", "out", *options], check=True)
-for (arrived, pause), (next_arrived, _) in zip(requests, requests[1:]):
-    assert next_arrived - arrived >= pause
+for at, address in enumerate(run.requests[:-1]):
+    if address in FILES:
+        assert site.gap_after(at) >= FILES[address][0].get("Retry-After", 0)
 
-with open("out/addresses.csv", encoding="utf-8-sig") as table:
-    details = {row["address"].removeprefix(origin): row["detail"] for row in csv.DictReader(table)}
+details = {row["address"].removeprefix(site.origin): row["detail"] for row in run.rows}
 for form in ["", "-packed"]:
     assert os.path.getsize(f"out/{details['/largest' + form]}") == LIMIT
     assert details["/too-large" + form] == "the response is too large"

@@ -1,34 +1,25 @@
 #!/usr/bin/env python3
 # Runs the built program, $PROGRAM, against forums whose footers have lines or lists that
 # change by themselves. Each has 400 topics and an endless calendar. SEED picks their words.
-import calendar
-import csv
 import dataclasses
-import http.server
 import os
 import random
 import re
-import subprocess
-import threading
 import time
-import urllib.parse
+
+from helpers.forums import TOPICS, anchor, month_heading, path_and_query, prose
+from helpers.sites import FINISHED, Response, Site
 
 SEED = os.environ.get("SEED", "0")
-TOPICS = 400
-
-
-def prose(seed, length):
-    rng = random.Random(f"{SEED} {seed}")
-    return " ".join("".join(rng.choices("bcdgklmnprst", k=6)) for _ in range(length))
 
 
 def title(topic):
-    return prose(f"title {topic}", 5)
+    return prose(f"{SEED} title {topic}", 5)
 
 
 def online(serial):
     rng = random.Random(f"{SEED} online {serial // 20}")
-    names = ", ".join(rng.sample(prose("names", 40).split(), 3))
+    names = ", ".join(rng.sample(prose(f"{SEED} names", 40).split(), 3))
     return f"Users browsing this forum: {names} and {rng.randrange(2, 20)} guests"
 
 
@@ -53,32 +44,33 @@ def random_topics(serial, link):
 
 def online_now(serial, _link):
     ticks = range(serial // 20, serial // 20 - 4, -1)
-    names = prose("names", 40).split()
+    names = prose(f"{SEED} names", 40).split()
     return "Online now", [random.Random(f"{SEED} online {tick}").choice(names) for tick in ticks]
 
 
 @dataclasses.dataclass
-class Forum:
+class Footers(Site):
     lines: list
     box: object = None  # Gives the heading and the entries of a list in the footer.
-    has_sessions: bool = True
+    has_session_codes: bool = True
     has_short_topics: bool = False
     has_second_pages: bool = False
     has_views: bool = False  # Topics are linked with v=a and v=b, which differ from topic 200 on.
     events: range = range(0)
+    first_bodies: dict = dataclasses.field(default_factory=dict)
+    gives_lengths = False
 
     def page_named_by(self, address):
-        parts = urllib.parse.urlsplit(address)
-        query = dict(urllib.parse.parse_qsl(parts.query))
+        path, query = path_and_query(address)
         numbers = [int(query[name]) for name in ("f", "t", "start", "m") if name in query]
         if query.get("v") == "b" and numbers[0] >= 200:
             numbers.append("b")
-        return (parts.path, *numbers)
+        return (path, *numbers)
 
     def blocks_of(self, page, link):
         match page:
             case ("/",):
-                boards = [link(f"/board?f={f}&start=0", prose(f"board {f}", 2)) for f in range(4)]
+                boards = [link(f"/board?f={f}&start=0", prose(f"{SEED} board {f}", 2)) for f in range(4)]
                 return ["Bee Forum"] + boards
             case ("/board", board, start):
                 first = board * 100 + start
@@ -91,23 +83,22 @@ class Forum:
                 if self.has_second_pages and not view:
                     itself.append(link(f"/topic?t={topic}&start=10", "Next"))
                 if self.has_short_topics:
-                    return [prose(f"post {topic}", 5)] + itself
-                return [title(topic)] + [prose((topic, view, n), 40) for n in range(3)] + itself
+                    return [prose(f"{SEED} post {topic}", 5)] + itself
+                return [title(topic)] + [prose(f"{SEED} {topic, view, n}", 40) for n in range(3)] + itself
             case ("/calendar", m):
                 return [
-                    f"{calendar.month_name[m % 12 + 1]} {2027 + m // 12}",
-                    prose(f"event {m}", 5) if m in self.events else "No events",
+                    month_heading(m),
+                    prose(f"{SEED} event {m}", 5) if m in self.events else "No events",
                     link(f"/calendar?m={m - 1}", "Earlier"),
                     link(f"/calendar?m={m + 1}", "Later"),
                 ]
 
-    def render(self, address, serial):
+    def page(self, address):
+        serial = len(self.requests) - 1
         sid = random.Random(f"{SEED} sid {serial}").randbytes(16).hex()
 
         def link(href, label):
-            if self.has_sessions:
-                href += f"{'&' if '?' in href else '?'}sid={sid}"
-            return f'<a href="{href.replace("&", "&amp;")}">{label}</a>'
+            return anchor(href, label, sid if self.has_session_codes else None)
 
         blocks = [link("/", "Home"), link("/calendar?m=0", "Calendar")]
         blocks += self.blocks_of(self.page_named_by(address), link)
@@ -116,102 +107,71 @@ class Forum:
         if self.box:
             heading, entries = self.box(serial, link)
             page += f"<h3>{heading}</h3><ul>{''.join(f'<li>{entry}</li>' for entry in entries)}</ul>"
-        return f"{page}<p>Powered by a forum</p>".encode()
+        body = f"{page}<p>Powered by a forum</p>".encode()
+        self.first_bodies.setdefault(self.origin + address, body)
+        return Response(body)
 
 
-class Handler(http.server.BaseHTTPRequestHandler):
-    def do_GET(self):
-        is_page = self.path != "/robots.txt"
-        body = server.forum.render(self.path, len(server.served)) if is_page else b""
-        server.served.append((site + self.path, body))
-        self.send_response(200 if is_page else 404)
-        self.send_header("Content-Type", "text/html")
-        self.end_headers()
-        self.wfile.write(body)
-
-    def log_message(self, *_):
-        pass
-
-
-def read(path, mode="r"):
-    with open(path, mode, encoding=None if "b" in mode else "utf-8-sig") as file:
-        return file.read()
-
-
-class Run:
+def check(folder, forum, budget=4000):
     """Runs the program, and checks what has to hold in every case."""
+    with forum.serving(folder):
+        run = forum.run(budget=budget)
+    assert f"after {len(run.requests):,} requests: {FINISHED}" in run.report, folder
+    run.check_aliases()
+    for address, file in run.saved.items():
+        assert run.read_bytes(file) == forum.first_bodies[address], address
+    assert run.saved_pages() >= {("/topic", topic) for topic in range(TOPICS)}, folder
+    assert sum(page[0] == "/board" for page in run.saved_pages()) == 16, folder
+    return run
 
-    def __init__(self, folder, forum, budget=4000):
-        server.forum, server.served = forum, []
-        options = ["--budget", str(budget), "--pause", "0s"]
-        subprocess.run([os.environ["PROGRAM"], site + "/", folder, *options], check=True)
-        self.requests = [forum.page_named_by(address) for address, _ in server.served]
-        self.report = read(f"{folder}/report.txt")
-        ending = f"after {len(self.requests):,} requests: nothing more was worth a request"
-        assert ending in self.report, folder
 
-        for row in csv.DictReader(read(f"{folder}/aliases.csv").splitlines()):
-            assert forum.page_named_by(row["alias"]) == forum.page_named_by(row["saved_address"]), row
+def has_abandoned_calendar(run):
+    return "  /calendar?" in run.section("Abandoned patterns")
 
-        first_bodies = dict(reversed(server.served))
-        self.saved = set()
-        for row in csv.DictReader(read(f"{folder}/addresses.csv").splitlines()):
-            if row["status"] == "saved":
-                assert read(f"{folder}/{row['detail']}", "rb") == first_bodies[row["address"]], row
-                self.saved.add(forum.page_named_by(row["address"]))
-        assert self.saved >= {("/topic", topic) for topic in range(TOPICS)}, folder
-        assert sum(page[0] == "/board" for page in self.saved) == 16, folder
 
-    def has_abandoned_calendar(self):
-        return "  /calendar?" in self.report.partition("Other patterns")[0]
-
-    def ignores_sid_in(self, route):
-        return re.search(f"^  {route}\n(    .*\n)*    sid is ignored", self.report, re.MULTILINE)
+def ignores_sid_in(run, route):
+    return re.search(f"^  {route}\n(    .*\n)*    sid is ignored", run.report, re.MULTILINE)
 
 
 def check_like_a_plain_forum(folder, lines, max_requests=800):
-    run = Run(folder, Forum(lines))
+    run = check(folder, Footers(lines))
     assert len(run.requests) <= max_requests, len(run.requests)
-    assert run.ignores_sid_in("/topic") and run.ignores_sid_in("/board"), run.report
-    assert run.has_abandoned_calendar(), run.report
+    assert ignores_sid_in(run, "/topic") and ignores_sid_in(run, "/board"), run.report
+    assert has_abandoned_calendar(run), run.report
 
-
-server = http.server.HTTPServer(("127.0.0.1", int(os.environ["PORT"])), Handler)
-threading.Thread(target=server.serve_forever, daemon=True).start()
-site = f"http://127.0.0.1:{server.server_port}"
 
 check_like_a_plain_forum("plain", [], max_requests=539)
 check_like_a_plain_forum("online", [online])
 check_like_a_plain_forum("random", [random_topic])
 check_like_a_plain_forum("all", [online, random_topic, clock])
 
-run = Run("no-sessions", Forum([online], has_sessions=False))
-assert run.has_abandoned_calendar()
-assert sum(page[0] == "/calendar" for page in run.requests) <= 150
+run = check("no-sessions", Footers([online], has_session_codes=False))
+assert has_abandoned_calendar(run)
+assert sum(address.startswith("/calendar") for address in run.requests) <= 150
 
-Run("short-topics", Forum([random_topic], has_short_topics=True))
+check("short-topics", Footers([random_topic], has_short_topics=True))
 
-run = Run("events", Forum([online], events=range(-60, 0)))
-assert run.saved >= {("/calendar", month) for month in range(-60, 0)}
-assert run.has_abandoned_calendar()
+run = check("events", Footers([online], events=range(-60, 0)))
+assert run.saved_pages() >= {("/calendar", month) for month in range(-60, 0)}
+assert has_abandoned_calendar(run)
 
-run = Run("views", Forum([online], has_views=True))
-assert run.saved >= {("/topic", topic, "b") for topic in range(200, TOPICS)}
+run = check("views", Footers([online], has_views=True))
+assert run.saved_pages() >= {("/topic", topic, "b") for topic in range(200, TOPICS)}
 
-run = Run("latest-posts", Forum([], latest_posts))
-assert run.has_abandoned_calendar()
-variants = run.report.partition("Variants of fetched pages")[2]
+run = check("latest-posts", Footers([], latest_posts))
+assert has_abandoned_calendar(run)
+variants = run.section("Variants of fetched pages")
 assert re.search(r"/topic\S*, differing only in sid\n +Fetched .*\n +Skipped ", variants), run.report
 
-Run("random-topics", Forum([], random_topics))
-Run("online-now", Forum([], online_now))
-Run("tight", Forum([], latest_posts), budget=1500)
+check("random-topics", Footers([], random_topics))
+check("online-now", Footers([], online_now))
+check("tight", Footers([], latest_posts), budget=1500)
 
-run = Run("second-pages", Forum([], latest_posts, has_second_pages=True))
-assert run.saved >= {("/topic", topic, 10) for topic in range(TOPICS)}
+run = check("second-pages", Footers([], latest_posts, has_second_pages=True))
+assert run.saved_pages() >= {("/topic", topic, 10) for topic in range(TOPICS)}
 
-run = Run("latest-events", Forum([], latest_posts, events=range(-60, 0)))
-assert run.saved >= {("/calendar", month) for month in range(-60, 0)}
+run = check("latest-events", Footers([], latest_posts, events=range(-60, 0)))
+assert run.saved_pages() >= {("/calendar", month) for month in range(-60, 0)}
 
-run = Run("latest-views", Forum([], latest_posts, has_views=True))
-assert run.saved >= {("/topic", topic, "b") for topic in range(200, TOPICS)}
+run = check("latest-views", Footers([], latest_posts, has_views=True))
+assert run.saved_pages() >= {("/topic", topic, "b") for topic in range(200, TOPICS)}

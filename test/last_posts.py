@@ -2,34 +2,24 @@
 # Runs the built program, $PROGRAM, against forums whose boards link to each topic's first page and
 # to its last post. Each has 400 topics on 520 pages, and an endless calendar. SEED picks which 46
 # topics are long.
-import calendar
-import csv
 import dataclasses
-import functools
-import http.server
 import os
 import random
-import subprocess
-import threading
-import urllib.parse
+
+from helpers.forums import TOPICS, anchor, month_heading, path_and_query, prose
+from helpers.sites import Response, Site
 
 SEED = os.environ.get("SEED", "0")
-TOPICS = 400
 LONG_TOPICS = 46
 LATER_PAGES = 120
 
 
-@functools.cache
-def prose(seed, length):
-    rng = random.Random(f"{SEED} {seed}")
-    return " ".join("".join(rng.choices("bcdgklmnprst", k=6)) for _ in range(length))
-
-
 @dataclasses.dataclass
-class Forum:
+class LastPosts(Site):
     short_lead: int = 0  # This many topics come before any long one.
     is_last_post_first: bool = False
     has_post_links: bool = True
+    gives_lengths = False
 
     def __post_init__(self):
         rng = random.Random(SEED)
@@ -41,43 +31,54 @@ class Forum:
     def topic_pages(self):
         return {("/viewtopic.php", t, start) for t in range(TOPICS) for start in range(0, self.posts[t], 10)}
 
+    def page_named_by(self, address):
+        path, query = path_and_query(address)
+        numbers = {name: int(value) for name, value in query.items() if name != "sid"}
+        match path:
+            case "/viewtopic.php" if "p" in numbers:
+                return path, numbers["p"] // 1000 - 1, numbers["p"] % 1000 // 10 * 10
+            case "/viewtopic.php":
+                return path, numbers["t"], numbers.get("start", 0)
+            case "/viewforum.php":
+                return path, numbers["f"], numbers.get("start", 0)
+        return path, *numbers.values()
+
     def blocks_of(self, page, link):
         match page:
             case ("/",):
-                return ["Bee Forum"] + [link(f"/viewforum.php?f={f}", prose(f"board {f}", 2)) for f in range(4)]
+                return ["Bee Forum"] + [link(f"/viewforum.php?f={f}", prose(f"{SEED} board {f}", 2)) for f in range(4)]
             case ("/viewforum.php", board, start):
                 blocks = []
                 for t in range(board * 100 + start, board * 100 + start + 25):
-                    first = link(topic_address(t), prose(f"title {t}", 5))
+                    first = link(topic_address(t), prose(f"{SEED} title {t}", 5))
                     last = link(f"{topic_address(t)}&p={post_number(t, self.posts[t] - 1)}", "Last post")
                     blocks += [last, first] if self.is_last_post_first else [first, last]
                 return blocks + [link(f"/viewforum.php?f={board}&start={start + 25}", "Next")] * (start < 75)
             case ("/viewtopic.php", t, start):
-                blocks = [prose(f"title {t}", 5)]
+                blocks = [prose(f"{SEED} title {t}", 5)]
                 for position in range(start, min(start + 10, self.posts[t])):
                     post = post_number(t, position)
                     blocks += [link(f"/viewtopic.php?p={post}", "Post")] * self.has_post_links
-                    blocks.append(prose(post, 30))
+                    blocks.append(prose(f"{SEED} {post}", 30))
                 later = range(10, self.posts[t], 10)
                 return blocks + [link(f"{topic_address(t)}&start={at}", at // 10 + 1) for at in later]
             case ("/calendar.php", m):
                 return [
-                    f"{calendar.month_name[m % 12 + 1]} {2027 + m // 12}",
+                    month_heading(m),
                     "No events",
                     link(f"/calendar.php?m={m - 1}", "Earlier"),
                     link(f"/calendar.php?m={m + 1}", "Later"),
                 ]
 
-    def render(self, address, serial):
-        sid = random.Random(f"{SEED} sid {serial}").randbytes(16).hex()
+    def page(self, address):
+        sid = random.Random(f"{SEED} sid {len(self.requests)}").randbytes(16).hex()
 
         def link(href, label):
-            href += f"{'&' if '?' in href else '?'}sid={sid}"
-            return f'<a href="{href.replace("&", "&amp;")}">{label}</a>'
+            return anchor(href, label, sid)
 
         blocks = [link("/", "Home"), link("/calendar.php?m=0", "Calendar")]
-        blocks += self.blocks_of(page_named_by(address), link) + ["Powered by a forum"]
-        return "".join(f"<p>{block}</p>" for block in blocks).encode()
+        blocks += self.blocks_of(self.page_named_by(address), link) + ["Powered by a forum"]
+        return Response("".join(f"<p>{block}</p>" for block in blocks).encode())
 
 
 def topic_address(topic):
@@ -88,58 +89,18 @@ def post_number(topic, position):
     return (topic + 1) * 1000 + position
 
 
-def page_named_by(address):
-    parts = urllib.parse.urlsplit(address)
-    query = {name: int(value) for name, value in urllib.parse.parse_qsl(parts.query) if name != "sid"}
-    match parts.path:
-        case "/viewtopic.php" if "p" in query:
-            return parts.path, query["p"] // 1000 - 1, query["p"] % 1000 // 10 * 10
-        case "/viewtopic.php":
-            return parts.path, query["t"], query.get("start", 0)
-        case "/viewforum.php":
-            return parts.path, query["f"], query.get("start", 0)
-    return parts.path, *query.values()
-
-
-class Handler(http.server.BaseHTTPRequestHandler):
-    def do_GET(self):
-        is_page = self.path != "/robots.txt"
-        server.served += 1
-        self.send_response(200 if is_page else 404)
-        self.send_header("Content-Type", "text/html")
-        self.end_headers()
-        if is_page:
-            self.wfile.write(server.forum.render(self.path, server.served))
-
-    def log_message(self, *_):
-        pass
-
-
-def read_table(path):
-    with open(path, encoding="utf-8-sig") as file:
-        return list(csv.DictReader(file))
-
-
 def check(folder, forum, budget):
     """Every page of every topic is saved, and every alias leads to the page that it would show."""
-    server.forum, server.served = forum, 0
-    options = ["--budget", str(budget), "--pause", "0s"]
-    subprocess.run([os.environ["PROGRAM"], site, folder, *options], check=True)
-    rows = read_table(f"{folder}/addresses.csv")
-    saved = {page_named_by(row["address"]) for row in rows if row["status"] == "saved"}
-    assert saved >= forum.topic_pages(), (folder, forum.topic_pages() - saved)
-    for row in read_table(f"{folder}/aliases.csv"):
-        assert page_named_by(row["alias"]) == page_named_by(row["saved_address"]), row
+    with forum.serving(folder):
+        run = forum.run(budget=budget)
+    assert run.saved_pages() >= forum.topic_pages(), (folder, forum.topic_pages() - run.saved_pages())
+    run.check_aliases()
 
     # It stops by itself after each topic's two links, the later pages, and some checks.
-    assert server.served <= 2 * TOPICS + LATER_PAGES + 300, (folder, server.served)
+    assert len(run.requests) <= 2 * TOPICS + LATER_PAGES + 300, (folder, len(run.requests))
 
 
-server = http.server.HTTPServer(("127.0.0.1", int(os.environ["PORT"])), Handler)
-threading.Thread(target=server.serve_forever, daemon=True).start()
-site = f"http://127.0.0.1:{server.server_port}/"
-
-check("tight", Forum(), budget=1064)
-check("last-post-first", Forum(is_last_post_first=True), budget=1064)
-check("spare", Forum(short_lead=30), budget=5000)
-check("no-post-links", Forum(short_lead=30, has_post_links=False), budget=5000)
+check("tight", LastPosts(), budget=1064)
+check("last-post-first", LastPosts(is_last_post_first=True), budget=1064)
+check("spare", LastPosts(short_lead=30), budget=5000)
+check("no-post-links", LastPosts(short_lead=30, has_post_links=False), budget=5000)
