@@ -218,7 +218,7 @@ fn reason_for_no_reports(ending: Ending, so_far: History) -> Text? {
   }
 }
 
-fn main() -> u8 {
+pub fn main() -> u8 {
   options = cli.read<Options>("salvage") catch e { return cli.report(e) }
   run(options) catch e {
     return io.report(e.problem.exit_code, "salvage: {system.unquoted_line(e.message)}")
