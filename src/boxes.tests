@@ -1,8 +1,7 @@
 // Crawls generated forums whose pages all show a box that changes by itself, so that no two fetches
 // need be the same, and a session code may never be ignored.
 import random
-import ./address
-import ./sites { Request, Run, crawl_site, html, numbered, prose }
+import ./sites { Period, Request, Run, crawl_site, html, numbered, prose, request_for }
 import ./visitor { Answer }
 
 const topics = 48
@@ -10,12 +9,6 @@ const per_board_page = 12
 
 // How many requests may go to pages that have been fetched before, while others are still untried.
 const few_checks = 120
-
-table Period   | requests: Int {
-  each_request | 1
-  often        | 7
-  seldom       | 20
-}
 
 // A box of `names` has no links.
 type Entries = links | names
@@ -41,10 +34,8 @@ type Months = Int where 0 <= it <= 12
 // A script, the topic, board or month that it shows, and where in it the page starts.
 type Page = (Text, Int, Int)
 
-fn page_named_by(target: Str) -> Page {
-  (path, query) = target.cut('?')
-  request = Request { path, query: query else "", serial: 0 }
-  (path.cut_last('/').1 else "", request.number("id"), request.number("start"))
+fn page_named_by(request: Request) -> Page {
+  (request.path.cut_last('/').1 else "", request.number("id"), request.number("start"))
 }
 
 fn Forum.words(self, seed: Int) -> Text { prose(Int(@seed) + seed * 65_536) }
@@ -105,7 +96,7 @@ fn Forum.blocks_of(self, page: Page, serial: Int) -> List<Text> {
 fn Forum.answer(self, request: Request) -> Answer {
   serial = request.serial
   menu: List<Text> = [@link(serial, "?id=0", "Index"), @link(serial, "cal?id=0", "Calendar")]
-  own = @blocks_of(page_named_by("{request.path}?{request.query}"), serial)
+  own = @blocks_of(page_named_by(request), serial)
   html((menu + own + ["On the forum now"] + @box(serial) + ["Powered by bees"]).join("<p>"))
 }
 
@@ -124,16 +115,12 @@ fn Forum.wanted(self) -> Set<Page> {
   pages
 }
 
-fn page_at(run: Run, id: Int) -> Page {
-  page_named_by(address.path_and_query(run.crawl.address_of(id)))
-}
-
 // How many requests were for a page that had been fetched before, until all of `wanted` had been.
 fn repeats_before(wanted: Set<Page>, run: Run) -> Int {
   var fetched = Set<Page>(), repeats = 0
   for target in run.requested {
     if fetched.has_all(wanted) { break }
-    page = page_named_by(target)
+    page = page_named_by(request_for(target))
     if fetched.has(page) { repeats += 1 }
     fetched.add(page)
   }
@@ -143,12 +130,8 @@ fn repeats_before(wanted: Set<Page>, run: Run) -> Int {
 
 fn check(forum: Forum) {
   run = crawl_site(600, request => forum.answer(request))
-  var saved = Set<Page>()
-  for id, fate in run.fates {
-    if fate is :saved(_) { saved.add(page_at(run, id)) }
-    if fate is :aliased(to, _) { expect page_at(run, id) == page_at(run, to) }
-  }
-
+  run.expect_true_aliases(page_named_by)
+  saved = run.saved_pages(page_named_by)
   expect forum.wanted().difference(saved).keys() == []
   expect repeats_before(forum.wanted(), run) <= few_checks
   expect saved.count(page => page.0 == "cal") <= 100

@@ -1,4 +1,4 @@
-import ./sites { Request, Run, crawl_site, html, numbered, prose }
+import ./sites { Request, Run, crawl_site, html, numbered, prose, rolling_box }
 
 // Forty topics, and a calendar with no end. `events` lists the months that have one.
 fn forum_with_calendar(request: Request, events: [Int] = []) -> Answer {
@@ -88,17 +88,10 @@ test "session codes and sort buttons are learned, and each page is saved once" {
 
 test "whenever the budget runs out, each alias leads to the page that it would have shown" {
   run = crawl_site(each(5, 20, 40, 80, 1000), forum_with_sessions)
-  for id, fate in run.fates {
-    :aliased(to, _) = fate else continue
-    expect run.fates[to] is :saved(_)
-    expect page_named_by(run.crawl.address_of(id)) == page_named_by(run.crawl.address_of(to))
-  }
+  run.expect_true_aliases(page_named_by)
 }
 
-fn page_named_by(link: Str) -> (Text, Text) {
-  (path, query) = link.cut('?')
-  (path, Request { path, query: query else "", serial: 0 }.text("id"))
-}
+fn page_named_by(request: Request) -> (Text, Text) { (request.path, request.text("id")) }
 
 test "a session code in the path is learned" {
   run = crawl_site(1000, request => {
@@ -175,13 +168,7 @@ test "a post during the run isn't blamed on the session code" {
 }
 
 fn count_saved_topics(run: Run) -> Int {
-  var topics = Set<Text>()
-  for id, fate in run.fates {
-    (path, topic) = page_named_by(run.crawl.address_of(id))
-    if fate is :saved(_) and path.ends_with("/t") { topics.add(topic) }
-  }
-
-  topics.size
+  run.saved_pages(page_named_by).count(page => page.0 == "/t")
 }
 
 // A small site with no sense to it, whose addresses and texts collide as often as they can.
@@ -245,21 +232,15 @@ test "a post that looks like the clock still counts" {
   expect run.saved_under("/t") == 40
 }
 
-// Three titles, of which one is replaced with each request.
-fn box(request: Request) -> Text {
-  numbered(3, i => "<p><a href=/>{prose(5000 + (request.serial + i) % 40).first_bytes(20)}</a>")
-    .join("")
-}
-
 // Each of 200 topics is linked with v=a, and then each with v=b, which adds `reply` if there is
 // one.
 fn forum_with_views(request: Request, reply: Text?) -> Answer {
   if request.path == "/" {
-    return html(box(request), numbered(400, i => "/t?id={i % 200}&v={["a", "b"][i / 200]}"))
+    return html(rolling_box(request), numbered(400, i => "/t?id={i % 200}&v={["a", "b"][i / 200]}"))
   }
 
   extra: Text = if request.text("v") == "b" { reply else "" } else { "" }
-  html("{prose(request.number("id"))}<p>{extra}{box(request)}")
+  html("{prose(request.number("id"))}<p>{extra}{rolling_box(request)}")
 }
 
 test "variants that were passed over are skipped with the reason, and are no aliases" {
@@ -291,7 +272,7 @@ test "variants that have only a common reply get the spare requests" {
 test "a calendar whose empty months all look the same is abandoned, and they're no variants" {
   run = crawl_site(1000, request => {
     month = request.number("m")
-    html("No events{box(request)}", ["/cal?m={month - 1}", "/cal?m={month + 1}"])
+    html("No events{rolling_box(request)}", ["/cal?m={month - 1}", "/cal?m={month + 1}"])
   })
 
   expect run.is_finished and run.crawl.lineup.usual.is_abandoned("/cal?m=*")
@@ -324,7 +305,7 @@ test "variants among which a post has been found go ahead of those that have bro
         320,
         i => "/{scripts[i / 80]}?id={i / 80 * 40 + i % 40}&v={["a", "b"][i / 40 % 2]}",
       )
-      return html(box(request), links)
+      return html(rolling_box(request), links)
     }
 
     id = request.number("id")

@@ -1,6 +1,6 @@
 // Crawls made-up forums with some of their addresses excluded.
 import ./robots
-import ./sites { Request, Rescue, Run, html, numbered, prose }
+import ./sites { Request, Rescue, Run, html, numbered, prose, rolling_box }
 import ./visitor { Answer }
 
 // Twenty topics, which link to five profiles. Topic 7 redirects to the login page.
@@ -100,16 +100,10 @@ fn with_views(request: Request, extra: Str, other: fn(Int) -> Answer?) -> Answer
   html("{prose(id)}<p>{extra}")
 }
 
-// Three titles, of which one is replaced with each request.
-fn box(request: Request) -> Text {
-  numbered(3, i => "<p><a href=/>{prose(5000 + (request.serial + i) % 40).first_bytes(20)}</a>")
-    .join("")
-}
-
 test "what was left out is tried although the others proved to be aliases or variants" {
   has_box = each(false, true)
   run = change_of_mind("v=b&id=5", request => {
-    extra: Text = if has_box { box(request) } else { "" }
+    extra: Text = if has_box { rolling_box(request) } else { "" }
     with_views(request, extra, id => {
       if 50 <= id < 60 { html("{prose(1000 + id)}<p>{extra}") } else { none }
     })

@@ -1,16 +1,9 @@
 // Crawls generated forums that have lines which change by themselves, such as who is online.
 import random
-import ./address
-import ./sites { Request, Run, crawl_site, html, numbered, prose }
+import ./sites { Period, Request, crawl_site, html, numbered, prose }
 import ./visitor { Answer }
 
 const topics = 24
-
-table Period   | requests: Int {
-  each_request | 1
-  often        | 7
-  seldom       | 20
-}
 
 // `choices` is how many different texts the line can have.
 table Variety | choices: Int {
@@ -91,23 +84,14 @@ fn Forum.answer(self, request: Request) -> Answer {
   html(page.join("<p>"), (links + ["/?id=0", "/cal?id=0"]).map(link => "{link}{sid}"))
 }
 
-// The page that an address shows.
-fn page_at(run: Run, id: Int) -> (Text, Int, Bool) {
-  (path, query) = address.path_and_query(run.crawl.address_of(id)).cut('?')
-  request = Request { path, query: query else "", serial: 0 }
-  (path, request.number("id"), is_second_view(request))
+fn page_named_by(request: Request) -> (Text, Int, Bool) {
+  (request.path, request.number("id"), is_second_view(request))
 }
 
 fn check(forum: Forum) {
   run = crawl_site(400, request => forum.answer(request))
-  var saved_topics = Set<(Text, Int, Bool)>()
-  for id, fate in run.fates {
-    page = page_at(run, id)
-    if fate is :saved(_) and page.0 == "/t" { saved_topics.add(page) }
-    if fate is :aliased(to, _) { expect page == page_at(run, to) }
-  }
-
-  expect saved_topics.size == topics + topics / 2
+  run.expect_true_aliases(page_named_by)
+  expect run.saved_pages(page_named_by).count(page => page.0 == "/t") == topics + topics / 2
   expect run.is_finished and run.requests_to("/cal") <= 150
 }
 

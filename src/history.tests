@@ -214,8 +214,7 @@ test "whichever saved pages are lost, they come back, and each alias still leads
   run = rescue.run(1000, request => forum(request, 1000))
   expect run.is_finished and lost.all(id => run.files.has(id))
   for id, fate in run.fates {
-    if run.crawl.address_of(id).cut('?').1 is not some(query) { continue }
-    request = Request { path: "/t", query, serial: 0 }
+    request = run.request_of(id)
     is_variant = fate is :skipped(why) and why.contains("such variants")
     if request.text("v").is_empty() or is_variant { continue }
 

@@ -1,8 +1,7 @@
 // Crawls generated forums whose boards link to each topic's first page and to its last post. For
 // most topics that's one page, so `p` looks harmless, though it picks out a page of the long ones.
 import random
-import ./address
-import ./sites { Request, Run, crawl_site, html, prose }
+import ./sites { Request, Run, coded_link, crawl_site, html, prose }
 import ./visitor { Answer }
 
 const topics = 60
@@ -37,32 +36,33 @@ fn post_number(topic: Int, position: Int) -> Int { 1000 + topic * 10 + position 
 // A script, the topic that it shows, and where in the topic or the board the page starts.
 type Page = (Text, Int, Int)
 
-fn page_named_by(target: Str) -> Page {
-  (path, query) = target.cut('?')
-  request = Request { path, query: query else "", serial: 0 }
-  if request.text("p").is_empty() { return (path, request.number("t"), request.number("start")) }
+fn page_named_by(request: Request) -> Page {
+  if request.text("p").is_empty() {
+    return (request.path, request.number("t"), request.number("start"))
+  }
+
   post = request.number("p") - post_number(0, 0)
-  (path, post / 10, post % 10 / posts_per_page * posts_per_page)
+  (request.path, post / 10, post % 10 / posts_per_page * posts_per_page)
 }
 
 fn Forum.words(self, seed: Int) -> Text { prose(Int(@seed) + seed * 65_536) }
 
 fn Forum.title(self, topic: Int) -> Text { @words(topic).first_bytes(23) }
 
-fn link(serial: Int, target: Str, label: Str) -> Text {
-  "<a href='{target}&sid=s{serial}'>{label}</a>"
-}
-
 fn Forum.board_page(self, start: Int, serial: Int) -> List<Text> {
   var blocks = List<Text>()
   for topic in start..start + per_board_page {
-    first = link(serial, "/t?t={topic}", @title(topic))
-    last = link(serial, "/t?t={topic}&p={post_number(topic, @posts_in(topic) - 1)}", "Last post")
+    first = coded_link(serial, "/t?t={topic}", @title(topic))
+    last =
+      coded_link(serial, "/t?t={topic}&p={post_number(topic, @posts_in(topic) - 1)}", "Last post")
     blocks.extend(if @is_last_post_first { [last, first] } else { [first, last] })
   }
 
   next = start + per_board_page
-  if next < topics { blocks.push(link(serial, "/board?start={next}", "Next")) }
+  if next < topics {
+    blocks.push(coded_link(serial, "/board?start={next}", "Next"))
+  }
+
   blocks
 }
 
@@ -70,13 +70,13 @@ fn Forum.topic_page(self, topic: Int, start: Int, serial: Int) -> List<Text> {
   var blocks: List<Text> = [@title(topic)]
   for position in start..min(start + posts_per_page, @posts_in(topic)) {
     post = post_number(topic, position)
-    if @has_post_links { blocks.push(link(serial, "/t?p={post}", "Post")) }
+    if @has_post_links { blocks.push(coded_link(serial, "/t?p={post}", "Post")) }
     blocks.push(@words(post))
   }
 
   for other in posts_per_page..@posts_in(topic) by posts_per_page {
     if @has_all_page_links or other == start + posts_per_page {
-      blocks.push(link(serial, "/t?t={topic}&start={other}", "More"))
+      blocks.push(coded_link(serial, "/t?t={topic}&start={other}", "More"))
     }
   }
 
@@ -85,14 +85,14 @@ fn Forum.topic_page(self, topic: Int, start: Int, serial: Int) -> List<Text> {
 
 fn Forum.answer(self, request: Request) -> Answer {
   serial = request.serial
-  (script, topic, start) = page_named_by("{request.path}?{request.query}")
+  (script, topic, start) = page_named_by(request)
   own: List<Text> = match script {
     "/t" => @topic_page(topic, start, serial)
     "/board" => @board_page(start, serial)
-    else => ["Welcome", link(serial, "/board?start=0", "Bees")]
+    else => ["Welcome", coded_link(serial, "/board?start=0", "Bees")]
   }
 
-  html((own + [link(serial, "/?lang=en", "Index")]).join("<p>"))
+  html((own + [coded_link(serial, "/?lang=en", "Index")]).join("<p>"))
 }
 
 fn Forum.wanted(self) -> Set<Page> {
@@ -104,21 +104,13 @@ fn Forum.wanted(self) -> Set<Page> {
   pages
 }
 
-fn page_at(run: Run, id: Int) -> Page {
-  page_named_by(address.path_and_query(run.crawl.address_of(id)))
-}
-
 // Each topic may have to be fetched by both of its links. The rest is for learning and checks.
 fn Forum.enough_requests(self) -> Int { @wanted().size + topics + 160 }
 
 fn check(forum: Forum) -> ignorable Run {
   run = crawl_site(forum.enough_requests(), request => forum.answer(request))
-  var saved = Set<Page>()
-  for id, fate in run.fates {
-    if fate is :saved(_) { saved.add(page_at(run, id)) }
-    if fate is :aliased(to, _) { expect page_at(run, id) == page_at(run, to) }
-  }
-
+  run.expect_true_aliases(page_named_by)
+  saved = run.saved_pages(page_named_by)
   expect forum.wanted().difference(saved).keys() == []
   expect run.is_finished
   run

@@ -1,7 +1,6 @@
 // Crawls generated forums in which each post has a link to the page that it's on, with the
 // addresses of several kinds of forum software.
 import random
-import ./address
 import ./sites { Request, Run, crawl_site, html, numbered, prose }
 import ./visitor { Answer }
 
@@ -98,8 +97,8 @@ fn Forum.answer(self, plan: Plan, request: Request) -> Answer {
   html(text, links.map(link => @coded(link, request.serial)))
 }
 
-fn Plan.page_at(self, run: Run, id: Int) -> Page? {
-  @shown.get(without_code(address.path_and_query(run.crawl.address_of(id))))
+fn Plan.page_named_by(self, request: Request) -> Page? {
+  @shown.get(without_code("{request.path}?{request.query}"))
 }
 
 fn Forum.check(self) -> Run {
@@ -107,10 +106,7 @@ fn Forum.check(self) -> Run {
   run = crawl_site(3000, request => @answer(plan, request))
   expect run.is_finished
   expect plan.links.keys().filter(page => not run.has_saved(text_of(page))) == []
-  for id, fate in run.fates {
-    if fate is :aliased(to, _) { expect plan.page_at(run, id) == plan.page_at(run, to) }
-  }
-
+  run.expect_true_aliases(request => plan.page_named_by(request))
   run
 }
 

@@ -1,8 +1,7 @@
 // Crawls generated forums with session codes and links to posts, whose topics gain replies
 // meanwhile.
 import random
-import ./address
-import ./sites { Request, Run, crawl_site, html, numbered, prose }
+import ./sites { Request, crawl_site, html, numbered, prose }
 import ./visitor { Answer }
 
 const boards = 4
@@ -28,11 +27,10 @@ fn Forum.posts_in(self, topic: Int) -> Int {
 // A script, its board or topic, and the first post of the page.
 type Page = (Text, Int, Int)
 
-fn page_named_by(target: Str) -> Page {
-  (path, query) = target.cut('?')
-  request = Request { path, query: query else "", serial: 0 }
-  post = request.text("p").to_int() else return (path, request.number("t"), request.number("start"))
-  (path, post / 100, post % 100 / posts_per_page * posts_per_page)
+fn page_named_by(request: Request) -> Page {
+  post = request.text("p").to_int()
+    else return (request.path, request.number("t"), request.number("start"))
+  (request.path, post / 100, post % 100 / posts_per_page * posts_per_page)
 }
 
 fn Forum.topic_page(self, topic: Int, start: Int, serial: Int) -> (List<Text>, List<Text>) {
@@ -48,7 +46,7 @@ fn Forum.topic_page(self, topic: Int, start: Int, serial: Int) -> (List<Text>, L
 }
 
 fn Forum.answer(self, request: Request) -> Answer {
-  (script, number, start) = page_named_by("{request.path}?{request.query}")
+  (script, number, start) = page_named_by(request)
   (blocks, links): (List<Text>, List<Text>) = match script {
     "/t" => @topic_page(number, start, request.serial)
     "/board" => {
@@ -66,16 +64,9 @@ fn Forum.answer(self, request: Request) -> Answer {
   html(blocks.join("<p>"), (links + home).map(link => "{link}&sid=s{request.serial}"))
 }
 
-fn page_at(run: Run, id: Int) -> Page {
-  page_named_by(address.path_and_query(run.crawl.address_of(id)))
-}
-
 fn Forum.check(self) {
   run = crawl_site(1000, request => @answer(request))
-  for id, fate in run.fates {
-    if fate is :aliased(to, _) { expect page_at(run, id) == page_at(run, to) }
-  }
-
+  run.expect_true_aliases(page_named_by)
   for topic in 0..topics {
     for post in 0..@posts_in(topic) { expect run.has_saved(prose(topic * 100 + post)) }
   }

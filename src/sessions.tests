@@ -1,5 +1,4 @@
 // Carries on rescues of generated forums that have forgotten the session codes that they gave out.
-import ./address
 import ./sites { Request, Rescue, Run, html, numbered, prose }
 import ./visitor { Answer }
 
@@ -56,20 +55,13 @@ fn Notice.instead_of(self, usual: Answer, request: Request) -> Answer {
   }
 }
 
-fn page_at(run: Run, id: Int) -> (Text, Int) {
-  (path, query) = address.path_and_query(run.crawl.address_of(id)).cut('?')
-  (path, Request { path, query: query else "", serial: 0 }.number("id"))
-}
+fn page_named_by(request: Request) -> (Text, Int) { (request.path, request.number("id")) }
 
 fn expect_all_saved(run: Run) {
   expect run.is_finished and not run.crawl.is_cut_off()
   expect List.filled_by(topics, topic => topic).filter(topic => not run.has_saved(prose(topic)))
     == []
-  for id, fate in run.fates {
-    if fate is :aliased(to, _) and not run.crawl.address_of(id).contains("busy") {
-      expect page_at(run, id) == page_at(run, to)
-    }
-  }
+  run.expect_true_aliases(page_named_by, except: "busy")
 }
 
 type Count = Int where 1 <= it <= 50

@@ -1,7 +1,6 @@
 // Helpers for tests that run a whole crawl against a site that's a function.
 import random
 import url
-import ./address
 import ./archive
 import ./crawl { Crawl }
 import ./history { History }
@@ -14,6 +13,11 @@ const origin = "http://forum.example"
 
 // `serial` counts the requests, so a site can use it as a clock, or to make up session codes.
 pub data Request { path: Text, query: Text, serial: Int }
+
+pub fn request_for(target: Str, serial: Int = 0) -> Request {
+  (path, query) = target.cut('?')
+  Request { path, query: query else "", serial }
+}
 
 pub fn Request.text(self, name: Str) -> Text { url.find_param(@query, name) else "" }
 
@@ -33,6 +37,24 @@ pub fn html(text: Str, links: [Text] = []) -> Answer {
 }
 
 pub fn numbered(count: Int, link: fn(Int) -> Text) -> List<Text> { List.filled_by(count, link) }
+
+// A link with a session code that's new with each response.
+pub fn coded_link(serial: Int, target: Str, label: Str) -> Text {
+  "<a href='{target}&sid=s{serial}'>{label}</a>"
+}
+
+// Three titles, of which one is replaced with each request.
+pub fn rolling_box(request: Request) -> Text {
+  numbered(3, i => "<p><a href=/>{prose(5000 + (request.serial + i) % 40).first_bytes(20)}</a>")
+    .join("")
+}
+
+// How often something on a page changes by itself.
+pub table Period | requests: Int {
+  each_request   | 1
+  often          | 7
+  seldom         | 20
+}
 
 pub data Run {
   crawl: Crawl,
@@ -61,9 +83,8 @@ pub fn crawl_site(budget: Int, site: fn(Request) -> Answer) -> Run {
 pub fn Rescue.run(edit self, budget: Int, site: fn(Request) -> Answer) -> Run {
   var crawl = @replay()
   while @requested.size < budget and crawl.next() is some(id) {
-    target = copy address.path_and_query(crawl.address_of(id))
-    (path, query) = target.cut('?')
-    finding = crawl.read(id, site(Request { path, query: query else "", serial: @requested.size }))
+    target = copy crawl.address_of(id).trim_prefix(origin)
+    finding = crawl.read(id, site(request_for(target, @requested.size)))
     @requested.push(target)
     if edit @record is some(record) {
       record.push(Entry.finding(id, finding.without_body()).encode())
@@ -134,6 +155,32 @@ fn expect_none_stranded(crawl: Crawl, is_finished: Bool) {
 }
 
 pub fn Run.fate(self, target: Str) -> Fate? { @fates[try @crawl.ledger.find("{origin}{target}")] }
+
+pub fn Run.request_of(self, id: Int) -> Request {
+  request_for(@crawl.address_of(id).trim_prefix(origin))
+}
+
+// Here and below, `page_of` is a site's own account of which page an address shows. It mustn't use
+// the program's code, or one slip could fool them both.
+pub fn Run.saved_pages<P: Key + Copy + Owned>(self, page_of: fn(Request) -> P) -> Set<P> {
+  var pages = Set<P>()
+  for id, fate in @fates {
+    if fate is :saved(_) { pages.add(page_of(@request_of(id))) }
+  }
+
+  pages
+}
+
+// Each alias leads to a saved address of the page that it would have shown, unless its query has
+// the text `except`.
+pub fn Run.expect_true_aliases<P: Equal>(self, page_of: fn(Request) -> P, except: Text? = none) {
+  for id, fate in @fates {
+    :aliased(to, _) = fate else continue
+    alias = @request_of(id)
+    if except is some(text) and alias.query.contains(text) { continue }
+    expect @fates[to] is :saved(_) and page_of(alias) == page_of(@request_of(to))
+  }
+}
 
 pub fn Run.requests_to(self, prefix: Str) -> Int {
   @requested.count(target => target.starts_with(prefix))

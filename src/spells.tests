@@ -1,5 +1,4 @@
 // Crawls generated forums on which, for a spell, every address shows a notice.
-import ./address
 import ./sites { Request, Run, crawl_site, html, numbered, prose }
 import ./visitor { Answer, Document }
 
@@ -59,18 +58,17 @@ fn Forum.crawl(self, start: Int, length: Int, budget: Int = 2000) -> Run {
 }
 
 // A script, and its board or topic. The closed topics are all one page.
-fn Forum.page_at(self, run: Run, id: Int) -> (Text, Int) {
-  (path, query) = address.path_and_query(run.crawl.address_of(id)).cut('?')
-  number = Request { path, query: query else "", serial: 0 }.number("id")
+fn Forum.page_named_by(self, request: Request) -> (Text, Int) {
+  (path, number) = (request.path, request.number("id"))
   (path, if path == "/notice" or (path == "/t" and @is_closed(number)) { -1 } else { number })
 }
 
 // Checks that nothing is recorded on the strength of the notice, and returns the topics saved.
 fn Forum.saved_topics(self, run: Run) -> Set<Int> {
+  run.expect_true_aliases(request => @page_named_by(request))
   var saved = Set<Int>()
   for id, fate in run.fates {
-    (script, number) = @page_at(run, id)
-    if fate is :aliased(to, _) { expect @page_at(run, to) == (script, number) }
+    (script, number) = @page_named_by(run.request_of(id))
     if run.files.get(id) is some(file) { expect file.contains("Too busy") == (script == "/notice") }
     if fate is :saved(_) and script == "/t" and number >= 0 {
       expect run.files[id].contains(prose(number))

@@ -3,8 +3,7 @@
 // view may be ignored long before one is met, while the box keeps the session code from being
 // ignored.
 import random
-import ./address
-import ./sites { Request, crawl_site, html, numbered, prose }
+import ./sites { Request, coded_link, crawl_site, html, numbered, prose }
 import ./visitor { Answer }
 
 const boards = 4
@@ -26,33 +25,29 @@ fn Forum.period(self) -> Int { 10 + @seed }
 // A script, its board or topic, and whether it shows the other view's own posts.
 type Page = (Text, Int, Bool)
 
-fn Forum.page_named_by(self, target: Str) -> Page {
-  (path, query) = target.cut('?')
-  id = Request { path, query: query else "", serial: 0 }.number("id")
-  (path, id, target.contains(@views.other) and id >= first_with_own_posts)
-}
-
-fn link(serial: Int, target: Str, label: Str) -> Text {
-  "<a href='{target}&sid=s{serial}'>{label}</a>"
+fn Forum.page_named_by(self, request: Request) -> Page {
+  id = request.number("id")
+  (request.path, id, request.query.contains(@views.other) and id >= first_with_own_posts)
 }
 
 fn Forum.topic_link(self, serial: Int, topic: Int) -> Text {
-  link(serial, "/t?id={topic}{@views.usual}", prose(topic).first_bytes(23))
+  coded_link(serial, "/t?id={topic}{@views.usual}", prose(topic).first_bytes(23))
 }
 
 fn Forum.answer(self, request: Request) -> Answer {
   serial = request.serial
-  (script, id, is_other) = @page_named_by("{request.path}?{request.query}")
+  (script, id, is_other) = @page_named_by(request)
   var blocks: List<Text> = match script {
     "/t" => [
       prose(if is_other { 2000 + id } else { 1000 + id }),
-      link(serial, "/t?id={id}{@views.other}", "Other view"),
+      coded_link(serial, "/t?id={id}{@views.other}", "Other view"),
     ]
     "/board" => numbered(per_board, i => @topic_link(serial, id * per_board + i))
-    else => numbered(boards, i => link(serial, "/board?id={i}", prose(-1 - i).first_bytes(11)))
+    else =>
+      numbered(boards, i => coded_link(serial, "/board?id={i}", prose(-1 - i).first_bytes(11)))
   }
 
-  if @has_home_link { blocks.push(link(serial, "/?id=0", "Home")) }
+  if @has_home_link { blocks.push(coded_link(serial, "/?id=0", "Home")) }
   box = numbered(3, age => {
     var rng = random.new(u64.wrap(@seed + (serial / @period() - age) * 65_536))
     @topic_link(serial, rng.below(topics))
@@ -66,12 +61,7 @@ const enough_requests = 2 * topics + 300
 
 fn Forum.check(self) {
   run = crawl_site(enough_requests, request => @answer(request))
-  var saved = Set<Page>()
-  for id, fate in run.fates {
-    if fate is :saved(_) {
-      saved.add(@page_named_by(address.path_and_query(run.crawl.address_of(id))))
-    }
-  }
+  saved = run.saved_pages(request => @page_named_by(request))
 
   // On so small a forum the box may pass for a menu, and both parts be ignored. The views are then
   // aliases, and README.md says that only a few of those are checked.
