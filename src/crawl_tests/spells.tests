@@ -1,6 +1,6 @@
 // Crawls generated forums on which, for a spell, every address shows a notice.
+import /src/visitor { Answer, Document }
 import ./sites { Request, Run, crawl_site, html, numbered, prose }
-import ./visitor { Answer, Document }
 
 const boards = 3
 const per_board = 20

@@ -1,6 +1,75 @@
-// Crawls generated forums twice: as they are, and with each topic behind redirects.
+// Crawls forums whose links lead to their pages by way of redirects, to see that those cost no
+// page. counterexamples.tests has the redirects that contradict a rule.
+import /src/visitor { Answer }
 import ./sites { Request, Rescue, Run, crawl_site, html, numbered, prose }
-import ./visitor { Answer }
+
+const linked_topics = 60
+
+test "topics are saved although their links redirect twice" {
+  run = crawl_site(1000, request => match request.path {
+    "/" => html(prose(-1), numbered(linked_topics, i => "/old?id={i}"))
+    "/old" => :redirect("/new?{request.query}")
+    "/new" => :redirect("/t?{request.query}")
+    else => html(prose(request.number("id")))
+  })
+
+  expect run.saved_under("/t") == linked_topics
+}
+
+// A page that differs from the others only in its numbers is new too.
+type Material = words | numbers
+type FewHops = Int where 0 <= it <= 5
+
+// Each topic's link passes through `hops` redirects. The members' pages have only a little text.
+fn moved_forum(request: Request, hops: FewHops, material: Material) -> Answer {
+  stops = numbered(hops, hop => "/{"r".repeat(hop + 1)}") + ["/t"]
+  id = request.number("id")
+  match request.path {
+    "/" => html(
+      prose(-1),
+      numbered(linked_topics, i => "{stops[0]}?id={i}")
+        + numbered(linked_topics, i => "/member?id={i}"),
+    )
+    "/member" => html(prose(1000 + id).first_bytes(20))
+    "/t" if material is :numbers => html("Score: {id}")
+    "/t" => html(numbered(5, post => prose(2000 + id * 5 + post)).join("<p>"))
+    else => :redirect("{stops[request.path.size - 1]}?id={id}")
+  }
+}
+
+test "redirects cost no page" (hops: FewHops, material: Material) {
+  run = crawl_site(1000, request => moved_forum(request, hops, material))
+  expect run.is_finished and run.saved_under("/t") == linked_topics
+}
+
+test "a tight budget goes to the topics, whatever redirects lead to them" (hops: FewHops) {
+  run = crawl_site((hops + 1) * (linked_topics + 15), request => moved_forum(request, hops, :words))
+  expect run.saved_under("/t") == linked_topics
+}
+
+test "a calendar is abandoned, whatever redirects lead from month to month" (hops: FewHops) {
+  stops = numbered(hops, hop => "/{"r".repeat(hop + 1)}") + ["/cal"]
+  run = crawl_site(1000, request => {
+    month = request.number("m")
+    if request.path is "/" | "/cal" { return html("Month {month}", ["{stops[0]}?m={month + 1}"]) }
+    :redirect("{stops[request.path.size - 1]}?m={month}")
+  })
+
+  expect run.is_finished and run.requests_to("/cal") <= 20
+}
+
+test "topics are saved although they've moved to addresses of the same pattern" {
+  run = crawl_site(1000, request => {
+    id = request.number("id")
+    if request.path == "/" {
+      return html(prose(-1), numbered(linked_topics, i => "/t?f=3&id={i}"))
+    }
+
+    if request.number("f") == 99 { html(prose(id)) } else { :redirect("/t?f=99&id={id}") }
+  })
+
+  expect run.saved_under("/t") == linked_topics
+}
 
 const topics = 50
 
@@ -10,6 +79,7 @@ type Hops = Int where 1 <= it <= 8
 type Patience = Int where 1 <= it <= 10
 type Topic = Int where 0 <= it < topics
 
+// It's crawled twice: as it is, and with each topic behind redirects.
 data Forum {
   move: Move,
   hops: Hops,

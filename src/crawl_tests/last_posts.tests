@@ -1,8 +1,8 @@
 // Crawls generated forums whose boards link to each topic's first page and to its last post. For
 // most topics that's one page, so `p` looks harmless, though it picks out a page of the long ones.
 import random
+import /src/visitor { Answer }
 import ./sites { Request, Run, coded_link, crawl_site, html, prose }
-import ./visitor { Answer }
 
 const topics = 60
 const per_board_page = 20

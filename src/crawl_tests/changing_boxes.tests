@@ -1,8 +1,8 @@
 // Crawls generated forums whose pages all show a box that changes by itself, so that no two fetches
 // need be the same, and a session code may never be ignored.
 import random
+import /src/visitor { Answer }
 import ./sites { Period, Request, Run, crawl_site, html, numbered, prose, request_for }
-import ./visitor { Answer }
 
 const topics = 48
 const per_board_page = 12

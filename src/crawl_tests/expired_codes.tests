@@ -1,6 +1,6 @@
 // Carries on rescues of generated forums that have forgotten the session codes that they gave out.
+import /src/visitor { Answer }
 import ./sites { Request, Rescue, Run, html, numbered, prose }
-import ./visitor { Answer }
 
 const boards = 3
 const per_board = 12
@@ -121,4 +121,19 @@ test "a spell is waited out although the codes have expired" (
 test "a spell is seen although only some of its notices are behind redirects" {
   (stop, gap, length) = each((6, 7, 40), (20, 13, 31))
   plain.check_spell(Spell { notice: :behind_renewal, stop, gap, length })
+}
+
+test "a start page that redirects to get a new session code isn't taken for a spell" {
+  var rescue = Rescue()
+  for (budget, sid) in [(20, "1a"), (1000, "2a")] {
+    run = rescue.run(budget, request => {
+      id = request.number("id")
+      if request.text("sid") != sid { return :redirect("{request.path}?id={id}&sid={sid}") }
+      if request.path == "/t" { return html(prose(id)) }
+      html(prose(-1), numbered(60, i => "/t?id={i}&sid={sid}"))
+    })
+
+    expect not run.crawl.is_cut_off()
+    expect budget == 20 or run.saved_under("/t") == 60
+  }
 }

@@ -1,13 +1,13 @@
-// Helpers for tests that run a whole crawl against a site that's a function.
+// Helpers for the tests in this folder, which run a whole crawl against a site that's a function.
 import random
 import url
-import ./archive
-import ./crawl { Crawl }
-import ./history { History }
-import ./journal { Entry, Terms }
-import ./ledger { Fate }
-import ./robots
-import ./visitor { Answer, Document }
+import /src/archive
+import /src/crawl { Crawl }
+import /src/history { History }
+import /src/journal { Entry, Terms }
+import /src/ledger { Fate }
+import /src/robots
+import /src/visitor { Answer, Document }
 
 const origin = "http://forum.example"
 

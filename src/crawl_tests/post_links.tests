@@ -1,8 +1,8 @@
 // Crawls generated forums in which each post has a link to the page that it's on, with the
 // addresses of several kinds of forum software.
 import random
+import /src/visitor { Answer }
 import ./sites { Request, Run, crawl_site, html, numbered, prose }
-import ./visitor { Answer }
 
 const boards = 3
 const per_board = 20

@@ -1,4 +1,4 @@
-// Crawls sites whose pages differ in nothing but the file that each shows or offers.
+// Crawls sites whose pages differ in little: a file that each shows or offers, or one short post.
 import ./sites { Run, crawl_site, html, numbered, prose }
 
 const exhibits = 60
@@ -51,4 +51,30 @@ test "a session code in a file's address doesn't make another page" {
   file = each("/file/1.zip?sid=CODE", "/file/1.zip;jsessionid=CODE", "/file?n=1&s=CODE.node1")
   run = crawl_gallery(markup, i => file.replace("CODE", prose(i).replace(" ", "").first_bytes(32)))
   expect run.saved_under("/show") == 1
+}
+
+test "pages that differ only in a common reply aren't copies" {
+  run = crawl_site(1000, request => {
+    id = request.number("id")
+    if request.path == "/" {
+      return html(prose(-1), numbered(40, i => "/t?id={i / 2}&v={i % 2}"))
+    }
+
+    reply: Str = if (id + request.number("v")) % 2 == 0 { "Thanks" } else { "Agreed" }
+    html("{prose(id)}<p>{reply}")
+  })
+
+  expect run.saved_under("/t") == 40
+}
+
+test "a post that looks like the clock still counts" {
+  topics = numbered(40, i => "/t?id={i / 2}&v={i % 2}")
+  run = crawl_site(1000, request => {
+    id = request.number("id")
+    footer = "10:{request.serial}<p>Powered by bees"
+    if request.path == "/" { return html("Welcome<p>{footer}", topics) }
+    html("{prose(id)}<p>{id}:{request.number("v")}<p>{footer}")
+  })
+
+  expect run.saved_under("/t") == 40
 }

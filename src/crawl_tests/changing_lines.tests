@@ -1,7 +1,7 @@
 // Crawls generated forums that have lines which change by themselves, such as who is online.
 import random
+import /src/visitor { Answer }
 import ./sites { Period, Request, crawl_site, html, numbered, prose }
-import ./visitor { Answer }
 
 const topics = 24
 

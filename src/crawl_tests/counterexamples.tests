@@ -1,59 +1,47 @@
-// Crawls forums whose links lead to their pages by way of redirects.
-import ./sites { Request, Rescue, Run, crawl_site, html, numbered, prose }
-import ./visitor { Answer }
+// Crawls forums on which a part looks harmless at first, until a page or a redirect shows
+// otherwise.
+import /src/visitor { Answer }
+import ./sites { Request, crawl_site, html, numbered, prose }
 
-const topics = 60
-
-test "topics are saved although their links redirect twice" {
-  run = crawl_site(1000, request => match request.path {
-    "/" => html(prose(-1), numbered(topics, i => "/old?id={i}"))
-    "/old" => :redirect("/new?{request.query}")
-    "/new" => :redirect("/t?{request.query}")
-    else => html(prose(request.number("id")))
-  })
-
-  expect run.saved_under("/t") == topics
-}
-
-// A page that differs from the others only in its numbers is new too.
-type Material = words | numbers
-type Hops = Int where 0 <= it <= 5
-
-// Each topic's link passes through `hops` redirects. The members' pages have only a little text.
-fn moved_forum(request: Request, hops: Hops, material: Material) -> Answer {
-  stops = numbered(hops, hop => "/{"r".repeat(hop + 1)}") + ["/t"]
+// Each topic's second page is only linked from the last page of the site. For the first
+// `short_topics`, it's the same as the first page.
+fn forum_with_second_pages(request: Request, short_topics: Int) -> Answer {
   id = request.number("id")
+  page = request.number("p")
   match request.path {
-    "/" => html(
-      prose(-1),
-      numbered(topics, i => "{stops[0]}?id={i}") + numbered(topics, i => "/member?id={i}"),
-    )
-    "/member" => html(prose(1000 + id).first_bytes(20))
-    "/t" if material is :numbers => html("Score: {id}")
-    "/t" => html(numbered(5, post => prose(2000 + id * 5 + post)).join("<p>"))
-    else => :redirect("{stops[request.path.size - 1]}?id={id}")
+    "/" => html(prose(-1), numbered(60, i => "/t?id={i}"))
+    "/t" if page == 0 =>
+      html(prose(id), if id == 59 { numbered(60, i => "/t?id={i}&p=2") } else { [] })
+    else => html(prose(if id < short_topics { id } else { 100 + id }))
   }
 }
 
-test "redirects cost no page" (hops: Hops, material: Material) {
-  run = crawl_site(1000, request => moved_forum(request, hops, material))
-  expect run.is_finished and run.saved_under("/t") == topics
+test "a spot check finds a counterexample, and the skipped addresses are fetched after all" {
+  run = crawl_site(1000, request => forum_with_second_pages(request, 10))
+  rule = run.crawl.routes["/t"].rules["p"]
+  expect rule.withdrawals == 1 and not rule.is_ignored
+  expect run.is_finished and run.saved_under("/t") == 60 + 50
 }
 
-test "a tight budget goes to the topics, whatever redirects lead to them" (hops: Hops) {
-  run = crawl_site((hops + 1) * (topics + 15), request => moved_forum(request, hops, :words))
-  expect run.saved_under("/t") == topics
+test "a last look finds a counterexample that the spot checks missed" {
+  run = crawl_site(1000, request => forum_with_second_pages(request, 50))
+  expect run.is_finished and run.saved_under("/t") == 60 + 10
 }
 
-test "a calendar is abandoned, whatever redirects lead from month to month" (hops: Hops) {
-  stops = numbered(hops, hop => "/{"r".repeat(hop + 1)}") + ["/cal"]
+test "aliases that a counterexample puts back aren't then given up as variants" {
+  // A last look meets the last of these. No sample of an abandoned group would meet the others.
+  replied = [71, 133, 199]
   run = crawl_site(1000, request => {
-    month = request.number("m")
-    if request.path is "/" | "/cal" { return html("Month {month}", ["{stops[0]}?m={month + 1}"]) }
-    :redirect("{stops[request.path.size - 1]}?m={month}")
+    if request.path == "/" {
+      return html(prose(-1), numbered(400, i => "/t?id={i % 200}&v={["a", "b"][i / 200]}"))
+    }
+
+    id = request.number("id")
+    html(prose(if request.text("v") == "b" and replied.has(id) { 1000 + id } else { id }))
   })
 
-  expect run.is_finished and run.requests_to("/cal") <= 20
+  expect run.crawl.routes["/t"].rules["v"].withdrawals == 1
+  expect run.is_finished and replied.all(id => run.fate("/t?id={id}&v=b") is some(:saved(_)))
 }
 
 const many_topics = 200
@@ -61,8 +49,11 @@ const many_topics = 200
 // Each topic has a "Last post" link. A short topic's shows its only page, and a long one's
 // redirects to its second page.
 data LastPosts { short_lead: ShortLead, long_gap: LongGap, hops: SomeHops, has_page_links: Bool }
+
 type ShortLead = Int where 0 <= it <= 100
+
 type LongGap = Int where 1 <= it <= 9
+
 type SomeHops = Int where 1 <= it <= 3
 
 fn LastPosts.is_long(self, topic: Int) -> Bool { topic >= @short_lead and topic % @long_gap == 0 }
@@ -106,6 +97,8 @@ test "wherever a check is redirected, no page is lost or taken for another" (for
   forum.check()
 }
 
+const topics = 60
+
 test "a check that redirects to the same page is no counterexample" (hops: SomeHops) {
   run = crawl_site(1000, request => {
     id = request.number("id")
@@ -142,32 +135,4 @@ test "a redirect that came before a rule counts against it too" {
   })
 
   expect run.is_finished and not run.crawl.routes["/t"].rules["v"].is_ignored
-}
-
-test "topics are saved although they've moved to addresses of the same pattern" {
-  run = crawl_site(1000, request => {
-    id = request.number("id")
-    if request.path == "/" {
-      return html(prose(-1), numbered(topics, i => "/t?f=3&id={i}"))
-    }
-
-    if request.number("f") == 99 { html(prose(id)) } else { :redirect("/t?f=99&id={id}") }
-  })
-
-  expect run.saved_under("/t") == topics
-}
-
-test "a start page that redirects to get a new session code isn't taken for a spell" {
-  var rescue = Rescue()
-  for (budget, sid) in [(20, "1a"), (1000, "2a")] {
-    run = rescue.run(budget, request => {
-      id = request.number("id")
-      if request.text("sid") != sid { return :redirect("{request.path}?id={id}&sid={sid}") }
-      if request.path == "/t" { return html(prose(id)) }
-      html(prose(-1), numbered(topics, i => "/t?id={i}&sid={sid}"))
-    })
-
-    expect not run.crawl.is_cut_off()
-    expect budget == 20 or run.saved_under("/t") == topics
-  }
 }

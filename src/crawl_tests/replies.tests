@@ -1,8 +1,8 @@
 // Crawls generated forums with session codes and links to posts, whose topics gain replies
 // meanwhile.
 import random
+import /src/visitor { Answer }
 import ./sites { Request, crawl_site, html, numbered, prose }
-import ./visitor { Answer }
 
 const boards = 4
 const per_board = 15
