@@ -218,6 +218,7 @@ fn reason_for_no_reports(ending: Ending, so_far: History) -> Text? {
   }
 }
 
+// It's pub so that src/main_tests/ can run it.
 pub fn main() -> u8 {
   options = cli.read<Options>("salvage") catch e { return cli.report(e) }
   run(options) catch e {
