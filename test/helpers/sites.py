@@ -77,7 +77,8 @@ class Site:
             server.site, self.folder, self.requests = self, folder, []
             self.origin = f"{'https' if tls else 'http'}://127.0.0.1:{server.server_port}"
             self.url = f"{self.origin}/"
-            threading.Thread(target=server.serve_forever, daemon=True).start()
+            # By default it would take half a second to notice that it has been shut down.
+            threading.Thread(target=server.serve_forever, kwargs={"poll_interval": 0.05}, daemon=True).start()
             try:
                 yield self
             finally:
